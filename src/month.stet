@@ -1,0 +1,32 @@
+// A month of offered shifts, and the limits on the worker who chooses among them.
+
+pub const max_days = 31
+pub const day_minutes = 24 * 60
+pub const month_minutes = max_days * day_minutes
+
+pub type Days = Int where 0 <= it <= max_days
+pub type Minutes = Int where 0 <= it <= month_minutes
+pub type TimeOfDay = Int where 0 <= it < day_minutes
+pub type ShiftLength = Int where 1 <= it <= day_minutes
+
+pub data Offer {
+  start: TimeOfDay,
+  length: ShiftLength,
+  is_night: Bool = false,
+  score: i32 = 0,
+  label: Text = "",
+}
+
+// Each default is a value that rules nothing out.
+pub data Limits {
+  rest: Minutes = 0,  // from the end of a shift to the start of the next
+  days_in_row: Days = max_days,
+  days_off: Days = 1,  // the shortest break between two runs of working days
+  nights: Days = max_days,
+  nights_in_row: Days = max_days,
+  min_worked: Minutes = 0,
+  max_worked: Minutes = month_minutes,
+}
+
+// offers[day] has the shifts that start on that day. Days count from 0.
+pub data Month { limits: Limits, offers: List<List<Offer>> } where 1 <= offers.size <= max_days
