@@ -1,0 +1,118 @@
+// Reads a month from the text format that README.md describes.
+import ./month { Days, Limits, Minutes, Month, Offer, TimeOfDay, day_minutes }
+
+pub table Problem | message: LogLine {
+  no_month        | "a month has to begin with `days N`, where N is from 1 to 31"
+  unknown_word    | "expected shift, rest, days-in-row, days-off, nights, nights-in-row or hours"
+  repeated        | "this was already given"
+  bad_count       | "expected one number from 0 to 31"
+  bad_rest        | "expected hours from 0 to 744, as in `rest 11` or `rest 10:30`"
+  bad_hours       | "expected the least and the most hours, from 0 to 744, as in `hours 150 162:30`"
+  hours_reversed  | "the least hours are more than the most"
+  bad_shift       | "expected `shift DAY HH:MM-HH:MM day|night SCORE [LABEL]`"
+  bad_day         | "that day isn't in the month"
+  bad_times       | "expected times from 00:00 to 23:59, as in 22:00-06:00"
+  bad_score       | "expected a whole score from -2147483648 to 2147483647"
+  bad_label       | "a label can't have control characters"
+}
+
+pub data ParseError { line_number: Int, problem: Problem }
+
+pub fn parse(text: Str) -> Month {
+  var draft: Draft? = none
+  for index, line in text.trim_prefix("\u{feff}").lines() {
+    words = line.cut('#').0.words().list()
+    if words.is_empty() { continue }
+    {
+      if edit draft is some(begun) { begun.add(words) } else { draft = Draft(words) }
+    } catch problem {
+      fail ParseError { line_number: index + 1, problem }
+    }
+  }
+
+  finished = draft else fail ParseError { line_number: 1, problem: :no_month }
+  Month { limits: finished.limits, offers: finished.offers.map(day => day.keys()) }
+}
+
+// A Set keeps its offers in the order that they were listed, which decides ties.
+type Draft { limits: Limits, offers: List<Set<Offer>>, given: Set<Text> }
+
+fn Draft.new(words: [Str]) -> Draft {
+  ["days", word] = words else fail Problem.no_month
+  days = parse_days(word) else fail Problem.no_month
+  if days == 0 { fail Problem.no_month }
+  Draft { limits: Limits {}, offers: List.filled(days, Set<Offer>()), given: Set() }
+}
+
+fn Draft.add(edit self, words: [Str]) {
+  name = words[0]
+  values = words[1..]
+  if name == "shift" { return @add_shift(values) }
+  if name == "days" or @given.has(name) { fail Problem.repeated }
+  match name {
+    "rest" => @limits.rest = parse_rest(values)
+    "days-in-row" => @limits.days_in_row = parse_count(values)
+    "days-off" => @limits.days_off = parse_count(values)
+    "nights" => @limits.nights = parse_count(values)
+    "nights-in-row" => @limits.nights_in_row = parse_count(values)
+    "hours" => (@limits.min_worked, @limits.max_worked) = parse_hours(values)
+    else => fail Problem.unknown_word
+  }
+
+  @given.add(name)
+}
+
+fn Draft.add_shift(edit self, values: [Str]) {
+  [day_word, times, kind, score_word, ..] = values else fail Problem.bad_shift
+  if kind != "day" and kind != "night" { fail Problem.bad_shift }
+  day = parse_days(day_word) else fail Problem.bad_day
+  if not 1 <= day <= @offers.size { fail Problem.bad_day }
+  (start, end) = parse_times(times) else fail Problem.bad_times
+  score = parse_score(score_word) else fail Problem.bad_score
+  label = values[4..].join(" ")
+  if label.char_list().any(c => c.is_unsafe_to_print()) { fail Problem.bad_label }
+
+  length = if end > start { end - start } else { end + day_minutes - start }
+  offer = Offer { start, length, is_night: kind == "night", score, label }
+
+  // An offer that's listed twice would double the count of the schedules that use it.
+  if @offers[day - 1].has(offer) { fail Problem.repeated }
+  @offers[day - 1].add(offer)
+}
+
+fn parse_count(values: [Str]) -> Days {
+  [word] = values else fail Problem.bad_count
+  parse_days(word) else fail Problem.bad_count
+}
+
+fn parse_rest(values: [Str]) -> Minutes {
+  [word] = values else fail Problem.bad_rest
+  parse_minutes(word) else fail Problem.bad_rest
+}
+
+fn parse_hours(values: [Str]) -> (Minutes, Minutes) {
+  [least_word, most_word] = values else fail Problem.bad_hours
+  least = parse_minutes(least_word) else fail Problem.bad_hours
+  most = parse_minutes(most_word) else fail Problem.bad_hours
+  if least > most { fail Problem.hours_reversed }
+  (least, most)
+}
+
+fn parse_days(word: Str) -> Days? { Days.of(try word.parse_digits(10)) }
+
+fn parse_score(word: Str) -> i32? { i32.of(try word.to_int()) }
+
+fn parse_times(word: Str) -> (TimeOfDay, TimeOfDay)? {
+  (start, end) = word.cut('-')
+  (try TimeOfDay.of(try parse_minutes(start)), try TimeOfDay.of(try parse_minutes(try end)))
+}
+
+// Reads hours, such as 8 or 7:30.
+fn parse_minutes(word: Str) -> Minutes? {
+  (hour_digits, rest) = word.cut(':')
+  minute_digits = rest else "00"
+  hours = try u16.of(try hour_digits.parse_digits(10))
+  minutes = try u8.of(try minute_digits.parse_digits(10))
+  if minute_digits.size != 2 or minutes >= 60 { return none }
+  Minutes.of(Int(hours) * 60 + minutes)
+}

@@ -1,0 +1,78 @@
+const full_example = """
+  # February, in part
+  days 3
+  rest 10:30
+  days-in-row 5
+  days-off 2
+  nights 6
+  nights-in-row 3
+  hours 8 16:15
+
+  shift 3 22:00-06:00 night -2 Berth  4  # This ends on the next day.
+  shift 1 06:00-14:30 day 5
+  shift 1 05:00-05:00 day 0
+  """
+
+test "it reads every kind of line" {
+  expect parse(full_example) == Month {
+    limits: Limits {
+      rest: 630,
+      days_in_row: 5,
+      days_off: 2,
+      nights: 6,
+      nights_in_row: 3,
+      min_worked: 480,
+      max_worked: 975,
+    },
+    offers: [
+      [Offer { start: 360, length: 510, score: 5 }, Offer { start: 300, length: 1440 }],
+      [],
+      [Offer { start: 1320, length: 480, is_night: true, score: -2, label: "Berth 4" }],
+    ],
+  }
+}
+
+test "limits are optional, and a file from Windows is fine" {
+  expect parse("\u{feff}days 1\r\n\r\n") == Month { limits: Limits {}, offers: [[]] }
+}
+
+test "the length of the month comes first" {
+  expect parse(each("", "days 0", "days 32", "days", "rest 11\ndays 3")) fails ParseError {
+    line_number: 1,
+    problem: :no_month,
+  }
+}
+
+fn problem_in(lines: Str) -> Problem? {
+  _ = parse("days 2\n{lines}") catch e { return e.problem }
+  none
+}
+
+test "a bad limit is refused" {
+  expect problem_in("night 3") == :unknown_word
+  expect problem_in(each("days 2", "rest 1\nrest 1")) == :repeated
+  expect problem_in(each("nights", "nights -1", "days-off 32", "nights 1 2")) == :bad_count
+  expect problem_in(each("rest 744:01", "rest 1:5", "rest 1:60", "rest 1.5")) == :bad_rest
+  expect problem_in(each("hours 8", "hours 0 99999999999999999999")) == :bad_hours
+  expect problem_in("hours 8:01 8") == :hours_reversed
+}
+
+test "a bad shift is refused" {
+  expect problem_in(each("shift 1 6-14 day", "shift 1 6-14 late 1")) == :bad_shift
+  expect problem_in("shift {each("0", "3", "x")} 6-14 day 1") == :bad_day
+  expect problem_in("shift 1 {each("06:00", "06:00-24:00", "-6")} day 1") == :bad_times
+  expect problem_in("shift 1 6-14 day {each("1.5", "2147483648")}") == :bad_score
+  expect problem_in("shift 1 6-14 day 1 \u{1b}[2J") == :bad_label
+  expect problem_in("shift 1 6-14 day 1\nshift 1 06:00-14:00 day 1") == :repeated
+}
+
+test "an error's line number counts blank lines and comments" {
+  expect parse("# a\n\ndays 1\n\nx") fails ParseError { line_number: 5, .. }
+}
+
+test "damaged input is read or refused, without a panic" (position: u16, new_byte: u8?) {
+  var input = copy full_example.bytes
+  index = Int(position) % input.size
+  if new_byte is some(byte) { input[index] = byte } else { input.truncate(index) }
+  _ = parse(input.utf8_lossy()) catch _ { return }
+}
