@@ -1,0 +1,147 @@
+// The choices that a worker has on each day, and the state that each of them leads to.
+import ./month { Days, Limits, Minutes, Month, ShiftLength, day_minutes, month_minutes }
+import ./state { State }
+
+// An offer, with its times counted from the start of the month.
+data Shift { start: Minutes, length: ShiftLength, is_night: Bool, score: i32, ready_after: Minutes }
+
+// The most that the offers from some day onward could use up.
+data Supply {
+  minutes: Minutes = 0,
+  nights: Days = 0,
+  days_in_row: Days = 0,
+  nights_in_row: Days = 0,
+}
+
+// One day's choices. Choice 0 is a day off, and choice n is the day's nth offer.
+pub type Moves {
+  limits: Limits,
+  shifts: List<Shift>,
+  later: Supply,  // from tomorrow on
+  ready_tomorrow: Minutes,
+  ready_after_break: Minutes,  // for a break that begins today
+  work_owes_break: Bool,
+}
+
+pub fn Moves.new(month: Month, day: Days) -> Moves {
+  limits = month.limits
+  starts = sorted_starts(month, day + 1)
+  shifts = month.offers[day].map(offer => {
+    start = day * day_minutes + offer.start
+    ready_after = first_start(starts, start + offer.length + limits.rest)
+    Shift { start, length: offer.length, is_night: offer.is_night, score: offer.score, ready_after }
+  })
+
+  Moves {
+    limits,
+    shifts,
+    later: supply_from(month, day + 1),
+    ready_tomorrow: first_start(starts, 0),
+    ready_after_break: first_start(starts, (day + limits.days_off) * day_minutes),
+    work_owes_break: limits.days_off > 1 and not starts.is_empty(),
+  }
+}
+
+pub fn first_state(limits: Limits) -> State {
+  State {
+    ready: 0,
+    worked: 0,
+    nights_left: limits.nights,
+    days_in_row_left: limits.days_in_row,
+    nights_in_row_left: limits.nights_in_row,
+    owes_break: false,
+  }
+}
+
+// Calls visit with each choice that the limits allow, its score, and the state that it leads to.
+// After the last day, every valid schedule is in the same state, and no other has a state at all.
+pub inline fn Moves.each_move(self, from: State, visit: fn(Size, i32, State)) {
+  if @can_reach_target(from.worked) { visit(0, 0, @trim(@after_day_off(from))) }
+  for index, shift in @shifts {
+    if @allows(from, shift) {
+      visit(index + 1, shift.score, @trim(@after_shift(from, shift)))
+    }
+  }
+}
+
+inline fn Moves.allows(self, from: State, shift: Shift) -> Bool {
+  worked = from.worked + shift.length
+  shift.start >= from.ready
+    and from.days_in_row_left > 0
+    and (not shift.is_night or (from.nights_left > 0 and from.nights_in_row_left > 0))
+    and worked <= @limits.max_worked
+    and @can_reach_target(worked)
+}
+
+inline fn Moves.can_reach_target(self, worked: Minutes) -> Bool {
+  worked + @later.minutes >= @limits.min_worked
+}
+
+inline fn Moves.after_day_off(self, from: State) -> State {
+  State {
+    ..from,
+    ready: max(from.ready, if from.owes_break { @ready_after_break } else { @ready_tomorrow }),
+    days_in_row_left: @limits.days_in_row,
+    nights_in_row_left: @limits.nights_in_row,
+    owes_break: false,
+  }
+}
+
+inline fn Moves.after_shift(self, from: State, shift: Shift) -> State {
+  State {
+    ready: shift.ready_after,
+    worked: from.worked + shift.length,
+    nights_left: from.nights_left - Int(shift.is_night),
+    days_in_row_left: from.days_in_row_left - 1,
+    nights_in_row_left: if shift.is_night {
+      from.nights_in_row_left - 1
+    } else {
+      @limits.nights_in_row
+    },
+    owes_break: @work_owes_break,
+  }
+}
+
+// Forgets any allowance that the rest of the month couldn't use, so that more histories merge.
+inline fn Moves.trim(self, state: State) -> State {
+  is_sure_of_target = @limits.min_worked <= state.worked <= @limits.max_worked - @later.minutes
+  nights_left = min(state.nights_left, @later.nights)
+  State {
+    ..state,
+    worked: if is_sure_of_target { @limits.min_worked } else { state.worked },
+    nights_left,
+    days_in_row_left: min(state.days_in_row_left, @later.days_in_row),
+    nights_in_row_left: min(min(state.nights_in_row_left, @later.nights_in_row), nights_left),
+  }
+}
+
+fn supply_from(month: Month, first_day: Days) -> Supply {
+  var supply = Supply {}
+  for offers in reverse month.offers[first_day..] {
+    has_night = offers.any(offer => offer.is_night)
+    supply = Supply {
+      minutes: supply.minutes + (offers.map(offer => Int(offer.length)).max() else 0),
+      nights: supply.nights + Int(has_night),
+      days_in_row: if offers.is_empty() { 0 } else { supply.days_in_row + 1 },
+      nights_in_row: if has_night { supply.nights_in_row + 1 } else { 0 },
+    }
+  }
+
+  supply
+}
+
+fn sorted_starts(month: Month, first_day: Days) -> List<Minutes> {
+  var starts = List<Minutes>()
+  for day in first_day..month.offers.size {
+    for offer in month.offers[day] { starts.push(day * day_minutes + offer.start) }
+  }
+
+  starts.sort()
+  starts
+}
+
+// Rounds a time up to the next start of a shift, or to the end of the longest month if there's
+// none. Rests that end between the same two starts rule out the same shifts, so they merge.
+fn first_start(starts: [Minutes], earliest: Int) -> Minutes {
+  starts.get(starts.partition_point(start => start < earliest)) else month_minutes
+}

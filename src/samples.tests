@@ -1,0 +1,51 @@
+// Months to test with, and the slow way to find their schedules.
+import random
+import ./month { Limits, Month, Offer, day_minutes }
+import ./schedule { Schedule }
+
+// A month that's short enough to try every schedule. Its times are multiples of four hours, give or
+// take a minute, so that limits are often met exactly or just missed.
+pub fn small_month(seed: u64) -> Month {
+  var rng = random.new(seed), limits = Limits {}
+  days = rng.between(1, 7)
+  if rng.chance(0.6) { limits.rest = rng.below(14) * 240 }
+  if rng.chance(0.5) { limits.days_in_row = rng.below(5) }
+  if rng.chance(0.5) { limits.days_off = rng.below(4) }
+  if rng.chance(0.5) { limits.nights = rng.below(4) }
+  if rng.chance(0.5) { limits.nights_in_row = rng.below(3) }
+  if rng.chance(0.5) { limits.min_worked = rng.below(days * 2) * 240 }
+  if rng.chance(0.5) {
+    limits.max_worked = limits.min_worked + rng.below(days * 2) * 240
+  }
+
+  var offers = List.filled(days, List<Offer>())
+  for edit day in offers {
+    for index in 0..rng.below(4) {
+      day.push(Offer {
+        start: rng.below(6) * 240 + Int(rng.chance(0.2)),
+        length: rng.between(1, if rng.chance(0.8) { 3 } else { 6 }) * 240 - Int(rng.chance(0.2)),
+        is_night: rng.chance(0.4),
+        score: i32(rng.between(-2, 3)),
+        label: "offer {index + 1}",
+      })
+    }
+  }
+
+  Month { limits, offers }
+}
+
+// Every list of choices for these days, in the order that breaks ties. Choice 0 is a day off.
+pub fn all_choices(offers: [List<Offer>]) -> List<List<Int>> {
+  var lists: List<List<Int>> = [[]]
+  for day in offers {
+    lists = lists.flat_map(list => List.filled_by(day.size + 1, choice => list + [Int(choice)]))
+  }
+
+  lists
+}
+
+pub fn schedule_of(month: Month, choices: [Int]) -> Schedule {
+  Schedule {
+    shifts: List.filled_by(choices.size, day => copy month.offers[day].get(choices[day] - 1)),
+  }
+}
