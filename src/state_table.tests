@@ -1,0 +1,50 @@
+import big { Nat }
+import ./month { Limits, Month }
+
+fn one_history(score: i32) -> Tally<1> {
+  layout = tally.Layout(Month { limits: Limits {}, offers: [[]] })
+  tally.empty_history<1>().extended(layout.fields[0], 0, score)
+}
+
+// The best score and the count for each key.
+type Contents = Map<Key, (Int, Nat)>
+
+fn contents(states: StateTable<1>) -> Contents {
+  var found = Contents()
+  _ = states.all((key, kept) => {
+    expect not found.has(key)
+    found[key] = (kept.score, kept.history_count())
+    true
+  })
+
+  expect found.size == states.size
+  found
+}
+
+type Step = reset(u8) | carry_on
+
+// Keys and capacities are small, so that keys repeat, tables fill and probes wrap around.
+test "it holds what a Map would, up to its capacity" (
+  seed: u64,
+  rounds: List<(Step, List<(u8, i8)>)>,
+) {
+  var states = new<1>(seed), model = Contents()
+  for (step, additions) in rounds {
+    if step is :reset(capacity) {
+      states.reset(capacity % 16)
+      model = Contents()
+    }
+
+    for (byte, score) in additions {
+      key = Key(byte % 24 + 1)
+      fits = model.has(key) or model.size < states.capacity
+      expect states.add(key, one_history(score)) == fits
+      if not fits { continue }
+      (best, count) = model.get(key) else (Int(score), Nat.zero())
+      model[key] = (max(best, score), count.add(Nat.from_u64(1)))
+    }
+
+    expect contents(states) == model
+    expect (states.first() is none) == model.is_empty()
+  }
+}
