@@ -1,0 +1,59 @@
+import ./month { Limits, Offer }
+import ./samples { all_choices, schedule_of, small_month }
+
+// The plain version tries every schedule. They come in the order that breaks ties.
+fn plain_plan(month: Month) -> (Schedule?, Nat) {
+  var best: Schedule? = none, count: u64 = 0
+  for choices in all_choices(month.offers) {
+    schedule = schedule_of(month, choices)
+    if not schedule.is_valid(month) { continue }
+    count += 1
+    if best is not some(so_far) or schedule.score() > so_far.score() { best = schedule }
+  }
+
+  (best, Nat.from_u64(count))
+}
+
+test "it agrees with trying every schedule" (seed: u64) {
+  month = small_month(seed)
+  found = plan(month)
+  expect (found.best, found.schedule_count) == plain_plan(month)
+}
+
+test "the widest tally gives the same answer" (seed: u64) {
+  month = small_month(seed)
+  expect search<31>(month, Layout(month)) == plan(month)
+}
+
+// Every day has the same offers, and the last of them scores most.
+fn even_month(limits: Limits, offers_a_day: Size) -> Month {
+  offers =
+    List.filled_by(offers_a_day, index => Offer { start: 360, length: 480, score: i32(index + 1) })
+  Month { limits, offers: List.filled(31, offers) }
+}
+
+test "with no limits every schedule counts, at each size of tally" {
+  offers_a_day = each(0, 1, 3, 4, 15, 16, 127, 128, 1000)
+  found = plan(even_month(Limits {}, offers_a_day))
+  expect found.schedule_count == Nat.from_u64(u64(offers_a_day + 1)).pow(31)
+  expect found.best?.score() == 31 * offers_a_day and found.largest_table == 1
+}
+
+test "twenty shifts in a month can be chosen in 31-choose-20 ways" {
+  found = plan(even_month(Limits { min_worked: 20 * 480, max_worked: 20 * 480 }, 9))
+  expect found.schedule_count == Nat.from_u64(84_672_315).mul(Nat.from_u64(9).pow(20))
+  expect found.largest_table == 12
+}
+
+test "the longest month, with the longest shifts and the most extreme scores" {
+  score = each(i32.min_value(), i32.max_value())
+  offer = Offer { start: 1439, length: 1440, is_night: true, score }
+  found = plan(Month { limits: Limits { min_worked: 744 * 60 }, offers: List.filled(31, [offer]) })
+  expect found.best?.score() == 31 * Int(score) and found.schedule_count == Nat.from_u64(1)
+}
+
+test "the longest rest, or the longest break, leaves one shift or one run" {
+  expect plan(even_month(Limits { rest: 744 * 60 }, 1)).schedule_count == Nat.from_u64(1 + 31)
+  expect plan(even_month(Limits { days_off: 31 }, 1)).schedule_count
+    == Nat.from_u64(1 + 31 * 32 / 2)
+}
