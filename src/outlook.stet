@@ -1,0 +1,42 @@
+// The most that the rest of a month could add to a score, if only the target hours mattered.
+//
+// This ranks states when some have to be dropped. A score alone would favor the histories that have
+// used up their hours early, or that have skipped shifts which they can't do without.
+import ./month { Days, Minutes, Month, Offer }
+
+const hopeless = Int.min_value()
+
+// gains[day][worked] is for the start of that day. The last row is for the end of the month.
+pub type Outlook { gains: List<List<Int>> }
+
+pub fn Outlook.new(month: Month) -> Outlook {
+  limits = month.limits
+  var gains: List<List<Int>> = [
+    List.filled_by(limits.max_worked + 1, worked => if worked >= limits.min_worked {
+      0
+    } else {
+      hopeless
+    }),
+  ]
+
+  for offers in reverse month.offers { gains.insert(0, day_before(gains[0], offers)) }
+  Outlook { gains }
+}
+
+// Returns the lowest Int if no choice of shifts could meet the target hours.
+pub inline fn Outlook.best_total(self, day: Days, worked: Minutes, score: Int) -> Int {
+  gain = @gains[day][worked]
+  if gain == hopeless { hopeless } else { score + gain }
+}
+
+fn day_before(tomorrow: [Int], offers: [Offer]) -> List<Int> {
+  var today = copy tomorrow
+  for offer in offers {
+    for worked in 0..tomorrow.size - offer.length {
+      gain = tomorrow[worked + offer.length]
+      if gain != hopeless { today[worked] = max(today[worked], gain + offer.score) }
+    }
+  }
+
+  today
+}
