@@ -1,10 +1,18 @@
 // A flat hash table from keys to tallies, with linear probing. Each slot holds its own tally, so
 // adding a history touches one place in memory. It never grows by itself, since rehashing would
 // hold two copies at once, and that could break the memory limit.
+import sorted
+import ./month { max_days }
 import ./state { Key }
 import ./tally { Tally }
 
 const no_key: Key = 0
+const sample_size = 255
+
+// With less room, there would be no worse half to drop.
+pub const min_capacity = 2
+
+pub type TallyWords = Int where 1 <= it <= max_days
 
 data Slot<words> { key: Key, tally: Tally<words> }
 
@@ -48,6 +56,42 @@ pub inline fn StateTable.add(edit self, key: Key, added: Tally<words>) -> Bool {
   true
 }
 
+// Drops about half of the keys, those with the lower ranks. At least one goes and one stays.
+pub fn StateTable.drop_worse_half(edit self, rank: fn(Key, Int) -> Int) {
+  require @size >= min_capacity
+
+  // Slots are in the order of a hash, so the first few are a fair sample.
+  var sample = List<(Int, u64)>()
+  _ = @all((key, kept) => {
+    sample.push((rank(key, kept.score), tiebreak(key)))
+    sample.size < sample_size
+  })
+
+  middle = sample.size / 2
+  sorted.select_nth(edit sample, middle, (a, b) => a < b)
+  median = sample[middle]
+  @retain((key, score) => (rank(key, score), tiebreak(key)) >= median)
+}
+
+// Takes out each key in turn, and puts back those that stay. It starts at an empty slot, which no
+// probe crosses, so a key only ever moves into slots that have already been visited.
+inline fn StateTable.retain(edit self, keep: fn(Key, Int) -> Bool) {
+  var at = @find_slot(no_key)
+  for _ in 0..@slots.size {
+    at = @slot_after(at)
+    key = replace(edit @slots[at].key, no_key)
+    if key == no_key { continue }
+    if keep(key, @slots[at].tally.score) {
+      @slots[@find_slot(key)] = Slot { key, tally: @slots[at].tally }
+    } else {
+      @size -= 1
+    }
+  }
+}
+
+// The factor is odd, so no two keys tie. It scatters them, so no kind of state always loses.
+inline fn tiebreak(key: Key) -> u64 { key *% 0xd6e8_feb8_6659_fd93 }
+
 // Visits the keys until visit returns false. Returns true if it never did.
 pub inline fn StateTable.all(self, visit: fn(Key, Tally<words>) -> Bool) -> Bool {
   for slot in @slots {
@@ -85,5 +129,21 @@ pub inline fn hash(bits: u64) -> u64 {
 
 // A quarter of the slots stay empty, so that a probe soon ends.
 fn slots_for(capacity: Size) -> Int { capacity + capacity / 3 + 1 }
+
+// A slot has a key, a score, a history and a count.
+fn slot_bytes(words: TallyWords) -> Int { 8 * (2 + 2 * words) }
+
+pub fn bytes_for(capacity: Size, words: TallyWords) -> Int {
+  slots_for(capacity) * slot_bytes(words)
+}
+
+// Returns the most keys that a table can hold in this many bytes.
+pub fn capacity_within(bytes: Size, words: TallyWords) -> Size {
+  claim result == 0 or bytes_for(result, words) <= bytes
+  claim bytes_for(result + 1, words) > bytes
+
+  slots = bytes / slot_bytes(words)
+  if slots == 0 { 0 } else { (3 * slots - 1) / 4 }
+}
 
 fn empty_slot<words>() -> Slot<words> { Slot { key: no_key, tally: tally.no_histories<words>() } }

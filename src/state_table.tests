@@ -48,3 +48,31 @@ test "it holds what a Map would, up to its capacity" (
     expect (states.first() is none) == model.is_empty()
   }
 }
+
+fn filled_table(seed: u64, scores: [i32]) -> StateTable<1> {
+  var states = new<1>(seed)
+  states.reset(scores.size)
+  for index, score in scores { expect states.add(Key(index + 1), one_history(score)) }
+  states
+}
+
+test "a drop keeps the better keys whole, and they can still be found" (seed: u64, more: List<i8>) {
+  var states = filled_table(seed, ([i8(0), 0] + more).map(score => i32(score % 4)))
+  before = contents(states)
+  states.drop_worse_half((_, score) => score)
+  after = contents(states)
+  expect 0 < after.size < before.size
+  for key, kept in after {
+    expect before.get(key) == kept
+    expect before.all((other, dropped) => after.has(other) or dropped.0 <= kept.0)
+    expect states.add(key, one_history(0)) and states.size == after.size
+  }
+}
+
+test "a large table loses about half, even if every rank is the same" {
+  spread = each(1, 1000)
+  var states =
+    filled_table(each(u64(0), hash(1)), List.filled_by(10_000, index => i32(index % spread)))
+  states.drop_worse_half((_, score) => score)
+  expect 4000 < states.size < 6000
+}
