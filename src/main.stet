@@ -1,8 +1,9 @@
-// dockplan [FILE]
+// dockplan [--memory SIZE] [FILE]
 //
 // Reads a month of offers and limits, and prints the worker's best schedule.
 import cli
 import io
+import settings { SizeBase }
 import ./month_file
 import ./report
 import ./search
@@ -10,32 +11,38 @@ import ./search
 // Finds a dockworker's best shift pattern among a month of offers.
 data Options {
   file: cli.FileOrDash?,  // the month to plan, or else standard input
+  memory: Text = "1G",    // the most that the two tables may take, such as 64M
 }
 
-Options is cli.Cli { file as "FILE" }
+Options is cli.Cli { file as "FILE", memory as "--memory SIZE" }
 
-table Exit    | code: u8 {
-  optimal     | 0
-  no_schedule | 1
-  bad_input   | 2
-  output_lost | 4
-}
+// The other exit codes are in report.Verdict.
+const bad_input: u8 = 2
+const output_lost: u8 = 4
+
+fn parse_memory(text: Str) -> Size? { Size.of(try SizeBase.binary.parse_size(text)) }
 
 fn main() -> u8 {
   options = cli.read<Options>("dockplan") catch e { return cli.report(e) }
+  memory_limit = parse_memory(options.memory)
+    else return io.report(bad_input, "dockplan: --memory takes a size, such as 500K, 64M or 2G")
+
   input = io.reader_or_stdin(options.file?.path()).read_all() catch e {
-    return io.report(Exit.bad_input.code, "dockplan: {e}")
+    return io.report(bad_input, "dockplan: {e}")
   }
 
-  text = input.utf8() else return io.report(Exit.bad_input.code, "dockplan: the input isn't UTF-8")
+  text = input.utf8() else return io.report(bad_input, "dockplan: the input isn't UTF-8")
   month = month_file.parse(text) catch e {
-    return io.report(Exit.bad_input.code, "dockplan: line {e.line_number}: {e.problem.message}")
+    return io.report(bad_input, "dockplan: line {e.line_number}: {e.problem.message}")
   }
 
-  plan = search.plan(month)
+  plan = search.plan(month, memory_limit) catch e {
+    return io.report(bad_input, "dockplan: --memory has to be at least {e.least_bytes} bytes")
+  }
+
   io.write_stdout(report.text(plan)) catch e {
-    return io.report(Exit.output_lost.code, "dockplan: output was lost: {e}")
+    return io.report(output_lost, "dockplan: output was lost: {e}")
   }
 
-  if plan.best is none { Exit.no_schedule.code } else { Exit.optimal.code }
+  report.verdict(plan).exit_code
 }

@@ -26,7 +26,7 @@ const best_weekend = """
   hours:           16:30
   nights:          1
   valid schedules: 7
-  largest table:   4 states
+  largest table:   4 states (needs --memory 1K)
 
   """
 
@@ -50,8 +50,58 @@ test "it says so when no schedule is valid" with scenarios {
   with_tool(() => {
     expect run_command("", input: "days 1\nhours 9 10\nshift 1 6-14 day 1") == CommandResult {
       exit_code: 1,
-      stdout: "No valid schedule exists\n\nvalid schedules: 0\nlargest table:   1 state\n",
+      stdout: "No valid schedule exists\n\nvalid schedules: 0\nlargest table:   1 state (needs --memory 1K)\n",
     }
+  })
+}
+
+test "a schedule isn't called optimal if states were dropped" with scenarios {
+  with_tool(() => {
+    run = run_command("weekend --memory 192")
+    expect run.exit_code == 3 and not run.stdout.lower_ascii().contains("optimal")
+    expect run.stdout.starts_with("Best schedule found (states were dropped")
+    expect run.stdout.contains("valid schedules: at least ")
+    expect run.stdout.ends_with(
+      " (incomplete)\nlargest table:   more than 2 states (needs more --memory)\n"
+    )
+  })
+}
+
+// Day 1's short shifts score more, but leave too little rest for the shift that they need on day 2.
+const trap = """
+  days 2
+  rest 11
+  hours 10 10
+  shift 1 00:00-10:00 day 0
+  shift 1 20:00-22:00 day 5
+  shift 1 20:00-23:00 day 5
+  shift 1 19:00-23:00 day 5
+  shift 2 00:00-08:00 day 5
+  shift 2 00:00-07:00 day 5
+  shift 2 00:00-06:00 day 5
+  """
+
+test "a month isn't called impossible if its only schedule was dropped" with scenarios {
+  with_tool(() => {
+    expect run_command("", input: trap).stdout.contains("valid schedules: 1\n")
+    expect run_command("--memory 192", input: trap) == CommandResult {
+      exit_code: 3,
+      stdout: """
+        No schedule found (states were dropped, so one may exist)
+
+        valid schedules: at least 0 (incomplete)
+        largest table:   more than 2 states (needs more --memory)
+
+        """,
+    }
+  })
+}
+
+test "a bad memory limit is refused" with scenarios {
+  with_tool(() => {
+    expect run_command("weekend --memory lots")
+      == refusal("--memory takes a size, such as 500K, 64M or 2G")
+    expect run_command("weekend --memory 191") == refusal("--memory has to be at least 192 bytes")
   })
 }
 

@@ -3,17 +3,38 @@ import ./month { Offer, day_minutes }
 import ./schedule { Schedule }
 import ./search { Plan }
 
-pub fn text(plan: Plan) -> Text {
-  var out = ""
-  if plan.best is some(best) {
-    out.add("Optimal schedule\n\n")
-    add_schedule(edit out, best)
+pub table Verdict | heading: Str               | exit_code: u8 {
+  optimal         | "Optimal schedule"         | 0
+  impossible      | "No valid schedule exists" | 1
+  unsure          | "Best schedule found (states were dropped, so a better one may exist)" | 3
+  none_found      | "No schedule found (states were dropped, so one may exist)" | 3
+}
+
+pub fn verdict(plan: Plan) -> Verdict {
+  claim (result is :optimal | :impossible) == plan.is_complete
+  claim (result is :optimal | :unsure) == (plan.best is not none)
+
+  if plan.is_complete {
+    if plan.best is none { :impossible } else { :optimal }
   } else {
-    out.add("No valid schedule exists\n\n")
+    if plan.best is none { :none_found } else { :unsure }
+  }
+}
+
+pub fn text(plan: Plan) -> Text {
+  var out = "{verdict(plan).heading}\n\n"
+  if plan.best is some(best) { add_schedule(edit out, best) }
+
+  count = "{plan.schedule_count}".with_commas()
+  states = plan.largest_table.with_noun("state", "states")
+  if plan.is_complete {
+    out.add("valid schedules: {count}\n")
+    out.add("largest table:   {states} (needs --memory {plan.table_bytes.ceil_div(1024)}K)\n")
+  } else {
+    out.add("valid schedules: at least {count} (incomplete)\n")
+    out.add("largest table:   more than {states} (needs more --memory)\n")
   }
 
-  out.add("valid schedules: {"{plan.schedule_count}".with_commas()}\n")
-  out.add("largest table:   {plan.largest_table.with_noun("state", "states")}\n")
   out
 }
 

@@ -1,6 +1,14 @@
 import ./month { Limits, Offer }
 import ./samples { all_choices, schedule_of, small_month }
 
+const plenty = 1 << 30
+
+fn exact_plan(month: Month) -> Plan {
+  found = plan(month, plenty)
+  expect found.is_complete
+  found
+}
+
 // The plain version tries every schedule. They come in the order that breaks ties.
 fn plain_plan(month: Month) -> (Schedule?, Nat) {
   var best: Schedule? = none, count: u64 = 0
@@ -16,13 +24,42 @@ fn plain_plan(month: Month) -> (Schedule?, Nat) {
 
 test "it agrees with trying every schedule" (seed: u64) {
   month = small_month(seed)
-  found = plan(month)
+  found = exact_plan(month)
   expect (found.best, found.schedule_count) == plain_plan(month)
 }
 
 test "the widest tally gives the same answer" (seed: u64) {
   month = small_month(seed)
-  expect search<31>(month, Layout(month)) == plan(month)
+  wide = search<31>(month, Layout(month), plenty)
+  expect wide == Plan { ..exact_plan(month), table_bytes: wide.table_bytes }
+}
+
+test "the memory that a plan reports is enough, and a byte less isn't" (seed: u64) {
+  month = small_month(seed)
+  exact = exact_plan(month)
+  expect plan(month, exact.table_bytes) == exact
+  if exact.largest_table > min_capacity {
+    expect not plan(month, exact.table_bytes - 1).is_complete
+  } else {
+    expect plan(month, exact.table_bytes - 1) fails TooLittleMemory { least_bytes: 192 }
+  }
+}
+
+test "with any less memory, the plan is incomplete and promises nothing false" (seed: u64) {
+  month = small_month(seed)
+  exact = exact_plan(month)
+  for limit in 192..exact.table_bytes by 64 {
+    found = plan(month, limit)
+    expect not found.is_complete and found.table_bytes <= limit
+    expect found.largest_table < exact.largest_table
+    expect found.schedule_count.compare(exact.schedule_count) <= 0
+    expect found.schedule_count.is_zero() == (found.best is none)
+    if found.best is some(best) {
+      expect best.is_valid(month)
+        and exact.best is some(optimal)
+        and best.score() <= optimal.score()
+    }
+  }
 }
 
 // Every day has the same offers, and the last of them scores most.
@@ -34,13 +71,13 @@ fn even_month(limits: Limits, offers_a_day: Size) -> Month {
 
 test "with no limits every schedule counts, at each size of tally" {
   offers_a_day = each(0, 1, 3, 4, 15, 16, 127, 128, 1000)
-  found = plan(even_month(Limits {}, offers_a_day))
+  found = exact_plan(even_month(Limits {}, offers_a_day))
   expect found.schedule_count == Nat.from_u64(u64(offers_a_day + 1)).pow(31)
   expect found.best?.score() == 31 * offers_a_day and found.largest_table == 1
 }
 
 test "twenty shifts in a month can be chosen in 31-choose-20 ways" {
-  found = plan(even_month(Limits { min_worked: 20 * 480, max_worked: 20 * 480 }, 9))
+  found = exact_plan(even_month(Limits { min_worked: 20 * 480, max_worked: 20 * 480 }, 9))
   expect found.schedule_count == Nat.from_u64(84_672_315).mul(Nat.from_u64(9).pow(20))
   expect found.largest_table == 12
 }
@@ -48,12 +85,13 @@ test "twenty shifts in a month can be chosen in 31-choose-20 ways" {
 test "the longest month, with the longest shifts and the most extreme scores" {
   score = each(i32.min_value(), i32.max_value())
   offer = Offer { start: 1439, length: 1440, is_night: true, score }
-  found = plan(Month { limits: Limits { min_worked: 744 * 60 }, offers: List.filled(31, [offer]) })
+  found =
+    exact_plan(Month { limits: Limits { min_worked: 744 * 60 }, offers: List.filled(31, [offer]) })
   expect found.best?.score() == 31 * Int(score) and found.schedule_count == Nat.from_u64(1)
 }
 
 test "the longest rest, or the longest break, leaves one shift or one run" {
-  expect plan(even_month(Limits { rest: 744 * 60 }, 1)).schedule_count == Nat.from_u64(1 + 31)
-  expect plan(even_month(Limits { days_off: 31 }, 1)).schedule_count
+  expect exact_plan(even_month(Limits { rest: 744 * 60 }, 1)).schedule_count == Nat.from_u64(1 + 31)
+  expect exact_plan(even_month(Limits { days_off: 31 }, 1)).schedule_count
     == Nat.from_u64(1 + 31 * 32 / 2)
 }
