@@ -42,84 +42,108 @@ pub fn plan(month: Month, memory_limit: Size) -> Plan {
   found
 }
 
-type Search<words> {
-  month: read Month,
-  max_capacity: Size,
-  today: StateTable<words>,
-  tomorrow: StateTable<words>,
-  outlook: Outlook? = none,  // It's only worked out if states have to be dropped.
-  has_dropped: Bool = false,
-}
-
 fn search<words>(month: Month, layout: Layout, memory_limit: Size) -> Plan {
   max_capacity = state_table.capacity_within(memory_limit / 2, words)
   if max_capacity < min_capacity {
     fail TooLittleMemory { least_bytes: bytes_for_two(0, words) }
   }
 
-  var run = Search {
-    month,
-    max_capacity,
-    today: state_table.new<words>(state_table.hash(1)),
-    tomorrow: state_table.new<words>(state_table.hash(2)),
-  }
+  var budget = Budget { month, max_capacity }
+  var today = state_table.new<words>(state_table.hash(1))
+  var tomorrow = state_table.new<words>(state_table.hash(2))
+  today.reset(1)
+  _ = today.add(moves.first_state(month.limits).key(), tally.empty_history<words>())
 
-  run.today.reset(1)
-  _ = run.today.add(moves.first_state(month.limits).key(), tally.empty_history<words>())
-
-  var most_states = run.today.size
-  for day, field in layout.fields {
-    run.advance(day, field)
-    most_states = max(most_states, run.today.size)
+  var most_states = today.size
+  for index, field in layout.fields {
+    fill(edit tomorrow, today, Day { index, field, moves: Moves(month, index) }, edit budget)
+    swap(edit today, edit tomorrow)
+    most_states = max(most_states, today.size)
   }
 
   // Every valid schedule ends in the same state.
-  last = run.today.first()
-  largest_table = if run.has_dropped { max_capacity } else { most_states }
+  last = today.first()
+  largest_table = if budget.has_dropped { max_capacity } else { most_states }
   Plan {
     best: last.map(kept => unpack_schedule(month, layout, kept)),
     schedule_count: last.map(kept => kept.history_count()) else Nat.zero(),
-    is_complete: not run.has_dropped,
+    is_complete: not budget.has_dropped,
     largest_table,
     table_bytes: bytes_for_two(largest_table, words),
   }
 }
 
-// Guesses how large tomorrow's table has to be, and starts the day again if it was too small.
-fn Search.advance(edit self, day: Days, field: Field) {
-  moves = Moves(@month, day)
+data Day { index: Days, field: Field, moves: Moves }
 
+// Guesses how large tomorrow's table has to be, and starts the day again if it was too small.
+fn fill<words>(
+  edit tomorrow: StateTable<words>,
+  today: StateTable<words>,
+  day: Day,
+  edit budget: Budget,
+) {
   // Rounding to a power of two lets most days reuse the table's memory.
-  var capacity = 1 << u64(@today.size + @today.size / 2).bit_width()
+  var capacity = 1 << u64(today.size + today.size / 2).bit_width()
   loop {
-    @tomorrow.reset(min(capacity, @max_capacity))
-    if @try_fill(day, moves, field) { break }
+    tomorrow.reset(min(capacity, budget.max_capacity))
+    if try_fill(edit tomorrow, today, day, edit budget) { return }
     capacity *= 4
   }
-
-  swap(edit @today, edit @tomorrow)
 }
 
+// A large table isn't in the cache, so moves wait in a batch while their slots are fetched.
+const batch_size = 64
+
 // Returns false if tomorrow's table is too small, and the memory limit allows a larger one.
-fn Search.try_fill(edit self, day: Days, moves: Moves, field: Field) -> Bool {
-  @today.all((key, kept) => {
-    var fits = true
-    moves.each_move(State.of_key(key), (choice, score, next) => {
-      while fits and not @tomorrow.add(next.key(), kept.extended(field, choice, score)) {
-        fits = @tomorrow.capacity == @max_capacity
-        if fits {
-          @has_dropped = true
-          if @outlook is none { @outlook = Outlook(@month) }
-          outlook = @outlook else panic("it was just set")
-          @tomorrow.drop_worse_half(
-            (held, total) => outlook.best_total(day + 1, State.of_key(held).worked, total)
-          )
-        }
-      }
+fn try_fill<words>(
+  edit tomorrow: StateTable<words>,
+  today: StateTable<words>,
+  day: Day,
+  edit budget: Budget,
+) -> Bool {
+  var batch = List<(Key, Tally<words>)>()
+  fits = today.all((key, kept) => {
+    day.moves.each_move(State.of_key(key), (choice, score, next) => {
+      tomorrow.prefetch(next.key())
+      batch.push((next.key(), kept.extended(day.field, choice, score)))
     })
 
-    fits
+    batch.size < batch_size or add_batch(edit tomorrow, edit batch, day, edit budget)
   })
+
+  fits and add_batch(edit tomorrow, edit batch, day, edit budget)
+}
+
+fn add_batch<words>(
+  edit tomorrow: StateTable<words>,
+  edit batch: List<(Key, Tally<words>)>,
+  day: Day,
+  edit budget: Budget,
+) -> Bool {
+  for (key, added) in batch {
+    while not tomorrow.add(key, added) {
+      if tomorrow.capacity < budget.max_capacity { return false }
+      budget.drop_states(edit tomorrow, day.index + 1)
+    }
+  }
+
+  batch.clear()
+  true
+}
+
+// What the memory limit allows, and what it has cost.
+type Budget {
+  month: read Month,
+  max_capacity: Size,
+  has_dropped: Bool = false,
+  outlook: Outlook? = none,  // It's only worked out if states have to be dropped.
+}
+
+fn Budget.drop_states<words>(edit self, edit states: StateTable<words>, day: Days) {
+  outlook = @outlook.take() else Outlook(@month)
+  states.drop_worse_half((key, score) => outlook.best_total(day, State.of_key(key).worked, score))
+  @outlook = outlook
+  @has_dropped = true
 }
 
 fn bytes_for_two(states: Size, words: state_table.TallyWords) -> Int {

@@ -56,6 +56,9 @@ pub inline fn StateTable.add(edit self, key: Key, added: Tally<words>) -> Bool {
   true
 }
 
+// Starts to fetch the memory that adding this key will touch.
+pub inline fn StateTable.prefetch(self, key: Key) { @slots.prefetch(@home_slot(key)) }
+
 // Drops about half of the keys, those with the lower ranks. At least one goes and one stays.
 pub fn StateTable.drop_worse_half(edit self, rank: fn(Key, Int) -> Int) {
   require @size >= min_capacity
