@@ -24,6 +24,7 @@ pub data TooLittleMemory { least_bytes: Int }
 // The memory limit is in bytes, and each table may have half of it.
 pub fn plan(month: Month, memory_limit: Size) -> Plan {
   claim if succeeds and result.best is some(best) { best.is_valid(month) }
+  claim if succeeds and result.is_complete { StateTable.drop_worse_half never called }
 
   // The search is compiled for a few sizes of tally, so that its slots have a fixed size.
   layout = Layout(month)
