@@ -63,5 +63,5 @@ fn first_offers_merge(limits: Str) -> Bool {
 
 test "histories merge when their differences can't matter any more" {
   expect first_offers_merge(each("", "rest 14", "rest 17", "nights 2", "hours 8 25"))
-  expect not first_offers_merge(each("rest 14:01", "nights 1", "hours 8 24", "hours 9 25"))
+  expect not first_offers_merge(each("rest 14:01", "nights 1", "hours 8 24:59", "hours 8:01 25"))
 }

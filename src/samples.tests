@@ -13,7 +13,10 @@ pub fn small_month(seed: u64) -> Month {
   if rng.chance(0.5) { limits.days_off = rng.below(4) }
   if rng.chance(0.5) { limits.nights = rng.below(4) }
   if rng.chance(0.5) { limits.nights_in_row = rng.below(3) }
-  if rng.chance(0.5) { limits.min_worked = rng.below(days * 2) * 240 }
+  if rng.chance(0.5) {
+    limits.min_worked = max(rng.below(days * 2) * 240 - rng.below(2), 0)
+  }
+
   if rng.chance(0.5) {
     limits.max_worked = limits.min_worked + rng.below(days * 2) * 240
   }
