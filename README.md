@@ -67,7 +67,7 @@ The number of states depends mostly on how many different totals of hours are po
 ## What's proved, checked and tested
 **Proved**
 - Different states never share a key.
-- A plan is marked incomplete if its tables ever dropped states, and the verdict on such a plan is never "optimal" or "no valid schedule". Printing the verdict and the count is only tested.
+- A plan is marked incomplete whenever the step that drops states has run, and the verdict on such a plan is never "optimal" or "no valid schedule". That no other step loses a state is only tested, and so is printing the verdict and the count.
 - The most states that a table is allowed is exactly the most that fit in its bytes, given the size of a slot. That the search keeps to that number is only tested, and its real memory was measured by hand.
 
 **Checked on every run**
