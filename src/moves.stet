@@ -1,5 +1,5 @@
 // The choices that a worker has on each day, and the state that each of them leads to.
-import ./month { Days, Limits, Minutes, Month, ShiftLength, day_minutes, month_minutes }
+import ./month { Days, Limits, Minutes, Month, Offer, ShiftLength, day_minutes, month_minutes }
 import ./state { State }
 
 // An offer, with its times counted from the start of the month.
@@ -23,23 +23,39 @@ pub type Moves {
   work_owes_break: Bool,
 }
 
-pub fn Moves.new(month: Month, day: Days) -> Moves {
+// Returns each day's moves.
+pub fn of_month(month: Month) -> List<Moves> {
   limits = month.limits
-  starts = sorted_starts(month, day + 1)
-  shifts = month.offers[day].map(offer => {
-    start = day * day_minutes + offer.start
-    ready_after = first_start(starts, start + offer.length + limits.rest)
-    Shift { start, length: offer.length, is_night: offer.is_night, score: offer.score, ready_after }
-  })
+  var days = List<Moves>(), later = Supply {}, later_starts = List<Minutes>()
+  for day, offers in reverse month.offers {
+    shifts = offers.map(offer => {
+      start = day * day_minutes + offer.start
+      ready_after = first_start(later_starts, start + offer.length + limits.rest)
+      Shift {
+        start,
+        length: offer.length,
+        is_night: offer.is_night,
+        score: offer.score,
+        ready_after,
+      }
+    })
 
-  Moves {
-    limits,
-    shifts,
-    later: supply_from(month, day + 1),
-    ready_tomorrow: first_start(starts, 0),
-    ready_after_break: first_start(starts, (day + limits.days_off) * day_minutes),
-    work_owes_break: limits.days_off > 1 and not starts.is_empty(),
+    starts = shifts.map(shift => shift.start).sorted()
+    days.push(Moves {
+      limits,
+      shifts,
+      later,
+      ready_tomorrow: first_start(later_starts, 0),
+      ready_after_break: first_start(later_starts, (day + limits.days_off) * day_minutes),
+      work_owes_break: limits.days_off > 1 and not later_starts.is_empty(),
+    })
+
+    later = later.with_day_before(offers)
+    later_starts.replace_range(0, 0, starts)
   }
+
+  days.reverse()
+  days
 }
 
 pub fn first_state(limits: Limits) -> State {
@@ -115,29 +131,14 @@ inline fn Moves.trim(self, state: State) -> State {
   }
 }
 
-fn supply_from(month: Month, first_day: Days) -> Supply {
-  var supply = Supply {}
-  for offers in reverse month.offers[first_day..] {
-    has_night = offers.any(offer => offer.is_night)
-    supply = Supply {
-      minutes: supply.minutes + (offers.map(offer => Int(offer.length)).max() else 0),
-      nights: supply.nights + Int(has_night),
-      days_in_row: if offers.is_empty() { 0 } else { supply.days_in_row + 1 },
-      nights_in_row: if has_night { supply.nights_in_row + 1 } else { 0 },
-    }
+fn Supply.with_day_before(self, offers: [Offer]) -> Supply {
+  has_night = offers.any(offer => offer.is_night)
+  Supply {
+    minutes: @minutes + (offers.map(offer => Int(offer.length)).max() else 0),
+    nights: @nights + Int(has_night),
+    days_in_row: if offers.is_empty() { 0 } else { @days_in_row + 1 },
+    nights_in_row: if has_night { @nights_in_row + 1 } else { 0 },
   }
-
-  supply
-}
-
-fn sorted_starts(month: Month, first_day: Days) -> List<Minutes> {
-  var starts = List<Minutes>()
-  for day in first_day..month.offers.size {
-    for offer in month.offers[day] { starts.push(day * day_minutes + offer.start) }
-  }
-
-  starts.sort()
-  starts
 }
 
 // Rounds a time up to the next start of a shift, or to the end of the longest month if there's

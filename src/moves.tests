@@ -2,10 +2,6 @@ import ./month_file
 import ./samples { all_choices, schedule_of, small_month }
 import ./state { Key }
 
-fn moves_of(month: Month) -> List<Moves> {
-  List.filled_by(month.offers.size, day => Moves(month, day))
-}
-
 // Returns none if one of the choices isn't allowed.
 fn key_after(days: [Moves], choices: [Int]) -> Key? {
   var key = first_state(days[0].limits).key()
@@ -23,7 +19,7 @@ fn key_after(days: [Moves], choices: [Int]) -> Key? {
 
 test "the moves allow just the valid schedules, and those end in one state" (seed: u64) {
   month = small_month(seed)
-  days = moves_of(month)
+  days = of_month(month)
   var last_keys = Set<Key>()
   for choices in all_choices(month.offers) {
     key = key_after(days, choices)
@@ -36,7 +32,7 @@ test "the moves allow just the valid schedules, and those end in one state" (see
 
 test "histories with the same key can be finished in the same ways" (seed: u64) {
   month = small_month(seed)
-  days = moves_of(month)
+  days = of_month(month)
   for day in 1..days.size {
     futures = all_choices(month.offers[day..])
     var seen = Map<Key, List<Bool>>()
@@ -57,7 +53,7 @@ const three_days = """
   """
 
 fn first_offers_merge(limits: Str) -> Bool {
-  days = moves_of(month_file.parse("days 3\n{limits}\n{three_days}"))
+  days = of_month(month_file.parse("days 3\n{limits}\n{three_days}"))
   key_after(days, [1]) == key_after(days, [2])
 }
 

@@ -56,8 +56,13 @@ fn search<words>(month: Month, layout: Layout, memory_limit: Size) -> Plan {
   _ = today.add(moves.first_state(month.limits).key(), tally.empty_history<words>())
 
   var most_states = today.size
-  for index, field in layout.fields {
-    fill(edit tomorrow, today, Day { index, field, moves: Moves(month, index) }, edit budget)
+  for index, choices in moves.of_month(month) {
+    fill(
+      edit tomorrow,
+      today,
+      Day { index, field: layout.fields[index], moves: choices },
+      edit budget,
+    )
     swap(edit today, edit tomorrow)
     most_states = max(most_states, today.size)
   }
