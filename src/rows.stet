@@ -1,0 +1,141 @@
+// Rows of counts, and the vector loop that adds them up.
+//
+// A row has a lane for each total of hours in some range, so taking a shift moves a whole row along
+// by the shift's length. A count has a 64-bit word in each of the row's planes, lowest first.
+import big { Nat }
+import cpu/simd512
+
+// Lanes are added this many at a time. Every plane has at least this many zeros on each side, so a
+// chunk that hangs over an end needs no care. A list of rows has to begin with them too.
+pub const chunk = 32
+
+// The lanes from low up to, but not including, high.
+pub data Span { low: Int, high: Int }
+
+pub inline fn Span.is_empty(self) -> Bool { @low >= @high }
+
+pub inline fn Span.has(self, lane: Int) -> Bool { @low <= lane < @high }
+
+pub inline fn Span.overlap(self, other: Span) -> Span {
+  Span { low: max(@low, other.low), high: min(@high, other.high) }
+}
+
+// The words in one plane of a row, with the zeros after them.
+pub inline fn Span.stride(self) -> Size { (@high - @low).round_up(chunk) + chunk }
+
+// A row to add, once it has been moved. Lane n comes from the word at origin + n.
+pub type Term { origin: Int, start: Int, end: Int, stride: Size }
+
+// The row's first word is at `start`.
+pub inline fn Term.new(start: Int, span: Span, moved_by: Int) -> Term {
+  Term {
+    origin: start - span.low - moved_by,
+    start,
+    end: start + span.high - span.low,
+    stride: span.stride(),
+  }
+}
+
+// The words that terms are read from.
+pub data Source { words: [u64], planes: Size }
+
+// The lanes of a row that's being made. Whatever lands in the pool is counted in its first lane.
+pub data Shape { span: Span, pool: Span, planes: Size }
+
+// Sets the row to `base` plus the terms. The base has the same shape, or is empty for zeros.
+// Returns how many lanes the terms added to, or none if a count needs another plane.
+pub fn add_up(edit row: [u64], shape: Shape, base: [u64], source: Source, terms: [Term]) -> Int? {
+  lanes = try add_lanes(edit row, shape, base, source, terms)
+  if shape.pool.is_empty() or not shape.span.has(shape.pool.low) { return lanes }
+  lanes + try add_pool(edit row, shape, source, terms)
+}
+
+type Chunk = [u64; chunk]
+
+// Leaves out what lands in the pool.
+simd fn add_lanes(
+  edit row: [u64],
+  shape: Shape,
+  base: [u64],
+  source: Source,
+  terms: [Term],
+) -> Int? {
+  simd512.enable()
+  Shape { span, pool, planes } = shape
+  stride = span.stride()
+  var reached = [u64(0); chunk], lost = [u64(0); chunk]
+  for first in span.low..span.high by chunk {
+    is_whole = first + chunk <= span.high and (first + chunk <= pool.low or first >= pool.high)
+    var carry = [u64(0); chunk], added = [u64(0); chunk]
+    for plane in 0..planes {
+      var sum = copy carry
+      carry = [0; chunk]
+      if plane < source.planes {
+        for term in terms {
+          // A chunk that's wholly outside the term reads the zeros beside it.
+          from = min(max(term.origin + first, term.start - chunk), term.end) + plane * term.stride
+          add_chunk(edit sum, edit carry, source.words[from..from + chunk])
+        }
+      }
+
+      if not is_whole {
+        for k in 0..chunk {
+          is_kept = (first + k < span.high) & ((first + k < pool.low) | (first + k >= pool.high))
+          sum[k] = if is_kept { sum[k] } else { 0 }
+          carry[k] = if is_kept { carry[k] } else { 0 }
+        }
+      }
+
+      for k in 0..chunk { added[k] |= sum[k] }
+      at = plane * stride + first - span.low
+      if not base.is_empty() { add_chunk(edit sum, edit carry, base[at..at + chunk]) }
+      edit out = row[at..at + chunk]
+      for k in 0..chunk { out[k] = sum[k] }
+    }
+
+    for k in 0..chunk {
+      reached[k] += if added[k] != 0 { 1 } else { 0 }
+      lost[k] |= carry[k]
+    }
+  }
+
+  for plane in 1..=planes { row[plane * stride - chunk..plane * stride].fill(0) }
+  if lost.any(carry => carry != 0) { none } else { Int(reached.sum()) }
+}
+
+// A sum is meant to wrap, since what it loses is carried to the next plane.
+inline fn add_chunk(edit sum: Chunk, edit carry: Chunk, words: [u64]) {
+  require words.size == chunk
+
+  for k in 0..chunk {
+    sum[k] = sum[k] +% words[k]
+    carry[k] += if sum[k] < words[k] { 1 } else { 0 }
+  }
+}
+
+// Returns 1 if anything landed in the pool, and otherwise 0.
+fn add_pool(edit row: [u64], shape: Shape, source: Source, terms: [Term]) -> Int? {
+  var carry: i128 = 0, is_reached = false
+  for plane in 0..shape.planes {
+    var sum = carry
+    if plane < source.planes {
+      for term in terms {
+        start = max(term.origin + shape.pool.low, term.start)
+        end = min(term.origin + shape.pool.high, term.end)
+        for at in start..end { sum += i128(source.words[at + plane * term.stride]) }
+      }
+    }
+
+    is_reached = is_reached or sum != 0
+    edit word = row[plane * shape.span.stride() + shape.pool.low - shape.span.low]
+    sum += i128(word)
+    word = u64.wrap(sum)
+    carry = sum >> 64
+  }
+
+  if carry != 0 { none } else { Int(is_reached) }
+}
+
+pub fn count_at(row: [u64], span: Span, lane: Int) -> Nat {
+  Nat.from_limbs(row.chunks(span.stride()).map(plane => plane[lane - span.low]))
+}
