@@ -3,7 +3,13 @@ import ./month { Days, Limits, Minutes, Month, Offer, ShiftLength, day_minutes, 
 import ./state { State }
 
 // An offer, with its times counted from the start of the month.
-data Shift { start: Minutes, length: ShiftLength, is_night: Bool, score: i32, ready_after: Minutes }
+pub data Shift {
+  start: Minutes,
+  length: ShiftLength,
+  is_night: Bool,
+  score: i32,
+  ready_after: Minutes,
+}
 
 // The most that the offers from some day onward could use up.
 data Supply {
@@ -16,7 +22,7 @@ data Supply {
 // One day's choices. Choice 0 is a day off, and choice n is the day's nth offer.
 pub type Moves {
   limits: Limits,
-  shifts: List<Shift>,
+  pub readonly shifts: List<Shift>,
   later: Supply,  // from tomorrow on
   ready_tomorrow: Minutes,
   ready_after_break: Minutes,  // for a break that begins today
@@ -72,39 +78,51 @@ pub fn first_state(limits: Limits) -> State {
 // Calls visit with each choice that the limits allow, its score, and the state that it leads to.
 // After the last day, every valid schedule is in the same state, and no other has a state at all.
 pub inline fn Moves.each_move(self, from: State, visit: fn(Size, i32, State)) {
-  if @can_reach_target(from.worked) { visit(0, 0, @trim(@after_day_off(from))) }
+  if @is_on_target(from.worked) { visit(0, 0, @after_day_off(from)) }
   for index, shift in @shifts {
-    if @allows(from, shift) {
-      visit(index + 1, shift.score, @trim(@after_shift(from, shift)))
-    }
+    if @allows(from, shift) { visit(index + 1, shift.score, @after_shift(from, shift)) }
   }
 }
 
 inline fn Moves.allows(self, from: State, shift: Shift) -> Bool {
-  worked = from.worked + shift.length
   shift.start >= from.ready
-    and from.days_in_row_left > 0
+    and has_room_for(from, shift)
+    and @is_on_target(from.worked + shift.length)
+}
+
+// Says whether the limits on days and nights leave room for this kind of shift.
+pub inline fn has_room_for(from: State, shift: Shift) -> Bool {
+  from.days_in_row_left > 0
     and (not shift.is_night or (from.nights_left > 0 and from.nights_in_row_left > 0))
-    and worked <= @limits.max_worked
-    and @can_reach_target(worked)
 }
 
-inline fn Moves.can_reach_target(self, worked: Minutes) -> Bool {
-  worked + @later.minutes >= @limits.min_worked
+inline fn Moves.is_on_target(self, worked: Int) -> Bool {
+  (least, most) = @possible_minutes()
+  least <= worked <= most
 }
 
-inline fn Moves.after_day_off(self, from: State) -> State {
-  State {
+// The least and the most minutes, by the end of the day, from which the target could still be met.
+pub inline fn Moves.possible_minutes(self) -> (Int, Int) {
+  (@limits.min_worked - @later.minutes, @limits.max_worked)
+}
+
+// The least and the most minutes, by the end of the day, from which it can't be missed.
+pub inline fn Moves.safe_minutes(self) -> (Int, Int) {
+  (@limits.min_worked, @limits.max_worked - @later.minutes)
+}
+
+pub inline fn Moves.after_day_off(self, from: State) -> State {
+  @trim(State {
     ..from,
     ready: max(from.ready, if from.owes_break { @ready_after_break } else { @ready_tomorrow }),
     days_in_row_left: @limits.days_in_row,
     nights_in_row_left: @limits.nights_in_row,
     owes_break: false,
-  }
+  })
 }
 
-inline fn Moves.after_shift(self, from: State, shift: Shift) -> State {
-  State {
+pub inline fn Moves.after_shift(self, from: State, shift: Shift) -> State {
+  @trim(State {
     ready: shift.ready_after,
     worked: from.worked + shift.length,
     nights_left: from.nights_left - Int(shift.is_night),
@@ -115,16 +133,16 @@ inline fn Moves.after_shift(self, from: State, shift: Shift) -> State {
       @limits.nights_in_row
     },
     owes_break: @work_owes_break,
-  }
+  })
 }
 
 // Forgets any allowance that the rest of the month couldn't use, so that more histories merge.
 inline fn Moves.trim(self, state: State) -> State {
-  is_sure_of_target = @limits.min_worked <= state.worked <= @limits.max_worked - @later.minutes
+  (least_safe, most_safe) = @safe_minutes()
   nights_left = min(state.nights_left, @later.nights)
   State {
     ..state,
-    worked: if is_sure_of_target { @limits.min_worked } else { state.worked },
+    worked: if least_safe <= state.worked <= most_safe { least_safe } else { state.worked },
     nights_left,
     days_in_row_left: min(state.days_in_row_left, @later.days_in_row),
     nights_in_row_left: min(min(state.nights_in_row_left, @later.nights_in_row), nights_left),

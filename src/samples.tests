@@ -37,6 +37,50 @@ pub fn small_month(seed: u64) -> Month {
   Month { limits, offers }
 }
 
+// A month that's too long to try every schedule, but has few enough states for the plain search.
+// Its limits needn't be multiples of its shifts' lengths, and its scores may tie or be huge.
+pub fn long_month(seed: u64) -> Month {
+  var rng = random.new(seed), limits = Limits {}
+  days = rng.between(8, 31)
+  step = [60, 180, 240, 480][rng.below(4)]
+  if rng.chance(0.7) {
+    limits.rest = rng.below(if rng.chance(0.8) { 17 } else { 80 }) * 60
+  }
+
+  if rng.chance(0.5) { limits.days_in_row = rng.between(1, 4) }
+  if rng.chance(0.5) { limits.days_off = rng.below(4) }
+  if rng.chance(0.5) { limits.nights = rng.below(4) }
+  if rng.chance(0.5) { limits.nights_in_row = rng.between(1, 2) }
+  if rng.chance(0.7) { limits.min_worked = rng.below(days * step) }
+  if rng.chance(0.7) {
+    limits.max_worked = limits.min_worked + rng.below(days * step)
+  }
+
+  most_score = [0, 2, 100, Int(i32.max_value())][rng.below(4)]
+  least_score = if rng.chance(0.5) { -most_score } else { 0 }
+  var offers = List.filled(days, List<Offer>())
+  for edit day in offers {
+    for index in 0..rng.below(5) {
+      day.push(Offer {
+        start: rng.below(24) * 60,
+        length: rng.between(1, 3) * step,
+        is_night: rng.chance(0.3),
+        score: i32(rng.between(least_score, most_score)),
+        label: "offer {index + 1}",
+      })
+    }
+  }
+
+  Month { limits, offers }
+}
+
+// Every day has the same offers, and the last of them scores most.
+pub fn even_month(limits: Limits, offers_a_day: Size) -> Month {
+  offers =
+    List.filled_by(offers_a_day, index => Offer { start: 360, length: 480, score: i32(index + 1) })
+  Month { limits, offers: List.filled(31, offers) }
+}
+
 // Every list of choices for these days, in the order that breaks ties. Choice 0 is a day off.
 pub fn all_choices(offers: [List<Offer>]) -> List<List<Int>> {
   var lists: List<List<Int>> = [[]]

@@ -1,5 +1,5 @@
 import ./month { Limits, Offer }
-import ./samples { all_choices, schedule_of, small_month }
+import ./samples { all_choices, even_month, schedule_of, small_month }
 
 const plenty = 1 << 30
 
@@ -60,13 +60,6 @@ test "with any less memory, the plan is incomplete and promises nothing false" (
         and best.score() <= optimal.score()
     }
   }
-}
-
-// Every day has the same offers, and the last of them scores most.
-fn even_month(limits: Limits, offers_a_day: Size) -> Month {
-  offers =
-    List.filled_by(offers_a_day, index => Offer { start: 360, length: 480, score: i32(index + 1) })
-  Month { limits, offers: List.filled(31, offers) }
 }
 
 test "with no limits every schedule counts, at each size of tally" {

@@ -1,0 +1,37 @@
+import ./month { Month }
+import ./samples { even_month, long_month, small_month }
+import ./search
+
+const plenty = 1 << 30
+
+fn count_of(month: Month, memory_limit: Size) -> Count? {
+  of_month(month.limits, moves.of_month(month), memory_limit, (_, _) => false)
+}
+
+test "it finds the plain search's count and largest table" (seed: u64) {
+  month = if each(true, false) { small_month(seed) } else { long_month(seed) }
+  plain = search.plan(month, plenty)
+  counted = count_of(month, plenty) else panic("there's plenty of memory")
+  expect counted.schedules == plain.schedule_count and counted.largest_table == plain.largest_table
+}
+
+test "the memory that it reports is enough, and a byte less isn't" (seed: u64) {
+  month = long_month(seed)
+  counted = count_of(month, plenty) else panic("there's plenty of memory")
+  expect count_of(month, counted.table_bytes) == counted
+  expect count_of(month, counted.table_bytes - 1) is none
+}
+
+test "counts grow by a plane whenever they need one" {
+  month = even_month(Limits { min_worked: 20 * 480, max_worked: 20 * 480 }, 200)
+  expect count_of(month, plenty)?.schedules
+    == Nat.from_u64(84_672_315).mul(Nat.from_u64(200).pow(20))
+}
+
+test "it gives up when it's told that the sheets are wasteful" {
+  month = even_month(Limits { min_worked: 20 * 480, max_worked: 20 * 480 }, 1)
+  most_states = each(11, 12)
+  counted =
+    of_month(month.limits, moves.of_month(month), plenty, (_, states) => states > most_states)
+  expect (counted is none) == (most_states == 11)
+}

@@ -1,0 +1,110 @@
+// A flat hash table from keys to sheets. A sheet stands for all the states that differ only in the
+// minutes worked and in which of the day's shifts the worker is first ready for. It has a row for
+// each such time, and the rows of all the sheets are kept end to end in one list.
+import ./month { Minutes }
+import ./rows { Span, chunk }
+import ./state { Key, State }
+import ./state_table { hash }
+
+// Each row counts the histories that are ready by its time, including those in the rows before it.
+// So whenever a shift starts, a single row has all the histories that may take it.
+pub data Sheet {
+  key: Key,
+  span: Span,  // of every row
+  first_row: Size = 0,
+  row_count: Size = 0,
+}
+
+const no_sheet = -1
+
+pub type SheetTable {
+  slots: List<Int> = List.filled(4, no_sheet),
+  pub readonly sheets: List<Sheet> = [],
+  pub readonly ready_times: List<Minutes> = [],  // for each row
+  pub readonly starts: List<Int> = [],           // each sheet's first word, and then the end
+  pub readonly planes: Size = 1,
+  pub words: List<u64> = [],
+}
+
+pub fn new() -> SheetTable { SheetTable {} }
+
+// Empties the table, and keeps its memory.
+pub fn SheetTable.reset(edit self) {
+  @slots.fill(no_sheet)
+  @sheets.clear()
+  @ready_times.clear()
+}
+
+// Returns the index of the key's sheet, which is added or widened to cover the span.
+pub fn SheetTable.cover(edit self, key: Key, span: Span) -> Size {
+  at = @find_slot(key)
+  index = @slots[at]
+  if index != no_sheet {
+    edit covered = @sheets[index].span
+    covered = Span { low: min(covered.low, span.low), high: max(covered.high, span.high) }
+    return index
+  }
+
+  @slots[at] = @sheets.size
+  @sheets.push(Sheet { key, span })
+  if 2 * @sheets.size > @slots.size {
+    @slots = List.filled(2 * @slots.size, no_sheet)
+    for number, sheet in @sheets { @slots[@find_slot(sheet.key)] = number }
+  }
+
+  @sheets.size - 1
+}
+
+// Returns the slot that holds the key, or else the empty one where it belongs.
+inline fn SheetTable.find_slot(self, key: Key) -> Int {
+  var at = Int(hash(key).mul_high(u64(@slots.size)))
+  while @slots[at] != no_sheet and @sheets[@slots[at]].key != key {
+    at = (at + 1) & (@slots.size - 1)
+  }
+
+  at
+}
+
+// Gives a sheet a row, unless it has that one. Calls come in the order of sheets, and then of
+// times.
+pub inline fn SheetTable.add_row(edit self, index: Size, ready: Minutes) {
+  edit sheet = @sheets[index]
+  if sheet.row_count == 0 {
+    sheet.first_row = @ready_times.size
+  } else if @ready_times.last() == ready {
+    return
+  }
+
+  sheet.row_count += 1
+  @ready_times.push(ready)
+}
+
+pub inline fn SheetTable.times_of(self, sheet: Sheet) -> [Minutes] {
+  @ready_times[sheet.first_row..sheet.first_row + sheet.row_count]
+}
+
+// Decides where each row goes, and returns the number of words that the rows need.
+pub fn SheetTable.lay_out(edit self, planes: Size) -> Size {
+  var end = chunk
+  @starts.clear()
+  @starts.push(end)
+  for sheet in @sheets {
+    end += sheet.row_count * planes * sheet.span.stride()
+    @starts.push(end)
+  }
+
+  @planes = planes
+  end
+}
+
+// Makes room for the rows, which are left as they were or as zeros. A page costs nothing until
+// it's written, and then a good deal, so the list grows in leaps to avoid starting again.
+pub fn SheetTable.reserve(edit self, words: Size, max_words: Size) {
+  if words <= @words.size { return }
+  @words = []  // The old words are freed before the new ones are made.
+  @words = List.filled(min(words * if words < 1 << 14 { 4 } else { 128 }, max_words), 0)
+}
+
+pub inline fn SheetTable.row_start(self, index: Size, row: Int) -> Int {
+  @starts[index] + row * @planes * @sheets[index].span.stride()
+}
