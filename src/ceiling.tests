@@ -1,0 +1,66 @@
+import ./month { Month, max_days }
+import ./samples { all_choices, long_month, schedule_of, small_month }
+import ./search
+
+// Follows the choices of a valid schedule, and returns the lowest ceiling on the way.
+fn lowest_ceiling(ceiling: Ceiling, days: [Moves], choices: [Int]) -> Int {
+  var state = moves.first_state(ceiling.limits), score = 0, lowest = ceiling.of_month()
+  for day, wanted in choices {
+    days[day].each_move(copy state, (choice, gain, next) => {
+      if choice == wanted { (state, score) = (next, score + gain) }
+    })
+
+    lowest = min(lowest, ceiling.after(day, Size(wanted), state, score))
+  }
+
+  lowest
+}
+
+test "no valid schedule beats the ceiling of any history that it begins with" (seed: u64) {
+  month = small_month(seed)
+  days = moves.of_month(month)
+  ceiling = Ceiling(month.limits, days)
+  for choices in all_choices(month.offers) {
+    schedule = schedule_of(month, choices)
+    if schedule.is_valid(month) {
+      expect schedule.score() <= lowest_ceiling(ceiling, days, choices)
+    }
+  }
+}
+
+test "the best schedule of a long month doesn't either" (seed: u64) {
+  month = long_month(seed)
+  days = moves.of_month(month)
+  best = search.plan(month, 1 << 30).best else return
+  choices = List.filled_by(days.size, day => match best.shifts[day] {
+    some(offer) => 1 + (month.offers[day].find(offer) else panic("it was offered"))
+    none => 0
+  })
+
+  expect best.score() <= lowest_ceiling(Ceiling(month.limits, days), days, choices)
+}
+
+test "it's the best score, if the limits that it leaves out don't apply" (seed: u64) {
+  var month = long_month(seed)
+  month.limits = Limits {
+    ..month.limits,
+    nights_in_row: max_days,
+    min_worked: 0,
+    max_worked: 744 * 60,
+  }
+
+  ceiling = Ceiling(month.limits, moves.of_month(month))
+  expect ceiling.of_month() == search.plan(month, 1 << 30).best?.score()
+  expect bytes_for(month.limits, moves.of_month(month))
+    == 8 * (ceiling.run_gains.size + ceiling.fresh_gains.size)
+}
+
+test "its price makes up for the target hours, from above and from below" {
+  (sign, best) = each((1, 31 + 30 + 29), (-1, -1 - 2 - 3))
+  offers = List.filled_by(
+    31,
+    day => copy [month.Offer { start: 0, length: 480, score: i32(sign * (day + 1)) }][..],
+  )
+  limits = Limits { min_worked: 3 * 480, max_worked: 3 * 480 }
+  expect Ceiling(limits, moves.of_month(Month { limits, offers })).of_month() == best
+}
