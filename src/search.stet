@@ -1,13 +1,13 @@
-// Finds the best schedule a day at a time. One table has today's states, and their moves fill the
-// other with tomorrow's. Then the two change places.
+// Finds the best schedule and the number of valid ones, within a memory limit.
 import big { Nat }
 import ./month { Days, Month }
-import ./moves { Moves }
+import ./moves
 import ./outlook { Outlook }
 import ./schedule { Schedule }
-import ./state { Key, State }
+import ./state { State }
 import ./state_table { StateTable, min_capacity }
-import ./tally { Field, Layout, Tally }
+import ./tally { Layout, Tally }
+import ./walk { Ending, Route }
 
 // If it isn't complete, a better schedule may exist, the count may be too low, and the search
 // needed a larger table than it had.
@@ -49,26 +49,14 @@ fn search<words>(month: Month, layout: Layout, memory_limit: Size) -> Plan {
     fail TooLittleMemory { least_bytes: bytes_for_two(0, words) }
   }
 
-  var budget = Budget { month, max_capacity }
-  var today = state_table.new<words>(state_table.hash(1))
-  var tomorrow = state_table.new<words>(state_table.hash(2))
-  today.reset(1)
-  _ = today.add(moves.first_state(month.limits).key(), tally.empty_history<words>())
+  days = moves.of_month(month)
+  var budget = Budget { month }
+  Ending { last, most_states } = walk.run<words>(
+    Route { limits: month.limits, days, layout, max_capacity },
+    (_, _, _, _) => true,
+    (edit states, day) => budget.drop_states(edit states, day),
+  )
 
-  var most_states = today.size
-  for index, choices in moves.of_month(month) {
-    fill(
-      edit tomorrow,
-      today,
-      Day { index, field: layout.fields[index], moves: choices },
-      edit budget,
-    )
-    swap(edit today, edit tomorrow)
-    most_states = max(most_states, today.size)
-  }
-
-  // Every valid schedule ends in the same state.
-  last = today.first()
   largest_table = if budget.has_dropped { max_capacity } else { most_states }
   Plan {
     best: last.map(kept => unpack_schedule(month, layout, kept)),
@@ -79,68 +67,9 @@ fn search<words>(month: Month, layout: Layout, memory_limit: Size) -> Plan {
   }
 }
 
-data Day { index: Days, field: Field, moves: Moves }
-
-// Guesses how large tomorrow's table has to be, and starts the day again if it was too small.
-fn fill<words>(
-  edit tomorrow: StateTable<words>,
-  today: StateTable<words>,
-  day: Day,
-  edit budget: Budget,
-) {
-  // Rounding to a power of two lets most days reuse the table's memory.
-  var capacity = 1 << u64(today.size + today.size / 2).bit_width()
-  loop {
-    tomorrow.reset(min(capacity, budget.max_capacity))
-    if try_fill(edit tomorrow, today, day, edit budget) { return }
-    capacity *= 4
-  }
-}
-
-// A large table isn't in the cache, so moves wait in a batch while their slots are fetched.
-const batch_size = 64
-
-// Returns false if tomorrow's table is too small, and the memory limit allows a larger one.
-fn try_fill<words>(
-  edit tomorrow: StateTable<words>,
-  today: StateTable<words>,
-  day: Day,
-  edit budget: Budget,
-) -> Bool {
-  var batch = List<(Key, Tally<words>)>()
-  fits = today.all((key, kept) => {
-    day.moves.each_move(State.of_key(key), (choice, score, next) => {
-      tomorrow.prefetch(next.key())
-      batch.push((next.key(), kept.extended(day.field, choice, score)))
-    })
-
-    batch.size < batch_size or add_batch(edit tomorrow, edit batch, day, edit budget)
-  })
-
-  fits and add_batch(edit tomorrow, edit batch, day, edit budget)
-}
-
-fn add_batch<words>(
-  edit tomorrow: StateTable<words>,
-  edit batch: List<(Key, Tally<words>)>,
-  day: Day,
-  edit budget: Budget,
-) -> Bool {
-  for (key, added) in batch {
-    while not tomorrow.add(key, added) {
-      if tomorrow.capacity < budget.max_capacity { return false }
-      budget.drop_states(edit tomorrow, day.index + 1)
-    }
-  }
-
-  batch.clear()
-  true
-}
-
-// What the memory limit allows, and what it has cost.
+// What the memory limit has cost.
 type Budget {
   month: read Month,
-  max_capacity: Size,
   has_dropped: Bool = false,
   outlook: Outlook? = none,  // It's only worked out if states have to be dropped.
 }

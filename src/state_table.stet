@@ -96,7 +96,7 @@ inline fn StateTable.retain(edit self, keep: fn(Key, Int) -> Bool) {
 inline fn tiebreak(key: Key) -> u64 { key *% 0xd6e8_feb8_6659_fd93 }
 
 // Visits the keys until visit returns false. Returns true if it never did.
-pub inline fn StateTable.all(self, visit: fn(Key, Tally<words>) -> Bool) -> Bool {
+pub inline fn StateTable.all<words, E>(self, visit: fn(Key, Tally<words>) -> Bool fails E) -> Bool {
   for slot in @slots {
     if slot.key != no_key and not visit(slot.key, slot.tally) { return false }
   }
