@@ -1,6 +1,5 @@
 import ./month { Month, max_days }
-import ./samples { all_choices, long_month, schedule_of, small_month }
-import ./search
+import ./samples { all_choices, long_month, plain_findings, schedule_of, small_month }
 
 // Follows the choices of a valid schedule, and returns the lowest ceiling on the way.
 fn lowest_ceiling(ceiling: Ceiling, days: [Moves], choices: [Int]) -> Int {
@@ -31,13 +30,9 @@ test "no valid schedule beats the ceiling of any history that it begins with" (s
 test "the best schedule of a long month doesn't either" (seed: u64) {
   month = long_month(seed)
   days = moves.of_month(month)
-  best = search.plan(month, 1 << 30).best else return
-  choices = List.filled_by(days.size, day => match best.shifts[day] {
-    some(offer) => 1 + (month.offers[day].find(offer) else panic("it was offered"))
-    none => 0
-  })
-
-  expect best.score() <= lowest_ceiling(Ceiling(month.limits, days), days, choices)
+  choices = plain_findings(month).choices else return
+  expect schedule_of(month, choices).score()
+    <= lowest_ceiling(Ceiling(month.limits, days), days, choices)
 }
 
 test "it's the best score, if the limits that it leaves out don't apply" (seed: u64) {
@@ -50,7 +45,7 @@ test "it's the best score, if the limits that it leaves out don't apply" (seed: 
   }
 
   ceiling = Ceiling(month.limits, moves.of_month(month))
-  expect ceiling.of_month() == search.plan(month, 1 << 30).best?.score()
+  expect ceiling.of_month() == plain_findings(month).score
   expect bytes_for(month.limits, moves.of_month(month))
     == 8 * (ceiling.run_gains.size + ceiling.fresh_gains.size)
 }

@@ -1,6 +1,5 @@
 import ./month { Month }
-import ./samples { even_month, long_month, small_month }
-import ./search
+import ./samples { even_month, long_month, plain_findings, small_month }
 
 const plenty = 1 << 30
 
@@ -10,9 +9,9 @@ fn count_of(month: Month, memory_limit: Size) -> Count? {
 
 test "it finds the plain search's count and largest table" (seed: u64) {
   month = if each(true, false) { small_month(seed) } else { long_month(seed) }
-  plain = search.plan(month, plenty)
+  plain = plain_findings(month)
   counted = count_of(month, plenty) else panic("there's plenty of memory")
-  expect counted.schedules == plain.schedule_count and counted.largest_table == plain.largest_table
+  expect counted.schedules == plain.schedules and counted.largest_table == plain.largest_table
 }
 
 test "the memory that it reports is enough, and a byte less isn't" (seed: u64) {

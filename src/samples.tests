@@ -1,7 +1,11 @@
 // Months to test with, and the slow way to find their schedules.
+import big { Nat }
 import random
 import ./month { Limits, Month, Offer, day_minutes }
+import ./moves
 import ./schedule { Schedule }
+import ./tally { Layout }
+import ./walk { Route }
 
 // A month that's short enough to try every schedule. Its times are multiples of four hours, give or
 // take a minute, so that limits are often met exactly or just missed.
@@ -94,5 +98,25 @@ pub fn all_choices(offers: [List<Offer>]) -> List<List<Int>> {
 pub fn schedule_of(month: Month, choices: [Int]) -> Schedule {
   Schedule {
     shifts: List.filled_by(choices.size, day => copy month.offers[day].get(choices[day] - 1)),
+  }
+}
+
+// What the plain search finds, by keeping every state in a slot of its own.
+pub data Findings { choices: List<Int>?, score: Int?, schedules: Nat, largest_table: Size }
+
+pub fn plain_findings(month: Month) -> Findings {
+  days = moves.of_month(month)
+  layout = Layout(month)
+  ending = walk.run<2>(
+    Route { limits: month.limits, days, layout, max_capacity: 1 << 30 },
+    (_, _, _, _) => true,
+    (edit _, _) => panic("there's plenty of memory"),
+  )
+
+  Findings {
+    choices: ending.last.map(kept => layout.fields.map(field => Int(kept.choice(field)))),
+    score: ending.last?.score,
+    schedules: ending.last.map(kept => kept.history_count()) else Nat.zero(),
+    largest_table: ending.most_states,
   }
 }

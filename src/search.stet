@@ -1,5 +1,8 @@
 // Finds the best schedule and the number of valid ones, within a memory limit.
 import big { Nat }
+import ./ceiling { Ceiling }
+import ./contenders
+import ./count
 import ./month { Days, Month }
 import ./moves
 import ./outlook { Outlook }
@@ -16,7 +19,7 @@ pub data Plan {
   schedule_count: Nat,
   is_complete: Bool,
   largest_table: Size,  // in states
-  table_bytes: Int,     // for two tables of that size
+  table_bytes: Int,     // the least memory limit that drops no state, or else what was used
 }
 
 pub data TooLittleMemory { least_bytes: Int }
@@ -50,16 +53,56 @@ fn search<words>(month: Month, layout: Layout, memory_limit: Size) -> Plan {
   }
 
   days = moves.of_month(month)
+  route = Route { limits: month.limits, days, layout, max_capacity }
+  quick_search<words>(month, route, memory_limit) else plain_search<words>(month, route)
+}
+
+// Up to this many bytes, it doesn't matter if the plain search would need fewer.
+const small_bytes = 4 << 20
+
+// Counts the schedules, and then looks for the best among the contenders. It never drops a state.
+// Returns none if it doesn't fit in the memory limit, or if the plain search would need less.
+fn quick_search<words>(month: Month, route: Route, memory_limit: Size) -> Plan? {
+  counted = try count.of_month(month.limits, route.days, memory_limit, (bytes, states) => {
+    bytes > max(small_bytes, state_table.bytes_for(states, words))
+  })
+
+  plain_bytes = bytes_for_two(counted.largest_table, words)
+  ceiling_bytes = ceiling.bytes_for(month.limits, route.days)
+  if ceiling_bytes > max(small_bytes, plain_bytes) { return none }
+  max_capacity = state_table.capacity_within((try Size.of(memory_limit - ceiling_bytes)) / 2, words)
+  if max_capacity < min_capacity { return none }
+
+  ending = contenders.best<words>(
+    Route { ..route, max_capacity },
+    Ceiling(month.limits, route.days),
+    counted.largest_table,
+  ) catch _ {
+    return none
+  }
+
+  quick_bytes = max(counted.table_bytes, ceiling_bytes + bytes_for_two(ending.most_states, words))
+  Plan {
+    best: ending.last.map(kept => unpack_schedule(month, route.layout, kept)),
+    schedule_count: counted.schedules,
+    is_complete: true,
+    largest_table: counted.largest_table,
+    table_bytes: min(quick_bytes, plain_bytes),
+  }
+}
+
+// Keeps every state in a slot of its own, and drops the less promising ones if they don't fit.
+fn plain_search<words>(month: Month, route: Route) -> Plan {
   var budget = Budget { month }
   Ending { last, most_states } = walk.run<words>(
-    Route { limits: month.limits, days, layout, max_capacity },
+    route,
     (_, _, _, _) => true,
     (edit states, day) => budget.drop_states(edit states, day),
   )
 
-  largest_table = if budget.has_dropped { max_capacity } else { most_states }
+  largest_table = if budget.has_dropped { route.max_capacity } else { most_states }
   Plan {
-    best: last.map(kept => unpack_schedule(month, layout, kept)),
+    best: last.map(kept => unpack_schedule(month, route.layout, kept)),
     schedule_count: last.map(kept => kept.history_count()) else Nat.zero(),
     is_complete: not budget.has_dropped,
     largest_table,

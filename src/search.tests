@@ -1,5 +1,5 @@
 import ./month { Limits, Offer }
-import ./samples { all_choices, even_month, schedule_of, small_month }
+import ./samples { all_choices, even_month, long_month, schedule_of, small_month }
 
 const plenty = 1 << 30
 
@@ -28,6 +28,16 @@ test "it agrees with trying every schedule" (seed: u64) {
   expect (found.best, found.schedule_count) == plain_plan(month)
 }
 
+test "the quick search gives the plain one's plan, in no more memory" (seed: u64) {
+  month = long_month(seed)
+  days = moves.of_month(month)
+  layout = Layout(month)
+  route = Route { limits: month.limits, days, layout, max_capacity: plenty }
+  plain = plain_search<2>(month, route)
+  quick = quick_search<2>(month, route, plenty) else panic("these months are small")
+  expect quick == Plan { ..plain, table_bytes: min(plain.table_bytes, quick.table_bytes) }
+}
+
 test "the widest tally gives the same answer" (seed: u64) {
   month = small_month(seed)
   wide = search<31>(month, Layout(month), plenty)
@@ -43,6 +53,18 @@ test "the memory that a plan reports is enough, and a byte less isn't" (seed: u6
   } else {
     expect plan(month, exact.table_bytes - 1) fails TooLittleMemory { least_bytes: 192 }
   }
+}
+
+test "that's also so where the quick search needs less than the plain one" {
+  offers = List.filled_by(16, day => List.filled_by(3, index => {
+    Offer { start: 360, length: 420 + (day * 7 + index * 17) % 60, score: i32((day + index) % 5) }
+  }))
+
+  month = Month { limits: Limits { min_worked: 60 * 60, max_worked: 64 * 60 }, offers }
+  exact = exact_plan(month)
+  expect exact.table_bytes < bytes_for_two(exact.largest_table, 1)
+  expect plan(month, exact.table_bytes) == exact
+  expect not plan(month, exact.table_bytes - 1).is_complete
 }
 
 test "with any less memory, the plan is incomplete and promises nothing false" (seed: u64) {
