@@ -1,10 +1,10 @@
 // A score that no way of finishing a history can beat, and that the best way usually comes close
 // to.
 //
-// It solves an easier problem, which has no target hours and no limit on nights in a row. In place
-// of the target, each minute worked costs a price, and the minutes that the target allows are
-// refunded at the same price. No valid schedule loses by that, so any price gives a true ceiling.
-// This is known as Lagrangian relaxation.
+// It solves an easier problem, which has no target hours. In place of the target, each minute
+// worked costs a price, and the minutes that the target allows are refunded at the same price. No
+// valid schedule loses by that, so any price gives a true ceiling. This is known as Lagrangian
+// relaxation.
 import ./month { Days, Limits, Minutes, ShiftLength, day_minutes }
 import ./moves { Moves }
 import ./state { State }
@@ -18,63 +18,93 @@ data Job {
   start: Minutes,
   length: ShiftLength,
   score: i32,
-  nights: Days,       // that it uses up
+  is_night: Bool,
+  ready_after: Minutes,
   same_day: Size,     // the next job, if it's on this one's day
   same_run: Size,     // the first that could be worked tomorrow
   after_break: Size,  // the first that could begin another run
 }
 
-// A limit that can't be reached in this month isn't tracked, which saves a dimension of the gains.
-data Allowance { most: Days, cost: Days }
+// What's left of the limits on days and nights, or what a shift uses of them.
+data Room { days_in_row: Days, nights_in_row: Days, nights: Days }
 
-fn Allowance.new(limit: Days, days: Size) -> Allowance {
-  if limit < days { Allowance { most: limit, cost: 1 } } else { Allowance { most: 1, cost: 0 } }
+// A limit that can't be reached stays at 1 and is never used up, which saves a dimension of gains.
+data Allowances { most: Room, cost: Room }
+
+fn Allowances.new(limits: Limits, days: Size) -> Allowances {
+  days_in_row = Int(limits.days_in_row < days)
+  nights = Int(limits.nights < days)
+  nights_in_row = Int(limits.nights_in_row < min(min(limits.days_in_row, limits.nights), days))
+  cost = Room { days_in_row, nights_in_row, nights }
+  Allowances { most: room_in(moves.first_state(limits), cost), cost }
 }
+
+inline fn room_in(state: State, cost: Room) -> Room {
+  Room {
+    days_in_row: if cost.days_in_row == 0 { 1 } else { state.days_in_row_left },
+    nights_in_row: if cost.nights_in_row == 0 { 1 } else { state.nights_in_row_left },
+    nights: if cost.nights == 0 { 1 } else { state.nights_left },
+  }
+}
+
+// Returns none if there's no room for the job.
+inline fn Allowances.after(self, room: Room, job: Job) -> Room? {
+  if room.days_in_row == 0 { return none }
+  days_in_row = room.days_in_row - @cost.days_in_row
+  if not job.is_night {
+    return Room { ..room, days_in_row, nights_in_row: @most.nights_in_row }
+  }
+
+  if room.nights_in_row == 0 or room.nights == 0 { return none }
+  Room {
+    days_in_row,
+    nights_in_row: room.nights_in_row - @cost.nights_in_row,
+    nights: room.nights - @cost.nights,
+  }
+}
+
+// Each place has a block of gains, with one for each Room. It's the most that can be gained by
+// going on with a job from that place to the end of its day, or else by stopping. The rooms with no
+// days left have no use for theirs, so the first few hold the gains of a new run, for each number
+// of nights. That may begin with any job from the place on.
+inline fn Allowances.index(self, room: Room) -> Int {
+  (room.days_in_row * (@most.nights_in_row + 1) + room.nights_in_row) * (@most.nights + 1)
+    + room.nights
+}
+
+inline fn Allowances.block_size(self) -> Size { @index(@most) + 1 }
 
 pub type Ceiling {
   limits: Limits,
-  run: Allowance,
-  nights: Allowance,
+  allowances: Allowances,
   jobs: List<Job>,
   places: List<List<Size>>,  // of each day's offers
-  price: Price,
-
-  // The most that can be gained, for each place, number of days left in the run, and number of
-  // nights left, by starting with a job from that place to the end of its day.
-  run_gains: List<Int>,
-
-  // The same for a new run, which may start with any job from that place on.
-  fresh_gains: List<Int>,
+  price: Price = free,
+  blocks: List<Size>,  // where each place's gains begin
+  gains: List<Int>,
 }
 
-// The memory that a month's ceiling takes.
+// The most memory that a month's gains take.
 pub fn bytes_for(limits: Limits, days: [Moves]) -> Int {
-  levels = (Allowance(limits.days_in_row, days.size).most + 2)
-    * (Allowance(limits.nights, days.size).most + 1)
-  (days.sum(moves => moves.shifts.size) + 1) * 8 * levels
+  (days.sum(moves => moves.shifts.size) + 1) * 8 * Allowances(limits, days.size).block_size()
 }
 
 pub fn Ceiling.new(limits: Limits, days: [Moves]) -> Ceiling {
-  run = Allowance(limits.days_in_row, days.size)
-  nights = Allowance(limits.nights, days.size)
-  (jobs, places) = list_jobs(limits, days, nights.cost)
-  fresh_size = (jobs.size + 1) * (nights.most + 1)
+  (jobs, places) = list_jobs(limits, days)
   var ceiling = Ceiling {
     limits,
-    run,
-    nights,
+    allowances: Allowances(limits, days.size),
+    blocks: List.filled(jobs.size + 1, 0),
+    gains: List.filled(bytes_for(limits, days) / 8, 0),
     jobs,
     places,
-    price: free,
-    run_gains: List.filled(fresh_size * (run.most + 1), 0),
-    fresh_gains: List.filled(fresh_size, 0),
   }
 
   ceiling.find_price()
   ceiling
 }
 
-fn list_jobs(limits: Limits, days: [Moves], night_cost: Days) -> (List<Job>, List<List<Size>>) {
+fn list_jobs(limits: Limits, days: [Moves]) -> (List<Job>, List<List<Size>>) {
   orders = days.map(moves => moves.shifts.sorted_indexes((a, b) => a.start < b.start))
   var starts = List<Minutes>()
   for day, order in orders {
@@ -94,7 +124,8 @@ fn list_jobs(limits: Limits, days: [Moves], night_cost: Days) -> (List<Job>, Lis
         start: shift.start,
         length: shift.length,
         score: shift.score,
-        nights: if shift.is_night { night_cost } else { 0 },
+        is_night: shift.is_night,
+        ready_after: shift.ready_after,
         same_day: if rank + 1 < order.size { jobs.size + 1 } else { starts.size },
         same_run: if shift.ready_after < (day + 2) * day_minutes { ready } else { starts.size },
         after_break: max(ready, rested),
@@ -108,17 +139,16 @@ fn list_jobs(limits: Limits, days: [Moves], night_cost: Days) -> (List<Job>, Lis
 }
 
 // No valid schedule scores more.
-pub fn Ceiling.of_month(self) -> Int { @total(0, 0, @fresh_gain(0, @nights.most)) }
+pub fn Ceiling.of_month(self) -> Int { @total(0, 0, @fresh_gain(0, @allowances.most)) }
 
 // No valid schedule scores more, if it begins with a history whose choice on this day left it with
 // this state and score.
 pub inline fn Ceiling.after(self, day: Size, choice: Size, state: State, score: Int) -> Int {
-  nights = if @nights.cost == 0 { @nights.most } else { state.nights_left }
+  room = room_in(state, @allowances.cost)
   gain = if choice == 0 {
-    @fresh_gain(@jobs.partition_point(job => job.start < state.ready), nights)
+    @fresh_gain(@jobs.partition_point(job => job.start < state.ready), room)
   } else {
-    run = if @run.cost == 0 { @run.most } else { state.days_in_row_left }
-    @gain_after(@jobs[@places[day][choice - 1]], run, nights)
+    @gain_after(@jobs[@places[day][choice - 1]], room)
   }
 
   @total(score, state.worked, gain)
@@ -129,13 +159,17 @@ inline fn Ceiling.total(self, score: Int, worked: Minutes, gain: Int) -> Int {
   score + (gain + @price.points * (target - worked)).floor_div(@price.minutes)
 }
 
-inline fn Ceiling.gain_after(self, job: Job, run: Int, nights: Int) -> Int {
-  in_run = @run_gains[(job.same_run * (@run.most + 1) + run) * (@nights.most + 1) + nights]
-  max(in_run, @fresh_gain(job.after_break, nights))
+inline fn Ceiling.gain_after(self, job: Job, room: Room) -> Int {
+  max(@gains[@run_gain_at(job, room)], @fresh_gain(job.after_break, room))
 }
 
-inline fn Ceiling.fresh_gain(self, place: Size, nights: Int) -> Int {
-  @fresh_gains[place * (@nights.most + 1) + nights]
+// The first block is all zeros, and belongs to the end of the list.
+inline fn Ceiling.run_gain_at(self, job: Job, room: Room) -> Int {
+  if room.days_in_row == 0 { 0 } else { @blocks[job.same_run] + @allowances.index(room) }
+}
+
+inline fn Ceiling.fresh_gain(self, place: Size, room: Room) -> Int {
+  @gains[@blocks[place] + room.nights]
 }
 
 const free = Price { points: 0, minutes: 1 }
@@ -143,7 +177,7 @@ const free = Price { points: 0, minutes: 1 }
 // Ignores the scores, and pays for every minute.
 const longest = Price { points: -1, minutes: 0 }
 
-// Rounds only make the ceiling lower, and there are seldom more than eight.
+// The search for a price may stop anywhere. It seldom needs more than eight rounds.
 const max_rounds = 16
 
 data Totals { score: Int = 0, minutes: Int = 0 }
@@ -173,44 +207,97 @@ fn Ceiling.find_price(edit self) {
 }
 
 // Works out the gains at this price, and returns the totals of a schedule that gains most.
-simd fn Ceiling.solve(edit self, price: Price) -> Totals {
+fn Ceiling.solve(edit self, price: Price) -> Totals {
   @price = price
-  width = @nights.most + 1
-  block = (@run.most + 1) * width
-  for place, job in reverse @jobs {
-    gain = price.gain(job.score, job.length)
-    @run_gains.copy_items(job.same_day * block, place * block, block)
-    for run in 1..=@run.most {
-      for nights in job.nights..width {
-        taken = gain + @gain_after(job, run - @run.cost, nights - job.nights)
-        edit most = @run_gains[place * block + run * width + nights]
-        most = max(most, taken)
-      }
+  var rivals = List<Job>(), last_block = 0
+  for place in reverse 0..@jobs.size {
+    job = @jobs[place]
+    if job.same_day == @jobs.size { rivals.clear() }
+
+    // Most jobs add nothing to the later ones of their day, and can share their block.
+    if not rivals.last_items(8).any(rival => price.prefers(rival, job)) {
+      rivals.push(job)
+      last_block += @allowances.block_size()
+      @fill_block(last_block, place)
     }
 
-    for nights in 0..width {
-      today = @run_gains[(place + 1) * block - width + nights]
-      @fresh_gains[place * width + nights] = max(today, @fresh_gain(place + 1, nights))
-    }
+    @blocks[place] = last_block
   }
 
   @best_totals()
 }
 
+// Says whether a job that starts no earlier is at least as good in every way.
+inline fn Price.prefers(self, later: Job, job: Job) -> Bool {
+  (later.ready_after <= job.ready_after)
+    & (later.is_night <= job.is_night)
+    & (@gain(later.score, later.length) >= @gain(job.score, job.length))
+}
+
+simd fn Ceiling.fill_block(edit self, block: Size, place: Size) {
+  job = @jobs[place]
+  allowances = @allowances
+  most = allowances.most
+  gain = @price.gain(job.score, job.length)
+  @gains.copy_items(@blocks[job.same_day], block, allowances.block_size())
+
+  // Each pass handles every number of nights that leaves room for the job.
+  least_nights = Int(job.is_night)
+  size = most.nights + 1 - least_nights
+  for days_in_row in 1..=most.days_in_row {
+    for nights_in_row in 0..=most.nights_in_row {
+      room = Room { days_in_row, nights_in_row, nights: least_nights }
+      next = allowances.after(room, job) else continue
+      (to, in_run) = (allowances.index(room), @run_gain_at(job, next))
+      fresh = @blocks[job.after_break] + next.nights
+      @gains.edit_split(block, (edit later, edit own) => {
+        raise(
+          edit own[to..to + size],
+          gain,
+          later[in_run..in_run + size],
+          later[fresh..fresh + size],
+        )
+      })
+    }
+  }
+
+  @start_runs(block, place)
+}
+
+inline fn raise(edit best: [Int], gain: Int, in_run: [Int], fresh: [Int]) {
+  require in_run.size == best.size, fresh.size == best.size
+
+  for i in 0..best.size { best[i] = max(best[i], gain + max(in_run[i], fresh[i])) }
+}
+
+inline fn Ceiling.start_runs(edit self, block: Size, place: Size) {
+  most = @allowances.most
+  for nights in 0..=most.nights {
+    room = Room { ..most, nights }
+    today = @gains[block + @allowances.index(room)]
+    @gains[block + nights] = max(today, @fresh_gain(place + 1, room))
+  }
+}
+
 // Goes through the jobs in order, and takes each that leaves just the gain that's still to be had.
 fn Ceiling.best_totals(self) -> Totals {
-  var totals = Totals {}, run = @run.most, nights = @nights.most
-  var left = @fresh_gain(0, nights), same_run = @jobs.size, after_break = 0
+  most = @allowances.most
+  var totals = Totals {}, room = most, left = @fresh_gain(0, most)
+  var same_run = @jobs.size, after_break = 0
   for place, job in @jobs {
-    is_in_run = place == same_run
-    if is_in_run { same_run = job.same_day }
-    days_left = if place >= after_break { @run.most } else if is_in_run { run } else { 0 }
-    if days_left == 0 or nights < job.nights { continue }
+    if place >= after_break {
+      room = Room { ..most, nights: room.nights }
+    } else if place == same_run {
+      same_run = job.same_day
+    } else {
+      continue
+    }
+
+    next = @allowances.after(room, job) else continue
     gain = @price.gain(job.score, job.length)
-    if gain + @gain_after(job, days_left - @run.cost, nights - job.nights) != left { continue }
+    if gain + @gain_after(job, next) != left { continue }
     totals = Totals { score: totals.score + job.score, minutes: totals.minutes + job.length }
-    (run, nights, left) = (days_left - @run.cost, nights - job.nights, left - gain)
-    (same_run, after_break) = (job.same_run, job.after_break)
+    (room, left, same_run, after_break) = (next, left - gain, job.same_run, job.after_break)
   }
 
   totals

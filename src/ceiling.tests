@@ -1,4 +1,4 @@
-import ./month { Month, max_days }
+import ./month { Month }
 import ./samples { all_choices, long_month, plain_findings, schedule_of, small_month }
 
 // Follows the choices of a valid schedule, and returns the lowest ceiling on the way.
@@ -35,19 +35,12 @@ test "the best schedule of a long month doesn't either" (seed: u64) {
     <= lowest_ceiling(Ceiling(month.limits, days), days, choices)
 }
 
-test "it's the best score, if the limits that it leaves out don't apply" (seed: u64) {
+test "it's the best score, if there's no target" (seed: u64) {
   var month = long_month(seed)
-  month.limits = Limits {
-    ..month.limits,
-    nights_in_row: max_days,
-    min_worked: 0,
-    max_worked: 744 * 60,
-  }
+  month.limits = Limits { ..month.limits, min_worked: 0, max_worked: 744 * 60 }
 
   ceiling = Ceiling(month.limits, moves.of_month(month))
   expect ceiling.of_month() == plain_findings(month).score
-  expect bytes_for(month.limits, moves.of_month(month))
-    == 8 * (ceiling.run_gains.size + ceiling.fresh_gains.size)
 }
 
 test "its price makes up for the target hours, from above and from below" {
