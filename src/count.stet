@@ -192,9 +192,9 @@ fn fill(
   var planes = today.planes
   loop {
     size = tomorrow.lay_out(planes)
-    bytes = 8 * size + links.size * link_bytes
+    bytes = 4 * size + links.size * link_bytes
     if bytes > max_bytes { return none }
-    tomorrow.reserve(size, max_bytes / 8)
+    tomorrow.reserve(size, max_bytes / 4)
     var words = tomorrow.words.take()
     filled = parallel.map_parts(edit words, tomorrow.starts, (index, edit part) => {
       shape = Shape { span: tomorrow.sheets[index].span, pool: day.safe, planes }
@@ -208,7 +208,7 @@ fn fill(
 }
 
 // Returns the number of states in the sheet, or none if a count needs another plane.
-fn fill_sheet(edit words: [u64], shape: Shape, links: [Link], today: SheetTable, day: Day) -> Int? {
+fn fill_sheet(edit words: [u32], shape: Shape, links: [Link], today: SheetTable, day: Day) -> Int? {
   source = Source { words: today.words, planes: today.planes }
   row_size = shape.planes * shape.span.stride()
   var terms = List<Term>(), at = 0, states = 0

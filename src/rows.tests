@@ -1,23 +1,23 @@
 import random
 
 // Counts that are often zero, and often about to carry.
-fn any_word(edit rng: random.Rng) -> u64 {
+fn any_word(edit rng: random.Rng) -> u32 {
   match rng.below(8) {
     0..=3 => 0
-    4 => u64.max_value()
-    5 => 1 << 63
-    else => u64(rng.below(3))
+    4 => u32.max_value()
+    5 => 1 << 31
+    else => u32(rng.below(3))
   }
 }
 
 fn any_span(edit rng: random.Rng) -> Span {
-  low = rng.below(80)
-  Span { low, high: low + rng.between(1, 70) }
+  low = rng.below(160)
+  Span { low, high: low + rng.between(1, 140) }
 }
 
 // The highest plane is usually small, so that most sums fit.
-fn any_row(edit rng: random.Rng, span: Span, planes: Size) -> List<u64> {
-  var row = List.filled(planes * span.stride(), u64(0))
+fn any_row(edit rng: random.Rng, span: Span, planes: Size) -> List<u32> {
+  var row = List.filled(planes * span.stride(), u32(0))
   for plane in 0..planes {
     is_small = plane == planes - 1 and rng.chance(0.8)
     for lane in 0..span.high - span.low {
@@ -38,10 +38,10 @@ test "rows add up as big numbers do, one lane at a time" (seed: u64) {
     planes: source_planes + rng.below(2),
   }
 
-  var words = List.filled(chunk, u64(0)), terms = List<Term>(), added = Map<Int, Nat>()
+  var words = List.filled(chunk, u32(0)), terms = List<Term>(), added = Map<Int, Nat>()
   for _ in 0..rng.below(5) {
     span = any_span(edit rng)
-    moved_by = rng.below(40)
+    moved_by = rng.below(80)
     row = any_row(edit rng, span, source_planes)
     terms.push(Term(words.size, span, moved_by))
     words.extend(row)
@@ -54,7 +54,7 @@ test "rows add up as big numbers do, one lane at a time" (seed: u64) {
     }
   }
 
-  base = if rng.chance(0.5) { any_row(edit rng, shape.span, shape.planes) } else { List<u64>() }
+  base = if rng.chance(0.5) { any_row(edit rng, shape.span, shape.planes) } else { List<u32>() }
   expected = List.filled_by(shape.span.stride(), index => {
     lane = shape.span.low + index
     before = if base.is_empty() { Nat.zero() } else { count_at(base, shape.span, lane) }
@@ -62,9 +62,9 @@ test "rows add up as big numbers do, one lane at a time" (seed: u64) {
   })
 
   // A table's words are reused, so the row begins with rubbish.
-  var row = List.filled(shape.planes * shape.span.stride(), u64(7))
+  var row = List.filled(shape.planes * shape.span.stride(), u32(7))
   lanes = add_up(edit row, shape, base, Source { words, planes: source_planes }, terms)
-  if expected.any(count => count.bit_length() > 64 * shape.planes) {
+  if expected.any(count => count.bit_length() > 32 * shape.planes) {
     expect lanes is none
   } else {
     expect lanes == added.size
@@ -78,16 +78,16 @@ test "a carry runs through every plane, and is noticed if it leaves the last" {
   span = Span { low: 5, high: 6 }
   pool = each(span, Span { low: 0, high: 0 })
   planes = each(2, 3)
-  var words = List.filled(chunk + 4 * span.stride(), u64(0))
-  for plane in 0..2 { words[chunk + plane * span.stride()] = u64.max_value() }
+  var words = List.filled(chunk + 4 * span.stride(), u32(0))
+  for plane in 0..2 { words[chunk + plane * span.stride()] = u32.max_value() }
   words[chunk + 2 * span.stride()] = 1
   terms = [Term(chunk, span, 0), Term(chunk + 2 * span.stride(), span, 0)]
 
-  var row = List.filled(planes * span.stride(), u64(0))
+  var row = List.filled(planes * span.stride(), u32(0))
   lanes = add_up(edit row, Shape { span, pool, planes }, [], Source { words, planes: 2 }, terms)
   if planes == 2 {
     expect lanes is none
   } else {
-    expect lanes == 1 and count_at(row, span, 5) == Nat.from_u64(1).shl(128)
+    expect lanes == 1 and count_at(row, span, 5) == Nat.from_u64(1).shl(64)
   }
 }

@@ -2,7 +2,7 @@
 // minutes worked and in which of the day's shifts the worker is first ready for. It has a row for
 // each such time, and the rows of all the sheets are kept end to end in one list.
 import ./month { Minutes }
-import ./rows { Span, chunk }
+import ./rows { Planes, Span, chunk }
 import ./state { Key, State }
 import ./state_table { hash }
 
@@ -22,8 +22,8 @@ pub type SheetTable {
   pub readonly sheets: List<Sheet> = [],
   pub readonly ready_times: List<Minutes> = [],  // for each row
   pub readonly starts: List<Int> = [],           // each sheet's first word, and then the end
-  pub readonly planes: Size = 1,
-  pub words: List<u64> = [],
+  pub readonly planes: Planes = 1,
+  pub words: List<u32> = [],
 }
 
 pub fn new() -> SheetTable { SheetTable {} }
@@ -84,7 +84,7 @@ pub inline fn SheetTable.times_of(self, sheet: Sheet) -> [Minutes] {
 }
 
 // Decides where each row goes, and returns the number of words that the rows need.
-pub fn SheetTable.lay_out(edit self, planes: Size) -> Size {
+pub fn SheetTable.lay_out(edit self, planes: Planes) -> Size {
   var end = chunk
   @starts.clear()
   @starts.push(end)
