@@ -2,11 +2,11 @@
 // just the states that the plain search does, but moves a whole row of them at once.
 import big { Nat }
 import parallel
-import ./month { Limits, Minutes }
-import ./moves { Moves, Shift }
-import ./rows { Shape, Source, Span, Term, chunk }
+import ./links { Day, Link, link_bytes }
+import ./month { Limits }
+import ./moves { Moves }
+import ./rows { Shape, Source, Span, Term }
 import ./sheet_table { SheetTable }
-import ./state { Key, State }
 
 pub data Count {
   schedules: Nat,
@@ -22,31 +22,19 @@ pub fn of_month(
   memory_limit: Size,
   is_wasteful: fn(Int, Size) -> Bool,
 ) -> Count? {
-  step = step_minutes(days)
-  var today = first_table(limits), tomorrow = sheet_table.new(), links = List<Link>()
+  step = links.step_minutes(days)
+  var today = first_table(limits), tomorrow = sheet_table.new(), found = List<Link>()
   var most_states = 1, most_bytes = 0
   for index, moves in days {
     day = Day(moves, index, step)
-    try link(edit tomorrow, edit links, today, day, memory_limit / 2)
-    (states, bytes) = try fill(edit tomorrow, links, today, day, memory_limit / 2)
+    try links.find(edit tomorrow, edit found, today, day, memory_limit / 2)
+    (states, bytes) = try fill(edit tomorrow, found, today, day, memory_limit / 2)
     (most_states, most_bytes) = (max(most_states, states), max(most_bytes, bytes))
     if is_wasteful(most_bytes, most_states) { return none }
     swap(edit today, edit tomorrow)
   }
 
   Count { schedules: last_count(today), largest_table: most_states, table_bytes: 2 * most_bytes }
-}
-
-// Every total of minutes is a multiple of this, so it's the distance between two lanes.
-fn step_minutes(days: [Moves]) -> Int {
-  var step = 0
-  for moves in days {
-    for shift in moves.shifts {
-      if step == 0 or shift.length % step != 0 { step = step.gcd(shift.length) }
-    }
-  }
-
-  max(step, 1)
 }
 
 fn first_table(limits: Limits) -> SheetTable {
@@ -64,135 +52,19 @@ fn last_count(last: SheetTable) -> Nat {
   rows.count_at(last.words[last.starts[0]..last.starts[1]], sheet.span, sheet.span.low)
 }
 
-// Shifts of one kind that leave the worker ready at the same time, and so feed the same rows.
-data Bundle { last: Shift, shortest: Int, longest: Int, first_member: Size, end_member: Size }
-
-// A shift's start, and its length in lanes.
-data Member { start: Minutes, lanes: Int }
-
-type Day {
-  moves: read Moves,
-  bundles: List<Bundle>,
-  members: List<Member>,
-  possible: Span,
-  safe: Span,
-  tomorrow_ends: Int,
-}
-
-fn Day.new(moves: Moves, index: Int, step: Int) -> Day {
-  var bundles = List<Bundle>(), members = List<Member>()
-  shifts = moves.shifts.sorted_by(shift => (shift.is_night, shift.ready_after, shift.start))
-  for alike in shifts.chunks_by(shift => (shift.is_night, shift.ready_after)) {
-    first_member = members.size
-    var shortest = Int.max_value(), longest = 0
-    for shift in alike {
-      lanes = shift.length / step
-      (shortest, longest) = (min(shortest, lanes), max(longest, lanes))
-      members.push(Member { start: shift.start, lanes })
-    }
-
-    bundles.push(Bundle {
-      last: alike[alike.size - 1],
-      shortest,
-      longest,
-      first_member,
-      end_member: members.size,
-    })
-  }
-
-  Day {
-    moves,
-    bundles,
-    members,
-    possible: lanes_between(moves.possible_minutes(), step),
-    safe: lanes_between(moves.safe_minutes(), step),
-    tomorrow_ends: (index + 2) * month.day_minutes,
-  }
-}
-
-fn lanes_between(minutes: (Int, Int), step: Int) -> Span {
-  Span { low: minutes.0.ceil_div(step), high: minutes.1.floor_div(step) + 1 }
-}
-
-// A way from one of today's sheets to a row of tomorrow's.
-data Link { to: u32, ready: u16, from: u32, bundle: i32 }
-
-const day_off: i32 = -1
-
-// Finds tomorrow's sheets and rows, and what feeds each. Returns none if they can't fit.
-fn link(
-  edit tomorrow: SheetTable,
-  edit links: List<Link>,
-  today: SheetTable,
-  day: Day,
-  max_bytes: Size,
-) -> ()? {
-  tomorrow.reset()
-  links.clear()
-  for from, sheet in today.sheets {
-    state = State.of_key(sheet.key)
-    span = sheet.span
-    add_link(edit tomorrow, edit links, day, from, day_off, day.moves.after_day_off(state), span)
-
-    ready = today.ready_times[sheet.first_row]
-    for index, bundle in day.bundles {
-      if bundle.last.start < ready or not moves.has_room_for(state, bundle.last) { continue }
-      moved = Span { low: span.low + bundle.shortest, high: span.high + bundle.longest }
-      add_link(
-        edit tomorrow,
-        edit links,
-        day,
-        from,
-        i32(index),
-        day.moves.after_shift(state, bundle.last),
-        moved,
-      )
-    }
-
-    if links.size * link_bytes > max_bytes { return none }
-  }
-
-  links.sort_by_int(link => (Int(link.to) << 16) | Int(link.ready))
-  for link in links { tomorrow.add_row(link.to, link.ready) }
-  ()
-}
-
-inline fn add_link(
-  edit tomorrow: SheetTable,
-  edit links: List<Link>,
-  day: Day,
-  from: Size,
-  bundle: i32,
-  next: State,
-  moved: Span,
-) {
-  var span = moved.overlap(day.possible)
-  if span.is_empty() { return }
-  if day.safe.has(span.low) { span.low = day.safe.low }
-  if day.safe.has(span.high - 1) { span.high = day.safe.low + 1 }
-
-  // A day off ends any wait that's over by tomorrow night, but a longer one has to be in the key.
-  ready = if next.ready < day.tomorrow_ends { 0 } else { next.ready }
-  to = tomorrow.cover(State { ..next, ready, worked: 0 }.key(), span)
-  links.push(Link { to: u32(to), ready: u16(next.ready), from: u32(from), bundle })
-}
-
-// Enough for a link, and for the sheet, slots and row that it may add, in lists that have doubled.
-const link_bytes = 192
-
 // Returns tomorrow's states and bytes, or none if it doesn't fit.
 fn fill(
   edit tomorrow: SheetTable,
-  links: [Link],
+  found: [Link],
   today: SheetTable,
   day: Day,
   max_bytes: Size,
 ) -> (Size, Int)? {
-  by_sheet = links.chunks_by(link => link.to)
+  by_sheet = found.chunks_by(link => link.to)
   var planes = today.planes
   loop {
     size = tomorrow.lay_out(planes)
-    bytes = 4 * size + links.size * link_bytes
+    bytes = 4 * size + found.size * link_bytes
     if bytes > max_bytes { return none }
     tomorrow.reserve(size, max_bytes / 4)
     var words = tomorrow.words.take()
@@ -208,14 +80,14 @@ fn fill(
 }
 
 // Returns the number of states in the sheet, or none if a count needs another plane.
-fn fill_sheet(edit words: [u32], shape: Shape, links: [Link], today: SheetTable, day: Day) -> Int? {
+fn fill_sheet(edit words: [u32], shape: Shape, found: [Link], today: SheetTable, day: Day) -> Int? {
   source = Source { words: today.words, planes: today.planes }
   row_size = shape.planes * shape.span.stride()
   var terms = List<Term>(), at = 0, states = 0
   terms.reserve(32)
-  for index, link in links {
-    add_terms(edit terms, link, today, day)
-    if links.get(index + 1)?.ready == link.ready { continue }
+  for index, link in found {
+    links.add_terms(edit terms, link, today, day)
+    if found.get(index + 1)?.ready == link.ready { continue }
     states += try words.edit_split(at, (edit before, edit rest) => {
       rows.add_up(edit rest[..row_size], shape, before.last_items(row_size), source, terms)
     })
@@ -225,20 +97,4 @@ fn fill_sheet(edit words: [u32], shape: Shape, links: [Link], today: SheetTable,
   }
 
   states
-}
-
-inline fn add_terms(edit terms: List<Term>, link: Link, today: SheetTable, day: Day) {
-  sheet = today.sheets[link.from]
-  if link.bundle == day_off {
-    return terms.push(Term(today.row_start(link.from, sheet.row_count - 1), sheet.span, 0))
-  }
-
-  times = today.times_of(sheet)
-  bundle = day.bundles[link.bundle]
-  for member in day.members[bundle.first_member..bundle.end_member] {
-    ready_rows = times.partition_point(ready => ready <= member.start)
-    if ready_rows > 0 {
-      terms.push(Term(today.row_start(link.from, ready_rows - 1), sheet.span, member.lanes))
-    }
-  }
 }
