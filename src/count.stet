@@ -25,8 +25,8 @@ pub fn of_month(
   step = links.step_minutes(days)
   var today = first_table(limits), tomorrow = sheet_table.new(), found = List<Link>()
   var most_states = 1, most_bytes = 0
-  for index, moves in days {
-    day = Day(moves, index, step)
+  for index in 0..days.size {
+    day = Day(days, index, step)
     try links.find(edit tomorrow, edit found, today, day, memory_limit / 2)
     (states, bytes) = try fill(edit tomorrow, found, today, day, memory_limit / 2)
     (most_states, most_bytes) = (max(most_states, states), max(most_bytes, bytes))
@@ -39,7 +39,7 @@ pub fn of_month(
 
 fn first_table(limits: Limits) -> SheetTable {
   var first = sheet_table.new()
-  first.add_row(first.cover(moves.first_state(limits).key(), Span { low: 0, high: 1 }), 0)
+  _ = first.row_for(first.cover(moves.first_state(limits).key(), Span { low: 0, high: 1 }), 0)
   words = first.lay_out(1)
   first.reserve(words, words)
   first.words[first.row_start(0, 0)] = 1
@@ -83,16 +83,14 @@ fn fill(
 fn fill_sheet(edit words: [u32], shape: Shape, found: [Link], today: SheetTable, day: Day) -> Int? {
   source = Source { words: today.words, planes: today.planes }
   row_size = shape.planes * shape.span.stride()
-  var terms = List<Term>(), at = 0, states = 0
+  var terms = List<Term>(), base: Size? = none, states = 0
   terms.reserve(32)
   for index, link in found {
     links.add_terms(edit terms, link, today, day)
     if found.get(index + 1)?.ready == link.ready { continue }
-    states += try words.edit_split(at, (edit before, edit rest) => {
-      rows.add_up(edit rest[..row_size], shape, before.last_items(row_size), source, terms)
-    })
-
-    at += row_size
+    at = link.row * row_size
+    states += try rows.add_up(edit words, at, base, shape, source, terms)
+    base = at
     terms.clear()
   }
 

@@ -1,5 +1,5 @@
 // Works out which sheets and rows tomorrow has, and which of today's rows add up to each of them.
-import ./month { Minutes, day_minutes }
+import ./month { Minutes, day_minutes, month_minutes }
 import ./moves { Moves, Shift }
 import ./rows { Span, Term }
 import ./sheet_table { SheetTable }
@@ -30,9 +30,11 @@ pub type Day {
   possible: Span,
   pub readonly safe: Span,
   tomorrow_ends: Int,
+  last_tomorrow: List<Shift>,  // of each kind
 }
 
-pub fn Day.new(moves: Moves, index: Int, step: Int) -> Day {
+pub fn Day.new(days: [Moves], index: Size, step: Int) -> Day {
+  moves = days[index]
   var bundles = List<Bundle>(), members = List<Member>()
   shifts = moves.shifts.sorted_by(shift => (shift.is_night, shift.ready_after, shift.start))
   for alike in shifts.chunks_by(shift => (shift.is_night, shift.ready_after)) {
@@ -60,7 +62,18 @@ pub fn Day.new(moves: Moves, index: Int, step: Int) -> Day {
     possible: lanes_between(moves.possible_minutes(), step),
     safe: lanes_between(moves.safe_minutes(), step),
     tomorrow_ends: (index + 2) * day_minutes,
+    last_tomorrow: if days.get(index + 1) is some(next) {
+      last_of_each_kind(next.shifts)
+    } else {
+      []
+    },
   }
+}
+
+fn last_of_each_kind(shifts: [Shift]) -> List<Shift> {
+  [false, true].filter_map(is_night => {
+    copy shifts.filter(shift => shift.is_night == is_night).max_by(shift => shift.start)
+  })
 }
 
 fn lanes_between(minutes: (Int, Int), step: Int) -> Span {
@@ -68,7 +81,7 @@ fn lanes_between(minutes: (Int, Int), step: Int) -> Span {
 }
 
 // A way from one of today's sheets to a row of tomorrow's.
-pub data Link { to: u32, ready: u16, from: u32, bundle: i32 }
+pub data Link { from: u32, bundle: i32, to: u32, ready: u16, row: u16 = 0 }
 
 const day_off: i32 = -1
 
@@ -106,7 +119,14 @@ pub fn find(
   }
 
   links.sort_by_int(link => (Int(link.to) << 16) | Int(link.ready))
-  for link in links { tomorrow.add_row(link.to, link.ready) }
+  for edit link in links {
+    // Histories that can take none of tomorrow's shifts share a row, since only their sum is read.
+    state = State.of_key(tomorrow.sheets[link.to].key)
+    can_work =
+      day.last_tomorrow.any(shift => shift.start >= link.ready and moves.has_room_for(state, shift))
+    link.row = u16(tomorrow.row_for(link.to, if can_work { link.ready } else { month_minutes }))
+  }
+
   ()
 }
 

@@ -53,12 +53,20 @@ pub data Source { words: [u32], planes: Planes }
 // The lanes of a row that's being made. Whatever lands in the pool is counted in its first lane.
 pub data Shape { span: Span, pool: Span, planes: Planes }
 
-// Sets the row to `base` plus the terms. The base has the same shape, or is empty for zeros.
-// Returns how many lanes the terms added to, or none if a count needs another plane.
-pub fn add_up(edit row: [u32], shape: Shape, base: [u32], source: Source, terms: [Term]) -> Int? {
-  lanes = try add_lanes(edit row, shape, base, source, terms)
+// Sets the row that begins at `at` to the terms plus the row at `base`, if there is one. That has
+// the same shape, and may be the same row. Returns how many lanes the terms added to, or none if a
+// count needs another plane.
+pub fn add_up(
+  edit words: [u32],
+  at: Size,
+  base: Size?,
+  shape: Shape,
+  source: Source,
+  terms: [Term],
+) -> Int? {
+  lanes = try add_lanes(edit words, at, base, shape, source, terms)
   if shape.pool.is_empty() or not shape.span.has(shape.pool.low) { return lanes }
-  lanes + try add_pool(edit row, shape, source, terms)
+  lanes + try add_pool(edit words[at..], shape, source, terms)
 }
 
 // The lanes in the widest vector.
@@ -68,9 +76,10 @@ type Chunk = [u32; chunk]
 
 // Leaves out what lands in the pool.
 simd fn add_lanes(
-  edit row: [u32],
+  edit words: [u32],
+  at: Size,
+  base: Size?,
   shape: Shape,
-  base: [u32],
   source: Source,
   terms: [Term],
 ) -> Int? {
@@ -105,9 +114,12 @@ simd fn add_lanes(
       }
 
       for k in 0..chunk { added[k] |= sum[k] }
-      at = plane * stride + first - span.low
-      if not base.is_empty() { add_chunk(edit sum, edit carry, base[at..at + chunk]) }
-      edit out = row[at..at + chunk]
+      offset = plane * stride + first - span.low
+      if base is some(from) {
+        add_chunk(edit sum, edit carry, words[from + offset..from + offset + chunk])
+      }
+
+      edit out = words[at + offset..at + offset + chunk]
       for k in 0..chunk { out[k] = sum[k] }
     }
 
@@ -120,7 +132,10 @@ simd fn add_lanes(
     }
   }
 
-  for plane in 1..=planes { row[plane * stride - chunk..plane * stride].fill(0) }
+  for plane in 1..=planes {
+    words[at + plane * stride - chunk..at + plane * stride].fill(0)
+  }
+
   if lost.any(carry => carry != 0) { none } else { Int(reached.sum()) }
 }
 

@@ -61,9 +61,13 @@ test "rows add up as big numbers do, one lane at a time" (seed: u64) {
     before.add(added.get(lane) else Nat.zero())
   })
 
-  // A table's words are reused, so the row begins with rubbish.
-  var row = List.filled(shape.planes * shape.span.stride(), u32(7))
-  lanes = add_up(edit row, shape, base, Source { words, planes: source_planes }, terms)
+  // A table's words are reused, so a new row begins with rubbish.
+  row_size = shape.planes * shape.span.stride()
+  var sheet = base + List.filled(row_size, u32(7))
+  at = if rng.chance(0.5) { 0 } else { base.size }
+  source = Source { words, planes: source_planes }
+  lanes = add_up(edit sheet, at, if base.is_empty() { none } else { 0 }, shape, source, terms)
+  row = sheet[at..at + row_size]
   if expected.any(count => count.bit_length() > 32 * shape.planes) {
     expect lanes is none
   } else {
@@ -84,7 +88,8 @@ test "a carry runs through every plane, and is noticed if it leaves the last" {
   terms = [Term(chunk, span, 0), Term(chunk + 2 * span.stride(), span, 0)]
 
   var row = List.filled(planes * span.stride(), u32(0))
-  lanes = add_up(edit row, Shape { span, pool, planes }, [], Source { words, planes: 2 }, terms)
+  lanes =
+    add_up(edit row, 0, none, Shape { span, pool, planes }, Source { words, planes: 2 }, terms)
   if planes == 2 {
     expect lanes is none
   } else {

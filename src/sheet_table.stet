@@ -3,7 +3,7 @@
 // each such time, and the rows of all the sheets are kept end to end in one list.
 import ./month { Minutes }
 import ./rows { Planes, Span, chunk }
-import ./state { Key, State }
+import ./state { Key }
 import ./state_table { hash }
 
 // Each row counts the histories that are ready by its time, including those in the rows before it.
@@ -65,18 +65,17 @@ inline fn SheetTable.find_slot(self, key: Key) -> Int {
   at
 }
 
-// Gives a sheet a row, unless it has that one. Calls come in the order of sheets, and then of
-// times.
-pub inline fn SheetTable.add_row(edit self, index: Size, ready: Minutes) {
+// Returns the number of the sheet's row for this time, which is added if it's new. Calls have to
+// come in the order of sheets, and then of times.
+pub inline fn SheetTable.row_for(edit self, index: Size, ready: Minutes) -> Size {
   edit sheet = @sheets[index]
-  if sheet.row_count == 0 {
-    sheet.first_row = @ready_times.size
-  } else if @ready_times.last() == ready {
-    return
+  if sheet.row_count == 0 { sheet.first_row = @ready_times.size }
+  if sheet.row_count == 0 or @ready_times.last() != ready {
+    sheet.row_count += 1
+    @ready_times.push(ready)
   }
 
-  sheet.row_count += 1
-  @ready_times.push(ready)
+  sheet.row_count - 1
 }
 
 pub inline fn SheetTable.times_of(self, sheet: Sheet) -> [Minutes] {
