@@ -2,6 +2,7 @@
 //
 // Reads a month of offers and limits, and prints the worker's best schedule.
 import cli
+import cores
 import io
 import settings { SizeBase }
 import ./month_file
@@ -36,6 +37,8 @@ fn main() -> u8 {
     return io.report(bad_input, "dockplan: line {e.line_number}: {e.problem.message}")
   }
 
+  // Otherwise the start of each table is in small pages, whose faults take a tenth of the time.
+  cores.use_huge_pages()
   plan = search.plan(month, memory_limit) catch e {
     return io.report(bad_input, "dockplan: --memory has to be at least {e.least_bytes} bytes")
   }
