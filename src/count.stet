@@ -60,31 +60,72 @@ fn fill(
   day: Day,
   max_bytes: Size,
 ) -> (Size, Int)? {
-  by_sheet = found.chunks_by(link => link.to)
   var planes = today.planes
   loop {
     size = tomorrow.lay_out(planes)
     bytes = 4 * size + found.size * link_bytes
     if bytes > max_bytes { return none }
     tomorrow.reserve(size, max_bytes / 4)
-    var words = tomorrow.words.take()
-    filled = parallel.map_parts(edit words, tomorrow.starts, (index, edit part) => {
-      shape = Shape { span: tomorrow.sheets[index].span, pool: day.safe, planes }
-      fill_sheet(edit part, shape, by_sheet[index], today, day)
-    })
-
-    tomorrow.words = words
-    if not filled.has(none) { return (filled.sum(states => states else 0), bytes) }
+    if try_fill(edit tomorrow, found, today, day) is some(states) { return (states, bytes) }
     planes += 1
   }
 }
 
-// Returns the number of states in the sheet, or none if a count needs another plane.
-fn fill_sheet(edit words: [u32], shape: Shape, found: [Link], today: SheetTable, day: Day) -> Int? {
+// Sheets are filled on all cores, in batches of about this many words. A small table is one batch,
+// which needs no other threads.
+const batch_words = 1 << 15
+
+// Returns the number of states, or none if a count needs another plane.
+fn try_fill(edit tomorrow: SheetTable, found: [Link], today: SheetTable, day: Day) -> Int? {
+  by_sheet = found.chunks_by(link => link.to)
+  var words = tomorrow.words.take()
+  starts = tomorrow.starts[..]
+  firsts = batch_firsts(starts)
+  bounds = firsts.map(first => starts[first])
+
+  // allow(slow-guard): there's one bound for each batch, and a batch takes far longer.
+  filled = parallel.map_parts(edit words, bounds, (batch, edit part) => {
+    var terms = List<Term>(), states = 0
+    for index in firsts[batch]..firsts[batch + 1] {
+      shape = Shape { span: tomorrow.sheets[index].span, pool: day.safe, planes: tomorrow.planes }
+      edit sheet = part[starts[index] - bounds[batch]..]
+      states += try fill_sheet(edit sheet, edit terms, shape, by_sheet[index], today, day)
+    }
+
+    some(states)
+  })
+
+  tomorrow.words = words
+  var total = 0
+  for states in filled { total += try states }
+  total
+}
+
+// Returns the first sheet of each batch, and then the number of sheets.
+fn batch_firsts(starts: [Int]) -> List<Int> {
+  var firsts: List<Int> = [0], batch_start = starts[0]
+  for index in 1..starts.size {
+    if index + 1 < starts.size and starts[index] - batch_start < batch_words { continue }
+    firsts.push(index)
+    batch_start = starts[index]
+  }
+
+  firsts
+}
+
+// Returns the sheet's states, or none if a count needs another plane. `terms` is an empty list to
+// use.
+fn fill_sheet(
+  edit words: [u32],
+  edit terms: List<Term>,
+  shape: Shape,
+  found: [Link],
+  today: SheetTable,
+  day: Day,
+) -> Int? {
   source = Source { words: today.words, planes: today.planes }
   row_size = shape.planes * shape.span.stride()
-  var terms = List<Term>(), base: Size? = none, states = 0
-  terms.reserve(32)
+  var base: Size? = none, states = 0
   for index, link in found {
     links.add_terms(edit terms, link, today, day)
     if found.get(index + 1)?.ready == link.ready { continue }
