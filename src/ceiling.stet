@@ -82,6 +82,7 @@ pub type Ceiling {
   price: Price = free,
   blocks: List<Size>,  // where each place's gains begin
   gains: List<Int>,
+  regrets: List<Int>,  // for each job, what could always be gained by taking another in its place
 }
 
 // The most memory that a month's gains take.
@@ -95,6 +96,7 @@ pub fn Ceiling.new(limits: Limits, days: [Moves]) -> Ceiling {
     limits,
     allowances: Allowances(limits, days.size),
     blocks: List.filled(jobs.size + 1, 0),
+    regrets: List.filled(jobs.size, 0),
     gains: List.filled(bytes_for(limits, days) / 8, 0),
     jobs,
     places,
@@ -138,6 +140,9 @@ fn list_jobs(limits: Limits, days: [Moves]) -> (List<Job>, List<List<Size>>) {
   (jobs, places)
 }
 
+// Ceilings are counted in parts of a point, which saves a division for each move.
+pub fn Ceiling.parts_per_point(self) -> Int { @price.minutes }
+
 // No valid schedule scores more.
 pub fn Ceiling.of_month(self) -> Int { @total(0, 0, @fresh_gain(0, @allowances.most)) }
 
@@ -154,9 +159,14 @@ pub inline fn Ceiling.after(self, day: Size, choice: Size, state: State, score: 
   @total(score, state.worked, gain)
 }
 
+// No valid schedule scores more, if it takes the offer that has this index on this day.
+pub fn Ceiling.with_offer(self, day: Size, index: Size) -> Int {
+  @of_month() - @regrets[@places[day][index]]
+}
+
 inline fn Ceiling.total(self, score: Int, worked: Minutes, gain: Int) -> Int {
   target = if @price.points > 0 { @limits.max_worked } else { @limits.min_worked }
-  score + (gain + @price.points * (target - worked)).floor_div(@price.minutes)
+  @price.gain(score, worked - target) + gain
 }
 
 inline fn Ceiling.gain_after(self, job: Job, room: Room) -> Int {
@@ -214,8 +224,15 @@ fn Ceiling.solve(edit self, price: Price) -> Totals {
     job = @jobs[place]
     if job.same_day == @jobs.size { rivals.clear() }
 
+    var regret = -1
+    for rival in rivals.last_items(max_rivals) {
+      difference = price.gain(rival.score - Int(job.score), rival.length - job.length)
+      regret = max(regret, if rival.can_replace(job) { difference } else { -1 })
+    }
+
     // Most jobs add nothing to the later ones of their day, and can share their block.
-    if not rivals.last_items(8).any(rival => price.prefers(rival, job)) {
+    @regrets[place] = max(regret, 0)
+    if regret < 0 {
       rivals.push(job)
       last_block += @allowances.block_size()
       @fill_block(last_block, place)
@@ -227,11 +244,13 @@ fn Ceiling.solve(edit self, price: Price) -> Totals {
   @best_totals()
 }
 
-// Says whether a job that starts no earlier is at least as good in every way.
-inline fn Price.prefers(self, later: Job, job: Job) -> Bool {
-  (later.ready_after <= job.ready_after)
-    & (later.is_night <= job.is_night)
-    & (@gain(later.score, later.length) >= @gain(job.score, job.length))
+// Comparing a job with fewer of the day's later ones is quicker, and only costs a chance to save
+// work.
+const max_rivals = 16
+
+// Says whether this job, which starts no earlier than the other, rules out nothing that it allows.
+inline fn Job.can_replace(self, other: Job) -> Bool {
+  (@ready_after <= other.ready_after) & (@is_night <= other.is_night)
 }
 
 simd fn Ceiling.fill_block(edit self, block: Size, place: Size) {

@@ -10,9 +10,12 @@ fn lowest_ceiling(ceiling: Ceiling, days: [Moves], choices: [Int]) -> Int {
     })
 
     lowest = min(lowest, ceiling.after(day, Size(wanted), state, score))
+    if wanted > 0 {
+      lowest = min(lowest, ceiling.with_offer(day, Size(wanted - 1)))
+    }
   }
 
-  lowest
+  lowest.floor_div(ceiling.parts_per_point())
 }
 
 test "no valid schedule beats the ceiling of any history that it begins with" (seed: u64) {
@@ -38,7 +41,6 @@ test "the best schedule of a long month doesn't either" (seed: u64) {
 test "it's the best score, if there's no target" (seed: u64) {
   var month = long_month(seed)
   month.limits = Limits { ..month.limits, min_worked: 0, max_worked: 744 * 60 }
-
   ceiling = Ceiling(month.limits, moves.of_month(month))
   expect ceiling.of_month() == plain_findings(month).score
 }
@@ -50,5 +52,6 @@ test "its price makes up for the target hours, from above and from below" {
     day => copy [month.Offer { start: 0, length: 480, score: i32(sign * (day + 1)) }][..],
   )
   limits = Limits { min_worked: 3 * 480, max_worked: 3 * 480 }
-  expect Ceiling(limits, moves.of_month(Month { limits, offers })).of_month() == best
+  ceiling = Ceiling(limits, moves.of_month(Month { limits, offers }))
+  expect ceiling.of_month() == best * ceiling.parts_per_point()
 }

@@ -12,28 +12,41 @@ const no_goal = Int.min_value()
 // The ending's count covers only the contenders. `all_states` is the size of the largest table that
 // keeping every history would need.
 pub fn best<words>(route: Route, ceiling: Ceiling, all_states: Size) -> Ending<words> {
-  top = ceiling.of_month()
+  point = ceiling.parts_per_point()
+  top = ceiling.of_month().round_down(point)
   var goal = top, most_states = 0
   loop {
     var best_refused = no_goal
+    days = List.filled_by(route.days.size, day => {
+      route.days[day].only(
+        shift => admits(ceiling.with_offer(day, shift.choice - 1), goal, edit best_refused)
+      )
+    })
+
     ending = walk.run<words>(
-      route,
-      (day, choice, state, score) => {
-        reach = ceiling.after(day, choice, state, score)
-        if reach < goal { best_refused = max(best_refused, reach) }
-        reach >= goal
-      },
+      Route { ..route, days },
+      (day, choice, state, score) => admits(
+        ceiling.after(day, choice, state, score),
+        goal,
+        edit best_refused,
+      ),
       (edit _, _) => fail Overflow {},
     )
 
     most_states = max(most_states, ending.most_states)
-    found = ending.last?.score else no_goal
-    if found >= goal or found > best_refused or best_refused == no_goal {
+    found = ending.last.map(kept => kept.score * point) else no_goal
+    if found > best_refused or best_refused == no_goal {
       return Ending { last: ending.last, most_states }
     }
 
     // The goal's distance from the top doubles, until that would only repeat most of the work.
     is_crowded = ending.most_states > all_states / 16
-    goal = max(found, if is_crowded { no_goal } else { min(best_refused, goal - (top - goal)) })
+    lower = min(best_refused.round_down(point), goal - (top - goal))
+    goal = max(found, if is_crowded { no_goal } else { lower })
   }
+}
+
+inline fn admits(reach: Int, goal: Int, edit best_refused: Int) -> Bool {
+  if reach < goal { best_refused = max(best_refused, reach) }
+  reach >= goal
 }

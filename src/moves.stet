@@ -4,6 +4,7 @@ import ./state { State }
 
 // An offer, with its times counted from the start of the month.
 pub data Shift {
+  choice: Size,
   start: Minutes,
   length: ShiftLength,
   is_night: Bool,
@@ -34,10 +35,12 @@ pub fn of_month(month: Month) -> List<Moves> {
   limits = month.limits
   var days = List<Moves>(), later = Supply {}, later_starts = List<Minutes>()
   for day, offers in reverse month.offers {
-    shifts = offers.map(offer => {
+    shifts = List.filled_by(offers.size, index => {
+      offer = offers[index]
       start = day * day_minutes + offer.start
       ready_after = first_start(later_starts, start + offer.length + limits.rest)
       Shift {
+        choice: index + 1,
         start,
         length: offer.length,
         is_night: offer.is_night,
@@ -64,6 +67,11 @@ pub fn of_month(month: Month) -> List<Moves> {
   days
 }
 
+// Leaves some shifts out. The others keep their numbers, and lead to the same states.
+pub fn Moves.only(self, keeps: fn(Shift) -> Bool) -> Moves {
+  Moves { ..self, shifts: @shifts.filter(keeps) }
+}
+
 pub fn first_state(limits: Limits) -> State {
   State {
     ready: 0,
@@ -79,8 +87,8 @@ pub fn first_state(limits: Limits) -> State {
 // After the last day, every valid schedule is in the same state, and no other has a state at all.
 pub inline fn Moves.each_move(self, from: State, visit: fn(Size, i32, State)) {
   if @is_on_target(from.worked) { visit(0, 0, @after_day_off(from)) }
-  for index, shift in @shifts {
-    if @allows(from, shift) { visit(index + 1, shift.score, @after_shift(from, shift)) }
+  for shift in @shifts {
+    if @allows(from, shift) { visit(shift.choice, shift.score, @after_shift(from, shift)) }
   }
 }
 
