@@ -3,7 +3,9 @@ import ./month { Limits, Month }
 
 fn one_history(score: i32) -> Tally<1> {
   layout = tally.Layout(Month { limits: Limits {}, offers: [[]] })
-  tally.empty_history<1>().extended(layout.fields[0], 0, score)
+  var history = tally.empty_history<1>()
+  history.extend(layout.fields[0], 0, score)
+  history
 }
 
 // The best score and the count for each key.

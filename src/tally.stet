@@ -42,13 +42,9 @@ pub fn empty_history<words>() -> Tally<words> {
 }
 
 // Makes the same choice at the end of every history.
-pub inline fn Tally.extended(self, field: Field, choice: Size, score: i32) -> Tally<words> {
-  var tally = Tally { ..self, score: @score + score }
-  for word in 0..words {
-    tally.history[word] |= if word == field.word { choice << field.shift } else { 0 }
-  }
-
-  tally
+pub inline fn Tally.extend(edit self, field: Field, choice: Size, score: i32) {
+  @score += score
+  @history[field.word] |= choice << field.shift
 }
 
 pub inline fn Tally.merge(edit self, other: Tally<words>) {

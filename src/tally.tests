@@ -7,7 +7,7 @@ fn layout_of(days: Size, offers_a_day: Size) -> Layout {
 
 fn tally_of(layout: Layout, choices: [Size], score: i32) -> Tally<2> {
   var tally = empty_history<2>()
-  for day, choice in choices { tally = tally.extended(layout.fields[day], choice, score) }
+  for day, choice in choices { tally.extend(layout.fields[day], choice, score) }
   tally
 }
 

@@ -60,7 +60,10 @@ fn try_fill<words, E>(
     choices.each_move(State.of_key(key), (choice, score, next) => {
       if keeps(day, choice, next, kept.score + score) {
         tomorrow.prefetch(next.key())
-        batch.push((next.key(), kept.extended(field, choice, score)))
+
+        // Copying a tally just after it was changed would stall, so it's changed in the batch.
+        batch.push((next.key(), kept))
+        batch[batch.size - 1].1.extend(field, choice, score)
       }
     })
 
