@@ -101,7 +101,8 @@ pub fn SheetTable.lay_out(edit self, planes: Planes) -> Size {
 pub fn SheetTable.reserve(edit self, words: Size, max_words: Size) {
   if words <= @words.size { return }
   @words = []  // The old words are freed before the new ones are made.
-  @words = List.filled(min(words * if words < 1 << 14 { 4 } else { 512 }, max_words), 0)
+  size = if words < 1 << 14 { 4 * words } else { max(2 * words, 1 << 23) }
+  @words = List.filled(min(size, max_words), 0)
 }
 
 pub inline fn SheetTable.row_start(self, index: Size, row: Int) -> Int {
