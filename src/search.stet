@@ -73,12 +73,13 @@ fn quick_search<words>(month: Month, route: Route, memory_limit: Size) -> Plan? 
   max_capacity = state_table.capacity_within((try Size.of(memory_limit - ceiling_bytes)) / 2, words)
   if max_capacity < min_capacity { return none }
 
-  ending = contenders.best<words>(
-    Route { ..route, max_capacity },
-    Ceiling(month.limits, route.days),
-    counted.largest_table,
-  ) catch _ {
-    return none
+  ending = if counted.schedules.is_zero() {
+    Ending<words> { last: none, most_states: 0 }
+  } else {
+    top = Ceiling(month.limits, route.days)
+    contenders.best<words>(Route { ..route, max_capacity }, top, counted.largest_table) catch _ {
+      return none
+    }
   }
 
   quick_bytes = max(counted.table_bytes, ceiling_bytes + bytes_for_two(ending.most_states, words))

@@ -34,7 +34,7 @@ test "the quick search gives the plain one's plan, in no more memory" (seed: u64
   layout = Layout(month)
   route = Route { limits: month.limits, days, layout, max_capacity: plenty }
   plain = plain_search<2>(month, route)
-  quick = quick_search<2>(month, route, plenty) else panic("these months are small")
+  quick = quick_plan(month, plenty) else panic("these months are small")
   expect quick == Plan { ..plain, table_bytes: min(plain.table_bytes, quick.table_bytes) }
 }
 
@@ -65,6 +65,44 @@ test "that's also so where the quick search needs less than the plain one" {
   expect exact.table_bytes < bytes_for_two(exact.largest_table, 1)
   expect plan(month, exact.table_bytes) == exact
   expect not plan(month, exact.table_bytes - 1).is_complete
+}
+
+fn quick_plan(month: Month, memory_limit: Size) -> Plan? {
+  days = moves.of_month(month)
+  layout = Layout(month)
+  quick_search<2>(
+    month,
+    Route { limits: month.limits, days, layout, max_capacity: plenty },
+    memory_limit,
+  )
+}
+
+test "the quick search gives way if the contenders don't fit, though the count does" {
+  // Every minute scores a point, so nearly every history is a contender.
+  offers = List.filled_by(12, day => List.filled_by(3, index => {
+    length = 420 + (day * 7 + index * 17) % 60
+    Offer { start: 360, length, score: i32(length) }
+  }))
+
+  month = Month { limits: Limits { min_worked: 40 * 60, max_worked: 44 * 60 }, offers }
+  counted = count.of_month(month.limits, moves.of_month(month), plenty, (_, _) => false)
+  limit = Size(counted?.table_bytes else 0)
+  expect quick_plan(month, plenty) is not none and quick_plan(month, limit) is none
+  expect not plan(month, limit).is_complete
+}
+
+test "it also gives way if few totals of hours are possible, and those are far apart" {
+  offers = List.filled_by(31, day => List.filled_by(12, index => {
+    Offer { start: index * 100, length: if day + index == 0 { 1 } else { 1440 } }
+  }))
+
+  month = Month {
+    limits: Limits { days_in_row: 20, min_worked: 500 * 60, max_worked: 510 * 60 },
+    offers,
+  }
+
+  expect quick_plan(month, plenty) is none
+  expect exact_plan(month).best is not none
 }
 
 test "with any less memory, the plan is incomplete and promises nothing false" (seed: u64) {
