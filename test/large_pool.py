@@ -1,6 +1,7 @@
 #!/usr/bin/env python3
 """Runs the built program, $PROGRAM, on months from a large labor pool."""
 import os
+import re
 import subprocess
 import sys
 
@@ -32,3 +33,10 @@ for seed, (gangs, count, states) in ANSWERS.items():
     days = output.splitlines()[3:34]
     assert " ".join(day.split()[-1].replace("off", "0") for day in days) == gangs, output
     assert f"valid schedules: {count}\nlargest table:   {states} states" in output, output
+
+    # The memory that's reported is small, and is enough, on one core as on several.
+    kilobytes = int(re.search(r"--memory (\d+)K", output)[1])
+    assert kilobytes < 24 * 1024, output
+    command = [os.environ["PROGRAM"], "--memory", f"{kilobytes}K"]
+    one_core = {**os.environ, "STET_CORES": "1"}
+    assert subprocess.check_output(command, input=month, env=one_core).decode() == output
