@@ -3,7 +3,6 @@
 // A row has a lane for each total of hours in some range, so taking a shift moves a whole row along
 // by the shift's length. A count has a 32-bit word in each of the row's planes, lowest first.
 import big { Nat }
-import hint
 import cpu/simd512
 import ./month { max_days, month_minutes }
 
@@ -104,7 +103,6 @@ simd fn add_lanes(
       }
 
       if not is_whole {
-        hint.cold_path()
         for k in 0..chunk {
           lane = i32(first) + i32(k)
           is_kept = (lane < i32(span.high)) & ((lane < i32(pool.low)) | (lane >= i32(pool.high)))
