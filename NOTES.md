@@ -7,16 +7,18 @@ SPEC.md is a brief, so these were decided here. The owner may want them otherwis
 - **What is a night shift?** One that the pool marks as `night`. The clock isn't consulted, since ports define nights differently.
 - **May a worker take two shifts in a day?** No. At most one starts on each day.
 - **Do the months before and after count?** No. The worker starts the month rested, and no rest is owed past its end.
+- **Must one pair of tables give both the schedule and the count?** No. Each is found day by day in two alternating flat hash tables, one pair after the other. A history that can't match the best score is left out of the search for the schedule, but is still counted, so that isn't a dropped state.
 
 ## Rules that must always hold
 1. A schedule that I'm shown has only shifts that I was offered, and obeys every limit that I gave.
 2. Two histories are merged only if they leave me exactly the same choices.
 3. If a schedule is called optimal, no valid one scores more. If I'm told that there's none, there's none.
 4. A count that isn't marked incomplete is exact, however large. One that is marked is never too high.
-5. If any state was dropped, the result isn't called optimal, and the count is marked incomplete.
+5. If any state was dropped for want of memory, the result isn't called optimal, and the count is marked incomplete.
 6. The two tables stay within my memory limit, and states are dropped only if they don't fit in it.
 
 ## Other rules
 - A shift belongs to the day on which it starts. A day off is a day on which no shift starts, even if a night shift ends on it.
 - Shifts never overlap, even with no `rest` limit. Every day has 24 hours.
 - Of two schedules with the same score, the first day on which they differ decides: a day off wins, and then the offer that's listed first.
+- The output is the same on any number of cores.

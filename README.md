@@ -49,7 +49,9 @@ largest table:   4 states (needs --memory 1K)
 A worker takes at most one shift a day, and the schedule with the highest total score wins.
 
 ## The memory limit
-`--memory` limits the two tables together, and is 1G by default. Beyond them, the program holds its input and up to about 15 MB. If a day's states don't fit, the less promising ones are dropped. The schedule is still valid, but isn't called optimal, and the count is a lower bound that's marked `(incomplete)`.
+`--memory` limits the two tables together, and is 1G by default. Beyond them, the program holds its input and up to about 15 MB, or 30 MB if very many schedules tie. If a day's states don't fit, the less promising ones are dropped. The schedule is still valid, but isn't called optimal, and the count is a lower bound that's marked `(incomplete)`.
+
+`largest table` is the number of different states on the busiest day, and the `--memory` beside it is the least that drops none.
 
 | Exit code | Meaning |
 |-|-|
@@ -60,21 +62,40 @@ A worker takes at most one shift a day, and the schedule with the highest total 
 | 4 | The output couldn't be written |
 
 ## How it works
-What still matters about a history is packed into one 64-bit key (src/state.stet): when the worker may next start, the minutes worked, and the nights and days in a row that are left. Allowances that the rest of the month couldn't use are forgotten, so that more histories merge (src/moves.stet). Each slot of a flat table holds a key, its best history and its count (src/state_table.stet, src/tally.stet). Each day's table fills the other, and then they change places (src/search.stet).
+What still matters about a history is packed into one 64-bit key (src/state.stet): when the worker may next start, the minutes worked, and the nights and days in a row that are left. Allowances that the rest of the month couldn't use are forgotten, so that more histories merge (src/moves.stet). Each slot of a flat table holds a key, its best history and its count (src/state_table.stet, src/tally.stet). Each day's table fills the other, and then they change places (src/walk.stet).
 
-The number of states depends mostly on how many different totals of hours are possible. On one core, examples/march.txt takes under 0.1 s. Six offers a day with lengths to the minute took 5 s, for 2.4 million states. Fifteen overflowed 1G, and took 40 s.
+The **plain search** does that with every state. The **quick search** gets the same answers in two steps, each with its own two tables in turn (src/search.stet):
+1. **It counts** (src/count.stet). States that differ only in the minutes worked lie side by side in a row, and a key leads to a sheet of such rows (src/sheet_table.stet). One shift moves a whole row at once, in vectors and on all cores (src/links.stet, src/rows.stet).
+2. **It finds the best schedule** as the plain search does, but keeps only the histories that could still win (src/contenders.stet). A ceiling on what each could score tells which those are (src/ceiling.stet).
+
+The quick search never drops a state for want of memory. If it doesn't fit, or would need much more than the plain search, the plain one runs in its place.
+
+## Speed
+These are from a machine with four cores and AVX-512. `examples/large_pool.py` prints a month from a large labor pool, with 40 offers a day on five-minute marks and about a million states.
+
+| Month | Time | Peak memory | The plain search alone |
+|-|-|-|-|
+| examples/march.txt | 1.5 ms | 7 MB | 25 ms, 9 MB |
+| A large pool | 6 to 10 ms, or 11 on one core | 17 to 26 MB | 5 s, 430 MB or more |
+| The same, with times to the minute | 30 ms | 78 MB | Overflows 1G, 28 s |
+| A large pool in which every score is 1 | 0.6 s | 96 MB | 5 s, 430 MB |
+| A large pool in which each score is the shift's length | 4.4 s | 440 MB | 3.8 s, 430 MB |
+
+Counting depends mostly on how many different totals of hours are possible. Finding the best schedule depends on how many histories come close to it, which adds 5 to 10 ms to about one large pool in fifteen. In the last row nearly all of them tie, so the quick search gains nothing.
 
 ## What's proved, checked and tested
 **Proved**
-- Different states never share a key.
-- A plan is marked incomplete whenever the step that drops states has run, and the verdict on such a plan is never "optimal" or "no valid schedule". That no other step loses a state is only tested, and so is printing the verdict and the count.
-- The most states that a table is allowed is exactly the most that fit in its bytes, given the size of a slot. That the search keeps to that number is only tested, and its real memory was measured by hand.
+- Different states never share a key. That a sheet's rows keep its states apart is only tested.
+- A plan is marked incomplete whenever the step that drops states for want of memory has run, and the verdict on such a plan is never "optimal" or "no valid schedule". That no other step loses a state that matters is only tested, and so is printing the verdict and the count.
+- The most states that a table of slots is allowed is exactly the most that fit in its bytes, given the size of a slot. That the search keeps to that number is only tested, as is the limit on sheets, and the real memory was measured by hand.
 
 **Checked on every run**
 - Before a schedule is printed, plain code that shares nothing with the search checks it against the offers and every limit (src/schedule.stet). That the check is never skipped is proved, and the check itself is tested.
 
 **Only tested**
 - Histories with the same key can be finished in exactly the same ways. Every history of generated months of up to a week is tried.
+- No valid schedule of such a month beats the ceiling of a history that it begins with.
 - The best schedule and the count agree with trying every schedule of such months. For whole months, the score and the count agree with a separate plain program and with formulas.
+- The quick search gives the plain one's schedule, count and largest table, on generated months of any length and on three large pools.
 - The memory that's reported is enough, and any less drops states. An incomplete count is never too high.
 - Reading the input, and the exit codes.
