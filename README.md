@@ -71,17 +71,17 @@ The **plain search** does that with every state. The **quick search** gets the s
 The quick search never drops a state for want of memory. If it doesn't fit, or would need much more than the plain search, the plain one runs in its place.
 
 ## Speed
-These are from a machine with four cores and AVX-512. `examples/large_pool.py` prints a month from a large labor pool, with 40 offers a day on five-minute marks and about a million states.
+These are from a shared machine with four cores and AVX-512, where times on several cores vary twofold from run to run. `examples/large_pool.py` prints a month from a large labor pool, with 40 offers a day on five-minute marks and about a million states.
 
 | Month | Time | Peak memory | The plain search alone |
 |-|-|-|-|
 | examples/march.txt | 1.5 ms | 7 MB | 25 ms, 9 MB |
-| A large pool | 6 to 10 ms, or 11 on one core | 17 to 26 MB | 5 s, 430 MB or more |
+| A large pool | 6 to 14 ms, or about 11 on one core | 17 to 28 MB | 5 s, 430 MB or more |
 | The same, with times to the minute | 30 ms | 78 MB | Overflows 1G, 28 s |
-| A large pool in which every score is 1 | 0.6 s | 96 MB | 5 s, 430 MB |
+| A large pool in which every score is 1 | 0.6 s | 70 to 100 MB | 5 s, 430 MB |
 | A large pool in which each score is the shift's length | 4.4 s | 440 MB | 3.8 s, 430 MB |
 
-Counting depends mostly on how many different totals of hours are possible. Finding the best schedule depends on how many histories come close to it, which adds 5 to 10 ms to about one large pool in fifteen. In the last row nearly all of them tie, so the quick search gains nothing.
+Counting depends mostly on how many different totals of hours are possible. Finding the best schedule depends on how many histories come close to it, which adds 5 to 10 ms to about one large pool in fifteen. In the last row nearly all of them tie, so the quick search only adds work.
 
 ## What's proved, checked and tested
 **Proved**
