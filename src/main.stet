@@ -8,6 +8,7 @@ import settings { SizeBase }
 import ./month_file
 import ./report
 import ./search
+import ./state_table { StateTable }
 
 // Finds a dockworker's best shift pattern among a month of offers.
 data Options {
@@ -24,6 +25,20 @@ const output_lost: u8 = 4
 fn parse_memory(text: Str) -> Size? { Size.of(try SizeBase.binary.parse_size(text)) }
 
 fn main() -> u8 {
+  // Apart from --help, it prints only the report. If any state was dropped, neither that nor the
+  // exit code promises anything, and the count is marked.
+  claim never uses Stdout except [io.write_stdout, cli.read, cli.report]
+  claim before io.write_stdout(out) {
+    if StateTable.drop_worse_half called {
+      not report.says_optimal(out)
+        and not report.says_impossible(out)
+        and last search.plan returned plan
+        and report.says_incomplete_count(out, plan)
+    }
+  }
+
+  claim if result <= 1 { StateTable.drop_worse_half never called }
+
   options = cli.read<Options>("dockplan") catch e { return cli.report(e) }
   memory_limit = parse_memory(options.memory)
     else return io.report(bad_input, "dockplan: --memory takes a size, such as 500K, 64M or 2G")

@@ -21,24 +21,60 @@ pub fn verdict(plan: Plan) -> Verdict {
   }
 }
 
+// A report begins with its verdict. A later line may have any word, in a shift's label.
+pub spec fn says_optimal(out: [u8]) -> Bool { "Optimal".bytes.is_prefix_of(out) }
+
+pub spec fn says_impossible(out: [u8]) -> Bool { "No valid".bytes.is_prefix_of(out) }
+
+// It ends with the count, and then the line about the largest table.
+pub spec fn says_exact_count(out: [u8], plan: Plan) -> Bool {
+  ends_with(out, "\nvalid schedules: {count_text(plan)}\n{table_line(plan)}")
+}
+
+pub spec fn says_incomplete_count(out: [u8], plan: Plan) -> Bool {
+  ends_with(out, "\nvalid schedules: at least {count_text(plan)} (incomplete)\n{table_line(plan)}")
+}
+
+spec fn ends_with(out: [u8], end: [u8]) -> Bool {
+  end.size <= out.size and out[out.size - end.size..] == end
+}
+
 pub fn text(plan: Plan) -> Text {
+  claim says_optimal(result) == (plan.is_complete and plan.best is not none)
+  claim says_impossible(result) == (plan.is_complete and plan.best is none)
+  claim if plan.is_complete {
+    says_exact_count(result, plan)
+  } else {
+    says_incomplete_count(result, plan)
+  }
+
   var out = "{verdict(plan).heading}\n\n"
   if plan.best is some(best) { add_schedule(edit out, best) }
 
-  count = "{plan.schedule_count}".with_commas()
-  states = plan.largest_table.with_noun("state", "states")
+  count = count_text(plan)
   if plan.is_complete {
     out.add("valid schedules: {count}\n")
-    out.add("largest table:   {states} (needs --memory {plan.table_bytes.ceil_div(1024)}K)\n")
   } else {
     out.add("valid schedules: at least {count} (incomplete)\n")
-    out.add("largest table:   more than {states} (needs more --memory)\n")
   }
 
-  out
+  out + table_line(plan)
+}
+
+fn count_text(plan: Plan) -> Text { "{plan.schedule_count}".with_commas() }
+
+fn table_line(plan: Plan) -> Text {
+  states = plan.largest_table.with_noun("state", "states")
+  if plan.is_complete {
+    "largest table:   {states} (needs --memory {plan.table_bytes.ceil_div(1024)}K)\n"
+  } else {
+    "largest table:   more than {states} (needs more --memory)\n"
+  }
 }
 
 fn add_schedule(edit out: Text, schedule: Schedule) {
+  claim (old out).bytes.is_prefix_of(out), ends_with(out, "\n")
+
   out.add("day  shift        kind   score\n")
   for day, shift in schedule.shifts {
     out.add(
