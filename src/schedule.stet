@@ -1,18 +1,40 @@
 // What makes a schedule valid, said in the plainest way. This judges the search's answers, so it
 // must share none of the search's reasoning.
+part proofs/schedule
+
 import ./month { Limits, Month, Offer, day_minutes }
+import ./rules
 
 // The shift that's worked on each day, or none for a day off.
 pub data Schedule { shifts: List<Offer?> }
 
-pub fn Schedule.score(self) -> Int { @shifts.sum(shift => Int(shift?.score else 0)) }
+pub fn Schedule.score(self) -> Int {
+  claim result == rules.score(@shifts, @shifts.size)
 
-pub fn Schedule.worked_minutes(self) -> Int { @shifts.sum(shift => Int(shift?.length else 0)) }
+  proof totals_agree(@shifts, @shifts.size)
+  @shifts.sum(shift => Int(shift?.score else 0))
+}
 
-pub fn Schedule.night_count(self) -> Int { @shifts.count(shift => is_night(shift)) }
+pub fn Schedule.worked_minutes(self) -> Int {
+  claim result == rules.worked(@shifts, @shifts.size)
+
+  proof totals_agree(@shifts, @shifts.size)
+  @shifts.sum(shift => Int(shift?.length else 0))
+}
+
+pub fn Schedule.night_count(self) -> Int {
+  claim result == rules.nights(@shifts, @shifts.size)
+
+  proof totals_agree(@shifts, @shifts.size)
+  @shifts.count(shift => is_night(shift))
+}
 
 pub fn Schedule.is_valid(self, month: Month) -> Bool {
+  claim result == rules.obeys(month, @shifts)
+
   limits = month.limits
+  proof runs_agree(@shifts, limits.days_in_row)
+  proof runs_agree(@shifts, limits.nights_in_row)
   @is_offered(month)
     and @is_rested(limits)
     and not @has_run_over(limits.days_in_row, shift => shift is not none)
@@ -28,10 +50,17 @@ fn Schedule.is_offered(self, month: Month) -> Bool {
 
 // Checks the time and the days off between each shift and the next.
 fn Schedule.is_rested(self, limits: Limits) -> Bool {
+  claim result == every day in 0..@shifts.size { rules.is_rested(limits, @shifts, day) }
+
   for day, shift in @shifts {
+    invariant every later in 0..@shifts.size {
+      rules.last_day_worked(@shifts, later) >= day or rules.is_rested(limits, @shifts, later)
+    }
+
     offer = shift else continue
     days_off = @shifts[day + 1..].find_where(later => later is not none) else continue
     next = @shifts[day + 1 + days_off] else panic("a shift was found on that day")
+    prove rules.last_day_worked(@shifts, day + 1 + days_off) == day
     gap = (days_off + 1) * day_minutes + next.start - (offer.start + offer.length)
     if gap < limits.rest or 0 < days_off < limits.days_off { return false }
   }
@@ -40,6 +69,10 @@ fn Schedule.is_rested(self, limits: Limits) -> Bool {
 }
 
 fn Schedule.has_run_over(self, limit: Size, counts: fn(Offer?) -> Bool) -> Bool {
+  claim result == any last in limit..@shifts.size {
+    every day in last - limit..last + 1 { counts(@shifts[day]) }
+  }
+
   for first in 0..@shifts.size - limit {
     if @shifts[first..first + limit + 1].all(counts) { return true }
   }

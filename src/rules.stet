@@ -1,0 +1,92 @@
+// What makes a schedule valid, in the words that the claims use. None of this is ever run.
+//
+// A schedule has the shift that's worked on each day, or none for a day off. A function that takes
+// a day is about the days before that one.
+import ./month { Limits, Month, Offer, day_minutes }
+
+pub spec fn obeys(month: Month, shifts: [Offer?]) -> Bool {
+  limits = month.limits
+  is_offered(month, shifts)
+    and (every day in 0..shifts.size { is_allowed(limits, shifts, day) })
+    and nights(shifts, shifts.size) <= limits.nights
+    and limits.min_worked <= worked(shifts, shifts.size) <= limits.max_worked
+}
+
+pub spec fn is_offered(month: Month, shifts: [Offer?]) -> Bool {
+  shifts.size == month.offers.size and every day in 0..shifts.size {
+    shifts[day] is not some(offer) or month.offers[day].has(offer)
+  }
+}
+
+// The day's shift, if it has one, comes after enough rest, and doesn't make a run too long.
+pub spec fn is_allowed(limits: Limits, shifts: [Offer?], day: Int) -> Bool {
+  is_rested(limits, shifts, day)
+    and days_in_row(shifts, day + 1) <= limits.days_in_row
+    and nights_in_row(shifts, day + 1) <= limits.nights_in_row
+}
+
+pub spec fn is_rested(limits: Limits, shifts: [Offer?], day: Int) -> Bool {
+  next = shift_on(shifts, day) else return true
+  last_day = last_day_worked(shifts, day)
+  previous = shift_on(shifts, last_day) else return true
+  ended = last_day * day_minutes + previous.start + previous.length
+  days_off = day - last_day - 1
+  day * day_minutes + next.start - ended >= limits.rest
+    and (days_off == 0 or days_off >= limits.days_off)
+}
+
+pub spec fn shift_on(shifts: [Offer?], day: Int) -> Offer? {
+  if 0 <= day < shifts.size { shifts[day] } else { none }
+}
+
+pub spec fn works_on(shifts: [Offer?], day: Int) -> Bool { shift_on(shifts, day) is not none }
+
+pub spec fn works_night_on(shifts: [Offer?], day: Int) -> Bool {
+  shift_on(shifts, day) is some(offer) and offer.is_night
+}
+
+// It's -1 if there's none.
+pub spec fn last_day_worked(shifts: [Offer?], day: Int) -> Int {
+  claim result == -1 or (0 <= result < day and works_on(shifts, result))
+  claim every between in result + 1..day { not works_on(shifts, between) }
+
+  if day <= 0 { return -1 }
+  if works_on(shifts, day - 1) { day - 1 } else { last_day_worked(shifts, day - 1) }
+}
+
+pub spec fn days_in_row(shifts: [Offer?], day: Int) -> Int {
+  claim 0 <= result <= max(day, 0)
+
+  if day > 0 and works_on(shifts, day - 1) { days_in_row(shifts, day - 1) + 1 } else { 0 }
+}
+
+pub spec fn nights_in_row(shifts: [Offer?], day: Int) -> Int {
+  claim 0 <= result <= max(day, 0)
+
+  if day > 0 and works_night_on(shifts, day - 1) { nights_in_row(shifts, day - 1) + 1 } else { 0 }
+}
+
+pub spec fn nights(shifts: [Offer?], day: Int) -> Int {
+  if day <= 0 {
+    0
+  } else {
+    nights(shifts, day - 1) + Int(works_night_on(shifts, day - 1))
+  }
+}
+
+// In minutes.
+pub spec fn worked(shifts: [Offer?], day: Int) -> Int {
+  if day <= 0 {
+    0
+  } else {
+    worked(shifts, day - 1) + (shift_on(shifts, day - 1)?.length else 0)
+  }
+}
+
+pub spec fn score(shifts: [Offer?], day: Int) -> Int {
+  if day <= 0 {
+    0
+  } else {
+    score(shifts, day - 1) + (shift_on(shifts, day - 1)?.score else 0)
+  }
+}
