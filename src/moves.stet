@@ -1,5 +1,8 @@
 // The choices that a worker has on each day, and the state that each of them leads to.
+part proofs/moves
+
 import ./month { Days, Limits, Minutes, Month, Offer, ShiftLength, day_minutes, month_minutes }
+import ./rules
 import ./state { State }
 
 // An offer, with its times counted from the start of the month.
@@ -32,9 +35,21 @@ pub type Moves {
 
 // Returns each day's moves.
 pub fn of_month(month: Month) -> List<Moves> {
+  claim are_of(month, result)
+
   limits = month.limits
   var days = List<Moves>(), later = Supply {}, later_starts = List<Minutes>()
   for day, offers in reverse month.offers {
+    invariant days.size == month.offers.size - day
+    invariant lists_starts(month, day, later_starts)
+    invariant every at, moves in days { moves.is_of(month, month.offers.size - 1 - at) }
+    invariant days.size == 0 or later.covers(month.offers[day], days[days.size - 1].later)
+    invariant every at in 1..days.size {
+      days[at].later.covers(month.offers[month.offers.size - at], days[at - 1].later)
+    }
+
+    invariant (days.first()?.later else later).minutes == 0
+
     shifts = List.filled_by(offers.size, index => {
       offer = offers[index]
       start = day * day_minutes + offer.start
@@ -50,6 +65,7 @@ pub fn of_month(month: Month) -> List<Moves> {
     })
 
     starts = shifts.map(shift => shift.start).sorted()
+    proof lists_day_before(month, day, shifts, starts, later_starts)
     days.push(Moves {
       limits,
       shifts,
@@ -59,6 +75,7 @@ pub fn of_month(month: Month) -> List<Moves> {
       work_owes_break: limits.days_off > 1 and not later_starts.is_empty(),
     })
 
+    prove days[days.size - 1].is_of(month, day)
     later = later.with_day_before(offers)
     later_starts.replace_range(0, 0, starts)
   }
@@ -81,6 +98,54 @@ pub fn first_state(limits: Limits) -> State {
     nights_in_row_left: limits.nights_in_row,
     owes_break: false,
   }
+}
+
+// The state that a choice leads to, or none if the limits don't allow it.
+pub spec fn Moves.next(self, from: State, choice: Int) -> State? {
+  if choice == 0 {
+    return if @is_on_target(from.worked) { some(@after_day_off(from)) } else { none }
+  }
+
+  shift = try @shifts.get(choice - 1)
+  if @allows(from, shift) { some(@after_shift(from, shift)) } else { none }
+}
+
+// The state at the start of a day, or none if an earlier choice isn't allowed.
+pub spec fn state_after(limits: Limits, days: [Moves], choices: [Int], day: Int) -> State? {
+  if day <= 0 { return first_state(limits) }
+  if day > days.size or day > choices.size { return none }
+  days[day - 1].next(try state_after(limits, days, choices, day - 1), choices[day - 1])
+}
+
+// The moves lead to the end of the month just if the schedule is valid.
+pub proof fn allow_just_the_valid(month: Month, days: [Moves], choices: [Int], shifts: [Offer?]) {
+  require are_of(month, days), rules.picks(month, choices, shifts)
+  claim (state_after(month.limits, days, choices, days.size) is not none)
+    == rules.obeys(month, shifts)
+
+  follows_history(month, days, choices, shifts, days.size)
+}
+
+// If two histories have the same key at the start of some day, then any way of finishing the month
+// is valid after both of them, or after neither.
+pub proof fn same_key_same_future(
+  month: Month,
+  days: [Moves],
+  day: Int,
+  choices: ([Int], [Int]),
+  shifts: ([Offer?], [Offer?]),
+) {
+  require are_of(month, days), 0 <= day <= days.size
+  require rules.picks(month, choices.0, shifts.0), rules.picks(month, choices.1, shifts.1)
+  require choices.0[day..] == choices.1[day..]
+  require state_after(month.limits, days, choices.0, day) is some(one)
+    and state_after(month.limits, days, choices.1, day) is some(other)
+    and one.key() == other.key()
+  claim rules.obeys(month, shifts.0) == rules.obeys(month, shifts.1)
+
+  stay_together(month.limits, days, choices.0, choices.1, day, days.size)
+  allow_just_the_valid(month, days, choices.0, shifts.0)
+  allow_just_the_valid(month, days, choices.1, shifts.1)
 }
 
 // Calls visit with each choice that the limits allow, its score, and the state that it leads to.
@@ -158,6 +223,8 @@ inline fn Moves.trim(self, state: State) -> State {
 }
 
 fn Supply.with_day_before(self, offers: [Offer]) -> Supply {
+  claim result.covers(offers, self)
+
   has_night = offers.any(offer => offer.is_night)
   Supply {
     minutes: @minutes + (offers.map(offer => Int(offer.length)).max() else 0),
@@ -170,5 +237,13 @@ fn Supply.with_day_before(self, offers: [Offer]) -> Supply {
 // Rounds a time up to the next start of a shift, or to the end of the longest month if there's
 // none. Rests that end between the same two starts rule out the same shifts, so they merge.
 fn first_start(starts: [Minutes], earliest: Int) -> Minutes {
+  claim if is_in_order(starts) {
+    every start in starts {
+      start == month_minutes or (start >= result) == (start >= earliest)
+    }
+  }
+
+  claim result == month_minutes or (result >= earliest and starts.has(result))
+
   starts.get(starts.partition_point(start => start < earliest)) else month_minutes
 }
