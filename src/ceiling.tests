@@ -1,14 +1,12 @@
 import ./month { Month }
-import ./samples { all_choices, long_month, plain_findings, schedule_of, small_month }
+import ./samples { all_choices, long_month, plain_findings, schedule_of, small_month, try_choice }
 
 // Follows the choices of a valid schedule, and returns the lowest ceiling on the way.
 fn lowest_ceiling(ceiling: Ceiling, days: [Moves], choices: [Int]) -> Int {
   var state = moves.first_state(ceiling.limits), score = 0, lowest = ceiling.of_month()
   for day, wanted in choices {
-    days[day].each_move(copy state, (choice, gain, next) => {
-      if choice == wanted { (state, score) = (next, score + gain) }
-    })
-
+    state = try_choice(days[day], state, wanted) else panic("the schedule is valid")
+    score += days[day].shifts.get(wanted - 1)?.score else 0
     lowest = min(lowest, ceiling.after(day, Size(wanted), state, score))
     if wanted > 0 {
       lowest = min(lowest, ceiling.with_offer(day, Size(wanted - 1)))

@@ -2,7 +2,8 @@
 // schedule then scores the goal, every history that could match it was kept, so it's the best, and
 // ties went as they would among all histories. If none does, the goal is lowered.
 import ./ceiling { Ceiling }
-import ./walk { Ending, Route }
+import ./state_table { StateTable }
+import ./walk { Ending, Goal, Route, none_refused }
 
 // A table was full. Dropping a contender could lose the best schedule.
 pub data Overflow {}
@@ -12,31 +13,22 @@ const no_goal = Int.min_value()
 // The ending's count covers only the contenders. `all_states` is the size of the largest table that
 // keeping every history would need.
 pub fn best<words>(route: Route, ceiling: Ceiling, all_states: Size) -> Ending<words> {
+  claim StateTable.drop_worse_half.calls.size == 0
+
   point = ceiling.parts_per_point()
   top = ceiling.of_month().round_down(point)
   var goal = top, most_states = 0
   loop {
-    var best_refused = no_goal
-    days = List.filled_by(route.days.size, day => {
-      route.days[day].only(
-        shift => admits(ceiling.with_offer(day, shift.choice - 1), goal, edit best_refused)
-      )
-    })
-
     ending = walk.run<words>(
-      Route { ..route, days },
-      (day, choice, state, score) => admits(
-        ceiling.after(day, choice, state, score),
-        goal,
-        edit best_refused,
-      ),
-      (edit _, _) => fail Overflow {},
+      Route { ..route, goal: Goal { ceiling, reach: goal } },
+      () => fail Overflow {},
     )
 
     most_states = max(most_states, ending.most_states)
     found = ending.last.map(kept => kept.score * point) else no_goal
-    if found > best_refused or best_refused == no_goal {
-      return Ending { last: ending.last, most_states }
+    best_refused = ending.losses.best_refused
+    if found > best_refused or best_refused == none_refused {
+      return Ending { ..ending, most_states }
     }
 
     // The goal's distance from the top doubles, until that would only repeat most of the work.
@@ -44,9 +36,4 @@ pub fn best<words>(route: Route, ceiling: Ceiling, all_states: Size) -> Ending<w
     lower = min(best_refused.round_down(point), goal - (top - goal))
     goal = max(found, if is_crowded { no_goal } else { lower })
   }
-}
-
-inline fn admits(reach: Int, goal: Int, edit best_refused: Int) -> Bool {
-  if reach < goal { best_refused = max(best_refused, reach) }
-  reach >= goal
 }

@@ -84,11 +84,6 @@ pub fn of_month(month: Month) -> List<Moves> {
   days
 }
 
-// Leaves some shifts out. The others keep their numbers, and lead to the same states.
-pub fn Moves.only(self, keeps: fn(Shift) -> Bool) -> Moves {
-  Moves { ..self, shifts: @shifts.filter(keeps) }
-}
-
 pub fn first_state(limits: Limits) -> State {
   State {
     ready: 0,
@@ -100,14 +95,8 @@ pub fn first_state(limits: Limits) -> State {
   }
 }
 
-// The state that a choice leads to, or none if the limits don't allow it.
 pub spec fn Moves.next(self, from: State, choice: Int) -> State? {
-  if choice == 0 {
-    return if @is_on_target(from.worked) { some(@after_day_off(from)) } else { none }
-  }
-
-  shift = try @shifts.get(choice - 1)
-  if @allows(from, shift) { some(@after_shift(from, shift)) } else { none }
+  if choice == 0 { @try_day_off(from) } else { @try_shift(from, try @shifts.get(choice - 1)) }
 }
 
 // The state at the start of a day, or none if an earlier choice isn't allowed.
@@ -148,13 +137,14 @@ pub proof fn same_key_same_future(
   allow_just_the_valid(month, days, choices.1, shifts.1)
 }
 
-// Calls visit with each choice that the limits allow, its score, and the state that it leads to.
+// Each of these returns the state that a choice leads to, or none if the limits don't allow it.
 // After the last day, every valid schedule is in the same state, and no other has a state at all.
-pub inline fn Moves.each_move(self, from: State, visit: fn(Size, i32, State)) {
-  if @is_on_target(from.worked) { visit(0, 0, @after_day_off(from)) }
-  for shift in @shifts {
-    if @allows(from, shift) { visit(shift.choice, shift.score, @after_shift(from, shift)) }
-  }
+pub inline fn Moves.try_day_off(self, from: State) -> State? {
+  if @is_on_target(from.worked) { @after_day_off(from) } else { none }
+}
+
+pub inline fn Moves.try_shift(self, from: State, shift: Shift) -> State? {
+  if @allows(from, shift) { @after_shift(from, shift) } else { none }
 }
 
 inline fn Moves.allows(self, from: State, shift: Shift) -> Bool {

@@ -1,17 +1,12 @@
 import ./month_file
-import ./samples { all_choices, schedule_of, small_month }
+import ./samples { all_choices, schedule_of, small_month, try_choice }
 import ./state { Key }
 
 // Returns none if one of the choices isn't allowed.
 fn key_after(days: [Moves], choices: [Int]) -> Key? {
   var key = first_state(days[0].limits).key()
-  for day, wanted in choices {
-    var next: Key? = none
-    days[day].each_move(State.of_key(key), (choice, _, state) => {
-      if choice == wanted { next = state.key() }
-    })
-
-    key = try next
+  for day, choice in choices {
+    key = (try try_choice(days[day], State.of_key(key), choice)).key()
   }
 
   key

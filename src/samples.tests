@@ -2,8 +2,9 @@
 import big { Nat }
 import random
 import ./month { Limits, Month, Offer, day_minutes }
-import ./moves
+import ./moves { Moves }
 import ./schedule { Schedule }
+import ./state { State }
 import ./tally { Layout }
 import ./walk { Route }
 
@@ -101,6 +102,11 @@ pub fn schedule_of(month: Month, choices: [Int]) -> Schedule {
   }
 }
 
+// Returns none if the choice isn't allowed.
+pub fn try_choice(day: Moves, from: State, choice: Int) -> State? {
+  if choice == 0 { day.try_day_off(from) } else { day.try_shift(from, day.shifts[choice - 1]) }
+}
+
 // What the plain search finds, by keeping every state in a slot of its own.
 pub data Findings { choices: List<Int>?, score: Int?, schedules: Nat, largest_table: Size }
 
@@ -108,9 +114,8 @@ pub fn plain_findings(month: Month) -> Findings {
   days = moves.of_month(month)
   layout = Layout(month)
   ending = walk.run<2>(
-    Route { limits: month.limits, days, layout, max_capacity: 1 << 30 },
-    (_, _, _, _) => true,
-    (edit _, _) => panic("there's plenty of memory"),
+    Route { month, days, layout, max_capacity: 1 << 30 },
+    () => panic("there's plenty of memory"),
   )
 
   Findings {

@@ -3,11 +3,9 @@ import big { Nat }
 import ./ceiling { Ceiling }
 import ./contenders
 import ./count
-import ./month { Days, Month }
+import ./month { Month }
 import ./moves
-import ./outlook { Outlook }
 import ./schedule { Schedule }
-import ./state { State }
 import ./state_table { StateTable, min_capacity }
 import ./tally { Layout, Tally }
 import ./walk { Ending, Route }
@@ -47,13 +45,25 @@ pub fn plan(month: Month, memory_limit: Size) -> Plan {
 }
 
 fn search<words>(month: Month, layout: Layout, memory_limit: Size) -> Plan {
+  claim if succeeds and result.is_complete { StateTable.drop_worse_half never called }
+
+  // No table of slots is ever given more than half of the limit.
+  claim before StateTable<words>.reset(_, capacity) {
+    2 * state_table.bytes_for(capacity, words) <= memory_limit
+  }
+
+  // States are only dropped from a table that has no room for one more within the limit.
+  claim before StateTable<words>.drop_worse_half(states, _) {
+    2 * state_table.bytes_for(states.size + 1, words) > memory_limit
+  }
+
   max_capacity = state_table.capacity_within(memory_limit / 2, words)
   if max_capacity < min_capacity {
     fail TooLittleMemory { least_bytes: bytes_for_two(0, words) }
   }
 
   days = moves.of_month(month)
-  route = Route { limits: month.limits, days, layout, max_capacity }
+  route = Route { month, days, layout, max_capacity }
   quick_search<words>(month, route, memory_limit) else plain_search<words>(month, route)
 }
 
@@ -63,6 +73,14 @@ const small_bytes = 4 << 20
 // Counts the schedules, and then looks for the best among the contenders. It never drops a state.
 // Returns none if it doesn't fit in the memory limit, or if the plain search would need less.
 fn quick_search<words>(month: Month, route: Route, memory_limit: Size) -> Plan? {
+  claim StateTable.drop_worse_half.calls.size == 0
+
+  // The ceiling and the contenders' two tables fit in the limit together.
+  claim before StateTable<words>.reset(_, capacity) {
+    last ceiling.bytes_for returned ceiling_bytes
+      and ceiling_bytes + 2 * state_table.bytes_for(capacity, words) <= memory_limit
+  }
+
   counted = try count.of_month(month.limits, route.days, memory_limit, (bytes, states) => {
     bytes > max(small_bytes, state_table.bytes_for(states, words))
   })
@@ -94,35 +112,17 @@ fn quick_search<words>(month: Month, route: Route, memory_limit: Size) -> Plan? 
 
 // Keeps every state in a slot of its own, and drops the less promising ones if they don't fit.
 fn plain_search<words>(month: Month, route: Route) -> Plan {
-  var budget = Budget { month }
-  Ending { last, most_states } = walk.run<words>(
-    route,
-    (_, _, _, _) => true,
-    (edit states, day) => budget.drop_states(edit states, day),
-  )
+  claim if result.is_complete { StateTable.drop_worse_half never called }
 
-  largest_table = if budget.has_dropped { route.max_capacity } else { most_states }
+  Ending { last, most_states, losses } = walk.run<words>(route, () => {})
+  largest_table = if losses.has_dropped { route.max_capacity } else { most_states }
   Plan {
     best: last.map(kept => unpack_schedule(month, route.layout, kept)),
     schedule_count: last.map(kept => kept.history_count()) else Nat.zero(),
-    is_complete: not budget.has_dropped,
+    is_complete: not losses.has_dropped,
     largest_table,
     table_bytes: bytes_for_two(largest_table, words),
   }
-}
-
-// What the memory limit has cost.
-type Budget {
-  month: read Month,
-  has_dropped: Bool = false,
-  outlook: Outlook? = none,  // It's only worked out if states have to be dropped.
-}
-
-fn Budget.drop_states<words>(edit self, edit states: StateTable<words>, day: Days) {
-  outlook = @outlook.take() else Outlook(@month)
-  states.drop_worse_half((key, score) => outlook.best_total(day, State.of_key(key).worked, score))
-  @outlook = outlook
-  @has_dropped = true
 }
 
 fn bytes_for_two(states: Size, words: state_table.TallyWords) -> Int {

@@ -6,7 +6,7 @@ import ./month { max_days }
 import ./state { Key }
 import ./tally { Tally }
 
-const no_key: Key = 0
+pub const no_key: Key = 0
 const sample_size = 255
 
 // With less room, there would be no worse half to drop.
@@ -14,14 +14,17 @@ pub const min_capacity = 2
 
 pub type TallyWords = Int where 1 <= it <= max_days
 
-data Slot<words> { key: Key, tally: Tally<words> }
+pub data Slot<words> { key: Key, tally: Tally<words> }
 
 pub type StateTable<words> {
-  slots: List<Slot<words>>,
+  pub readonly slots: List<Slot<words>>,
   seed: u64,
   pub readonly size: Size,
   pub readonly capacity: Size,
 }
+  // The capacity alone decides how much memory it takes, and only `reset` changes that.
+  claim @slots.size == slots_for(@capacity)
+  claim every method except [reset] { @capacity == old @capacity }
 
 // Tables that fill each other need different seeds. With one seed, keys would arrive in the order
 // of their slots and pile up in long runs.
@@ -31,6 +34,8 @@ pub fn new<words>(seed: u64) -> StateTable<words> {
 
 // Empties the table, and gives it room for this many keys.
 pub fn StateTable.reset(edit self, capacity: Size) {
+  claim @capacity == capacity
+
   if capacity == @capacity {
     for edit slot in @slots { slot.key = no_key }
   } else {
@@ -44,6 +49,8 @@ pub fn StateTable.reset(edit self, capacity: Size) {
 
 // Merges the tally into the key's. Returns false, and changes nothing, if a new key doesn't fit.
 pub inline fn StateTable.add(edit self, key: Key, added: Tally<words>) -> Bool {
+  claim result or (@size == @capacity and identical(self, old self))
+
   edit slot = @slots[@find_slot(key)]
   if slot.key == key {
     slot.tally.merge(added)
@@ -96,7 +103,7 @@ inline fn StateTable.retain(edit self, keep: fn(Key, Int) -> Bool) {
 inline fn tiebreak(key: Key) -> u64 { key *% 0xd6e8_feb8_6659_fd93 }
 
 // Visits the keys until visit returns false. Returns true if it never did.
-pub inline fn StateTable.all<words, E>(self, visit: fn(Key, Tally<words>) -> Bool fails E) -> Bool {
+inline fn StateTable.all<words, E>(self, visit: fn(Key, Tally<words>) -> Bool fails E) -> Bool {
   for slot in @slots {
     if slot.key != no_key and not visit(slot.key, slot.tally) { return false }
   }

@@ -1,4 +1,5 @@
 import big { Nat }
+import sim
 import ./month { Limits, Month }
 
 fn one_history(score: i32) -> Tally<1> {
@@ -69,6 +70,20 @@ test "a drop keeps the better keys whole, and they can still be found" (seed: u6
     expect before.all((other, dropped) => after.has(other) or dropped.0 <= kept.0)
     expect states.add(key, one_history(0)) and states.size == after.size
   }
+}
+
+fn bytes_taken<words>(capacity: Size) -> Int {
+  var states = new<words>(1)
+  sim.bytes_allocated(() => states.reset(capacity))
+}
+
+test "a table takes just the bytes that are reckoned for it" {
+  capacity = each(1, 2, 3, 1000)
+  expect bytes_taken<1>(capacity) == bytes_for(capacity, 1)
+  expect bytes_taken<2>(capacity) == bytes_for(capacity, 2)
+  expect bytes_taken<4>(capacity) == bytes_for(capacity, 4)
+  expect bytes_taken<8>(capacity) == bytes_for(capacity, 8)
+  expect bytes_taken<31>(capacity) == bytes_for(capacity, 31)
 }
 
 test "a large table loses about half, even if every rank is the same" {
