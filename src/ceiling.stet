@@ -5,8 +5,11 @@
 // worked costs a price, and the minutes that the target allows are refunded at the same price. No
 // valid schedule loses by that, so any price gives a true ceiling. This is known as Lagrangian
 // relaxation.
-import ./month { Days, Limits, Minutes, ShiftLength, day_minutes }
-import ./moves { Moves }
+part proofs/ceiling, proofs/relaxation, proofs/valid_gains
+
+import ./month { Days, Limits, Minutes, Month, ShiftLength, day_minutes, month_minutes }
+import ./moves { Moves, Shift, state_after }
+import ./rules { Pattern }
 import ./state { State }
 
 // This many points for this many minutes. Gains are multiplied by `minutes`, to keep them whole.
@@ -20,9 +23,9 @@ data Job {
   score: i32,
   is_night: Bool,
   ready_after: Minutes,
-  same_day: Size,     // the next job, if it's on this one's day
-  same_run: Size,     // the first that could be worked tomorrow
-  after_break: Size,  // the first that could begin another run
+  same_day: Size = 0,     // the next job, if it's on this one's day
+  same_run: Size = 0,     // the first that could be worked tomorrow
+  after_break: Size = 0,  // the first that could begin another run
 }
 
 // What's left of the limits on days and nights, or what a shift uses of them.
@@ -30,8 +33,11 @@ data Room { days_in_row: Days, nights_in_row: Days, nights: Days }
 
 // A limit that can't be reached stays at 1 and is never used up, which saves a dimension of gains.
 data Allowances { most: Room, cost: Room }
+  where cost.days_in_row <= 1 and cost.nights_in_row <= 1 and cost.nights <= 1
 
 fn Allowances.new(limits: Limits, days: Size) -> Allowances {
+  claim result.most == room_in(moves.first_state(limits), result.cost)
+
   days_in_row = Int(limits.days_in_row < days)
   nights = Int(limits.nights < days)
   nights_in_row = Int(limits.nights_in_row < min(min(limits.days_in_row, limits.nights), days))
@@ -83,6 +89,13 @@ pub type Ceiling {
   blocks: List<Size>,  // where each place's gains begin
   gains: List<Int>,
   regrets: List<Int>,  // for each job, what could always be gained by taking another in its place
+  month: ProofOnly<Month>,
+  days: ProofOnly<List<Moves>>,
+}
+
+// It has been worked out for this month and its moves.
+pub spec fn Ceiling.is_for(self, month: Month, days: [Moves]) -> Bool {
+  @is_sound() and identical(@month, month) and identical(@days, days)
 }
 
 // The most memory that a month's gains take.
@@ -90,8 +103,14 @@ pub fn bytes_for(limits: Limits, days: [Moves]) -> Int {
   (days.sum(moves => moves.shifts.size) + 1) * 8 * Allowances(limits, days.size).block_size()
 }
 
-pub fn Ceiling.new(limits: Limits, days: [Moves]) -> Ceiling {
-  (jobs, places) = list_jobs(limits, days)
+pub fn Ceiling.new(month: Month, days: [Moves]) -> Ceiling {
+  proved require moves.are_of(month, days)
+  claim result.is_for(month, days)
+
+  limits = month.limits
+  proof shifts_are_in_their_days(month, days)
+  (unlinked, places) = list_jobs(days)
+  jobs = link_jobs(unlinked, limits.days_off)
   var ceiling = Ceiling {
     limits,
     allowances: Allowances(limits, days.size),
@@ -100,60 +119,151 @@ pub fn Ceiling.new(limits: Limits, days: [Moves]) -> Ceiling {
     gains: List.filled(bytes_for(limits, days) / 8, 0),
     jobs,
     places,
+    month: proof_only(month),
+    days: proof_only(days),
   }
 
   ceiling.find_price()
   ceiling
 }
 
-fn list_jobs(limits: Limits, days: [Moves]) -> (List<Job>, List<List<Size>>) {
-  orders = days.map(moves => moves.shifts.sorted_indexes((a, b) => a.start < b.start))
-  var starts = List<Minutes>()
-  for day, order in orders {
-    for index in order { starts.push(days[day].shifts[index].start) }
-  }
+fn list_jobs(days: [Moves]) -> (List<Job>, List<List<Size>>) {
+  proved require are_in_their_days(days)
+  claim are_in_order(result.0), result.1.size == days.size
+  claim every day in 0..days.size { are_placed(result.0, result.1[day], days[day].shifts) }
 
   var jobs = List<Job>(), places = List<List<Size>>()
-  for day, order in orders {
-    var day_places = List<Size>.filled(order.size, 0)
-    break_ends = (day + 1 + max(limits.days_off, 1)) * day_minutes
-    rested = starts.partition_point(start => start < break_ends)
-    for rank, index in order {
-      shift = days[day].shifts[index]
-      ready = starts.partition_point(start => start < shift.ready_after)
-      day_places[index] = jobs.size
-      jobs.push(Job {
-        start: shift.start,
-        length: shift.length,
-        score: shift.score,
-        is_night: shift.is_night,
-        ready_after: shift.ready_after,
-        same_day: if rank + 1 < order.size { jobs.size + 1 } else { starts.size },
-        same_run: if shift.ready_after < (day + 2) * day_minutes { ready } else { starts.size },
-        after_break: max(ready, rested),
-      })
-    }
+  for day, moves in days {
+    invariant are_in_order(jobs), places.size == day
+    invariant every job in jobs { job.start < day * day_minutes }
+    invariant every earlier in 0..day { are_placed(jobs, places[earlier], days[earlier].shifts) }
 
-    places.push(day_places)
+    places.push(add_jobs(edit jobs, moves.shifts))
   }
 
   (jobs, places)
 }
 
+// Adds a day's shifts in the order of their starts, and returns the place of each.
+fn add_jobs(edit jobs: List<Job>, shifts: [Shift]) -> List<Size> {
+  spec first = old jobs.size
+  claim jobs.size == first + shifts.size, jobs[..first] == old jobs
+  claim are_placed(jobs, result, shifts)
+  claim every place in first..jobs.size {
+    any shift in shifts { jobs[place] == Job(shift) }
+  }
+
+  claim every later in first..jobs.size {
+    every place in first..later { jobs[place].start <= jobs[later].start }
+  }
+
+  order = shifts.sorted_indexes((a, b) => a.start < b.start)
+  var places = List<Size>.filled(shifts.size, 0)
+  for rank, index in order {
+    invariant jobs.size == first + rank, jobs[..first] == old jobs, places.size == shifts.size
+    invariant every done in 0..rank {
+      places[order[done]] == first + done and jobs[first + done] == Job(shifts[order[done]])
+    }
+
+    places[index] = jobs.size
+    jobs.push(Job(shifts[index]))
+  }
+
+  prove every place in first..jobs.size { jobs[place] == Job(shifts[order[place - first]]) }
+  places
+}
+
+inline fn Job.new(shift: Shift) -> Job {
+  Job {
+    start: shift.start,
+    length: shift.length,
+    score: shift.score,
+    is_night: shift.is_night,
+    ready_after: shift.ready_after,
+  }
+}
+
+inline fn Job.day(self) -> Int { @start / day_minutes }
+
+fn link_jobs(jobs: [Job], days_off: Days) -> List<Job> {
+  proved require are_in_order(jobs)
+  claim result.size == jobs.size
+  claim every place in 0..jobs.size { result[place].is_like(jobs[place]) }
+  claim are_in_order(result), every place in 0..jobs.size { is_linked(result, place, days_off) }
+
+  List.filled_by(jobs.size, place => {
+    job = jobs[place]
+    ready = first_from(jobs, job.ready_after)
+    Job {
+      ..job,
+      same_day: if jobs.get(place + 1)?.day() == job.day() { place + 1 } else { jobs.size },
+      same_run: if job.ready_after < (job.day() + 2) * day_minutes { ready } else { jobs.size },
+      after_break: max(ready, first_from(jobs, (job.day() + 1 + max(days_off, 1)) * day_minutes)),
+    }
+  })
+}
+
+inline fn first_from(jobs: [Job], time: Int) -> Size {
+  claim if are_in_order(jobs) { is_first_from(jobs, time, result) }
+
+  jobs.partition_point(job => job.start < time)
+}
+
 // Ceilings are counted in parts of a point, which saves a division for each move.
-pub fn Ceiling.parts_per_point(self) -> Int { @price.minutes }
+pub fn Ceiling.parts_per_point(self) -> Int {
+  claim if @is_sound() { result > 0 }
+
+  @price.minutes
+}
 
 // No valid schedule scores more.
 pub fn Ceiling.of_month(self) -> Int { @total(0, 0, @fresh_gain(0, @allowances.most)) }
 
+pub spec fn Ceiling.is_above(self, reach: Int, pattern: Pattern) -> Bool {
+  reach >= pattern.score() * @parts_per_point()
+}
+
+// The valid schedule makes this choice on this day, and then has this state and at most this score.
+pub spec fn Ceiling.leads_to(
+  self,
+  pattern: Pattern,
+  day: Int,
+  choice: Int,
+  state: State,
+  score: Int,
+) -> Bool {
+  pattern.is_valid(@month)
+    and pattern.choices.get(day) == choice
+    and state_after(@month.limits, @days, pattern.choices, day + 1) == state
+    and rules.score(pattern.shifts, day + 1) <= score
+}
+
 // No valid schedule scores more, if it begins with a history whose choice on this day left it with
 // this state and score.
 pub inline fn Ceiling.after(self, day: Size, choice: Size, state: State, score: Int) -> Int {
+  claim every pattern: Pattern {
+    if @is_sound() and @leads_to(pattern, day, choice, state, score) { @is_above(result, pattern) }
+  }
+
   room = room_in(state, @allowances.cost)
   gain = if choice == 0 {
-    @fresh_gain(@jobs.partition_point(job => job.start < state.ready), room)
+    @fresh_gain(first_from(@jobs, state.ready), room)
   } else {
     @gain_after(@jobs[@places[day][choice - 1]], room)
+  }
+
+  prove every pattern: Pattern {
+    if @is_sound() and @leads_to(pattern, day, choice, state, score) {
+      @is_above(@exact_total(score, state.worked, gain), pattern)
+    }
+  } by {
+    if choice == 0 {
+      fresh_gain_is_enough(self, pattern, day + 1, state, first_from(@jobs, state.ready), -1)
+    } else {
+      gain_after_covers(self, pattern, day, state, gain)
+    }
+
+    price_loses_nothing(self, pattern, day + 1, state, score, gain)
   }
 
   @total(score, state.worked, gain)
@@ -161,6 +271,23 @@ pub inline fn Ceiling.after(self, day: Size, choice: Size, state: State, score: 
 
 // No valid schedule scores more, if it takes the offer that has this index on this day.
 pub fn Ceiling.with_offer(self, day: Size, index: Size) -> Int {
+  claim every pattern: Pattern {
+    if @is_sound() and pattern.is_valid(@month) and pattern.choices.get(day) == index + 1 {
+      @is_above(result, pattern)
+    }
+  }
+
+  spec gain = gain_at(@gains, (@blocks.first() else 0) + @allowances.most.nights)
+  prove every pattern: Pattern {
+    if @is_sound() and pattern.is_valid(@month) {
+      @is_above(@exact_total(0, 0, gain - @regret_on(pattern, day)), pattern)
+    }
+  } by {
+    first = moves.first_state(@limits)
+    fresh_gain_is_enough(self, pattern, 0, first, 0, day)
+    price_loses_nothing(self, pattern, 0, first, 0, gain - @regret_on(pattern, day))
+  }
+
   @of_month() - @regrets[@places[day][index]]
 }
 
@@ -197,6 +324,9 @@ inline fn Price.gain(self, score: Int, minutes: Int) -> Int { score * @minutes -
 // Looks for the price that gives the lowest ceiling. It keeps a schedule on each side of the edge
 // of the target, and tries the price at which they tie, until that finds no better schedule.
 fn Ceiling.find_price(edit self) {
+  proved require @is_laid_out()
+  claim @is_sound(), @has_same_problem(old self)
+
   best = @solve(free)
   if @limits.min_worked <= best.minutes <= @limits.max_worked { return }
   is_over = best.minutes > @limits.max_worked
@@ -208,7 +338,10 @@ fn Ceiling.find_price(edit self) {
     return
   }
 
-  for _ in 0..max_rounds {
+  for round in 0..max_rounds {
+    invariant @is_laid_out(), @has_same_problem(old self), short.minutes <= edge < long.minutes
+    invariant round == 0 or @is_sound()
+
     price = Price { points: long.score - short.score, minutes: long.minutes - short.minutes }
     found = @solve(price)
     if price.gain(found.score, found.minutes) == price.gain(long.score, long.minutes) { return }
@@ -218,17 +351,23 @@ fn Ceiling.find_price(edit self) {
 
 // Works out the gains at this price, and returns the totals of a schedule that gains most.
 fn Ceiling.solve(edit self, price: Price) -> Totals {
+  proved require @is_laid_out()
+  claim @is_laid_out(), @has_same_problem(old self), @price == price
+  claim @is_solved_from(0)
+
   @price = price
   var rivals = List<Job>(), last_block = 0
   for place in reverse 0..@jobs.size {
+    invariant @is_laid_out(), @has_same_problem(old self), @price == price
+    invariant @is_solved_from(place), @blocks[place] == last_block
+    invariant every later in place..@blocks.size { @blocks[later] <= last_block }
+    invariant every rival in rivals { is_later_that_day(@jobs, place, rival) }
+
+    spec before = self
     job = @jobs[place]
     if job.same_day == @jobs.size { rivals.clear() }
 
-    var regret = -1
-    for rival in rivals.last_items(max_rivals) {
-      difference = price.gain(rival.score - Int(job.score), rival.length - job.length)
-      regret = max(regret, if rival.can_replace(job) { difference } else { -1 })
-    }
+    regret = price.regret(job, rivals.last_items(max_rivals))
 
     // Most jobs add nothing to the later ones of their day, and can share their block.
     @regrets[place] = max(regret, 0)
@@ -239,9 +378,35 @@ fn Ceiling.solve(edit self, price: Price) -> Totals {
     }
 
     @blocks[place] = last_block
+    proof if regret >= 0 {
+      shares_block(before.problem(), before.gains, last_block, place, regret)
+    }
+
+    prove every later in place + 1..@blocks.size {
+      bounds(@problem(), @gains, @blocks[later], later)
+    } by {
+      stays_bound(@problem(), before.gains, @gains, @blocks[later], later)
+    }
   }
 
   @best_totals()
+}
+
+// The most that a rival gains over the job, among those that can replace it. It's -1 if none does
+// as well.
+inline fn Price.regret(self, job: Job, rivals: [Job]) -> Int {
+  claim result == -1 or any rival in rivals { @is_gained_by(result, rival, job) }
+
+  var regret = -1
+  for rival in rivals {
+    invariant regret == -1
+      or (regret >= 0 and any other in rivals { @is_gained_by(regret, other, job) })
+
+    difference = @gain(rival.score - Int(job.score), rival.length - job.length)
+    regret = max(regret, if rival.can_replace(job) { difference } else { -1 })
+  }
+
+  regret
 }
 
 // Comparing a job with fewer of the day's later ones is quicker, and only costs a chance to save
@@ -254,7 +419,18 @@ inline fn Job.can_replace(self, other: Job) -> Bool {
 }
 
 simd fn Ceiling.fill_block(edit self, block: Size, place: Size) {
+  proved require @is_laid_out(), place < @jobs.size, @is_solved_from(place + 1)
+  proved require every later in place + 1..@blocks.size {
+    @blocks[later] + @allowances.block_size() <= block
+  }
+
+  claim identical(self, Ceiling { ..old self, gains: @gains })
+  claim are_same_below(old @gains, @gains, block), bounds(@problem(), @gains, block, place)
+
+  spec problem = @problem()
+  spec before = @gains
   job = @jobs[place]
+  proof links_lead_on(@jobs, place, @limits.days_off)
   allowances = @allowances
   most = allowances.most
   gain = @price.gain(job.score, job.length)
@@ -263,12 +439,21 @@ simd fn Ceiling.fill_block(edit self, block: Size, place: Size) {
   // Each pass handles every number of nights that leaves room for the job.
   least_nights = Int(job.is_night)
   size = most.nights + 1 - least_nights
-  for days_in_row in 1..=most.days_in_row {
-    for nights_in_row in 0..=most.nights_in_row {
+  for days_in_row in 1..most.days_in_row + 1 {
+    invariant identical(self, Ceiling { ..old self, gains: @gains })
+    invariant is_raised(problem, before, @gains, block, @blocks[job.same_day])
+    invariant is_filled(problem, @gains, block, place, days_in_row, 0)
+
+    for nights_in_row in 0..most.nights_in_row + 1 {
+      invariant identical(self, Ceiling { ..old self, gains: @gains })
+      invariant is_raised(problem, before, @gains, block, @blocks[job.same_day])
+      invariant is_filled(problem, @gains, block, place, days_in_row, nights_in_row)
+
       room = Room { days_in_row, nights_in_row, nights: least_nights }
       next = allowances.after(room, job) else continue
       (to, in_run) = (allowances.index(room), @run_gain_at(job, next))
       fresh = @blocks[job.after_break] + next.nights
+      spec earlier = @gains
       @gains.edit_split(block, (edit later, edit own) => {
         raise(
           edit own[to..to + size],
@@ -277,21 +462,46 @@ simd fn Ceiling.fill_block(edit self, block: Size, place: Size) {
           later[fresh..fresh + size],
         )
       })
+
+      prove is_raised_by(earlier, @gains, block + to, size, gain, in_run, fresh)
+      proof fills_rooms(old self, earlier, @gains, block, place, room, next)
     }
   }
 
+  proof bounds_the_day(old self, @gains, block, place)
+  spec filled = @gains
   @start_runs(block, place)
+  proof bounds_new_runs(old self, filled, @gains, block, place)
 }
 
 inline fn raise(edit best: [Int], gain: Int, in_run: [Int], fresh: [Int]) {
   require in_run.size == best.size, fresh.size == best.size
+  claim best.size == old best.size
+  claim every i in 0..best.size {
+    best[i] == max((old best)[i], gain + max(in_run[i], fresh[i]))
+  }
 
   for i in 0..best.size { best[i] = max(best[i], gain + max(in_run[i], fresh[i])) }
 }
 
 inline fn Ceiling.start_runs(edit self, block: Size, place: Size) {
+  proved require place + 1 < @blocks.size, @blocks[place + 1] + @allowances.block_size() <= block
+  claim identical(self, Ceiling { ..old self, gains: @gains })
+  claim has_runs(
+    @allowances,
+    old @gains,
+    @gains,
+    block,
+    @blocks[place + 1],
+    @allowances.most.nights + 1,
+  )
+
   most = @allowances.most
-  for nights in 0..=most.nights {
+  for nights in 0..most.nights + 1 {
+    invariant identical(self, Ceiling { ..old self, gains: @gains })
+    invariant has_runs(@allowances, old @gains, @gains, block, @blocks[place + 1], nights)
+
+    proof index_is_in_block(@allowances, Room { ..most, nights })
     room = Room { ..most, nights }
     today = @gains[block + @allowances.index(room)]
     @gains[block + nights] = max(today, @fresh_gain(place + 1, room))

@@ -1,4 +1,3 @@
-import ./month { Month }
 import ./samples { all_choices, long_month, plain_findings, schedule_of, small_month, try_choice }
 
 // Follows the choices of a valid schedule, and returns the lowest ceiling on the way.
@@ -19,7 +18,7 @@ fn lowest_ceiling(ceiling: Ceiling, days: [Moves], choices: [Int]) -> Int {
 test "no valid schedule beats the ceiling of any history that it begins with" (seed: u64) {
   month = small_month(seed)
   days = moves.of_month(month)
-  ceiling = Ceiling(month.limits, days)
+  ceiling = Ceiling(month, days)
   for choices in all_choices(month.offers) {
     schedule = schedule_of(month, choices)
     if schedule.is_valid(month) {
@@ -32,14 +31,13 @@ test "the best schedule of a long month doesn't either" (seed: u64) {
   month = long_month(seed)
   days = moves.of_month(month)
   choices = plain_findings(month).choices else return
-  expect schedule_of(month, choices).score()
-    <= lowest_ceiling(Ceiling(month.limits, days), days, choices)
+  expect schedule_of(month, choices).score() <= lowest_ceiling(Ceiling(month, days), days, choices)
 }
 
 test "it's the best score, if there's no target" (seed: u64) {
   var month = long_month(seed)
   month.limits = Limits { ..month.limits, min_worked: 0, max_worked: 744 * 60 }
-  ceiling = Ceiling(month.limits, moves.of_month(month))
+  ceiling = Ceiling(month, moves.of_month(month))
   expect ceiling.of_month() == plain_findings(month).score
 }
 
@@ -50,6 +48,7 @@ test "its price makes up for the target hours, from above and from below" {
     day => copy [month.Offer { start: 0, length: 480, score: i32(sign * (day + 1)) }][..],
   )
   limits = Limits { min_worked: 3 * 480, max_worked: 3 * 480 }
-  ceiling = Ceiling(limits, moves.of_month(Month { limits, offers }))
+  even = Month { limits, offers }
+  ceiling = Ceiling(even, moves.of_month(even))
   expect ceiling.of_month() == best * ceiling.parts_per_point()
 }

@@ -2,7 +2,7 @@
 part proofs/moves
 
 import ./month { Days, Limits, Minutes, Month, Offer, ShiftLength, day_minutes, month_minutes }
-import ./rules
+import ./rules { Pattern }
 import ./state { State }
 
 // An offer, with its times counted from the start of the month.
@@ -107,12 +107,12 @@ pub spec fn state_after(limits: Limits, days: [Moves], choices: [Int], day: Int)
 }
 
 // The moves lead to the end of the month just if the schedule is valid.
-pub proof fn allow_just_the_valid(month: Month, days: [Moves], choices: [Int], shifts: [Offer?]) {
-  require are_of(month, days), rules.picks(month, choices, shifts)
-  claim (state_after(month.limits, days, choices, days.size) is not none)
-    == rules.obeys(month, shifts)
+pub proof fn allow_just_the_valid(month: Month, days: [Moves], pattern: Pattern) {
+  require are_of(month, days), pattern.is_of(month)
+  claim (state_after(month.limits, days, pattern.choices, days.size) is not none)
+    == pattern.is_valid(month)
 
-  follows_history(month, days, choices, shifts, days.size)
+  follows_history(month, days, pattern, days.size)
 }
 
 // If two histories have the same key at the start of some day, then any way of finishing the month
@@ -121,20 +121,33 @@ pub proof fn same_key_same_future(
   month: Month,
   days: [Moves],
   day: Int,
-  choices: ([Int], [Int]),
-  shifts: ([Offer?], [Offer?]),
+  one: Pattern,
+  other: Pattern,
 ) {
   require are_of(month, days), 0 <= day <= days.size
-  require rules.picks(month, choices.0, shifts.0), rules.picks(month, choices.1, shifts.1)
-  require choices.0[day..] == choices.1[day..]
-  require state_after(month.limits, days, choices.0, day) is some(one)
-    and state_after(month.limits, days, choices.1, day) is some(other)
-    and one.key() == other.key()
-  claim rules.obeys(month, shifts.0) == rules.obeys(month, shifts.1)
+  require one.is_of(month), other.is_of(month), one.choices[day..] == other.choices[day..]
+  require state_after(month.limits, days, one.choices, day) is some(first)
+    and state_after(month.limits, days, other.choices, day) is some(second)
+    and first.key() == second.key()
+  claim one.is_valid(month) == other.is_valid(month)
 
-  stay_together(month.limits, days, choices.0, choices.1, day, days.size)
-  allow_just_the_valid(month, days, choices.0, shifts.0)
-  allow_just_the_valid(month, days, choices.1, shifts.1)
+  stay_together(month.limits, days, one.choices, other.choices, day, days.size)
+  allow_just_the_valid(month, days, one)
+  allow_just_the_valid(month, days, other)
+}
+
+// A valid schedule has a state on every day. That never has more minutes than were worked, and only
+// has fewer once it has reached the target.
+pub proof fn has_state(month: Month, days: [Moves], pattern: Pattern, day: Int) {
+  require are_of(month, days), pattern.is_valid(month), 0 <= day <= days.size
+  decreases days.size - day
+
+  spec worked = rules.worked(pattern.shifts, day)
+  claim state_after(month.limits, days, pattern.choices, day) is some(state)
+    and min(worked, month.limits.min_worked) <= state.worked <= worked
+
+  follows_history(month, days, pattern, day)
+  if day < days.size { has_state(month, days, pattern, day + 1) }
 }
 
 // Each of these returns the state that a choice leads to, or none if the limits don't allow it.

@@ -18,15 +18,21 @@ pub spec fn is_offered(month: Month, shifts: [Offer?]) -> Bool {
   }
 }
 
-// Choice 0 is a day off, and choice n is the day's nth offer.
-pub spec fn picks(month: Month, choices: [Int], shifts: [Offer?]) -> Bool {
-  choices.size == month.offers.size
-    and shifts.size == month.offers.size
-    and every day in 0..shifts.size {
-      0 <= choices[day] <= month.offers[day].size
-        and shifts[day] == month.offers[day].get(choices[day] - 1)
+// A schedule, with the choices that make it. Choice 0 is a day off, and n is the day's nth offer.
+pub spec data Pattern { choices: List<Int>, shifts: List<Offer?> }
+
+pub spec fn Pattern.is_of(self, month: Month) -> Bool {
+  @choices.size == month.offers.size
+    and @shifts.size == month.offers.size
+    and every day in 0..@shifts.size {
+      0 <= @choices[day] <= month.offers[day].size
+        and @shifts[day] == month.offers[day].get(@choices[day] - 1)
     }
 }
+
+pub spec fn Pattern.is_valid(self, month: Month) -> Bool { @is_of(month) and obeys(month, @shifts) }
+
+pub spec fn Pattern.score(self) -> Int { score(@shifts, @shifts.size) }
 
 // The day's shift, if it has one, comes after enough rest, and doesn't make a run too long.
 pub spec fn is_allowed(limits: Limits, shifts: [Offer?], day: Int) -> Bool {

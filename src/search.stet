@@ -73,6 +73,7 @@ const small_bytes = 4 << 20
 // Counts the schedules, and then looks for the best among the contenders. It never drops a state.
 // Returns none if it doesn't fit in the memory limit, or if the plain search would need less.
 fn quick_search<words>(month: Month, route: Route, memory_limit: Size) -> Plan? {
+  proved require moves.are_of(month, route.days)
   claim StateTable.drop_worse_half.calls.size == 0
 
   // The ceiling and the contenders' two tables fit in the limit together.
@@ -94,7 +95,7 @@ fn quick_search<words>(month: Month, route: Route, memory_limit: Size) -> Plan? 
   ending = if counted.schedules.is_zero() {
     Ending<words> { last: none, most_states: 0 }
   } else {
-    top = Ceiling(month.limits, route.days)
+    top = Ceiling(month, route.days)
     contenders.best<words>(Route { ..route, max_capacity }, top, counted.largest_table) catch _ {
       return none
     }

@@ -34,7 +34,8 @@ spec fn Shift.is_of(self, month: Month, day: Int, index: Int) -> Bool {
 }
 
 spec fn is_rounded(month: Month, day: Int, exact: Int, rounded: Int) -> Bool {
-  rounded >= day * day_minutes and rule_out_the_same(month, day, exact, rounded)
+  rounded >= max(day * day_minutes, min(exact, month_minutes))
+    and rule_out_the_same(month, day, exact, rounded)
 }
 
 // No offer from this day on starts between the two times.
@@ -46,7 +47,7 @@ spec fn rule_out_the_same(month: Month, day: Int, one: Int, other: Int) -> Bool 
   }
 }
 
-spec fn has_no_offers(month: Month, day: Int) -> Bool {
+pub spec fn has_no_offers(month: Month, day: Int) -> Bool {
   every later in max(day, 0)..month.offers.size { month.offers[later].size == 0 }
 }
 
@@ -144,10 +145,12 @@ spec fn has_rest(state: State, month: Month, shifts: [Offer?], day: Int) -> Bool
     and (state.owes_break == owes_break or has_no_offers(month, day))
 }
 
-proof fn follows_history(month: Month, days: [Moves], choices: [Int], shifts: [Offer?], day: Int) {
-  require are_of(month, days), rules.picks(month, choices, shifts), 0 <= day <= days.size
+proof fn follows_history(month: Month, days: [Moves], pattern: Pattern, day: Int) {
+  require are_of(month, days), pattern.is_of(month), 0 <= day <= days.size
 
   spec limits = month.limits
+  spec choices = pattern.choices
+  spec shifts = pattern.shifts
   claim (state_after(limits, days, choices, day) is not none)
     == is_viable(limits, supply(days, day), shifts, day)
   claim if state_after(limits, days, choices, day) is some(state) {
@@ -156,7 +159,7 @@ proof fn follows_history(month: Month, days: [Moves], choices: [Int], shifts: [O
   }
 
   if day == 0 { return }
-  follows_history(month, days, choices, shifts, day - 1)
+  follows_history(month, days, pattern, day - 1)
   was_viable(month, supply(days, day - 1), days[day - 1].later, shifts, day - 1, choices[day - 1])
   if state_after(limits, days, choices, day - 1) is some(state) {
     if choices[day - 1] == 0 {
