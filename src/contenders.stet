@@ -2,32 +2,47 @@
 // schedule then scores the goal, every history that could match it was kept, so it's the best, and
 // ties went as they would among all histories. If none does, the goal is lowered.
 import ./ceiling { Ceiling }
+import ./month { max_days }
+import ./moves
+import ./rules { Pattern }
 import ./state_table { StateTable }
 import ./walk { Ending, Goal, Route, none_refused }
-
-// A table was full. Dropping a contender could lose the best schedule.
-pub data Overflow {}
 
 const no_goal = Int.min_value()
 
 // The ending's count covers only the contenders. `all_states` is the size of the largest table that
 // keeping every history would need.
 pub fn best<words>(route: Route, ceiling: Ceiling, all_states: Size) -> Ending<words> {
+  proved require moves.are_of(route.month, route.days), ceiling.is_for(route.month, route.days)
   claim StateTable.drop_worse_half.calls.size == 0
+
+  // Whatever was left out, no valid schedule scores more.
+  claim if succeeds {
+    every pattern: Pattern {
+      if pattern.is_valid(route.month) { result.matches(pattern) }
+    }
+  }
 
   point = ceiling.parts_per_point()
   top = ceiling.of_month().round_down(point)
   var goal = top, most_states = 0
   loop {
-    ending = walk.run<words>(
-      Route { ..route, goal: Goal { ceiling, reach: goal } },
-      () => fail Overflow {},
-    )
-
+    ending = walk.run<words>(Route { ..route, goal: Goal { ceiling, reach: goal } })
     most_states = max(most_states, ending.most_states)
     found = ending.last.map(kept => kept.score * point) else no_goal
     best_refused = ending.losses.best_refused
     if found > best_refused or best_refused == none_refused {
+      prove every pattern: Pattern {
+        if pattern.is_valid(route.month) { ending.matches(pattern) }
+      } by {
+        mul_monotonic(max_days * i32.min_value(), pattern.score(), point)
+        prove not ceiling.is_above(none_refused, pattern)
+        prove ending.matches(pattern) or ceiling.is_above(best_refused, pattern)
+        if ending.last is some(kept) and kept.score < pattern.score() {
+          mul_monotonic(kept.score, pattern.score(), point)
+        }
+      }
+
       return Ending { ..ending, most_states }
     }
 

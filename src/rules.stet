@@ -100,6 +100,8 @@ pub spec fn worked(shifts: [Offer?], day: Int) -> Int {
 }
 
 pub spec fn score(shifts: [Offer?], day: Int) -> Int {
+  claim result >= max(day, 0) * i32.min_value()
+
   if day <= 0 {
     0
   } else {

@@ -5,6 +5,7 @@ import ./contenders
 import ./count
 import ./month { Month }
 import ./moves
+import ./rules { Pattern }
 import ./schedule { Schedule }
 import ./state_table { StateTable, min_capacity }
 import ./tally { Layout, Tally }
@@ -20,12 +21,22 @@ pub data Plan {
   table_bytes: Int,     // the least memory limit that drops no state, or else what was used
 }
 
+// No valid schedule scores more than the plan's. If it has none, that rests on its count.
+pub spec fn Plan.is_best_of(self, month: Month) -> Bool {
+  (@best is none and @schedule_count.is_zero()) or every pattern: Pattern {
+    if pattern.is_valid(month) {
+      @best is some(best) and rules.score(best.shifts, best.shifts.size) >= pattern.score()
+    }
+  }
+}
+
 pub data TooLittleMemory { least_bytes: Int }
 
 // The memory limit is in bytes, and each table may have half of it.
 pub fn plan(month: Month, memory_limit: Size) -> Plan {
   claim if succeeds and result.best is some(best) { best.is_valid(month) }
   claim if succeeds and result.is_complete { StateTable.drop_worse_half never called }
+  claim if succeeds and result.is_complete { result.is_best_of(month) }
 
   // The search is compiled for a few sizes of tally, so that its slots have a fixed size.
   layout = Layout(month)
@@ -46,6 +57,7 @@ pub fn plan(month: Month, memory_limit: Size) -> Plan {
 
 fn search<words>(month: Month, layout: Layout, memory_limit: Size) -> Plan {
   claim if succeeds and result.is_complete { StateTable.drop_worse_half never called }
+  claim if succeeds and result.is_complete { result.is_best_of(month) }
 
   // No table of slots is ever given more than half of the limit.
   claim before StateTable<words>.reset(_, capacity) {
@@ -73,7 +85,8 @@ const small_bytes = 4 << 20
 // Counts the schedules, and then looks for the best among the contenders. It never drops a state.
 // Returns none if it doesn't fit in the memory limit, or if the plain search would need less.
 fn quick_search<words>(month: Month, route: Route, memory_limit: Size) -> Plan? {
-  proved require moves.are_of(month, route.days)
+  proved require route.is_sound(), identical(route.month, month)
+  claim if result is some(found) { found.is_best_of(month) }
   claim StateTable.drop_worse_half.calls.size == 0
 
   // The ceiling and the contenders' two tables fit in the limit together.
@@ -113,9 +126,14 @@ fn quick_search<words>(month: Month, route: Route, memory_limit: Size) -> Plan? 
 
 // Keeps every state in a slot of its own, and drops the less promising ones if they don't fit.
 fn plain_search<words>(month: Month, route: Route) -> Plan {
+  proved require route.is_sound(), identical(route.month, month), route.goal is none
   claim if result.is_complete { StateTable.drop_worse_half never called }
+  claim if result.is_complete { result.is_best_of(month) }
 
-  Ending { last, most_states, losses } = walk.run<words>(route, () => {})
+  Ending { last, most_states, losses } = walk.run<words>(route) catch _ {
+    panic("only a walk with a goal gives up")
+  }
+
   largest_table = if losses.has_dropped { route.max_capacity } else { most_states }
   Plan {
     best: last.map(kept => unpack_schedule(month, route.layout, kept)),
@@ -131,10 +149,15 @@ fn bytes_for_two(states: Size, words: state_table.TallyWords) -> Int {
 }
 
 fn unpack_schedule<words>(month: Month, layout: Layout, kept: Tally<words>) -> Schedule {
-  Schedule {
+  claim rules.score(result.shifts, result.shifts.size) == kept.score
+
+  unpacked = Schedule {
     shifts: List.filled_by(layout.fields.size, day => {
       choice = kept.choice(layout.fields[day])
       if choice == 0 { none } else { some(month.offers[day][choice - 1]) }
     }),
   }
+
+  if unpacked.score() != kept.score { panic("the search's score isn't that of its schedule") }
+  unpacked
 }

@@ -16,6 +16,15 @@ pub type TallyWords = Int where 1 <= it <= max_days
 
 pub data Slot<words> { key: Key, tally: Tally<words> }
 
+pub spec fn Slot.is_sum(self, before: Slot<words>, key: Key, added: Tally<words>) -> Bool {
+  @key == key
+    and if before.key == key {
+      @tally.score == max(before.tally.score, added.score)
+    } else {
+      before.key == no_key and @tally == added
+    }
+}
+
 pub type StateTable<words> {
   pub readonly slots: List<Slot<words>>,
   seed: u64,
@@ -50,6 +59,14 @@ pub fn StateTable.reset(edit self, capacity: Size) {
 // Merges the tally into the key's. Returns false, and changes nothing, if a new key doesn't fit.
 pub inline fn StateTable.add(edit self, key: Key, added: Tally<words>) -> Bool {
   claim result or (@size == @capacity and identical(self, old self))
+
+  // Only a tally with the same key is merged into, and no other slot changes.
+  claim if result {
+    any at in 0..@slots.size {
+      @slots == (old @slots).with_item_at(at, @slots[at])
+        and @slots[at].is_sum((old @slots)[at], key, added)
+    }
+  }
 
   edit slot = @slots[@find_slot(key)]
   if slot.key == key {
@@ -111,8 +128,23 @@ inline fn StateTable.all<words, E>(self, visit: fn(Key, Tally<words>) -> Bool fa
   true
 }
 
-pub fn StateTable.first(self) -> Tally<words>? {
-  (try @slots.first_where(slot => slot.key != no_key)).tally
+// Merges all of the tallies. Returns none if there are none.
+pub fn StateTable.merged(self) -> Tally<words>? {
+  claim every slot in @slots {
+    slot.key == no_key or (result is some(all) and all.score >= slot.tally.score)
+  }
+
+  var all: Tally<words>? = none
+  for at, slot in @slots {
+    invariant every done in @slots[..at] {
+      done.key == no_key or (all is some(so_far) and so_far.score >= done.tally.score)
+    }
+
+    if slot.key == no_key { continue }
+    if edit all is some(so_far) { so_far.merge(slot.tally) } else { all = slot.tally }
+  }
+
+  all
 }
 
 // Returns the slot that holds the key, or else the empty one where it belongs.

@@ -48,7 +48,7 @@ test "it holds what a Map would, up to its capacity" (
     }
 
     expect contents(states) == model
-    expect (states.first() is none) == model.is_empty()
+    expect (states.merged() is none) == model.is_empty()
   }
 }
 

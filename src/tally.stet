@@ -43,11 +43,15 @@ pub fn empty_history<words>() -> Tally<words> {
 
 // Makes the same choice at the end of every history.
 pub inline fn Tally.extend(edit self, field: Field, choice: Size, score: i32) {
+  claim @score == old @score + score
+
   @score += score
   @history[field.word] |= choice << field.shift
 }
 
 pub inline fn Tally.merge(edit self, other: Tally<words>) {
+  claim @score == max(old @score, other.score)
+
   if other.is_better_than(self) { (@score, @history) = (other.score, other.history) }
 
   var carry = 0

@@ -1,11 +1,14 @@
 // Goes through a month a day at a time. One table has today's states, and their moves fill the
 // other with tomorrow's. Then the two change places.
+part proofs/walk
+
 import ./ceiling { Ceiling }
 import ./month { Days, Month }
-import ./moves { Moves, Shift }
+import ./moves { Moves, Shift, state_after }
 import ./outlook { Outlook }
+import ./rules { Pattern }
 import ./state { Key, State }
-import ./state_table { StateTable, no_key }
+import ./state_table { Slot, StateTable, no_key }
 import ./tally { Field, Layout, Tally }
 
 // With a goal, a walk keeps only the histories whose ceilings reach it.
@@ -15,6 +18,10 @@ pub data Route {
   layout: read Layout,
   max_capacity: Size,
   goal: Goal? = none,
+}
+
+pub spec fn Route.is_sound(self) -> Bool {
+  moves.are_of(@month, @days) and (@goal is not some(goal) or goal.ceiling.is_for(@month, @days))
 }
 
 pub data Goal { ceiling: read Ceiling, reach: Int }
@@ -30,9 +37,33 @@ pub data Losses {
   has_dropped: Bool = false,         // for want of memory
 }
 
-// If a table is full and can't grow, its worse half is dropped, unless `before_dropping` fails.
-pub fn run<words, E>(route: Route, before_dropping: fn() fails E) -> Ending<words> {
-  claim if succeeds and not result.losses.has_dropped { StateTable.drop_worse_half never called }
+pub spec fn Losses.may_include(self, route: Route, pattern: Pattern) -> Bool {
+  @has_dropped or (route.goal is some(goal) and goal.ceiling.is_above(@best_refused, pattern))
+}
+
+pub spec fn Ending.matches(self, pattern: Pattern) -> Bool {
+  @last is some(best) and best.score >= pattern.score()
+}
+
+// A table was full, in a walk with a goal. Dropping a contender could lose the best schedule.
+pub data Overflow {}
+
+// If a table is full and can't grow, a walk with no goal drops its worse half.
+pub fn run<words>(route: Route) -> Ending<words> {
+  proved require route.is_sound()
+
+  // No valid schedule scores more, unless states were dropped or a ceiling that high was refused.
+  claim if succeeds {
+    every pattern: Pattern {
+      if pattern.is_valid(route.month) {
+        result.matches(pattern) or result.losses.may_include(route, pattern)
+      }
+    }
+  }
+
+  claim if fails { route.goal is not none }
+  claim if succeeds and result.losses.has_dropped { route.goal is none }
+  claim if fails or not result.losses.has_dropped { StateTable.drop_worse_half.calls.size == 0 }
   claim before StateTable<words>.reset(_, capacity) { capacity <= max(route.max_capacity, 1) }
   claim before StateTable<words>.drop_worse_half(states, _) { states.size == route.max_capacity }
 
@@ -43,12 +74,23 @@ pub fn run<words, E>(route: Route, before_dropping: fn() fails E) -> Ending<word
 
   var most_states = today.size, walker = Walker {}
   for day in 0..route.days.size {
+    invariant walker.losses.tell_of_drops(route)
+    invariant every pattern: Pattern {
+      if pattern.is_valid(route.month) {
+        is_accounted_for(route, pattern, day, walker.losses, today.slots, [])
+      }
+    }
+
+    spec losses = walker.losses
+
     // This guesses how large tomorrow's table has to be, and starts the day again if it was too
     // small. Rounding to a power of two lets most days reuse the table's memory.
     var capacity = 1 << u64(today.size + today.size / 2).bit_width()
     loop {
+      invariant walker.losses.includes(losses), walker.losses.tell_of_drops(route)
+
       tomorrow.reset(min(capacity, route.max_capacity))
-      if walker.try_fill(edit tomorrow, today, route, day, before_dropping) { break }
+      if walker.try_fill(edit tomorrow, today, route, day) { break }
       capacity *= 4
     }
 
@@ -56,7 +98,7 @@ pub fn run<words, E>(route: Route, before_dropping: fn() fails E) -> Ending<word
     most_states = max(most_states, today.size)
   }
 
-  Ending { last: today.first(), most_states, losses: walker.losses }
+  Ending { last: today.merged(), most_states, losses: walker.losses }
 }
 
 type Walker {
@@ -69,47 +111,67 @@ const batch_size = 64
 
 type Batch<words> = List<(Key, Tally<words>)>
 
-data Move { day: Days, choice: Size, score: i32, to: State }
+data Move { day: Days, field: Field, choice: Size, score: i32, to: State }
 
 // Returns false if tomorrow's table is too small, and the memory limit allows a larger one.
-fn Walker.try_fill<words, E>(
+fn Walker.try_fill<words>(
   edit self,
   edit tomorrow: StateTable<words>,
   today: StateTable<words>,
   route: Route,
   day: Days,
-  before_dropping: fn() fails E,
 ) -> Bool {
-  choices = route.days[day]
-  field = route.layout.fields[day]
-  shifts = @losses.admitted_shifts(route, day)
-  var batch = Batch<words>()
-  for slot in today.slots {
-    if slot.key == no_key { continue }
-    from = State.of_key(slot.key)
-    if choices.try_day_off(from) is some(to) {
-      move = Move { day, choice: 0, score: 0, to }
-      @losses.queue(edit batch, tomorrow, route.goal, field, slot.tally, move)
+  proved require route.is_sound()
+  proved require route.goal is none or not @losses.has_dropped
+  claim @losses.includes(old @losses),
+    @losses.tell_of_drops(route),
+    succeeds or route.goal is not none
+  claim if succeeds and result {
+    every pattern: Pattern {
+      if pattern.is_valid(route.month) and is_in_slots(route, pattern, day, today.slots) {
+        is_accounted_for(route, pattern, day + 1, @losses, tomorrow.slots, [])
+      }
     }
-
-    for shift in shifts {
-      to = choices.try_shift(from, shift) else continue
-      move = Move { day, choice: shift.choice, score: shift.score, to }
-      @losses.queue(edit batch, tomorrow, route.goal, field, slot.tally, move)
-    }
-
-    if batch.size < batch_size { continue }
-    if not @add_batch(edit tomorrow, edit batch, route, day, before_dropping) { return false }
   }
 
-  @add_batch(edit tomorrow, edit batch, route, day, before_dropping)
+  shifts = @losses.admitted_shifts(route, day)
+  var batch = Batch<words>()
+  spec admitted = @losses
+  for at, slot in today.slots {
+    invariant @losses.includes(admitted), @losses.tell_of_drops(route)
+    invariant every pattern: Pattern {
+      if pattern.is_valid(route.month) and is_in_slots(route, pattern, day, today.slots[..at]) {
+        is_accounted_for(route, pattern, day + 1, @losses, tomorrow.slots, batch)
+      }
+    }
+
+    if slot.key == no_key { continue }
+    @losses.queue_moves(edit batch, tomorrow, route, day, shifts, slot)
+    if batch.size < batch_size { continue }
+    if not @add_batch(edit tomorrow, edit batch, route, day) { return false }
+  }
+
+  @add_batch(edit tomorrow, edit batch, route, day)
 }
 
 // Leaves out the offers that no contender could take.
 fn Losses.admitted_shifts(edit self, route: Route, day: Days) -> List<Shift> {
+  proved require route.is_sound()
+  claim @only_refuses_more(old self), has_needed_shifts(route, day, self, result)
+
   goal = route.goal else return copy route.days[day].shifts
   var admitted = List<Shift>()
   for index, shift in route.days[day].shifts {
+    invariant @only_refuses_more(old self),
+      every kept in admitted { route.days[day].shifts.has(kept) }
+    invariant every pattern: Pattern {
+      if pattern.is_valid(route.month)
+          and pattern.choices.get(day) is some(choice)
+          and 1 <= choice <= index {
+        @may_include(route, pattern) or admitted.has(route.days[day].shifts[choice - 1])
+      }
+    }
+
     if @admits(goal, goal.ceiling.with_offer(day, index)) { admitted.push(shift) }
   }
 
@@ -121,39 +183,123 @@ inline fn Losses.admits(edit self, goal: Goal, reach: Int) -> Bool {
   reach >= goal.reach
 }
 
+inline fn Losses.queue_moves<words>(
+  edit self,
+  edit batch: Batch<words>,
+  tomorrow: StateTable<words>,
+  route: Route,
+  day: Days,
+  shifts: [Shift],
+  slot: Slot<words>,
+) {
+  proved require route.is_sound(), has_needed_shifts(route, day, self, shifts)
+  claim @only_refuses_more(old self), (old batch).is_prefix_of(batch)
+  claim every pattern: Pattern {
+    if pattern.is_valid(route.month) and keeps_up(route, pattern, day, slot.key, slot.tally.score) {
+      @may_include(route, pattern) or is_in_batch(route, pattern, day + 1, batch)
+    }
+  }
+
+  choices = route.days[day]
+  field = route.layout.fields[day]
+  from = State.of_key(slot.key)
+  prove every pattern: Pattern {
+    if pattern.is_valid(route.month) and keeps_up(route, pattern, day, slot.key, slot.tally.score) {
+      is_next(route, pattern, day, from, slot.tally.score)
+    }
+  } by {
+    choice_keeps_up(route, pattern, day, slot.key, slot.tally.score)
+  }
+
+  if choices.try_day_off(from) is some(to) {
+    @queue(edit batch, tomorrow, route, slot.tally, Move { day, field, choice: 0, score: 0, to })
+  }
+
+  for at, shift in shifts {
+    invariant @only_refuses_more(old self), (old batch).is_prefix_of(batch)
+    invariant every pattern: Pattern {
+      if pattern.is_valid(route.month)
+          and keeps_up(route, pattern, day, slot.key, slot.tally.score)
+          and (pattern.choices[day] == 0
+            or any done in shifts[..at] { done.choice == pattern.choices[day] }) {
+        @may_include(route, pattern) or is_in_batch(route, pattern, day + 1, batch)
+      }
+    }
+
+    to = choices.try_shift(from, shift) else continue
+    @queue(edit batch, tomorrow, route, slot.tally, Move {
+      day,
+      field,
+      choice: shift.choice,
+      score: shift.score,
+      to,
+    })
+  }
+}
+
 inline fn Losses.queue<words>(
   edit self,
   edit batch: Batch<words>,
   tomorrow: StateTable<words>,
-  goal: Goal?,
-  field: Field,
+  route: Route,
   kept: Tally<words>,
   move: Move,
 ) {
-  if goal is some(aim) {
-    reach = aim.ceiling.after(move.day, move.choice, move.to, kept.score + move.score)
-    if not @admits(aim, reach) { return }
+  proved require route.is_sound()
+  claim @only_refuses_more(old self), (old batch).is_prefix_of(batch)
+  claim every pattern: Pattern {
+    if pattern.is_valid(route.month) and move.is_made_by(route, pattern, kept.score) {
+      @may_include(route, pattern) or is_in_batch(route, pattern, move.day + 1, batch)
+    }
+  }
+
+  if route.goal is some(goal) {
+    reach = goal.ceiling.after(move.day, move.choice, move.to, kept.score + move.score)
+    if not @admits(goal, reach) { return }
   }
 
   tomorrow.prefetch(move.to.key())
 
   // Copying a tally just after it was changed would stall, so it's changed in the batch.
   batch.push((move.to.key(), kept))
-  batch[batch.size - 1].1.extend(field, move.choice, move.score)
+  batch[batch.size - 1].1.extend(move.field, move.choice, move.score)
 }
 
-fn Walker.add_batch<words, E>(
+fn Walker.add_batch<words>(
   edit self,
   edit tomorrow: StateTable<words>,
   edit batch: Batch<words>,
   route: Route,
   day: Days,
-  before_dropping: fn() fails E,
 ) -> Bool {
-  for (key, added) in batch {
+  proved require route.goal is none or not @losses.has_dropped
+  claim @losses.includes(old @losses),
+    @losses.tell_of_drops(route),
+    succeeds or route.goal is not none
+  claim if succeeds and result {
+    batch.is_empty() and every pattern: Pattern {
+      if is_accounted_for(route, pattern, day + 1, old @losses, old tomorrow.slots, old batch) {
+        is_accounted_for(route, pattern, day + 1, @losses, tomorrow.slots, [])
+      }
+    }
+  }
+
+  for at, (key, added) in batch {
+    invariant @losses.includes(old @losses), @losses.tell_of_drops(route)
+    invariant every pattern: Pattern {
+      if is_accounted_for(route, pattern, day + 1, old @losses, old tomorrow.slots, batch[..at]) {
+        is_accounted_for(route, pattern, day + 1, @losses, tomorrow.slots, [])
+      }
+    }
+
+    spec before = tomorrow.slots
+    spec losses = @losses
     while not tomorrow.add(key, added) {
+      invariant @losses.tell_of_drops(route)
+      invariant @losses.includes(losses), @losses.has_dropped or tomorrow.slots == before
+
       if tomorrow.capacity < route.max_capacity { return false }
-      before_dropping()
+      if route.goal is not none { fail Overflow {} }
       @drop_states(edit tomorrow, route.month, day + 1)
     }
   }
@@ -163,6 +309,8 @@ fn Walker.add_batch<words, E>(
 }
 
 fn Walker.drop_states<words>(edit self, edit states: StateTable<words>, month: Month, day: Days) {
+  claim @losses.has_dropped, @losses.includes(old @losses)
+
   outlook = @outlook.take() else Outlook(month)
   states.drop_worse_half((key, score) => outlook.best_total(day, State.of_key(key).worked, score))
   @outlook = outlook
