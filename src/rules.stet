@@ -108,3 +108,28 @@ pub spec fn score(shifts: [Offer?], day: Int) -> Int {
     score(shifts, day - 1) + (shift_on(shifts, day - 1)?.score else 0)
   }
 }
+
+// The number of valid schedules, found by trying every list of choices.
+pub spec fn schedule_count(month: Month) -> Int { valid_endings(month, []) }
+
+// How many of them begin with these choices.
+pub spec fn valid_endings(month: Month, begun: [Int]) -> Int {
+  decreases (month.offers.size - begun.size, 1, 0)
+
+  if begun.size >= month.offers.size { return Int(pattern_of(month, begun).is_valid(month)) }
+  valid_endings_below(month, begun, month.offers[begun.size].size + 1)
+}
+
+// How many of those go on with a choice below this one.
+pub spec fn valid_endings_below(month: Month, begun: [Int], choice: Int) -> Int {
+  require begun.size < month.offers.size
+  decreases (month.offers.size - begun.size, 0, choice)
+
+  if choice <= 0 { return 0 }
+  valid_endings_below(month, begun, choice - 1) + valid_endings(month, begun + [choice - 1])
+}
+
+pub spec fn pattern_of(month: Month, choices: [Int]) -> Pattern {
+  days = range_list(0, min(choices.size, month.offers.size))
+  Pattern { choices, shifts: days.map(day => month.offers[day].get(choices[day] - 1)) }
+}

@@ -30,6 +30,16 @@ pub spec fn Plan.is_best_of(self, month: Month) -> Bool {
   }
 }
 
+// The count is never too high, and it's exact if the plan is complete.
+pub spec fn Plan.is_count_of(self, month: Month) -> Bool {
+  count = @schedule_count.value()
+  if @is_complete {
+    count == rules.schedule_count(month)
+  } else {
+    count <= rules.schedule_count(month)
+  }
+}
+
 pub data TooLittleMemory { least_bytes: Int }
 
 // The memory limit is in bytes, and each table may have half of it.
@@ -129,6 +139,7 @@ fn plain_search<words>(month: Month, route: Route) -> Plan {
   proved require route.is_sound(), identical(route.month, month), route.goal is none
   claim if result.is_complete { StateTable.drop_worse_half never called }
   claim if result.is_complete { result.is_best_of(month) }
+  claim result.is_count_of(month)
 
   Ending { last, most_states, losses } = walk.run<words>(route) catch _ {
     panic("only a walk with a goal gives up")

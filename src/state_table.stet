@@ -2,6 +2,7 @@
 // adding a history touches one place in memory. It never grows by itself, since rehashing would
 // hold two copies at once, and that could break the memory limit.
 import sorted
+import ./endings { Future }
 import ./month { max_days }
 import ./state { Key }
 import ./tally { Tally }
@@ -20,9 +21,25 @@ pub spec fn Slot.is_sum(self, before: Slot<words>, key: Key, added: Tally<words>
   @key == key
     and if before.key == key {
       @tally.score == max(before.tally.score, added.score)
+        and @tally.histories() == before.tally.histories() + added.histories()
     } else {
       before.key == no_key and @tally == added
     }
+}
+
+pub spec fn histories<words>(slots: [Slot<words>]) -> Int {
+  slots.sum(slot => if slot.key == no_key { 0 } else { slot.tally.histories() })
+}
+
+// The number of schedules that begin with one of these histories.
+pub spec fn schedules<words>(future: Future, slots: [Slot<words>]) -> Int {
+  slots.sum(slot => slot.schedules(future))
+}
+
+pub spec fn Slot.schedules(self, future: Future) -> Int {
+  claim result >= 0, @key != no_key or result == 0
+
+  @tally.histories() * future.endings_of(@key)
 }
 
 pub type StateTable<words> {
@@ -43,7 +60,7 @@ pub fn new<words>(seed: u64) -> StateTable<words> {
 
 // Empties the table, and gives it room for this many keys.
 pub fn StateTable.reset(edit self, capacity: Size) {
-  claim @capacity == capacity
+  claim @capacity == capacity, @size == 0, every slot in @slots { slot.key == no_key }
 
   if capacity == @capacity {
     for edit slot in @slots { slot.key = no_key }
@@ -59,6 +76,13 @@ pub fn StateTable.reset(edit self, capacity: Size) {
 // Merges the tally into the key's. Returns false, and changes nothing, if a new key doesn't fit.
 pub inline fn StateTable.add(edit self, key: Key, added: Tally<words>) -> Bool {
   claim result or (@size == @capacity and identical(self, old self))
+
+  claim if result {
+    every future: Future {
+      schedules(future, @slots)
+        == schedules(future, old @slots) + added.histories() * future.endings_of(key)
+    }
+  }
 
   // Only a tally with the same key is merged into, and no other slot changes.
   claim if result {
@@ -86,6 +110,7 @@ pub inline fn StateTable.prefetch(self, key: Key) { @slots.prefetch(@home_slot(k
 // Drops about half of the keys, those with the lower ranks. At least one goes and one stays.
 pub fn StateTable.drop_worse_half(edit self, rank: fn(Key, Int) -> Int) {
   require @size >= min_capacity
+  claim every future: Future { schedules(future, @slots) <= schedules(future, old @slots) }
 
   // Slots are in the order of a hash, so the first few are a fair sample.
   var sample = List<(Int, u64)>()
@@ -103,8 +128,12 @@ pub fn StateTable.drop_worse_half(edit self, rank: fn(Key, Int) -> Int) {
 // Takes out each key in turn, and puts back those that stay. It starts at an empty slot, which no
 // probe crosses, so a key only ever moves into slots that have already been visited.
 inline fn StateTable.retain(edit self, keep: fn(Key, Int) -> Bool) {
+  claim every future: Future { schedules(future, @slots) <= schedules(future, old @slots) }
+
   var at = @find_slot(no_key)
   for _ in 0..@slots.size {
+    invariant every future: Future { schedules(future, @slots) <= schedules(future, old @slots) }
+
     at = @slot_after(at)
     key = replace(edit @slots[at].key, no_key)
     if key == no_key { continue }
@@ -134,8 +163,11 @@ pub fn StateTable.merged(self) -> Tally<words>? {
     slot.key == no_key or (result is some(all) and all.score >= slot.tally.score)
   }
 
+  claim (result?.histories() else 0) == histories(@slots)
+
   var all: Tally<words>? = none
   for at, slot in @slots {
+    invariant (all?.histories() else 0) == histories(@slots[..at])
     invariant every done in @slots[..at] {
       done.key == no_key or (all is some(so_far) and so_far.score >= done.tally.score)
     }

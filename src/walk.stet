@@ -3,12 +3,13 @@
 part proofs/walk
 
 import ./ceiling { Ceiling }
+import ./endings { Future }
 import ./month { Days, Month }
 import ./moves { Moves, Shift, state_after }
 import ./outlook { Outlook }
 import ./rules { Pattern }
 import ./state { Key, State }
-import ./state_table { Slot, StateTable, no_key }
+import ./state_table { Slot, StateTable, no_key, schedules }
 import ./tally { Field, Layout, Tally }
 
 // With a goal, a walk keeps only the histories whose ceilings reach it.
@@ -61,6 +62,13 @@ pub fn run<words>(route: Route) -> Ending<words> {
     }
   }
 
+  // With no goal, it counts every valid schedule, or fewer if states were dropped.
+  claim if succeeds and route.goal is none {
+    counted = result.last?.histories() else 0
+    all = rules.schedule_count(route.month)
+    counted == all or (result.losses.has_dropped and counted <= all)
+  }
+
   claim if fails { route.goal is not none }
   claim if succeeds and result.losses.has_dropped { route.goal is none }
   claim if fails or not result.losses.has_dropped { StateTable.drop_worse_half.calls.size == 0 }
@@ -72,9 +80,16 @@ pub fn run<words>(route: Route) -> Ending<words> {
   today.reset(1)
   _ = today.add(moves.first_state(route.month.limits).key(), tally.empty_history<words>())
 
+  proof endings.are_the_schedules(route.month, route.days)
+  proof endings.key_has_its_endings(route.future(0), moves.first_state(route.month.limits))
   var most_states = today.size, walker = Walker {}
   for day in 0..route.days.size {
     invariant walker.losses.tell_of_drops(route)
+    invariant walker.losses.leave(
+      route,
+      schedules(route.future(day), today.slots),
+      rules.schedule_count(route.month),
+    )
     invariant every pattern: Pattern {
       if pattern.is_valid(route.month) {
         is_accounted_for(route, pattern, day, walker.losses, today.slots, [])
@@ -98,6 +113,7 @@ pub fn run<words>(route: Route) -> Ending<words> {
     most_states = max(most_states, today.size)
   }
 
+  proof last_day_has_one_ending(route, today.slots)
   Ending { last: today.merged(), most_states, losses: walker.losses }
 }
 
@@ -134,11 +150,26 @@ fn Walker.try_fill<words>(
     }
   }
 
+  proved require every slot in tomorrow.slots { slot.key == no_key }
+  claim if succeeds and result {
+    @losses.leave(
+      route,
+      schedules(route.future(day + 1), tomorrow.slots),
+      schedules(route.future(day), today.slots),
+    )
+  }
+
   shifts = @losses.admitted_shifts(route, day)
   var batch = Batch<words>()
   spec admitted = @losses
   for at, slot in today.slots {
     invariant @losses.includes(admitted), @losses.tell_of_drops(route)
+    invariant @losses.leave(
+      route,
+      schedules(route.future(day + 1), tomorrow.slots)
+        + batch_schedules(route.future(day + 1), batch),
+      schedules(route.future(day), today.slots[..at]),
+    )
     invariant every pattern: Pattern {
       if pattern.is_valid(route.month) and is_in_slots(route, pattern, day, today.slots[..at]) {
         is_accounted_for(route, pattern, day + 1, @losses, tomorrow.slots, batch)
@@ -200,6 +231,12 @@ inline fn Losses.queue_moves<words>(
     }
   }
 
+  spec future = route.future(day + 1)
+  claim route.goal is not none
+    or batch_schedules(future, batch)
+      == batch_schedules(future, old batch) + slot.schedules(route.future(day))
+  proved require slot.key != no_key
+
   choices = route.days[day]
   field = route.layout.fields[day]
   from = State.of_key(slot.key)
@@ -216,6 +253,10 @@ inline fn Losses.queue_moves<words>(
   }
 
   for at, shift in shifts {
+    invariant route.goal is not none
+      or batch_schedules(future, batch)
+        == batch_schedules(future, old batch)
+          + slot.tally.histories() * route.future(day).endings_below(from, at + 1)
     invariant @only_refuses_more(old self), (old batch).is_prefix_of(batch)
     invariant every pattern: Pattern {
       if pattern.is_valid(route.month)
@@ -253,6 +294,12 @@ inline fn Losses.queue<words>(
     }
   }
 
+  spec future = route.future(move.day + 1)
+  claim route.goal is not none
+    or batch_schedules(future, batch)
+      == batch_schedules(future, old batch) + kept.histories() * future.endings(move.to)
+
+  proof endings.key_has_its_endings(future, move.to)
   if route.goal is some(goal) {
     reach = goal.ceiling.after(move.day, move.choice, move.to, kept.score + move.score)
     if not @admits(goal, reach) { return }
@@ -284,7 +331,21 @@ fn Walker.add_batch<words>(
     }
   }
 
+  spec future = route.future(day + 1)
+  claim if succeeds and result {
+    @losses.leave(
+      route,
+      schedules(future, tomorrow.slots),
+      schedules(future, old tomorrow.slots) + batch_schedules(future, old batch),
+    )
+  }
+
   for at, (key, added) in batch {
+    invariant @losses.leave(
+      route,
+      schedules(future, tomorrow.slots),
+      schedules(future, old tomorrow.slots) + batch_schedules(future, batch[..at]),
+    )
     invariant @losses.includes(old @losses), @losses.tell_of_drops(route)
     invariant every pattern: Pattern {
       if is_accounted_for(route, pattern, day + 1, old @losses, old tomorrow.slots, batch[..at]) {
@@ -295,7 +356,8 @@ fn Walker.add_batch<words>(
     spec before = tomorrow.slots
     spec losses = @losses
     while not tomorrow.add(key, added) {
-      invariant @losses.tell_of_drops(route)
+      invariant @losses.tell_of_drops(route),
+        schedules(future, tomorrow.slots) <= schedules(future, before)
       invariant @losses.includes(losses), @losses.has_dropped or tomorrow.slots == before
 
       if tomorrow.capacity < route.max_capacity { return false }
@@ -310,6 +372,9 @@ fn Walker.add_batch<words>(
 
 fn Walker.drop_states<words>(edit self, edit states: StateTable<words>, month: Month, day: Days) {
   claim @losses.has_dropped, @losses.includes(old @losses)
+  claim every future: Future {
+    schedules(future, states.slots) <= schedules(future, old states.slots)
+  }
 
   outlook = @outlook.take() else Outlook(month)
   states.drop_worse_half((key, score) => outlook.best_total(day, State.of_key(key).worked, score))

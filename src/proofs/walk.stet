@@ -51,12 +51,14 @@ spec fn Losses.tell_of_drops(self, route: Route) -> Bool {
 // They're among the day's shifts, and a valid schedule that takes another is among the losses.
 spec fn has_needed_shifts(route: Route, day: Int, losses: Losses, shifts: [Shift]) -> Bool {
   offered = route.days.get(day)?.shifts else return false
-  (every shift in shifts { offered.has(shift) }) and every pattern: Pattern {
-    if pattern.is_valid(route.month)
-        and offered.get((pattern.choices.get(day) else 0) - 1) is some(shift) {
-      losses.may_include(route, pattern) or shifts.has(shift)
+  (route.goal is not none or shifts == offered)
+    and (every shift in shifts { offered.has(shift) })
+    and every pattern: Pattern {
+      if pattern.is_valid(route.month)
+          and offered.get((pattern.choices.get(day) else 0) - 1) is some(shift) {
+        losses.may_include(route, pattern) or shifts.has(shift)
+      }
     }
-  }
 }
 
 // The pattern makes this move, from a history that has no more than this score.
@@ -82,4 +84,21 @@ proof fn choice_keeps_up(route: Route, pattern: Pattern, day: Int, key: Key, sco
   claim is_next(route, pattern, day, State.of_key(key), score)
 
   moves.has_state(route.month, route.days, pattern, day + 1)
+}
+
+spec fn Route.future(self, day: Int) -> Future { Future { days: @days, day } }
+
+spec fn batch_schedules<words>(future: Future, batch: [(Key, Tally<words>)]) -> Int {
+  batch.sum(queued => queued.1.histories() * future.endings_of(queued.0))
+}
+
+// A walk with no goal still has all of these schedules, or else it has dropped some.
+spec fn Losses.leave(self, route: Route, left: Int, all: Int) -> Bool {
+  route.goal is not none or left == all or (@has_dropped and left <= all)
+}
+
+proof fn last_day_has_one_ending<words>(route: Route, slots: [Slot<words>]) {
+  claim schedules(route.future(route.days.size), slots) == state_table.histories(slots)
+
+  if slots.size > 0 { last_day_has_one_ending(route, slots[..slots.size - 1]) }
 }
