@@ -49,7 +49,7 @@ largest table:   4 states (needs --memory 1K)
 A worker takes at most one shift a day, and the schedule with the highest total score wins.
 
 ## The memory limit
-`--memory` limits the two tables together, and is 1G by default. Beyond them, the program holds its input and up to about 15 MB, or 30 MB if very many schedules tie. If a day's states don't fit, the less promising ones are dropped. The schedule is still valid, but isn't called optimal, and the count is a lower bound that's marked `(incomplete)`.
+`--memory` limits the two tables together, and is 1G by default. Beyond them, the program holds its input and up to about 15 MB, or 30 MB if very many schedules tie or the plain search runs, since the allocator then keeps some freed pages. If a day's states don't fit, the less promising ones are dropped. The schedule is still valid, but isn't called optimal, and the count is a lower bound that's marked `(incomplete)`.
 
 `largest table` is the number of different states on the busiest day, and the `--memory` beside it is the least that drops none.
 

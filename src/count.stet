@@ -22,20 +22,36 @@ pub fn of_month(
   memory_limit: Size,
   is_wasteful: fn(Int, Size) -> Bool,
 ) -> Count? {
+  claim if result is some(counted) { days.is_empty() or counted.table_bytes <= memory_limit }
+
+  // Words are only written once they've been found to fit, beside the links.
+  claim before try_fill(tomorrow, found, _, _) {
+    2 * (4 * tomorrow.used_words() + link_bytes * found.size) <= memory_limit
+  }
+
   step = links.step_minutes(days)
   var today = first_table(limits), tomorrow = sheet_table.new(), found = List<Link>()
-  var most_states = 1, most_bytes = 0
+  var most_states = 1, peak = Peak {}
+  max_bytes = memory_limit / 2
   for index in 0..days.size {
     day = Day(days, index, step)
-    try links.find(edit tomorrow, edit found, today, day, memory_limit / 2)
-    (states, bytes) = try fill(edit tomorrow, found, today, day, memory_limit / 2)
-    (most_states, most_bytes) = (max(most_states, states), max(most_bytes, bytes))
-    if is_wasteful(most_bytes, most_states) { return none }
+    try links.find(edit tomorrow, edit found, today, day, (max_bytes - 4 * peak.words) / link_bytes)
+    peak.links = max(peak.links, found.size)
+    states = try fill(edit tomorrow, found, today, day, (max_bytes - link_bytes * peak.links) / 4)
+    peak.words = max(peak.words, tomorrow.used_words())
+    most_states = max(most_states, states)
+    if is_wasteful(peak.bytes(), most_states) { return none }
     swap(edit today, edit tomorrow)
   }
 
-  Count { schedules: last_count(today), largest_table: most_states, table_bytes: 2 * most_bytes }
+  Count { schedules: last_count(today), largest_table: most_states, table_bytes: 2 * peak.bytes() }
 }
+
+// The most that any day has needed so far. Lists keep their memory from day to day, so the two add
+// up even if they're from different days.
+data Peak { words: Size = 0, links: Size = 0 }
+
+fn Peak.bytes(self) -> Int { 4 * @words + link_bytes * @links }
 
 fn first_table(limits: Limits) -> SheetTable {
   var first = sheet_table.new()
@@ -52,21 +68,22 @@ fn last_count(last: SheetTable) -> Nat {
   rows.count_at(last.words[last.starts[0]..last.starts[1]], sheet.span, sheet.span.low)
 }
 
-// Returns tomorrow's states and bytes, or none if it doesn't fit.
+// Returns tomorrow's states, or none if it doesn't fit.
 fn fill(
   edit tomorrow: SheetTable,
   found: [Link],
   today: SheetTable,
   day: Day,
-  max_bytes: Size,
-) -> (Size, Int)? {
+  max_words: Size,
+) -> Size? {
+  claim result is none or tomorrow.used_words() <= max_words
+
   var planes = today.planes
   loop {
     size = tomorrow.lay_out(planes)
-    bytes = 4 * size + found.size * link_bytes
-    if bytes > max_bytes { return none }
-    tomorrow.reserve(size, max_bytes / 4)
-    if try_fill(edit tomorrow, found, today, day) is some(states) { return (states, bytes) }
+    if size > max_words { return none }
+    tomorrow.reserve(size, max_words)
+    if try_fill(edit tomorrow, found, today, day) is some(states) { return states }
     planes += 1
   }
 }

@@ -91,8 +91,10 @@ pub fn find(
   edit links: List<Link>,
   today: SheetTable,
   day: Day,
-  max_bytes: Size,
+  max_links: Size,
 ) -> ()? {
+  claim result is none or links.size <= max_links
+
   tomorrow.reset()
   links.clear()
   for from, sheet in today.sheets {
@@ -115,10 +117,10 @@ pub fn find(
       )
     }
 
-    if links.size * link_bytes > max_bytes { return none }
+    if links.size > max_links { return none }
   }
 
-  links.sort_by_int(link => (Int(link.to) << 16) | Int(link.ready))
+  sort(edit links)
   for edit link in links {
     // Histories that can take none of tomorrow's shifts share a row, since only their sum is read.
     state = State.of_key(tomorrow.sheets[link.to].key)
@@ -128,6 +130,11 @@ pub fn find(
   }
 
   ()
+}
+
+// Sorts by sheet, and then by the time when the worker is ready.
+fn sort(edit links: List<Link>) {
+  links.sort_by_int(link => (Int(link.to) << 16) | Int(link.ready))
 }
 
 inline fn add_link(

@@ -84,6 +84,8 @@ pub inline fn SheetTable.times_of(self, sheet: Sheet) -> [Minutes] {
 
 // Decides where each row goes, and returns the number of words that the rows need.
 pub fn SheetTable.lay_out(edit self, planes: Planes) -> Size {
+  claim result == @used_words()
+
   var end = chunk
   @starts.clear()
   @starts.push(end)
@@ -95,6 +97,8 @@ pub fn SheetTable.lay_out(edit self, planes: Planes) -> Size {
   @planes = planes
   end
 }
+
+pub fn SheetTable.used_words(self) -> Size { @starts.last() else 0 }
 
 // Makes room for the rows, which are left as they were or as zeros. A page costs nothing until
 // it's written, and then a good deal, so the list grows in leaps to avoid starting again.
