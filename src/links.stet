@@ -1,4 +1,7 @@
 // Works out which sheets and rows tomorrow has, and which of today's rows add up to each of them.
+part proofs/links
+
+import ./lanes
 import ./month { Minutes, day_minutes, month_minutes }
 import ./moves { Moves, Shift }
 import ./rows { Span, Term }
@@ -7,10 +10,21 @@ import ./state { State }
 
 // Every total of minutes is a multiple of this, so it's the distance between two lanes.
 pub fn step_minutes(days: [Moves]) -> Int {
+  claim lanes.divides(result, days)
+
   var step = 0
-  for moves in days {
-    for shift in moves.shifts {
-      if step == 0 or shift.length % step != 0 { step = step.gcd(shift.length) }
+  for day, moves in days {
+    invariant step >= 0, every done in days[..day] { divides_all(step, done.shifts) }
+
+    for at, shift in moves.shifts {
+      invariant step >= 0, every done in days[..day] { divides_all(step, done.shifts) }
+      invariant divides_all(step, moves.shifts[..at])
+
+      if step == 0 or shift.length % step != 0 {
+        divisor = step.gcd(shift.length)
+        proof if step > 0 { divisor_divides_too(divisor, step) }
+        step = divisor
+      }
     }
   }
 
@@ -41,9 +55,9 @@ pub fn Day.new(days: [Moves], index: Size, step: Int) -> Day {
     first_member = members.size
     var shortest = Int.max_value(), longest = 0
     for shift in alike {
-      lanes = shift.length / step
-      (shortest, longest) = (min(shortest, lanes), max(longest, lanes))
-      members.push(Member { start: shift.start, lanes })
+      length = shift.length / step
+      (shortest, longest) = (min(shortest, length), max(longest, length))
+      members.push(Member { start: shift.start, lanes: length })
     }
 
     bundles.push(Bundle {
@@ -77,6 +91,12 @@ fn last_of_each_kind(shifts: [Shift]) -> List<Shift> {
 }
 
 fn lanes_between(minutes: (Int, Int), step: Int) -> Span {
+  claim every lane: Int {
+    (result.low <= lane < result.high) == (minutes.0 <= lane * step <= minutes.1)
+  }
+
+  require step > 0
+
   Span { low: minutes.0.ceil_div(step), high: minutes.1.floor_div(step) + 1 }
 }
 
