@@ -3,7 +3,7 @@
 import big { Nat }
 import parallel
 import ./links { Day, Link, link_bytes }
-import ./month { Limits }
+import ./month { Limits, Month }
 import ./moves { Moves }
 import ./rows { Shape, Source, Span, Term }
 import ./sheet_table { SheetTable }
@@ -17,11 +17,12 @@ pub data Count {
 // Each table may have half of the memory limit. Returns none if that isn't enough, or if
 // is_wasteful objects to the most bytes and states that a table has had so far.
 pub fn of_month(
-  limits: Limits,
+  month: Month,
   days: [Moves],
   memory_limit: Size,
   is_wasteful: fn(Int, Size) -> Bool,
 ) -> Count? {
+  proved require moves.are_of(month, days)
   claim if result is some(counted) { days.is_empty() or counted.table_bytes <= memory_limit }
 
   // Words are only written once they've been found to fit, beside the links.
@@ -30,11 +31,13 @@ pub fn of_month(
   }
 
   step = links.step_minutes(days)
-  var today = first_table(limits), tomorrow = sheet_table.new(), found = List<Link>()
+  var today = first_table(month.limits), tomorrow = sheet_table.new(), found = List<Link>()
   var most_states = 1, peak = Peak {}
   max_bytes = memory_limit / 2
   for index in 0..days.size {
-    day = Day(days, index, step)
+    invariant every sheet in today.sheets { sheet.span.low >= 0 }
+
+    day = Day(proof_only(month), days, index, step)
     try links.find(edit tomorrow, edit found, today, day, (max_bytes - 4 * peak.words) / link_bytes)
     peak.links = max(peak.links, found.size)
     states = try fill(edit tomorrow, found, today, day, (max_bytes - link_bytes * peak.links) / 4)

@@ -1,11 +1,11 @@
 // Works out which sheets and rows tomorrow has, and which of today's rows add up to each of them.
 part proofs/links
 
-import ./lanes
-import ./month { Minutes, day_minutes, month_minutes }
+import ./lanes { Stage }
+import ./month { Minutes, Month, day_minutes, month_minutes }
 import ./moves { Moves, Shift }
 import ./rows { Span, Term }
-import ./sheet_table { SheetTable }
+import ./sheet_table { Sheet, SheetTable }
 import ./state { State }
 
 // Every total of minutes is a multiple of this, so it's the distance between two lanes.
@@ -45,33 +45,21 @@ pub type Day {
   pub readonly safe: Span,
   tomorrow_ends: Int,
   last_tomorrow: List<Shift>,  // of each kind
+  pub readonly stage: ProofOnly<Stage>,
+  shifts: ProofOnly<List<Shift>>,  // one for each member
 }
+  claim @is_sound()
 
-pub fn Day.new(days: [Moves], index: Size, step: Int) -> Day {
+pub fn Day.new(month: ProofOnly<Month>, days: [Moves], index: Size, step: Int) -> Day {
+  proved require Stage { month, days, step, day: index }.is_sound()
+  claim identical(result.stage, Stage { month, days, step, day: index })
+
   moves = days[index]
-  var bundles = List<Bundle>(), members = List<Member>()
   shifts = moves.shifts.sorted_by(shift => (shift.is_night, shift.ready_after, shift.start))
-  for alike in shifts.chunks_by(shift => (shift.is_night, shift.ready_after)) {
-    first_member = members.size
-    var shortest = Int.max_value(), longest = 0
-    for shift in alike {
-      length = shift.length / step
-      (shortest, longest) = (min(shortest, length), max(longest, length))
-      members.push(Member { start: shift.start, lanes: length })
-    }
-
-    bundles.push(Bundle {
-      last: alike[alike.size - 1],
-      shortest,
-      longest,
-      first_member,
-      end_member: members.size,
-    })
-  }
-
+  members = shifts.map(shift => Member { start: shift.start, lanes: shift.length / step })
   Day {
     moves,
-    bundles,
+    bundles: bundles_of(shifts, members),
     members,
     possible: lanes_between(moves.possible_minutes(), step),
     safe: lanes_between(moves.safe_minutes(), step),
@@ -81,20 +69,62 @@ pub fn Day.new(days: [Moves], index: Size, step: Int) -> Day {
     } else {
       []
     },
+    stage: proof_only(Stage { month, days, step, day: index }),
+    shifts: proof_only(shifts),
   }
+}
+
+fn bundles_of(shifts: [Shift], members: [Member]) -> List<Bundle> {
+  require members.size == shifts.size
+  claim are_bundled(result, shifts, members, shifts.size)
+
+  var bundles = List<Bundle>()
+  for index, shift in shifts {
+    invariant are_bundled(bundles, shifts, members, index)
+
+    length = members[index].lanes
+    if edit bundles.last() is some(bundle) and is_alike(bundle.last, shift) {
+      if shift.start >= bundle.last.start { bundle.last = shift }
+      (bundle.shortest, bundle.longest) =
+        (min(bundle.shortest, length), max(bundle.longest, length))
+      bundle.end_member += 1
+    } else {
+      bundles.push(Bundle {
+        last: shift,
+        shortest: length,
+        longest: length,
+        first_member: index,
+        end_member: index + 1,
+      })
+    }
+  }
+
+  bundles
+}
+
+inline fn is_alike(one: Shift, other: Shift) -> Bool {
+  one.is_night == other.is_night and one.ready_after == other.ready_after
 }
 
 fn last_of_each_kind(shifts: [Shift]) -> List<Shift> {
-  [false, true].filter_map(is_night => {
-    copy shifts.filter(shift => shift.is_night == is_night).max_by(shift => shift.start)
-  })
+  claim has_last_of_each_kind(result, shifts)
+
+  var lasts = List<Shift>()
+  for at, shift in shifts {
+    invariant has_last_of_each_kind(lasts, shifts[..at])
+
+    if edit lasts.first_where(last => last.is_night == shift.is_night) is some(last) {
+      if shift.start > last.start { last = shift }
+    } else {
+      lasts.push(shift)
+    }
+  }
+
+  lasts
 }
 
 fn lanes_between(minutes: (Int, Int), step: Int) -> Span {
-  claim every lane: Int {
-    (result.low <= lane < result.high) == (minutes.0 <= lane * step <= minutes.1)
-  }
-
+  claim are_lanes_between(result, minutes, step)
   require step > 0
 
   Span { low: minutes.0.ceil_div(step), high: minutes.1.floor_div(step) + 1 }
@@ -113,59 +143,102 @@ pub fn find(
   day: Day,
   max_links: Size,
 ) -> ()? {
+  proved require every sheet in today.sheets { sheet.span.low >= 0 }
   claim result is none or links.size <= max_links
+  claim result is none or day.are_links(links, today.sheets, tomorrow)
+  claim tomorrow.words == old tomorrow.words
 
   tomorrow.reset()
   links.clear()
   for from, sheet in today.sheets {
+    invariant day.are_unsorted_links(links, today.sheets, tomorrow.sheets), links.size <= max_links
+    invariant tomorrow.ready_times.is_empty(), tomorrow.words == old tomorrow.words
+
     state = State.of_key(sheet.key)
-    span = sheet.span
-    add_link(edit tomorrow, edit links, day, from, day_off, day.moves.after_day_off(state), span)
+    add_link(
+      edit tomorrow,
+      edit links,
+      proof_only(today),
+      day,
+      from,
+      day_off,
+      day.moves.after_day_off(state),
+      sheet.span,
+    )
 
     ready = today.ready_times[sheet.first_row]
     for index, bundle in day.bundles {
+      invariant day.are_unsorted_links(links, today.sheets, tomorrow.sheets)
+      invariant tomorrow.ready_times.is_empty(), tomorrow.words == old tomorrow.words
+
       if bundle.last.start < ready or not moves.has_room_for(state, bundle.last) { continue }
-      moved = Span { low: span.low + bundle.shortest, high: span.high + bundle.longest }
-      add_link(
-        edit tomorrow,
-        edit links,
-        day,
-        from,
-        i32(index),
-        day.moves.after_shift(state, bundle.last),
-        moved,
-      )
+      moved = Span { low: sheet.span.low + bundle.shortest, high: sheet.span.high + bundle.longest }
+      next = day.moves.after_shift(state, bundle.last)
+      add_link(edit tomorrow, edit links, proof_only(today), day, from, i32(index), next, moved)
     }
 
     if links.size > max_links { return none }
   }
 
   sort(edit links)
-  for edit link in links {
-    // Histories that can take none of tomorrow's shifts share a row, since only their sum is read.
-    state = State.of_key(tomorrow.sheets[link.to].key)
-    can_work =
-      day.last_tomorrow.any(shift => shift.start >= link.ready and moves.has_room_for(state, shift))
-    link.row = u16(tomorrow.row_for(link.to, if can_work { link.ready } else { month_minutes }))
-  }
-
+  prove day.are_unsorted_links(links, today.sheets, tomorrow.sheets)
+  spec sorted = links
+  spec sheets = tomorrow.sheets
+  give_rows(edit tomorrow, edit links, day)
+  proof rows_complete_links(day, sorted, links, today.sheets, sheets, tomorrow)
   ()
+}
+
+fn give_rows(edit tomorrow: SheetTable, edit links: List<Link>, day: Day) {
+  proved require are_sorted(links), tomorrow.ready_times.is_empty()
+  proved require every sheet in tomorrow.sheets { sheet.row_count == 0 }
+  claim differ_in_rows(old links, links, old tomorrow.sheets, tomorrow.sheets),
+    tomorrow.words == old tomorrow.words
+  claim day.have_rows(links, tomorrow, links.size)
+
+  for at in 0..links.size {
+    invariant differ_in_rows(old links, links, old tomorrow.sheets, tomorrow.sheets),
+      tomorrow.words == old tomorrow.words
+    invariant day.have_rows(links, tomorrow, at), is_latest_row(links, tomorrow, at)
+
+    link = links[at]
+    time = day.row_time(State.of_key(tomorrow.sheets[link.to].key), link.ready)
+    links[at].row = u16(tomorrow.row_for(link.to, time))
+  }
+}
+
+// Histories that can take none of tomorrow's shifts share a row, since only their sum is read.
+inline fn Day.row_time(self, sheet: State, ready: u16) -> Minutes {
+  claim result == @exact_row_time(sheet, ready)
+
+  can_work = @last_tomorrow.any(shift => shift.start >= ready and moves.has_room_for(sheet, shift))
+  if can_work { ready } else { month_minutes }
 }
 
 // Sorts by sheet, and then by the time when the worker is ready.
 fn sort(edit links: List<Link>) {
+  claim are_sorted(links), is_permutation(links, old links)
+
   links.sort_by_int(link => (Int(link.to) << 16) | Int(link.ready))
 }
 
 inline fn add_link(
   edit tomorrow: SheetTable,
   edit links: List<Link>,
+  today: ProofOnly<SheetTable>,
   day: Day,
   from: Size,
   bundle: i32,
   next: State,
   moved: Span,
 ) {
+  proved require day.are_unsorted_links(links, today.sheets, tomorrow.sheets), moved.low >= 0
+  proved require today.sheets.get(from) is some(sheet)
+    and day.next(sheet, bundle) == next
+    and day.moves_within(sheet, bundle, moved)
+  claim day.are_unsorted_links(links, today.sheets, tomorrow.sheets)
+  claim tomorrow.ready_times == old tomorrow.ready_times, tomorrow.words == old tomorrow.words
+
   var span = moved.overlap(day.possible)
   if span.is_empty() { return }
   if day.safe.has(span.low) { span.low = day.safe.low }

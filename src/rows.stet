@@ -23,6 +23,8 @@ pub inline fn Span.is_empty(self) -> Bool { @low >= @high }
 
 pub inline fn Span.has(self, lane: Int) -> Bool { @low <= lane < @high }
 
+pub spec fn Span.is_within(self, other: Span) -> Bool { other.low <= @low and @high <= other.high }
+
 pub inline fn Span.overlap(self, other: Span) -> Span {
   Span { low: max(@low, other.low), high: min(@high, other.high) }
 }

@@ -105,7 +105,7 @@ fn quick_search<words>(month: Month, route: Route, memory_limit: Size) -> Plan? 
       and ceiling_bytes + 2 * state_table.bytes_for(capacity, words) <= memory_limit
   }
 
-  counted = try count.of_month(month.limits, route.days, memory_limit, (bytes, states) => {
+  counted = try count.of_month(month, route.days, memory_limit, (bytes, states) => {
     bytes > max(small_bytes, state_table.bytes_for(states, words))
   })
 

@@ -81,7 +81,7 @@ test "the quick search gives way if the contenders don't fit, though the count d
   }))
 
   month = Month { limits: Limits { min_worked: 40 * 60, max_worked: 44 * 60 }, offers }
-  counted = count.of_month(month.limits, moves.of_month(month), plenty, (_, _) => false)
+  counted = count.of_month(month, moves.of_month(month), plenty, (_, _) => false)
   limit = Size(counted?.table_bytes else 0)
   expect quick_plan(month, plenty) is not none and quick_plan(month, limit) is none
   expect not plan(month, limit).is_complete

@@ -1,9 +1,9 @@
 // A flat hash table from keys to sheets. A sheet stands for all the states that differ only in the
 // minutes worked and in which of the day's shifts the worker is first ready for. It has a row for
 // each such time, and the rows of all the sheets are kept end to end in one list.
-import ./month { Minutes }
+import ./month { Minutes, month_minutes }
 import ./rows { Planes, Span, chunk }
-import ./state { Key }
+import ./state { Key, State }
 import ./state_table { hash }
 
 // Each row counts the histories that are ready by its time, including those in the rows before it.
@@ -13,6 +13,12 @@ pub data Sheet {
   span: Span,  // of every row
   first_row: Size = 0,
   row_count: Size = 0,
+}
+
+// It's none if the key isn't a state's.
+pub spec fn Sheet.state(self) -> State? {
+  is_key = @key & 0xffff <= month_minutes and (@key >> 16) & 0xffff <= month_minutes
+  if is_key { some(State.of_key(@key)) } else { none }
 }
 
 const no_sheet = -1
@@ -26,10 +32,25 @@ pub type SheetTable {
   pub words: List<u32> = [],
 }
 
+pub spec fn SheetTable.time_of(self, index: Int, row: Int) -> Int {
+  @ready_times.get((@sheets.get(index)?.first_row else 0) + row) else 0
+}
+
+// The sheet has some rows, in the order of their times.
+pub spec fn SheetTable.has_rows(self, index: Int) -> Bool {
+  sheet = @sheets.get(index) else return false
+  end = sheet.first_row + sheet.row_count
+  sheet.first_row < end <= @ready_times.size and every later in sheet.first_row..end {
+    every row in sheet.first_row..later { @ready_times[row] <= @ready_times[later] }
+  }
+}
+
 pub fn new() -> SheetTable { SheetTable {} }
 
 // Empties the table, and keeps its memory.
 pub fn SheetTable.reset(edit self) {
+  claim @sheets.is_empty(), @ready_times.is_empty(), @words == old @words
+
   @slots.fill(no_sheet)
   @sheets.clear()
   @ready_times.clear()
@@ -37,6 +58,16 @@ pub fn SheetTable.reset(edit self) {
 
 // Returns the index of the key's sheet, which is added or widened to cover the span.
 pub fn SheetTable.cover(edit self, key: Key, span: Span) -> Size {
+  spec before = old @sheets
+  claim @ready_times == old @ready_times, @words == old @words
+  claim if result < before.size {
+    was = before[result]
+    hull = Span { low: min(was.span.low, span.low), high: max(was.span.high, span.high) }
+    was.key == key and @sheets == before.with_item_at(result, Sheet { ..was, span: hull })
+  } else {
+    result == before.size and @sheets == before + [Sheet { key, span }]
+  }
+
   at = @find_slot(key)
   index = @slots[at]
   if index != no_sheet {
