@@ -1,12 +1,14 @@
 // Counts the valid schedules a day at a time, in two alternating tables of sheets. It goes through
 // just the states that the plain search does, but moves a whole row of them at once.
+part proofs/count
+
 import big { Nat }
 import parallel
 import ./links { Day, Link, link_bytes }
 import ./month { Limits, Month }
 import ./moves { Moves }
-import ./rows { Shape, Source, Span, Term }
-import ./sheet_table { SheetTable }
+import ./rows { Row, Shape, Span, Term }
+import ./sheet_table { SheetTable, between, has_margin, row_in }
 
 pub data Count {
   schedules: Nat,
@@ -35,7 +37,7 @@ pub fn of_month(
   var most_states = 1, peak = Peak {}
   max_bytes = memory_limit / 2
   for index in 0..days.size {
-    invariant every sheet in today.sheets { sheet.span.low >= 0 }
+    invariant today.is_filled(), has_margin(tomorrow.words)
 
     day = Day(proof_only(month), days, index, step)
     try links.find(edit tomorrow, edit found, today, day, (max_bytes - 4 * peak.words) / link_bytes)
@@ -57,11 +59,14 @@ data Peak { words: Size = 0, links: Size = 0 }
 fn Peak.bytes(self) -> Int { 4 * @words + link_bytes * @links }
 
 fn first_table(limits: Limits) -> SheetTable {
+  claim result.is_filled()
+
   var first = sheet_table.new()
   _ = first.row_for(first.cover(moves.first_state(limits).key(), Span { low: 0, high: 1 }), 0)
   words = first.lay_out(1)
   first.reserve(words, words)
-  first.words[first.row_start(0, 0)] = 1
+  prove every word in first.words { word == 0 }
+  first.words[first.starts[0]] = 1
   first
 }
 
@@ -79,10 +84,17 @@ fn fill(
   day: Day,
   max_words: Size,
 ) -> Size? {
-  claim result is none or tomorrow.used_words() <= max_words
+  proved require today.is_filled(),
+    has_margin(tomorrow.words),
+    day.are_links(found, today.sheets, tomorrow)
+  claim result is none or (tomorrow.used_words() <= max_words and tomorrow.is_filled())
 
   var planes = today.planes
   loop {
+    invariant planes >= today.planes,
+      has_margin(tomorrow.words),
+      day.are_links(found, today.sheets, tomorrow)
+
     size = tomorrow.lay_out(planes)
     if size > max_words { return none }
     tomorrow.reserve(size, max_words)
@@ -97,32 +109,113 @@ const batch_words = 1 << 15
 
 // Returns the number of states, or none if a count needs another plane.
 fn try_fill(edit tomorrow: SheetTable, found: [Link], today: SheetTable, day: Day) -> Int? {
-  by_sheet = found.chunks_by(link => link.to)
+  proved require today.is_filled(),
+    day.are_links(found, today.sheets, tomorrow),
+    has_margin(tomorrow.words)
+  proved require tomorrow.is_laid_out(),
+    today.planes <= tomorrow.planes,
+    tomorrow.used_words() <= tomorrow.words.size
+  claim tomorrow.differs_in_words(old tomorrow), has_margin(tomorrow.words)
+  claim result is none or tomorrow.is_filled()
+
   var words = tomorrow.words.take()
-  starts = tomorrow.starts[..]
-  firsts = batch_firsts(starts)
-  bounds = firsts.map(first => starts[first])
+  filling = Filling {
+    tomorrow,
+    today,
+    day,
+    found,
+    first_links: first_links(found, tomorrow.sheets.size),
+  }
+
+  states = filling.fill_all(edit words)
+  tomorrow.words = words
+  states
+}
+
+// All that's read while tomorrow's words are written.
+data Filling {
+  tomorrow: read SheetTable,
+  today: read SheetTable,
+  day: read Day,
+  found: [Link],
+  first_links: List<Size>,  // each sheet's, and then the number of links
+}
+
+fn first_links(found: [Link], sheets: Size) -> List<Size> {
+  proved require every later in 0..found.size {
+    every at in 0..later { found[at].to <= found[later].to }
+  }
+
+  claim result.size == sheets + 1, are_first_links(result, found)
+
+  var firsts = List<Size>(), at: Size = 0
+  for index in 0..sheets + 1 {
+    invariant firsts.size == index, are_first_links(firsts, found)
+    invariant at <= found.size, every done in 0..at { found[done].to < index }
+
+    while at < found.size and found[at].to < index { at += 1 }
+    firsts.push(at)
+  }
+
+  firsts
+}
+
+fn Filling.fill_all(self, edit words: List<u32>) -> Int? {
+  proved require @is_ready(), @tomorrow.used_words() <= words.size, has_margin(words)
+  claim words.size == old words.size, has_margin(words)
+  claim result is none or every index in 0..@tomorrow.sheets.size { @has_sheet(words, 0, index) }
+
+  firsts = batch_firsts(@tomorrow.starts)
+  bounds = firsts.map(first => @tomorrow.starts[first])
 
   // allow(slow-guard): there's one bound for each batch, and a batch takes far longer.
   filled = parallel.map_parts(edit words, bounds, (batch, edit part) => {
-    var terms = List<Term>(), states = 0
-    for index in firsts[batch]..firsts[batch + 1] {
-      shape = Shape { span: tomorrow.sheets[index].span, pool: day.safe, planes: tomorrow.planes }
-      edit sheet = part[starts[index] - bounds[batch]..]
-      states += try fill_sheet(edit sheet, edit terms, shape, by_sheet[index], today, day)
-    }
-
-    some(states)
+    @fill_batch(edit part, firsts[batch], firsts[batch + 1])
   })
 
-  tomorrow.words = words
+  prove every batch in 0..filled.size {
+    filled[batch] is none or every index in firsts[batch]..firsts[batch + 1] {
+      @has_sheet(words[bounds[batch]..bounds[batch + 1]], bounds[batch], index)
+    }
+  }
+
   var total = 0
   for states in filled { total += try states }
+  prove every index in 0..@tomorrow.sheets.size { @has_sheet(words, 0, index) } by {
+    every_sheet_is_in_a_batch(firsts, index, firsts.size - 1)
+  }
+
   total
+}
+
+fn Filling.fill_batch(self, edit part: [u32], first: Int, end: Int) -> Int? {
+  proved require @is_ready()
+  claim result is none
+    or every index in first..end { @has_sheet(part, @tomorrow.starts.get(first) else 0, index) }
+
+  starts = @tomorrow.starts[..]
+  var terms = List<Term>(), states = 0
+  for index in first..end {
+    invariant terms.is_empty(),
+      every done in first..index { @has_sheet(part, @tomorrow.starts.get(first) else 0, done) }
+
+    shape = Shape { span: @tomorrow.sheets[index].span, pool: @day.safe, planes: @tomorrow.planes }
+    own = @found[@first_links[index]..@first_links[index + 1]]
+    proof sheet_has_links(@found, @first_links, @today, @tomorrow, @day, index)
+    edit sheet = part[starts[index] - starts[first]..starts[index + 1] - starts[first]]
+    states += try fill_sheet(edit sheet, edit terms, shape, own, @today, @day)
+  }
+
+  states
 }
 
 // Returns the first sheet of each batch, and then the number of sheets.
 fn batch_firsts(starts: [Int]) -> List<Int> {
+  claim result.size > 0, result[0] == 0, result[result.size - 1] == starts.size - 1
+  claim every later in 0..result.size {
+    every batch in 0..later { result[batch] < result[later] }
+  }
+
   var firsts: List<Int> = [0], batch_start = starts[0]
   for index in 1..starts.size {
     if index + 1 < starts.size and starts[index] - batch_start < batch_words { continue }
@@ -143,15 +236,43 @@ fn fill_sheet(
   today: SheetTable,
   day: Day,
 ) -> Int? {
-  source = Source { words: today.words, planes: today.planes }
+  proved require today.is_filled(), feed_in_turn(found, today, day), terms.is_empty()
+  proved require not shape.span.is_empty(), today.planes <= shape.planes, shape.pool == day.safe
+  proved require words.size == row_count(found) * shape.size()
+  claim if result is not none {
+    terms.is_empty() and are_made(words, shape, row_count(found), found, today, day)
+  }
+
+  source = today.source()
   row_size = shape.planes * shape.span.stride()
   var base: Size? = none, states = 0
+  spec var latest = -1
   for index, link in found {
+    invariant every term in terms { term.is_padded(source) }
+    invariant if base is some(from) {
+      from == latest * row_size and latest >= 0
+    } else {
+      latest == -1
+    }
+
+    invariant shape.row_at(words, base).is_padded()
+    invariant if index < found.size {
+      latest <= found[index].row <= latest + 1
+        and are_made(words, shape, found[index].row, found, today, day)
+    } else {
+      terms.is_empty() and are_made(words, shape, row_count(found), found, today, day)
+    }
+
     links.add_terms(edit terms, link, today, day)
     if found.get(index + 1)?.ready == link.ready { continue }
     at = link.row * row_size
+    proof rows_are_in_order(found, index, found.size - 1)
+    proof mul_monotonic(link.row + 1, row_count(found), row_size)
+    spec before = words
     states += try rows.add_up(edit words, at, base, shape, source, terms)
+    proof stay_made(before, words, shape, link.row, found, today, day)
     base = at
+    spec latest = Int(link.row)
     terms.clear()
   }
 

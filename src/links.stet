@@ -254,9 +254,13 @@ inline fn add_link(
 pub const link_bytes = 192
 
 pub inline fn add_terms(edit terms: List<Term>, link: Link, today: SheetTable, day: Day) {
+  proved require today.is_filled(), day.can_read(link, today.sheets)
+  proved require every term in terms { term.is_padded(today.source()) }
+  claim every term in terms { term.is_padded(today.source()) }
+
   sheet = today.sheets[link.from]
   if link.bundle == day_off {
-    return terms.push(Term(today.row_start(link.from, sheet.row_count - 1), sheet.span, 0))
+    return terms.push(today.term(link.from, sheet.row_count - 1, 0))
   }
 
   times = today.times_of(sheet)
@@ -264,7 +268,7 @@ pub inline fn add_terms(edit terms: List<Term>, link: Link, today: SheetTable, d
   for member in day.members[bundle.first_member..bundle.end_member] {
     ready_rows = times.partition_point(ready => ready <= member.start)
     if ready_rows > 0 {
-      terms.push(Term(today.row_start(link.from, ready_rows - 1), sheet.span, member.lanes))
+      terms.push(today.term(link.from, ready_rows - 1, member.lanes))
     }
   }
 }

@@ -1,8 +1,10 @@
 // A flat hash table from keys to sheets. A sheet stands for all the states that differ only in the
 // minutes worked and in which of the day's shifts the worker is first ready for. It has a row for
 // each such time, and the rows of all the sheets are kept end to end in one list.
+part proofs/sheet_table
+
 import ./month { Minutes, month_minutes }
-import ./rows { Planes, Span, chunk }
+import ./rows { Planes, Row, Shape, Source, Span, Term, chunk }
 import ./state { Key, State }
 import ./state_table { hash }
 
@@ -43,6 +45,10 @@ pub spec fn SheetTable.has_rows(self, index: Int) -> Bool {
   sheet.first_row < end <= @ready_times.size and every later in sheet.first_row..end {
     every row in sheet.first_row..later { @ready_times[row] <= @ready_times[later] }
   }
+}
+
+pub spec fn SheetTable.differs_in_words(self, other: SheetTable) -> Bool {
+  identical(self, SheetTable { ..other, words: @words })
 }
 
 pub fn new() -> SheetTable { SheetTable {} }
@@ -115,17 +121,28 @@ pub inline fn SheetTable.times_of(self, sheet: Sheet) -> [Minutes] {
 
 // Decides where each row goes, and returns the number of words that the rows need.
 pub fn SheetTable.lay_out(edit self, planes: Planes) -> Size {
-  claim result == @used_words()
+  claim result == @used_words(), @is_laid_out()
+  claim identical(self, SheetTable { ..old self, starts: @starts, planes })
 
+  @planes = planes
   var end = chunk
   @starts.clear()
   @starts.push(end)
-  for sheet in @sheets {
+  for index, sheet in @sheets {
+    invariant identical(self, SheetTable { ..old self, starts: @starts, planes })
+    invariant @starts.size == index + 1, @starts[0] == chunk, @starts[index] == end
+    invariant every later in 0..@starts.size {
+      every at in 0..later { @starts[at] <= @starts[later] }
+    }
+
+    invariant every at in 0..index {
+      @starts[at + 1] == @starts[at] + @sheets[at].row_count * @shape_of(at).size()
+    }
+
     end += sheet.row_count * planes * sheet.span.stride()
     @starts.push(end)
   }
 
-  @planes = planes
   end
 }
 
@@ -134,12 +151,30 @@ pub fn SheetTable.used_words(self) -> Size { @starts.last() else 0 }
 // Makes room for the rows, which are left as they were or as zeros. A page costs nothing until
 // it's written, and then a good deal, so the list grows in leaps to avoid starting again.
 pub fn SheetTable.reserve(edit self, words: Size, max_words: Size) {
+  claim @differs_in_words(old self)
+  claim min(words, max_words) <= @words.size <= max(old @words.size, max_words)
+  claim @words == old @words or every word in @words { word == 0 }
+
   if words <= @words.size { return }
   @words = []  // The old words are freed before the new ones are made.
   size = if words < 1 << 14 { 4 * words } else { max(2 * words, 1 << 23) }
   @words = List.filled(min(size, max_words), 0)
 }
 
-pub inline fn SheetTable.row_start(self, index: Size, row: Int) -> Int {
-  @starts[index] + row * @planes * @sheets[index].span.stride()
+pub inline fn SheetTable.source(self) -> Source { Source { words: @words, planes: @planes } }
+
+// One of a sheet's rows, moved by this many lanes.
+pub inline fn SheetTable.term(self, index: Size, row: Size, moved_by: Int) -> Term {
+  proved require @is_filled(), index < @sheets.size, row < @sheets[index].row_count
+  claim result.is_padded(@source())
+
+  span = @sheets[index].span
+  term = Term(@starts[index] + row * @planes * span.stride(), span, moved_by)
+  proof {
+    row_is_in_place(self, index, row)
+    row_follows_zeros(self, index, row)
+    rows.term_is_padded(term, @source(), @first_word(index, row), @shape_of(index), moved_by)
+  }
+
+  term
 }

@@ -179,6 +179,10 @@ spec fn is_latest_row(links: [Link], table: SheetTable, end: Int) -> Bool {
       or sheet.first_row + sheet.row_count == table.ready_times.size)
 }
 
+pub spec fn Day.can_read(self, link: Link, today: [Sheet]) -> Bool {
+  link.from < today.size and day_off <= link.bundle < @bundles.size
+}
+
 // Its row lets its histories take just the shifts that they could tomorrow.
 pub spec fn Day.feeds(self, link: Link, today: [Sheet], tomorrow: SheetTable) -> Bool {
   @is_link(link, today, tomorrow.sheets)
