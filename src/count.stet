@@ -7,6 +7,7 @@ import parallel
 import ./links { Day, Link, link_bytes }
 import ./month { Limits, Month }
 import ./moves { Moves }
+import ./parcels
 import ./rows { Row, Shape, Span, Term }
 import ./sheet_table { SheetTable, between, has_margin, row_in }
 

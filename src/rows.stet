@@ -108,6 +108,28 @@ pub spec fn Span.feeders(self, lane: Int) -> Span {
   if lane == @low { self } else { no_lanes }
 }
 
+pub spec fn Span.pooled(self, lane: Int) -> Int {
+  if @holds(lane) { @low } else { lane }
+}
+
+// What lands in a lane, from some terms, from one, or from a moved row's lanes below `end`.
+pub spec fn landing(source: Source, terms: [Term], pool: Span, lane: Int) -> Int {
+  terms.sum(term => term.landing(source, pool, lane))
+}
+
+pub spec fn Term.landing(self, source: Source, pool: Span, lane: Int) -> Int {
+  @counts_in(source, pool.feeders(lane).low, pool.feeders(lane).high, 0)
+}
+
+pub spec fn Row.landing(self, moved_by: Int, pool: Span, lane: Int, end: Int) -> Int {
+  decreases end - @span.low
+  claim @words.size > 0 or result == 0
+
+  if end <= @span.low { return 0 }
+  @landing(moved_by, pool, lane, end - 1)
+    + if pool.pooled(end - 1 + moved_by) == lane { @count(end - 1) } else { 0 }
+}
+
 pub const no_lanes = Span { low: 0, high: 0 }
 
 pub spec fn are_same_outside(before: [u32], after: [u32], start: Int, end: Int) -> Bool {
@@ -135,7 +157,7 @@ pub spec fn can_add(
 // Each count is exactly the base's, plus those of the terms that land in its lane.
 pub spec fn Row.is_sum(self, base: Row, pool: Span, source: Source, terms: [Term]) -> Bool {
   every lane in @span.low..@span.high {
-    @count(lane) == base.count(lane) + counts_in(source, terms, pool.feeders(lane), 0)
+    @count(lane) == base.count(lane) + landing(source, terms, pool, lane)
   }
 }
 

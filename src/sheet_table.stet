@@ -167,6 +167,12 @@ pub inline fn SheetTable.source(self) -> Source { Source { words: @words, planes
 pub inline fn SheetTable.term(self, index: Size, row: Size, moved_by: Int) -> Term {
   proved require @is_filled(), index < @sheets.size, row < @sheets[index].row_count
   claim result.is_padded(@source())
+  claim every pool: Span {
+    every lane in 0..2 * month_minutes {
+      result.landing(@source(), pool, lane)
+        == @row(index, row).landing(moved_by, pool, lane, @sheets[index].span.high)
+    }
+  }
 
   span = @sheets[index].span
   term = Term(@starts[index] + row * @planes * span.stride(), span, moved_by)
@@ -174,6 +180,23 @@ pub inline fn SheetTable.term(self, index: Size, row: Size, moved_by: Int) -> Te
     row_is_in_place(self, index, row)
     row_follows_zeros(self, index, row)
     rows.term_is_padded(term, @source(), @first_word(index, row), @shape_of(index), moved_by)
+  }
+
+  prove every pool: Span {
+    every lane in 0..2 * month_minutes {
+      term.landing(@source(), pool, lane)
+        == @row(index, row).landing(moved_by, pool, lane, span.high)
+    }
+  } by {
+    rows.term_lands_as_its_row(
+      term,
+      @source(),
+      @first_word(index, row),
+      @shape_of(index),
+      moved_by,
+      pool,
+      lane,
+    )
   }
 
   term

@@ -89,10 +89,6 @@ spec fn Day.moves_within(self, sheet: Sheet, bundle: Int, moved: Span) -> Bool {
     and moved.high == sheet.span.high + @longest(bundle)
 }
 
-pub spec fn Day.pooled(self, lane: Int) -> Int {
-  if @safe.low <= lane < @safe.high { @safe.low } else { lane }
-}
-
 // Its sheet for tomorrow has the right key, and a lane for all that it brings.
 spec fn Day.is_link(self, link: Link, today: [Sheet], tomorrow: [Sheet]) -> Bool {
   from = today.get(link.from) else return false
@@ -102,8 +98,8 @@ spec fn Day.is_link(self, link: Link, today: [Sheet], tomorrow: [Sheet]) -> Bool
   high = min(from.span.high + @longest(link.bundle), @possible.high)
   link.ready == next.ready
     and to.state() == @stage.later().sheet_for(next)
-    and to.span.low <= @pooled(low)
-    and @pooled(high - 1) < to.span.high
+    and to.span.low <= @safe.pooled(low)
+    and @safe.pooled(high - 1) < to.span.high
 }
 
 spec fn Day.are_unsorted_links(self, links: [Link], today: [Sheet], tomorrow: [Sheet]) -> Bool {

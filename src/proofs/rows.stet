@@ -8,7 +8,7 @@ spec fn word_at(words: [u32], at: Int) -> Int { words.get(at) else 0 }
 // The count whose lowest word is at `at`, without the planes below this one.
 spec fn count_from(words: [u32], at: Int, stride: Int, plane: Int, planes: Int) -> Int {
   decreases planes - plane
-  claim result >= 0
+  claim result >= 0, words.size > 0 or result == 0
 
   if plane >= planes { return 0 }
   word_at(words, at + plane * stride) + word_base * count_from(words, at, stride, plane + 1, planes)
@@ -365,4 +365,98 @@ pub proof fn term_is_padded(term: Term, source: Source, start: Int, shape: Shape
     plane_ends_in_zeros(source.words, start, shape, plane)
     if plane > 0 { plane_ends_in_zeros(source.words, start, shape, plane - 1) }
   }
+}
+
+// What the row's lanes below `end` bring to those from `low` to `high`, once they're moved.
+spec fn Row.moved_into(self, moved_by: Int, low: Int, high: Int, end: Int) -> Int {
+  decreases end - @span.low
+  claim low < high or result == 0
+
+  if end <= @span.low { return 0 }
+  @moved_into(moved_by, low, high, end - 1)
+    + if low <= end - 1 + moved_by < high { @count(end - 1) } else { 0 }
+}
+
+proof fn one_more_lane(row: Row, moved_by: Int, low: Int, high: Int, end: Int) {
+  require low < high
+  decreases end - row.span.low
+  claim row.moved_into(moved_by, low, high, end)
+    == row.moved_into(moved_by, low, high - 1, end)
+      + if high - 1 - moved_by < end { row.count(high - 1 - moved_by) } else { 0 }
+
+  if end > row.span.low { one_more_lane(row, moved_by, low, high, end - 1) }
+}
+
+proof fn row_has_the_same_count(words: [u32], start: Int, shape: Shape, offset: Int, plane: Int) {
+  spec stride = shape.span.stride()
+
+  require 0 <= start <= words.size - shape.size(), 0 <= offset < stride, 0 <= plane
+  decreases shape.planes - plane
+
+  claim count_from(words, start + offset, stride, plane, shape.planes)
+    == count_from(shape.row_at(words, start).words, offset, stride, plane, shape.planes)
+
+  if plane < shape.planes {
+    planes_are_apart(stride, shape.planes, plane)
+    row_has_the_same_count(words, start, shape, offset, plane + 1)
+  }
+}
+
+proof fn term_has_the_counts(
+  term: Term,
+  source: Source,
+  start: Int,
+  shape: Shape,
+  moved_by: Int,
+  low: Int,
+  high: Int,
+) {
+  require term.is_row(start, shape.span, moved_by), shape.planes == source.planes
+  require 0 <= start <= source.words.size - shape.size()
+  decreases high - low
+  claim term.counts_in(source, low, high, 0)
+    == shape.row_at(source.words, start).moved_into(moved_by, low, high, shape.span.high)
+
+  if low >= high { return }
+  term_has_the_counts(term, source, start, shape, moved_by, low, high - 1)
+  one_more_lane(shape.row_at(source.words, start), moved_by, low, high, shape.span.high)
+  if shape.span.holds(high - 1 - moved_by) {
+    row_has_the_same_count(source.words, start, shape, high - 1 - moved_by - shape.span.low, 0)
+  }
+}
+
+proof fn feeders_land_there(row: Row, moved_by: Int, pool: Span, lane: Int, end: Int) {
+  require -2 * month_minutes <= lane < 2 * month_minutes
+  decreases end - row.span.low
+  claim row.moved_into(moved_by, pool.feeders(lane).low, pool.feeders(lane).high, end)
+    == row.landing(moved_by, pool, lane, end)
+
+  if end > row.span.low { feeders_land_there(row, moved_by, pool, lane, end - 1) }
+}
+
+pub proof fn term_lands_as_its_row(
+  term: Term,
+  source: Source,
+  start: Int,
+  shape: Shape,
+  moved_by: Int,
+  pool: Span,
+  lane: Int,
+) {
+  require term.is_row(start, shape.span, moved_by), shape.planes == source.planes
+  require 0 <= start <= source.words.size - shape.size(),
+    -2 * month_minutes <= lane < 2 * month_minutes
+  claim term.landing(source, pool, lane)
+    == shape.row_at(source.words, start).landing(moved_by, pool, lane, shape.span.high)
+
+  term_has_the_counts(
+    term,
+    source,
+    start,
+    shape,
+    moved_by,
+    pool.feeders(lane).low,
+    pool.feeders(lane).high,
+  )
+  feeders_land_there(shape.row_at(source.words, start), moved_by, pool, lane, shape.span.high)
 }

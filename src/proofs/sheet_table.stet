@@ -86,3 +86,20 @@ pub proof fn row_follows_zeros(table: SheetTable, index: Int, row: Int) {
     )
   }
 }
+
+// How many of the sheet's first so many rows have times up to this one.
+pub spec fn SheetTable.rows_by(self, index: Int, time: Int, count: Int) -> Int {
+  claim 0 <= result <= max(count, 0), result == 0 or @time_of(index, result - 1) <= time
+  claim every row in result..count { @time_of(index, row) > time }
+
+  if count <= 0 or @time_of(index, count - 1) <= time {
+    max(count, 0)
+  } else {
+    @rows_by(index, time, count - 1)
+  }
+}
+
+// The row with the histories that are ready by this time. It has no words if there are none.
+pub spec fn SheetTable.row_by(self, index: Int, time: Int) -> Row {
+  @row(index, @rows_by(index, time, @sheets.get(index)?.row_count else 0) - 1)
+}
