@@ -86,20 +86,18 @@ pub proof fn pooled_totals_merge(month: Month, days: [Moves], day: Int, one: Sta
   }
 }
 
-pub proof fn pooled_lanes_end_alike(stage: Stage, state: State, one: Int, other: Int) {
-  require stage.is_sound(), stage.day >= 1
+pub proof fn pooled_totals_end_alike(stage: Stage, one: State, other: State) {
+  require stage.is_sound(), stage.day >= 1, other == State { ..one, worked: other.worked }
 
   spec safe = stage.days[stage.day - 1].safe_minutes()
 
-  require safe.0 <= one * stage.step <= safe.1, safe.0 <= other * stage.step <= safe.1
+  require safe.0 <= one.worked <= safe.1, safe.0 <= other.worked <= safe.1
 
-  claim stage.endings(state, one) == stage.endings(state, other)
+  claim stage.future().endings(one) == stage.future().endings(other)
 
-  if stage.day < stage.days.size
-      and stage.in_lane(state, one) is some(first)
-      and stage.in_lane(state, other) is some(second) {
-    pooled_totals_merge(stage.month, stage.days, stage.day, first, second)
-    same_choices_end_alike(stage.future(), first, second, stage.shifts().size + 1)
+  if stage.day < stage.days.size {
+    pooled_totals_merge(stage.month, stage.days, stage.day, one, other)
+    same_choices_end_alike(stage.future(), one, other, stage.shifts().size + 1)
   }
 }
 

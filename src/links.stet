@@ -1,10 +1,11 @@
 // Works out which sheets and rows tomorrow has, and which of today's rows add up to each of them.
-part proofs/links
+part proofs/links, proofs/transfer
 
 import ./lanes { Stage }
 import ./month { Minutes, Month, day_minutes, month_minutes }
 import ./moves { Moves, Shift }
-import ./rows { Span, Term }
+import ./parcels { Parcel, Target, arrivals, by_shifts, schedules_by, time_for }
+import ./rows { Row, Span, Term }
 import ./sheet_table { Sheet, SheetTable }
 import ./state { State }
 
@@ -143,7 +144,9 @@ pub fn find(
   day: Day,
   max_links: Size,
 ) -> ()? {
-  proved require every sheet in today.sheets { sheet.span.low >= 0 }
+  proved require today.is_filled()
+  claim result is none
+    or day.schedules(today, links) == parcels.schedules(day.stage, today, today.sheets.size)
   claim result is none or links.size <= max_links
   claim result is none or day.are_links(links, today.sheets, tomorrow)
   claim tomorrow.words == old tomorrow.words
@@ -151,6 +154,7 @@ pub fn find(
   tomorrow.reset()
   links.clear()
   for from, sheet in today.sheets {
+    invariant day.schedules(today, links) == parcels.schedules(day.stage, today, from)
     invariant day.are_unsorted_links(links, today.sheets, tomorrow.sheets), links.size <= max_links
     invariant tomorrow.ready_times.is_empty(), tomorrow.words == old tomorrow.words
 
@@ -168,23 +172,36 @@ pub fn find(
 
     ready = today.ready_times[sheet.first_row]
     for index, bundle in day.bundles {
+      invariant day.schedules(today, links)
+        == parcels.schedules(day.stage, today, from)
+          + schedules_by(day.stage, today, from, none)
+          + by_shifts(day.stage, today, from, day.shifts_before(index))
       invariant day.are_unsorted_links(links, today.sheets, tomorrow.sheets)
       invariant tomorrow.ready_times.is_empty(), tomorrow.words == old tomorrow.words
 
-      if bundle.last.start < ready or not moves.has_room_for(state, bundle.last) { continue }
+      proof bundles_add_up(day, today, from, index)
+      if bundle.last.start < ready or not moves.has_room_for(state, bundle.last) {
+        proof link_is_needless(day, today, from, index)
+        continue
+      }
+
       moved = Span { low: sheet.span.low + bundle.shortest, high: sheet.span.high + bundle.longest }
       next = day.moves.after_shift(state, bundle.last)
       add_link(edit tomorrow, edit links, proof_only(today), day, from, i32(index), next, moved)
     }
 
+    proof bundles_have_every_shift(day, today, from)
     if links.size > max_links { return none }
   }
 
+  spec unsorted = links
   sort(edit links)
+  proof permutation_sum(links, unsorted, link => day.link_schedules(today, link.from, link.bundle))
   prove day.are_unsorted_links(links, today.sheets, tomorrow.sheets)
   spec sorted = links
   spec sheets = tomorrow.sheets
   give_rows(edit tomorrow, edit links, day)
+  proof rows_change_no_schedules(day, today, sorted, links)
   proof rows_complete_links(day, sorted, links, today.sheets, sheets, tomorrow)
   ()
 }
@@ -232,15 +249,21 @@ inline fn add_link(
   next: State,
   moved: Span,
 ) {
-  proved require day.are_unsorted_links(links, today.sheets, tomorrow.sheets), moved.low >= 0
+  proved require day.are_unsorted_links(links, today.sheets, tomorrow.sheets), today.is_filled()
   proved require today.sheets.get(from) is some(sheet)
     and day.next(sheet, bundle) == next
     and day.moves_within(sheet, bundle, moved)
   claim day.are_unsorted_links(links, today.sheets, tomorrow.sheets)
+  claim day.schedules(today, links)
+    == day.schedules(today, old links) + day.link_schedules(today, from, bundle)
   claim tomorrow.ready_times == old tomorrow.ready_times, tomorrow.words == old tomorrow.words
 
   var span = moved.overlap(day.possible)
-  if span.is_empty() { return }
+  if span.is_empty() {
+    proof link_is_needless(day, today, from, bundle)
+    return
+  }
+
   if day.safe.has(span.low) { span.low = day.safe.low }
   if day.safe.has(span.high - 1) { span.high = day.safe.low + 1 }
 
@@ -258,15 +281,45 @@ pub inline fn add_terms(edit terms: List<Term>, link: Link, today: SheetTable, d
   proved require every term in terms { term.is_padded(today.source()) }
   claim every term in terms { term.is_padded(today.source()) }
 
+  claim every lane in 0..2 * month_minutes {
+    rows.landing(today.source(), terms, day.safe, lane)
+      == rows.landing(today.source(), old terms, day.safe, lane)
+        + arrivals(day.parcels(today, link), link.row, lane)
+  }
+
   sheet = today.sheets[link.from]
   if link.bundle == day_off {
+    proof parcels_land_as_the_row(
+      day,
+      today.row_by(link.from, month_minutes),
+      none,
+      link.row,
+      sheet.span.high,
+    )
     return terms.push(today.term(link.from, sheet.row_count - 1, 0))
   }
 
   times = today.times_of(sheet)
   bundle = day.bundles[link.bundle]
-  for member in day.members[bundle.first_member..bundle.end_member] {
+  spec shifts = day.shifts_of(link.bundle)
+  for at, member in day.members[bundle.first_member..bundle.end_member] {
+    invariant every term in terms { term.is_padded(today.source()) }
+    invariant every lane in 0..2 * month_minutes {
+      rows.landing(today.source(), terms, day.safe, lane)
+        == rows.landing(today.source(), old terms, day.safe, lane)
+          + arrivals(day.shift_parcels(today, link, shifts[..at]), link.row, lane)
+    }
+
     ready_rows = times.partition_point(ready => ready <= member.start)
+    prove today.has_rows(link.from),
+      ready_rows == today.rows_by(link.from, member.start, sheet.row_count)
+    proof parcels_land_as_the_row(
+      day,
+      today.row_by(link.from, member.start),
+      shifts[at],
+      link.row,
+      sheet.span.high,
+    )
     if ready_rows > 0 {
       terms.push(today.term(link.from, ready_rows - 1, member.lanes))
     }
