@@ -4,11 +4,14 @@ part proofs/count
 
 import big { Nat }
 import parallel
+import ./endings
+import ./lanes { Stage }
 import ./links { Day, Link, link_bytes }
-import ./month { Limits, Month }
+import ./month { Limits, Month, month_minutes }
 import ./moves { Moves }
-import ./parcels
+import ./parcels { Parcel, Target, arrivals }
 import ./rows { Row, Shape, Span, Term }
+import ./rules
 import ./sheet_table { SheetTable, between, has_margin, row_in }
 
 pub data Count {
@@ -26,7 +29,8 @@ pub fn of_month(
   is_wasteful: fn(Int, Size) -> Bool,
 ) -> Count? {
   proved require moves.are_of(month, days)
-  claim if result is some(counted) { days.is_empty() or counted.table_bytes <= memory_limit }
+  claim if result is some(counted) { counted.schedules.value() == rules.schedule_count(month) }
+  claim if result is some(counted) { counted.table_bytes <= memory_limit }
 
   // Words are only written once they've been found to fit, beside the links.
   claim before try_fill(tomorrow, found, _, _) {
@@ -37,11 +41,16 @@ pub fn of_month(
   var today = first_table(month.limits), tomorrow = sheet_table.new(), found = List<Link>()
   var most_states = 1, peak = Peak {}
   max_bytes = memory_limit / 2
+  proof first_table_has_every_schedule(Stage { month, days, step, day: 0 }, today)
   for index in 0..days.size {
+    invariant parcels.schedules(Stage { month, days, step, day: index }, today, today.sheets.size)
+      == rules.schedule_count(month)
+    invariant has_real_states(today, step)
     invariant today.is_filled(), has_margin(tomorrow.words)
 
     day = Day(proof_only(month), days, index, step)
     try links.find(edit tomorrow, edit found, today, day, (max_bytes - 4 * peak.words) / link_bytes)
+    proof links_lead_to_real_states(day, found, today, tomorrow)
     peak.links = max(peak.links, found.size)
     states = try fill(edit tomorrow, found, today, day, (max_bytes - link_bytes * peak.links) / 4)
     peak.words = max(peak.words, tomorrow.used_words())
@@ -50,7 +59,11 @@ pub fn of_month(
     swap(edit today, edit tomorrow)
   }
 
-  Count { schedules: last_count(today), largest_table: most_states, table_bytes: 2 * peak.bytes() }
+  Count {
+    schedules: last_count(today, proof_only(Stage { month, days, step, day: days.size })),
+    largest_table: most_states,
+    table_bytes: 2 * peak.bytes(),
+  }
 }
 
 // The most that any day has needed so far. Lists keep their memory from day to day, so the two add
@@ -60,7 +73,7 @@ data Peak { words: Size = 0, links: Size = 0 }
 fn Peak.bytes(self) -> Int { 4 * @words + link_bytes * @links }
 
 fn first_table(limits: Limits) -> SheetTable {
-  claim result.is_filled()
+  claim result.is_filled(), has_one_history(result, limits)
 
   var first = sheet_table.new()
   _ = first.row_for(first.cover(moves.first_state(limits).key(), Span { low: 0, high: 1 }), 0)
@@ -71,10 +84,29 @@ fn first_table(limits: Limits) -> SheetTable {
   first
 }
 
-// Every valid schedule ends in the same state, so there's at most one row, and it has one lane.
-fn last_count(last: SheetTable) -> Nat {
-  sheet = last.sheets.first() else return Nat.zero()
-  rows.count_at(last.words[last.starts[0]..last.starts[1]], sheet.span, sheet.span.low)
+// At the end of the month, each history is a valid schedule.
+fn last_count(last: SheetTable, stage: ProofOnly<Stage>) -> Nat {
+  proved require last.is_filled(),
+    stage.day == stage.days.size,
+    stage.step >= 1,
+    has_real_states(last, stage.step)
+  claim result.value() == parcels.schedules(stage, last, last.sheets.size)
+
+  var total = Nat.zero()
+  for index, sheet in last.sheets {
+    invariant total.value() == parcels.schedules(stage, last, index)
+
+    spec earlier = total.value()
+    spec row = last.row(index, sheet.row_count - 1)
+    for lane in sheet.span.low..sheet.span.high {
+      invariant sheet.state() is some(state)
+        and total.value() == earlier + parcels.row_schedules(stage, state, row, none, lane)
+
+      total = total.add(last.count_at(index, sheet.row_count - 1, lane))
+    }
+  }
+
+  total
 }
 
 // Returns tomorrow's states, or none if it doesn't fit.
@@ -89,9 +121,12 @@ fn fill(
     has_margin(tomorrow.words),
     day.are_links(found, today.sheets, tomorrow)
   claim result is none or (tomorrow.used_words() <= max_words and tomorrow.is_filled())
+  claim tomorrow.sheets == old tomorrow.sheets
+  claim result is none or stands_for(tomorrow, found, today, day)
 
   var planes = today.planes
   loop {
+    invariant tomorrow.sheets == old tomorrow.sheets
     invariant planes >= today.planes,
       has_margin(tomorrow.words),
       day.are_links(found, today.sheets, tomorrow)
@@ -117,7 +152,7 @@ fn try_fill(edit tomorrow: SheetTable, found: [Link], today: SheetTable, day: Da
     today.planes <= tomorrow.planes,
     tomorrow.used_words() <= tomorrow.words.size
   claim tomorrow.differs_in_words(old tomorrow), has_margin(tomorrow.words)
-  claim result is none or tomorrow.is_filled()
+  claim result is none or (tomorrow.is_filled() and stands_for(tomorrow, found, today, day))
 
   var words = tomorrow.words.take()
   filling = Filling {
@@ -129,7 +164,14 @@ fn try_fill(edit tomorrow: SheetTable, found: [Link], today: SheetTable, day: Da
   }
 
   states = filling.fill_all(edit words)
+  spec filled = filling
   tomorrow.words = words
+  proof if states is not none {
+    sheets_fill_the_table(filled, tomorrow)
+    sheets_stand_for_their_links(filled, tomorrow, tomorrow.sheets.size)
+    prove filled.first_links[tomorrow.sheets.size] == found.size
+  }
+
   states
 }
 
@@ -238,7 +280,9 @@ fn fill_sheet(
   day: Day,
 ) -> Int? {
   proved require today.is_filled(), feed_in_turn(found, today, day), terms.is_empty()
-  proved require not shape.span.is_empty(), today.planes <= shape.planes, shape.pool == day.safe
+  proved require 0 <= shape.span.low < shape.span.high,
+    today.planes <= shape.planes,
+    shape.pool == day.safe
   proved require words.size == row_count(found) * shape.size()
   claim if result is not none {
     terms.is_empty() and are_made(words, shape, row_count(found), found, today, day)
@@ -257,6 +301,11 @@ fn fill_sheet(
     }
 
     invariant shape.row_at(words, base).is_padded()
+    invariant every lane in shape.span.low..shape.span.high {
+      shape.row_at(words, base).count(lane) + rows.landing(source, terms, day.safe, lane)
+        == brought(day, today, found[..index], lane)
+    }
+
     invariant if index < found.size {
       latest <= found[index].row <= latest + 1
         and are_made(words, shape, found[index].row, found, today, day)
@@ -272,6 +321,10 @@ fn fill_sheet(
     spec before = words
     states += try rows.add_up(edit words, at, base, shape, source, terms)
     proof stay_made(before, words, shape, link.row, found, today, day)
+    proof if found.get(index + 1)?.row != link.row {
+      last_link_makes_row(day, today, found, index, shape.row_at(words, at))
+    }
+
     base = at
     spec latest = Int(link.row)
     terms.clear()

@@ -47,6 +47,7 @@ pub fn plan(month: Month, memory_limit: Size) -> Plan {
   claim if succeeds and result.best is some(best) { best.is_valid(month) }
   claim if succeeds and result.is_complete { StateTable.drop_worse_half never called }
   claim if succeeds and result.is_complete { result.is_best_of(month) }
+  claim if succeeds { result.is_count_of(month) }
 
   // The search is compiled for a few sizes of tally, so that its slots have a fixed size.
   layout = Layout(month)
@@ -68,6 +69,7 @@ pub fn plan(month: Month, memory_limit: Size) -> Plan {
 fn search<words>(month: Month, layout: Layout, memory_limit: Size) -> Plan {
   claim if succeeds and result.is_complete { StateTable.drop_worse_half never called }
   claim if succeeds and result.is_complete { result.is_best_of(month) }
+  claim if succeeds { result.is_count_of(month) }
 
   // No table of slots is ever given more than half of the limit.
   claim before StateTable<words>.reset(_, capacity) {
@@ -96,7 +98,7 @@ const small_bytes = 4 << 20
 // Returns none if it doesn't fit in the memory limit, or if the plain search would need less.
 fn quick_search<words>(month: Month, route: Route, memory_limit: Size) -> Plan? {
   proved require route.is_sound(), identical(route.month, month)
-  claim if result is some(found) { found.is_best_of(month) }
+  claim if result is some(found) { found.is_best_of(month) and found.is_count_of(month) }
   claim StateTable.drop_worse_half.calls.size == 0
 
   // The ceiling and the contenders' two tables fit in the limit together.

@@ -3,6 +3,7 @@
 // each such time, and the rows of all the sheets are kept end to end in one list.
 part proofs/sheet_table
 
+import big { Nat }
 import ./month { Minutes, month_minutes }
 import ./rows { Planes, Row, Shape, Source, Span, Term, chunk }
 import ./state { Key, State }
@@ -159,6 +160,21 @@ pub fn SheetTable.reserve(edit self, words: Size, max_words: Size) {
   @words = []  // The old words are freed before the new ones are made.
   size = if words < 1 << 14 { 4 * words } else { max(2 * words, 1 << 23) }
   @words = List.filled(min(size, max_words), 0)
+}
+
+pub fn SheetTable.count_at(self, index: Size, row: Size, lane: Int) -> Nat {
+  proved require @is_filled(),
+    index < @sheets.size,
+    row < @sheets[index].row_count,
+    @sheets[index].span.holds(lane)
+  claim result.value() == @row(index, row).count(lane)
+
+  proof row_is_in_place(self, index, row)
+  span = @sheets[index].span
+  size = @planes * span.stride()
+  start = @starts[index] + row * size
+  prove size / span.stride() == @planes
+  rows.count_at(@words[start..start + size], span, lane)
 }
 
 pub inline fn SheetTable.source(self) -> Source { Source { words: @words, planes: @planes } }
