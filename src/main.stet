@@ -7,6 +7,8 @@ import io
 import settings { SizeBase }
 import ./month_file
 import ./report
+import ./rules
+import ./schedule { Schedule }
 import ./search
 import ./state_table { StateTable }
 
@@ -38,6 +40,18 @@ fn main() -> u8 {
   }
 
   claim if result <= 1 { StateTable.drop_worse_half never called }
+
+  // What it prints is true of the month that it read, and so is the exit code.
+  claim before io.write_stdout(out) {
+    last month_file.parse returned month
+      and last search.plan returned plan
+      and report.is_true(out, plan, month)
+  }
+
+  claim if result == 1 {
+    last month_file.parse returned month
+      and every schedule: Schedule { not rules.obeys(month, schedule.shifts) }
+  }
 
   options = cli.read<Options>("dockplan") catch e { return cli.report(e) }
   memory_limit = parse_memory(options.memory)

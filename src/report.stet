@@ -1,5 +1,6 @@
 // Writes a plan for a person to read.
-import ./month { Offer, day_minutes }
+import ./month { Month, Offer, day_minutes }
+import ./rules
 import ./schedule { Schedule }
 import ./search { Plan }
 
@@ -33,6 +34,16 @@ pub spec fn says_exact_count(out: [u8], plan: Plan) -> Bool {
 
 pub spec fn says_incomplete_count(out: [u8], plan: Plan) -> Bool {
   ends_with(out, "\nvalid schedules: at least {count_text(plan)} (incomplete)\n{table_line(plan)}")
+}
+
+pub spec fn is_true(out: [u8], plan: Plan, month: Month) -> Bool {
+  count = plan.schedule_count.value()
+  all = rules.schedule_count(month)
+  (plan.best is not some(best) or rules.obeys(month, best.shifts))
+    and (not says_optimal(out) or (plan.best is not none and plan.is_best_of(month)))
+    and (not says_impossible(out) or (plan.best is none and plan.is_best_of(month)))
+    and ((says_exact_count(out, plan) and count == all)
+      or (says_incomplete_count(out, plan) and count <= all))
 }
 
 spec fn ends_with(out: [u8], end: [u8]) -> Bool {

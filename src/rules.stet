@@ -115,6 +115,7 @@ pub spec fn schedule_count(month: Month) -> Int { valid_endings(month, []) }
 // How many of them begin with these choices.
 pub spec fn valid_endings(month: Month, begun: [Int]) -> Int {
   decreases (month.offers.size - begun.size, 1, 0)
+  claim result >= 0
 
   if begun.size >= month.offers.size { return Int(pattern_of(month, begun).is_valid(month)) }
   valid_endings_below(month, begun, month.offers[begun.size].size + 1)
@@ -124,6 +125,7 @@ pub spec fn valid_endings(month: Month, begun: [Int]) -> Int {
 pub spec fn valid_endings_below(month: Month, begun: [Int], choice: Int) -> Int {
   require begun.size < month.offers.size
   decreases (month.offers.size - begun.size, 0, choice)
+  claim result >= 0
 
   if choice <= 0 { return 0 }
   valid_endings_below(month, begun, choice - 1) + valid_endings(month, begun + [choice - 1])
@@ -132,4 +134,46 @@ pub spec fn valid_endings_below(month: Month, begun: [Int], choice: Int) -> Int 
 pub spec fn pattern_of(month: Month, choices: [Int]) -> Pattern {
   days = range_list(0, min(choices.size, month.offers.size))
   Pattern { choices, shifts: days.map(day => month.offers[day].get(choices[day] - 1)) }
+}
+
+// Every schedule of offered shifts is made by some choices.
+pub spec fn pattern_for(month: Month, shifts: [Offer?]) -> Pattern {
+  claim result.shifts == shifts, not is_offered(month, shifts) or result.is_of(month)
+
+  days = range_list(0, min(shifts.size, month.offers.size))
+  Pattern { choices: days.map(day => choice_for(month.offers[day], shifts[day])), shifts }
+}
+
+spec fn choice_for(offers: [Offer], shift: Offer?) -> Int {
+  offer = shift else return 0
+  (offers.find(offer) else -1) + 1
+}
+
+// The count leaves no valid schedule out.
+pub proof fn is_counted(month: Month, pattern: Pattern) {
+  require pattern.is_valid(month)
+  claim schedule_count(month) >= 1
+
+  is_an_ending(month, pattern, 0)
+}
+
+proof fn is_an_ending(month: Month, pattern: Pattern, day: Int) {
+  require pattern.is_valid(month), 0 <= day <= month.offers.size
+  decreases month.offers.size - day
+  claim valid_endings(month, pattern.choices[..day]) >= 1
+
+  if day == month.offers.size {
+    prove pattern_of(month, pattern.choices[..day]) == pattern
+  } else {
+    is_an_ending(month, pattern, day + 1)
+    prove pattern.choices[..day] + [pattern.choices[day]] == pattern.choices[..day + 1]
+    has_the_choice(month, pattern.choices[..day], pattern.choices[day], month.offers[day].size + 1)
+  }
+}
+
+proof fn has_the_choice(month: Month, begun: [Int], choice: Int, end: Int) {
+  require begun.size < month.offers.size, 0 <= choice < end
+  claim valid_endings_below(month, begun, end) >= valid_endings(month, begun + [choice])
+
+  if choice < end - 1 { has_the_choice(month, begun, choice, end - 1) }
 }

@@ -8,8 +8,10 @@ import ./rules
 // The shift that's worked on each day, or none for a day off.
 pub data Schedule { shifts: List<Offer?> }
 
+pub spec fn Schedule.exact_score(self) -> Int { rules.score(@shifts, @shifts.size) }
+
 pub fn Schedule.score(self) -> Int {
-  claim result == rules.score(@shifts, @shifts.size)
+  claim result == @exact_score()
 
   proof totals_agree(@shifts, @shifts.size)
   @shifts.sum(shift => Int(shift?.score else 0))

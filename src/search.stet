@@ -21,12 +21,25 @@ pub data Plan {
   table_bytes: Int,     // the least memory limit that drops no state, or else what was used
 }
 
-// No valid schedule scores more than the plan's. If it has none, that rests on its count.
+// No valid schedule scores more than the plan's. If it has none, there's none.
 pub spec fn Plan.is_best_of(self, month: Month) -> Bool {
-  (@best is none and @schedule_count.is_zero()) or every pattern: Pattern {
-    if pattern.is_valid(month) {
-      @best is some(best) and rules.score(best.shifts, best.shifts.size) >= pattern.score()
+  every other: Schedule {
+    if rules.obeys(month, other.shifts) {
+      @best is some(best) and best.exact_score() >= other.exact_score()
     }
+  }
+}
+
+proof fn best_ending_is_best<words>(month: Month, ending: Ending<words>, found: Plan) {
+  require every pattern: Pattern {
+    if pattern.is_valid(month) { ending.matches(pattern) }
+  }
+
+  require found.best?.exact_score() == ending.last?.score
+  claim found.is_best_of(month)
+
+  prove every other: Schedule {
+    if rules.obeys(month, other.shifts) { ending.matches(rules.pattern_for(month, other.shifts)) }
   }
 }
 
@@ -44,7 +57,10 @@ pub data TooLittleMemory { least_bytes: Int }
 
 // The memory limit is in bytes, and each table may have half of it.
 pub fn plan(month: Month, memory_limit: Size) -> Plan {
-  claim if succeeds and result.best is some(best) { best.is_valid(month) }
+  claim if succeeds and result.best is some(best) {
+    best.is_valid(month) and rules.obeys(month, best.shifts)
+  }
+
   claim if succeeds and result.is_complete { StateTable.drop_worse_half never called }
   claim if succeeds and result.is_complete { result.is_best_of(month) }
   claim if succeeds { result.is_count_of(month) }
@@ -118,6 +134,10 @@ fn quick_search<words>(month: Month, route: Route, memory_limit: Size) -> Plan? 
   if max_capacity < min_capacity { return none }
 
   ending = if counted.schedules.is_zero() {
+    prove every pattern: Pattern { not pattern.is_valid(month) } by {
+      rules.is_counted(month, pattern)
+    }
+
     Ending<words> { last: none, most_states: 0 }
   } else {
     top = Ceiling(month, route.days)
@@ -127,13 +147,16 @@ fn quick_search<words>(month: Month, route: Route, memory_limit: Size) -> Plan? 
   }
 
   quick_bytes = max(counted.table_bytes, ceiling_bytes + bytes_for_two(ending.most_states, words))
-  Plan {
+  found = Plan {
     best: ending.last.map(kept => unpack_schedule(month, route.layout, kept)),
     schedule_count: counted.schedules,
     is_complete: true,
     largest_table: counted.largest_table,
     table_bytes: min(quick_bytes, plain_bytes),
   }
+
+  proof best_ending_is_best(month, ending, found)
+  found
 }
 
 // Keeps every state in a slot of its own, and drops the less promising ones if they don't fit.
@@ -143,18 +166,19 @@ fn plain_search<words>(month: Month, route: Route) -> Plan {
   claim if result.is_complete { result.is_best_of(month) }
   claim result.is_count_of(month)
 
-  Ending { last, most_states, losses } = walk.run<words>(route) catch _ {
-    panic("only a walk with a goal gives up")
-  }
+  ending = walk.run<words>(route) catch _ { panic("only a walk with a goal gives up") }
 
-  largest_table = if losses.has_dropped { route.max_capacity } else { most_states }
-  Plan {
-    best: last.map(kept => unpack_schedule(month, route.layout, kept)),
-    schedule_count: last.map(kept => kept.history_count()) else Nat.zero(),
-    is_complete: not losses.has_dropped,
+  largest_table = if ending.losses.has_dropped { route.max_capacity } else { ending.most_states }
+  found = Plan {
+    best: ending.last.map(kept => unpack_schedule(month, route.layout, kept)),
+    schedule_count: ending.last.map(kept => kept.history_count()) else Nat.zero(),
+    is_complete: not ending.losses.has_dropped,
     largest_table,
     table_bytes: bytes_for_two(largest_table, words),
   }
+
+  proof if found.is_complete { best_ending_is_best(month, ending, found) }
+  found
 }
 
 fn bytes_for_two(states: Size, words: state_table.TallyWords) -> Int {
@@ -162,7 +186,7 @@ fn bytes_for_two(states: Size, words: state_table.TallyWords) -> Int {
 }
 
 fn unpack_schedule<words>(month: Month, layout: Layout, kept: Tally<words>) -> Schedule {
-  claim rules.score(result.shifts, result.shifts.size) == kept.score
+  claim result.exact_score() == kept.score
 
   unpacked = Schedule {
     shifts: List.filled_by(layout.fields.size, day => {
