@@ -134,9 +134,7 @@ fn list_jobs(days: [Moves]) -> (List<Job>, List<List<Size>>) {
 
   var jobs = List<Job>(), places = List<List<Size>>()
   for day, moves in days {
-    invariant are_in_order(jobs), places.size == day
     invariant every job in jobs { job.start < day * day_minutes }
-    invariant every earlier in 0..day { are_placed(jobs, places[earlier], days[earlier].shifts) }
 
     places.push(add_jobs(edit jobs, moves.shifts))
   }
@@ -169,7 +167,6 @@ fn add_jobs(edit jobs: List<Job>, shifts: [Shift]) -> List<Size> {
     jobs.push(Job(shifts[index]))
   }
 
-  prove every place in first..jobs.size { jobs[place] == Job(shifts[order[place - first]]) }
   places
 }
 
@@ -285,7 +282,6 @@ pub fn Ceiling.with_offer(self, day: Size, index: Size) -> Int {
   } by {
     first = moves.first_state(@limits)
     fresh_gain_is_enough(self, pattern, 0, first, 0, day)
-    price_loses_nothing(self, pattern, 0, first, 0, gain - @regret_on(pattern, day))
   }
 
   @of_month() - @regrets[@places[day][index]]
@@ -358,9 +354,7 @@ fn Ceiling.solve(edit self, price: Price) -> Totals {
   @price = price
   var rivals = List<Job>(), last_block = 0
   for place in reverse 0..@jobs.size {
-    invariant @is_laid_out(), @has_same_problem(old self), @price == price
     invariant @is_solved_from(place), @blocks[place] == last_block
-    invariant every later in place..@blocks.size { @blocks[later] <= last_block }
     invariant every rival in rivals { is_later_that_day(@jobs, place, rival) }
 
     spec before = self
@@ -399,9 +393,6 @@ inline fn Price.regret(self, job: Job, rivals: [Job]) -> Int {
 
   var regret = -1
   for rival in rivals {
-    invariant regret == -1
-      or (regret >= 0 and any other in rivals { @is_gained_by(regret, other, job) })
-
     difference = @gain(rival.score - Int(job.score), rival.length - job.length)
     regret = max(regret, if rival.can_replace(job) { difference } else { -1 })
   }
@@ -428,7 +419,6 @@ simd fn Ceiling.fill_block(edit self, block: Size, place: Size) {
   claim are_same_below(old @gains, @gains, block), bounds(@problem(), @gains, block, place)
 
   spec problem = @problem()
-  spec before = @gains
   job = @jobs[place]
   proof links_lead_on(@jobs, place, @limits.days_off)
   allowances = @allowances
@@ -440,13 +430,9 @@ simd fn Ceiling.fill_block(edit self, block: Size, place: Size) {
   least_nights = Int(job.is_night)
   size = most.nights + 1 - least_nights
   for days_in_row in 1..most.days_in_row + 1 {
-    invariant identical(self, Ceiling { ..old self, gains: @gains })
-    invariant is_raised(problem, before, @gains, block, @blocks[job.same_day])
     invariant is_filled(problem, @gains, block, place, days_in_row, 0)
 
     for nights_in_row in 0..most.nights_in_row + 1 {
-      invariant identical(self, Ceiling { ..old self, gains: @gains })
-      invariant is_raised(problem, before, @gains, block, @blocks[job.same_day])
       invariant is_filled(problem, @gains, block, place, days_in_row, nights_in_row)
 
       room = Room { days_in_row, nights_in_row, nights: least_nights }
@@ -463,7 +449,6 @@ simd fn Ceiling.fill_block(edit self, block: Size, place: Size) {
         )
       })
 
-      prove is_raised_by(earlier, @gains, block + to, size, gain, in_run, fresh)
       proof fills_rooms(old self, earlier, @gains, block, place, room, next)
     }
   }
@@ -498,10 +483,6 @@ inline fn Ceiling.start_runs(edit self, block: Size, place: Size) {
 
   most = @allowances.most
   for nights in 0..most.nights + 1 {
-    invariant identical(self, Ceiling { ..old self, gains: @gains })
-    invariant has_runs(@allowances, old @gains, @gains, block, @blocks[place + 1], nights)
-
-    proof index_is_in_block(@allowances, Room { ..most, nights })
     room = Room { ..most, nights }
     today = @gains[block + @allowances.index(room)]
     @gains[block + nights] = max(today, @fresh_gain(place + 1, room))

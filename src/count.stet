@@ -43,10 +43,9 @@ pub fn of_month(
   max_bytes = memory_limit / 2
   proof first_table_has_every_schedule(Stage { month, days, step, day: 0 }, today)
   for index in 0..days.size {
+    // Each day's table stands for every valid schedule, once.
     invariant parcels.schedules(Stage { month, days, step, day: index }, today, today.sheets.size)
       == rules.schedule_count(month)
-    invariant has_real_states(today, step)
-    invariant today.is_filled(), has_margin(tomorrow.words)
 
     day = Day(proof_only(month), days, index, step)
     try links.find(edit tomorrow, edit found, today, day, (max_bytes - 4 * peak.words) / link_bytes)
@@ -79,7 +78,6 @@ fn first_table(limits: Limits) -> SheetTable {
   _ = first.row_for(first.cover(moves.first_state(limits).key(), Span { low: 0, high: 1 }), 0)
   words = first.lay_out(1)
   first.reserve(words, words)
-  prove every word in first.words { word == 0 }
   first.words[first.starts[0]] = 1
   first
 }
@@ -126,7 +124,6 @@ fn fill(
 
   var planes = today.planes
   loop {
-    invariant tomorrow.sheets == old tomorrow.sheets
     invariant planes >= today.planes,
       has_margin(tomorrow.words),
       day.are_links(found, today.sheets, tomorrow)
@@ -193,9 +190,6 @@ fn first_links(found: [Link], sheets: Size) -> List<Size> {
 
   var firsts = List<Size>(), at: Size = 0
   for index in 0..sheets + 1 {
-    invariant firsts.size == index, are_first_links(firsts, found)
-    invariant at <= found.size, every done in 0..at { found[done].to < index }
-
     while at < found.size and found[at].to < index { at += 1 }
     firsts.push(at)
   }
@@ -293,7 +287,6 @@ fn fill_sheet(
   var base: Size? = none, states = 0
   spec var latest = -1
   for index, link in found {
-    invariant every term in terms { term.is_padded(source) }
     invariant if base is some(from) {
       from == latest * row_size and latest >= 0
     } else {

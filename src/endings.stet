@@ -88,21 +88,4 @@ proof fn agree_below(month: Month, days: [Moves], begun: [Int], choice: Int) {
   if choice <= 0 { return }
   agree_below(month, days, begun, choice - 1)
   agree(month, days, begun + [choice - 1])
-  later_choice_changes_nothing(month, days, begun, choice - 1, begun.size)
-}
-
-proof fn later_choice_changes_nothing(
-  month: Month,
-  days: [Moves],
-  begun: [Int],
-  choice: Int,
-  day: Int,
-) {
-  require day <= begun.size
-  claim state_after(month.limits, days, begun + [choice], day)
-    == state_after(month.limits, days, begun, day)
-
-  if day > 0 {
-    later_choice_changes_nothing(month, days, begun, choice, day - 1)
-  }
 }

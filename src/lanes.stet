@@ -97,19 +97,7 @@ pub proof fn pooled_totals_end_alike(stage: Stage, one: State, other: State) {
 
   if stage.day < stage.days.size {
     pooled_totals_merge(stage.month, stage.days, stage.day, one, other)
-    same_choices_end_alike(stage.future(), one, other, stage.shifts().size + 1)
   }
-}
-
-proof fn same_choices_end_alike(future: Future, one: State, other: State, end: Int) {
-  require 0 <= future.day < future.days.size
-  require every choice in 0..end {
-    future.days[future.day].next(one, choice) == future.days[future.day].next(other, choice)
-  }
-
-  claim future.endings_below(one, end) == future.endings_below(other, end)
-
-  if end > 0 { same_choices_end_alike(future, one, other, end - 1) }
 }
 
 // A history's sheet and row leave it the choices that its own state does, and those lead to the
@@ -149,6 +137,5 @@ proof fn row_has_first_endings(stage: Stage, state: State, time: Int, lane: Int,
       + stage.shifts()[..count]
         .sum(shift => if shift.start >= time { stage.endings_by(sheet, lane, shift) } else { 0 })
 
-  shared_rows_merge(stage, state, time)
   if count > 0 { row_has_first_endings(stage, state, time, lane, count - 1) }
 }

@@ -17,13 +17,9 @@ pub fn step_minutes(days: [Moves]) -> Int {
   for day, moves in days {
     invariant step >= 0, every done in days[..day] { divides_all(step, done.shifts) }
 
-    for at, shift in moves.shifts {
-      invariant step >= 0, every done in days[..day] { divides_all(step, done.shifts) }
-      invariant divides_all(step, moves.shifts[..at])
-
+    for shift in moves.shifts {
       if step == 0 or shift.length % step != 0 {
         divisor = step.gcd(shift.length)
-        proof if step > 0 { divisor_divides_too(divisor, step) }
         step = divisor
       }
     }
@@ -111,9 +107,7 @@ fn last_of_each_kind(shifts: [Shift]) -> List<Shift> {
   claim has_last_of_each_kind(result, shifts)
 
   var lasts = List<Shift>()
-  for at, shift in shifts {
-    invariant has_last_of_each_kind(lasts, shifts[..at])
-
+  for shift in shifts {
     if edit lasts.first_where(last => last.is_night == shift.is_night) is some(last) {
       if shift.start > last.start { last = shift }
     } else {

@@ -40,8 +40,9 @@ pub fn of_month(month: Month) -> List<Moves> {
   limits = month.limits
   var days = List<Moves>(), later = Supply {}, later_starts = List<Minutes>()
   for day, offers in reverse month.offers {
-    invariant days.size == month.offers.size - day
+    // The starts of all later offers are what times are rounded up to.
     invariant lists_starts(month, day, later_starts)
+    invariant days.size == month.offers.size - day
     invariant every at, moves in days { moves.is_of(month, month.offers.size - 1 - at) }
     invariant days.size == 0 or later.covers(month.offers[day], days[days.size - 1].later)
     invariant every at in 1..days.size {
@@ -132,6 +133,8 @@ pub proof fn same_key_same_future(
   claim one.is_valid(month) == other.is_valid(month)
 
   stay_together(month.limits, days, one.choices, other.choices, day, days.size)
+
+  // They end in the same state or in none, and that decides whether each is valid.
   allow_just_the_valid(month, days, one)
   allow_just_the_valid(month, days, other)
 }

@@ -150,7 +150,6 @@ proof fn move_agrees(target: Target, parcels: [Parcel], move: Shift?, end: Int) 
   row = target.table.rows_by(target.index, time_for(move), sheet.row_count) - 1
   move_agrees(target, parcels, move, end - 1)
   lane_agrees(target, parcels, move, row, end - 1)
-  prove target.table.row(target.index, row).count(end - 1) == arrivals(parcels, row, end - 1)
 }
 
 spec fn Target.by_moves(self, parcels: [Parcel], shifts: [Shift]) -> Int {

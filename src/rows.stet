@@ -301,13 +301,7 @@ inline fn add_terms(
   }
 
   if plane >= source.planes { return }
-  for at, term in terms {
-    invariant every k in 0..chunk {
-      carry[k] <= at
-        and sum[k] + word_base * carry[k]
-          == (old sum)[k] + lane_words(source, terms[..at], first + k, plane)
-    }
-
+  for term in terms {
     // A chunk that's wholly outside the term reads the zeros beside it.
     from = min(max(term.origin + first, term.start - chunk), term.end) + plane * term.stride
     prove every k in 0..chunk {
@@ -381,7 +375,6 @@ fn add_pool(edit words: [u32], at: Size, shape: Shape, source: Source, terms: [T
   proof other_lanes_stay(addition, before, at)
   var carry: i128 = 0, is_reached = false
   for plane in 0..shape.planes {
-    invariant addition.has_reached(before, words, at, offset, offset + 1, plane)
     invariant carry == addition.carry_into(offset, plane)
 
     var sum = carry + pooled_words(shape.pool, source, terms, plane)
@@ -405,9 +398,7 @@ inline fn pooled_words(pool: Span, source: Source, terms: [Term], plane: Size) -
 
   if plane >= source.planes { return 0 }
   var sum: i128 = 0
-  for index, term in terms {
-    invariant sum == words_in(source, terms[..index], pool, plane)
-
+  for term in terms {
     start = max(term.origin + pool.low, term.start)
     end = min(term.origin + pool.high, term.end)
     spec earlier = sum
@@ -429,8 +420,6 @@ pub fn count_at(row: [u32], span: Span, lane: Int) -> Nat {
 
   var count = Nat.zero()
   for plane in reverse 0..row.size / span.stride() {
-    invariant count.value() == count_from(row, lane - span.low, span.stride(), plane, planes)
-
     count = count.shl(32).add(Nat.from_u64(row[plane * span.stride() + lane - span.low]))
   }
 

@@ -162,11 +162,8 @@ proof fn is_an_ending(month: Month, pattern: Pattern, day: Int) {
   decreases month.offers.size - day
   claim valid_endings(month, pattern.choices[..day]) >= 1
 
-  if day == month.offers.size {
-    prove pattern_of(month, pattern.choices[..day]) == pattern
-  } else {
+  if day == month.offers.size {} else {
     is_an_ending(month, pattern, day + 1)
-    prove pattern.choices[..day] + [pattern.choices[day]] == pattern.choices[..day + 1]
     has_the_choice(month, pattern.choices[..day], pattern.choices[day], month.offers[day].size + 1)
   }
 }

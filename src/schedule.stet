@@ -13,21 +13,18 @@ pub spec fn Schedule.exact_score(self) -> Int { rules.score(@shifts, @shifts.siz
 pub fn Schedule.score(self) -> Int {
   claim result == @exact_score()
 
-  proof totals_agree(@shifts, @shifts.size)
   @shifts.sum(shift => Int(shift?.score else 0))
 }
 
 pub fn Schedule.worked_minutes(self) -> Int {
   claim result == rules.worked(@shifts, @shifts.size)
 
-  proof totals_agree(@shifts, @shifts.size)
   @shifts.sum(shift => Int(shift?.length else 0))
 }
 
 pub fn Schedule.night_count(self) -> Int {
   claim result == rules.nights(@shifts, @shifts.size)
 
-  proof totals_agree(@shifts, @shifts.size)
   @shifts.count(shift => is_night(shift))
 }
 
@@ -55,14 +52,9 @@ fn Schedule.is_rested(self, limits: Limits) -> Bool {
   claim result == every day in 0..@shifts.size { rules.is_rested(limits, @shifts, day) }
 
   for day, shift in @shifts {
-    invariant every later in 0..@shifts.size {
-      rules.last_day_worked(@shifts, later) >= day or rules.is_rested(limits, @shifts, later)
-    }
-
     offer = shift else continue
     days_off = @shifts[day + 1..].find_where(later => later is not none) else continue
     next = @shifts[day + 1 + days_off] else panic("a shift was found on that day")
-    prove rules.last_day_worked(@shifts, day + 1 + days_off) == day
     gap = (days_off + 1) * day_minutes + next.start - (offer.start + offer.length)
     if gap < limits.rest or 0 < days_off < limits.days_off { return false }
   }

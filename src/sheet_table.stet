@@ -130,15 +130,7 @@ pub fn SheetTable.lay_out(edit self, planes: Planes) -> Size {
   @starts.clear()
   @starts.push(end)
   for index, sheet in @sheets {
-    invariant identical(self, SheetTable { ..old self, starts: @starts, planes })
     invariant @starts.size == index + 1, @starts[0] == chunk, @starts[index] == end
-    invariant every later in 0..@starts.size {
-      every at in 0..later { @starts[at] <= @starts[later] }
-    }
-
-    invariant every at in 0..index {
-      @starts[at + 1] == @starts[at] + @sheets[at].row_count * @shape_of(at).size()
-    }
 
     end += sheet.row_count * planes * sheet.span.stride()
     @starts.push(end)

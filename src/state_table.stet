@@ -132,8 +132,6 @@ inline fn StateTable.retain(edit self, keep: fn(Key, Int) -> Bool) {
 
   var at = @find_slot(no_key)
   for _ in 0..@slots.size {
-    invariant every future: Future { schedules(future, @slots) <= schedules(future, old @slots) }
-
     at = @slot_after(at)
     key = replace(edit @slots[at].key, no_key)
     if key == no_key { continue }
@@ -166,12 +164,7 @@ pub fn StateTable.merged(self) -> Tally<words>? {
   claim (result?.histories() else 0) == histories(@slots)
 
   var all: Tally<words>? = none
-  for at, slot in @slots {
-    invariant (all?.histories() else 0) == histories(@slots[..at])
-    invariant every done in @slots[..at] {
-      done.key == no_key or (all is some(so_far) and so_far.score >= done.tally.score)
-    }
-
+  for slot in @slots {
     if slot.key == no_key { continue }
     if edit all is some(so_far) { so_far.merge(slot.tally) } else { all = slot.tally }
   }

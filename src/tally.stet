@@ -63,14 +63,6 @@ proof fn words_add_up(one: [Int], other: [Int], sum: [Int], carries: [Int], word
   if word < sum.size { words_add_up(one, other, sum, carries, word + 1) }
 }
 
-proof fn zeros_are_nothing(count: [Int], word: Int) {
-  require 0 <= word, every at in word..count.size { count[at] == 0 }
-  decreases count.size - word
-  claim value_from(count, word) == 0
-
-  if word < count.size { zeros_are_nothing(count, word + 1) }
-}
-
 pub fn no_histories<words>() -> Tally<words> {
   Tally { score: 0, history: [0; words], count: [0; words] }
 }
@@ -80,7 +72,6 @@ pub fn empty_history<words>() -> Tally<words> {
 
   var tally = Tally<words> { score: 0, history: [0; words], count: [0; words] }
   tally.count[0] = 1
-  proof zeros_are_nothing(tally.count, 1)
   tally
 }
 
@@ -102,7 +93,6 @@ pub inline fn Tally.merge(edit self, other: Tally<words>) {
   spec var carries: List<Int> = [0]
   for word in 0..words - 1 {
     invariant carries.size == word + 1, carries[0] == 0, carries[word] == carry, carry >= 0
-    invariant every at in word..words { @count[at] == (old @count)[at] }
     invariant every at in 0..word {
       @count[at] >= 0
         and @count[at] + (1 << word_bits) * carries[at + 1]
@@ -137,11 +127,7 @@ pub fn Tally.history_count(self) -> Nat {
   claim result.value() == @histories()
 
   var total = Nat.zero()
-  for at, word in reverse @count {
-    invariant total.value() == value_from(@count, at)
-
-    total = total.shl(word_bits).add(Nat.from_u64(u64(word)))
-  }
+  for word in reverse @count { total = total.shl(word_bits).add(Nat.from_u64(u64(word))) }
 
   total
 }

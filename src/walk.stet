@@ -193,16 +193,6 @@ fn Losses.admitted_shifts(edit self, route: Route, day: Days) -> List<Shift> {
   goal = route.goal else return copy route.days[day].shifts
   var admitted = List<Shift>()
   for index, shift in route.days[day].shifts {
-    invariant @only_refuses_more(old self),
-      every kept in admitted { route.days[day].shifts.has(kept) }
-    invariant every pattern: Pattern {
-      if pattern.is_valid(route.month)
-          and pattern.choices.get(day) is some(choice)
-          and 1 <= choice <= index {
-        @may_include(route, pattern) or admitted.has(route.days[day].shifts[choice - 1])
-      }
-    }
-
     if @admits(goal, goal.ceiling.with_offer(day, index)) { admitted.push(shift) }
   }
 

@@ -155,16 +155,6 @@ proof fn stays_bound(problem: Problem, before: [Int], after: [Int], block: Int, 
   require 0 <= block, bounds(problem, before, block, first)
   require are_same_below(before, after, block + problem.allowances.block_size())
   claim bounds(problem, after, block, first)
-
-  index_is_in_block(problem.allowances, problem.allowances.most)
-  prove every room: Room {
-    if room.is_within(problem.allowances.most) {
-      at = block + problem.allowances.index(room)
-      gain_at(before, at) == gain_at(after, at)
-    }
-  } by {
-    index_is_in_block(problem.allowances, room)
-  }
 }
 
 proof fn shares_block(problem: Problem, gains: [Int], block: Int, place: Int, regret: Int) {
@@ -182,10 +172,6 @@ proof fn shares_block(problem: Problem, gains: [Int], block: Int, place: Int, re
     } by {
       rival_gains_more(problem, rival, place, regret, room)
     }
-
-    prove bounds_job(problem, gains, block, rival)
-    prove bounds_day(problem, gains, block, place)
-    prove bounds_runs(problem, gains, block, place)
   }
 }
 
@@ -204,7 +190,6 @@ proof fn gain_after_is_enough(ceiling: Ceiling, place: Int, room: Room, bound: I
 
   claim problem.best(place + 1, problem.standing_after(job, room)) <= bound
 
-  prove is_linked(ceiling.jobs, place, ceiling.limits.days_off)
   prove bounds_day(problem, ceiling.gains, ceiling.blocks[job.same_run], job.same_run)
   prove bounds_runs(problem, ceiling.gains, ceiling.blocks[job.after_break], job.after_break)
   best_is_at_most(problem, place + 1, problem.standing_after(job, room), bound)
@@ -299,9 +284,6 @@ proof fn fills_rooms(
   } by {
     if allowances.after(other, job) is some(left) {
       more = other.nights - room.nights
-      prove allowances.index(other) == allowances.index(room) + more
-      prove left.nights == next.nights + more,
-        allowances.index(left) == allowances.index(next) + more
       index_is_in_block(allowances, left)
       bound = gain_at(after, block + allowances.index(room) + more)
         - ceiling.price.exact_gain(job.score, job.length)
@@ -321,15 +303,12 @@ proof fn bounds_the_day(ceiling: Ceiling, gains: [Int], block: Int, place: Int) 
 
   claim bounds_day(problem, gains, block, place)
 
-  prove is_linked(ceiling.jobs, place, ceiling.limits.days_off)
   prove bounds_day(problem, ceiling.gains, ceiling.blocks[next], next)
   prove every room: Room {
     if room.is_within(ceiling.allowances.most) {
       at = ceiling.allowances.index(room)
       gain_at(gains, block + at) >= gain_at(ceiling.gains, ceiling.blocks[next] + at)
     }
-  } by {
-    index_is_in_block(ceiling.allowances, room)
   }
 }
 
@@ -368,18 +347,6 @@ proof fn bounds_new_runs(ceiling: Ceiling, before: [Int], after: [Int], block: I
 
   claim bounds(problem, after, block, place)
 
-  index_is_in_block(allowances, allowances.most)
-  prove every room: Room {
-    if room.is_within(allowances.most) and room.days_in_row > 0 {
-      at = block + allowances.index(room)
-      gain_at(before, at) == gain_at(after, at)
-    }
-  } by {
-    index_is_in_block(allowances, room)
-  }
-
   prove bounds_day(problem, after, block, place)
-  prove bounds_job(problem, before, block, place)
   prove bounds_runs(problem, ceiling.gains, ceiling.blocks[place + 1], place + 1)
-  prove bounds_runs(problem, after, block, place)
 }

@@ -40,11 +40,6 @@ proof fn sheet_has_links(
   spec own = links_of(found, firsts, index)
   claim firsts[index] < firsts[index + 1], every link in own { link.to == index }
   claim feed_in_turn(own, today, day), row_count(own) == tomorrow.sheets[index].row_count
-
-  prove firsts[index] < firsts[index + 1]
-  prove every at in 0..own.size { links.follows_on(own, at) } by {
-    prove links.follows_on(found, firsts[index] + at)
-  }
 }
 
 proof fn rows_are_in_order(found: [Link], at: Int, later: Int) {
@@ -101,9 +96,7 @@ proof fn stay_made(
   require rows.are_same_outside(before, words, count * shape.size(), words.size)
   claim are_made(words, shape, count, found, today, day)
 
-  prove every row in 0..count { row_in(words, shape, row) == row_in(before, shape, row) } by {
-    mul_monotonic(row + 1, count, shape.size())
-  }
+  prove every row in 0..count { row_in(words, shape, row) == row_in(before, shape, row) }
 }
 
 // The sheet with this index is made, in words that begin with tomorrow's word at `offset`.
@@ -162,11 +155,7 @@ proof fn last_link_makes_row(day: Day, today: SheetTable, found: [Link], at: Int
   claim is_made(row, found[at].row, found, today, day)
 
   prove every other in 0..found.size { (found[other].row <= found[at].row) == (other <= at) } by {
-    if other <= at {
-      rows_are_in_order(found, other, at)
-    } else {
-      rows_are_in_order(found, at + 1, other)
-    }
+    if other <= at { rows_are_in_order(found, other, at) }
   }
 
   prove every lane in row.span.low..row.span.high {
@@ -194,12 +183,6 @@ proof fn sheets_fill_the_table(filling: Filling, table: SheetTable) {
   require table.starts[table.sheets.size] <= table.words.size
   require every index in 0..table.sheets.size { filling.has_sheet(table.words, 0, index) }
   claim table.is_filled()
-
-  prove every index in 0..table.sheets.size {
-    every row in 0..table.sheets[index].row_count { table.row(index, row).is_padded() }
-  } by {
-    prove filling.has_sheet(table.words, 0, index)
-  }
 }
 
 proof fn sheets_stand_for_their_links(filling: Filling, table: SheetTable, count: Int) {

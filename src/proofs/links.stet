@@ -5,13 +5,6 @@ spec fn divides_all(step: Int, shifts: [Shift]) -> Bool {
   every shift in shifts { step > 0 and shift.length % step == 0 }
 }
 
-proof fn divisor_divides_too(divisor: Int, step: Int) {
-  require divisor > 0, step > 0, step % divisor == 0
-  claim every length in 1..day_minutes + 1 { length % step != 0 or length % divisor == 0 } by {
-    prove length == (length / step) * (step / divisor) * divisor
-  }
-}
-
 // A day's shifts
 
 spec fn Day.is_sound(self) -> Bool {
@@ -217,8 +210,5 @@ proof fn rows_complete_links(
     day.have_rows(links, tomorrow, links.size)
   claim day.are_links(links, today, tomorrow)
 
-  prove every at in 0..links.size { day.feeds(links[at], today, tomorrow) } by {
-    prove day.is_link(sorted[at], today, sheets)
-    prove day.is_link(links[at], today, tomorrow.sheets)
-  }
+  prove every at in 0..links.size { day.feeds(links[at], today, tomorrow) }
 }

@@ -161,21 +161,6 @@ proof fn follows_history(month: Month, days: [Moves], pattern: Pattern, day: Int
   if day == 0 { return }
   follows_history(month, days, pattern, day - 1)
   was_viable(month, supply(days, day - 1), days[day - 1].later, shifts, day - 1, choices[day - 1])
-  if state_after(limits, days, choices, day - 1) is some(state) {
-    if choices[day - 1] == 0 {
-      follows_day_off(month, days[day - 1], supply(days, day - 1), state, shifts, day - 1)
-    } else {
-      follows_shift(
-        month,
-        days[day - 1],
-        supply(days, day - 1),
-        state,
-        shifts,
-        day - 1,
-        choices[day - 1] - 1,
-      )
-    }
-  }
 }
 
 proof fn was_viable(
@@ -191,56 +176,6 @@ proof fn was_viable(
   claim if is_viable(month.limits, later, shifts, day + 1) {
     is_viable(month.limits, left, shifts, day)
   }
-}
-
-proof fn follows_day_off(
-  month: Month,
-  moves: Moves,
-  left: Supply,
-  state: State,
-  shifts: [Offer?],
-  day: Int,
-) {
-  spec limits = month.limits
-
-  require moves.is_of(month, day), left.covers(month.offers[day], moves.later)
-  require not rules.works_on(shifts, day), is_viable(limits, left, shifts, day)
-  require has_allowances(state, limits, left, shifts, day), has_rest(state, month, shifts, day)
-
-  claim (moves.next(state, 0) is not none) == is_viable(limits, moves.later, shifts, day + 1)
-  claim if moves.next(state, 0) is some(next) {
-    has_allowances(next, limits, moves.later, shifts, day + 1)
-  }
-
-  claim if moves.next(state, 0) is some(next) { has_rest(next, month, shifts, day + 1) }
-}
-
-proof fn follows_shift(
-  month: Month,
-  moves: Moves,
-  left: Supply,
-  state: State,
-  shifts: [Offer?],
-  day: Int,
-  index: Int,
-) {
-  spec limits = month.limits
-
-  require moves.is_of(month, day), left.covers(month.offers[day], moves.later)
-  require 0 <= index < month.offers[day].size,
-    rules.shift_on(shifts, day) == month.offers[day][index]
-  require is_viable(limits, left, shifts, day)
-  require has_allowances(state, limits, left, shifts, day), has_rest(state, month, shifts, day)
-
-  claim (moves.next(state, index + 1) is not none)
-    == is_viable(limits, moves.later, shifts, day + 1)
-  claim if moves.next(state, index + 1) is some(next) {
-    has_allowances(next, limits, moves.later, shifts, day + 1)
-  }
-
-  claim if moves.next(state, index + 1) is some(next) { has_rest(next, month, shifts, day + 1) }
-
-  prove (moves.shifts[index].start >= state.ready) == rules.is_rested(limits, shifts, day)
 }
 
 proof fn stay_together(

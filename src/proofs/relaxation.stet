@@ -150,7 +150,6 @@ proof fn rival_gains_more(problem: Problem, rival: Int, place: Int, regret: Int,
       and problem.allowances.after(room, problem.jobs[rival]) is some(more) {
     worse = problem.standing_after(problem.jobs[place], less)
     early_jobs_add_nothing(problem, place + 1, worse)
-    early_jobs_add_nothing(problem, rival + 1, worse)
     more_room_gains_more(
       problem,
       rival + 1,

@@ -179,8 +179,6 @@ proof fn reaches_next_plane(
   }
 
   claim sum.has_reached(before, words, at, first, end, plane + 1)
-
-  planes_are_apart(stride, sum.shape.planes, plane)
 }
 
 proof fn digits_add_up(sum: Addition, row: [u32], offset: Int, plane: Int) {
@@ -308,8 +306,6 @@ proof fn other_lanes_stay(sum: Addition, words: [u32], at: Int) {
       offset == sum.shape.pool.low - sum.shape.span.low
         or word_at(words, at + offset + plane * stride) == sum.digit(offset, plane)
     }
-  } by {
-    planes_are_apart(stride, sum.shape.planes, plane)
   }
 }
 
@@ -322,8 +318,6 @@ pub proof fn row_ends_in_zeros(words: [u32], start: Int, shape: Shape) {
     shape.row_at(words, start).is_padded(),
     not shape.span.is_empty()
   claim follows_zeros(words, start + shape.size())
-
-  plane_ends_in_zeros(words, start, shape, shape.planes - 1)
 }
 
 proof fn plane_ends_in_zeros(words: [u32], start: Int, shape: Shape, plane: Int) {
@@ -335,9 +329,6 @@ proof fn plane_ends_in_zeros(words: [u32], start: Int, shape: Shape, plane: Int)
   spec first = start + plane * stride
   claim every at in first + shape.span.high - shape.span.low..first + stride {
     word_at(words, at) == 0
-  } by {
-    planes_are_apart(stride, shape.planes, plane)
-    prove word_at(shape.row_at(words, start).words, (at - first) + plane * stride) == 0
   }
 }
 
@@ -362,7 +353,6 @@ pub proof fn term_is_padded(term: Term, source: Source, start: Int, shape: Shape
       term.start <= at < term.end or word_at(source.words, at + plane * term.stride) == 0
     }
   } by {
-    plane_ends_in_zeros(source.words, start, shape, plane)
     if plane > 0 { plane_ends_in_zeros(source.words, start, shape, plane - 1) }
   }
 }
@@ -377,16 +367,6 @@ spec fn Row.moved_into(self, moved_by: Int, low: Int, high: Int, end: Int) -> In
     + if low <= end - 1 + moved_by < high { @count(end - 1) } else { 0 }
 }
 
-proof fn one_more_lane(row: Row, moved_by: Int, low: Int, high: Int, end: Int) {
-  require low < high
-  decreases end - row.span.low
-  claim row.moved_into(moved_by, low, high, end)
-    == row.moved_into(moved_by, low, high - 1, end)
-      + if high - 1 - moved_by < end { row.count(high - 1 - moved_by) } else { 0 }
-
-  if end > row.span.low { one_more_lane(row, moved_by, low, high, end - 1) }
-}
-
 proof fn row_has_the_same_count(words: [u32], start: Int, shape: Shape, offset: Int, plane: Int) {
   spec stride = shape.span.stride()
 
@@ -397,7 +377,6 @@ proof fn row_has_the_same_count(words: [u32], start: Int, shape: Shape, offset: 
     == count_from(shape.row_at(words, start).words, offset, stride, plane, shape.planes)
 
   if plane < shape.planes {
-    planes_are_apart(stride, shape.planes, plane)
     row_has_the_same_count(words, start, shape, offset, plane + 1)
   }
 }
@@ -419,19 +398,9 @@ proof fn term_has_the_counts(
 
   if low >= high { return }
   term_has_the_counts(term, source, start, shape, moved_by, low, high - 1)
-  one_more_lane(shape.row_at(source.words, start), moved_by, low, high, shape.span.high)
   if shape.span.holds(high - 1 - moved_by) {
     row_has_the_same_count(source.words, start, shape, high - 1 - moved_by - shape.span.low, 0)
   }
-}
-
-proof fn feeders_land_there(row: Row, moved_by: Int, pool: Span, lane: Int, end: Int) {
-  require -2 * month_minutes <= lane < 2 * month_minutes
-  decreases end - row.span.low
-  claim row.moved_into(moved_by, pool.feeders(lane).low, pool.feeders(lane).high, end)
-    == row.landing(moved_by, pool, lane, end)
-
-  if end > row.span.low { feeders_land_there(row, moved_by, pool, lane, end - 1) }
 }
 
 pub proof fn term_lands_as_its_row(
@@ -458,5 +427,4 @@ pub proof fn term_lands_as_its_row(
     pool.feeders(lane).low,
     pool.feeders(lane).high,
   )
-  feeders_land_there(shape.row_at(source.words, start), moved_by, pool, lane, shape.span.high)
 }

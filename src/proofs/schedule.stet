@@ -1,15 +1,6 @@
 // Why the check of a schedule agrees with the rules.
 part of schedule
 
-proof fn totals_agree(shifts: [Offer?], day: Int) {
-  require 0 <= day <= shifts.size
-  claim shifts[..day].sum(shift => Int(shift?.score else 0)) == rules.score(shifts, day)
-  claim shifts[..day].sum(shift => Int(shift?.length else 0)) == rules.worked(shifts, day)
-  claim shifts[..day].count(shift => is_night(shift)) == rules.nights(shifts, day)
-
-  if day > 0 { totals_agree(shifts, day - 1) }
-}
-
 // A run is at least this long just if all of that many days are in it.
 proof fn long_runs(shifts: [Offer?], day: Int, size: Int) {
   require 0 <= size <= day <= shifts.size

@@ -61,9 +61,6 @@ pub proof fn row_is_in_place(table: SheetTable, index: Int, row: Int) {
   spec start = table.first_word(index, row)
   claim chunk <= start <= table.words.size - table.shape_of(index).size()
   claim table.row(index, row) == table.shape_of(index).row_at(table.words, start)
-
-  mul_monotonic(row + 1, table.sheets[index].row_count, table.shape_of(index).size())
-  mul_nonnegative(row, table.shape_of(index).size())
 }
 
 // Before a row, there's the end of another or else the margin.

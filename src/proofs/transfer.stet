@@ -97,7 +97,6 @@ proof fn move_has_no_schedules(day: Day, today: SheetTable, from: Int, bundle: I
 
   sheet = today.sheets[from]
   row = today.row_by(from, time_for(move))
-  prove today.has_rows(from)
   if sheet.state() is some(state) {
     prove every lane in sheet.span.low..sheet.span.high {
       row.count(lane) == 0 or day.stage.endings_by(state, lane, move) == 0
@@ -128,8 +127,6 @@ proof fn bundles_add_up(day: Day, today: SheetTable, from: Int, bundle: Int) {
   claim by_shifts(day.stage, today, from, day.shifts_before(bundle + 1))
     == by_shifts(day.stage, today, from, day.shifts_before(bundle))
       + day.link_schedules(today, from, bundle)
-
-  prove day.shifts_before(bundle + 1) == day.shifts_before(bundle) + day.shifts_of(bundle)
 }
 
 proof fn bundles_have_every_shift(day: Day, today: SheetTable, from: Int) {

@@ -33,18 +33,6 @@ spec fn Ceiling.regret_on(self, pattern: Pattern, day: Int) -> Int {
   @regrets.get(place) else 0
 }
 
-proof fn day_off_is_allowed(
-  ceiling: Ceiling,
-  standing: Standing,
-  state: State,
-  day: Int,
-  next: State,
-) {
-  require ceiling.is_laid_out(), 0 <= day < ceiling.days.size
-  require ceiling.allows_as_much(standing, state, day), ceiling.days[day].next(state, 0) == next
-  claim ceiling.allows_as_much(standing, next, day + 1)
-}
-
 proof fn shift_is_allowed(
   ceiling: Ceiling,
   standing: Standing,
@@ -68,8 +56,6 @@ proof fn shift_is_allowed(
     and ceiling.allowances.after(room, job) is some(left)
     and ceiling.allows_as_much(problem.standing_after(job, left), next, day + 1)
 
-  shifts_are_in_their_days(ceiling.month, ceiling.days)
-  prove not moves.has_no_offers(ceiling.month, day)
   prove ceiling.jobs[ceiling.places[day][index]].is_like(Job(ceiling.days[day].shifts[index]))
 }
 
@@ -137,7 +123,6 @@ proof fn gains_no_more(
       and state_after(limits, ceiling.days, pattern.choices, day + 1) is some(next) {
     index = pattern.choices[day] - 1
     if index < 0 {
-      day_off_is_allowed(ceiling, standing, state, day, next)
       gains_no_more(ceiling, pattern, day + 1, standing, regret_day)
       prove ceiling.price.gain_from(pattern, day) == ceiling.price.gain_from(pattern, day + 1)
     } else {
@@ -190,22 +175,7 @@ proof fn price_loses_nothing(
 
   moves.has_state(ceiling.month, ceiling.days, pattern, day)
   later = rules.worked(pattern.shifts, pattern.shifts.size) - rules.worked(pattern.shifts, day)
-  minutes_add_up(pattern.shifts, day, pattern.shifts.size)
   prove ceiling.limits.min_worked <= state.worked + later <= ceiling.limits.max_worked
-  mul_monotonic(rules.score(pattern.shifts, day), score, ceiling.price.minutes)
-  if ceiling.price.points > 0 {
-    mul_monotonic(state.worked + later, ceiling.limits.max_worked, ceiling.price.points)
-  } else {
-    mul_monotonic(ceiling.limits.min_worked, state.worked + later, -ceiling.price.points)
-  }
-}
-
-proof fn minutes_add_up(shifts: [month.Offer?], day: Int, later: Int) {
-  require day <= later
-  decreases later - day
-  claim rules.worked(shifts, day) <= rules.worked(shifts, later)
-
-  if day < later { minutes_add_up(shifts, day, later - 1) }
 }
 
 proof fn room_only_shrinks(ceiling: Ceiling, choices: [Int], day: Int) {
@@ -247,7 +217,6 @@ proof fn fresh_gain_is_enough(
   standing = Standing { ready: state.ready, run_ends: 0, rested: 0, room }
   room_only_shrinks(ceiling, pattern.choices, day)
   gains_no_more(ceiling, pattern, day, standing, regret_day)
-  prove bounds_runs(ceiling.problem(), ceiling.gains, ceiling.blocks[first], first)
   best_is_at_most(
     ceiling.problem(),
     0,
@@ -279,12 +248,9 @@ proof fn gain_after_covers(ceiling: Ceiling, pattern: Pattern, day: Int, state: 
   claim ceiling.price.gain_from(pattern, day + 1) <= gain
 
   standing = ceiling.problem().standing_after(job, room)
-  shifts_are_in_their_days(ceiling.month, ceiling.days)
   room_only_shrinks(ceiling, pattern.choices, day + 1)
   prove job.is_like(Job(ceiling.days[day].shifts[pattern.choices[day] - 1])), job.day() == day
-  prove ceiling.allows_as_much(standing, state, day + 1)
   gains_no_more(ceiling, pattern, day + 1, standing, -1)
   early_jobs_add_nothing(ceiling.problem(), place + 1, standing)
-  links_lead_on(ceiling.jobs, place, ceiling.limits.days_off)
   gain_after_is_enough(ceiling, place, room, gain)
 }
