@@ -1,5 +1,7 @@
 // These tests run the real main on a simulated machine.
 import server/scenarios { CommandResult, run_command, start_command }
+import ./month { Month, Offer }
+import ./samples { all_choices, schedule_of, small_month }
 
 const long_weekend = """
   days 4
@@ -43,6 +45,62 @@ test "it plans a month from a file or from standard input" with scenarios {
     expect run_command("weekend") == CommandResult { stdout: best_weekend }
     expect run_command("", input: long_weekend) == CommandResult { stdout: best_weekend }
     expect run_command("-", input: long_weekend) == CommandResult { stdout: best_weekend }
+  })
+}
+
+fn clock(minutes: Int) -> Text { "{(minutes / 60).zero_pad(2)}:{(minutes % 60).zero_pad(2)}" }
+
+// The words of an offer, which are the same in the input and in the output.
+fn words_of(offer: Offer) -> Text {
+  times = "{clock(offer.start)}-{clock((offer.start + offer.length) % 1440)}"
+  "{times} {if offer.is_night { "night" } else { "day" }} {offer.score} {offer.label}"
+}
+
+fn input_for(month: Month) -> Text {
+  limits = month.limits
+  var input = """
+    days {month.offers.size}
+    rest {clock(limits.rest)}
+    days-in-row {limits.days_in_row}
+    days-off {limits.days_off}
+    nights {limits.nights}
+    nights-in-row {limits.nights_in_row}
+    hours {clock(limits.min_worked)} {clock(limits.max_worked)}
+    """
+
+  for day, offers in month.offers {
+    for offer in offers { input.add("\nshift {day + 1} {words_of(offer)}") }
+  }
+
+  input
+}
+
+// Reading the month and printing the schedule's lines are the two ends that no claim covers.
+test "from input to output, it agrees with trying every schedule" (seed: u64) with scenarios {
+  month = small_month(seed)
+  valid = all_choices(month.offers)
+    .map(choices => schedule_of(month, choices))
+    .filter(each => each.is_valid(month))
+  var expected: List<Text> = ["No valid schedule exists"]
+  if valid.map(each => each.score()).max() is some(most)
+      and valid.first_where(each => each.score() == most) is some(best) {
+    expected = ["Optimal schedule", "day shift kind score"]
+    for day, shift in best.shifts {
+      expected.push("{day + 1} {if shift is some(offer) { words_of(offer) } else { "off" }}")
+    }
+
+    expected.push("score: {most}")
+    expected.push("hours: {clock(best.worked_minutes())}")
+    expected.push("nights: {best.night_count()}")
+  }
+
+  expected.push("valid schedules: {valid.size.with_commas()}")
+  with_tool(() => {
+    run = run_command("", input: input_for(month))
+    lines = run.stdout.lines()
+      .filter(line => not line.is_empty())
+      .map(line => line.words().list().join(" "))
+    expect lines[..lines.size - 1] == expected and run.exit_code == Int(valid.is_empty())
   })
 }
 

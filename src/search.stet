@@ -65,6 +65,10 @@ pub fn plan(month: Month, memory_limit: Size) -> Plan {
   claim if succeeds and result.is_complete { result.is_best_of(month) }
   claim if succeeds { result.is_count_of(month) }
 
+  // It doesn't get out of those by refusing, or by calling a plan incomplete for no reason.
+  claim if memory_limit >= 3 * 1024 { succeeds }
+  claim if succeeds and not result.is_complete { StateTable.drop_worse_half.calls.size > 0 }
+
   // The search is compiled for a few sizes of tally, so that its slots have a fixed size.
   layout = Layout(month)
   found = match layout.words {
@@ -86,6 +90,9 @@ fn search<words>(month: Month, layout: Layout, memory_limit: Size) -> Plan {
   claim if succeeds and result.is_complete { StateTable.drop_worse_half never called }
   claim if succeeds and result.is_complete { result.is_best_of(month) }
   claim if succeeds { result.is_count_of(month) }
+
+  claim if memory_limit >= 3 * 1024 { succeeds }
+  claim if succeeds and not result.is_complete { StateTable.drop_worse_half.calls.size > 0 }
 
   // No table of slots is ever given more than half of the limit.
   claim before StateTable<words>.reset(_, capacity) {
@@ -114,7 +121,10 @@ const small_bytes = 4 << 20
 // Returns none if it doesn't fit in the memory limit, or if the plain search would need less.
 fn quick_search<words>(month: Month, route: Route, memory_limit: Size) -> Plan? {
   proved require route.is_sound(), identical(route.month, month)
-  claim if result is some(found) { found.is_best_of(month) and found.is_count_of(month) }
+  claim if result is some(found) {
+    found.is_complete and found.is_best_of(month) and found.is_count_of(month)
+  }
+
   claim StateTable.drop_worse_half.calls.size == 0
 
   // The ceiling and the contenders' two tables fit in the limit together.
@@ -165,6 +175,7 @@ fn plain_search<words>(month: Month, route: Route) -> Plan {
   claim if result.is_complete { StateTable.drop_worse_half never called }
   claim if result.is_complete { result.is_best_of(month) }
   claim result.is_count_of(month)
+  claim if not result.is_complete { StateTable.drop_worse_half.calls.size > 0 }
 
   ending = walk.run<words>(route) catch _ { panic("only a walk with a goal gives up") }
 

@@ -70,7 +70,11 @@ pub fn run<words>(route: Route) -> Ending<words> {
   }
 
   claim if fails { route.goal is not none }
-  claim if succeeds and result.losses.has_dropped { route.goal is none }
+  claim route.goal is none or StateTable.drop_worse_half.calls.size == 0
+  claim if succeeds and result.losses.has_dropped {
+    route.goal is none and StateTable.drop_worse_half.calls.size > 0
+  }
+
   claim if fails or not result.losses.has_dropped { StateTable.drop_worse_half.calls.size == 0 }
   claim before StateTable<words>.reset(_, capacity) { capacity <= max(route.max_capacity, 1) }
   claim before StateTable<words>.drop_worse_half(states, _) { states.size == route.max_capacity }
@@ -84,7 +88,7 @@ pub fn run<words>(route: Route) -> Ending<words> {
   proof endings.key_has_its_endings(route.future(0), moves.first_state(route.month.limits))
   var most_states = today.size, walker = Walker {}
   for day in 0..route.days.size {
-    invariant walker.losses.tell_of_drops(route)
+    invariant walker.losses.tell_of_drops(route, Losses {})
     invariant walker.losses.leave(
       route,
       schedules(route.future(day), today.slots),
@@ -102,7 +106,7 @@ pub fn run<words>(route: Route) -> Ending<words> {
     // small. Rounding to a power of two lets most days reuse the table's memory.
     var capacity = 1 << u64(today.size + today.size / 2).bit_width()
     loop {
-      invariant walker.losses.includes(losses), walker.losses.tell_of_drops(route)
+      invariant walker.losses.includes(losses), walker.losses.tell_of_drops(route, Losses {})
 
       tomorrow.reset(min(capacity, route.max_capacity))
       if walker.try_fill(edit tomorrow, today, route, day) { break }
@@ -139,8 +143,9 @@ fn Walker.try_fill<words>(
 ) -> Bool {
   proved require route.is_sound()
   proved require route.goal is none or not @losses.has_dropped
+  claim route.goal is none or StateTable.drop_worse_half.calls.size == 0
   claim @losses.includes(old @losses),
-    @losses.tell_of_drops(route),
+    @losses.tell_of_drops(route, old @losses),
     succeeds or route.goal is not none
   claim if succeeds and result {
     every pattern: Pattern {
@@ -163,7 +168,7 @@ fn Walker.try_fill<words>(
   var batch = Batch<words>()
   spec admitted = @losses
   for at, slot in today.slots {
-    invariant @losses.includes(admitted), @losses.tell_of_drops(route)
+    invariant @losses.includes(admitted), @losses.tell_of_drops(route, old @losses)
     invariant @losses.leave(
       route,
       schedules(route.future(day + 1), tomorrow.slots)
@@ -310,8 +315,9 @@ fn Walker.add_batch<words>(
   day: Days,
 ) -> Bool {
   proved require route.goal is none or not @losses.has_dropped
+  claim route.goal is none or StateTable.drop_worse_half.calls.size == 0
   claim @losses.includes(old @losses),
-    @losses.tell_of_drops(route),
+    @losses.tell_of_drops(route, old @losses),
     succeeds or route.goal is not none
   claim if succeeds and result {
     batch.is_empty() and every pattern: Pattern {
@@ -336,7 +342,7 @@ fn Walker.add_batch<words>(
       schedules(future, tomorrow.slots),
       schedules(future, old tomorrow.slots) + batch_schedules(future, batch[..at]),
     )
-    invariant @losses.includes(old @losses), @losses.tell_of_drops(route)
+    invariant @losses.includes(old @losses), @losses.tell_of_drops(route, old @losses)
     invariant every pattern: Pattern {
       if is_accounted_for(route, pattern, day + 1, old @losses, old tomorrow.slots, batch[..at]) {
         is_accounted_for(route, pattern, day + 1, @losses, tomorrow.slots, [])
@@ -346,7 +352,7 @@ fn Walker.add_batch<words>(
     spec before = tomorrow.slots
     spec losses = @losses
     while not tomorrow.add(key, added) {
-      invariant @losses.tell_of_drops(route),
+      invariant @losses.tell_of_drops(route, old @losses),
         schedules(future, tomorrow.slots) <= schedules(future, before)
       invariant @losses.includes(losses), @losses.has_dropped or tomorrow.slots == before
 
@@ -361,7 +367,9 @@ fn Walker.add_batch<words>(
 }
 
 fn Walker.drop_states<words>(edit self, edit states: StateTable<words>, month: Month, day: Days) {
-  claim @losses.has_dropped, @losses.includes(old @losses)
+  claim @losses.has_dropped,
+    @losses.includes(old @losses),
+    StateTable.drop_worse_half.calls.size == 1
   claim every future: Future {
     schedules(future, states.slots) <= schedules(future, old states.slots)
   }

@@ -43,9 +43,11 @@ spec fn Losses.only_refuses_more(self, earlier: Losses) -> Bool {
   @best_refused >= earlier.best_refused and @has_dropped == earlier.has_dropped
 }
 
-// Any drop so far has been recorded, and was in a walk with no goal.
-spec fn Losses.tell_of_drops(self, route: Route) -> Bool {
-  if @has_dropped { route.goal is none } else { StateTable.drop_worse_half.calls.size == 0 }
+// They have a drop just if they had one before this call, or it has made one. That's only in a walk
+// with no goal.
+spec fn Losses.tell_of_drops(self, route: Route, earlier: Losses) -> Bool {
+  (route.goal is none or not @has_dropped)
+    and @has_dropped == (earlier.has_dropped or StateTable.drop_worse_half.calls.size > 0)
 }
 
 // They're among the day's shifts, and a valid schedule that takes another is among the losses.
