@@ -39,37 +39,76 @@ pub fn of_month(
 
   step = links.step_minutes(days)
   var today = first_table(month.limits), tomorrow = sheet_table.new(), found = List<Link>()
-  var most_states = 1, peak = Peak {}
+  var most_states = 1, most_bytes = 0, todays_peak = Peak {}, peak = Peak {}
   max_bytes = memory_limit / 2
   proof first_table_has_every_schedule(Stage { month, days, step, day: 0 }, today)
   for index in 0..days.size {
     // Each day's table stands for every valid schedule, once.
     invariant parcels.schedules(Stage { month, days, step, day: index }, today, today.sheets.size)
       == rules.schedule_count(month)
+    invariant today.is_filled(), has_margin(tomorrow.words), has_real_states(today, step)
+
+    // Each table keeps to its half of the limit, with all that it has kept from earlier days.
+    invariant todays_peak.bytes() <= max_bytes, peak.bytes() <= max_bytes, most_bytes <= max_bytes
 
     day = Day(proof_only(month), days, index, step)
-    try links.find(edit tomorrow, edit found, today, day, (max_bytes - 4 * peak.words) / link_bytes)
-    proof links_lead_to_real_states(day, found, today, tomorrow)
-    peak.links = max(peak.links, found.size)
-    states = try fill(edit tomorrow, found, today, day, (max_bytes - link_bytes * peak.links) / 4)
-    peak.words = max(peak.words, tomorrow.used_words())
-    most_states = max(most_states, states)
-    if is_wasteful(peak.bytes(), most_states) { return none }
+    var states = try_day(edit tomorrow, edit found, edit peak, today, day, max_bytes)
+    if states is none {
+      // The day may fit without the memory that's left from earlier ones.
+      (tomorrow, found, peak) = (sheet_table.new(), List<Link>(), Peak {})
+      states = try_day(edit tomorrow, edit found, edit peak, today, day, max_bytes)
+    }
+
+    most_states = max(most_states, try states)
+    most_bytes = max(most_bytes, Peak { words: tomorrow.used_words(), links: found.size }.bytes())
+    if is_wasteful(most_bytes, most_states) { return none }
     swap(edit today, edit tomorrow)
+    swap(edit todays_peak, edit peak)
   }
 
   Count {
     schedules: last_count(today, proof_only(Stage { month, days, step, day: days.size })),
     largest_table: most_states,
-    table_bytes: 2 * peak.bytes(),
+    table_bytes: 2 * most_bytes,
   }
 }
 
-// The most that any day has needed so far. Lists keep their memory from day to day, so the two add
-// up even if they're from different days.
+// The most that a table has needed since it was made. Lists keep their memory from day to day, so
+// the two add up even if they're from different days.
 data Peak { words: Size = 0, links: Size = 0 }
 
 fn Peak.bytes(self) -> Int { 4 * @words + link_bytes * @links }
+
+// Makes tomorrow's table, and returns its states. Returns none if its peak wouldn't fit.
+fn try_day(
+  edit tomorrow: SheetTable,
+  edit found: List<Link>,
+  edit peak: Peak,
+  today: SheetTable,
+  day: Day,
+  max_bytes: Size,
+) -> Size? {
+  proved require today.is_filled(), has_margin(tomorrow.words), peak.bytes() <= max_bytes
+  claim if result is not none {
+    tomorrow.is_filled()
+      and has_real_states(tomorrow, day.stage.step)
+      and parcels.schedules(day.stage.later(), tomorrow, tomorrow.sheets.size)
+        == parcels.schedules(day.stage, today, today.sheets.size)
+  }
+
+  claim if result is not none {
+    peak.words == max(old peak.words, tomorrow.used_words())
+      and peak.links == max(old peak.links, found.size)
+      and peak.bytes() <= max_bytes
+  }
+
+  try links.find(edit tomorrow, edit found, today, day, (max_bytes - 4 * peak.words) / link_bytes)
+  proof links_lead_to_real_states(day, found, today, tomorrow)
+  peak.links = max(peak.links, found.size)
+  states = try fill(edit tomorrow, found, today, day, (max_bytes - link_bytes * peak.links) / 4)
+  peak.words = max(peak.words, tomorrow.used_words())
+  states
+}
 
 fn first_table(limits: Limits) -> SheetTable {
   claim result.is_filled(), has_one_history(result, limits)
