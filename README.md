@@ -79,23 +79,29 @@ These are from a shared machine with four cores and AVX-512, where times on seve
 | A large pool | 6 to 14 ms, or about 11 on one core | 17 to 28 MB | 5 s, 430 MB or more |
 | The same, with times to the minute | 30 ms | 78 MB | Overflows 1G, 28 s |
 | A large pool in which every score is 1 | 0.6 s | 70 to 100 MB | 5 s, 430 MB |
-| A large pool in which each score is the shift's length | 4.4 s | 440 MB | 3.8 s, 430 MB |
+| A large pool in which each score is the shift's length | 4.7 s | 440 MB | 3.9 s, 430 MB |
 
 Counting depends mostly on how many different totals of hours are possible. Finding the best schedule depends on how many histories come close to it, which adds 5 to 10 ms to about one large pool in fifteen. In the last row nearly all of them tie, so the quick search only adds work.
 
 ## What's proved, checked and tested
+src/rules.stet says what a valid schedule is, and how many there are, in words that share nothing with the search. The claims are about the month as it was read, and about runs that finish. That a run never panics or hangs is only tested.
+
 **Proved**
-- Different states never share a key. That a sheet's rows keep its states apart is only tested.
-- A plan is marked incomplete whenever the step that drops states for want of memory has run, and the verdict on such a plan is never "optimal" or "no valid schedule". That no other step loses a state that matters is only tested, and so is printing the verdict and the count.
-- The most states that a table of slots is allowed is exactly the most that fit in its bytes, given the size of a slot. That the search keeps to that number is only tested, as is the limit on sheets, and the real memory was measured by hand.
+- **Valid.** The schedule that's chosen has only offered shifts, and obeys every limit. The check in src/schedule.stet accepts exactly the valid schedules, and is never skipped.
+- **Optimal.** If the output begins with "Optimal", no valid schedule scores more. That covers both searches: a ceiling is never too low, and the search among the contenders stops only when none that it left out could win. If it says that no valid schedule exists, or exits with 1, there's none.
+- **Merging.** The moves allow exactly the valid schedules. Two histories with the same key can be finished in exactly the same ways, and a slot only merges histories that have its key. The count's pooled totals of hours and shared rows leave the same choices too.
+- **The count.** It's exactly the number of valid schedules unless it's marked incomplete, and then it's never too high. That covers the sheets, their links, and the words that wrap and carry. Turning it into digits is left to the library.
+- **Dropped states.** If any were dropped, the output begins with neither "Optimal" nor "No valid", the count is marked `(incomplete)`, and the exit code is neither 0 nor 1. A plan is incomplete only if some were dropped.
+- **The memory limit, as it's reckoned.** No table of slots is given more than half of the limit, and the contenders' two fit beside the ceiling. States are dropped only from a table that has no room for one more. A table of sheets keeps to its half, counting the most words and the most links that it has held. A limit of 3K or more is never refused. The bytes in a slot and in a link are figures that only tests check.
 
 **Checked on every run**
-- Before a schedule is printed, plain code that shares nothing with the search checks it against the offers and every limit (src/schedule.stet). That the check is never skipped is proved, and the check itself is tested.
+- The schedule that's unpacked from the best history is valid, and has the score that the search found. "Valid" and "Optimal" rest on these checks, since packing a history isn't proved. If one failed, the program would panic and print no schedule.
 
 **Only tested**
-- Histories with the same key can be finished in exactly the same ways. Every history of generated months of up to a week is tried.
-- No valid schedule of such a month beats the ceiling of a history that it begins with.
-- The best schedule and the count agree with trying every schedule of such months. For whole months, the score and the count agree with a separate plain program and with formulas.
-- The quick search gives the plain one's schedule, count and largest table, on generated months of any length and on three large pools.
-- The memory that's reported is enough, and any less drops states. An incomplete count is never too high.
-- Reading the input, and the exit codes.
+- Reading the input, printing the schedule's lines and totals, and the other exit codes. For generated months of up to a week, the input's text goes through the whole program, and the output is compared with trying every schedule.
+- Which of two schedules with the same score is chosen. The quick search chooses as the plain one does, on generated months of any length and on three large pools.
+- `largest table`, and that a table holds each state only once. The memory that's reported is enough, and any less drops states.
+- The real memory. A table of slots takes just the bytes that are reckoned for it, and the figure for a link covers the lists that it adds to. test/memory.py measures the built program's peak against `--memory`, with large sheets, with many contenders and while states are dropped.
+- For whole months, the score and the count also agree with a separate plain program and with formulas, which checks the rules themselves.
+
+The lemmas are in src/proofs/. src/rules.stet, src/endings.stet, src/lanes.stet and src/parcels.stet have only what claims use, and none of it runs.

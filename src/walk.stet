@@ -27,7 +27,7 @@ pub spec fn Route.is_sound(self) -> Bool {
 
 pub data Goal { ceiling: read Ceiling, reach: Int }
 
-// Every valid schedule ends in the same state, so the last table has at most one tally.
+// `last` has the best of the valid schedules that were kept, and their number.
 pub data Ending<words> { last: Tally<words>?, most_states: Size, losses: Losses = Losses {} }
 
 pub const none_refused = Int.min_value()
