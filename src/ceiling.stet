@@ -430,8 +430,6 @@ simd fn Ceiling.fill_block(edit self, block: Size, place: Size) {
   least_nights = Int(job.is_night)
   size = most.nights + 1 - least_nights
   for days_in_row in 1..most.days_in_row + 1 {
-    invariant is_filled(problem, @gains, block, place, days_in_row, 0)
-
     for nights_in_row in 0..most.nights_in_row + 1 {
       invariant is_filled(problem, @gains, block, place, days_in_row, nights_in_row)
 

@@ -46,7 +46,6 @@ pub fn of_month(
     // Each day's table stands for every valid schedule, once.
     invariant parcels.schedules(Stage { month, days, step, day: index }, today, today.sheets.size)
       == rules.schedule_count(month)
-    invariant today.is_filled(), has_margin(tomorrow.words), has_real_states(today, step)
 
     // Each table keeps to its half of the limit, with all that it has kept from earlier days.
     invariant todays_peak.bytes() <= max_bytes, peak.bytes() <= max_bytes, most_bytes <= max_bytes

@@ -191,7 +191,6 @@ proof fn gain_after_is_enough(ceiling: Ceiling, place: Int, room: Room, bound: I
   claim problem.best(place + 1, problem.standing_after(job, room)) <= bound
 
   prove bounds_day(problem, ceiling.gains, ceiling.blocks[job.same_run], job.same_run)
-  prove bounds_runs(problem, ceiling.gains, ceiling.blocks[job.after_break], job.after_break)
   best_is_at_most(problem, place + 1, problem.standing_after(job, room), bound)
 }
 
@@ -304,12 +303,6 @@ proof fn bounds_the_day(ceiling: Ceiling, gains: [Int], block: Int, place: Int) 
   claim bounds_day(problem, gains, block, place)
 
   prove bounds_day(problem, ceiling.gains, ceiling.blocks[next], next)
-  prove every room: Room {
-    if room.is_within(ceiling.allowances.most) {
-      at = ceiling.allowances.index(room)
-      gain_at(gains, block + at) >= gain_at(ceiling.gains, ceiling.blocks[next] + at)
-    }
-  }
 }
 
 // The first `count` gains for a new run are in place, and no others have changed.
@@ -347,6 +340,5 @@ proof fn bounds_new_runs(ceiling: Ceiling, before: [Int], after: [Int], block: I
 
   claim bounds(problem, after, block, place)
 
-  prove bounds_day(problem, after, block, place)
   prove bounds_runs(problem, ceiling.gains, ceiling.blocks[place + 1], place + 1)
 }

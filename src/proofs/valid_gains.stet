@@ -55,8 +55,6 @@ proof fn shift_is_allowed(
     and room.is_within(ceiling.allowances.most)
     and ceiling.allowances.after(room, job) is some(left)
     and ceiling.allows_as_much(problem.standing_after(job, left), next, day + 1)
-
-  prove ceiling.jobs[ceiling.places[day][index]].is_like(Job(ceiling.days[day].shifts[index]))
 }
 
 // Taking a job gains no more than the best does, even with the job's regret.
