@@ -101,6 +101,31 @@ test "it also gives way if few totals of hours are possible, and those are far a
   expect exact_plan(month).best is not none
 }
 
+test "no state is dropped if the sheets fit, though they were nearly empty for two weeks" {
+  // Shifts last 4, 8 or 12 hours at first, and then any number of minutes.
+  offers = List.filled_by(31, day => List.filled_by(3, index => {
+    extra = if day < 14 { 0 } else { (day * 7 + index * 17) % 60 }
+    Offer {
+      start: 360 + index * 480,
+      length: (1 + (day + index) % 3) * 240 + extra,
+      is_night: index == 2,
+      score: i32((day * 37 + index * 59) % 100),
+    }
+  }))
+
+  limits = Limits {
+    rest: 11 * 60,
+    days_in_row: 6,
+    nights: 8,
+    nights_in_row: 3,
+    min_worked: 150 * 60,
+    max_worked: 170 * 60,
+  }
+
+  found = plan(Month { limits, offers }, 32 << 20)
+  expect found.is_complete and found.table_bytes < 16 << 20
+}
+
 test "with any less memory, the plan is incomplete and promises nothing false" (seed: u64) {
   month = small_month(seed)
   exact = exact_plan(month)
