@@ -32,6 +32,13 @@ pub fn of_month(
   claim if result is some(counted) { counted.schedules.value() == rules.schedule_count(month) }
   claim if result is some(counted) { counted.table_bytes <= memory_limit }
 
+  // It only gives up on a day that's too large for its half, with nothing kept from earlier days.
+  claim if result is none {
+    any try_day(tomorrow, found, _, _, _, _) returned none {
+      2 * (4 * tomorrow.used_words() + link_bytes * found.size) > memory_limit
+    }
+  }
+
   // Words are only written once they've been found to fit, beside the links.
   claim before try_fill(tomorrow, found, _, _) {
     2 * (4 * tomorrow.used_words() + link_bytes * found.size) <= memory_limit
@@ -101,6 +108,11 @@ fn try_day(
       and peak.bytes() <= max_bytes
   }
 
+  claim if result is none {
+    4 * max(old peak.words, tomorrow.used_words()) + link_bytes * max(old peak.links, found.size)
+      > max_bytes
+  }
+
   try links.find(edit tomorrow, edit found, today, day, (max_bytes - 4 * peak.words) / link_bytes)
   proof links_lead_to_real_states(day, found, today, tomorrow)
   peak.links = max(peak.links, found.size)
@@ -157,6 +169,7 @@ fn fill(
     has_margin(tomorrow.words),
     day.are_links(found, today.sheets, tomorrow)
   claim result is none or (tomorrow.used_words() <= max_words and tomorrow.is_filled())
+  claim result is not none or tomorrow.used_words() > max_words
   claim tomorrow.sheets == old tomorrow.sheets
   claim result is none or stands_for(tomorrow, found, today, day)
 

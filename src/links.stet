@@ -141,7 +141,7 @@ pub fn find(
   proved require today.is_filled()
   claim result is none
     or day.schedules(today, links) == parcels.schedules(day.stage, today, today.sheets.size)
-  claim result is none or links.size <= max_links
+  claim (result is none) == (links.size > max_links)
   claim result is none or day.are_links(links, today.sheets, tomorrow)
   claim tomorrow.words == old tomorrow.words
 

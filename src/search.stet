@@ -104,6 +104,11 @@ fn search<words>(month: Month, layout: Layout, memory_limit: Size) -> Plan {
     2 * state_table.bytes_for(states.size + 1, words) > memory_limit
   }
 
+  // The plain search, which may drop states, never runs unless the quick one gave way.
+  claim before plain_search<words>(_, _) {
+    last quick_search<words>(memory_limit: memory_limit) returned none
+  }
+
   max_capacity = state_table.capacity_within(memory_limit / 2, words)
   if max_capacity < min_capacity {
     fail TooLittleMemory { least_bytes: bytes_for_two(0, words) }
@@ -131,6 +136,23 @@ fn quick_search<words>(month: Month, route: Route, memory_limit: Size) -> Plan? 
   claim before StateTable<words>.reset(_, capacity) {
     last ceiling.bytes_for returned ceiling_bytes
       and ceiling_bytes + 2 * state_table.bytes_for(capacity, words) <= memory_limit
+  }
+
+  // It only gives way if one of its parts doesn't fit, or if the plain search is known to need
+  // less.
+  claim if result is none {
+    last count.of_month(memory_limit: memory_limit) returned none
+      or contenders.best<words> failed
+      or (last count.of_month returned some(counted)
+        and last ceiling.bytes_for returned ceiling_bytes
+        and (ceiling_bytes + bytes_for_two(0, words) > memory_limit
+          or ceiling_bytes > bytes_for_two(counted.largest_table, words)))
+  }
+
+  // The contenders are given all that the ceiling leaves.
+  claim before contenders.best<words>(given, _, _) {
+    last ceiling.bytes_for returned ceiling_bytes
+      and ceiling_bytes + 2 * state_table.bytes_for(given.max_capacity + 1, words) > memory_limit
   }
 
   counted = try count.of_month(month, route.days, memory_limit, (bytes, states) => {
