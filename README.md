@@ -68,7 +68,7 @@ The **plain search** does that with every state. The **quick search** gets the s
 1. **It counts** (src/count.stet). States that differ only in the minutes worked lie side by side in a row, and a key leads to a sheet of such rows (src/sheet_table.stet). One shift moves a whole row at once, in vectors and on all cores (src/links.stet, src/rows.stet).
 2. **It finds the best schedule** as the plain search does, but keeps only the histories that could still win (src/contenders.stet). A ceiling on what each could score tells which those are (src/ceiling.stet).
 
-The quick search never drops a state for want of memory. If it doesn't fit, or would need much more than the plain search, the plain one runs in its place.
+The quick search never drops a state for want of memory. If it doesn't fit, or if the count shows that the plain search would need less than the ceiling alone, the plain one runs in its place.
 
 ## Speed
 These are from a shared machine with four cores and AVX-512, where times on several cores vary twofold from run to run. `examples/large_pool.py` prints a month from a large labor pool, with 40 offers a day on five-minute marks and about a million states.
@@ -92,7 +92,7 @@ src/rules.stet says what a valid schedule is, and how many there are, in words t
 - **Merging.** The moves allow exactly the valid schedules. Two histories with the same key can be finished in exactly the same ways, and a slot only merges histories that have its key. The count's pooled totals of hours and shared rows leave the same choices too.
 - **The count.** It's exactly the number of valid schedules unless it's marked incomplete, and then it's never too high. That covers the sheets, their links, and the words that wrap and carry. Turning it into digits is left to the library.
 - **Dropped states.** If any were dropped, the output begins with neither "Optimal" nor "No valid", the count is marked `(incomplete)`, and the exit code is neither 0 nor 1. A plan is incomplete only if some were dropped.
-- **The memory limit, as it's reckoned.** No table of slots is given more than half of the limit, and the contenders' two fit beside the ceiling. States are dropped only from a table that has no room for one more. A table of sheets keeps to its half, counting the most words and the most links that it has held. A limit of 3K or more is never refused. The bytes in a slot and in a link are figures that only tests check.
+- **The memory limit, as it's reckoned.** No table of slots is given more than half of the limit, and the contenders' two fit beside the ceiling. States are dropped only from a table that has no room for one more. A table of sheets keeps to its half, counting the most words and the most links that it has held. The quick search only gives way for the reasons above, though that the contenders give up only when their table is full is just tested. A limit of 3K or more is never refused. The bytes in a slot and in a link are figures that only tests check.
 
 **Checked on every run**
 - The schedule that's unpacked from the best history is valid, and has the score that the search found. "Valid" and "Optimal" rest on these checks, since packing a history isn't proved. If one failed, the program would panic and print no schedule.

@@ -20,14 +20,8 @@ pub data Count {
   table_bytes: Int,     // for two tables of the largest size
 }
 
-// Each table may have half of the memory limit. Returns none if that isn't enough, or if
-// is_wasteful objects to the most bytes and states that a table has had so far.
-pub fn of_month(
-  month: Month,
-  days: [Moves],
-  memory_limit: Size,
-  is_wasteful: fn(Int, Size) -> Bool,
-) -> Count? {
+// Each table may have half of the memory limit. Returns none if that isn't enough.
+pub fn of_month(month: Month, days: [Moves], memory_limit: Size) -> Count? {
   proved require moves.are_of(month, days)
   claim if result is some(counted) { counted.schedules.value() == rules.schedule_count(month) }
   claim if result is some(counted) { counted.table_bytes <= memory_limit }
@@ -67,7 +61,6 @@ pub fn of_month(
 
     most_states = max(most_states, try states)
     most_bytes = max(most_bytes, Peak { words: tomorrow.used_words(), links: found.size }.bytes())
-    if is_wasteful(most_bytes, most_states) { return none }
     swap(edit today, edit tomorrow)
     swap(edit todays_peak, edit peak)
   }

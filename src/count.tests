@@ -3,7 +3,7 @@ import ./samples { even_month, long_month, plain_findings, small_month }
 const plenty = 1 << 30
 
 fn count_of(month: Month, memory_limit: Size) -> Count? {
-  of_month(month, moves.of_month(month), memory_limit, (_, _) => false)
+  of_month(month, moves.of_month(month), memory_limit)
 }
 
 test "it finds the plain search's count and largest table" (seed: u64) {
@@ -24,11 +24,4 @@ test "counts grow by a plane whenever they need one" {
   month = even_month(Limits { min_worked: 20 * 480, max_worked: 20 * 480 }, 200)
   expect count_of(month, plenty)?.schedules
     == Nat.from_u64(84_672_315).mul(Nat.from_u64(200).pow(20))
-}
-
-test "it gives up when it's told that the sheets are wasteful" {
-  month = even_month(Limits { min_worked: 20 * 480, max_worked: 20 * 480 }, 1)
-  most_states = each(11, 12)
-  counted = of_month(month, moves.of_month(month), plenty, (_, states) => states > most_states)
-  expect (counted is none) == (most_states == 11)
 }

@@ -123,7 +123,8 @@ fn search<words>(month: Month, layout: Layout, memory_limit: Size) -> Plan {
 const small_bytes = 4 << 20
 
 // Counts the schedules, and then looks for the best among the contenders. It never drops a state.
-// Returns none if it doesn't fit in the memory limit, or if the plain search would need less.
+// Returns none if it doesn't fit in the memory limit, or if the whole plain search would need less
+// than the ceiling. That can't be judged sooner, since sheets that begin nearly empty may fill up.
 fn quick_search<words>(month: Month, route: Route, memory_limit: Size) -> Plan? {
   proved require route.is_sound(), identical(route.month, month)
   claim if result is some(found) {
@@ -155,10 +156,7 @@ fn quick_search<words>(month: Month, route: Route, memory_limit: Size) -> Plan? 
       and ceiling_bytes + 2 * state_table.bytes_for(given.max_capacity + 1, words) > memory_limit
   }
 
-  counted = try count.of_month(month, route.days, memory_limit, (bytes, states) => {
-    bytes > max(small_bytes, state_table.bytes_for(states, words))
-  })
-
+  counted = try count.of_month(month, route.days, memory_limit)
   plain_bytes = bytes_for_two(counted.largest_table, words)
   ceiling_bytes = ceiling.bytes_for(month.limits, route.days)
   if ceiling_bytes > max(small_bytes, plain_bytes) { return none }

@@ -81,13 +81,13 @@ test "the quick search gives way if the contenders don't fit, though the count d
   }))
 
   month = Month { limits: Limits { min_worked: 40 * 60, max_worked: 44 * 60 }, offers }
-  counted = count.of_month(month, moves.of_month(month), plenty, (_, _) => false)
+  counted = count.of_month(month, moves.of_month(month), plenty)
   limit = Size(counted?.table_bytes else 0)
   expect quick_plan(month, plenty) is not none and quick_plan(month, limit) is none
   expect not plan(month, limit).is_complete
 }
 
-test "it also gives way if few totals of hours are possible, and those are far apart" {
+test "it also gives way if the sheets don't fit, as when the few possible totals are far apart" {
   offers = List.filled_by(31, day => List.filled_by(12, index => {
     Offer { start: index * 100, length: if day + index == 0 { 1 } else { 1440 } }
   }))
@@ -97,8 +97,10 @@ test "it also gives way if few totals of hours are possible, and those are far a
     offers,
   }
 
-  expect quick_plan(month, plenty) is none
-  expect exact_plan(month).best is not none
+  exact = exact_plan(month)
+  expect exact.best is not none and exact.table_bytes == bytes_for_two(exact.largest_table, 4)
+  expect quick_plan(month, exact.table_bytes) is none
+  expect plan(month, exact.table_bytes) == exact
 }
 
 test "no state is dropped if the sheets fit, though they were nearly empty for two weeks" {
