@@ -66,6 +66,11 @@ test "a bad shift is refused" {
   expect problem_in("shift 1 6-14 day 1\nshift 1 06:00-14:00 day 1") == :repeated
 }
 
+test "a limit after a stray carriage return isn't lost in a comment or a label" {
+  before = each("# From the agreement", "shift 1 22-6 night 3")
+  expect problem_in("{before}\rnights 0") is not none
+}
+
 test "an error's line number counts blank lines and comments" {
   expect parse("# a\n\ndays 1\n\nx") fails ParseError { line_number: 5, .. }
 }
