@@ -71,6 +71,19 @@ test "a limit after a stray carriage return isn't lost in a comment or a label" 
   expect problem_in("{before}\rnights 0") is not none
 }
 
+test "whatever ends a line, the month is read whole or refused" {
+  // These are all of Unicode's line breaks.
+  ending = each("\n", "\r\n", "\r", "\u{b}", "\u{c}", "\u{85}", "\u{2028}", "\u{2029}")
+  lines = full_example.replace("\n", "\n# A comment\n").lines()
+  at = each(1..lines.size)
+  month = parse(lines[..at].join("\n") + ending + lines[at..].join("\n")) catch e {
+    expect not ending.ends_with("\n") and e.line_number == at
+    return
+  }
+
+  expect month == parse(full_example)
+}
+
 test "an error's line number counts blank lines and comments" {
   expect parse("# a\n\ndays 1\n\nx") fails ParseError { line_number: 5, .. }
 }
