@@ -33,7 +33,7 @@ valid schedules: 7
 largest table:   4 states (needs --memory 1K)
 ```
 
-`days` comes first, and the other lines in any order. A limit that's left out doesn't apply. Hours are written as `11` or `10:30`, `#` begins a comment, and a repeated limit or offer is refused.
+`days` comes first, and the other lines in any order. A limit that's left out doesn't apply. Hours are written as `11` or `10:30`, `#` begins a comment, and a repeated limit or offer is refused. Lines end with LF or CR LF, and any other line break inside one is refused.
 
 | Line | Meaning |
 |-|-|

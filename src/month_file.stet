@@ -14,6 +14,7 @@ pub table Problem | message: LogLine {
   bad_times       | "expected times from 00:00 to 23:59, as in 22:00-06:00"
   bad_score       | "expected a whole score from -2147483648 to 2147483647"
   bad_label       | "a label can't have control characters"
+  stray_break     | "a line has to end with LF or CR LF, and this has another kind of line break"
 }
 
 pub data ParseError { line_number: Int, problem: Problem }
@@ -21,6 +22,10 @@ pub data ParseError { line_number: Int, problem: Problem }
 pub fn parse(text: Str) -> Month {
   var draft: Draft? = none
   for index, line in text.trim_prefix("\u{feff}").lines() {
+    if has_line_break(line.trim()) {
+      fail ParseError { line_number: index + 1, problem: :stray_break }
+    }
+
     words = line.cut('#').0.words().list()
     if words.is_empty() { continue }
     {
@@ -32,6 +37,12 @@ pub fn parse(text: Str) -> Month {
 
   finished = draft else fail ParseError { line_number: 1, problem: :no_month }
   Month { limits: finished.limits, offers: finished.offers.map(day => day.keys()) }
+}
+
+// An editor may show what follows one of these as a line of its own, so it mustn't be taken for
+// part of a comment or a label.
+fn has_line_break(line: Str) -> Bool {
+  line.chars.any(c => c is '\r' | '\u{b}' | '\u{c}' | '\u{85}' | '\u{2028}' | '\u{2029}')
 }
 
 // A Set keeps its offers in the order that they were listed, which decides ties.

@@ -68,7 +68,7 @@ test "a bad shift is refused" {
 
 test "a limit after a stray carriage return isn't lost in a comment or a label" {
   before = each("# From the agreement", "shift 1 22-6 night 3")
-  expect problem_in("{before}\rnights 0") is not none
+  expect problem_in("{before}\rnights 0") == :stray_break
 }
 
 test "whatever ends a line, the month is read whole or refused" {
