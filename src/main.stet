@@ -53,6 +53,9 @@ fn main() -> u8 {
       and every schedule: Schedule { not rules.obeys(month, schedule.shifts) }
   }
 
+  // The search is held to the limit that was read.
+  claim before search.plan(_, limit) { last parse_memory returned some(given) and limit == given }
+
   options = cli.read<Options>("dockplan") catch e { return cli.report(e) }
   memory_limit = parse_memory(options.memory)
     else return io.report(bad_input, "dockplan: --memory takes a size, such as 500K, 64M or 2G")

@@ -1,4 +1,5 @@
 // Writes a plan for a person to read.
+import big { Nat }
 import ./month { Month, Offer, day_minutes }
 import ./rules
 import ./schedule { Schedule }
@@ -29,12 +30,17 @@ pub spec fn says_impossible(out: [u8]) -> Bool { "No valid".bytes.is_prefix_of(o
 
 // It ends with the count, and then the line about the largest table.
 pub spec fn says_exact_count(out: [u8], plan: Plan) -> Bool {
-  ends_with(out, "\nvalid schedules: {count_text(plan)}\n{table_line(plan)}")
+  ends_with(out, "\nvalid schedules: {digits(plan.schedule_count)}\n{table_line(plan)}")
 }
 
 pub spec fn says_incomplete_count(out: [u8], plan: Plan) -> Bool {
-  ends_with(out, "\nvalid schedules: at least {count_text(plan)} (incomplete)\n{table_line(plan)}")
+  ends_with(
+    out,
+    "\nvalid schedules: at least {digits(plan.schedule_count)} (incomplete)\n{table_line(plan)}",
+  )
 }
+
+spec fn digits(count: Nat) -> Text { "{count}".with_commas() }
 
 pub spec fn is_true(out: [u8], plan: Plan, month: Month) -> Bool {
   count = plan.schedule_count.value()
@@ -62,7 +68,7 @@ pub fn text(plan: Plan) -> Text {
   var out = "{verdict(plan).heading}\n\n"
   if plan.best is some(best) { add_schedule(edit out, best) }
 
-  count = count_text(plan)
+  count = "{plan.schedule_count}".with_commas()
   if plan.is_complete {
     out.add("valid schedules: {count}\n")
   } else {
@@ -71,8 +77,6 @@ pub fn text(plan: Plan) -> Text {
 
   out + table_line(plan)
 }
-
-fn count_text(plan: Plan) -> Text { "{plan.schedule_count}".with_commas() }
 
 fn table_line(plan: Plan) -> Text {
   states = plan.largest_table.with_noun("state", "states")
