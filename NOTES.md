@@ -8,6 +8,9 @@ SPEC.md is a brief, so these were decided here. The owner may want them otherwis
 - **May a worker take two shifts in a day?** No. At most one starts on each day.
 - **Do the months before and after count?** No. The worker starts the month rested, and no rest is owed past its end.
 - **Must one pair of tables give both the schedule and the count?** No. Each is found day by day in two alternating flat hash tables, one pair after the other. A history that can't match the best score is left out of the search for the schedule, but is still counted, so that isn't a dropped state.
+- **Should a month that's far too large for the limit stop early?** No. It goes on with the states that fit, and says nothing until it ends. For a very large pool that takes many minutes, where twice the memory would take seconds. It could warn at once, or keep fewer states.
+- **May a label have a `#`?** No. It begins a comment anywhere, so `Berth #4` is shown as `Berth`, and a `Berth #5` that's otherwise the same is refused as a repeat. Comments could be limited to whole lines, or to a `#` with a space after it.
+- **Is the same shift with another score or label a second offer?** Yes, and each is counted. It could be refused as a repeat if only the score differs.
 
 ## Rules that must always hold
 1. A schedule that I'm shown has only shifts that I was offered, and obeys every limit that I gave.
