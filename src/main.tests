@@ -104,6 +104,72 @@ test "from input to output, it agrees with trying every schedule" (seed: u64) wi
   })
 }
 
+test "two berths at the same time and score are two offers, and the number is shown"
+    with scenarios {
+  with_tool(() => {
+    input = "days 1\nshift 1 06:00-14:00 day 2 Berth #4\nshift 1 06:00-14:00 day 2 Berth #5\n"
+    expect run_command("", input: input) == CommandResult {
+      stdout: """
+        Optimal schedule
+
+        day  shift        kind   score
+          1  06:00-14:00  day        2  Berth #4
+
+        score:           2
+        hours:           08:00
+        nights:          0
+        valid schedules: 3
+        largest table:   1 state (needs --memory 1K)
+
+        """,
+    }
+  })
+}
+
+test "in a label, only a # by itself begins a comment" with scenarios {
+  input = """
+    #April
+    days 5 #short
+    rest 11#law
+    shift 1 06:00-14:00 day 1 #4 crane # ask at gate #2
+    shift 2 06:00-14:00 day 2 Bay#2 4# #
+    shift 3 06:00-14:00 day 3#note Berth 9
+    shift 4 06:00-14:00 day 4 Berth # 4
+    shift 5 06:00-14:00 day 5 # no label
+
+    """
+
+  with_tool(() => {
+    expect run_command("", input: input) == CommandResult {
+      stdout: """
+        Optimal schedule
+
+        day  shift        kind   score
+          1  06:00-14:00  day        1  #4 crane
+          2  06:00-14:00  day        2  Bay#2 4#
+          3  06:00-14:00  day        3
+          4  06:00-14:00  day        4  Berth
+          5  06:00-14:00  day        5
+
+        score:           15
+        hours:           40:00
+        nights:          0
+        valid schedules: 32
+        largest table:   1 state (needs --memory 1K)
+
+        """,
+    }
+  })
+}
+
+test "a comment doesn't make a repeated offer a new one" with scenarios {
+  shift = "shift 1 06:00-14:00 day 2 Berth #4"
+  with_tool(() => {
+    expect run_command("", input: "days 1\n{shift} # first\n{shift} # second\n")
+      == refusal("line 3: this was already given")
+  })
+}
+
 test "it says so when no schedule is valid" with scenarios {
   with_tool(() => {
     expect run_command("", input: "days 1\nhours 9 10\nshift 1 6-14 day 1") == CommandResult {
