@@ -1,4 +1,5 @@
 // These tests run the real main on a simulated machine.
+import random
 import server/scenarios { CommandResult, run_command, start_command }
 import ./month { Month, Offer }
 import ./samples { all_choices, schedule_of, small_month }
@@ -167,6 +168,40 @@ test "a comment doesn't make a repeated offer a new one" with scenarios {
   with_tool(() => {
     expect run_command("", input: "days 1\n{shift} # first\n{shift} # second\n")
       == refusal("line 3: this was already given")
+  })
+}
+
+// Up to four words, about half of which have a # somewhere.
+fn draw_words(edit rng: random.Rng) -> List<Text> {
+  pieces = ["#", "#", "#", "4", "Bay", "shift", ":", "-", "\"", "\\", "/", ";", "é", "\u{a0}"]
+  var words = List.filled(rng.below(5), Text())
+  for edit word in words {
+    for _ in 0..rng.between(1, 3) { word.add(pieces[rng.below(pieces.size)]) }
+  }
+
+  words
+}
+
+test "a label is shown with every word that was written before its comment" (seed: u64)
+    with scenarios {
+  var rng = random.new(seed), input = "days 31", expected = List<Text>()
+  for day in 1..=31 {
+    label = draw_words(edit rng).filter(word => word != "#")
+    var words: List<Text> = ["shift", "{day}", "6-14", "day", "1"] + label
+    if rng.chance(0.5) { words += ["#"] + draw_words(edit rng) }
+    input.add(["\n", "\r\n", " \n", "\n\t"][rng.below(4)])
+    for index, word in words {
+      if index > 0 { input.add([" ", "\t", " \t "][rng.below(3)]) }
+      input.add(word)
+    }
+
+    expected.push("06:00-14:00  day        1  {label.join(" ")}".trim_end())
+  }
+
+  with_tool(() => {
+    run = run_command("", input: input)
+    expect run.exit_code == 0
+    for day, row in expected { expect run.stdout.lines()[3 + day][5..] == row }
   })
 }
 

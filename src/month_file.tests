@@ -66,6 +66,18 @@ test "a bad shift is refused" {
   expect problem_in("shift 1 6-14 day 1\nshift 1 06:00-14:00 day 1") == :repeated
 }
 
+fn outcome_of(line: Str) -> (Month?, Problem?) {
+  month = parse("days 2\n{line}") catch e { return (none, e.problem) }
+  (month, none)
+}
+
+test "outside a label, any # begins a comment" {
+  line = each("rest 11 ", "hours 8 16:15", "nights 1 2 3 4 5", " shift 1 22:00-06:00 night -25")
+  kept = line[..each(0..=line.size)]
+  comment = each("#", "#4", "#note a b c d e", "# note #2")
+  expect outcome_of(kept + comment) == outcome_of(kept)
+}
+
 test "a limit after a stray carriage return isn't lost in a comment or a label" {
   before = each("# From the agreement", "shift 1 22-6 night 3")
   expect problem_in("{before}\rnights 0") == :stray_break
