@@ -33,7 +33,7 @@ valid schedules: 7
 largest table:   4 states (needs --memory 1K)
 ```
 
-`days` comes first, and the other lines in any order. A limit that's left out doesn't apply. Hours are written as `11` or `10:30`, `#` begins a comment, and a repeated limit or offer is refused. Lines end with LF or CR LF, and any other line break inside one is refused.
+`days` comes first, and the other lines in any order. A limit that's left out doesn't apply. Hours are written as `11` or `10:30`, and a repeated limit or offer is refused. Lines end with LF or CR LF, and any other line break inside one is refused.
 
 | Line | Meaning |
 |-|-|
@@ -45,6 +45,8 @@ largest table:   4 states (needs --memory 1K)
 | `nights N` | The most night shifts in the month |
 | `nights-in-row N` | The most night shifts on days in a row |
 | `hours LEAST MOST` | The target for the month's total |
+
+A `#` begins a comment, as in `#note`, `rest 11#law` or a score written `2#note`. But a label begins with the first word after a shift's score, and from there on a `#` begins a comment only if it's a word by itself, with white space before it, and white space or the line's end after it. So `Berth #4`, `#4`, `Bay#2` and `4#` are shown whole, and `Berth # 4` is shown as `Berth`.
 
 A worker takes at most one shift a day, and the schedule with the highest total score wins.
 
@@ -102,6 +104,7 @@ src/rules.stet says what a valid schedule is, and how many there are, in words t
 
 **Only tested**
 - Reading the input and the size after `--memory`, printing the schedule's lines and totals, and the other exit codes. For generated months of up to a week, the input's text goes through the whole program, and the output is compared with trying every schedule.
+- A label is shown with every word before its comment. Generated labels go through the whole program.
 - Which of two schedules with the same score is chosen. The quick search chooses as the plain one does, on generated months of any length and on three large pools.
 - `largest table`, and that a table holds each state only once. The memory that's reported is enough, and any less drops states.
 - The real memory. A table of slots takes just the bytes that are reckoned for it, and the figure for a link covers the lists that it adds to. test/memory.py measures the built program's peak against `--memory`, with large sheets, with many contenders and while states are dropped.

@@ -26,7 +26,7 @@ pub fn parse(text: Str) -> Month {
       fail ParseError { line_number: index + 1, problem: :stray_break }
     }
 
-    words = line.cut('#').0.words().list()
+    words = words_before_comment(line)
     if words.is_empty() { continue }
     {
       if edit draft is some(begun) { begun.add(words) } else { draft = Draft(words) }
@@ -43,6 +43,16 @@ pub fn parse(text: Str) -> Month {
 // part of a comment or a label.
 fn has_line_break(line: Str) -> Bool {
   line.chars.any(c => c is '\r' | '\u{b}' | '\u{c}' | '\u{85}' | '\u{2028}' | '\u{2029}')
+}
+
+// In a shift's label, only a # that's a word by itself begins a comment. Anywhere else, any # does.
+fn words_before_comment(line: Str) -> List<Str> {
+  var words = line.words().list()
+  reaches_label = words is ["shift", day, times, kind, score, ..]
+    and not [day, times, kind, score].any(word => word.has('#'))
+  if not reaches_label { return line.cut('#').0.words().list() }
+  if words.find("#") is some(comment) { words.truncate(comment) }
+  words
 }
 
 // A Set keeps its offers in the order that they were listed, which decides ties.
