@@ -274,6 +274,41 @@ test "bad input is refused" with scenarios {
   })
 }
 
+test "a time without a colon isn't taken for a number of hours" with scenarios {
+  with_tool(() => {
+    expect run_command("", input: "days 1\nshift 1 0000-0015 day 2\n")
+      == refusal("line 2: expected times from 00:00 to 23:59, as in 22:00-06:00")
+    shifts = "shift 1 06:00-14:00 day 2\nshift 2 06:00-14:00 day 2\n"
+    expect run_command("", input: "days 2\nrest 0030\n{shifts}")
+      == refusal("line 2: expected hours from 0 to 744, as in `rest 11` or `rest 10:30`")
+    expect run_command("", input: "days 1\nhours 0 024:00\nshift 1 06:00-14:00 day 2\n") == refusal(
+      "line 2: expected the least and the most hours, from 0 to 744, as in `hours 150 162:30`"
+    )
+  })
+}
+
+test "hours may be padded to two digits" with scenarios {
+  input = "days 2\nrest 08\nhours 00 150:30\nshift 1 6-14 day 2\nshift 2 00-06:30 night 3\n"
+  with_tool(() => {
+    expect run_command("", input: input) == CommandResult {
+      stdout: """
+        Optimal schedule
+
+        day  shift        kind   score
+          1  06:00-14:00  day        2
+          2  00:00-06:30  night      3
+
+        score:           5
+        hours:           14:30
+        nights:          1
+        valid schedules: 4
+        largest table:   1 state (needs --memory 1K)
+
+        """,
+    }
+  })
+}
+
 test "lost output is an error" with scenarios {
   with_tool(() => {
     process = start_command("weekend")
