@@ -78,6 +78,42 @@ test "outside a label, any # begins a comment" {
   expect outcome_of(kept + comment) == outcome_of(kept)
 }
 
+// Each place where hours are written, with the most minutes that it takes and its problem.
+table Place | line: Str           | limit: Int | problem: Problem {
+  start     | "shift 1 _-0 day 1" | 1439       | :bad_times
+  end       | "shift 1 0-_ day 1" | 1439       | :bad_times
+  rest      | "rest _"            | 744 * 60   | :bad_rest
+  least     | "hours _ 744"       | 744 * 60   | :bad_hours
+  most      | "hours 0 _"         | 744 * 60   | :bad_hours
+}
+
+fn minutes_at(place: Place, month: Month) -> Int {
+  match place {
+    :start => month.offers[0][0].start
+    :end => month.offers[0][0].length % day_minutes
+    :rest => month.limits.rest
+    :least => month.limits.min_worked
+    :most => month.limits.max_worked
+  }
+}
+
+test "hours are read if they're a plain number or padded to two digits, and are otherwise refused" {
+  place = each(Place.all)
+  (suffix, minutes) = each(("", 0), (":00", 0), (":30", 30))
+  for hours in 0..2400 {
+    for width in 1..=5 {
+      digits = hours.zero_pad(width)
+      line = place.line.replace("_", digits + suffix)
+      total = hours * 60 + minutes
+      if (digits == "{hours}" or digits.size == 2) and total <= place.limit {
+        expect minutes_at(place, parse("days 1\n{line}")) == total
+      } else {
+        expect problem_in(line) == place.problem
+      }
+    }
+  }
+}
+
 test "a limit after a stray carriage return isn't lost in a comment or a label" {
   before = each("# From the agreement", "shift 1 22-6 night 3")
   expect problem_in("{before}\rnights 0") == :stray_break
