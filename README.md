@@ -33,7 +33,9 @@ valid schedules: 7
 largest table:   4 states (needs --memory 1K)
 ```
 
-`days` comes first, and the other lines in any order. A limit that's left out doesn't apply. Hours are written as `11` or `10:30`, and a repeated limit or offer is refused. Lines end with LF or CR LF, and any other line break inside one is refused.
+`days` comes first, and the other lines in any order. A limit that's left out doesn't apply. A repeated limit or offer is refused. Lines end with LF or CR LF, and any other line break inside one is refused.
+
+Hours are written as `6`, `06`, `06:00`, `150` or `150:30`. In a shift's times, `rest` and `hours`, a number of hours that has three or more digits and begins with 0 is refused, so that a time without its colon, such as `0030`, isn't taken for 30 hours.
 
 | Line | Meaning |
 |-|-|

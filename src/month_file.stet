@@ -132,6 +132,9 @@ fn parse_times(word: Str) -> (TimeOfDay, TimeOfDay)? {
 fn parse_minutes(word: Str) -> Minutes? {
   (hour_digits, rest) = word.cut(':')
   minute_digits = rest else "00"
+
+  // A word such as 0030 is a time without its colon, and doesn't mean 30 hours.
+  if hour_digits.size >= 3 and hour_digits.starts_with("0") { return none }
   hours = try u16.of(try hour_digits.parse_digits(10))
   minutes = try u8.of(try minute_digits.parse_digits(10))
   if minute_digits.size != 2 or minutes >= 60 { return none }
