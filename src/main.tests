@@ -214,6 +214,49 @@ test "it says so when no schedule is valid" with scenarios {
   })
 }
 
+const warning =
+  "dockplan: states are being dropped, so the result won't be exact; try a larger --memory\n"
+
+test "it warns that states are being dropped" with scenarios {
+  input = """
+    days 3
+    hours 10 24
+    shift 1 06:00-14:00 day 1
+    shift 1 06:00-14:01 day 2
+    shift 1 06:00-14:02 day 3
+    shift 2 06:00-14:00 day 1
+    shift 2 06:00-14:04 day 2
+    shift 2 06:00-14:08 day 3
+    shift 2 06:00-14:12 day 4
+    shift 3 06:00-14:00 day 1
+    shift 3 06:00-14:16 day 2
+    shift 3 06:00-14:32 day 3
+
+    """
+
+  with_tool(() => {
+    expect run_command("--memory 1K", input: input) == CommandResult {
+      exit_code: 3,
+      stderr: warning,
+      stdout: """
+        Best schedule found (states were dropped, so a better one may exist)
+
+        day  shift        kind   score
+          1  off
+          2  06:00-14:12  day        4
+          3  06:00-14:32  day        3
+
+        score:           7
+        hours:           16:44
+        nights:          0
+        valid schedules: at least 14 (incomplete)
+        largest table:   more than 11 states (needs more --memory)
+
+        """,
+    }
+  })
+}
+
 test "a schedule isn't called optimal if states were dropped" with scenarios {
   with_tool(() => {
     run = run_command("weekend --memory 192")
@@ -245,6 +288,7 @@ test "a month isn't called impossible if its only schedule was dropped" with sce
     expect run_command("", input: trap).stdout.contains("valid schedules: 1\n")
     expect run_command("--memory 192", input: trap) == CommandResult {
       exit_code: 3,
+      stderr: warning,
       stdout: """
         No schedule found (states were dropped, so one may exist)
 
