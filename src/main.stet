@@ -41,6 +41,15 @@ fn main() -> u8 {
 
   claim if result <= 1 { StateTable.drop_worse_half never called }
 
+  // It has warned by the time that a state is dropped. When it prints, it has warned once if the
+  // count is marked, and otherwise not at all.
+  claim before StateTable.drop_worse_half(_, _) { Log.line.calls.size == 1 }
+  claim before io.write_stdout(out) {
+    last search.plan returned plan
+      and ((report.says_exact_count(out, plan) and Log.line.calls.size == 0)
+        or (report.says_incomplete_count(out, plan) and Log.line.calls.size == 1))
+  }
+
   // What it prints is true of the month that it read, and so is the exit code.
   claim before io.write_stdout(out) {
     last month_file.parse returned month

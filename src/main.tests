@@ -257,6 +257,17 @@ test "it warns that states are being dropped" with scenarios {
   })
 }
 
+test "at any limit, it warns once if the count is marked, and otherwise says nothing" (seed: u64)
+    with scenarios {
+  input = input_for(small_month(seed))
+  with_tool(
+    () => for memory in ["192", "400", "1K", "1G"] {
+      run = run_command("--memory {memory}", input: input)
+      expect run.stderr == if run.stdout.contains("(incomplete)") { warning } else { "" }
+    }
+  )
+}
+
 test "a schedule isn't called optimal if states were dropped" with scenarios {
   with_tool(() => {
     run = run_command("weekend --memory 192")
