@@ -8,7 +8,6 @@ SPEC.md is a brief, so these were decided here. The owner may want them otherwis
 - **May a worker take two shifts in a day?** No. At most one starts on each day.
 - **Do the months before and after count?** No. The worker starts the month rested, and no rest is owed past its end.
 - **Must one pair of tables give both the schedule and the count?** No. Each is found day by day in two alternating flat hash tables, one pair after the other. A history that can't match the best score is left out of the search for the schedule, but is still counted, so that isn't a dropped state.
-- **Should a month that's far too large for the limit stop early?** No. It goes on with the states that fit, and says nothing until it ends. For a very large pool that takes many minutes, where twice the memory would take seconds. It could warn at once, or keep fewer states.
 - **Is the same shift with another score or label a second offer?** Yes, and each is counted. It could be refused as a repeat if only the score differs.
 
 ## Rules that must always hold
@@ -19,10 +18,12 @@ SPEC.md is a brief, so these were decided here. The owner may want them otherwis
 5. If any state was dropped for want of memory, the result isn't called optimal, and the count is marked incomplete.
 6. The two tables stay within my memory limit, and states are dropped only if they don't fit in it.
 7. A label is shown with every word that I wrote before its comment.
+8. A run that prints a result has warned me exactly when its count is marked incomplete, so long as standard error can be written.
 
 ## Other rules
 - A shift belongs to the day on which it starts. A day off is a day on which no shift starts, even if a night shift ends on it.
 - Shifts never overlap, even with no `rest` limit. Every day has 24 hours.
 - Of two schedules with the same score, the first day on which they differ decides: a day off wins, and then the offer that's listed first.
 - Words are separated by ASCII white space, and a label is shown with one space between them. A no-break space is part of a word, so a `#` beside one stays in the label.
+- If standard error is a pipe that's full, the warning waits for its reader, as any other message does.
 - The output is the same on any number of cores.

@@ -55,6 +55,10 @@ A worker takes at most one shift a day, and the schedule with the highest total 
 ## The memory limit
 `--memory` limits the two tables together, and is 1G by default. Beyond them, the program holds its input and up to about 15 MB, or 30 MB if very many schedules tie or the plain search runs, since the allocator then keeps some freed pages. If a day's states don't fit, the less promising ones are dropped. The schedule is still valid, but isn't called optimal, and the count is a lower bound that's marked `(incomplete)`.
 
+When the first state is dropped, this line goes to standard error at once, and the search goes on. If it can't be written, the result is still printed.
+
+    dockplan: states are being dropped, so the result won't be exact; try a larger --memory
+
 `largest table` is the number of different states on the busiest day, and the `--memory` beside it is the least that drops none.
 
 | Exit code | Meaning |
@@ -87,7 +91,7 @@ These are from a shared machine with four cores and AVX-512, where times on seve
 
 Counting depends mostly on how many different totals of hours are possible. Finding the best schedule depends on how many histories come close to it, which adds 5 to 10 ms to about one large pool in fifteen. In the last row nearly all of them tie, so the quick search only adds work.
 
-The quick search may use all of `--memory`, even where a smaller limit would give the same answer. If it doesn't fit, the plain search can take many minutes on a large pool, so try a larger limit: 200 offers a day at any minute take 2 s with 4G, and over seven minutes with 1G.
+The quick search may use all of `--memory`, even where a smaller limit would give the same answer. If it doesn't fit, the plain search can take many minutes on a large pool, so try a larger limit: 200 offers a day at any minute take 2 s with 4G. With 1G they take over seven minutes, and the warning comes after about 6 s.
 
 ## What's proved, checked and tested
 src/rules.stet says what a valid schedule is, and how many there are, in words that share nothing with the search. The claims are about the month as it was read, and about runs that finish. That a run never panics or hangs is only tested.
@@ -98,6 +102,7 @@ src/rules.stet says what a valid schedule is, and how many there are, in words t
 - **Merging.** The moves allow exactly the valid schedules. Two histories with the same key can be finished in exactly the same ways, and a slot only merges histories that have its key. The count's pooled totals of hours and shared rows leave the same choices too.
 - **The count.** It's exactly the number of valid schedules unless it's marked incomplete, and then it's never too high. That covers the sheets, their links, and the words that wrap and carry. Turning it into digits is left to the library.
 - **Dropped states.** If any were dropped, the output begins with neither "Optimal" nor "No valid", the count is marked `(incomplete)`, and the exit code is neither 0 nor 1. A plan is incomplete only if some were dropped.
+- **The warning.** One line has been sent to standard error by the time that a state is dropped. A run that prints a result has sent one line there if its count is marked `(incomplete)`, and otherwise none. The line's words are only tested.
 - **The memory limit, as it's reckoned.** No table of slots is given more than half of the limit, and the contenders' two fit beside the ceiling. A table of sheets keeps to its half, counting the most words and the most links that it has held. A limit of 3K or more is never refused. The bytes in a slot and in a link are figures that only tests check.
 - **Dropping is a last resort.** States are dropped only from a table that has no room for one more, and only after the quick search gave way. It does that only if the sheets or the ceiling don't fit, if the ceiling is larger than the plain search's tables, or if the contenders give up. That they give up only when they don't fit is just tested.
 
@@ -109,6 +114,7 @@ src/rules.stet says what a valid schedule is, and how many there are, in words t
 - A label is shown with every word before its comment. Generated labels go through the whole program.
 - Which of two schedules with the same score is chosen. The quick search chooses as the plain one does, on generated months of any length and on three large pools.
 - `largest table`, and that a table holds each state only once. The memory that's reported is enough, and any less drops states.
+- That the warning arrives while the search goes on, and that a full disk, a broken pipe or a closed standard error doesn't change the result (test/warning.py).
 - The real memory. A table of slots takes just the bytes that are reckoned for it, and the figure for a link covers the lists that it adds to. test/memory.py measures the built program's peak against `--memory`, with large sheets, with many contenders and while states are dropped.
 - For whole months, the score and the count also agree with a separate plain program and with formulas, which checks the rules themselves.
 

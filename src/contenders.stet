@@ -14,7 +14,7 @@ const no_goal = Int.min_value()
 // keeping every history would need.
 pub fn best<words>(route: Route, ceiling: Ceiling, all_states: Size) -> Ending<words> {
   proved require moves.are_of(route.month, route.days), ceiling.is_for(route.month, route.days)
-  claim StateTable.drop_worse_half.calls.size == 0
+  claim StateTable.drop_worse_half.calls.size == 0, Log.line.calls.size == 0
 
   // Whatever was left out, no valid schedule scores more.
   claim if succeeds {

@@ -68,6 +68,7 @@ pub fn plan(month: Month, memory_limit: Size) -> Plan {
   // It doesn't get out of those by refusing, or by calling a plan incomplete for no reason.
   claim if memory_limit >= 3 * 1024 { succeeds }
   claim if succeeds and not result.is_complete { StateTable.drop_worse_half.calls.size > 0 }
+  claim if succeeds { Log.line.calls.size == Int(not result.is_complete) }
 
   // The search is compiled for a few sizes of tally, so that its slots have a fixed size.
   layout = Layout(month)
@@ -93,6 +94,7 @@ fn search<words>(month: Month, layout: Layout, memory_limit: Size) -> Plan {
 
   claim if memory_limit >= 3 * 1024 { succeeds }
   claim if succeeds and not result.is_complete { StateTable.drop_worse_half.calls.size > 0 }
+  claim if succeeds { Log.line.calls.size == Int(not result.is_complete) }
 
   // No table of slots is ever given more than half of the limit.
   claim before StateTable<words>.reset(_, capacity) {
@@ -131,7 +133,7 @@ fn quick_search<words>(month: Month, route: Route, memory_limit: Size) -> Plan? 
     found.is_complete and found.is_best_of(month) and found.is_count_of(month)
   }
 
-  claim StateTable.drop_worse_half.calls.size == 0
+  claim StateTable.drop_worse_half.calls.size == 0, Log.line.calls.size == 0
 
   // The ceiling and the contenders' two tables fit in the limit together.
   claim before StateTable<words>.reset(_, capacity) {
@@ -196,6 +198,7 @@ fn plain_search<words>(month: Month, route: Route) -> Plan {
   claim if result.is_complete { result.is_best_of(month) }
   claim result.is_count_of(month)
   claim if not result.is_complete { StateTable.drop_worse_half.calls.size > 0 }
+  claim Log.line.calls.size == Int(not result.is_complete)
 
   ending = walk.run<words>(route) catch _ { panic("only a walk with a goal gives up") }
 

@@ -76,6 +76,7 @@ pub fn run<words>(route: Route) -> Ending<words> {
   }
 
   claim if fails or not result.losses.has_dropped { StateTable.drop_worse_half.calls.size == 0 }
+  claim Log.line.calls.size == Int(succeeds and result.losses.has_dropped)
   claim before StateTable<words>.reset(_, capacity) { capacity <= max(route.max_capacity, 1) }
   claim before StateTable<words>.drop_worse_half(states, _) { states.size == route.max_capacity }
 
@@ -369,9 +370,17 @@ fn Walker.add_batch<words>(
 fn Walker.drop_states<words>(edit self, edit states: StateTable<words>, month: Month, day: Days) {
   claim @losses.has_dropped,
     @losses.includes(old @losses),
-    StateTable.drop_worse_half.calls.size == 1
+    StateTable.drop_worse_half.calls.size == 1,
+    Log.line.calls.size == Int(not old @losses.has_dropped)
   claim every future: Future {
     schedules(future, states.slots) <= schedules(future, old states.slots)
+  }
+
+  // The rest of the walk may take minutes, so the user is told now. A failed write is ignored.
+  if not @losses.has_dropped {
+    Log.line(
+      "dockplan: states are being dropped, so the result won't be exact; try a larger --memory"
+    )
   }
 
   outlook = @outlook.take() else Outlook(month)

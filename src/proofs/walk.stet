@@ -44,10 +44,11 @@ spec fn Losses.only_refuses_more(self, earlier: Losses) -> Bool {
 }
 
 // They have a drop just if they had one before this call, or it has made one. That's only in a walk
-// with no goal.
+// with no goal. This call has warned just if it made the first.
 spec fn Losses.tell_of_drops(self, route: Route, earlier: Losses) -> Bool {
   (route.goal is none or not @has_dropped)
     and @has_dropped == (earlier.has_dropped or StateTable.drop_worse_half.calls.size > 0)
+    and Log.line.calls.size == Int(@has_dropped and not earlier.has_dropped)
 }
 
 // They're among the day's shifts, and a valid schedule that takes another is among the losses.
