@@ -364,6 +364,21 @@ test "hours may be padded to two digits" with scenarios {
   })
 }
 
+test "it prints its help" with scenarios {
+  with_tool(() => {
+    expect run_command(each("--help", "-h")) == CommandResult {
+      stdout: """
+        usage: dockplan [options] [FILE]
+        Finds a dockworker's best shift pattern among a month of offers.
+          FILE           the month to plan, or else standard input
+          --memory SIZE  the most that the two tables may take, such as 64M (1G by default)
+          -h, --help
+
+        """,
+    }
+  })
+}
+
 test "lost output is an error" with scenarios {
   with_tool(() => {
     process = start_command("weekend")

@@ -28,3 +28,10 @@ expect_text err 'no such file or folder'
 
 expect_exit 0 "$PROGRAM" --help
 expect_text out usage
+
+to_full_disk() { "$@" > /dev/full; }
+
+for option in --help -h; do
+  expect_exit 4 to_full_disk "$PROGRAM" "$option"
+  expect_text err 'dockplan: output was lost: "standard output": the disk is full'
+done
