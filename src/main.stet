@@ -62,6 +62,11 @@ fn main() -> u8 {
       and every schedule: Schedule { not rules.obeys(month, schedule.shifts) }
   }
 
+  // Any output that's lost gives exit code 4. The library can't see to that, so it prints nothing.
+  claim (result == output_lost) == (io.write_stdout failed)
+  claim before cli.read<Options>(prints_help: prints_help) { not prints_help }
+  claim before cli.report(error) { error.reason is not :help }
+
   // The search is held to the limit that was read.
   claim before search.plan(_, limit) { last parse_memory returned some(given) and limit == given }
 

@@ -381,8 +381,9 @@ test "it prints its help" with scenarios {
 
 test "lost output is an error" with scenarios {
   with_tool(() => {
-    process = start_command("weekend")
+    process = start_command(each("weekend", "weekend --memory 192", "--help", "-h", "weekend -h"))
     process.close_output()
     expect process.wait_for_exit(1m) == 4
+    expect process.stderr().contains("dockplan: output was lost: ")
   })
 }
