@@ -67,7 +67,7 @@ When the first state is dropped, this line goes to standard error at once, and t
 | 1 | No valid schedule exists |
 | 2 | The input or an option is wrong |
 | 3 | States were dropped, whether or not a schedule was found |
-| 4 | The output couldn't be written |
+| 4 | The output, or the help, couldn't be written |
 
 ## How it works
 What still matters about a history is packed into one 64-bit key (src/state.stet): when the worker may next start, the minutes worked, and the nights and days in a row that are left. Allowances that the rest of the month couldn't use are forgotten, so that more histories merge (src/moves.stet). Each slot of a flat table holds a key, its best history and its count (src/state_table.stet, src/tally.stet). Each day's table fills the other, and then they change places (src/walk.stet).
@@ -103,6 +103,7 @@ src/rules.stet says what a valid schedule is, and how many there are, in words t
 - **The count.** It's exactly the number of valid schedules unless it's marked incomplete, and then it's never too high. That covers the sheets, their links, and the words that wrap and carry. Turning it into digits is left to the library.
 - **Dropped states.** If any were dropped, the output begins with neither "Optimal" nor "No valid", the count is marked `(incomplete)`, and the exit code is neither 0 nor 1. A plan is incomplete only if some were dropped.
 - **The warning.** One line has been sent to standard error by the time that a state is dropped. A run that prints a result has sent one line there if its count is marked `(incomplete)`, and otherwise none. The line's words are only tested.
+- **Lost output.** The exit code is 4 just when writing the result or the help failed.
 - **The memory limit, as it's reckoned.** No table of slots is given more than half of the limit, and the contenders' two fit beside the ceiling. A table of sheets keeps to its half, counting the most words and the most links that it has held. A limit of 3K or more is never refused. The bytes in a slot and in a link are figures that only tests check.
 - **Dropping is a last resort.** States are dropped only from a table that has no room for one more, and only after the quick search gave way. It does that only if the sheets or the ceiling don't fit, if the ceiling is larger than the plain search's tables, or if the contenders give up. That they give up only when they don't fit is just tested.
 

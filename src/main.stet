@@ -26,6 +26,10 @@ const output_lost: u8 = 4
 
 fn parse_memory(text: Str) -> Size? { Size.of(try SizeBase.binary.parse_size(text)) }
 
+spec fn asked_for_help() -> Bool {
+  any cli.read<Options> failed stop { stop.reason is :help }
+}
+
 fn main() -> u8 {
   // Apart from --help, it prints only the report. If any state was dropped, neither that nor the
   // exit code promises anything, and the count is marked.
@@ -45,16 +49,22 @@ fn main() -> u8 {
   // count is marked, and otherwise not at all.
   claim before StateTable.drop_worse_half(_, _) { Log.line.calls.size == 1 }
   claim before io.write_stdout(out) {
-    last search.plan returned plan
-      and ((report.says_exact_count(out, plan) and Log.line.calls.size == 0)
-        or (report.says_incomplete_count(out, plan) and Log.line.calls.size == 1))
+    if not asked_for_help() {
+      last search.plan returned plan
+        and ((report.says_exact_count(out, plan) and Log.line.calls.size == 0)
+          or (report.says_incomplete_count(out, plan) and Log.line.calls.size == 1))
+    }
   }
 
   // What it prints is true of the month that it read, and so is the exit code.
   claim before io.write_stdout(out) {
-    last month_file.parse returned month
-      and last search.plan returned plan
-      and report.is_true(out, plan, month)
+    if asked_for_help() {
+      search.plan never called
+    } else {
+      last month_file.parse returned month
+        and last search.plan returned plan
+        and report.is_true(out, plan, month)
+    }
   }
 
   claim if result == 1 {
@@ -70,7 +80,11 @@ fn main() -> u8 {
   // The search is held to the limit that was read.
   claim before search.plan(_, limit) { last parse_memory returned some(given) and limit == given }
 
-  options = cli.read<Options>("dockplan") catch e { return cli.report(e) }
+  options = cli.read<Options>("dockplan", prints_help: false) catch e {
+    if e.reason is not :help { return cli.report(e) }
+    return print(e.help.map(line => "{line}\n").join(""), 0)
+  }
+
   memory_limit = parse_memory(options.memory)
     else return io.report(bad_input, "dockplan: --memory takes a size, such as 500K, 64M or 2G")
 
@@ -89,9 +103,14 @@ fn main() -> u8 {
     return io.report(bad_input, "dockplan: --memory has to be at least {e.least_bytes} bytes")
   }
 
-  io.write_stdout(report.text(plan)) catch e {
+  print(report.text(plan), report.verdict(plan).exit_code)
+}
+
+// Returns the exit code that it's given, unless the output is lost.
+fn print(output: Str, exit_code: u8) -> u8 {
+  io.write_stdout(output) catch e {
     return io.report(output_lost, "dockplan: output was lost: {e}")
   }
 
-  report.verdict(plan).exit_code
+  exit_code
 }
