@@ -1,14 +1,7 @@
 # Notes
 
 ## Open questions
-SPEC.md is a brief, so these were decided here. The owner may want them otherwise.
-- **What makes a schedule "preferred"?** The worker gives each offer a score, and the highest total wins.
-- **Are target hours a limit or a wish?** A limit: a range that the month's total has to fall in.
-- **What is a night shift?** One that the pool marks as `night`. The clock isn't consulted, since ports define nights differently.
-- **May a worker take two shifts in a day?** No. At most one starts on each day.
-- **Do the months before and after count?** No. The worker starts the month rested, and no rest is owed past its end.
-- **Must one pair of tables give both the schedule and the count?** No. Each is found day by day in two alternating flat hash tables, one pair after the other. A history that can't match the best score is left out of the search for the schedule, but is still counted, so that isn't a dropped state.
-- **Is the same shift with another score or label a second offer?** Yes, and each is counted. It could be refused as a repeat if only the score differs.
+None.
 
 ## Rules that must always hold
 1. A schedule that I'm shown has only shifts that I was offered, and obeys every limit that I gave.
@@ -21,6 +14,11 @@ SPEC.md is a brief, so these were decided here. The owner may want them otherwis
 8. A run that prints a result has warned me exactly when its count is marked incomplete, so long as standard error can be written.
 
 ## Other rules
+- Target hours are a limit and not a wish: the month's total has to fall in the range.
+- A night shift is one that the pool marks as `night`. The clock isn't consulted, since ports define nights differently.
+- For now a month stands alone. The worker starts it rested, and no rest is owed past its end.
+- The same shift with another score or label is a second offer, and each is counted.
+- The schedule and the count may each have their own pair of tables. A history that can't match the best score is left out of the search for the schedule, but is still counted, so that isn't a dropped state.
 - A shift belongs to the day on which it starts. A day off is a day on which no shift starts, even if a night shift ends on it.
 - Shifts never overlap, even with no `rest` limit. Every day has 24 hours.
 - Of two schedules with the same score, the first day on which they differ decides: a day off wins, and then the offer that's listed first.
