@@ -47,11 +47,14 @@ fn has_line_break(line: Str) -> Bool {
 
 // In a shift's label, only a # that's a word by itself begins a comment. Anywhere else, any # does.
 fn words_before_comment(line: Str) -> List<Str> {
-  var words = line.words().list()
-  reaches_label = words is ["shift", day, times, kind, score, ..]
-    and not [day, times, kind, score].any(word => word.has('#'))
-  if not reaches_label { return line.cut('#').0.words().list() }
-  if words.find("#") is some(comment) { words.truncate(comment) }
+  var words = List<Str>()
+  for word in line.words() {
+    if word == "#" { break }
+    is_in_label = words is ["shift", _day, _times, _kind, _score, ..]
+    if not is_in_label and word.has('#') { return line.cut('#').0.words().list() }
+    words.push(word)
+  }
+
   words
 }
 
