@@ -47,6 +47,7 @@ fn main() -> u8 {
 
   // It has warned by the time that a state is dropped. When it prints, it has warned once if the
   // count is marked, and otherwise not at all.
+  claim never uses Log except [Log.line]
   claim before StateTable.drop_worse_half(_, _) { Log.line.calls.size == 1 }
   claim before io.write_stdout(out) {
     if not asked_for_help() {
