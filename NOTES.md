@@ -4,7 +4,7 @@
 None.
 
 ## Rules that must always hold
-1. A schedule that I'm shown has only shifts that I was offered, and obeys every limit that I gave.
+1. A schedule that I'm shown has only shifts that I was offered or have booked, and obeys every limit that I gave.
 2. Two histories are merged only if they leave me exactly the same choices.
 3. If a schedule is called optimal, no valid one scores more. If I'm told that there's none, there's none.
 4. A count that isn't marked incomplete is exact, however large. One that is marked is never too high.
@@ -12,11 +12,17 @@ None.
 6. The two tables stay within my memory limit, and states are dropped only if they don't fit in it.
 7. A label is shown with every word that I wrote before its comment.
 8. A run that prints a result has warned me exactly when its count is marked incomplete, so long as standard error can be written.
+9. Every schedule that's shown or counted has all my bookings, and otherwise only offers that are still open.
+10. No shift that I'm shown breaks a limit once last month's shifts are taken into account.
+11. If I'm told that a booking breaks a limit, no valid schedule exists.
 
 ## Other rules
 - Target hours are a limit and not a wish: the month's total has to fall in the range.
 - A night shift is one that the pool marks as `night`. The clock isn't consulted, since ports define nights differently.
-- For now a month stands alone. The worker starts it rested, and no rest is owed past its end.
+- Nothing is known of the days before last month, so a run or a rest never reaches back to them.
+- `worked 4 off` is refused, so the rows of last month's days off are left out when its plan is pasted.
+- Of several wrong lines, the first is named. But if `last-month` is missing, or comes after a `worked` line whose day it doesn't have, that's only found once the other lines have been read.
+- A `--memory` that's too small for any table is refused even if a booking breaks a limit.
 - The same shift with another score or label is a second offer, and each is counted.
 - The schedule and the count may each have their own pair of tables. A history that can't match the best score is left out of the search for the schedule, but is still counted, so that isn't a dropped state.
 - A shift belongs to the day on which it starts. A day off is a day on which no shift starts, even if a night shift ends on it.
