@@ -35,14 +35,14 @@ data Room { days_in_row: Days, nights_in_row: Days, nights: Days }
 data Allowances { most: Room, cost: Room }
   where cost.days_in_row <= 1 and cost.nights_in_row <= 1 and cost.nights <= 1
 
-fn Allowances.new(limits: Limits, days: Size) -> Allowances {
-  claim result.most == room_in(moves.first_state(limits), result.cost)
+fn Allowances.new(limits: Limits, first: State, days: Size) -> Allowances {
+  claim result.most == room_in(moves.rested_state(limits), result.cost)
 
-  days_in_row = Int(limits.days_in_row < days)
+  days_in_row = Int(first.days_in_row_left < days)
   nights = Int(limits.nights < days)
-  nights_in_row = Int(limits.nights_in_row < min(min(limits.days_in_row, limits.nights), days))
+  nights_in_row = Int(first.nights_in_row_left < min(min(limits.days_in_row, limits.nights), days))
   cost = Room { days_in_row, nights_in_row, nights }
-  Allowances { most: room_in(moves.first_state(limits), cost), cost }
+  Allowances { most: room_in(moves.rested_state(limits), cost), cost }
 }
 
 inline fn room_in(state: State, cost: Room) -> Room {
@@ -80,11 +80,29 @@ inline fn Allowances.index(self, room: Room) -> Int {
 
 inline fn Allowances.block_size(self) -> Size { @index(@most) + 1 }
 
+// The room that last month leaves, and where the first shift is looked for, as after a job.
+data Opening { room: Room, same_run: Size, after_break: Size }
+
+fn Opening.new(first: State, cost: Room, jobs: [Job], days_off: Days) -> Opening {
+  ready = first_from(jobs, first.ready)
+  Opening {
+    room: room_in(first, cost),
+    same_run: if jobs.get(ready)?.day() == 0 { ready } else { jobs.size },
+    after_break: max(ready, first_from(jobs, first_break_ends(first, days_off))),
+  }
+}
+
+// If the month begins with a day off.
+fn first_break_ends(first: State, days_off: Days) -> Int {
+  if first.owes_break { max(days_off, 1) * day_minutes } else { day_minutes }
+}
+
 pub type Ceiling {
   limits: Limits,
   allowances: Allowances,
   jobs: List<Job>,
   places: List<List<Size>>,  // of each day's offers
+  opening: Opening,
   price: Price = free,
   blocks: List<Size>,  // where each place's gains begin
   gains: List<Int>,
@@ -99,8 +117,9 @@ pub spec fn Ceiling.is_for(self, month: Month, days: [Moves]) -> Bool {
 }
 
 // The most memory that a month's gains take.
-pub fn bytes_for(limits: Limits, days: [Moves]) -> Int {
-  (days.sum(moves => moves.shifts.size) + 1) * 8 * Allowances(limits, days.size).block_size()
+pub fn bytes_for(month: Month, days: [Moves]) -> Int {
+  allowances = Allowances(month.limits, moves.first_state(month), days.size)
+  (days.sum(day => day.shifts.size) + 1) * 8 * allowances.block_size()
 }
 
 pub fn Ceiling.new(month: Month, days: [Moves]) -> Ceiling {
@@ -111,12 +130,15 @@ pub fn Ceiling.new(month: Month, days: [Moves]) -> Ceiling {
   proof shifts_are_in_their_days(month, days)
   (unlinked, places) = list_jobs(days)
   jobs = link_jobs(unlinked, limits.days_off)
+  first = moves.first_state(month)
+  allowances = Allowances(limits, first, days.size)
   var ceiling = Ceiling {
     limits,
-    allowances: Allowances(limits, days.size),
+    allowances,
+    opening: Opening(first, allowances.cost, jobs, limits.days_off),
     blocks: List.filled(jobs.size + 1, 0),
     regrets: List.filled(jobs.size, 0),
-    gains: List.filled(bytes_for(limits, days) / 8, 0),
+    gains: List.filled(bytes_for(month, days) / 8, 0),
     jobs,
     places,
     month: proof_only(month),
@@ -214,7 +236,7 @@ pub fn Ceiling.parts_per_point(self) -> Int {
 }
 
 // No valid schedule scores more.
-pub fn Ceiling.of_month(self) -> Int { @total(0, 0, @fresh_gain(0, @allowances.most)) }
+pub fn Ceiling.of_month(self) -> Int { @total(0, 0, @opening_gain()) }
 
 pub spec fn Ceiling.is_above(self, reach: Int, pattern: Pattern) -> Bool {
   reach >= pattern.score() * @parts_per_point()
@@ -231,7 +253,7 @@ pub spec fn Ceiling.leads_to(
 ) -> Bool {
   pattern.is_valid(@month)
     and pattern.choices.get(day) == choice
-    and state_after(@month.limits, @days, pattern.choices, day + 1) == state
+    and state_after(@month, @days, pattern.choices, day + 1) == state
     and rules.score(pattern.shifts, day + 1) <= score
 }
 
@@ -255,7 +277,7 @@ pub inline fn Ceiling.after(self, day: Size, choice: Size, state: State, score: 
     }
   } by {
     if choice == 0 {
-      fresh_gain_is_enough(self, pattern, day + 1, state, first_from(@jobs, state.ready), -1)
+      fresh_gain_is_enough(self, pattern, day + 1, state, first_from(@jobs, state.ready))
     } else {
       gain_after_covers(self, pattern, day, state, gain)
     }
@@ -274,14 +296,13 @@ pub fn Ceiling.with_offer(self, day: Size, index: Size) -> Int {
     }
   }
 
-  spec gain = gain_at(@gains, (@blocks.first() else 0) + @allowances.most.nights)
+  spec gain = @exact_opening_gain()
   prove every pattern: Pattern {
     if @is_sound() and pattern.is_valid(@month) {
       @is_above(@exact_total(0, 0, gain - @regret_on(pattern, day)), pattern)
     }
   } by {
-    first = moves.first_state(@limits)
-    fresh_gain_is_enough(self, pattern, 0, first, 0, day)
+    opening_gain_is_enough(self, pattern, day)
   }
 
   @of_month() - @regrets[@places[day][index]]
@@ -292,13 +313,18 @@ inline fn Ceiling.total(self, score: Int, worked: Minutes, gain: Int) -> Int {
   @price.gain(score, worked - target) + gain
 }
 
+inline fn Ceiling.opening_gain(self) -> Int {
+  room = @opening.room
+  max(@gains[@run_gain_at(@opening.same_run, room)], @fresh_gain(@opening.after_break, room))
+}
+
 inline fn Ceiling.gain_after(self, job: Job, room: Room) -> Int {
-  max(@gains[@run_gain_at(job, room)], @fresh_gain(job.after_break, room))
+  max(@gains[@run_gain_at(job.same_run, room)], @fresh_gain(job.after_break, room))
 }
 
 // The first block is all zeros, and belongs to the end of the list.
-inline fn Ceiling.run_gain_at(self, job: Job, room: Room) -> Int {
-  if room.days_in_row == 0 { 0 } else { @blocks[job.same_run] + @allowances.index(room) }
+inline fn Ceiling.run_gain_at(self, place: Size, room: Room) -> Int {
+  if room.days_in_row == 0 { 0 } else { @blocks[place] + @allowances.index(room) }
 }
 
 inline fn Ceiling.fresh_gain(self, place: Size, room: Room) -> Int {
@@ -435,7 +461,7 @@ simd fn Ceiling.fill_block(edit self, block: Size, place: Size) {
 
       room = Room { days_in_row, nights_in_row, nights: least_nights }
       next = allowances.after(room, job) else continue
-      (to, in_run) = (allowances.index(room), @run_gain_at(job, next))
+      (to, in_run) = (allowances.index(room), @run_gain_at(job.same_run, next))
       fresh = @blocks[job.after_break] + next.nights
       spec earlier = @gains
       @gains.edit_split(block, (edit later, edit own) => {
@@ -490,8 +516,8 @@ inline fn Ceiling.start_runs(edit self, block: Size, place: Size) {
 // Goes through the jobs in order, and takes each that leaves just the gain that's still to be had.
 fn Ceiling.best_totals(self) -> Totals {
   most = @allowances.most
-  var totals = Totals {}, room = most, left = @fresh_gain(0, most)
-  var same_run = @jobs.size, after_break = 0
+  var totals = Totals {}, room = @opening.room, left = @opening_gain()
+  var same_run = @opening.same_run, after_break = @opening.after_break
   for place, job in @jobs {
     if place >= after_break {
       room = Room { ..most, nights: room.nights }

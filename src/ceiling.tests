@@ -1,8 +1,8 @@
 import ./samples { all_choices, long_month, plain_findings, schedule_of, small_month, try_choice }
 
 // Follows the choices of a valid schedule, and returns the lowest ceiling on the way.
-fn lowest_ceiling(ceiling: Ceiling, days: [Moves], choices: [Int]) -> Int {
-  var state = moves.first_state(ceiling.limits), score = 0, lowest = ceiling.of_month()
+fn lowest_ceiling(ceiling: Ceiling, month: Month, days: [Moves], choices: [Int]) -> Int {
+  var state = moves.first_state(month), score = 0, lowest = ceiling.of_month()
   for day, wanted in choices {
     state = try_choice(days[day], state, wanted) else panic("the schedule is valid")
     score += days[day].shifts.get(wanted - 1)?.score else 0
@@ -22,7 +22,7 @@ test "no valid schedule beats the ceiling of any history that it begins with" (s
   for choices in all_choices(month.offers) {
     schedule = schedule_of(month, choices)
     if schedule.is_valid(month) {
-      expect schedule.score() <= lowest_ceiling(ceiling, days, choices)
+      expect schedule.score() <= lowest_ceiling(ceiling, month, days, choices)
     }
   }
 }
@@ -31,7 +31,8 @@ test "the best schedule of a long month doesn't either" (seed: u64) {
   month = long_month(seed)
   days = moves.of_month(month)
   choices = plain_findings(month).choices else return
-  expect schedule_of(month, choices).score() <= lowest_ceiling(Ceiling(month, days), days, choices)
+  expect schedule_of(month, choices).score()
+    <= lowest_ceiling(Ceiling(month, days), month, days, choices)
 }
 
 test "it's the best score, if there's no target" (seed: u64) {

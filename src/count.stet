@@ -7,12 +7,13 @@ import parallel
 import ./endings
 import ./lanes { Stage }
 import ./links { Day, Link, link_bytes }
-import ./month { Limits, Month, month_minutes }
+import ./month { Month, day_minutes, month_minutes }
 import ./moves { Moves }
 import ./parcels { Parcel, Target, arrivals }
 import ./rows { Row, Shape, Span, Term }
 import ./rules
 import ./sheet_table { SheetTable, between, has_margin, row_in }
+import ./state { State }
 
 pub data Count {
   schedules: Nat,
@@ -39,7 +40,7 @@ pub fn of_month(month: Month, days: [Moves], memory_limit: Size) -> Count? {
   }
 
   step = links.step_minutes(days)
-  var today = first_table(month.limits), tomorrow = sheet_table.new(), found = List<Link>()
+  var today = first_table(month), tomorrow = sheet_table.new(), found = List<Link>()
   var most_states = 1, most_bytes = 0, todays_peak = Peak {}, peak = Peak {}
   max_bytes = memory_limit / 2
   proof first_table_has_every_schedule(Stage { month, days, step, day: 0 }, today)
@@ -114,11 +115,14 @@ fn try_day(
   states
 }
 
-fn first_table(limits: Limits) -> SheetTable {
-  claim result.is_filled(), has_one_history(result, limits)
+fn first_table(month: Month) -> SheetTable {
+  claim result.is_filled(), has_one_history(result, moves.first_state(month))
 
+  // As on any other day, a wait is only in the key if a day off doesn't end it.
+  state = moves.first_state(month)
+  key = State { ..state, ready: if state.ready < day_minutes { 0 } else { state.ready } }.key()
   var first = sheet_table.new()
-  _ = first.row_for(first.cover(moves.first_state(limits).key(), Span { low: 0, high: 1 }), 0)
+  _ = first.row_for(first.cover(key, Span { low: 0, high: 1 }), state.ready)
   words = first.lay_out(1)
   first.reserve(words, words)
   first.words[first.starts[0]] = 1

@@ -1,3 +1,4 @@
+import ./month { Limits }
 import ./samples { even_month, long_month, plain_findings, small_month }
 
 const plenty = 1 << 30

@@ -46,8 +46,7 @@ pub proof fn key_has_its_endings(future: Future, state: State) {
 // The first state has an ending for each valid schedule.
 pub proof fn are_the_schedules(month: Month, days: [Moves]) {
   require moves.are_of(month, days)
-  claim Future { days, day: 0 }.endings(moves.first_state(month.limits))
-    == rules.schedule_count(month)
+  claim Future { days, day: 0 }.endings(moves.first_state(month)) == rules.schedule_count(month)
 
   agree(month, days, [])
 }
@@ -61,7 +60,7 @@ proof fn agree(month: Month, days: [Moves], begun: [Int]) {
   require moves.are_of(month, days), are_offered(month, begun)
   decreases (month.offers.size - begun.size, 1, 0)
 
-  spec state = state_after(month.limits, days, begun, begun.size)
+  spec state = state_after(month, days, begun, begun.size)
   claim rules.valid_endings(month, begun)
     == if state is some(from) { Future { days, day: begun.size }.endings(from) } else { 0 }
 
@@ -77,7 +76,7 @@ proof fn agree_below(month: Month, days: [Moves], begun: [Int], choice: Int) {
   require choice <= month.offers[begun.size].size + 1
   decreases (month.offers.size - begun.size, 0, choice)
 
-  spec state = state_after(month.limits, days, begun, begun.size)
+  spec state = state_after(month, days, begun, begun.size)
   claim rules.valid_endings_below(month, begun, choice)
     == if state is some(from) {
       Future { days, day: begun.size }.endings_below(from, choice)

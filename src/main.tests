@@ -1,7 +1,7 @@
 // These tests run the real main on a simulated machine.
 import random
 import server/scenarios { CommandResult, run_command, start_command }
-import ./month { Month, Offer }
+import ./month { Month, Offer, max_days }
 import ./samples { all_choices, schedule_of, small_month }
 
 const long_weekend = """
@@ -62,16 +62,22 @@ fn input_for(month: Month) -> Text {
   var input = """
     days {month.offers.size}
     rest {clock(limits.rest)}
-    days-in-row {limits.days_in_row}
     days-off {limits.days_off}
     nights {limits.nights}
-    nights-in-row {limits.nights_in_row}
     hours {clock(limits.min_worked)} {clock(limits.max_worked)}
     """
 
+  if limits.days_in_row <= max_days { input.add("\ndays-in-row {limits.days_in_row}") }
+  if limits.nights_in_row <= max_days { input.add("\nnights-in-row {limits.nights_in_row}") }
   for day, offers in month.offers {
     for offer in offers { input.add("\nshift {day + 1} {words_of(offer)}") }
   }
+
+  for day, shift in month.last_month {
+    if shift is some(offer) { input.add("\nworked {day + 1} {words_of(offer)}") }
+  }
+
+  if not month.last_month.is_empty() { input.add("\nlast-month {month.last_month.size}") }
 
   input
 }
@@ -385,5 +391,115 @@ test "lost output is an error" with scenarios {
     process.close_output()
     expect process.wait_for_exit(1m) == 4
     expect process.stderr().contains("dockplan: output was lost: ")
+  })
+}
+
+test "rest is owed from last month's shifts, which add to no total" with scenarios {
+  input = """
+    days 2
+    rest 11
+    nights 1
+    hours 8 16
+    last-month 31
+    worked 31  22:00-06:00  night      9  Reefer yard
+    shift 1 16:59-23:59 day 9 Lashing
+    shift 1 17:00-01:00 day 3 Berth 4
+    shift 2 22:00-06:00 night 4 Reefer yard
+    """
+
+  with_tool(() => {
+    expect run_command("", input: input) == CommandResult {
+      stdout: """
+        Optimal schedule
+
+        day  shift        kind   score
+          1  17:00-01:00  day        3  Berth 4
+          2  22:00-06:00  night      4  Reefer yard
+
+        score:           7
+        hours:           16:00
+        nights:          1
+        valid schedules: 3
+        largest table:   2 states (needs --memory 1K)
+
+        """,
+    }
+  })
+}
+
+test "after too long a run last month, the worker just needs a break" with scenarios {
+  input = """
+    days 3
+    days-in-row 2
+    days-off 2
+    worked 30 06:00-14:00 day
+    worked 29 06:00-14:00 day
+    worked 28 06:00-14:00 day
+    worked 26 06:00-14:00 day
+    last-month 30
+    shift 1 06:00-14:00 day 9
+    shift 2 06:00-14:00 day 8
+    shift 3 06:00-14:00 day 1
+    """
+
+  with_tool(() => {
+    expect run_command("", input: input) == CommandResult {
+      stdout: """
+        Optimal schedule
+
+        day  shift        kind   score
+          1  off
+          2  off
+          3  06:00-14:00  day        1
+
+        score:           1
+        hours:           08:00
+        nights:          0
+        valid schedules: 2
+        largest table:   1 state (needs --memory 1K)
+
+        """,
+    }
+  })
+}
+
+test "runs go on from last month, and no shift overlaps its last" with scenarios {
+  input = """
+    days 2
+    nights-in-row 2
+    days-in-row 3
+    last-month 28
+    worked 27 22:00-06:00 night
+    worked 28 22:00-06:00 night
+    shift 1 22:00-06:00 night 9
+    shift 1 05:00-13:00 day 8
+    shift 1 06:00-14:00 day 5
+    shift 2 22:00-06:00 night 4
+    """
+
+  with_tool(() => {
+    expect run_command("", input: input) == CommandResult {
+      stdout: """
+        Optimal schedule
+
+        day  shift        kind   score
+          1  06:00-14:00  day        5
+          2  off
+
+        score:           5
+        hours:           08:00
+        nights:          0
+        valid schedules: 3
+        largest table:   2 states (needs --memory 1K)
+
+        """,
+    }
+  })
+}
+
+test "a day that last month didn't have is refused" with scenarios {
+  input = "days 2\nworked 31 22:00-06:00 night\nlast-month 30\nshift 1 06:00-14:00 day 1\n"
+  with_tool(() => {
+    expect run_command("", input: input) == refusal("line 2: that day isn't in last month")
   })
 }

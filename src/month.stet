@@ -1,10 +1,12 @@
 // A month of offered shifts, and the limits on the worker who chooses among them.
 
 pub const max_days = 31
+pub const longest_run = 2 * max_days  // through last month and this one
 pub const day_minutes = 24 * 60
 pub const month_minutes = max_days * day_minutes
 
 pub type Days = Int where 0 <= it <= max_days
+pub type RunDays = Int where 0 <= it <= longest_run
 pub type Minutes = Int where 0 <= it <= month_minutes
 pub type TimeOfDay = Int where 0 <= it < day_minutes
 pub type ShiftLength = Int where 1 <= it <= day_minutes
@@ -20,13 +22,17 @@ pub data Offer {
 // Each default is a value that rules nothing out.
 pub data Limits {
   rest: Minutes = 0,  // from the end of a shift to the start of the next
-  days_in_row: Days = max_days,
+  days_in_row: RunDays = longest_run,
   days_off: Days = 1,  // the shortest break between two runs of working days
   nights: Days = max_days,
-  nights_in_row: Days = max_days,
+  nights_in_row: RunDays = longest_run,
   min_worked: Minutes = 0,
   max_worked: Minutes = month_minutes,
 }
 
-// offers[day] has the shifts that start on that day. Days count from 0.
-pub data Month { limits: Limits, offers: List<List<Offer>> } where 1 <= offers.size <= max_days
+// Days count from 0.
+pub data Month {
+  limits: Limits,
+  offers: List<List<Offer>>,      // the shifts that start on each day
+  last_month: List<Offer?> = [],  // the shift that was worked on each of its days
+} where 1 <= offers.size <= max_days and last_month.size <= max_days

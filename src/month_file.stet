@@ -1,9 +1,9 @@
 // Reads a month from the text format that README.md describes.
-import ./month { Days, Limits, Minutes, Month, Offer, TimeOfDay, day_minutes }
+import ./month { Days, Limits, Minutes, Month, Offer, TimeOfDay, day_minutes, max_days }
 
 pub table Problem | message: LogLine {
   no_month        | "a month has to begin with `days N`, where N is from 1 to 31"
-  unknown_word    | "expected shift, rest, days-in-row, days-off, nights, nights-in-row or hours"
+  unknown_word    | "expected shift, rest, days-in-row, days-off, nights, nights-in-row, hours, last-month or worked"
   repeated        | "this was already given"
   bad_count       | "expected one number from 0 to 31"
   bad_rest        | "expected hours from 0 to 744, as in `rest 11` or `rest 10:30`"
@@ -11,6 +11,10 @@ pub table Problem | message: LogLine {
   hours_reversed  | "the least hours are more than the most"
   bad_shift       | "expected `shift DAY HH:MM-HH:MM day|night SCORE [LABEL]`"
   bad_day         | "that day isn't in the month"
+  bad_last_month  | "expected last month's length, from 1 to 31"
+  no_last_month   | "`worked` needs a `last-month` line"
+  bad_worked      | "expected `worked DAY HH:MM-HH:MM day|night [SCORE [LABEL]]`"
+  bad_worked_day  | "that day isn't in last month"
   bad_times       | "expected times from 00:00 to 23:59, as in 22:00-06:00"
   bad_score       | "expected a whole score from -2147483648 to 2147483647"
   bad_label       | "a label can't have control characters"
@@ -29,14 +33,18 @@ pub fn parse(text: Str) -> Month {
     words = words_before_comment(line)
     if words.is_empty() { continue }
     {
-      if edit draft is some(begun) { begun.add(words) } else { draft = Draft(words) }
+      if edit draft is some(begun) { begun.add(words, index + 1) } else { draft = Draft(words) }
     } catch problem {
       fail ParseError { line_number: index + 1, problem }
     }
   }
 
   finished = draft else fail ParseError { line_number: 1, problem: :no_month }
-  Month { limits: finished.limits, offers: finished.offers.map(day => day.keys()) }
+  Month {
+    limits: finished.limits,
+    offers: finished.offers.map(day => day.keys()),
+    last_month: finished.last_month(),
+  }
 }
 
 // An editor may show what follows one of these as a line of its own, so it mustn't be taken for
@@ -50,7 +58,7 @@ fn words_before_comment(line: Str) -> List<Str> {
   var words = List<Str>()
   for word in line.words() {
     if word == "#" { break }
-    is_in_label = words is ["shift", _day, _times, _kind, _score, ..]
+    is_in_label = words is ["shift" | "worked", _day, _times, _kind, _score, ..]
     if not is_in_label and word.has('#') { return line.cut('#').0.words().list() }
     words.push(word)
   }
@@ -59,19 +67,28 @@ fn words_before_comment(line: Str) -> List<Str> {
 }
 
 // A Set keeps its offers in the order that they were listed, which decides ties.
-type Draft { limits: Limits, offers: List<Set<Offer>>, given: Set<Text> }
+type Draft {
+  limits: Limits,
+  offers: List<Set<Offer>>,
+  given: Set<Text>,
+  last_month_days: Days? = none,
+  worked: List<Worked> = [],
+}
+
+// One of last month's shifts. That month's length may come later, so it keeps its line's number.
+data Worked { day: Days, shift: Offer, line_number: Int }
 
 fn Draft.new(words: [Str]) -> Draft {
   ["days", word] = words else fail Problem.no_month
-  days = parse_days(word) else fail Problem.no_month
-  if days == 0 { fail Problem.no_month }
+  days = parse_day(word, max_days) else fail Problem.no_month
   Draft { limits: Limits {}, offers: List.filled(days, Set<Offer>()), given: Set() }
 }
 
-fn Draft.add(edit self, words: [Str]) {
+fn Draft.add(edit self, words: [Str], line_number: Int) {
   name = words[0]
   values = words[1..]
   if name == "shift" { return @add_shift(values) }
+  if name == "worked" { return @add_worked(values, line_number) }
   if name == "days" or @given.has(name) { fail Problem.repeated }
   match name {
     "rest" => @limits.rest = parse_rest(values)
@@ -80,6 +97,7 @@ fn Draft.add(edit self, words: [Str]) {
     "nights" => @limits.nights = parse_count(values)
     "nights-in-row" => @limits.nights_in_row = parse_count(values)
     "hours" => (@limits.min_worked, @limits.max_worked) = parse_hours(values)
+    "last-month" => @last_month_days = parse_last_month(values)
     else => fail Problem.unknown_word
   }
 
@@ -87,21 +105,49 @@ fn Draft.add(edit self, words: [Str]) {
 }
 
 fn Draft.add_shift(edit self, values: [Str]) {
-  [day_word, times, kind, score_word, ..] = values else fail Problem.bad_shift
-  if kind != "day" and kind != "night" { fail Problem.bad_shift }
-  day = parse_days(day_word) else fail Problem.bad_day
-  if not 1 <= day <= @offers.size { fail Problem.bad_day }
-  (start, end) = parse_times(times) else fail Problem.bad_times
-  score = parse_score(score_word) else fail Problem.bad_score
-  label = values[4..].join(" ")
-  if label.char_list().any(c => c.is_unsafe_to_print()) { fail Problem.bad_label }
-
-  length = if end > start { end - start } else { end + day_minutes - start }
-  offer = Offer { start, length, is_night: kind == "night", score, label }
+  [day_word, _, "day" | "night", _, ..] = values else fail Problem.bad_shift
+  day = parse_day(day_word, @offers.size) else fail Problem.bad_day
+  offer = parse_offer(values[1..])
 
   // An offer that's listed twice would double the count of the schedules that use it.
   if @offers[day - 1].has(offer) { fail Problem.repeated }
   @offers[day - 1].add(offer)
+}
+
+fn Draft.add_worked(edit self, values: [Str], line_number: Int) {
+  [day_word, _, "day" | "night", ..] = values else fail Problem.bad_worked
+  day = parse_day(day_word, @last_month_days else max_days) else fail Problem.bad_worked_day
+  shift = Offer { ..parse_offer(values[1..]), score: 0, label: "" }
+  if @worked.any(other => other.day == day) { fail Problem.repeated }
+  @worked.push(Worked { day, shift, line_number })
+}
+
+fn Draft.last_month(self) -> List<Offer?> {
+  var shifts = List<Offer?>.filled(@last_month_days else 0, none)
+  for Worked { day, shift, line_number } in @worked {
+    days = @last_month_days else fail ParseError { line_number, problem: :no_last_month }
+    if day > days { fail ParseError { line_number, problem: :bad_worked_day } }
+    shifts[day - 1] = shift
+  }
+
+  shifts
+}
+
+// Reads a shift's times and kind, and any score and label.
+fn parse_offer(words: [Str]) -> Offer {
+  (start, end) = parse_times(words[0]) else fail Problem.bad_times
+  length = if end > start { end - start } else { end + day_minutes - start }
+  is_night = words[1] == "night"
+  score_word = words.get(2) else return Offer { start, length, is_night }
+  score = parse_score(score_word) else fail Problem.bad_score
+  label = words[3..].join(" ")
+  if label.char_list().any(c => c.is_unsafe_to_print()) { fail Problem.bad_label }
+  Offer { start, length, is_night, score, label }
+}
+
+fn parse_last_month(values: [Str]) -> Days {
+  [word] = values else fail Problem.bad_last_month
+  parse_day(word, max_days) else fail Problem.bad_last_month
 }
 
 fn parse_count(values: [Str]) -> Days {
@@ -123,6 +169,12 @@ fn parse_hours(values: [Str]) -> (Minutes, Minutes) {
 }
 
 fn parse_days(word: Str) -> Days? { Days.of(try word.parse_digits(10)) }
+
+// Reads a number from 1 to the last.
+fn parse_day(word: Str, last: Size) -> Days? {
+  day = try parse_days(word)
+  if 1 <= day <= last { some(day) } else { none }
+}
 
 fn parse_score(word: Str) -> i32? { i32.of(try word.to_int()) }
 

@@ -66,13 +66,53 @@ test "a bad shift is refused" {
   expect problem_in("shift 1 6-14 day 1\nshift 1 06:00-14:00 day 1") == :repeated
 }
 
+test "last month's length and shifts come in any order, and a score and label are ignored" {
+  lines = each(
+    "last-month 3\nworked 3 22-6 night\nworked 1 6-14 day",
+    "worked 3  22:00-06:00  night  -9  Berth #4\nworked 1 6-14 day 2\nlast-month 3",
+  )
+
+  expect parse("days 1\n{lines}").last_month == [
+    some(Offer { start: 360, length: 480 }),
+    none,
+    some(Offer { start: 1320, length: 480, is_night: true }),
+  ]
+}
+
+test "a bad line about last month is refused" {
+  expect problem_in("last-month {each("", "0", "32", "x", "3 4")}") == :bad_last_month
+  expect problem_in("last-month 3\nlast-month 3") == :repeated
+  expect problem_in("last-month 3\nworked {each("1 off", "1 6-14", "1 6-14 late")}") == :bad_worked
+  expect problem_in("last-month 3\nworked {each("0", "4", "x")} 6-14 day") == :bad_worked_day
+  expect problem_in("last-month 3\nworked 1 6-24 day") == :bad_times
+  expect problem_in("last-month 3\nworked 1 6-14 day Lashing") == :bad_score
+  expect problem_in("last-month 3\nworked 1 6-14 day 1 #\u{1b}[2J") == :bad_label
+  expect problem_in("last-month 3\nworked 1 6-14 day\nworked 1 15-16 day") == :repeated
+}
+
+test "a `worked` line is named if last month turns out not to have its day" {
+  lines = "days 2\nworked 28 6-14 day\nworked 31 6-14 day\nworked 30 6-14 day\nrest 11"
+  expect parse(lines) fails ParseError { line_number: 2, problem: :no_last_month }
+  expect parse("{lines}\nlast-month 28") fails ParseError {
+    line_number: 3,
+    problem: :bad_worked_day,
+  }
+}
+
 fn outcome_of(line: Str) -> (Month?, Problem?) {
   month = parse("days 2\n{line}") catch e { return (none, e.problem) }
   (month, none)
 }
 
 test "outside a label, any # begins a comment" {
-  line = each("rest 11 ", "hours 8 16:15", "nights 1 2 3 4 5", " shift 1 22:00-06:00 night -25")
+  line = each(
+    "rest 11 ",
+    "hours 8 16:15",
+    "nights 1 2 3 4 5",
+    " shift 1 22:00-06:00 night -25",
+    "last-month 1\nworked 1 22:00-06:00 night -25",
+  )
+
   kept = line[..each(0..=line.size)]
   comment = each("#", "#4", "#note a b c d e", "# note #2")
   expect outcome_of(kept + comment) == outcome_of(kept)

@@ -1,9 +1,12 @@
 // The choices that a worker has on each day, and the state that each of them leads to.
 part proofs/moves
 
-import ./month { Days, Limits, Minutes, Month, Offer, ShiftLength, day_minutes, month_minutes }
+import ./month {
+  Days, Limits, Minutes, Month, Offer, ShiftLength, day_minutes, max_days, month_minutes,
+}
 import ./rules { Pattern }
 import ./state { State }
+import ./trail
 
 // An offer, with its times counted from the start of the month.
 pub data Shift {
@@ -85,32 +88,51 @@ pub fn of_month(month: Month) -> List<Moves> {
   days
 }
 
-pub fn first_state(limits: Limits) -> State {
+// How last month leaves the worker.
+pub fn first_state(month: Month) -> State {
+  limits = month.limits
+  past = trail.of(month.last_month) else return rested_state(limits)
+  break_ends = if past.days_off == 0 { 0 } else { (limits.days_off - past.days_off) * day_minutes }
+  State {
+    ready: max(past.ended + limits.rest, break_ends).clamp(0, month_minutes),
+    worked: 0,
+    nights_left: limits.nights,
+    days_in_row_left: run_left(limits.days_in_row, past.days_in_row),
+    nights_in_row_left: run_left(limits.nights_in_row, past.nights_in_row),
+    owes_break: past.days_off == 0 and limits.days_off > 1,
+  }
+}
+
+// A worker who has used up nothing, and owes nothing.
+pub fn rested_state(limits: Limits) -> State {
   State {
     ready: 0,
     worked: 0,
     nights_left: limits.nights,
-    days_in_row_left: limits.days_in_row,
-    nights_in_row_left: limits.nights_in_row,
+    days_in_row_left: run_left(limits.days_in_row, 0),
+    nights_in_row_left: run_left(limits.nights_in_row, 0),
     owes_break: false,
   }
 }
+
+// Last month's run may be over the limit already, and this month can't use more days than it has.
+inline fn run_left(limit: Int, run: Int) -> Days { (limit - run).clamp(0, max_days) }
 
 pub spec fn Moves.next(self, from: State, choice: Int) -> State? {
   if choice == 0 { @try_day_off(from) } else { @try_shift(from, try @shifts.get(choice - 1)) }
 }
 
 // The state at the start of a day, or none if an earlier choice isn't allowed.
-pub spec fn state_after(limits: Limits, days: [Moves], choices: [Int], day: Int) -> State? {
-  if day <= 0 { return first_state(limits) }
+pub spec fn state_after(month: Month, days: [Moves], choices: [Int], day: Int) -> State? {
+  if day <= 0 { return first_state(month) }
   if day > days.size or day > choices.size { return none }
-  days[day - 1].next(try state_after(limits, days, choices, day - 1), choices[day - 1])
+  days[day - 1].next(try state_after(month, days, choices, day - 1), choices[day - 1])
 }
 
 // The moves lead to the end of the month just if the schedule is valid.
 pub proof fn allow_just_the_valid(month: Month, days: [Moves], pattern: Pattern) {
   require are_of(month, days), pattern.is_of(month)
-  claim (state_after(month.limits, days, pattern.choices, days.size) is not none)
+  claim (state_after(month, days, pattern.choices, days.size) is not none)
     == pattern.is_valid(month)
 
   follows_history(month, days, pattern, days.size)
@@ -127,12 +149,12 @@ pub proof fn same_key_same_future(
 ) {
   require are_of(month, days), 0 <= day <= days.size
   require one.is_of(month), other.is_of(month), one.choices[day..] == other.choices[day..]
-  require state_after(month.limits, days, one.choices, day) is some(first)
-    and state_after(month.limits, days, other.choices, day) is some(second)
+  require state_after(month, days, one.choices, day) is some(first)
+    and state_after(month, days, other.choices, day) is some(second)
     and first.key() == second.key()
   claim one.is_valid(month) == other.is_valid(month)
 
-  stay_together(month.limits, days, one.choices, other.choices, day, days.size)
+  stay_together(month, days, one.choices, other.choices, day, days.size)
 
   // They end in the same state or in none, and that decides whether each is valid.
   allow_just_the_valid(month, days, one)
@@ -146,7 +168,7 @@ pub proof fn has_state(month: Month, days: [Moves], pattern: Pattern, day: Int) 
   decreases days.size - day
 
   spec worked = rules.worked(pattern.shifts, day)
-  claim state_after(month.limits, days, pattern.choices, day) is some(state)
+  claim state_after(month, days, pattern.choices, day) is some(state)
     and min(worked, month.limits.min_worked) <= state.worked <= worked
 
   follows_history(month, days, pattern, day)
@@ -194,8 +216,8 @@ pub inline fn Moves.after_day_off(self, from: State) -> State {
   @trim(State {
     ..from,
     ready: max(from.ready, if from.owes_break { @ready_after_break } else { @ready_tomorrow }),
-    days_in_row_left: @limits.days_in_row,
-    nights_in_row_left: @limits.nights_in_row,
+    days_in_row_left: run_left(@limits.days_in_row, 0),
+    nights_in_row_left: run_left(@limits.nights_in_row, 0),
     owes_break: false,
   })
 }
@@ -209,7 +231,7 @@ pub inline fn Moves.after_shift(self, from: State, shift: Shift) -> State {
     nights_in_row_left: if shift.is_night {
       from.nights_in_row_left - 1
     } else {
-      @limits.nights_in_row
+      run_left(@limits.nights_in_row, 0)
     },
     owes_break: @work_owes_break,
   })

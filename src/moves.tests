@@ -3,8 +3,8 @@ import ./samples { all_choices, schedule_of, small_month, try_choice }
 import ./state { Key }
 
 // Returns none if one of the choices isn't allowed.
-fn key_after(days: [Moves], choices: [Int]) -> Key? {
-  var key = first_state(days[0].limits).key()
+fn key_after(month: Month, days: [Moves], choices: [Int]) -> Key? {
+  var key = first_state(month).key()
   for day, choice in choices {
     key = (try try_choice(days[day], State.of_key(key), choice)).key()
   }
@@ -17,7 +17,7 @@ test "the moves allow just the valid schedules, and those end in one state" (see
   days = of_month(month)
   var last_keys = Set<Key>()
   for choices in all_choices(month.offers) {
-    key = key_after(days, choices)
+    key = key_after(month, days, choices)
     expect (key is not none) == schedule_of(month, choices).is_valid(month)
     if key is some(last) { last_keys.add(last) }
   }
@@ -32,7 +32,7 @@ test "histories with the same key can be finished in the same ways" (seed: u64) 
     futures = all_choices(month.offers[day..])
     var seen = Map<Key, List<Bool>>()
     for history in all_choices(month.offers[..day]) {
-      key = key_after(days, history) else continue
+      key = key_after(month, days, history) else continue
       allowed = futures.map(future => schedule_of(month, history + future).is_valid(month))
       expect seen.get_or_insert(key, allowed) == allowed
     }
@@ -48,8 +48,9 @@ const three_days = """
   """
 
 fn first_offers_merge(limits: Str) -> Bool {
-  days = of_month(month_file.parse("days 3\n{limits}\n{three_days}"))
-  key_after(days, [1]) == key_after(days, [2])
+  month = month_file.parse("days 3\n{limits}\n{three_days}")
+  days = of_month(month)
+  key_after(month, days, [1]) == key_after(month, days, [2])
 }
 
 test "histories merge when their differences can't matter any more" {

@@ -7,7 +7,7 @@ import ./month { Limits, Month, Offer, day_minutes }
 pub spec fn obeys(month: Month, shifts: [Offer?]) -> Bool {
   limits = month.limits
   is_offered(month, shifts)
-    and (every day in 0..shifts.size { is_allowed(limits, shifts, day) })
+    and (every day in 0..shifts.size { is_allowed(month, shifts, day) })
     and nights(shifts, shifts.size) <= limits.nights
     and limits.min_worked <= worked(shifts, shifts.size) <= limits.max_worked
 }
@@ -34,20 +34,22 @@ pub spec fn Pattern.is_valid(self, month: Month) -> Bool { @is_of(month) and obe
 
 pub spec fn Pattern.score(self) -> Int { score(@shifts, @shifts.size) }
 
-// The day's shift, if it has one, comes after enough rest, and doesn't make a run too long.
-pub spec fn is_allowed(limits: Limits, shifts: [Offer?], day: Int) -> Bool {
-  is_rested(limits, shifts, day)
-    and days_in_row(shifts, day + 1) <= limits.days_in_row
-    and nights_in_row(shifts, day + 1) <= limits.nights_in_row
+// The day's shift, if it has one, comes after enough rest, and doesn't make a run too long. Both
+// reach back into last month, whose own shifts aren't judged.
+pub spec fn is_allowed(month: Month, shifts: [Offer?], day: Int) -> Bool {
+  both = month.last_month + shifts
+  at = month.last_month.size + day
+  is_rested(month.limits, both, at)
+    and days_in_row(both, at + 1) <= month.limits.days_in_row
+    and nights_in_row(both, at + 1) <= month.limits.nights_in_row
 }
 
 pub spec fn is_rested(limits: Limits, shifts: [Offer?], day: Int) -> Bool {
   next = shift_on(shifts, day) else return true
   last_day = last_day_worked(shifts, day)
-  previous = shift_on(shifts, last_day) else return true
-  ended = last_day * day_minutes + previous.start + previous.length
+  if last_day == -1 { return true }
   days_off = day - last_day - 1
-  day * day_minutes + next.start - ended >= limits.rest
+  day * day_minutes + next.start - latest_end(shifts, day) >= limits.rest
     and (days_off == 0 or days_off >= limits.days_off)
 }
 
@@ -68,6 +70,20 @@ pub spec fn last_day_worked(shifts: [Offer?], day: Int) -> Int {
 
   if day <= 0 { return -1 }
   if works_on(shifts, day - 1) { day - 1 } else { last_day_worked(shifts, day - 1) }
+}
+
+// It's 0 for a day off.
+pub spec fn end_on(shifts: [Offer?], day: Int) -> Int {
+  offer = shift_on(shifts, day) else return 0
+  day * day_minutes + offer.start + offer.length
+}
+
+// Last month's shifts may overlap, so this needn't be the end of the last to start.
+pub spec fn latest_end(shifts: [Offer?], day: Int) -> Int {
+  claim every earlier in 0..day { end_on(shifts, earlier) <= result }
+  claim result == 0 or any earlier in 0..day { end_on(shifts, earlier) == result }
+
+  if day <= 0 { 0 } else { max(latest_end(shifts, day - 1), end_on(shifts, day - 1)) }
 }
 
 pub spec fn days_in_row(shifts: [Offer?], day: Int) -> Int {

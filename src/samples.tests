@@ -39,7 +39,7 @@ pub fn small_month(seed: u64) -> Month {
     }
   }
 
-  Month { limits, offers }
+  with_surroundings(edit rng, Month { limits, offers })
 }
 
 // A month that's too long to try every schedule, but has few enough states for the plain search.
@@ -76,7 +76,26 @@ pub fn long_month(seed: u64) -> Month {
     }
   }
 
-  Month { limits, offers }
+  with_surroundings(edit rng, Month { limits, offers })
+}
+
+// Half of the months follow another, whose shifts may overlap or break any limit.
+fn with_surroundings(edit rng: random.Rng, take month: Month) -> Month {
+  if rng.chance(0.5) {
+    days = if rng.chance(0.7) { rng.between(1, 5) } else { 31 }
+    busy = [0.1, 0.6, 1.0][rng.below(3)]
+    for _ in 0..days {
+      shift = Offer {
+        start: rng.below(6) * 240,
+        length: rng.between(1, 6) * 240 - Int(rng.chance(0.2)),
+        is_night: rng.chance(0.6),
+      }
+
+      month.last_month.push(if rng.chance(busy) { some(shift) } else { none })
+    }
+  }
+
+  month
 }
 
 // Every day has the same offers, and the last of them scores most.

@@ -32,12 +32,14 @@ pub fn Schedule.is_valid(self, month: Month) -> Bool {
   claim result == rules.obeys(month, @shifts)
 
   limits = month.limits
-  proof runs_agree(@shifts, limits.days_in_row)
-  proof runs_agree(@shifts, limits.nights_in_row)
+  both = month.last_month + @shifts
+  first = month.last_month.size
+  proof runs_agree(both, limits.days_in_row)
+  proof runs_agree(both, limits.nights_in_row)
   @is_offered(month)
-    and @is_rested(limits)
-    and not @has_run_over(limits.days_in_row, shift => shift is not none)
-    and not @has_run_over(limits.nights_in_row, shift => is_night(shift))
+    and are_rested(limits, both, first)
+    and not has_run_over(both, first, limits.days_in_row, shift => shift is not none)
+    and not has_run_over(both, first, limits.nights_in_row, shift => is_night(shift))
     and @night_count() <= limits.nights
     and limits.min_worked <= @worked_minutes() <= limits.max_worked
 }
@@ -47,28 +49,40 @@ fn Schedule.is_offered(self, month: Month) -> Bool {
     and every day, shift in @shifts { shift is not some(offer) or month.offers[day].has(offer) }
 }
 
-// Checks the time and the days off between each shift and the next.
-fn Schedule.is_rested(self, limits: Limits) -> Bool {
-  claim result == every day in 0..@shifts.size { rules.is_rested(limits, @shifts, day) }
+// Checks the time and the days off before each shift from the first day on.
+fn are_rested(limits: Limits, shifts: [Offer?], first: Size) -> Bool {
+  claim result == every day in first..shifts.size { rules.is_rested(limits, shifts, day) }
 
-  for day, shift in @shifts {
-    offer = shift else continue
-    days_off = @shifts[day + 1..].find_where(later => later is not none) else continue
-    next = @shifts[day + 1 + days_off] else panic("a shift was found on that day")
-    gap = (days_off + 1) * day_minutes + next.start - (offer.start + offer.length)
-    if gap < limits.rest or 0 < days_off < limits.days_off { return false }
+  for day in first..shifts.size {
+    if not is_rested(limits, shifts, day) { return false }
   }
 
   true
 }
 
-fn Schedule.has_run_over(self, limit: Size, counts: fn(Offer?) -> Bool) -> Bool {
-  claim result == any last in limit..@shifts.size {
-    every day in last - limit..last + 1 { counts(@shifts[day]) }
+fn is_rested(limits: Limits, shifts: [Offer?], day: Size) -> Bool {
+  require day < shifts.size
+  claim result == rules.is_rested(limits, shifts, day)
+
+  next = shifts[day] else return true
+  for earlier in 0..day {
+    offer = shifts[earlier] else continue
+    gap = (day - earlier) * day_minutes + next.start - (offer.start + offer.length)
+    if gap < limits.rest { return false }
   }
 
-  for first in 0..@shifts.size - limit {
-    if @shifts[first..first + limit + 1].all(counts) { return true }
+  last_day = shifts[..day].find_last_where(shift => shift is not none) else return true
+  not 0 < day - last_day - 1 < limits.days_off
+}
+
+// Looks for a run that's over the limit on the first day or a later one.
+fn has_run_over(shifts: [Offer?], first: Size, limit: Size, counts: fn(Offer?) -> Bool) -> Bool {
+  claim result == any last in max(first, limit)..shifts.size {
+    every day in last - limit..last + 1 { counts(shifts[day]) }
+  }
+
+  for last in max(first, limit)..shifts.size {
+    if shifts[last - limit..last + 1].all(counts) { return true }
   }
 
   false

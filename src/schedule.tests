@@ -16,9 +16,9 @@ fn schedule_of(pattern: Str) -> Schedule {
   }
 }
 
-fn allows(limits: Limits, pattern: Str) -> Bool {
+fn allows(limits: Limits, pattern: Str, after: Str = "") -> Bool {
   offers = List.filled_by(pattern.size, _ => copy [early, late, night, long_night][..])
-  schedule_of(pattern).is_valid(Month { limits, offers })
+  schedule_of(pattern).is_valid(Month { limits, offers, last_month: schedule_of(after).shifts })
 }
 
 test "the totals" {
@@ -61,4 +61,30 @@ test "nights in the month, and in a row" {
 test "both ends of the target hours are allowed" {
   limits = Limits { min_worked: 16 * 60, max_worked: 16 * 60 }
   expect allows(limits, "E.N") and not allows(limits, each("E..", "E.O"))
+}
+
+test "rest, breaks and runs reach back into last month" {
+  expect allows(Limits {}, "E", after: "N") and not allows(Limits {}, "E", after: "O")
+  expect allows(Limits { rest: 48 * 60 }, ".E", after: "N.")
+  expect not allows(Limits { rest: 48 * 60 }, ".E", after: "O.")
+  expect allows(Limits { days_off: 2 }, each("E", "..E"), after: "E")
+  expect not allows(Limits { days_off: 2 }, ".E", after: "E")
+  expect not allows(Limits { days_off: 2 }, "E", after: "E.")
+  expect allows(Limits { days_in_row: 3 }, "E.", after: "EE")
+  expect not allows(Limits { days_in_row: 3 }, "EE", after: "EE")
+  expect allows(Limits { nights_in_row: 2 }, "NL", after: "LN")
+  expect not allows(Limits { nights_in_row: 2 }, "NN", after: "LN")
+}
+
+test "last month isn't judged, and adds to no total" {
+  limits = Limits { days_in_row: 2, days_off: 2, nights: 1, nights_in_row: 1, max_worked: 8 * 60 }
+  expect allows(limits, "..N", after: "E.OENN")
+  expect allows(Limits { nights_in_row: 1 }, "L", after: "NNN")
+}
+
+test "rest runs from the latest end, which needn't be the last shift's" {
+  last_month: List<Offer?> = [Offer { start: 1380, length: 1440 }, Offer { start: 60, length: 60 }]
+  rest = each(7 * 60, 7 * 60 + 1)
+  month = Month { limits: Limits { rest }, offers: [[early]], last_month }
+  expect schedule_of("E").is_valid(month) == (rest == 7 * 60)
 }

@@ -160,7 +160,7 @@ fn quick_search<words>(month: Month, route: Route, memory_limit: Size) -> Plan? 
 
   counted = try count.of_month(month, route.days, memory_limit)
   plain_bytes = bytes_for_two(counted.largest_table, words)
-  ceiling_bytes = ceiling.bytes_for(month.limits, route.days)
+  ceiling_bytes = ceiling.bytes_for(month, route.days)
   if ceiling_bytes > max(small_bytes, plain_bytes) { return none }
   max_capacity = state_table.capacity_within((try Size.of(memory_limit - ceiling_bytes)) / 2, words)
   if max_capacity < min_capacity { return none }

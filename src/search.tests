@@ -171,3 +171,19 @@ test "the longest rest, or the longest break, leaves one shift or one run" {
   expect exact_plan(even_month(Limits { days_off: 31 }, 1)).schedule_count
     == Nat.from_u64(1 + 31 * 32 / 2)
 }
+
+test "a run may last through two whole months, unless a limit is given" {
+  night = Offer { start: 1320, length: 480, is_night: true, score: 1 }
+  (limits, best) =
+    each((Limits {}, 31), (Limits { days_in_row: 31 }, 30), (Limits { nights_in_row: 31 }, 30))
+
+  month = Month { limits, offers: List.filled(31, [night]), last_month: List.filled(31, night) }
+  found = exact_plan(month)
+  expect found.best?.score() == best and found.schedule_count == Nat.from_u64(1 << best)
+}
+
+test "the longest rest after last month's latest end leaves no shift" {
+  last_month: List<Offer?> = [Offer { start: 1439, length: 1440 }]
+  month = Month { ..even_month(Limits { rest: 744 * 60 }, 1), last_month }
+  expect exact_plan(month).schedule_count == Nat.from_u64(1)
+}

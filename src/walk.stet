@@ -83,10 +83,10 @@ pub fn run<words>(route: Route) -> Ending<words> {
   var today = state_table.new<words>(state_table.hash(1))
   var tomorrow = state_table.new<words>(state_table.hash(2))
   today.reset(1)
-  _ = today.add(moves.first_state(route.month.limits).key(), tally.empty_history<words>())
+  _ = today.add(moves.first_state(route.month).key(), tally.empty_history<words>())
 
   proof endings.are_the_schedules(route.month, route.days)
-  proof endings.key_has_its_endings(route.future(0), moves.first_state(route.month.limits))
+  proof endings.key_has_its_endings(route.future(0), moves.first_state(route.month))
   var most_states = today.size, walker = Walker {}
   for day in 0..route.days.size {
     invariant walker.losses.tell_of_drops(route, Losses {})

@@ -25,11 +25,23 @@ spec fn Ceiling.is_laid_out(self) -> Bool {
   lists_month(@month, @days, @jobs, @places)
     and are_linked(@jobs, @limits.days_off)
     and @limits == @month.limits
-    and @allowances.most == room_in(moves.first_state(@limits), @allowances.cost)
+    and @allowances.most == room_in(moves.rested_state(@limits), @allowances.cost)
+    and @opens_with(moves.first_state(@month))
     and @regrets.size == @jobs.size
     and @blocks.size == @jobs.size + 1
     and @blocks[@jobs.size] == 0
     and every nights in 0..@allowances.most.nights + 1 { gain_at(@gains, nights) >= 0 }
+}
+
+spec fn Ceiling.opens_with(self, first: State) -> Bool {
+  rested = first_break_ends(first, @limits.days_off)
+  @opening.room == room_in(first, @allowances.cost)
+    and is_first_from(@jobs, max(first.ready, rested), @opening.after_break)
+    and if any job in @jobs { first.ready <= job.start < day_minutes } {
+      is_first_from(@jobs, first.ready, @opening.same_run)
+    } else {
+      @opening.same_run == @jobs.size
+    }
 }
 
 spec fn Ceiling.is_solved_from(self, first: Int) -> Bool {

@@ -233,24 +233,26 @@ proof fn links_lead_to_real_states(
   claim has_real_states(tomorrow, day.stage.step)
 }
 
-spec fn has_one_history(table: SheetTable, limits: Limits) -> Bool {
+spec fn has_one_history(table: SheetTable, state: State) -> Bool {
   table.sheets.size == 1
-    and table.sheets[0].state() == moves.first_state(limits)
+    and table.sheets[0].state()
+      == State { ..state, ready: if state.ready < day_minutes { 0 } else { state.ready } }
     and table.sheets[0].span == Span { low: 0, high: 1 }
     and table.sheets[0].row_count == 1
     and table.has_rows(0)
-    and table.time_of(0, 0) == 0
+    and table.time_of(0, 0) == state.ready
     and table.row(0, 0).count(0) == 1
 }
 
 proof fn first_table_has_every_schedule(stage: Stage, table: SheetTable) {
-  require stage.is_sound(), stage.day == 0, has_one_history(table, stage.month.limits)
+  require stage.is_sound(), stage.day == 0, has_one_history(table, moves.first_state(stage.month))
   claim parcels.schedules(stage, table, 1) == rules.schedule_count(stage.month)
 
-  state = moves.first_state(stage.month.limits)
-  parcels.sheet_stands_for_its_parcels(Target { stage, table, index: 0, state }, [
-    Parcel { row: 0, lane: 0, count: 1 },
-  ])
-  lanes.row_has_its_endings(stage, state, 0, 0)
+  state = moves.first_state(stage.month)
+  parcels.sheet_stands_for_its_parcels(
+    Target { stage, table, index: 0, state: stage.sheet_for(state) },
+    [Parcel { row: 0, lane: 0, count: 1 }],
+  )
+  lanes.row_has_its_endings(stage, state, state.ready, 0)
   endings.are_the_schedules(stage.month, stage.days)
 }

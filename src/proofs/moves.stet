@@ -101,8 +101,9 @@ proof fn lists_day_before(
 }
 
 // The history has broken no limit, and there are enough offers left to reach the target hours.
-spec fn is_viable(limits: Limits, left: Supply, shifts: [Offer?], day: Int) -> Bool {
-  (every earlier in 0..day { rules.is_allowed(limits, shifts, earlier) })
+spec fn is_viable(month: Month, left: Supply, shifts: [Offer?], day: Int) -> Bool {
+  limits = month.limits
+  (every earlier in 0..day { rules.is_allowed(month, shifts, earlier) })
     and rules.nights(shifts, day) <= limits.nights
     and limits.min_worked - left.minutes <= rules.worked(shifts, day) <= limits.max_worked
 }
@@ -110,11 +111,14 @@ spec fn is_viable(limits: Limits, left: Supply, shifts: [Offer?], day: Int) -> B
 // The state's allowances are the history's, as far as the offers that are left could tell.
 spec fn has_allowances(
   state: State,
-  limits: Limits,
+  month: Month,
   left: Supply,
   shifts: [Offer?],
   day: Int,
 ) -> Bool {
+  limits = month.limits
+  both = month.last_month + shifts
+  at = month.last_month.size + day
   worked = rules.worked(shifts, day)
   nights = min(limits.nights - rules.nights(shifts, day), left.nights)
   night_run = min(nights, left.nights_in_row)
@@ -122,16 +126,16 @@ spec fn has_allowances(
       or limits.min_worked <= state.worked <= worked <= limits.max_worked - left.minutes)
     and min(state.nights_left, left.nights) == nights
     and min(state.days_in_row_left, left.days_in_row)
-      == min(limits.days_in_row - rules.days_in_row(shifts, day), left.days_in_row)
+      == min(max(limits.days_in_row - rules.days_in_row(both, at), 0), left.days_in_row)
     and min(state.nights_in_row_left, night_run)
-      == min(limits.nights_in_row - rules.nights_in_row(shifts, day), night_run)
+      == min(max(limits.nights_in_row - rules.nights_in_row(both, at), 0), night_run)
 }
 
 // When the history's rest ends, and its break, if that has begun.
 spec fn earliest_start(limits: Limits, shifts: [Offer?], day: Int) -> Int {
   last_day = rules.last_day_worked(shifts, day)
-  last = rules.shift_on(shifts, last_day) else return 0
-  rested = last_day * day_minutes + last.start + last.length + limits.rest
+  if last_day == -1 { return 0 }
+  rested = rules.latest_end(shifts, day) + limits.rest
   if last_day == day - 1 {
     rested
   } else {
@@ -140,21 +144,23 @@ spec fn earliest_start(limits: Limits, shifts: [Offer?], day: Int) -> Int {
 }
 
 spec fn has_rest(state: State, month: Month, shifts: [Offer?], day: Int) -> Bool {
-  owes_break = rules.works_on(shifts, day - 1) and month.limits.days_off > 1
-  rule_out_the_same(month, day, earliest_start(month.limits, shifts, day), state.ready)
+  both = month.last_month + shifts
+  first = month.last_month.size
+  owes_break = rules.works_on(both, first + day - 1) and month.limits.days_off > 1
+  earliest = earliest_start(month.limits, both, first + day) - first * day_minutes
+  rule_out_the_same(month, day, earliest, state.ready)
     and (state.owes_break == owes_break or has_no_offers(month, day))
 }
 
 proof fn follows_history(month: Month, days: [Moves], pattern: Pattern, day: Int) {
   require are_of(month, days), pattern.is_of(month), 0 <= day <= days.size
 
-  spec limits = month.limits
   spec choices = pattern.choices
   spec shifts = pattern.shifts
-  claim (state_after(limits, days, choices, day) is not none)
-    == is_viable(limits, supply(days, day), shifts, day)
-  claim if state_after(limits, days, choices, day) is some(state) {
-    has_allowances(state, limits, supply(days, day), shifts, day)
+  claim (state_after(month, days, choices, day) is not none)
+    == is_viable(month, supply(days, day), shifts, day)
+  claim if state_after(month, days, choices, day) is some(state) {
+    has_allowances(state, month, supply(days, day), shifts, day)
       and has_rest(state, month, shifts, day)
   }
 
@@ -173,23 +179,14 @@ proof fn was_viable(
 ) {
   require 0 <= day < month.offers.size, left.covers(month.offers[day], later)
   require rules.shift_on(shifts, day) == month.offers[day].get(choice - 1)
-  claim if is_viable(month.limits, later, shifts, day + 1) {
-    is_viable(month.limits, left, shifts, day)
-  }
+  claim if is_viable(month, later, shifts, day + 1) { is_viable(month, left, shifts, day) }
 }
 
-proof fn stay_together(
-  limits: Limits,
-  days: [Moves],
-  one: [Int],
-  other: [Int],
-  from: Int,
-  day: Int,
-) {
+proof fn stay_together(month: Month, days: [Moves], one: [Int], other: [Int], from: Int, day: Int) {
   require 0 <= from <= day <= days.size, one.size == days.size, other.size == days.size
   require one[from..] == other[from..]
-  require state_after(limits, days, one, from) == state_after(limits, days, other, from)
-  claim state_after(limits, days, one, day) == state_after(limits, days, other, day)
+  require state_after(month, days, one, from) == state_after(month, days, other, from)
+  claim state_after(month, days, one, day) == state_after(month, days, other, day)
 
-  if day > from { stay_together(limits, days, one, other, from, day - 1) }
+  if day > from { stay_together(month, days, one, other, from, day - 1) }
 }

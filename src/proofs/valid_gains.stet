@@ -17,8 +17,9 @@ spec fn Ceiling.allows_as_much(self, standing: Standing, state: State, day: Int)
     and standing.room.is_within(@allowances.most)
     and if standing.run_ends == (day + 1) * day_minutes {
       room.is_within(standing.room)
-        and standing.rested == (day + max(@limits.days_off, 1)) * day_minutes
-        and (state.owes_break or @limits.days_off <= 1 or moves.has_no_offers(@month, day))
+        and (standing.rested == (day + 1) * day_minutes
+          or (standing.rested == (day + max(@limits.days_off, 1)) * day_minutes
+            and (state.owes_break or moves.has_no_offers(@month, day))))
     } else {
       standing.run_ends <= day * day_minutes
         and room.is_within(@problem().fresh_room(standing.room))
@@ -100,13 +101,11 @@ proof fn gains_no_more(
   standing: Standing,
   regret_day: Int,
 ) {
-  spec limits = ceiling.month.limits
-
   require ceiling.is_laid_out(),
     ceiling.is_solved_from(0),
     pattern.is_valid(ceiling.month),
     0 <= day <= ceiling.days.size
-  require state_after(limits, ceiling.days, pattern.choices, day) is some(state)
+  require state_after(ceiling.month, ceiling.days, pattern.choices, day) is some(state)
     and ceiling.allows_as_much(standing, state, day)
   decreases ceiling.days.size - day
 
@@ -117,8 +116,8 @@ proof fn gains_no_more(
   if day == ceiling.days.size { return }
   problem = ceiling.problem()
   moves.has_state(ceiling.month, ceiling.days, pattern, day + 1)
-  if state_after(limits, ceiling.days, pattern.choices, day) is some(state)
-      and state_after(limits, ceiling.days, pattern.choices, day + 1) is some(next) {
+  if state_after(ceiling.month, ceiling.days, pattern.choices, day) is some(state)
+      and state_after(ceiling.month, ceiling.days, pattern.choices, day + 1) is some(next) {
     index = pattern.choices[day] - 1
     if index < 0 {
       gains_no_more(ceiling, pattern, day + 1, standing, regret_day)
@@ -167,7 +166,7 @@ proof fn price_loses_nothing(
 ) {
   require moves.are_of(ceiling.month, ceiling.days), ceiling.limits == ceiling.month.limits
   require pattern.is_valid(ceiling.month), 0 <= day <= ceiling.days.size
-  require state_after(ceiling.limits, ceiling.days, pattern.choices, day) == state
+  require state_after(ceiling.month, ceiling.days, pattern.choices, day) == state
   require score >= rules.score(pattern.shifts, day), gain >= ceiling.price.gain_from(pattern, day)
   claim ceiling.is_above(ceiling.exact_total(score, state.worked, gain), pattern)
 
@@ -180,13 +179,41 @@ proof fn room_only_shrinks(ceiling: Ceiling, choices: [Int], day: Int) {
   require moves.are_of(ceiling.month, ceiling.days)
 
   spec limits = ceiling.month.limits
-  claim if state_after(limits, ceiling.days, choices, day) is some(state) {
+  claim if state_after(ceiling.month, ceiling.days, choices, day) is some(state) {
     state.nights_left <= limits.nights
       and state.days_in_row_left <= limits.days_in_row
       and state.nights_in_row_left <= limits.nights_in_row
   }
 
   if day > 0 { room_only_shrinks(ceiling, choices, day - 1) }
+}
+
+spec fn Ceiling.exact_opening_gain(self) -> Int {
+  room = @opening.room
+  in_run = (@blocks.get(@opening.same_run) else 0) + @allowances.index(room)
+  fresh = (@blocks.get(@opening.after_break) else 0) + room.nights
+  max(gain_at(@gains, if room.days_in_row == 0 { 0 } else { in_run }), gain_at(@gains, fresh))
+}
+
+// For a worker at the start of the month.
+proof fn opening_gain_is_enough(ceiling: Ceiling, pattern: Pattern, regret_day: Int) {
+  require ceiling.is_laid_out(), ceiling.is_solved_from(0), pattern.is_valid(ceiling.month)
+  claim ceiling.price.gain_from(pattern, 0) + ceiling.regret_on(pattern, regret_day)
+    <= ceiling.exact_opening_gain()
+
+  problem = ceiling.problem()
+  first = moves.first_state(ceiling.month)
+  opening = ceiling.opening
+  standing = Standing {
+    ready: first.ready,
+    run_ends: day_minutes,
+    rested: first_break_ends(first, ceiling.limits.days_off),
+    room: opening.room,
+  }
+
+  gains_no_more(ceiling, pattern, 0, standing, regret_day)
+  prove bounds_day(problem, ceiling.gains, ceiling.blocks[opening.same_run], opening.same_run)
+  best_is_at_most(problem, 0, standing, ceiling.exact_opening_gain())
 }
 
 // For a worker whose next shift begins a run.
@@ -196,25 +223,22 @@ proof fn fresh_gain_is_enough(
   day: Int,
   state: State,
   first: Int,
-  regret_day: Int,
 ) {
   require ceiling.is_laid_out(),
     ceiling.is_solved_from(0),
     pattern.is_valid(ceiling.month),
     0 <= day <= ceiling.days.size
-  require state_after(ceiling.limits, ceiling.days, pattern.choices, day) == state
+  require state_after(ceiling.month, ceiling.days, pattern.choices, day) == state
   require is_first_from(ceiling.jobs, state.ready, first)
-  claim ceiling.price.gain_from(pattern, day)
-      + (if regret_day >= day { ceiling.regret_on(pattern, regret_day) } else { 0 })
-    <= gain_at(
-      ceiling.gains,
-      ceiling.blocks[first] + room_in(state, ceiling.allowances.cost).nights,
-    )
+  claim ceiling.price.gain_from(pattern, day) <= gain_at(
+    ceiling.gains,
+    ceiling.blocks[first] + room_in(state, ceiling.allowances.cost).nights,
+  )
 
   room = room_in(state, ceiling.allowances.cost)
   standing = Standing { ready: state.ready, run_ends: 0, rested: 0, room }
   room_only_shrinks(ceiling, pattern.choices, day)
-  gains_no_more(ceiling, pattern, day, standing, regret_day)
+  gains_no_more(ceiling, pattern, day, standing, -1)
   best_is_at_most(
     ceiling.problem(),
     0,
@@ -230,7 +254,7 @@ proof fn gain_after_covers(ceiling: Ceiling, pattern: Pattern, day: Int, state: 
     pattern.is_valid(ceiling.month),
     0 <= day < ceiling.days.size
   require pattern.choices[day] > 0,
-    state_after(ceiling.limits, ceiling.days, pattern.choices, day + 1) == state
+    state_after(ceiling.month, ceiling.days, pattern.choices, day + 1) == state
 
   spec place = ceiling.places[day][pattern.choices[day] - 1]
   spec job = ceiling.jobs[place]

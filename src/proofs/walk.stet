@@ -3,7 +3,7 @@ part of walk
 
 // The history has the state that the pattern has at the start of this day, and no lower score.
 spec fn keeps_up(route: Route, pattern: Pattern, day: Int, key: Key, score: Int) -> Bool {
-  state_after(route.month.limits, route.days, pattern.choices, day) is some(state)
+  state_after(route.month, route.days, pattern.choices, day) is some(state)
     and key == state.key()
     and score >= rules.score(pattern.shifts, day)
 }
@@ -67,7 +67,7 @@ spec fn has_needed_shifts(route: Route, day: Int, losses: Losses, shifts: [Shift
 // The pattern makes this move, from a history that has no more than this score.
 spec fn Move.is_made_by(self, route: Route, pattern: Pattern, score: Int) -> Bool {
   pattern.choices.get(@day) == @choice
-    and state_after(route.month.limits, route.days, pattern.choices, @day + 1) == @to
+    and state_after(route.month, route.days, pattern.choices, @day + 1) == @to
     and rules.score(pattern.shifts, @day + 1) <= score + @score
 }
 
@@ -76,7 +76,7 @@ spec fn is_next(route: Route, pattern: Pattern, day: Int, from: State, score: In
   choices = route.days.get(day) else return false
   choice = pattern.choices.get(day) else return false
   to = choices.next(from, choice) else return false
-  state_after(route.month.limits, route.days, pattern.choices, day + 1) == to
+  state_after(route.month, route.days, pattern.choices, day + 1) == to
     and rules.score(pattern.shifts, day + 1)
       <= score + (choices.shifts.get(choice - 1)?.score else 0)
 }
