@@ -5,12 +5,22 @@
 // worked costs a price, and the minutes that the target allows are refunded at the same price. No
 // valid schedule loses by that, so any price gives a true ceiling. This is known as Lagrangian
 // relaxation.
+//
+// Nor does the easier problem have bookings. Each earns a bonus instead, which is taken off again,
+// since every valid schedule earns them all.
 part proofs/ceiling, proofs/relaxation, proofs/valid_gains
 
 import ./month { Days, Limits, Minutes, Month, ShiftLength, day_minutes, month_minutes }
 import ./moves { Moves, Shift, state_after }
 import ./rules { Pattern }
 import ./state { State }
+
+// It's more than any two schedules' scores can differ by, so skipping a booking never pays.
+const bonus = 1 << 37
+
+inline fn bonus_if(is_booked: Bool) -> Int {
+  if is_booked { bonus } else { 0 }
+}
 
 // This many points for this many minutes. Gains are multiplied by `minutes`, to keep them whole.
 data Price { points: Int, minutes: Minutes }
@@ -20,7 +30,7 @@ data Price { points: Int, minutes: Minutes }
 data Job {
   start: Minutes,
   length: ShiftLength,
-  score: i32,
+  score: Int,  // with any bonus
   is_night: Bool,
   ready_after: Minutes,
   same_day: Size = 0,     // the next job, if it's on this one's day
@@ -102,6 +112,7 @@ pub type Ceiling {
   allowances: Allowances,
   jobs: List<Job>,
   places: List<List<Size>>,  // of each day's offers
+  bonuses: List<Int>,        // from each day on
   opening: Opening,
   price: Price = free,
   blocks: List<Size>,  // where each place's gains begin
@@ -135,6 +146,7 @@ pub fn Ceiling.new(month: Month, days: [Moves]) -> Ceiling {
   var ceiling = Ceiling {
     limits,
     allowances,
+    bonuses: list_bonuses(days),
     opening: Opening(first, allowances.cost, jobs, limits.days_off),
     blocks: List.filled(jobs.size + 1, 0),
     regrets: List.filled(jobs.size, 0),
@@ -147,6 +159,17 @@ pub fn Ceiling.new(month: Month, days: [Moves]) -> Ceiling {
 
   ceiling.find_price()
   ceiling
+}
+
+fn list_bonuses(days: [Moves]) -> List<Int> {
+  claim are_bonuses(result, days)
+
+  var bonuses = List.filled(days.size + 1, 0)
+  for day in reverse 0..days.size {
+    bonuses[day] = bonuses[day + 1] + bonus_if(days[day].is_booked)
+  }
+
+  bonuses
 }
 
 fn list_jobs(days: [Moves]) -> (List<Job>, List<List<Size>>) {
@@ -196,7 +219,7 @@ inline fn Job.new(shift: Shift) -> Job {
   Job {
     start: shift.start,
     length: shift.length,
-    score: shift.score,
+    score: shift.score + bonus_if(shift.is_booked),
     is_night: shift.is_night,
     ready_after: shift.ready_after,
   }
@@ -236,7 +259,7 @@ pub fn Ceiling.parts_per_point(self) -> Int {
 }
 
 // No valid schedule scores more.
-pub fn Ceiling.of_month(self) -> Int { @total(0, 0, @opening_gain()) }
+pub fn Ceiling.of_month(self) -> Int { @total(0, 0, 0, @opening_gain()) }
 
 pub spec fn Ceiling.is_above(self, reach: Int, pattern: Pattern) -> Bool {
   reach >= pattern.score() * @parts_per_point()
@@ -273,7 +296,7 @@ pub inline fn Ceiling.after(self, day: Size, choice: Size, state: State, score: 
 
   prove every pattern: Pattern {
     if @is_sound() and @leads_to(pattern, day, choice, state, score) {
-      @is_above(@exact_total(score, state.worked, gain), pattern)
+      @is_above(@exact_total(day + 1, score, state.worked, gain), pattern)
     }
   } by {
     if choice == 0 {
@@ -285,7 +308,7 @@ pub inline fn Ceiling.after(self, day: Size, choice: Size, state: State, score: 
     price_loses_nothing(self, pattern, day + 1, state, score, gain)
   }
 
-  @total(score, state.worked, gain)
+  @total(day + 1, score, state.worked, gain)
 }
 
 // No valid schedule scores more, if it takes the offer that has this index on this day.
@@ -299,7 +322,7 @@ pub fn Ceiling.with_offer(self, day: Size, index: Size) -> Int {
   spec gain = @exact_opening_gain()
   prove every pattern: Pattern {
     if @is_sound() and pattern.is_valid(@month) {
-      @is_above(@exact_total(0, 0, gain - @regret_on(pattern, day)), pattern)
+      @is_above(@exact_total(0, 0, 0, gain - @regret_on(pattern, day)), pattern)
     }
   } by {
     opening_gain_is_enough(self, pattern, day)
@@ -308,9 +331,9 @@ pub fn Ceiling.with_offer(self, day: Size, index: Size) -> Int {
   @of_month() - @regrets[@places[day][index]]
 }
 
-inline fn Ceiling.total(self, score: Int, worked: Minutes, gain: Int) -> Int {
+inline fn Ceiling.total(self, day: Size, score: Int, worked: Minutes, gain: Int) -> Int {
   target = if @price.points > 0 { @limits.max_worked } else { @limits.min_worked }
-  @price.gain(score, worked - target) + gain
+  @price.gain(score - @bonuses[day], worked - target) + gain
 }
 
 inline fn Ceiling.opening_gain(self) -> Int {
@@ -419,7 +442,7 @@ inline fn Price.regret(self, job: Job, rivals: [Job]) -> Int {
 
   var regret = -1
   for rival in rivals {
-    difference = @gain(rival.score - Int(job.score), rival.length - job.length)
+    difference = @gain(rival.score - job.score, rival.length - job.length)
     regret = max(regret, if rival.can_replace(job) { difference } else { -1 })
   }
 

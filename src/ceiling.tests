@@ -39,7 +39,12 @@ test "it's the best score, if there's no target" (seed: u64) {
   var month = long_month(seed)
   month.limits = Limits { ..month.limits, min_worked: 0, max_worked: 744 * 60 }
   ceiling = Ceiling(month, moves.of_month(month))
-  expect ceiling.of_month() == plain_findings(month).score
+  if plain_findings(month).score is some(best) {
+    expect ceiling.of_month() == best
+  } else {
+    // The bookings can't all be kept, and it's lower than any schedule could score.
+    expect not month.booked_days.is_empty() and ceiling.of_month() < 31 * Int(i32.min_value())
+  }
 }
 
 test "its price makes up for the target hours, from above and from below" {

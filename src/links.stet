@@ -153,16 +153,12 @@ pub fn find(
     invariant tomorrow.ready_times.is_empty(), tomorrow.words == old tomorrow.words
 
     state = State.of_key(sheet.key)
-    add_link(
-      edit tomorrow,
-      edit links,
-      proof_only(today),
-      day,
-      from,
-      day_off,
-      day.moves.after_day_off(state),
-      sheet.span,
-    )
+    if day.moves.is_booked {
+      proof link_is_needless(day, today, from, day_off)
+    } else {
+      off = day.moves.after_day_off(state)
+      add_link(edit tomorrow, edit links, proof_only(today), day, from, day_off, off, sheet.span)
+    }
 
     ready = today.ready_times[sheet.first_row]
     for index, bundle in day.bundles {

@@ -70,7 +70,8 @@ fn input_for(month: Month) -> Text {
   if limits.days_in_row <= max_days { input.add("\ndays-in-row {limits.days_in_row}") }
   if limits.nights_in_row <= max_days { input.add("\nnights-in-row {limits.nights_in_row}") }
   for day, offers in month.offers {
-    for offer in offers { input.add("\nshift {day + 1} {words_of(offer)}") }
+    word = if month.is_booked(day) { "booked" } else { "shift" }
+    for offer in offers { input.add("\n{word} {day + 1} {words_of(offer)}") }
   }
 
   for day, shift in month.last_month {
@@ -99,6 +100,9 @@ test "from input to output, it agrees with trying every schedule" (seed: u64) wi
     expected.push("score: {most}")
     expected.push("hours: {clock(best.worked_minutes())}")
     expected.push("nights: {best.night_count()}")
+    if not month.booked_days.is_empty() {
+      expected.push("booked days: {month.booked_days.map(day => "{day + 1}").join(" ")}")
+    }
   }
 
   expected.push("valid schedules: {valid.size.with_commas()}")
@@ -193,7 +197,7 @@ test "a label is shown with every word that was written before its comment" (see
   var rng = random.new(seed), input = "days 31", expected = List<Text>()
   for day in 1..=31 {
     label = draw_words(edit rng).filter(word => word != "#")
-    var words: List<Text> = ["shift", "{day}", "6-14", "day", "1"] + label
+    var words: List<Text> = [["shift", "booked"][rng.below(2)], "{day}", "6-14", "day", "1"] + label
     if rng.chance(0.5) { words += ["#"] + draw_words(edit rng) }
     input.add(["\n", "\r\n", " \n", "\n\t"][rng.below(4)])
     for index, word in words {
@@ -501,5 +505,43 @@ test "a day that last month didn't have is refused" with scenarios {
   input = "days 2\nworked 31 22:00-06:00 night\nlast-month 30\nshift 1 06:00-14:00 day 1\n"
   with_tool(() => {
     expect run_command("", input: input) == refusal("line 2: that day isn't in last month")
+  })
+}
+
+test "a booking is its day's only choice, whatever its score" with scenarios {
+  input = """
+    days 4
+    rest 11
+    hours 16 24
+    shift 1 22:00-06:00 night 9 Reefer yard
+    shift 1 06:00-14:00 day 2 Quay crane
+    booked 2 06:00-14:00 day -3 Berth #4
+    shift 2 06:00-14:00 day -3 Berth #4
+    shift 2 14:00-22:00 day 8 Lashing
+    shift 3 14:00-22:00 day 5 Lashing
+    shift 4 06:00-14:00 day 4 Quay crane
+    shift 4 14:00-22:00 day 1 Lashing
+    """
+
+  with_tool(() => {
+    expect run_command("", input: input) == CommandResult {
+      stdout: """
+        Optimal schedule
+
+        day  shift        kind   score
+          1  06:00-14:00  day        2  Quay crane
+          2  06:00-14:00  day       -3  Berth #4
+          3  14:00-22:00  day        5  Lashing
+          4  off
+
+        score:           4
+        hours:           24:00
+        nights:          0
+        booked days:     2
+        valid schedules: 8
+        largest table:   4 states (needs --memory 1K)
+
+        """,
+    }
   })
 }

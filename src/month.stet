@@ -34,5 +34,11 @@ pub data Limits {
 pub data Month {
   limits: Limits,
   offers: List<List<Offer>>,      // the shifts that start on each day
+  booked_days: List<Days> = [],   // in order. Each has just one offer, which has to be taken.
   last_month: List<Offer?> = [],  // the shift that was worked on each of its days
-} where 1 <= offers.size <= max_days and last_month.size <= max_days
+}
+  where 1 <= offers.size <= max_days
+    and last_month.size <= max_days
+    and every day in booked_days { day < offers.size and offers[day].size == 1 }
+
+pub fn Month.is_booked(self, day: Int) -> Bool { @booked_days.any(booked => booked == day) }

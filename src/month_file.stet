@@ -3,13 +3,14 @@ import ./month { Days, Limits, Minutes, Month, Offer, TimeOfDay, day_minutes, ma
 
 pub table Problem | message: LogLine {
   no_month        | "a month has to begin with `days N`, where N is from 1 to 31"
-  unknown_word    | "expected shift, rest, days-in-row, days-off, nights, nights-in-row, hours, last-month or worked"
+  unknown_word    | "expected shift, booked, rest, days-in-row, days-off, nights, nights-in-row, hours, last-month or worked"
   repeated        | "this was already given"
   bad_count       | "expected one number from 0 to 31"
   bad_rest        | "expected hours from 0 to 744, as in `rest 11` or `rest 10:30`"
   bad_hours       | "expected the least and the most hours, from 0 to 744, as in `hours 150 162:30`"
   hours_reversed  | "the least hours are more than the most"
   bad_shift       | "expected `shift DAY HH:MM-HH:MM day|night SCORE [LABEL]`"
+  bad_booked      | "expected `booked DAY HH:MM-HH:MM day|night SCORE [LABEL]`"
   bad_day         | "that day isn't in the month"
   bad_last_month  | "expected last month's length, from 1 to 31"
   no_last_month   | "`worked` needs a `last-month` line"
@@ -40,11 +41,7 @@ pub fn parse(text: Str) -> Month {
   }
 
   finished = draft else fail ParseError { line_number: 1, problem: :no_month }
-  Month {
-    limits: finished.limits,
-    offers: finished.offers.map(day => day.keys()),
-    last_month: finished.last_month(),
-  }
+  finished.month()
 }
 
 // An editor may show what follows one of these as a line of its own, so it mustn't be taken for
@@ -58,7 +55,7 @@ fn words_before_comment(line: Str) -> List<Str> {
   var words = List<Str>()
   for word in line.words() {
     if word == "#" { break }
-    is_in_label = words is ["shift" | "worked", _day, _times, _kind, _score, ..]
+    is_in_label = words is ["shift" | "booked" | "worked", _day, _times, _kind, _score, ..]
     if not is_in_label and word.has('#') { return line.cut('#').0.words().list() }
     words.push(word)
   }
@@ -70,6 +67,7 @@ fn words_before_comment(line: Str) -> List<Str> {
 type Draft {
   limits: Limits,
   offers: List<Set<Offer>>,
+  bookings: List<Offer?>,
   given: Set<Text>,
   last_month_days: Days? = none,
   worked: List<Worked> = [],
@@ -81,13 +79,19 @@ data Worked { day: Days, shift: Offer, line_number: Int }
 fn Draft.new(words: [Str]) -> Draft {
   ["days", word] = words else fail Problem.no_month
   days = parse_day(word, max_days) else fail Problem.no_month
-  Draft { limits: Limits {}, offers: List.filled(days, Set<Offer>()), given: Set() }
+  Draft {
+    limits: Limits {},
+    offers: List.filled(days, Set<Offer>()),
+    bookings: List.filled(days, none),
+    given: Set(),
+  }
 }
 
 fn Draft.add(edit self, words: [Str], line_number: Int) {
   name = words[0]
   values = words[1..]
   if name == "shift" { return @add_shift(values) }
+  if name == "booked" { return @add_booking(values) }
   if name == "worked" { return @add_worked(values, line_number) }
   if name == "days" or @given.has(name) { fail Problem.repeated }
   match name {
@@ -114,12 +118,34 @@ fn Draft.add_shift(edit self, values: [Str]) {
   @offers[day - 1].add(offer)
 }
 
+fn Draft.add_booking(edit self, values: [Str]) {
+  [day_word, _, "day" | "night", _, ..] = values else fail Problem.bad_booked
+  day = parse_day(day_word, @bookings.size) else fail Problem.bad_day
+  booking = parse_offer(values[1..])
+  if @bookings[day - 1] is not none { fail Problem.repeated }
+  @bookings[day - 1] = booking
+}
+
 fn Draft.add_worked(edit self, values: [Str], line_number: Int) {
   [day_word, _, "day" | "night", ..] = values else fail Problem.bad_worked
   day = parse_day(day_word, @last_month_days else max_days) else fail Problem.bad_worked_day
   shift = Offer { ..parse_offer(values[1..]), score: 0, label: "" }
   if @worked.any(other => other.day == day) { fail Problem.repeated }
   @worked.push(Worked { day, shift, line_number })
+}
+
+fn Draft.month(self) -> Month {
+  var offers = List<List<Offer>>(), booked_days = List<Days>()
+  for day, booking in @bookings {
+    if booking is some(shift) {
+      offers.push([shift])
+      booked_days.push(day)
+    } else {
+      offers.push(@offers[day].keys())
+    }
+  }
+
+  Month { limits: @limits, offers, booked_days, last_month: @last_month() }
 }
 
 fn Draft.last_month(self) -> List<Offer?> {

@@ -99,6 +99,29 @@ test "a `worked` line is named if last month turns out not to have its day" {
   }
 }
 
+test "a booking takes the place of its day's offers, even an identical one" {
+  lines = "booked 3 6-14 day 1\nshift 1 6-14 day 2 #4\nbooked 1 6-14 day 2 #4\nshift 1 7-15 day 3"
+  expect parse("days 3\n{lines}") == Month {
+    limits: Limits {},
+    offers: [
+      [Offer { start: 360, length: 480, score: 2, label: "#4" }],
+      [],
+      [Offer { start: 360, length: 480, score: 1 }],
+    ],
+    booked_days: [0, 2],
+  }
+}
+
+test "a bad booking is refused, and so is a bad offer on its day" {
+  expect problem_in(each("booked 1 6-14 day", "booked 1 6-14 late 1")) == :bad_booked
+  expect problem_in("booked {each("0", "3", "x")} 6-14 day 1") == :bad_day
+  expect problem_in("booked 1 6-24 day 1") == :bad_times
+  expect problem_in("booked 1 6-14 day x") == :bad_score
+  expect problem_in("booked 1 6-14 day 1\nbooked 1 {each("6-14", "15-16")} day 1") == :repeated
+  expect problem_in("booked 1 6-14 day 1\nshift 1 6-24 day 1") == :bad_times
+  expect problem_in("booked 1 6-14 day 1\nshift 1 7-9 day 1\nshift 1 7-9 day 1") == :repeated
+}
+
 fn outcome_of(line: Str) -> (Month?, Problem?) {
   month = parse("days 2\n{line}") catch e { return (none, e.problem) }
   (month, none)
@@ -110,6 +133,7 @@ test "outside a label, any # begins a comment" {
     "hours 8 16:15",
     "nights 1 2 3 4 5",
     " shift 1 22:00-06:00 night -25",
+    "booked 1 22:00-06:00 night -25",
     "last-month 1\nworked 1 22:00-06:00 night -25",
   )
 

@@ -14,6 +14,7 @@ pub data Shift {
   start: Minutes,
   length: ShiftLength,
   is_night: Bool,
+  is_booked: Bool,
   score: i32,
   ready_after: Minutes,
 }
@@ -30,7 +31,8 @@ data Supply {
 pub type Moves {
   limits: Limits,
   pub readonly shifts: List<Shift>,
-  later: Supply,  // from tomorrow on
+  pub readonly is_booked: Bool,  // so a day off isn't allowed
+  later: Supply,                 // from tomorrow on
   ready_tomorrow: Minutes,
   ready_after_break: Minutes,  // for a break that begins today
   work_owes_break: Bool,
@@ -54,6 +56,7 @@ pub fn of_month(month: Month) -> List<Moves> {
 
     invariant (days.first()?.later else later).minutes == 0
 
+    is_booked = month.is_booked(day)
     shifts = List.filled_by(offers.size, index => {
       offer = offers[index]
       start = day * day_minutes + offer.start
@@ -63,6 +66,7 @@ pub fn of_month(month: Month) -> List<Moves> {
         start,
         length: offer.length,
         is_night: offer.is_night,
+        is_booked,
         score: offer.score,
         ready_after,
       }
@@ -73,6 +77,7 @@ pub fn of_month(month: Month) -> List<Moves> {
     days.push(Moves {
       limits,
       shifts,
+      is_booked,
       later,
       ready_tomorrow: first_start(later_starts, 0),
       ready_after_break: first_start(later_starts, (day + limits.days_off) * day_minutes),
@@ -178,7 +183,7 @@ pub proof fn has_state(month: Month, days: [Moves], pattern: Pattern, day: Int) 
 // Each of these returns the state that a choice leads to, or none if the limits don't allow it.
 // After the last day, every valid schedule is in the same state, and no other has a state at all.
 pub inline fn Moves.try_day_off(self, from: State) -> State? {
-  if @is_on_target(from.worked) { @after_day_off(from) } else { none }
+  if not @is_booked and @is_on_target(from.worked) { @after_day_off(from) } else { none }
 }
 
 pub inline fn Moves.try_shift(self, from: State, shift: Shift) -> State? {

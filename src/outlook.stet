@@ -1,4 +1,5 @@
-// The most that the rest of a month could add to a score, if only the target hours mattered.
+// The most that the rest of a month could add to a score, if only the target hours and the bookings
+// mattered.
 //
 // This ranks states when some have to be dropped. A score alone would favor the histories that have
 // used up their hours early, or that have skipped shifts which they can't do without.
@@ -19,7 +20,10 @@ pub fn Outlook.new(month: Month) -> Outlook {
     }),
   ]
 
-  for offers in reverse month.offers { gains.insert(0, day_before(gains[0], offers)) }
+  for day, offers in reverse month.offers {
+    gains.insert(0, day_before(gains[0], offers, month.is_booked(day)))
+  }
+
   Outlook { gains }
 }
 
@@ -29,8 +33,8 @@ pub inline fn Outlook.best_total(self, day: Days, worked: Minutes, score: Int) -
   if gain == hopeless { hopeless } else { score + gain }
 }
 
-fn day_before(tomorrow: [Int], offers: [Offer]) -> List<Int> {
-  var today = copy tomorrow
+fn day_before(tomorrow: [Int], offers: [Offer], is_booked: Bool) -> List<Int> {
+  var today = if is_booked { List.filled(tomorrow.size, hopeless) } else { copy tomorrow }
   for offer in offers {
     for worked in 0..tomorrow.size - offer.length {
       gain = tomorrow[worked + offer.length]

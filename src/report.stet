@@ -1,6 +1,6 @@
 // Writes a plan for a person to read.
 import big { Nat }
-import ./month { Month, Offer, day_minutes }
+import ./month { Days, Month, Offer, day_minutes }
 import ./rules
 import ./schedule { Schedule }
 import ./search { Plan }
@@ -56,7 +56,7 @@ spec fn ends_with(out: [u8], end: [u8]) -> Bool {
   end.size <= out.size and out[out.size - end.size..] == end
 }
 
-pub fn text(plan: Plan) -> Text {
+pub fn text(plan: Plan, booked_days: [Days]) -> Text {
   claim says_optimal(result) == (plan.is_complete and plan.best is not none)
   claim says_impossible(result) == (plan.is_complete and plan.best is none)
   claim if plan.is_complete {
@@ -66,7 +66,7 @@ pub fn text(plan: Plan) -> Text {
   }
 
   var out = "{verdict(plan).heading}\n\n"
-  if plan.best is some(best) { add_schedule(edit out, best) }
+  if plan.best is some(best) { add_schedule(edit out, best, booked_days) }
 
   count = "{plan.schedule_count}".with_commas()
   if plan.is_complete {
@@ -87,7 +87,7 @@ fn table_line(plan: Plan) -> Text {
   }
 }
 
-fn add_schedule(edit out: Text, schedule: Schedule) {
+fn add_schedule(edit out: Text, schedule: Schedule, booked_days: [Days]) {
   claim (old out).bytes.is_prefix_of(out), ends_with(out, "\n")
 
   out.add("day  shift        kind   score\n")
@@ -100,6 +100,9 @@ fn add_schedule(edit out: Text, schedule: Schedule) {
   out.add("\nscore:           {schedule.score()}\n")
   out.add("hours:           {clock(schedule.worked_minutes())}\n")
   out.add("nights:          {schedule.night_count()}\n")
+  if not booked_days.is_empty() {
+    out.add("booked days:     {booked_days.map(day => "{day + 1}").join(" ")}\n")
+  }
 }
 
 fn describe(offer: Offer) -> Text {

@@ -7,6 +7,7 @@ import ./month { Limits, Month, Offer, day_minutes }
 pub spec fn obeys(month: Month, shifts: [Offer?]) -> Bool {
   limits = month.limits
   is_offered(month, shifts)
+    and keeps_bookings(month, shifts, shifts.size)
     and (every day in 0..shifts.size { is_allowed(month, shifts, day) })
     and nights(shifts, shifts.size) <= limits.nights
     and limits.min_worked <= worked(shifts, shifts.size) <= limits.max_worked
@@ -16,6 +17,11 @@ pub spec fn is_offered(month: Month, shifts: [Offer?]) -> Bool {
   shifts.size == month.offers.size and every day in 0..shifts.size {
     shifts[day] is not some(offer) or month.offers[day].has(offer)
   }
+}
+
+// A booking is its day's only offer, so it's kept if the day is worked.
+pub spec fn keeps_bookings(month: Month, shifts: [Offer?], day: Int) -> Bool {
+  every booked in month.booked_days { booked >= day or works_on(shifts, booked) }
 }
 
 // A schedule, with the choices that make it. Choice 0 is a day off, and n is the day's nth offer.

@@ -79,7 +79,8 @@ pub fn long_month(seed: u64) -> Month {
   with_surroundings(edit rng, Month { limits, offers })
 }
 
-// Half of the months follow another, whose shifts may overlap or break any limit.
+// Half of the months follow another, whose shifts may overlap or break any limit. Some have
+// bookings, which may break one too.
 fn with_surroundings(edit rng: random.Rng, take month: Month) -> Month {
   if rng.chance(0.5) {
     days = if rng.chance(0.7) { rng.between(1, 5) } else { 31 }
@@ -93,6 +94,13 @@ fn with_surroundings(edit rng: random.Rng, take month: Month) -> Month {
 
       month.last_month.push(if rng.chance(busy) { some(shift) } else { none })
     }
+  }
+
+  booked_share = [0.0, 0.0, 1.5, 3.0][rng.below(4)] / F64(month.offers.size + 2)
+  for day in 0..month.offers.size {
+    if month.offers[day].is_empty() or not rng.chance(booked_share) { continue }
+    month.offers[day].truncate(1)
+    month.booked_days.push(day)
   }
 
   month

@@ -37,6 +37,7 @@ pub fn Schedule.is_valid(self, month: Month) -> Bool {
   proof runs_agree(both, limits.days_in_row)
   proof runs_agree(both, limits.nights_in_row)
   @is_offered(month)
+    and month.booked_days.all(day => @shifts[day] is not none)
     and are_rested(limits, both, first)
     and not has_run_over(both, first, limits.days_in_row, shift => shift is not none)
     and not has_run_over(both, first, limits.nights_in_row, shift => is_night(shift))

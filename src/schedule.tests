@@ -88,3 +88,9 @@ test "rest runs from the latest end, which needn't be the last shift's" {
   month = Month { limits: Limits { rest }, offers: [[early]], last_month }
   expect schedule_of("E").is_valid(month) == (rest == 7 * 60)
 }
+
+test "a booked day isn't a day off" {
+  month = Month { limits: Limits {}, offers: [[early], [late]], booked_days: [1] }
+  expect schedule_of(each("EL", ".L")).is_valid(month)
+  expect not schedule_of(each("E.", "..", "E")).is_valid(month)
+}

@@ -26,11 +26,18 @@ spec fn Ceiling.is_laid_out(self) -> Bool {
     and are_linked(@jobs, @limits.days_off)
     and @limits == @month.limits
     and @allowances.most == room_in(moves.rested_state(@limits), @allowances.cost)
+    and are_bonuses(@bonuses, @days)
     and @opens_with(moves.first_state(@month))
     and @regrets.size == @jobs.size
     and @blocks.size == @jobs.size + 1
     and @blocks[@jobs.size] == 0
     and every nights in 0..@allowances.most.nights + 1 { gain_at(@gains, nights) >= 0 }
+}
+
+spec fn are_bonuses(bonuses: [Int], days: [Moves]) -> Bool {
+  bonuses.size == days.size + 1 and bonuses[days.size] == 0 and every day in 0..days.size {
+    bonuses[day] == bonuses[day + 1] + bonus_if(days[day].is_booked)
+  }
 }
 
 spec fn Ceiling.opens_with(self, first: State) -> Bool {

@@ -61,9 +61,11 @@ spec fn has_last_of_each_kind(lasts: [Shift], shifts: [Shift]) -> Bool {
 
 // Where a link leads
 
-// The state after a bundle's shifts, but for the minutes worked. It's none if there's no room.
+// The state after a bundle's shifts, but for the minutes worked. It's none if there's no room,
+// or for a day off in place of a booking.
 spec fn Day.next(self, sheet: Sheet, bundle: Int) -> State? {
   state = try sheet.state()
+  if bundle == day_off and @moves.is_booked { return none }
   if bundle == day_off { return @moves.after_day_off(state) }
   last = (try @bundles.get(bundle)).last
   if not moves.has_room_for(state, last) or state.worked + last.length > month_minutes {

@@ -14,6 +14,7 @@ spec fn Moves.is_of(self, month: Month, day: Int) -> Bool {
   limits = month.limits
   0 <= day < month.offers.size
     and @limits == limits
+    and @is_booked == month.is_booked(day)
     and @shifts.size == month.offers[day].size
     and (every index in 0..@shifts.size { @shifts[index].is_of(month, day, index) })
     and is_rounded(month, day + 1, 0, @ready_tomorrow)
@@ -29,6 +30,7 @@ spec fn Shift.is_of(self, month: Month, day: Int, index: Int) -> Bool {
     and @start == day * day_minutes + offer.start
     and @length == offer.length
     and @is_night == offer.is_night
+    and @is_booked == month.is_booked(day)
     and @score == offer.score
     and is_rounded(month, day + 1, @start + @length + month.limits.rest, @ready_after)
 }
@@ -104,6 +106,7 @@ proof fn lists_day_before(
 spec fn is_viable(month: Month, left: Supply, shifts: [Offer?], day: Int) -> Bool {
   limits = month.limits
   (every earlier in 0..day { rules.is_allowed(month, shifts, earlier) })
+    and rules.keeps_bookings(month, shifts, day)
     and rules.nights(shifts, day) <= limits.nights
     and limits.min_worked - left.minutes <= rules.worked(shifts, day) <= limits.max_worked
 }

@@ -81,6 +81,7 @@ proof fn lane_is_between(span: Span, minutes: (Int, Int), step: Int, lane: Int) 
 spec fn Day.leads_nowhere(self, today: SheetTable, from: Int, bundle: Int) -> Bool {
   sheet = today.sheets.get(from) else return false
   state = sheet.state() else return false
+  if bundle == day_off and @moves.is_booked { return true }
   if @bundles.get(bundle) is some(found)
       and (found.last.start < today.time_of(from, 0) or not moves.has_room_for(state, found.last)) {
     return true

@@ -1,11 +1,11 @@
 // Why a valid schedule is one answer to the easier problem, and loses nothing by the price.
 part of ceiling
 
-// What the schedule gains from this day on.
-spec fn Price.gain_from(self, pattern: Pattern, day: Int) -> Int {
+// What the schedule gains from this day on, with the bonuses for its bookings.
+spec fn Ceiling.gain_from(self, pattern: Pattern, day: Int) -> Int {
   shifts = pattern.shifts
-  @exact_gain(
-    rules.score(shifts, shifts.size) - rules.score(shifts, day),
+  @price.exact_gain(
+    rules.score(shifts, shifts.size) - rules.score(shifts, day) + (@bonuses.get(day) else 0),
     rules.worked(shifts, shifts.size) - rules.worked(shifts, day),
   )
 }
@@ -109,7 +109,7 @@ proof fn gains_no_more(
     and ceiling.allows_as_much(standing, state, day)
   decreases ceiling.days.size - day
 
-  claim ceiling.price.gain_from(pattern, day)
+  claim ceiling.gain_from(pattern, day)
       + (if regret_day >= day { ceiling.regret_on(pattern, regret_day) } else { 0 })
     <= ceiling.problem().best(0, standing)
 
@@ -121,7 +121,7 @@ proof fn gains_no_more(
     index = pattern.choices[day] - 1
     if index < 0 {
       gains_no_more(ceiling, pattern, day + 1, standing, regret_day)
-      prove ceiling.price.gain_from(pattern, day) == ceiling.price.gain_from(pattern, day + 1)
+      prove ceiling.gain_from(pattern, day) == ceiling.gain_from(pattern, day + 1)
     } else {
       shift_is_allowed(ceiling, standing, state, day, index, next)
       place = ceiling.places[day][index]
@@ -143,16 +143,17 @@ proof fn job_is_the_offer(ceiling: Ceiling, pattern: Pattern, day: Int) {
     pattern.choices[day] > 0
 
   spec job = ceiling.jobs[ceiling.places[day][pattern.choices[day] - 1]]
-  claim ceiling.price.gain_from(pattern, day)
-    == ceiling.price.exact_gain(job.score, job.length) + ceiling.price.gain_from(pattern, day + 1)
+  claim ceiling.gain_from(pattern, day)
+    == ceiling.price.exact_gain(job.score, job.length) + ceiling.gain_from(pattern, day + 1)
 
-  prove rules.score(pattern.shifts, day + 1) == rules.score(pattern.shifts, day) + job.score
+  prove rules.score(pattern.shifts, day + 1) - ceiling.bonuses[day + 1]
+    == rules.score(pattern.shifts, day) - ceiling.bonuses[day] + job.score
   prove rules.worked(pattern.shifts, day + 1) == rules.worked(pattern.shifts, day) + job.length
 }
 
-spec fn Ceiling.exact_total(self, score: Int, worked: Int, gain: Int) -> Int {
+spec fn Ceiling.exact_total(self, day: Int, score: Int, worked: Int, gain: Int) -> Int {
   target = if @price.points > 0 { @limits.max_worked } else { @limits.min_worked }
-  @price.exact_gain(score, worked - target) + gain
+  @price.exact_gain(score - (@bonuses.get(day) else 0), worked - target) + gain
 }
 
 // The refund for the target hours is at least what a valid schedule pays for its minutes.
@@ -167,8 +168,8 @@ proof fn price_loses_nothing(
   require moves.are_of(ceiling.month, ceiling.days), ceiling.limits == ceiling.month.limits
   require pattern.is_valid(ceiling.month), 0 <= day <= ceiling.days.size
   require state_after(ceiling.month, ceiling.days, pattern.choices, day) == state
-  require score >= rules.score(pattern.shifts, day), gain >= ceiling.price.gain_from(pattern, day)
-  claim ceiling.is_above(ceiling.exact_total(score, state.worked, gain), pattern)
+  require score >= rules.score(pattern.shifts, day), gain >= ceiling.gain_from(pattern, day)
+  claim ceiling.is_above(ceiling.exact_total(day, score, state.worked, gain), pattern)
 
   moves.has_state(ceiling.month, ceiling.days, pattern, day)
   later = rules.worked(pattern.shifts, pattern.shifts.size) - rules.worked(pattern.shifts, day)
@@ -198,7 +199,7 @@ spec fn Ceiling.exact_opening_gain(self) -> Int {
 // For a worker at the start of the month.
 proof fn opening_gain_is_enough(ceiling: Ceiling, pattern: Pattern, regret_day: Int) {
   require ceiling.is_laid_out(), ceiling.is_solved_from(0), pattern.is_valid(ceiling.month)
-  claim ceiling.price.gain_from(pattern, 0) + ceiling.regret_on(pattern, regret_day)
+  claim ceiling.gain_from(pattern, 0) + ceiling.regret_on(pattern, regret_day)
     <= ceiling.exact_opening_gain()
 
   problem = ceiling.problem()
@@ -230,7 +231,7 @@ proof fn fresh_gain_is_enough(
     0 <= day <= ceiling.days.size
   require state_after(ceiling.month, ceiling.days, pattern.choices, day) == state
   require is_first_from(ceiling.jobs, state.ready, first)
-  claim ceiling.price.gain_from(pattern, day) <= gain_at(
+  claim ceiling.gain_from(pattern, day) <= gain_at(
     ceiling.gains,
     ceiling.blocks[first] + room_in(state, ceiling.allowances.cost).nights,
   )
@@ -267,7 +268,7 @@ proof fn gain_after_covers(ceiling: Ceiling, pattern: Pattern, day: Int, state: 
       (ceiling.blocks.get(job.same_run) else 0) + ceiling.allowances.index(room),
     )
 
-  claim ceiling.price.gain_from(pattern, day + 1) <= gain
+  claim ceiling.gain_from(pattern, day + 1) <= gain
 
   standing = ceiling.problem().standing_after(job, room)
   room_only_shrinks(ceiling, pattern.choices, day + 1)
