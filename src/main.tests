@@ -545,3 +545,43 @@ test "a booking is its day's only choice, whatever its score" with scenarios {
     }
   })
 }
+
+test "in mid-month, each earlier day has its booking or is a day off" with scenarios {
+  input = """
+    days 7
+    days-off 2
+    from 4
+    shift 1 06:00-14:00 day 9
+    shift 2 06:00-14:00 day 9
+    booked 5 06:00-14:00 day 2 Quay crane
+    booked 3 06:00-14:20 day 1 Ro-ro deck
+    shift 4 06:00-14:00 day -1 Lashing
+    shift 6 06:00-14:00 day 3
+    shift 7 06:00-14:00 day 0
+    """
+
+  with_tool(() => {
+    expect run_command("", input: input) == CommandResult {
+      stdout: """
+        Optimal schedule
+
+        day  shift        kind   score
+          1  off
+          2  off
+          3  06:00-14:20  day        1  Ro-ro deck
+          4  06:00-14:00  day       -1  Lashing
+          5  06:00-14:00  day        2  Quay crane
+          6  06:00-14:00  day        3
+          7  off
+
+        score:           5
+        hours:           32:20
+        nights:          0
+        booked days:     3 5
+        valid schedules: 3
+        largest table:   2 states (needs --memory 1K)
+
+        """,
+    }
+  })
+}

@@ -33,7 +33,7 @@ pub data Limits {
 // Days count from 0.
 pub data Month {
   limits: Limits,
-  offers: List<List<Offer>>,      // the shifts that start on each day
+  offers: List<List<Offer>>,      // those that are still open, by the day on which they start
   booked_days: List<Days> = [],   // in order. Each has just one offer, which has to be taken.
   last_month: List<Offer?> = [],  // the shift that was worked on each of its days
 }

@@ -3,7 +3,7 @@ import ./month { Days, Limits, Minutes, Month, Offer, TimeOfDay, day_minutes, ma
 
 pub table Problem | message: LogLine {
   no_month        | "a month has to begin with `days N`, where N is from 1 to 31"
-  unknown_word    | "expected shift, booked, rest, days-in-row, days-off, nights, nights-in-row, hours, last-month or worked"
+  unknown_word    | "expected shift, booked, rest, days-in-row, days-off, nights, nights-in-row, hours, last-month, worked or from"
   repeated        | "this was already given"
   bad_count       | "expected one number from 0 to 31"
   bad_rest        | "expected hours from 0 to 744, as in `rest 11` or `rest 10:30`"
@@ -12,6 +12,7 @@ pub table Problem | message: LogLine {
   bad_shift       | "expected `shift DAY HH:MM-HH:MM day|night SCORE [LABEL]`"
   bad_booked      | "expected `booked DAY HH:MM-HH:MM day|night SCORE [LABEL]`"
   bad_day         | "that day isn't in the month"
+  bad_from        | "expected one day of the month, as in `from 15`"
   bad_last_month  | "expected last month's length, from 1 to 31"
   no_last_month   | "`worked` needs a `last-month` line"
   bad_worked      | "expected `worked DAY HH:MM-HH:MM day|night [SCORE [LABEL]]`"
@@ -69,6 +70,7 @@ type Draft {
   offers: List<Set<Offer>>,
   bookings: List<Offer?>,
   given: Set<Text>,
+  days_over: Days = 0,
   last_month_days: Days? = none,
   worked: List<Worked> = [],
 }
@@ -101,6 +103,7 @@ fn Draft.add(edit self, words: [Str], line_number: Int) {
     "nights" => @limits.nights = parse_count(values)
     "nights-in-row" => @limits.nights_in_row = parse_count(values)
     "hours" => (@limits.min_worked, @limits.max_worked) = parse_hours(values)
+    "from" => @days_over = parse_from(values, @offers.size) - 1
     "last-month" => @last_month_days = parse_last_month(values)
     else => fail Problem.unknown_word
   }
@@ -135,11 +138,27 @@ fn Draft.add_worked(edit self, values: [Str], line_number: Int) {
 }
 
 fn Draft.month(self) -> Month {
+  // The month has every booking, and otherwise just the offers that are still open.
+  claim if succeeds {
+    result.offers.size == @bookings.size and every day, booking in @bookings {
+      result.is_booked(day) == (booking is not none)
+        and if booking is some(shift) {
+          result.offers[day] == [shift]
+        } else if day < @days_over {
+          result.offers[day].is_empty()
+        } else {
+          result.offers[day] == @offers.get(day)?.keys()
+        }
+    }
+  }
+
   var offers = List<List<Offer>>(), booked_days = List<Days>()
   for day, booking in @bookings {
     if booking is some(shift) {
       offers.push([shift])
       booked_days.push(day)
+    } else if day < @days_over {
+      offers.push([])
     } else {
       offers.push(@offers[day].keys())
     }
@@ -169,6 +188,11 @@ fn parse_offer(words: [Str]) -> Offer {
   label = words[3..].join(" ")
   if label.char_list().any(c => c.is_unsafe_to_print()) { fail Problem.bad_label }
   Offer { start, length, is_night, score, label }
+}
+
+fn parse_from(values: [Str], last: Size) -> Days {
+  [word] = values else fail Problem.bad_from
+  parse_day(word, last) else fail Problem.bad_from
 }
 
 fn parse_last_month(values: [Str]) -> Days {

@@ -122,6 +122,20 @@ test "a bad booking is refused, and so is a bad offer on its day" {
   expect problem_in("booked 1 6-14 day 1\nshift 1 7-9 day 1\nshift 1 7-9 day 1") == :repeated
 }
 
+test "the offers before `from` are dropped, wherever it's written" {
+  shifts = "shift 1 6-14 day 1\nshift 2 6-14 day 1"
+  expect parse("days 2\nfrom 1\n{shifts}") == parse("days 2\n{shifts}")
+  expect parse(each("days 2\nfrom 2\n{shifts}", "days 2\n{shifts}\nfrom 2"))
+    == parse("days 2\nshift 2 6-14 day 1")
+}
+
+test "a bad `from` is refused, and so is a bad offer before its day" {
+  expect problem_in("from {each("", "0", "3", "x", "1 2")}") == :bad_from
+  expect problem_in("from 1\nfrom 1") == :repeated
+  expect problem_in("from 2\nshift 1 6-24 day 1") == :bad_times
+  expect problem_in("from 2\nshift 1 7-9 day 1\nshift 1 7-9 day 1") == :repeated
+}
+
 fn outcome_of(line: Str) -> (Month?, Problem?) {
   month = parse("days 2\n{line}") catch e { return (none, e.problem) }
   (month, none)
