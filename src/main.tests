@@ -1,6 +1,7 @@
 // These tests run the real main on a simulated machine.
 import random
 import server/scenarios { CommandResult, run_command, start_command }
+import ./breach
 import ./month { Month, Offer, max_days }
 import ./samples { all_choices, schedule_of, small_month }
 
@@ -103,6 +104,10 @@ test "from input to output, it agrees with trying every schedule" (seed: u64) wi
     if not month.booked_days.is_empty() {
       expected.push("booked days: {month.booked_days.map(day => "{day + 1}").join(" ")}")
     }
+  }
+
+  if breach.first(month) is some(found) {
+    expected.push("The shift booked on day {found.day + 1} breaks: {found.limit.word}")
   }
 
   expected.push("valid schedules: {valid.size.with_commas()}")
@@ -580,6 +585,81 @@ test "in mid-month, each earlier day has its booking or is a day off" with scena
         booked days:     3 5
         valid schedules: 3
         largest table:   2 states (needs --memory 1K)
+
+        """,
+    }
+  })
+}
+
+test "the first booking that breaks a limit is named" with scenarios {
+  input = """
+    days 4
+    rest 11
+    nights-in-row 1
+    nights 0
+    last-month 31
+    worked 31 22:00-06:00 night
+    booked 3 06:00-14:00 day 1
+    booked 2 22:00-06:00 night 1
+    booked 1 22:00-06:00 night 1
+    shift 4 06:00-14:00 day 1
+    """
+
+  with_tool(() => {
+    expect run_command("", input: input) == CommandResult {
+      exit_code: 1,
+      stdout: """
+        No valid schedule exists
+
+        The shift booked on day 1 breaks: nights-in-row
+
+        valid schedules: 0
+        largest table:   1 state (needs --memory 1K)
+
+        """,
+    }
+  })
+}
+
+test "a booking breaks days-off if the day before it is over" with scenarios {
+  input = """
+    days 4
+    days-off 2
+    from 3
+    booked 1 06:00-14:00 day 1
+    shift 2 06:00-14:00 day 5
+    booked 3 06:00-14:00 day 1
+    shift 4 06:00-14:00 day 1
+    """
+
+  with_tool(() => {
+    expect run_command("", input: input) == CommandResult {
+      exit_code: 1,
+      stdout: """
+        No valid schedule exists
+
+        The shift booked on day 3 breaks: days-off
+
+        valid schedules: 0
+        largest table:   1 state (needs --memory 1K)
+
+        """,
+    }
+  })
+}
+
+test "a booking that breaks a limit needs no search, so no state is dropped" with scenarios {
+  with_tool(() => {
+    input = "{long_weekend}\nbooked 4 00:00-00:00 day 1\nbooked 3 22:00-06:00 night 1"
+    expect run_command("--memory 192", input: input) == CommandResult {
+      exit_code: 1,
+      stdout: """
+        No valid schedule exists
+
+        The shift booked on day 4 breaks: rest
+
+        valid schedules: 0
+        largest table:   1 state (needs --memory 1K)
 
         """,
     }

@@ -39,6 +39,7 @@ pub data Month {
 }
   where 1 <= offers.size <= max_days
     and last_month.size <= max_days
+    and booked_days.is_sorted()
     and every day in booked_days { day < offers.size and offers[day].size == 1 }
 
 pub fn Month.is_booked(self, day: Int) -> Bool { @booked_days.any(booked => booked == day) }

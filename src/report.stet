@@ -67,6 +67,9 @@ pub fn text(plan: Plan, booked_days: [Days]) -> Text {
 
   var out = "{verdict(plan).heading}\n\n"
   if plan.best is some(best) { add_schedule(edit out, best, booked_days) }
+  if plan.breach is some(breach) {
+    out.add("The shift booked on day {breach.day + 1} breaks: {breach.limit.word}\n\n")
+  }
 
   count = "{plan.schedule_count}".with_commas()
   if plan.is_complete {

@@ -1,5 +1,6 @@
 // Finds the best schedule and the number of valid ones, within a memory limit.
 import big { Nat }
+import ./breach { Breach }
 import ./ceiling { Ceiling }
 import ./contenders
 import ./count
@@ -17,8 +18,9 @@ pub data Plan {
   best: Schedule?,
   schedule_count: Nat,
   is_complete: Bool,
-  largest_table: Size,  // in states
-  table_bytes: Int,     // the least memory limit that drops no state, or else what was used
+  largest_table: Size,     // in states
+  table_bytes: Int,        // the least memory limit that drops no state, or else what was used
+  breach: Breach? = none,  // a booking that leaves no valid schedule
 }
 
 // No valid schedule scores more than the plan's. If it has none, there's none.
@@ -114,6 +116,17 @@ fn search<words>(month: Month, layout: Layout, memory_limit: Size) -> Plan {
   max_capacity = state_table.capacity_within(memory_limit / 2, words)
   if max_capacity < min_capacity {
     fail TooLittleMemory { least_bytes: bytes_for_two(0, words) }
+  }
+
+  if breach.first(month) is some(found) {
+    return Plan {
+      best: none,
+      schedule_count: Nat.zero(),
+      is_complete: true,
+      largest_table: 1,
+      table_bytes: bytes_for_two(1, words),
+      breach: found,
+    }
   }
 
   days = moves.of_month(month)

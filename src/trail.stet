@@ -23,7 +23,7 @@ pub fn of(shifts: [Offer?]) -> Trail? {
   trail
 }
 
-fn after_shift(before: Trail?, offer: Offer) -> Trail {
+pub fn after_shift(before: Trail?, offer: Offer) -> Trail {
   Trail {
     ended: max(before?.ended else 0, offer.start + offer.length) - day_minutes,
     days_off: 0,

@@ -1,0 +1,56 @@
+// Finds a booking that breaks a limit whatever else is worked, so that there's no need to search.
+import ./month { Days, Month, Offer }
+import ./schedule { Schedule }
+import ./trail { Trail }
+
+pub table Limit | word: Str {
+  rest          | "rest"
+  days_off      | "days-off"
+  days_in_row   | "days-in-row"
+  nights_in_row | "nights-in-row"
+  nights        | "nights"
+  hours         | "hours"
+}
+
+pub data Breach { day: Days, limit: Limit }
+
+// Goes through the bookings by day, with only last month's shifts and the earlier bookings.
+pub fn first(month: Month) -> Breach? {
+  bookings = List.filled_by(month.offers.size, day => {
+    if month.is_booked(day) { some(month.offers[day][0]) } else { none }
+  })
+
+  for day in month.booked_days {
+    if broken_limit(month, bookings, day) is some(limit) { return Breach { day, limit } }
+  }
+
+  none
+}
+
+// Returns the first limit that the day's booking breaks.
+fn broken_limit(month: Month, bookings: [Offer?], day: Days) -> Limit? {
+  limits = month.limits
+  booking = try bookings[day]
+  before = trail.of(month.last_month + bookings[..day])
+  if before is some(past) {
+    if booking.start - past.ended < limits.rest { return :rest }
+    if 0 < past.days_off < limits.days_off and has_closed_day(month, day - past.days_off, day) {
+      return :days_off
+    }
+  }
+
+  after = trail.after_shift(before, booking)
+  if after.days_in_row > limits.days_in_row { return :days_in_row }
+  if after.nights_in_row > limits.nights_in_row { return :nights_in_row }
+
+  so_far = Schedule { shifts: bookings[..=day] }
+  if so_far.night_count() > limits.nights { return :nights }
+  if so_far.worked_minutes() > limits.max_worked { return :hours }
+  none
+}
+
+// If every day of a short break could be worked, the worker might do without the break. A negative
+// day is in last month.
+fn has_closed_day(month: Month, first_day: Int, end: Days) -> Bool {
+  first_day < 0 or month.offers[first_day..end].any(offers => offers.is_empty())
+}
