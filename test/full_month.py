@@ -30,10 +30,11 @@ def clock(minutes):
     return f"{minutes // 60}:{minutes % 60:02}"
 
 
-def run(month, *arguments):
+def run(month, *arguments, more_lines=()):
     lines = [
         f"days 31\nrest {clock(REST)}\ndays-in-row {DAYS_IN_ROW}\ndays-off {DAYS_OFF}",
         f"nights {NIGHTS}\nnights-in-row {NIGHTS_IN_ROW}\nhours {clock(LEAST)} {clock(MOST)}",
+        *more_lines,
     ]
     for day, offers in enumerate(month, 1):
         for number, (start, length, is_night, score) in enumerate(offers, 1):
@@ -48,10 +49,10 @@ def number_after(label, output):
     return int(re.search(label + r" +([\d,]+)", output)[1].replace(",", ""))
 
 
-def plain_answer(month):
+def plain_answer(month, first_key=(None, None, 0, 0, 0, 0), booked=()):
     """Returns the best score and the count. It keeps what was used, and forgets nothing early."""
     # The key is (last day worked, that shift's end, minutes, nights, days in a row, nights in a row).
-    today = {(None, None, 0, 0, 0, 0): (0, 1)}
+    today = {first_key: (0, 1)}
     for day, offers in enumerate(month):
         tomorrow = {}
 
@@ -62,7 +63,8 @@ def plain_answer(month):
         for (last_day, end, worked, nights, run_of_days, run_of_nights), (score, count) in today.items():
             # Three days off are longer than any rest or break here.
             is_recent = last_day is not None and day - last_day < 3
-            add((last_day, end, worked, nights, 0, 0) if is_recent else (None, None, worked, nights, 0, 0), score, count)
+            if day not in booked:
+                add((last_day, end, worked, nights, 0, 0) if is_recent else (None, None, worked, nights, 0, 0), score, count)
             for start, length, is_night, gain in offers:
                 begins = day * 1440 + start
                 if last_day is not None and (begins - end < REST or 0 < day - last_day - 1 < DAYS_OFF):
@@ -82,6 +84,19 @@ def check_against_plain_version():
     assert (number_after("score:", output), number_after("valid schedules:", output)) == plain_answer(month)
 
 
+def check_replanning_against_plain_version():
+    month = random_month(6, step=60)
+    lines = ["last-month 30", "worked 28 6-14 day", "worked 29 22-6 night", "worked 30 22-6 night", "from 3"]
+    lines += ["booked 1 22-6 night -900", "booked 12 6-18 day 7", "booked 14 20-4 night -40", "booked 31 9-15 day 0"]
+    code, output = run(month, more_lines=lines)
+    assert code == 0, output
+
+    booked = {0: (1320, 480, True, -900), 11: (360, 720, False, 7), 13: (1200, 480, True, -40), 30: (540, 360, False, 0)}
+    still_open = [[booked[day]] if day in booked else offers if day >= 2 else [] for day, offers in enumerate(month)]
+    expected = plain_answer(still_open, first_key=(-1, 360, 0, 0, 3, 2), booked=booked)
+    assert (number_after("score:", output), number_after("valid schedules:", output)) == expected
+
+
 def check_memory_limit():
     month = random_month(6, step=1)
     code, exact = run(month)
@@ -97,4 +112,5 @@ def check_memory_limit():
 
 
 check_against_plain_version()
+check_replanning_against_plain_version()
 check_memory_limit()

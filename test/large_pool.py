@@ -4,6 +4,7 @@ import os
 import re
 import subprocess
 import sys
+import time
 
 GENERATOR = os.path.join(os.path.dirname(__file__), "..", "examples", "large_pool.py")
 
@@ -27,6 +28,34 @@ ANSWERS = {
     ),
 }
 
+# It leaves the worker needing a break.
+LAST_MONTH = "last-month 30\n" + "".join(f"worked {day} 22:00-06:00 night\n" for day in range(24, 31))
+
+
+def plan_quickly(month):
+    """Returns the rows of the schedule. A loose ceiling would take seconds, and far more memory."""
+    seconds = []
+    for _ in range(3):
+        start = time.monotonic()
+        output = subprocess.check_output([os.environ["PROGRAM"]], input=month, text=True)
+        seconds.append(time.monotonic() - start)
+    assert min(seconds) < 1 and int(re.search(r"--memory (\d+)K", output)[1]) < 24 * 1024, (seconds, output)
+    return [row.split() for row in output.splitlines()[3:34]]
+
+
+def check_replanning(month, best):
+    # Booking some of the best schedule's shifts leaves it the best, however little they score.
+    for score in (-1000, -(2**31)):
+        rows = [[*row[:3], str(score), *row[4:]] if row[1] != "off" and day % 4 == 0 else row for day, row in enumerate(best)]
+        bookings = "".join(f"booked {' '.join(row)}\n" for row in rows if row not in best)
+        assert plan_quickly(month + bookings) == rows
+
+    assert plan_quickly(month + LAST_MONTH)[:2] == [["1", "off"], ["2", "off"]]
+    awkward = "from 4\nbooked 3 9-10 day -5\nbooked 17 23-22 night -2147483648\nbooked 31 3-15 night -99999\n"
+    rows = plan_quickly(month + LAST_MONTH + awkward)
+    assert [rows[day - 1][1] for day in (3, 17, 31)] == ["09:00-10:00", "23:00-22:00", "03:00-15:00"], rows
+
+
 for seed, (gangs, count, states) in ANSWERS.items():
     month = subprocess.check_output([sys.executable, GENERATOR, str(seed)])
     output = subprocess.check_output([os.environ["PROGRAM"]], input=month).decode()
@@ -40,3 +69,5 @@ for seed, (gangs, count, states) in ANSWERS.items():
     command = [os.environ["PROGRAM"], "--memory", f"{kilobytes}K"]
     one_core = {**os.environ, "STET_CORES": "1"}
     assert subprocess.check_output(command, input=month, env=one_core).decode() == output
+
+    check_replanning(month.decode(), [day.split() for day in days])

@@ -1,0 +1,144 @@
+#!/usr/bin/env python3
+"""Compares the built program, $PROGRAM, with trying every schedule, on short months that have last
+month's shifts, bookings and `from`. The rules here are written from README.md alone."""
+import collections
+import itertools
+import math
+import os
+import random
+import subprocess
+
+# Days count from 1, so last month's last day is 0. Times are in minutes from the start of day 0.
+Shift = collections.namedtuple("Shift", "day start end kind score label")
+Month = collections.namedtuple("Month", "days limits last_days worked booked first_open offers")
+
+
+def clock(minutes):
+    return f"{minutes // 60:02}:{minutes % 60:02}"
+
+
+def words_of(shift):
+    return f"{clock(shift.start % 1440)}-{clock(shift.end % 1440)} {shift.kind} {shift.score} {shift.label}"
+
+
+def random_month(rng):
+    def shift(day, number):
+        start = day * 1440 + rng.randrange(6) * 240
+        end = start + rng.choice([1, 1, 2, 2, 2, 3, 6]) * 240 - (rng.random() < 0.2)
+        return Shift(day, start, end, rng.choice(["day", "night"]), rng.randint(-2, 3), f"Berth #{number}")
+
+    days, last_days = rng.randint(1, 6), rng.choice([0, 1, 4, 31])
+    limits = {"rest": rng.randrange(8) * 240, "hours": sorted(rng.randrange(3 * days) * 240 for _ in "ab")}
+    for name in ("days-in-row", "days-off", "nights", "nights-in-row"):
+        limits[name] = rng.choice([0, 1, 2, 2, 3, 3, 4, 31])
+    limits = {name: value for name, value in limits.items() if rng.random() < 0.45}
+    busy = rng.choice([0.2, 0.7, 1])
+    worked = [shift(day, 0) for day in range(1 - last_days, 1) if rng.random() < busy]
+    booked = [shift(day, 0) for day in range(1, days + 1) if rng.random() < 0.3]
+    offers = [shift(day, number) for day in range(1, days + 1) for number in range(1, rng.randint(1, 4))]
+    offers += [each for each in booked if rng.random() < 0.3]
+    rng.shuffle(offers)
+    return Month(days, limits, last_days, worked, booked, rng.choice([1, rng.randint(1, days)]), offers)
+
+
+def input_for(month, rng):
+    others = [f"booked {shift.day} {words_of(shift)}" for shift in month.booked]
+    others += [f"worked {shift.day + month.last_days} {words_of(shift)}" for shift in month.worked]
+    others += [f"last-month {month.last_days}"] * (month.last_days > 0)
+    others += [f"from {month.first_open}"] * (month.first_open > 1)
+    for name, value in month.limits.items():
+        written = " ".join(map(clock, value)) if name == "hours" else clock(value) if name == "rest" else value
+        others.append(f"{name} {written}")
+
+    lines = [f"shift {shift.day} {words_of(shift)}" for shift in month.offers]
+    for line in others:
+        lines.insert(rng.randint(0, len(lines)), line)
+    return "\n".join([f"days {month.days}", *lines])
+
+
+def open_offers(month, day):
+    return [shift for shift in month.offers if shift.day == day >= month.first_open]
+
+
+def minutes(shifts):
+    return sum(shift.end - shift.start for shift in shifts)
+
+
+def nights(shifts):
+    return [shift for shift in shifts if shift.kind == "night"]
+
+
+def run_ending_on(day, shifts):
+    days = {shift.day for shift in shifts}
+    return next(length for length in itertools.count() if day - length not in days)
+
+
+def broken_limit(month, shifts, is_off):
+    """Returns the first limit that the last of this month's shifts breaks."""
+    limits, last, both = month.limits, shifts[-1], month.worked + shifts
+    if any(last.start - earlier.end < limits.get("rest", 0) for earlier in both[:-1]):
+        return "rest"
+    between = range(both[-2].day + 1, last.day) if len(both) > 1 else []
+    if len(between) < limits.get("days-off", 0) and any(map(is_off, between)):
+        return "days-off"
+    for name, used in [
+        ("days-in-row", run_ending_on(last.day, both)),
+        ("nights-in-row", run_ending_on(last.day, nights(both))),
+        ("nights", len(nights(shifts))),
+    ]:
+        if used > limits.get(name, math.inf):
+            return name
+    return "hours" if minutes(shifts) > limits.get("hours", [0, math.inf])[1] else None
+
+
+def valid_schedules(month):
+    """They come in the order that breaks ties."""
+    choices = [
+        [shift for shift in month.booked if shift.day == day] or [None, *open_offers(month, day)]
+        for day in range(1, month.days + 1)
+    ]
+    for schedule in itertools.product(*choices):
+        shifts = list(filter(None, schedule))
+        if minutes(shifts) >= month.limits.get("hours", [0])[0] and not any(
+            broken_limit(month, shifts[: at + 1], lambda day: True) for at in range(len(shifts))
+        ):
+            yield shifts
+
+
+def expected_lines(month, seen):
+    valid = list(valid_schedules(month))
+    count = f"valid schedules: {len(valid):,}"
+    for at, booking in enumerate(month.booked):
+        if limit := broken_limit(month, month.booked[: at + 1], lambda day: not open_offers(month, day)):
+            assert not valid
+            seen[limit] += 1
+            return ["No valid schedule exists", f"The shift booked on day {booking.day} breaks: {limit}", count]
+
+    seen["possible" if valid else "impossible"] += 1
+    if not valid:
+        return ["No valid schedule exists", count]
+    best = max(valid, key=lambda shifts: sum(shift.score for shift in shifts))
+    rows = {shift.day: words_of(shift) for shift in best}
+    booked_days = " ".join(str(shift.day) for shift in month.booked)
+    return [
+        "Optimal schedule",
+        "day shift kind score",
+        *(f"{day} {rows.get(day, 'off')}" for day in range(1, month.days + 1)),
+        f"score: {sum(shift.score for shift in best)}",
+        f"hours: {clock(minutes(best))}",
+        f"nights: {len(nights(best))}",
+        *([f"booked days: {booked_days}"] if month.booked else []),
+        count,
+    ]
+
+
+rng, seen = random.Random(1), collections.Counter()
+for _ in range(3000):
+    month = random_month(rng)
+    text, expected = input_for(month, rng), expected_lines(month, seen)
+    done = subprocess.run([os.environ["PROGRAM"]], input=text, capture_output=True, text=True)
+    lines = [" ".join(line.split()) for line in done.stdout.splitlines() if line]
+    assert lines[:-1] == expected, (text, done, expected)
+    assert done.returncode == (expected[0] != "Optimal schedule"), (text, done)
+
+assert len(seen) == 8 and min(seen.values()) >= 20, f"each outcome has to be tried: {seen}"
