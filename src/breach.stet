@@ -1,5 +1,8 @@
 // Finds a booking that breaks a limit whatever else is worked, so that there's no need to search.
-import ./month { Days, Month, Offer }
+part proofs/breach
+
+import ./month { Days, Limits, Month, Offer, day_minutes }
+import ./rules { Pattern }
 import ./schedule { Schedule }
 import ./trail { Trail }
 
@@ -16,12 +19,22 @@ pub data Breach { day: Days, limit: Limit }
 
 // Goes through the bookings by day, with only last month's shifts and the earlier bookings.
 pub fn first(month: Month) -> Breach? {
+  claim if result is some(found) { month.is_booked(found.day) }
+  claim if result is not none {
+    every pattern: Pattern { not rules.obeys(month, pattern.shifts) }
+  }
+
   bookings = List.filled_by(month.offers.size, day => {
     if month.is_booked(day) { some(month.offers[day][0]) } else { none }
   })
 
   for day in month.booked_days {
-    if broken_limit(month, bookings, day) is some(limit) { return Breach { day, limit } }
+    limit = broken_limit(month, bookings, day) else continue
+    prove every pattern: Pattern { not rules.obeys(month, pattern.shifts) } by {
+      no_schedule_mends(month, bookings, day, limit, pattern.shifts)
+    }
+
+    return Breach { day, limit }
   }
 
   none
@@ -29,6 +42,8 @@ pub fn first(month: Month) -> Breach? {
 
 // Returns the first limit that the day's booking breaks.
 fn broken_limit(month: Month, bookings: [Offer?], day: Days) -> Limit? {
+  claim if result is some(limit) { breaks(month, bookings, day, limit) }
+
   limits = month.limits
   booking = try bookings[day]
   before = trail.of(month.last_month + bookings[..day])

@@ -48,6 +48,7 @@ pub spec fn is_true(out: [u8], plan: Plan, month: Month) -> Bool {
   (plan.best is not some(best) or rules.obeys(month, best.shifts))
     and (not says_optimal(out) or (plan.best is not none and plan.is_best_of(month)))
     and (not says_impossible(out) or (plan.best is none and plan.is_best_of(month)))
+    and (plan.breach is none or says_impossible(out))
     and ((says_exact_count(out, plan) and count == all)
       or (says_incomplete_count(out, plan) and count <= all))
 }

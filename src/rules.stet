@@ -196,3 +196,25 @@ proof fn has_the_choice(month: Month, begun: [Int], choice: Int, end: Int) {
 
   if choice < end - 1 { has_the_choice(month, begun, choice, end - 1) }
 }
+
+// Nor does it count anything else.
+pub proof fn counts_nothing(month: Month, begun: [Int]) {
+  require every pattern: Pattern { not obeys(month, pattern.shifts) }
+  decreases (month.offers.size - begun.size, 1, 0)
+  claim valid_endings(month, begun) == 0
+
+  if begun.size < month.offers.size {
+    counts_nothing_below(month, begun, month.offers[begun.size].size + 1)
+  }
+}
+
+proof fn counts_nothing_below(month: Month, begun: [Int], choice: Int) {
+  require every pattern: Pattern { not obeys(month, pattern.shifts) }
+  require begun.size < month.offers.size
+  decreases (month.offers.size - begun.size, 0, choice)
+  claim valid_endings_below(month, begun, choice) == 0
+
+  if choice <= 0 { return }
+  counts_nothing_below(month, begun, choice - 1)
+  counts_nothing(month, begun + [choice - 1])
+}

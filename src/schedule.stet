@@ -36,6 +36,7 @@ pub fn Schedule.is_valid(self, month: Month) -> Bool {
   first = month.last_month.size
   proof runs_agree(both, limits.days_in_row)
   proof runs_agree(both, limits.nights_in_row)
+  proof days_agree(month, @shifts)
   @is_offered(month)
     and month.booked_days.all(day => @shifts[day] is not none)
     and are_rested(limits, both, first)

@@ -66,6 +66,7 @@ pub fn plan(month: Month, memory_limit: Size) -> Plan {
   claim if succeeds and result.is_complete { StateTable.drop_worse_half never called }
   claim if succeeds and result.is_complete { result.is_best_of(month) }
   claim if succeeds { result.is_count_of(month) }
+  claim if succeeds and result.breach is not none { result.is_complete and result.best is none }
 
   // It doesn't get out of those by refusing, or by calling a plan incomplete for no reason.
   claim if memory_limit >= 3 * 1024 { succeeds }
@@ -93,6 +94,7 @@ fn search<words>(month: Month, layout: Layout, memory_limit: Size) -> Plan {
   claim if succeeds and result.is_complete { StateTable.drop_worse_half never called }
   claim if succeeds and result.is_complete { result.is_best_of(month) }
   claim if succeeds { result.is_count_of(month) }
+  claim if succeeds and result.breach is not none { result.is_complete and result.best is none }
 
   claim if memory_limit >= 3 * 1024 { succeeds }
   claim if succeeds and not result.is_complete { StateTable.drop_worse_half.calls.size > 0 }
@@ -119,6 +121,11 @@ fn search<words>(month: Month, layout: Layout, memory_limit: Size) -> Plan {
   }
 
   if breach.first(month) is some(found) {
+    proof rules.counts_nothing(month, [])
+    prove every other: Schedule { not rules.obeys(month, other.shifts) } by {
+      prove not rules.obeys(month, rules.pattern_for(month, other.shifts).shifts)
+    }
+
     return Plan {
       best: none,
       schedule_count: Nat.zero(),
@@ -143,7 +150,10 @@ const small_bytes = 4 << 20
 fn quick_search<words>(month: Month, route: Route, memory_limit: Size) -> Plan? {
   proved require route.is_sound(), identical(route.month, month)
   claim if result is some(found) {
-    found.is_complete and found.is_best_of(month) and found.is_count_of(month)
+    found.is_complete
+      and found.is_best_of(month)
+      and found.is_count_of(month)
+      and found.breach is none
   }
 
   claim StateTable.drop_worse_half.calls.size == 0, Log.line.calls.size == 0
@@ -209,7 +219,7 @@ fn plain_search<words>(month: Month, route: Route) -> Plan {
   proved require route.is_sound(), identical(route.month, month), route.goal is none
   claim if result.is_complete { StateTable.drop_worse_half never called }
   claim if result.is_complete { result.is_best_of(month) }
-  claim result.is_count_of(month)
+  claim result.is_count_of(month), result.breach is none
   claim if not result.is_complete { StateTable.drop_worse_half.calls.size > 0 }
   claim Log.line.calls.size == Int(not result.is_complete)
 
