@@ -131,6 +131,33 @@ pub spec fn score(shifts: [Offer?], day: Int) -> Int {
   }
 }
 
+// A valid schedule has each booking itself, and not just some shift on its day.
+pub proof fn no_booking_is_lost(month: Month, shifts: [Offer?], day: Int) {
+  require obeys(month, shifts), month.is_booked(day)
+  claim shifts[day] == month.offers[day][0]
+}
+
+// None of its shifts begins during one of last month's, or during the rest that's owed for it.
+pub proof fn no_rest_is_lost(month: Month, shifts: [Offer?], day: Int, past_day: Int) {
+  require obeys(month, shifts)
+  claim if shifts.get(day) is some(some(next))
+      and month.last_month.get(past_day) is some(some(past)) {
+    days_apart = month.last_month.size - past_day + day
+    days_apart * day_minutes + next.start >= past.start + past.length + month.limits.rest
+  }
+
+  prove not works_on(shifts, day) or is_allowed(month, shifts, day)
+  prove not works_on(month.last_month, past_day)
+    or end_on(month.last_month + shifts, past_day) == end_on(month.last_month, past_day)
+}
+
+// With no limit on runs, none is too long, whatever last month had.
+pub proof fn no_limit_is_made_up(month: Month, shifts: [Offer?], day: Int) {
+  require month.limits == Limits {}, 0 <= day < month.offers.size
+  claim is_allowed(month, shifts, day)
+    == is_rested(month.limits, month.last_month + shifts, month.last_month.size + day)
+}
+
 // The number of valid schedules, found by trying every list of choices.
 pub spec fn schedule_count(month: Month) -> Int { valid_endings(month, []) }
 
