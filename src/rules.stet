@@ -145,10 +145,6 @@ pub proof fn no_rest_is_lost(month: Month, shifts: [Offer?], day: Int, past_day:
     days_apart = month.last_month.size - past_day + day
     days_apart * day_minutes + next.start >= past.start + past.length + month.limits.rest
   }
-
-  prove not works_on(shifts, day) or is_allowed(month, shifts, day)
-  prove not works_on(month.last_month, past_day)
-    or end_on(month.last_month + shifts, past_day) == end_on(month.last_month, past_day)
 }
 
 // With no limit on runs, none is too long, whatever last month had.
@@ -243,5 +239,7 @@ proof fn counts_nothing_below(month: Month, begun: [Int], choice: Int) {
 
   if choice <= 0 { return }
   counts_nothing_below(month, begun, choice - 1)
+
+  // Neither the lower choices nor this one has a valid ending.
   counts_nothing(month, begun + [choice - 1])
 }

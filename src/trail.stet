@@ -14,9 +14,7 @@ pub fn of(shifts: [Offer?]) -> Trail? {
   claim is_of(result, shifts, shifts.size)
 
   var trail: Trail? = none
-  for day, shift in shifts {
-    invariant is_of(trail, shifts, day)
-
+  for shift in shifts {
     trail = if shift is some(offer) { after_shift(trail, offer) } else { after_day_off(trail) }
   }
 

@@ -96,18 +96,15 @@ proof fn no_schedule_mends(
   more = month.last_month + shifts
   first = month.last_month.size
   at = first + day
-  prove is_within(bookings, shifts, day + 1)
+
+  // A valid schedule has every booking, so its rests end no sooner and its runs are no shorter.
   prove is_within(fewer, more, at + 1)
-  prove rules.is_allowed(month, shifts, day)
   more_shifts_reach_further(fewer, more, at)
-  more_shifts_reach_further(fewer, more, at + 1)
   more_shifts_add_up_to_more(bookings, shifts, day + 1, shifts.size)
 
+  // It's off on a day that can't be worked, so it has a break there that's no longer.
   if limit is not :days_off { return }
   off = first + last_closed_day(month, day)
-  prove every later in off + 1..at + 1 { rules.is_rested(month.limits, more, later) } by {
-    prove rules.is_allowed(month, shifts, later - first)
-  }
-
+  prove every later in off + 1..at + 1 { rules.is_rested(month.limits, more, later) }
   has_whole_break(month.limits, more, rules.last_day_worked(fewer, at), off, at)
 }
