@@ -30,6 +30,7 @@ data Supply {
 // One day's choices. Choice 0 is a day off, and choice n is the day's nth offer.
 pub type Moves {
   limits: Limits,
+  rested: State,  // has the allowances for a new run
   pub readonly shifts: List<Shift>,
   pub readonly is_booked: Bool,  // so a day off isn't allowed
   later: Supply,                 // from tomorrow on
@@ -76,6 +77,7 @@ pub fn of_month(month: Month) -> List<Moves> {
     proof lists_day_before(month, day, shifts, starts, later_starts)
     days.push(Moves {
       limits,
+      rested: rested_state(limits),
       shifts,
       is_booked,
       later,
@@ -121,7 +123,7 @@ pub fn rested_state(limits: Limits) -> State {
 }
 
 // Last month's run may be over the limit already, and this month can't use more days than it has.
-inline fn run_left(limit: Int, run: Int) -> Days { (limit - run).clamp(0, max_days) }
+fn run_left(limit: Int, run: Int) -> Days { (limit - run).clamp(0, max_days) }
 
 pub spec fn Moves.next(self, from: State, choice: Int) -> State? {
   if choice == 0 { @try_day_off(from) } else { @try_shift(from, try @shifts.get(choice - 1)) }
@@ -221,8 +223,8 @@ pub inline fn Moves.after_day_off(self, from: State) -> State {
   @trim(State {
     ..from,
     ready: max(from.ready, if from.owes_break { @ready_after_break } else { @ready_tomorrow }),
-    days_in_row_left: run_left(@limits.days_in_row, 0),
-    nights_in_row_left: run_left(@limits.nights_in_row, 0),
+    days_in_row_left: @rested.days_in_row_left,
+    nights_in_row_left: @rested.nights_in_row_left,
     owes_break: false,
   })
 }
@@ -236,7 +238,7 @@ pub inline fn Moves.after_shift(self, from: State, shift: Shift) -> State {
     nights_in_row_left: if shift.is_night {
       from.nights_in_row_left - 1
     } else {
-      run_left(@limits.nights_in_row, 0)
+      @rested.nights_in_row_left
     },
     owes_break: @work_owes_break,
   })

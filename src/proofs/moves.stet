@@ -14,6 +14,7 @@ spec fn Moves.is_of(self, month: Month, day: Int) -> Bool {
   limits = month.limits
   0 <= day < month.offers.size
     and @limits == limits
+    and @rested == rested_state(limits)
     and @is_booked == month.is_booked(day)
     and @shifts.size == month.offers[day].size
     and (every index in 0..@shifts.size { @shifts[index].is_of(month, day, index) })
