@@ -33,7 +33,7 @@ valid schedules: 7
 largest table:   4 states (needs --memory 1K)
 ```
 
-`days` comes first, and the other lines in any order. A limit that's left out doesn't apply. A repeated limit or offer is refused. Lines end with LF or CR LF, and any other line break inside one is refused.
+`days` comes first, and the other lines in any order. A limit that's left out doesn't apply. A repeated limit, offer, `last-month` or `from` is refused, and so is a second `worked` or `booked` for one day. Lines end with LF or CR LF, and any other line break inside one is refused.
 
 Hours are written as `6`, `06`, `06:00`, `150` or `150:30`. In a shift's times, `rest` and `hours`, a number of hours that has three or more digits and begins with 0 is refused, so that a time without its colon, such as `0030`, isn't taken for 30 hours.
 
@@ -47,10 +47,89 @@ Hours are written as `6`, `06`, `06:00`, `150` or `150:30`. In a shift's times, 
 | `nights N` | The most night shifts in the month |
 | `nights-in-row N` | The most night shifts on days in a row |
 | `hours LEAST MOST` | The target for the month's total |
+| `last-month N` | The length of last month, from 1 to 31 |
+| `worked DAY START-END day\|night [SCORE [LABEL]]` | A shift on that day of last month. A score and label are checked, and then ignored |
+| `booked DAY START-END day\|night SCORE [LABEL]` | A shift of this month that's already worked or agreed |
+| `from DAY` | This month's earlier days are over |
 
 A `#` begins a comment, as in `#note`, `rest 11#law` or a score written `2#note`. But a label begins with the first word after a shift's score, and from there on a `#` begins a comment only if it's a word by itself, with white space before it, and white space or the line's end after it. So `Berth #4`, `#4`, `Bay#2` and `4#` are shown whole, and `Berth # 4` is shown as `Berth`.
 
 A worker takes at most one shift a day, and the schedule with the highest total score wins.
+
+## Planning the following month
+Give last month's length, and paste each shift of its plan after the word `worked`. Its other days were days off.
+
+```text
+days 4
+rest 11
+days-off 2
+last-month 31
+worked 30  14:00-22:00  day        5  Lashing
+worked 31  22:00-06:00  night      9  Reefer yard
+shift 1 06:00-14:00 day 9 Quay crane
+shift 1 22:00-06:00 night 3 Reefer yard
+shift 2 22:00-06:00 night 4 Reefer yard
+shift 3 06:00-14:00 day 8 Quay crane
+shift 4 14:00-22:00 day 2 Lashing
+```
+```text
+Optimal schedule
+
+day  shift        kind   score
+  1  off
+  2  off
+  3  06:00-14:00  day        8  Quay crane
+  4  14:00-22:00  day        2  Lashing
+
+score:           10
+hours:           16:00
+nights:          0
+valid schedules: 7
+largest table:   3 states (needs --memory 1K)
+```
+
+`rest`, `days-in-row`, `days-off` and `nights-in-row` reach across the join, and no shift may overlap one of last month's. Rest runs from the latest end of any of them. They add nothing to the score, hours or nights, even one that ends on day 1.
+
+Last month itself isn't judged: after too long a run, the worker just needs a break first. Without `last-month`, the worker begins rested. Nothing is owed past this month's end.
+
+## Replanning
+Add a `booked` line for each shift that's been worked or agreed, and say which day is the first that's still open. Suppose that the worker above took day 1's night shift after all, and that it's now day 3:
+
+```text
+booked 1 22:00-06:00 night 3 Reefer yard
+from 3
+```
+```text
+Optimal schedule
+
+day  shift        kind   score
+  1  22:00-06:00  night      3  Reefer yard
+  2  off
+  3  off
+  4  14:00-22:00  day        2  Lashing
+
+score:           5
+hours:           16:00
+nights:          1
+booked days:     1
+valid schedules: 2
+largest table:   1 state (needs --memory 1K)
+```
+
+Every valid schedule has every booking, whatever its score, and a booking counts toward every limit and total. The offers on a booked day, or before `from`, are checked and then ignored.
+
+If a booking breaks a limit, given only last month's shifts and the earlier bookings, there's no need to search. With `booked 3 06:00-14:00 day 8` as well, that month exits with 1:
+
+```text
+No valid schedule exists
+
+The shift booked on day 3 breaks: days-off
+
+valid schedules: 0
+largest table:   1 state (needs --memory 1K)
+```
+
+It names the first such booking, and the first of these that it breaks: `rest` (also for an overlap), `days-off`, `days-in-row`, `nights-in-row`, `nights` and `hours` (the most only). `days-off` is only named if some day of the short break can't be worked, because it's in last month, is before `from` or has no offer.
 
 ## The memory limit
 `--memory` limits the two tables together, and is 1G by default. Beyond them, the program holds its input and up to about 15 MB, or 30 MB if very many schedules tie or the plain search runs, since the allocator then keeps some freed pages. If a day's states don't fit, the less promising ones are dropped. The schedule is still valid, but isn't called optimal, and the count is a lower bound that's marked `(incomplete)`.
@@ -72,9 +151,11 @@ When the first state is dropped, this line goes to standard error at once, and t
 ## How it works
 What still matters about a history is packed into one 64-bit key (src/state.stet): when the worker may next start, the minutes worked, and the nights and days in a row that are left. Allowances that the rest of the month couldn't use are forgotten, so that more histories merge (src/moves.stet). Each slot of a flat table holds a key, its best history and its count (src/state_table.stet, src/tally.stet). Each day's table fills the other, and then they change places (src/walk.stet).
 
+Last month only decides the first state (src/trail.stet), and a booked day has just one move. Before any search, the bookings are checked by themselves (src/breach.stet).
+
 The **plain search** does that with every state. The **quick search** gets the same answers in two steps, each with its own two tables in turn (src/search.stet):
 1. **It counts** (src/count.stet). States that differ only in the minutes worked lie side by side in a row, and a key leads to a sheet of such rows (src/sheet_table.stet). One shift moves a whole row at once, in vectors and on all cores (src/links.stet, src/rows.stet).
-2. **It finds the best schedule** as the plain search does, but keeps only the histories that could still win (src/contenders.stet). A ceiling on what each could score tells which those are (src/ceiling.stet).
+2. **It finds the best schedule** as the plain search does, but keeps only the histories that could still win (src/contenders.stet). A ceiling on what each could score tells which those are (src/ceiling.stet). It allows for last month and for the bookings.
 
 The quick search never drops a state for want of memory. If it doesn't fit, or if the count shows that the plain search would need less than the ceiling alone, the plain one runs in its place.
 
@@ -85,7 +166,8 @@ These are from a shared machine with four cores and AVX-512, where times on seve
 |-|-|-|-|
 | examples/march.txt | 1.5 ms | 7 MB | 25 ms, 9 MB |
 | A large pool | 6 to 14 ms, or about 11 on one core | 17 to 28 MB | 5 s, 430 MB or more |
-| The same, with times to the minute | 30 ms | 78 MB | Overflows 1G, 28 s |
+| A large pool with last month's shifts and bookings, at any score | Up to 40 ms, or 0.1 s if a booking is off the five-minute marks | Up to 30 MB, or 120 MB | |
+| A large pool with times to the minute | 30 ms | 78 MB | Overflows 1G, 28 s |
 | A large pool in which every score is 1 | 0.6 s | 70 to 100 MB | 5 s, 430 MB |
 | A large pool in which each score is the shift's length | 4.7 s | 440 MB | 3.9 s, 430 MB |
 
@@ -97,8 +179,9 @@ The quick search may use all of `--memory`, even where a smaller limit would giv
 src/rules.stet says what a valid schedule is, and how many there are, in words that share nothing with the search. The claims are about the month as it was read, and about runs that finish. That a run never panics or hangs is only tested.
 
 **Proved**
-- **Valid.** The schedule that's chosen has only offered shifts, and obeys every limit. The check in src/schedule.stet accepts exactly the valid schedules, and is never skipped.
+- **Valid.** The schedule that's chosen has every booking, and otherwise only offers that are still open. It obeys every limit, with last month's shifts taken into account. The check in src/schedule.stet accepts exactly the valid schedules, and is never skipped.
 - **Optimal.** If the output begins with "Optimal", no valid schedule scores more. That covers both searches: a ceiling is never too low, and the search among the contenders stops only when none that it left out could win. If it says that no valid schedule exists, or exits with 1, there's none.
+- **A booking that breaks a limit.** If one is named, no valid schedule exists, and no state was dropped. That it's the first such booking and limit, and that none is missed, is only tested.
 - **Merging.** The moves allow exactly the valid schedules. Two histories with the same key can be finished in exactly the same ways, and a slot only merges histories that have its key. The count's pooled totals of hours and shared rows leave the same choices too.
 - **The count.** It's exactly the number of valid schedules unless it's marked incomplete, and then it's never too high. That covers the sheets, their links, and the words that wrap and carry. Turning it into digits is left to the library.
 - **Dropped states.** If any were dropped, the output begins with neither "Optimal" nor "No valid", the count is marked `(incomplete)`, and the exit code is neither 0 nor 1. A plan is incomplete only if some were dropped.
@@ -111,7 +194,8 @@ src/rules.stet says what a valid schedule is, and how many there are, in words t
 - The schedule that's unpacked from the best history is valid, and has the score that the search found. "Valid" and "Optimal" rest on these checks, since packing a history isn't proved. If one failed, the program would panic and print no schedule.
 
 **Only tested**
-- Reading the input and the size after `--memory`, printing the schedule's lines and totals, and the other exit codes. For generated months of up to a week, the input's text goes through the whole program, and the output is compared with trying every schedule.
+- Reading the input and the size after `--memory`, printing the schedule's lines and totals, and the other exit codes. For generated months of up to a week, the input's text goes through the whole program, and the output is compared with trying every schedule. test/replanning.py does the same with rules of its own, for months with last month's shifts, bookings and `from`.
+- That large pools take under a second with those lines, however little their bookings score (test/large_pool.py).
 - A label is shown with every word before its comment. Generated labels go through the whole program.
 - Which of two schedules with the same score is chosen. The quick search chooses as the plain one does, on generated months of any length and on three large pools.
 - `largest table`, and that a table holds each state only once. The memory that's reported is enough, and any less drops states.
