@@ -1,7 +1,8 @@
 # Notes
 
 ## Open questions
-None.
+1. What should happen if a booking is on a day of leave, or runs into one? The ticket on leave only speaks of offers. No schedule can both have the booking (rule 9) and keep the leave free (rule 12), so for now none is valid: it exits with 1, and says `The shift booked on day 3 breaks: leave`. That goes for a booking before `from` too.
+2. What if last month's last shift runs into leave on day 1? For now the month is planned as usual, and day 1 says `leave`, since that shift isn't part of the schedule and last month isn't judged. The other choice is to say that no schedule is valid.
 
 ## Rules that must always hold
 1. A schedule that I'm shown has only shifts that I was offered or have booked, and obeys every limit that I gave.
@@ -15,12 +16,14 @@ None.
 9. Every schedule that's shown or counted has all my bookings, and otherwise only offers that are still open.
 10. No shift that I'm shown breaks a limit once last month's shifts are taken into account.
 11. If I'm told that a booking breaks a limit, no valid schedule exists.
+12. No schedule that's shown or counted has me at work during my leave.
+13. Leave rules out no schedule that keeps it free.
 
 ## Other rules
 - Target hours are a limit and not a wish: the month's total has to fall in the range.
 - A night shift is one that the pool marks as `night`. The clock isn't consulted, since ports define nights differently.
 - Nothing is known of the days before last month, so a run or a rest never reaches back to them.
-- `worked 4 off` is refused, so the rows of last month's days off are left out when its plan is pasted.
+- `worked 4 off` and `worked 4 leave` are refused, so the rows of last month's days off and leave are left out when its plan is pasted.
 - Of several wrong lines, the first is named. But if `last-month` is missing, or comes after a `worked` line whose day it doesn't have, that's only found once the other lines have been read.
 - A `--memory` that's too small for any table is refused even if a booking breaks a limit.
 - The same shift with another score or label is a second offer, and each is counted.
