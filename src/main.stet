@@ -104,7 +104,7 @@ fn main() -> u8 {
     return io.report(bad_input, "dockplan: --memory has to be at least {e.least_bytes} bytes")
   }
 
-  print(report.text(plan, month.booked_days), report.verdict(plan).exit_code)
+  print(report.text(plan, month), report.verdict(plan).exit_code)
 }
 
 // Returns the exit code that it's given, unless the output is lost.

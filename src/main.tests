@@ -665,3 +665,182 @@ test "a booking that breaks a limit needs no search, so no state is dropped" wit
     }
   })
 }
+
+test "a shift may end as leave begins, but not run into it" with scenarios {
+  input = """
+    days 4
+    leave 3
+    shift 2 22:00-06:00 night 9 Reefer yard
+    shift 2 16:00-00:01 day 5
+    shift 2 16:00-00:00 day 3
+    shift 3 06:00-14:00 day 8 Quay crane
+    shift 4 06:00-14:00 day -1
+    """
+
+  with_tool(() => {
+    expect run_command("", input: input) == CommandResult {
+      stdout: """
+        Optimal schedule
+
+        day  shift        kind   score
+          1  off
+          2  16:00-00:00  day        3
+          3  leave
+          4  off
+
+        score:           3
+        hours:           08:00
+        nights:          0
+        valid schedules: 4
+        largest table:   1 state (needs --memory 1K)
+
+        """,
+    }
+  })
+}
+
+test "no rest is owed before or after leave" with scenarios {
+  input = """
+    days 4
+    rest 11
+    shift 1 15:00-23:00 day 2 Lashing
+    shift 2 00:00-08:00 night 7
+    shift 3 23:59-06:00 night 7
+    shift 4 00:00-08:00 night 4 Berth #4
+    leave 2 3 # wedding
+    """
+
+  with_tool(() => {
+    expect run_command("", input: input) == CommandResult {
+      stdout: """
+        Optimal schedule
+
+        day  shift        kind   score
+          1  15:00-23:00  day        2  Lashing
+          2  leave
+          3  leave
+          4  00:00-08:00  night      4  Berth #4
+
+        score:           6
+        hours:           16:00
+        nights:          1
+        valid schedules: 4
+        largest table:   1 state (needs --memory 1K)
+
+        """,
+    }
+  })
+}
+
+test "a day of leave is a day off for every limit" with scenarios {
+  input = """
+    days 4
+    days-off 2
+    days-in-row 2
+    leave 2 2
+    shift 1 06:00-14:00 day 5
+    shift 2 06:00-14:00 day 9
+    shift 3 06:00-14:00 day 4
+    shift 4 06:00-14:00 day 3
+    """
+
+  with_tool(() => {
+    expect run_command("", input: input) == CommandResult {
+      stdout: """
+        Optimal schedule
+
+        day  shift        kind   score
+          1  06:00-14:00  day        5
+          2  leave
+          3  off
+          4  06:00-14:00  day        3
+
+        score:           8
+        hours:           16:00
+        nights:          0
+        valid schedules: 6
+        largest table:   2 states (needs --memory 1K)
+
+        """,
+    }
+  })
+}
+
+test "leave is shown even before `from`, however its lines overlap" with scenarios {
+  input = """
+    days 11
+    leave 9 11
+    from 3
+    leave 1
+    leave 8 10
+    leave 1
+    shift 2 06:00-14:00 day 9
+    shift 7 06:00-14:00 day 1
+    shift 7 08:00-08:00 day 6
+    shift 10 06:00-14:00 day 9
+    """
+
+  with_tool(() => {
+    expect run_command("", input: input) == CommandResult {
+      stdout: """
+        Optimal schedule
+
+        day  shift        kind   score
+          1  leave
+          2  off
+          3  off
+          4  off
+          5  off
+          6  off
+          7  06:00-14:00  day        1
+          8  leave
+          9  leave
+         10  leave
+         11  leave
+
+        score:           1
+        hours:           08:00
+        nights:          0
+        valid schedules: 2
+        largest table:   1 state (needs --memory 1K)
+
+        """,
+    }
+  })
+}
+
+test "leave doesn't lower the target hours" with scenarios {
+  input = """
+    days 2
+    hours 16 24
+    leave 2
+    shift 1 06:00-14:00 day 1
+    shift 2 06:00-14:00 day 1
+    """
+
+  with_tool(() => {
+    expect run_command("", input: input) == CommandResult {
+      exit_code: 1,
+      stdout: """
+        No valid schedule exists
+
+        valid schedules: 0
+        largest table:   1 state (needs --memory 1K)
+
+        """,
+    }
+  })
+}
+
+test "bad leave is refused, and so is a repeated offer during it" with scenarios {
+  with_tool(() => {
+    expect run_command("", input: "days 5\nshift 1 06:00-14:00 day 1\nleave 4 2\n")
+      == refusal("line 3: the last day of leave is before the first")
+    expect run_command("", input: "days 5\nleave 4 6\nshift 1 06:00-14:00 day 1\n")
+      == refusal("line 2: that day isn't in the month")
+    expect run_command(
+      "",
+      input: "days 2\nleave 1\nshift 1 06:00-14:00 day 1\nshift 1 06:00-14:00 day 1\n",
+    ) == refusal("line 4: this was already given")
+  })
+}

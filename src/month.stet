@@ -19,6 +19,13 @@ pub data Offer {
   label: Text = "",
 }
 
+// Says whether any of it falls on a day of leave, if it starts on this day. It can't reach past the
+// next, and one that ends at midnight doesn't reach that.
+pub fn Offer.is_during(self, leave_days: [Days], day: Int) -> Bool {
+  is_overnight = @start + @length > day_minutes
+  leave_days.any(leave => leave == day or (is_overnight and leave - 1 == day))
+}
+
 // Each default is a value that rules nothing out.
 pub data Limits {
   rest: Minutes = 0,  // from the end of a shift to the start of the next
@@ -36,6 +43,7 @@ pub data Month {
   offers: List<List<Offer>>,      // those that are still open, by the day on which they start
   booked_days: List<Days> = [],   // in order. Each has just one offer, which has to be taken.
   last_month: List<Offer?> = [],  // the shift that was worked on each of its days
+  leave_days: List<Days> = [],
 }
   where 1 <= offers.size <= max_days
     and last_month.size <= max_days

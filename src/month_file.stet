@@ -1,9 +1,10 @@
 // Reads a month from the text format that README.md describes.
+import ./leave
 import ./month { Days, Limits, Minutes, Month, Offer, TimeOfDay, day_minutes, max_days }
 
 pub table Problem | message: LogLine {
   no_month        | "a month has to begin with `days N`, where N is from 1 to 31"
-  unknown_word    | "expected shift, booked, rest, days-in-row, days-off, nights, nights-in-row, hours, last-month, worked or from"
+  unknown_word    | "expected shift, booked, rest, days-in-row, days-off, nights, nights-in-row, hours, last-month, worked, from or leave"
   repeated        | "this was already given"
   bad_count       | "expected one number from 0 to 31"
   bad_rest        | "expected hours from 0 to 744, as in `rest 11` or `rest 10:30`"
@@ -13,6 +14,8 @@ pub table Problem | message: LogLine {
   bad_booked      | "expected `booked DAY HH:MM-HH:MM day|night SCORE [LABEL]`"
   bad_day         | "that day isn't in the month"
   bad_from        | "expected one day of the month, as in `from 15`"
+  bad_leave       | "expected one day of the month or two, as in `leave 8` or `leave 8 14`"
+  leave_reversed  | "the last day of leave is before the first"
   bad_last_month  | "expected last month's length, from 1 to 31"
   no_last_month   | "`worked` needs a `last-month` line"
   bad_worked      | "expected `worked DAY HH:MM-HH:MM day|night [SCORE [LABEL]]`"
@@ -42,7 +45,7 @@ pub fn parse(text: Str) -> Month {
   }
 
   finished = draft else fail ParseError { line_number: 1, problem: :no_month }
-  finished.month()
+  leave.keep_free(finished.month(), finished.leave_days)
 }
 
 // An editor may show what follows one of these as a line of its own, so it mustn't be taken for
@@ -73,6 +76,7 @@ type Draft {
   days_over: Days = 0,
   last_month_days: Days? = none,
   worked: List<Worked> = [],
+  leave_days: List<Days> = [],
 }
 
 // One of last month's shifts. That month's length may come later, so it keeps its line's number.
@@ -95,6 +99,7 @@ fn Draft.add(edit self, words: [Str], line_number: Int) {
   if name == "shift" { return @add_shift(values) }
   if name == "booked" { return @add_booking(values) }
   if name == "worked" { return @add_worked(values, line_number) }
+  if name == "leave" { return @add_leave(values) }
   if name == "days" or @given.has(name) { fail Problem.repeated }
   match name {
     "rest" => @limits.rest = parse_rest(values)
@@ -137,6 +142,15 @@ fn Draft.add_worked(edit self, values: [Str], line_number: Int) {
   @worked.push(Worked { day, shift, line_number })
 }
 
+fn Draft.add_leave(edit self, values: [Str]) {
+  if not 1 <= values.size <= 2 { fail Problem.bad_leave }
+  first = parse_day(values[0], @offers.size) else fail Problem.bad_day
+  last = parse_day(values[values.size - 1], @offers.size) else fail Problem.bad_day
+  if last < first { fail Problem.leave_reversed }
+  for day in first..=last { @leave_days.push_unique(day - 1) }
+}
+
+// The month as it would be without its leave.
 fn Draft.month(self) -> Month {
   // The month has every booking, and otherwise just the offers that are still open.
   claim if succeeds {

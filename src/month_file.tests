@@ -82,7 +82,8 @@ test "last month's length and shifts come in any order, and a score and label ar
 test "a bad line about last month is refused" {
   expect problem_in("last-month {each("", "0", "32", "x", "3 4")}") == :bad_last_month
   expect problem_in("last-month 3\nlast-month 3") == :repeated
-  expect problem_in("last-month 3\nworked {each("1 off", "1 6-14", "1 6-14 late")}") == :bad_worked
+  expect problem_in("last-month 3\nworked {each("1 off", "1 leave", "1 6-14", "1 6-14 late")}")
+    == :bad_worked
   expect problem_in("last-month 3\nworked {each("0", "4", "x")} 6-14 day") == :bad_worked_day
   expect problem_in("last-month 3\nworked 1 6-24 day") == :bad_times
   expect problem_in("last-month 3\nworked 1 6-14 day Lashing") == :bad_score
@@ -136,6 +137,28 @@ test "a bad `from` is refused, and so is a bad offer before its day" {
   expect problem_in("from 2\nshift 1 7-9 day 1\nshift 1 7-9 day 1") == :repeated
 }
 
+test "days of leave come anywhere, and may overlap or repeat" {
+  month = parse("days 9\nleave 7 9\nrest 11\nleave 1\nleave 6 8\nleave 1\nleave 3 3")
+  expect month.leave_days.sorted() == [0, 2, 5, 6, 7, 8]
+}
+
+test "leave closes the offers that take a minute of it, and no others" {
+  times = each("0-0", "16-0", "23:59-0", "0-0:01", "16-0:01", "23:59-23:59")
+  day = each(1..=4)
+  month = parse("days 4\nshift {day} {times} day 1\nleave 3")
+  is_closed = day == 3 or (day == 2 and times is "16-0:01" | "23:59-23:59")
+  expect month.offers[day - 1].is_empty() == is_closed
+}
+
+test "a bad `leave` is refused, and so is a bad offer during it" {
+  expect problem_in(each("leave", "leave # 1", "leave 1 2 2")) == :bad_leave
+  expect problem_in("leave {each("0", "3", "x", "-1", "1-2", "0 1", "1 3", "3 1")}") == :bad_day
+  expect problem_in("leave 2 1") == :leave_reversed
+  expect problem_in("leave 1\nshift 1 6-24 day 1") == :bad_times
+  expect problem_in("leave 2\nshift 1 22-6 day 1\nshift 1 22-6 day 1") == :repeated
+  expect parse("leave 1\ndays 2") fails ParseError { line_number: 1, problem: :no_month }
+}
+
 fn outcome_of(line: Str) -> (Month?, Problem?) {
   month = parse("days 2\n{line}") catch e { return (none, e.problem) }
   (month, none)
@@ -146,6 +169,7 @@ test "outside a label, any # begins a comment" {
     "rest 11 ",
     "hours 8 16:15",
     "nights 1 2 3 4 5",
+    "leave 1 2",
     " shift 1 22:00-06:00 night -25",
     "booked 1 22:00-06:00 night -25",
     "last-month 1\nworked 1 22:00-06:00 night -25",

@@ -1,6 +1,6 @@
 // Writes a plan for a person to read.
 import big { Nat }
-import ./month { Days, Month, Offer, day_minutes }
+import ./month { Month, Offer, day_minutes }
 import ./rules
 import ./schedule { Schedule }
 import ./search { Plan }
@@ -57,7 +57,7 @@ spec fn ends_with(out: [u8], end: [u8]) -> Bool {
   end.size <= out.size and out[out.size - end.size..] == end
 }
 
-pub fn text(plan: Plan, booked_days: [Days]) -> Text {
+pub fn text(plan: Plan, month: Month) -> Text {
   claim says_optimal(result) == (plan.is_complete and plan.best is not none)
   claim says_impossible(result) == (plan.is_complete and plan.best is none)
   claim if plan.is_complete {
@@ -67,7 +67,7 @@ pub fn text(plan: Plan, booked_days: [Days]) -> Text {
   }
 
   var out = "{verdict(plan).heading}\n\n"
-  if plan.best is some(best) { add_schedule(edit out, best, booked_days) }
+  if plan.best is some(best) { add_schedule(edit out, best, month) }
   if plan.breach is some(breach) {
     out.add("The shift booked on day {breach.day + 1} breaks: {breach.limit.word}\n\n")
   }
@@ -91,21 +91,22 @@ fn table_line(plan: Plan) -> Text {
   }
 }
 
-fn add_schedule(edit out: Text, schedule: Schedule, booked_days: [Days]) {
+fn add_schedule(edit out: Text, schedule: Schedule, month: Month) {
   claim (old out).bytes.is_prefix_of(out), ends_with(out, "\n")
 
   out.add("day  shift        kind   score\n")
   for day, shift in schedule.shifts {
+    day_off = if month.leave_days.has(day) { "leave" } else { "off" }
     out.add(
-      "{"{day + 1}".pad_start(3)}  {if shift is some(offer) { describe(offer) } else { "off" }}\n"
+      "{"{day + 1}".pad_start(3)}  {if shift is some(offer) { describe(offer) } else { day_off }}\n"
     )
   }
 
   out.add("\nscore:           {schedule.score()}\n")
   out.add("hours:           {clock(schedule.worked_minutes())}\n")
   out.add("nights:          {schedule.night_count()}\n")
-  if not booked_days.is_empty() {
-    out.add("booked days:     {booked_days.map(day => "{day + 1}").join(" ")}\n")
+  if not month.booked_days.is_empty() {
+    out.add("booked days:     {month.booked_days.map(day => "{day + 1}").join(" ")}\n")
   }
 }
 
