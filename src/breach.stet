@@ -13,6 +13,7 @@ pub table Limit | word: Str {
   nights_in_row | "nights-in-row"
   nights        | "nights"
   hours         | "hours"
+  leave         | "leave"
 }
 
 pub data Breach { day: Days, limit: Limit }
@@ -61,6 +62,7 @@ fn broken_limit(month: Month, bookings: [Offer?], day: Days) -> Limit? {
   so_far = Schedule { shifts: bookings[..=day] }
   if so_far.night_count() > limits.nights { return :nights }
   if so_far.worked_minutes() > limits.max_worked { return :hours }
+  if booking.is_during(month.leave_days, day) { return :leave }
   none
 }
 

@@ -14,9 +14,9 @@ test "if it names a booking, no schedule is valid" (seed: u64) {
 
 test "it names the first limit that's broken, in a fixed order" {
   shifts = "last-month 2\nworked 2 22-6 night\nbooked 1 22-6 night 0\nbooked 3 22-6 night 0"
-  limits = ["rest 17", "days-in-row 1", "nights-in-row 1", "nights 0", "hours 0 7:59"]
-  order: List<Limit> = [:rest, :days_in_row, :nights_in_row, :nights, :hours]
-  at = each(0..5)
+  limits = ["rest 17", "days-in-row 1", "nights-in-row 1", "nights 0", "hours 0 7:59", "leave 2"]
+  order: List<Limit> = [:rest, :days_in_row, :nights_in_row, :nights, :hours, :leave]
+  at = each(0..6)
   expect breach_in("{limits[at..].join("\n")}\ndays-off 2\n{shifts}") == (1, order[at])
 
   after_break = "days-off 2\ndays-in-row 0\nlast-month 2\nworked 1 6-14 day\nbooked 1 6-14 day 0"
@@ -48,4 +48,17 @@ test "a short break is only named if one of its days can't be worked" {
   joined = "days-off 3\nworked 30 6-14 day\nshift 1 6-14 day 0\nbooked 2 6-14 day 0"
   expect breach_in("last-month 30\n{joined}") is none
   expect breach_in("last-month 31\n{joined}") == (2, :days_off)
+}
+
+test "a booking breaks leave if it takes a minute of it, even one that's over" {
+  leave = each("leave 3", "leave 3\nfrom 5")
+  expect breach_in("{leave}\nbooked 2 16-0:01 day 0") == (2, :leave)
+  expect breach_in("{leave}\nbooked 3 23:59-6 night 0") == (3, :leave)
+  expect breach_in("{leave}\nrest 24\nbooked 2 16-0 day 0\nbooked 4 0-8 night 0") is none
+}
+
+test "a short break is named if leave closes one of its days" {
+  apart = "days-off 2\nbooked 1 6-14 day 0\nshift 2 6-14 day 0\nbooked 3 6-14 day 0"
+  expect breach_in(apart) is none
+  expect breach_in("{apart}\nleave 2") == (3, :days_off)
 }

@@ -844,3 +844,54 @@ test "bad leave is refused, and so is a repeated offer during it" with scenarios
     ) == refusal("line 4: this was already given")
   })
 }
+
+test "a booking during leave leaves no valid schedule, and is named" with scenarios {
+  (day, times) = each((1, "22:00-06:00"), (2, "06:00-14:00"))
+  input = "days 3\nleave 2\nbooked {day} {times} day 5\nshift 3 06:00-14:00 day 1\n"
+  with_tool(() => {
+    expect run_command("", input: input) == CommandResult {
+      exit_code: 1,
+      stdout: """
+        No valid schedule exists
+
+        The shift booked on day {day} breaks: leave
+
+        valid schedules: 0
+        largest table:   1 state (needs --memory 1K)
+
+        """,
+    }
+  })
+}
+
+test "last month isn't judged, even if it runs into leave, but its rest is still owed"
+    with scenarios {
+  input = """
+    days 2
+    rest 24
+    leave 1
+    last-month 31
+    worked 31 22:00-06:00 night
+    shift 2 05:59-14:00 day 9
+    shift 2 06:00-14:00 day 1
+    """
+
+  with_tool(() => {
+    expect run_command("", input: input) == CommandResult {
+      stdout: """
+        Optimal schedule
+
+        day  shift        kind   score
+          1  leave
+          2  06:00-14:00  day        1
+
+        score:           1
+        hours:           08:00
+        nights:          0
+        valid schedules: 2
+        largest table:   1 state (needs --memory 1K)
+
+        """,
+    }
+  })
+}

@@ -2,12 +2,13 @@
 //
 // A schedule has the shift that's worked on each day, or none for a day off. A function that takes
 // a day is about the days before that one.
-import ./month { Limits, Month, Offer, day_minutes }
+import ./month { Days, Limits, Month, Offer, day_minutes }
 
 pub spec fn obeys(month: Month, shifts: [Offer?]) -> Bool {
   limits = month.limits
   is_offered(month, shifts)
     and keeps_bookings(month, shifts, shifts.size)
+    and keeps_free(month.leave_days, shifts)
     and (every day in 0..shifts.size { is_allowed(month, shifts, day) })
     and nights(shifts, shifts.size) <= limits.nights
     and limits.min_worked <= worked(shifts, shifts.size) <= limits.max_worked
@@ -22,6 +23,20 @@ pub spec fn is_offered(month: Month, shifts: [Offer?]) -> Bool {
 // A booking is its day's only offer, so it's kept if the day is worked.
 pub spec fn keeps_bookings(month: Month, shifts: [Offer?], day: Int) -> Bool {
   every booked in month.booked_days { booked >= day or works_on(shifts, booked) }
+}
+
+pub spec fn keeps_free(leave_days: [Days], shifts: [Offer?]) -> Bool {
+  every day in 0..shifts.size {
+    shifts[day] is not some(offer) or is_clear(leave_days, day, offer)
+  }
+}
+
+// The day's shift ends by the time that each day of leave begins, or starts once that's over.
+pub spec fn is_clear(leave_days: [Days], day: Int, offer: Offer) -> Bool {
+  start = day * day_minutes + offer.start
+  every leave in leave_days {
+    start + offer.length <= leave * day_minutes or start >= (leave + 1) * day_minutes
+  }
 }
 
 // A schedule, with the choices that make it. Choice 0 is a day off, and n is the day's nth offer.

@@ -2,7 +2,7 @@
 // must share none of the search's reasoning.
 part proofs/schedule
 
-import ./month { Limits, Month, Offer, day_minutes }
+import ./month { Days, Limits, Month, Offer, day_minutes }
 import ./rules
 
 // The shift that's worked on each day, or none for a day off.
@@ -39,6 +39,7 @@ pub fn Schedule.is_valid(self, month: Month) -> Bool {
   proof days_agree(month, @shifts)
   @is_offered(month)
     and month.booked_days.all(day => @shifts[day] is not none)
+    and @keeps_free(month.leave_days)
     and are_rested(limits, both, first)
     and not has_run_over(both, first, limits.days_in_row, shift => shift is not none)
     and not has_run_over(both, first, limits.nights_in_row, shift => is_night(shift))
@@ -49,6 +50,14 @@ pub fn Schedule.is_valid(self, month: Month) -> Bool {
 fn Schedule.is_offered(self, month: Month) -> Bool {
   @shifts.size == month.offers.size
     and every day, shift in @shifts { shift is not some(offer) or month.offers[day].has(offer) }
+}
+
+fn Schedule.keeps_free(self, leave_days: [Days]) -> Bool {
+  leave_days.all(day => {
+    is_still_at_work =
+      @shifts.get(day - 1) is some(some(eve)) and eve.start + eve.length > day_minutes
+    not is_still_at_work and @shifts.get(day) is not some(some(_))
+  })
 }
 
 // Checks the time and the days off before each shift from the first day on.

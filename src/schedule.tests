@@ -94,3 +94,19 @@ test "a booked day isn't a day off" {
   expect schedule_of(each("EL", ".L")).is_valid(month)
   expect not schedule_of(each("E.", "..", "E")).is_valid(month)
 }
+
+test "no shift is worked on a day of leave, or runs into one, even if it's booked" {
+  evening = Offer { start: 16 * 60, length: 8 * 60 }
+  (day, offer, is_free) = each(
+    (0, night, true),
+    (1, evening, true),
+    (1, night, false),
+    (2, late, false),
+    (3, early, true),
+  )
+  var offers = List.filled(4, List<Offer>()), shifts = List<Offer?>.filled(4, none)
+  offers[day].push(offer)
+  shifts[day] = offer
+  month = Month { limits: Limits {}, offers, booked_days: [day], leave_days: [2] }
+  expect Schedule { shifts }.is_valid(month) == is_free
+}

@@ -67,6 +67,7 @@ spec fn breaks(month: Month, bookings: [Offer?], day: Int, limit: Limit) -> Bool
     :nights_in_row => rules.nights_in_row(both, at + 1) > limits.nights_in_row
     :nights => rules.nights(bookings, day + 1) > limits.nights
     :hours => rules.worked(bookings, day + 1) > limits.max_worked
+    :leave => not rules.is_clear(month.leave_days, day, booking)
   }
 }
 
