@@ -56,6 +56,24 @@ def check_replanning(month, best):
     assert [rows[day - 1][1] for day in (3, 17, 31)] == ["09:00-10:00", "23:00-22:00", "03:00-15:00"], rows
 
 
+def check_leave(month, first, last):
+    def is_deleted(line):
+        offer = re.match(r"shift (\d+) (\S+)-(\S+)", line)
+        if not offer:
+            return False
+        day, start, end = int(offer[1]), offer[2], offer[3]
+        return first <= day <= last or (day == first - 1 and "00:00" < end <= start)
+
+    # The result is the one from deleting the offers by hand, but for the word in the leave's rows.
+    with_leave = f"{month}leave {first} {last}\n"
+    by_hand = "\n".join(line for line in month.splitlines() if not is_deleted(line))
+    expected = subprocess.check_output([os.environ["PROGRAM"]], input=by_hand, text=True)
+    for day in range(first, last + 1):
+        expected = expected.replace(f"\n{day:3}  off\n", f"\n{day:3}  leave\n")
+    assert subprocess.check_output([os.environ["PROGRAM"]], input=with_leave, text=True) == expected
+    assert [row[1] for row in plan_quickly(with_leave)[first - 1 : last]] == ["leave"] * (last - first + 1)
+
+
 for seed, (gangs, count, states) in ANSWERS.items():
     month = subprocess.check_output([sys.executable, GENERATOR, str(seed)])
     output = subprocess.check_output([os.environ["PROGRAM"]], input=month).decode()
@@ -71,3 +89,5 @@ for seed, (gangs, count, states) in ANSWERS.items():
     assert subprocess.check_output(command, input=month, env=one_core).decode() == output
 
     check_replanning(month.decode(), [day.split() for day in days])
+    for first, last in [(1, 7), (12, 18), (16, 16), (25, 31)]:
+        check_leave(month.decode(), first, last)

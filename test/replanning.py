@@ -1,6 +1,6 @@
 #!/usr/bin/env python3
 """Compares the built program, $PROGRAM, with trying every schedule, on short months that have last
-month's shifts, bookings and `from`. The rules here are written from README.md alone."""
+month's shifts, bookings, `from` and leave. The rules here are written from README.md alone."""
 import collections
 import itertools
 import math
@@ -10,7 +10,7 @@ import subprocess
 
 # Days count from 1, so last month's last day is 0. Times are in minutes from the start of day 0.
 Shift = collections.namedtuple("Shift", "day start end kind score label")
-Month = collections.namedtuple("Month", "days limits last_days worked booked first_open offers")
+Month = collections.namedtuple("Month", "days limits last_days worked booked first_open offers leave")
 
 
 def clock(minutes):
@@ -21,7 +21,7 @@ def words_of(shift):
     return f"{clock(shift.start % 1440)}-{clock(shift.end % 1440)} {shift.kind} {shift.score} {shift.label}"
 
 
-def random_month(rng):
+def random_month(rng, leave_lines):
     def shift(day, number):
         start = day * 1440 + rng.randrange(6) * 240
         end = start + rng.choice([1, 1, 2, 2, 2, 3, 6]) * 240 - (rng.random() < 0.2)
@@ -38,7 +38,9 @@ def random_month(rng):
     offers = [shift(day, number) for day in range(1, days + 1) for number in range(1, rng.randint(1, 4))]
     offers += [each for each in booked if rng.random() < 0.3]
     rng.shuffle(offers)
-    return Month(days, limits, last_days, worked, booked, rng.choice([1, rng.randint(1, days)]), offers)
+    first_open = rng.choice([1, rng.randint(1, days)])
+    leave = [sorted(rng.randint(1, days) for _ in range(rng.choice([1, 1, 2]))) for _ in range(leave_lines)]
+    return Month(days, limits, last_days, worked, booked, first_open, offers, leave)
 
 
 def input_for(month, rng):
@@ -46,6 +48,7 @@ def input_for(month, rng):
     others += [f"worked {shift.day + month.last_days} {words_of(shift)}" for shift in month.worked]
     others += [f"last-month {month.last_days}"] * (month.last_days > 0)
     others += [f"from {month.first_open}"] * (month.first_open > 1)
+    others += [f"leave {' '.join(map(str, days))}" for days in month.leave]
     for name, value in month.limits.items():
         written = " ".join(map(clock, value)) if name == "hours" else clock(value) if name == "rest" else value
         others.append(f"{name} {written}")
@@ -56,8 +59,12 @@ def input_for(month, rng):
     return "\n".join([f"days {month.days}", *lines])
 
 
+def is_in_leave(month, shift):
+    return any(shift.start < (days[-1] + 1) * 1440 and shift.end > days[0] * 1440 for days in month.leave)
+
+
 def open_offers(month, day):
-    return [shift for shift in month.offers if shift.day == day >= month.first_open]
+    return [shift for shift in month.offers if shift.day == day >= month.first_open and not is_in_leave(month, shift)]
 
 
 def minutes(shifts):
@@ -88,7 +95,9 @@ def broken_limit(month, shifts, is_off):
     ]:
         if used > limits.get(name, math.inf):
             return name
-    return "hours" if minutes(shifts) > limits.get("hours", [0, math.inf])[1] else None
+    if minutes(shifts) > limits.get("hours", [0, math.inf])[1]:
+        return "hours"
+    return "leave" if is_in_leave(month, last) else None
 
 
 def valid_schedules(month):
@@ -118,7 +127,8 @@ def expected_lines(month, seen):
     if not valid:
         return ["No valid schedule exists", count]
     best = max(valid, key=lambda shifts: sum(shift.score for shift in shifts))
-    rows = {shift.day: words_of(shift) for shift in best}
+    rows = {day: "leave" for days in month.leave for day in range(days[0], days[-1] + 1)}
+    rows.update({shift.day: words_of(shift) for shift in best})
     booked_days = " ".join(str(shift.day) for shift in month.booked)
     return [
         "Optimal schedule",
@@ -133,12 +143,12 @@ def expected_lines(month, seen):
 
 
 rng, seen = random.Random(1), collections.Counter()
-for _ in range(3000):
-    month = random_month(rng)
+for leave_lines in [0] * 3000 + [1, 1, 2] * 1000:
+    month = random_month(rng, leave_lines)
     text, expected = input_for(month, rng), expected_lines(month, seen)
     done = subprocess.run([os.environ["PROGRAM"]], input=text, capture_output=True, text=True)
     lines = [" ".join(line.split()) for line in done.stdout.splitlines() if line]
     assert lines[:-1] == expected, (text, done, expected)
     assert done.returncode == (expected[0] != "Optimal schedule"), (text, done)
 
-assert len(seen) == 8 and min(seen.values()) >= 20, f"each outcome has to be tried: {seen}"
+assert len(seen) == 9 and min(seen.values()) >= 20, f"each outcome has to be tried: {seen}"
