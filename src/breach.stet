@@ -25,6 +25,9 @@ pub fn first(month: Month) -> Breach? {
     every pattern: Pattern { not rules.obeys(month, pattern.shifts) }
   }
 
+  // It misses no booking that takes any of the leave.
+  claim if result is none { rules.offers_are_clear(month) }
+
   bookings = List.filled_by(month.offers.size, day => {
     if month.is_booked(day) { some(month.offers[day][0]) } else { none }
   })
@@ -44,6 +47,9 @@ pub fn first(month: Month) -> Breach? {
 // Returns the first limit that the day's booking breaks.
 fn broken_limit(month: Month, bookings: [Offer?], day: Days) -> Limit? {
   claim if result is some(limit) { breaks(month, bookings, day, limit) }
+  claim if result is none and bookings[day] is some(shift) {
+    rules.is_clear(month.leave_days, day, shift)
+  }
 
   limits = month.limits
   booking = try bookings[day]

@@ -43,11 +43,14 @@ pub data Month {
   offers: List<List<Offer>>,      // those that are still open, by the day on which they start
   booked_days: List<Days> = [],   // in order. Each has just one offer, which has to be taken.
   last_month: List<Offer?> = [],  // the shift that was worked on each of its days
-  leave_days: List<Days> = [],
+  leave_days: List<Days> = [],    // Only a booking can be during one of these.
 }
   where 1 <= offers.size <= max_days
     and last_month.size <= max_days
     and booked_days.is_sorted()
     and every day in booked_days { day < offers.size and offers[day].size == 1 }
+    and every day, open in offers {
+      booked_days.has(day) or every offer in open { not offer.is_during(leave_days, day) }
+    }
 
 pub fn Month.is_booked(self, day: Int) -> Bool { @booked_days.any(booked => booked == day) }

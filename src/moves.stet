@@ -39,8 +39,9 @@ pub type Moves {
   work_owes_break: Bool,
 }
 
-// Returns each day's moves.
+// Returns each day's moves. They know nothing of leave, so no booking may take any of it.
 pub fn of_month(month: Month) -> List<Moves> {
+  proved require rules.offers_are_clear(month)
   claim are_of(month, result)
 
   limits = month.limits

@@ -1,6 +1,6 @@
 // Writes a plan for a person to read.
 import big { Nat }
-import ./month { Month, Offer, day_minutes }
+import ./month { Days, Month, Offer, day_minutes }
 import ./rules
 import ./schedule { Schedule }
 import ./search { Plan }
@@ -96,7 +96,7 @@ fn add_schedule(edit out: Text, schedule: Schedule, month: Month) {
 
   out.add("day  shift        kind   score\n")
   for day, shift in schedule.shifts {
-    day_off = if month.leave_days.has(day) { "leave" } else { "off" }
+    day_off = if month.leave_days.has(Days(day)) { "leave" } else { "off" }
     out.add(
       "{"{day + 1}".pad_start(3)}  {if shift is some(offer) { describe(offer) } else { day_off }}\n"
     )

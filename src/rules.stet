@@ -39,6 +39,13 @@ pub spec fn is_clear(leave_days: [Days], day: Int, offer: Offer) -> Bool {
   }
 }
 
+// No offer takes any of the leave, and nor does any booking.
+pub spec fn offers_are_clear(month: Month) -> Bool {
+  every day in 0..month.offers.size {
+    every offer in month.offers[day] { is_clear(month.leave_days, day, offer) }
+  }
+}
+
 // A schedule, with the choices that make it. Choice 0 is a day off, and n is the day's nth offer.
 pub spec data Pattern { choices: List<Int>, shifts: List<Offer?> }
 
@@ -159,6 +166,14 @@ pub proof fn no_rest_is_lost(month: Month, shifts: [Offer?], day: Int, past_day:
       and month.last_month.get(past_day) is some(some(past)) {
     days_apart = month.last_month.size - past_day + day
     days_apart * day_minutes + next.start >= past.start + past.length + month.limits.rest
+  }
+}
+
+// No minute that it has me at work is on a day of leave.
+pub proof fn no_leave_is_lost(month: Month, shifts: [Offer?], day: Int, minute: Int) {
+  require obeys(month, shifts)
+  claim if shift_on(shifts, day) is some(shift) and 0 <= minute < shift.length {
+    every leave in month.leave_days { leave != day + (shift.start + minute) / day_minutes }
   }
 }
 

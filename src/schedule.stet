@@ -53,6 +53,8 @@ fn Schedule.is_offered(self, month: Month) -> Bool {
 }
 
 fn Schedule.keeps_free(self, leave_days: [Days]) -> Bool {
+  claim result == rules.keeps_free(leave_days, @shifts)
+
   leave_days.all(day => {
     is_still_at_work =
       @shifts.get(day - 1) is some(some(eve)) and eve.start + eve.length > day_minutes
