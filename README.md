@@ -51,6 +51,7 @@ Hours are written as `6`, `06`, `06:00`, `150` or `150:30`. In a shift's times, 
 | `worked DAY START-END day\|night [SCORE [LABEL]]` | A shift on that day of last month. A score and label are checked, and then ignored |
 | `booked DAY START-END day\|night SCORE [LABEL]` | A shift of this month that's already worked or agreed |
 | `from DAY` | This month's earlier days are over |
+| `leave DAY` or `leave FIRST LAST` | A day of leave, or those two days and all between. Give as many as you like, and they may overlap or repeat |
 
 A `#` begins a comment, as in `#note`, `rest 11#law` or a score written `2#note`. But a label begins with the first word after a shift's score, and from there on a `#` begins a comment only if it's a word by itself, with white space before it, and white space or the line's end after it. So `Berth #4`, `#4`, `Bay#2` and `4#` are shown whole, and `Berth # 4` is shown as `Berth`.
 
@@ -129,7 +130,39 @@ valid schedules: 0
 largest table:   1 state (needs --memory 1K)
 ```
 
-It names the first such booking, and the first of these that it breaks: `rest` (also for an overlap), `days-off`, `days-in-row`, `nights-in-row`, `nights` and `hours` (the most only). `days-off` is only named if some day of the short break can't be worked, because it's in last month, is before `from` or has no offer.
+It names the first such booking, and the first of these that it breaks: `rest` (also for an overlap), `days-off`, `days-in-row`, `nights-in-row`, `nights`, `hours` (the most only) and `leave`. `days-off` is only named if some day of the short break can't be worked, because it's in last month, is before `from` or has no offer that's still open.
+
+## Taking leave
+Leave runs from 00:00 on its first day to the midnight that ends its last.
+
+```text
+days 5
+leave 3 4
+shift 2 22:00-06:00 night 9 Reefer yard
+shift 2 16:00-00:00 day 3 Lashing
+shift 3 06:00-14:00 day 8 Quay crane
+shift 5 00:00-08:00 night 4 Berth 4
+```
+```text
+Optimal schedule
+
+day  shift        kind   score
+  1  off
+  2  16:00-00:00  day        3  Lashing
+  3  leave
+  4  leave
+  5  00:00-08:00  night      4  Berth 4
+
+score:           7
+hours:           16:00
+nights:          1
+valid schedules: 4
+largest table:   1 state (needs --memory 1K)
+```
+
+An offer that starts on a day of leave is checked and then ignored, and so is one from the day before that ends after 00:00. A day of leave is a day off for every limit. It adds nothing to the score, hours or nights, doesn't lower the `hours` target, and is owed no rest before or after it.
+
+A booking is never ignored, so one that takes any of the leave means that no schedule is valid, and it `breaks: leave`. Last month isn't judged, so the month is still planned if a `worked` shift runs into leave on day 1.
 
 ## The memory limit
 `--memory` limits the two tables together, and is 1G by default. Beyond them, the program holds its input and up to about 15 MB, or 30 MB if very many schedules tie or the plain search runs, since the allocator then keeps some freed pages. If a day's states don't fit, the less promising ones are dropped. The schedule is still valid, but isn't called optimal, and the count is a lower bound that's marked `(incomplete)`.
@@ -151,7 +184,7 @@ When the first state is dropped, this line goes to standard error at once, and t
 ## How it works
 What still matters about a history is packed into one 64-bit key (src/state.stet): when the worker may next start, the minutes worked, and the nights and days in a row that are left. Allowances that the rest of the month couldn't use are forgotten, so that more histories merge (src/moves.stet). Each slot of a flat table holds a key, its best history and its count (src/state_table.stet, src/tally.stet). Each day's table fills the other, and then they change places (src/walk.stet).
 
-Last month only decides the first state (src/trail.stet), and a booked day has just one move. Before any search, the bookings are checked by themselves (src/breach.stet).
+Last month only decides the first state (src/trail.stet), and a booked day has just one move. Leave just closes offers (src/leave.stet). Before any search, the bookings are checked by themselves (src/breach.stet).
 
 The **plain search** does that with every state. The **quick search** gets the same answers in two steps, each with its own two tables in turn (src/search.stet):
 1. **It counts** (src/count.stet). States that differ only in the minutes worked lie side by side in a row, and a key leads to a sheet of such rows (src/sheet_table.stet). One shift moves a whole row at once, in vectors and on all cores (src/links.stet, src/rows.stet).
@@ -167,6 +200,7 @@ These are from a shared machine with four cores and AVX-512, where times on seve
 | examples/march.txt | 1.5 ms | 7 MB | 25 ms, 9 MB |
 | A large pool | 6 to 14 ms, or about 11 on one core | 17 to 28 MB | 5 s, 430 MB or more |
 | A large pool with last month's shifts and bookings, at any score | Up to 40 ms, or 0.1 s if a booking is off the five-minute marks | Up to 30 MB, or 120 MB | |
+| A large pool with leave | About 10 ms, and up to 50 ms | Up to 28 MB | |
 | A large pool with times to the minute | 30 ms | 78 MB | Overflows 1G, 28 s |
 | A large pool in which every score is 1 | 0.6 s | 70 to 100 MB | 5 s, 430 MB |
 | A large pool in which each score is the shift's length | 4.7 s | 440 MB | 3.9 s, 430 MB |
@@ -181,7 +215,8 @@ src/rules.stet says what a valid schedule is, and how many there are, in words t
 **Proved**
 - **Valid.** The schedule that's chosen has every booking, and otherwise only offers that are still open. It obeys every limit, with last month's shifts taken into account. The check in src/schedule.stet accepts exactly the valid schedules, and is never skipped.
 - **Optimal.** If the output begins with "Optimal", no valid schedule scores more. That covers both searches: a ceiling is never too low, and the search among the contenders stops only when none that it left out could win. If it says that no valid schedule exists, or exits with 1, there's none.
-- **A booking that breaks a limit.** If one is named, no valid schedule exists, and no state was dropped. That it's the first such booking and limit, and that none is missed, is only tested.
+- **Leave.** No shift of a schedule that's chosen or counted takes a minute of the leave, even if it's booked. Leave rules out no other schedule. Reading the days of leave, and the word in their rows, are only tested.
+- **A booking that breaks a limit.** If one is named, no valid schedule exists, and no state was dropped. If a booking takes any of the leave, one is named. That it's the first such booking and limit, and that no other is missed, is only tested.
 - **Merging.** The moves allow exactly the valid schedules. Two histories with the same key can be finished in exactly the same ways, and a slot only merges histories that have its key. The count's pooled totals of hours and shared rows leave the same choices too.
 - **The count.** It's exactly the number of valid schedules unless it's marked incomplete, and then it's never too high. That covers the sheets, their links, and the words that wrap and carry. Turning it into digits is left to the library.
 - **Dropped states.** If any were dropped, the output begins with neither "Optimal" nor "No valid", the count is marked `(incomplete)`, and the exit code is neither 0 nor 1. A plan is incomplete only if some were dropped.
@@ -194,8 +229,8 @@ src/rules.stet says what a valid schedule is, and how many there are, in words t
 - The schedule that's unpacked from the best history is valid, and has the score that the search found. "Valid" and "Optimal" rest on these checks, since packing a history isn't proved. If one failed, the program would panic and print no schedule.
 
 **Only tested**
-- Reading the input and the size after `--memory`, printing the schedule's lines and totals, and the other exit codes. For generated months of up to a week, the input's text goes through the whole program, and the output is compared with trying every schedule. test/replanning.py does the same with rules of its own, for months with last month's shifts, bookings and `from`.
-- That large pools take under a second with those lines, however little their bookings score (test/large_pool.py).
+- Reading the input and the size after `--memory`, printing the schedule's lines and totals, and the other exit codes. For generated months of up to a week, the input's text goes through the whole program, and the output is compared with trying every schedule. test/replanning.py does the same with rules of its own, for months with last month's shifts, bookings, `from` and leave.
+- That large pools take under a second with those lines, however little their bookings score (test/large_pool.py). With leave, they give the result of deleting its offers by hand.
 - A label is shown with every word before its comment. Generated labels go through the whole program.
 - Which of two schedules with the same score is chosen. The quick search chooses as the plain one does, on generated months of any length and on three large pools.
 - `largest table`, and that a table holds each state only once. The memory that's reported is enough, and any less drops states.
