@@ -210,26 +210,26 @@ Counting depends mostly on how many different totals of hours are possible. Find
 The quick search may use all of `--memory`, even where a smaller limit would give the same answer. If it doesn't fit, the plain search can take many minutes on a large pool, so try a larger limit: 200 offers a day at any minute take 2 s with 4G. With 1G they take over seven minutes, and the warning comes after about 6 s.
 
 ## What's proved, checked and tested
-src/rules.stet says what a valid schedule is, and how many there are, in words that share nothing with the search. The claims are about the month as it was read, and about runs that finish. That a run never panics or hangs is only tested.
+src/rules.stet says what a valid schedule is, and how many there are, in words that share nothing with the search. The proofs are about the month as it was read, and about runs that finish. Reading it, printing the schedule's rows and totals, and never panicking or hanging are only tested.
 
 **Proved**
-- **Valid.** The schedule that's chosen has every booking, and otherwise only offers that are still open. It obeys every limit, with last month's shifts taken into account. The check in src/schedule.stet accepts exactly the valid schedules, and is never skipped.
-- **Optimal.** If the output begins with "Optimal", no valid schedule scores more. That covers both searches: a ceiling is never too low, and the search among the contenders stops only when none that it left out could win. If it says that no valid schedule exists, or exits with 1, there's none.
-- **Leave.** No shift of a schedule that's chosen or counted takes a minute of the leave, even if it's booked. Leave rules out no other schedule. Reading the days of leave, and the word in their rows, are only tested.
-- **A booking that breaks a limit.** If one is named, no valid schedule exists, and no state was dropped. If a booking takes any of the leave, one is named. That it's the first such booking and limit, and that no other is missed, is only tested.
-- **Merging.** The moves allow exactly the valid schedules. Two histories with the same key can be finished in exactly the same ways, and a slot only merges histories that have its key. The count's pooled totals of hours and shared rows leave the same choices too.
-- **The count.** It's exactly the number of valid schedules unless it's marked incomplete, and then it's never too high. That covers the sheets, their links, and the words that wrap and carry. Turning it into digits is left to the library.
-- **Dropped states.** If any were dropped, the output begins with neither "Optimal" nor "No valid", the count is marked `(incomplete)`, and the exit code is neither 0 nor 1. A plan is incomplete only if some were dropped.
+- **Valid.** The schedule that's chosen has every booking, and otherwise only offers that are still open. It obeys every limit, with last month's shifts taken into account.
+- **Optimal.** If the output begins with "Optimal", no valid schedule scores more. If it says that no valid schedule exists, or exits with 1, there's none.
+- **Leave.** No schedule that's chosen or counted has a shift that takes a minute of the leave, even a booked one. Leave rules out no other schedule. Last month's shifts aren't checked against the leave, so one may run into day 1.
+- **A booking that breaks a limit.** If the program finds one, it says that no valid schedule exists, and that's true. The line that names the booking and the limit is only tested: that it's there when it should be, and that it's right.
+- **Merging.** Two histories are merged only if they can be finished in exactly the same ways.
+- **The count.** It's exactly the number of valid schedules unless it's marked incomplete, and then it's never too high. Turning it into digits is left to the library.
+- **Dropped states.** The count is marked `(incomplete)` exactly when states were dropped. Then the output begins with neither "Optimal" nor "No valid", and the exit code is neither 0 nor 1.
 - **The warning.** One line has been sent to standard error by the time that a state is dropped. A run that prints a result has sent one line there if its count is marked `(incomplete)`, and otherwise none. The line's words are only tested.
 - **Lost output.** The exit code is 4 just when writing the result or the help failed.
-- **The memory limit, as it's reckoned.** No table of slots is given more than half of the limit, and the contenders' two fit beside the ceiling. A table of sheets keeps to its half, counting the most words and the most links that it has held. A limit of 3K or more is never refused. The bytes in a slot and in a link are figures that only tests check.
-- **Dropping is a last resort.** States are dropped only from a table that has no room for one more, and only after the quick search gave way. It does that only if the sheets or the ceiling don't fit, if the ceiling is larger than the plain search's tables, or if the contenders give up. That they give up only when they don't fit is just tested.
+- **The memory limit.** Each search keeps its two tables within the limit that it's handed, by its own reckoning of their size. A limit of 3K or more is never refused. That it's handed your `--memory` unchanged, and that its reckoning matches the real memory, are only tested.
+- **Dropping is a last resort.** States are dropped only after the quick search has given way, and only from a table that has no room for one more within that limit. That the quick search gives way only for the reasons in "How it works" is partly proved. For its second step, which finds the best schedule, it's only tested.
 
 **Checked on every run**
-- The schedule that's unpacked from the best history is valid, and has the score that the search found. "Valid" and "Optimal" rest on these checks, since packing a history isn't proved. If one failed, the program would panic and print no schedule.
+- Before a schedule is printed, it's checked to be valid, and to have the score that the search found. What "Valid", "Optimal" and "Leave" say of the chosen schedule rests on this, since storing a history's choices isn't proved. It's proved that the check is right, and is never skipped. If it failed, the program would panic and print no schedule.
 
 **Only tested**
-- Reading the input and the size after `--memory`, printing the schedule's lines and totals, and the other exit codes. For generated months of up to a week, the input's text goes through the whole program, and the output is compared with trying every schedule. test/replanning.py does the same with rules of its own, for months with last month's shifts, bookings, `from` and leave.
+- Reading the input and the size after `--memory`, printing the schedule's rows and totals, and the other exit codes. For generated months of up to a week, the input's text goes through the whole program, and the output is compared with trying every schedule. test/replanning.py does the same with rules of its own, for months with last month's shifts, bookings, `from` and leave.
 - That large pools take under a second with those lines, however little their bookings score (test/large_pool.py). With leave, they give the result of deleting its offers by hand.
 - A label is shown with every word before its comment. Generated labels go through the whole program.
 - Which of two schedules with the same score is chosen. The quick search chooses as the plain one does, on generated months of any length and on three large pools.
