@@ -223,7 +223,7 @@ src/rules.stet says what a valid schedule is, and how many there are, in words t
 - **The warning.** One line has been sent to standard error by the time that a state is dropped. A run that prints a result has sent one line there if its count is marked `(incomplete)`, and otherwise none. The line's words are only tested.
 - **Lost output.** The exit code is 4 just when writing the result or the help failed.
 - **The memory limit.** Each search keeps its two tables within the limit that it's handed, by its own reckoning of their size. A limit of 3K or more is never refused. That it's handed your `--memory` unchanged, and that its reckoning matches the real memory, are only tested.
-- **Dropping is a last resort.** States are dropped only after the quick search has given way, and only from a table that has no room for one more within that limit. That the quick search gives way only for the reasons in "How it works" is partly proved. For its second step, which finds the best schedule, it's only tested.
+- **Dropping is a last resort.** States are dropped only after the quick search has given way, and only from a table that has no room for one more within that limit. The quick search gives way only if its count or its ceiling doesn't fit, if the plain search would need less than the ceiling, or if its second step gives up. That this step gives up only for want of memory is just tested.
 
 **Checked on every run**
 - Before a schedule is printed, it's checked to be valid, and to have the score that the search found. What "Valid", "Optimal" and "Leave" say of the chosen schedule rests on this, since storing a history's choices isn't proved. It's proved that the check is right, and is never skipped. If it failed, the program would panic and print no schedule.
