@@ -18,3 +18,36 @@ README.md or NOTES.md names each of these, or the rule behind it.
 - 10,000 pools with other limits, sizes and ways of scoring. None panicked or dropped states. About 60 took from 2 to 20 s, nearly all with very many ties. 30,000 offers a day, with only `rest`, took 2 s.
 - Wrong and odd `leave` lines, times, scores, labels, line ends and `--memory` sizes. A file that's empty, doubled, cut short or behind a link, the output piped back in, and a full or closed output.
 - Two slips in a scratch copy, which `stet prove` passed: `search.plan` handing on 1G in place of the limit, and the search leaving out the booking that it found. The program has neither, but README.md called both things proved.
+
+## 2027-01-09, at 1249fb3
+**One bug found.** It's about time, and I saw no wrong answer. The four gaps above are still open.
+
+### Bug: a few more offers turn half a second into minutes, with memory to spare
+**Input.** A pool of 1,250 offers a day on half-hour marks, with looser limits than the example's:
+
+    sed 's/, 5)/, 30)/g; s/= 40/= 1250/; s/row 6/row 12/; s/nights 8/nights 15/; s/row 3/row 7/' \
+      examples/large_pool.py | python3 - > /tmp/pool
+    tmp/main /tmp/pool
+
+**The right answer** is the same output in a few seconds. With 1,200 offers a day it takes 0.4 s. And with one more line, `shift 1 06:00-14:15 day -1000000`, the program finds the very same schedule in 1 to 3 s, within the default 1G, though that month has nearly twice the states.
+
+**What it did.** It printed nothing for 283 s, and then the result. `--memory 16G` took 280 s, so README.md's advice to try a larger limit doesn't help.
+
+Smaller pools, and the example's own limits, have the same jump. "One more line" is an offer like the one above, which is off the marks and too poor to be chosen.
+
+| Limits | Marks | Offers a day | A few more | Those, and one more line |
+|-|-|-|-|-|
+| As above | 30 minutes | 1,200: 0.4 s | 1,250: 283 s | 1 to 3 s |
+| As above | 60 minutes | 300: 0.2 s | 320: 18 s | 0.4 s |
+| The example's | 30 minutes | 2,000: 0.5 s | 2,100: 125 s | 1.1 s |
+| The example's | 60 minutes | 500: 0.2 s | 550: 9 s | 0.3 s |
+
+It takes hundreds of offers a day on round times, so the example's 40 are far from it. README.md says that the plain search may run because it needs less memory, but only warns of minutes when the quick one doesn't fit.
+
+### What else I tried
+- 2,000 full months of 3 to 1,100 offers a day, and six of 32,767 to 70,000, against a model of my own. The rows, ties, score, count and exit code all agreed.
+- 2,000 pools, each replanned with some of its own rows as bookings, shuffled with CR LF line ends, and cut in two with the first part as last month. Each gave the answer that it should.
+- 5,000 pools with exact or wide `hours`, and scores that are negative, extreme, by pay or from 1 to 5. None panicked or dropped states. Four took 8 to 28 s, all with 80 offers a day to the minute. I ran the rest again at the `--memory` that they reported, and no output differed. One went 33 MB over it, where README.md says about 30.
+- One to four cores, and valgrind, which has no AVX-512. The output was the same.
+- Input from a terminal, a slow non-blocking pipe, a folder and a file whose name isn't UTF-8, and a non-blocking output.
+- Labels in several scripts, and odd ways to write a score or an option. A label with a right-to-left mark is refused as a control character, with its line's number.
