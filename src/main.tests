@@ -895,3 +895,172 @@ test "last month isn't judged, even if it runs into leave, but its rest is still
     }
   })
 }
+
+test "a shift that ran over in the past is named, and the rest of the month is planned"
+    with scenarios {
+  input = """
+    days 6
+    rest 11
+    booked 1 14-22:30 day 1
+    booked 2 9-17 day 1
+    from 4
+    shift 5 6-14 day 3
+    """
+
+  with_tool(() => {
+    expect run_command("", input: input) == CommandResult {
+      stdout: """
+        Optimal schedule
+
+        The shift booked on day 2 broke: rest
+
+        day  shift        kind   score
+          4  off
+          5  06:00-14:00  day        3
+          6  off
+
+        score:           5
+        hours:           24:30
+        nights:          0
+        booked days:     1 2
+        valid schedules: 2
+        largest table:   1 state (needs --memory 1K)
+
+        """,
+    }
+  })
+}
+
+test "after too long a run in the past, the worker just needs a break" with scenarios {
+  input = """
+    days 6
+    days-in-row 2
+    days-off 2
+    from 4
+    booked 1 6-14 day 1
+    booked 2 6-14 day 1
+    booked 3 6-14 day 1
+    shift 4 6-14 day 9
+    shift 5 6-14 day 8
+    shift 6 6-14 day 2 Lashing
+    """
+
+  with_tool(() => {
+    expect run_command("", input: input) == CommandResult {
+      stdout: """
+        Optimal schedule
+
+        The shift booked on day 3 broke: days-in-row
+
+        day  shift        kind   score
+          4  off
+          5  off
+          6  06:00-14:00  day        2  Lashing
+
+        score:           5
+        hours:           32:00
+        nights:          0
+        booked days:     1 2 3
+        valid schedules: 2
+        largest table:   1 state (needs --memory 1K)
+
+        """,
+    }
+  })
+}
+
+test "rest runs from the latest end of any past booking, and they all count toward the hours"
+    with scenarios {
+  input = """
+    days 3
+    rest 11
+    hours 40 40
+    from 3
+    booked 1 23-23 night 1
+    booked 2 6-14 day 1
+    shift 3 09:59-17:59 day 9
+    shift 3 10-18 day 2 Berth #4
+    """
+
+  with_tool(() => {
+    expect run_command("", input: input) == CommandResult {
+      stdout: """
+        Optimal schedule
+
+        The shift booked on day 2 broke: rest
+
+        day  shift        kind   score
+          3  10:00-18:00  day        2  Berth #4
+
+        score:           4
+        hours:           40:00
+        nights:          1
+        booked days:     1 2
+        valid schedules: 1
+        largest table:   1 state (needs --memory 1K)
+
+        """,
+    }
+  })
+}
+
+test "a past booking that ran into leave is named, and isn't shown" with scenarios {
+  input = """
+    days 4
+    leave 3
+    from 3
+    booked 2 22-6 night 1
+    shift 3 14-22 day 9
+    shift 4 6-14 day 3
+    """
+
+  with_tool(() => {
+    expect run_command("", input: input) == CommandResult {
+      stdout: """
+        Optimal schedule
+
+        The shift booked on day 2 broke: leave
+
+        day  shift        kind   score
+          3  leave
+          4  06:00-14:00  day        3
+
+        score:           4
+        hours:           16:00
+        nights:          1
+        booked days:     2
+        valid schedules: 2
+        largest table:   1 state (needs --memory 1K)
+
+        """,
+    }
+  })
+}
+
+test "past bookings are still judged by the month's nights" with scenarios {
+  input = """
+    days 4
+    nights 2
+    nights-in-row 1
+    from 4
+    booked 1 22-6 night 1
+    booked 2 22-6 night 1
+    booked 3 22-6 night 1
+    shift 4 14-22 day 3
+    """
+
+  with_tool(() => {
+    expect run_command("", input: input) == CommandResult {
+      exit_code: 1,
+      stdout: """
+        No valid schedule exists
+
+        The shift booked on day 3 breaks: nights
+
+        valid schedules: 0
+        largest table:   1 state (needs --memory 1K)
+
+        """,
+    }
+  })
+}
