@@ -1,6 +1,6 @@
 #!/usr/bin/env python3
 """Compares the built program, $PROGRAM, with trying every schedule, on short months that have last
-month's shifts, bookings, `from` and leave. The rules here are written from README.md alone."""
+month's shifts, bookings, `from` and leave. The rules here are written from their description alone."""
 import collections
 import itertools
 import math
@@ -21,7 +21,7 @@ def words_of(shift):
     return f"{clock(shift.start % 1440)}-{clock(shift.end % 1440)} {shift.kind} {shift.score} {shift.label}"
 
 
-def random_month(rng, leave_lines):
+def random_month(rng, leave_lines, is_late=False):
     def shift(day, number):
         start = day * 1440 + rng.randrange(6) * 240
         end = start + rng.choice([1, 1, 2, 2, 2, 3, 6]) * 240 - (rng.random() < 0.2)
@@ -40,6 +40,9 @@ def random_month(rng, leave_lines):
     rng.shuffle(offers)
     first_open = rng.choice([1, rng.randint(1, days)])
     leave = [sorted(rng.randint(1, days) for _ in range(rng.choice([1, 1, 2]))) for _ in range(leave_lines)]
+    if is_late:
+        first_open = rng.randint((days + 1) // 2, days)
+        booked = [shift(day, 0) for day in range(1, days + 1) if rng.random() < (0.7 if day < first_open else 0.15)]
     return Month(days, limits, last_days, worked, booked, first_open, offers, leave)
 
 
@@ -80,24 +83,33 @@ def run_ending_on(day, shifts):
     return next(length for length in itertools.count() if day - length not in days)
 
 
-def broken_limit(month, shifts, is_off):
-    """Returns the first limit that the last of this month's shifts breaks."""
+def broken_limits(month, shifts, is_off):
+    """Yields each limit that the last of this month's shifts breaks, in the order for naming them."""
     limits, last, both = month.limits, shifts[-1], month.worked + shifts
     if any(last.start - earlier.end < limits.get("rest", 0) for earlier in both[:-1]):
-        return "rest"
+        yield "rest"
     between = range(both[-2].day + 1, last.day) if len(both) > 1 else []
     if len(between) < limits.get("days-off", 0) and any(map(is_off, between)):
-        return "days-off"
+        yield "days-off"
     for name, used in [
         ("days-in-row", run_ending_on(last.day, both)),
         ("nights-in-row", run_ending_on(last.day, nights(both))),
         ("nights", len(nights(shifts))),
     ]:
         if used > limits.get(name, math.inf):
-            return name
+            yield name
     if minutes(shifts) > limits.get("hours", [0, math.inf])[1]:
-        return "hours"
-    return "leave" if is_in_leave(month, last) else None
+        yield "hours"
+    if is_in_leave(month, last):
+        yield "leave"
+
+
+def first_broken(month, shifts, is_off, is_judged=True):
+    """Returns a day and a limit. A shift that's over is only judged by the month's totals."""
+    for at, shift in enumerate(shifts):
+        for limit in broken_limits(month, shifts[: at + 1], is_off):
+            if is_judged == (shift.day >= month.first_open or limit in ("nights", "hours")):
+                return shift.day, limit
 
 
 def valid_schedules(month):
@@ -108,20 +120,17 @@ def valid_schedules(month):
     ]
     for schedule in itertools.product(*choices):
         shifts = list(filter(None, schedule))
-        if minutes(shifts) >= month.limits.get("hours", [0])[0] and not any(
-            broken_limit(month, shifts[: at + 1], lambda day: True) for at in range(len(shifts))
-        ):
+        if minutes(shifts) >= month.limits.get("hours", [0])[0] and not first_broken(month, shifts, lambda day: True):
             yield shifts
 
 
 def expected_lines(month, seen):
     valid = list(valid_schedules(month))
     count = f"valid schedules: {len(valid):,}"
-    for at, booking in enumerate(month.booked):
-        if limit := broken_limit(month, month.booked[: at + 1], lambda day: not open_offers(month, day)):
-            assert not valid
-            seen[limit] += 1
-            return ["No valid schedule exists", f"The shift booked on day {booking.day} breaks: {limit}", count]
+    if breach := first_broken(month, month.booked, lambda day: not open_offers(month, day)):
+        assert not valid
+        seen[breach[1]] += 1
+        return ["No valid schedule exists", "The shift booked on day %d breaks: %s" % breach, count]
 
     seen["possible" if valid else "impossible"] += 1
     if not valid:
@@ -130,10 +139,13 @@ def expected_lines(month, seen):
     rows = {day: "leave" for days in month.leave for day in range(days[0], days[-1] + 1)}
     rows.update({shift.day: words_of(shift) for shift in best})
     booked_days = " ".join(str(shift.day) for shift in month.booked)
+    if lapse := first_broken(month, best, lambda day: True, is_judged=False):
+        seen[f"broke {lapse[1]}"] += 1
     return [
         "Optimal schedule",
+        *(["The shift booked on day %d broke: %s" % lapse] if lapse else []),
         "day shift kind score",
-        *(f"{day} {rows.get(day, 'off')}" for day in range(1, month.days + 1)),
+        *(f"{day} {rows.get(day, 'off')}" for day in range(month.first_open if lapse else 1, month.days + 1)),
         f"score: {sum(shift.score for shift in best)}",
         f"hours: {clock(minutes(best))}",
         f"nights: {len(nights(best))}",
@@ -143,12 +155,12 @@ def expected_lines(month, seen):
 
 
 rng, seen = random.Random(1), collections.Counter()
-for leave_lines in [0] * 3000 + [1, 1, 2] * 1000:
-    month = random_month(rng, leave_lines)
+for leave_lines, is_late in [(0, False)] * 3000 + [(1, False), (1, False), (2, False), (0, True), (1, True)] * 1000:
+    month = random_month(rng, leave_lines, is_late)
     text, expected = input_for(month, rng), expected_lines(month, seen)
     done = subprocess.run([os.environ["PROGRAM"]], input=text, capture_output=True, text=True)
     lines = [" ".join(line.split()) for line in done.stdout.splitlines() if line]
     assert lines[:-1] == expected, (text, done, expected)
     assert done.returncode == (expected[0] != "Optimal schedule"), (text, done)
 
-assert len(seen) == 9 and min(seen.values()) >= 20, f"each outcome has to be tried: {seen}"
+assert len(seen) == 14 and min(seen.values()) >= 20, f"each outcome has to be tried: {seen}"
