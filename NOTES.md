@@ -1,11 +1,10 @@
 # Notes
 
 ## Open questions
-1. What should happen if a booking is on a day of leave, or runs into one? The ticket on leave only speaks of offers. No schedule can both have the booking (rule 9) and keep the leave free (rule 12), so for now none is valid: it exits with 1, and says `The shift booked on day 3 breaks: leave`. That goes for a booking before `from` too.
-2. What if last month's last shift runs into leave on day 1? For now the month is planned as usual, and day 1 says `leave`, since that shift isn't part of the schedule and last month isn't judged. The other choice is to say that no schedule is valid.
+1. What if last month's last shift runs into leave on day 1? For now the month is planned as usual, and day 1 says `leave`, since that shift isn't part of the schedule and last month isn't judged. The other choice is to say that no schedule is valid.
 
 ## Rules that must always hold
-1. A schedule that I'm shown has only shifts that I was offered or have booked, and obeys every limit that I gave.
+1. A schedule that I'm shown has only shifts that I was offered or have booked, and its totals obey the limits that I gave.
 2. Two histories are merged only if they leave me exactly the same choices.
 3. If a schedule is called optimal, no valid one scores more. If I'm told that there's none, there's none.
 4. A count that isn't marked incomplete is exact, however large. One that is marked is never too high.
@@ -13,11 +12,12 @@
 6. The two tables stay within my memory limit, and states are dropped only if they don't fit in it.
 7. A label is shown with every word that I wrote before its comment.
 8. A run that prints a result has warned me exactly when its count is marked incomplete, so long as standard error can be written.
-9. Every schedule that's shown or counted has all my bookings, and otherwise only offers that are still open.
-10. No shift that I'm shown breaks a limit once last month's shifts are taken into account.
-11. If I'm told that a booking breaks a limit, no valid schedule exists.
-12. No schedule that's shown or counted has me at work during my leave.
+9. Every schedule that's shown or counted has all my bookings, and otherwise only offers that are still open. Every booking counts toward the totals, shown or not.
+10. No row that's shown breaks a limit or takes my leave, once every earlier shift is taken into account, last month's too.
+11. If I'm told that a booking `breaks` a limit, no valid schedule exists.
+12. No schedule that's shown or counted has me at work during my leave, unless that shift began before `from`.
 13. Leave rules out no schedule that keeps it free.
+14. If rows are left out, I'm told which booking broke what.
 
 ## Other rules
 - Target hours are a limit and not a wish: the month's total has to fall in the range.

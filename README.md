@@ -117,9 +117,9 @@ valid schedules: 2
 largest table:   1 state (needs --memory 1K)
 ```
 
-Every valid schedule has every booking, whatever its score, and a booking counts toward every limit and total. The offers on a booked day, or before `from`, are checked and then ignored.
+Every valid schedule has every booking, whatever its score, and a booking counts toward every total. The offers on a booked day, or before `from`, are checked and then ignored.
 
-If a booking breaks a limit, given only last month's shifts and the earlier bookings, there's no need to search. With `booked 3 06:00-14:00 day 8` as well, that month exits with 1:
+If a booking from `from` on breaks a limit, given only last month's shifts and the earlier bookings, there's no need to search. With `booked 3 06:00-14:00 day 8` as well, that month exits with 1:
 
 ```text
 No valid schedule exists
@@ -131,6 +131,36 @@ largest table:   1 state (needs --memory 1K)
 ```
 
 It names the first such booking, and the first of these that it breaks: `rest` (also for an overlap), `days-off`, `days-in-row`, `nights-in-row`, `nights`, `hours` (the most only) and `leave`. `days-off` is only named if some day of the short break can't be worked, because it's in last month, is before `from` or has no offer that's still open.
+
+The past can't be changed, so a booking before `from` is only judged by `nights` and `hours`. Later shifts allow for it as they do for last month's. If it broke another limit or took any leave, the rows begin at `from`, though the totals and `booked days` still cover the whole month:
+
+```text
+days 6
+rest 11
+booked 1 14:00-22:30 day 1
+booked 2 09:00-17:00 day 1
+from 4
+shift 5 06:00-14:00 day 3
+```
+```text
+Optimal schedule
+
+The shift booked on day 2 broke: rest
+
+day  shift        kind   score
+  4  off
+  5  06:00-14:00  day        3
+  6  off
+
+score:           5
+hours:           24:30
+nights:          0
+booked days:     1 2
+valid schedules: 2
+largest table:   1 state (needs --memory 1K)
+```
+
+That names the first such booking, and the first limit that it broke, in the order above.
 
 ## Taking leave
 Leave runs from 00:00 on its first day to the midnight that ends its last.
@@ -162,7 +192,7 @@ largest table:   1 state (needs --memory 1K)
 
 An offer that starts on a day of leave is checked and then ignored, and so is one from the day before that ends after 00:00. A day of leave is a day off for every limit. It adds nothing to the score, hours or nights, doesn't lower the `hours` target, and is owed no rest before or after it.
 
-A booking is never ignored, so one that takes any of the leave means that no schedule is valid, and it `breaks: leave`. Last month isn't judged, so the month is still planned if a `worked` shift runs into leave on day 1.
+A booking is never ignored, so one that takes any of the leave means that no schedule is valid, and it `breaks: leave`, unless it's before `from`. Last month isn't judged, so the month is still planned if a `worked` shift runs into leave on day 1.
 
 ## The memory limit
 `--memory` limits the two tables together, and is 1G by default. Beyond them, the program holds its input and up to about 15 MB, or 30 MB if very many schedules tie or the plain search runs, since the allocator then keeps some freed pages. If a day's states don't fit, the less promising ones are dropped. The schedule is still valid, but isn't called optimal, and the count is a lower bound that's marked `(incomplete)`.
@@ -184,7 +214,7 @@ When the first state is dropped, this line goes to standard error at once, and t
 ## How it works
 What still matters about a history is packed into one 64-bit key (src/state.stet): when the worker may next start, the minutes worked, and the nights and days in a row that are left. Allowances that the rest of the month couldn't use are forgotten, so that more histories merge (src/moves.stet). Each slot of a flat table holds a key, its best history and its count (src/state_table.stet, src/tally.stet). Each day's table fills the other, and then they change places (src/walk.stet).
 
-Last month only decides the first state (src/trail.stet), and a booked day has just one move. Leave just closes offers (src/leave.stet). Before any search, the bookings are checked by themselves (src/breach.stet).
+Last month only decides the first state (src/trail.stet), and a booked day has just one move. Leave just closes offers (src/leave.stet). Before any search, the bookings are checked by themselves (src/breach.stet). If one that's over broke a limit, the days before `from` are searched as if they were last month's (src/past.stet).
 
 The **plain search** does that with every state. The **quick search** gets the same answers in two steps, each with its own two tables in turn (src/search.stet):
 1. **It counts** (src/count.stet). States that differ only in the minutes worked lie side by side in a row, and a key leads to a sheet of such rows (src/sheet_table.stet). One shift moves a whole row at once, in vectors and on all cores (src/links.stet, src/rows.stet).

@@ -1,4 +1,5 @@
-// Finds a booking that breaks a limit whatever else is worked, so that there's no need to search.
+// Finds a booking that breaks a limit whatever else is worked. Unless it's over and the limit isn't
+// on a total, no schedule is valid, and there's no need to search.
 part proofs/breach
 
 import ./month { Days, Limits, Month, Offer, day_minutes }
@@ -6,70 +7,81 @@ import ./rules { Pattern }
 import ./schedule { Schedule }
 import ./trail { Trail }
 
-pub table Limit | word: Str {
-  rest          | "rest"
-  days_off      | "days-off"
-  days_in_row   | "days-in-row"
-  nights_in_row | "nights-in-row"
-  nights        | "nights"
-  hours         | "hours"
-  leave         | "leave"
+// Of the limits that a booking breaks, the first here is named.
+pub table Limit | word: Str       | is_on_total: Bool {
+  rest          | "rest"          | false
+  days_off      | "days-off"      | false
+  days_in_row   | "days-in-row"   | false
+  nights_in_row | "nights-in-row" | false
+  nights        | "nights"        | true
+  hours         | "hours"         | true
+  leave         | "leave"         | false
 }
 
 pub data Breach { day: Days, limit: Limit }
 
-// Goes through the bookings by day, with only last month's shifts and the earlier bookings.
+// Returns the first that leaves no valid schedule.
 pub fn first(month: Month) -> Breach? {
   claim if result is some(found) { month.is_booked(found.day) }
   claim if result is not none {
     every pattern: Pattern { not rules.obeys(month, pattern.shifts) }
   }
 
-  // It misses no booking that takes any of the leave.
+  // It misses no booking that's still to come and takes any of the leave.
   claim if result is none { rules.offers_are_clear(month) }
 
-  bookings = List.filled_by(month.offers.size, day => {
-    if month.is_booked(day) { some(month.offers[day][0]) } else { none }
-  })
-
-  for day in month.booked_days {
-    limit = broken_limit(month, bookings, day) else continue
-    prove every pattern: Pattern { not rules.obeys(month, pattern.shifts) } by {
-      no_schedule_mends(month, bookings, day, limit, pattern.shifts)
-    }
-
-    return Breach { day, limit }
+  found = try all(month).first_where(each => each.is_judged(month))
+  prove every pattern: Pattern { not rules.obeys(month, pattern.shifts) } by {
+    no_schedule_mends(month, rules.bookings(month), found.day, found.limit, pattern.shifts)
   }
 
-  none
+  found
 }
 
-// Returns the first limit that the day's booking breaks.
-fn broken_limit(month: Month, bookings: [Offer?], day: Days) -> Limit? {
-  claim if result is some(limit) { breaks(month, bookings, day, limit) }
-  claim if result is none and bookings[day] is some(shift) {
-    rules.is_clear(month.leave_days, day, shift)
+// Returns the first that's over, and so isn't held against any schedule.
+pub fn first_excused(month: Month) -> Breach? {
+  claim if result is some(found) { found.day < month.days_over and found.is_real(month) }
+
+  all(month).first_where(each => not each.is_judged(month))
+}
+
+// A schedule is shown from this day on, so that no row breaks a limit.
+pub fn first_day_shown(month: Month) -> Days {
+  if first_excused(month) is none { 0 } else { month.days_over }
+}
+
+fn Breach.is_judged(self, month: Month) -> Bool { @day >= month.days_over or @limit.is_on_total }
+
+// Goes through the bookings by day, with only last month's shifts and the earlier bookings.
+fn all(month: Month) -> List<Breach> {
+  bookings = month.bookings()
+  var found = List<Breach>()
+  for day in month.booked_days {
+    for limit in broken_limits(month, bookings, day) { found.push(Breach { day, limit }) }
   }
+
+  found
+}
+
+fn broken_limits(month: Month, bookings: [Offer?], day: Days) -> List<Limit> {
+  claim every limit: Limit { result.has(limit) == breaks(month, bookings, day, limit) }
 
   limits = month.limits
-  booking = try bookings[day]
+  booking = bookings[day] else return []
   before = trail.of(month.last_month + bookings[..day])
-  if before is some(past) {
-    if booking.start - past.ended < limits.rest { return :rest }
-    if 0 < past.days_off < limits.days_off and has_closed_day(month, day - past.days_off, day) {
-      return :days_off
-    }
-  }
-
   after = trail.after_shift(before, booking)
-  if after.days_in_row > limits.days_in_row { return :days_in_row }
-  if after.nights_in_row > limits.nights_in_row { return :nights_in_row }
-
   so_far = Schedule { shifts: bookings[..=day] }
-  if so_far.night_count() > limits.nights { return :nights }
-  if so_far.worked_minutes() > limits.max_worked { return :hours }
-  if booking.is_during(month.leave_days, day) { return :leave }
-  none
+  Limit.all.filter(limit => match limit {
+    :rest => before is some(past) and booking.start - past.ended < limits.rest
+    :days_off => before is some(past)
+      and 0 < past.days_off < limits.days_off
+      and has_closed_day(month, day - past.days_off, day)
+    :days_in_row => after.days_in_row > limits.days_in_row
+    :nights_in_row => after.nights_in_row > limits.nights_in_row
+    :nights => so_far.night_count() > limits.nights
+    :hours => so_far.worked_minutes() > limits.max_worked
+    :leave => booking.is_during(month.leave_days, day)
+  })
 }
 
 // If every day of a short break could be worked, the worker might do without the break. A negative

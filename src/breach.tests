@@ -1,5 +1,5 @@
 import ./month_file
-import ./samples { all_choices, schedule_of, small_month }
+import ./samples { all_choices, replanned_month, schedule_of, small_month }
 
 fn breach_in(lines: Str) -> (Int, Limit)? {
   found = try first(month_file.parse("days 5\n{lines}"))
@@ -7,7 +7,7 @@ fn breach_in(lines: Str) -> (Int, Limit)? {
 }
 
 test "if it names a booking, no schedule is valid" (seed: u64) {
-  month = small_month(seed)
+  month = if each(true, false) { small_month(seed) } else { replanned_month(seed) }
   if first(month) is none { return }
   expect not all_choices(month.offers).any(choices => schedule_of(month, choices).is_valid(month))
 }
@@ -50,11 +50,24 @@ test "a short break is only named if one of its days can't be worked" {
   expect breach_in("last-month 31\n{joined}") == (2, :days_off)
 }
 
-test "a booking breaks leave if it takes a minute of it, even one that's over" {
-  leave = each("leave 3", "leave 3\nfrom 5")
+test "a booking breaks leave if it takes a minute of it, unless it's over" {
+  leave = each("leave 3", "leave 3\nfrom 2")
   expect breach_in("{leave}\nbooked 2 16-0:01 day 0") == (2, :leave)
   expect breach_in("{leave}\nbooked 3 23:59-6 night 0") == (3, :leave)
   expect breach_in("{leave}\nrest 24\nbooked 2 16-0 day 0\nbooked 4 0-8 night 0") is none
+  expect breach_in("leave 3\nfrom {each(3, 5)}\nbooked 2 16-0:01 day 0") is none
+}
+
+test "a booking that's over is excused the first limit that it broke, but not the totals" {
+  shifts = "from 2\nlast-month 2\nworked 2 22-6 night\nbooked 1 22-6 night 0"
+  limits = ["rest 17", "days-in-row 1", "nights-in-row 1", "leave 2"]
+  order: List<Limit> = [:rest, :days_in_row, :nights_in_row, :leave]
+  at = each(0..4)
+  lines = "{limits[at..].join("\n")}\n{shifts}"
+  expect first_excused(month_file.parse("days 5\n{lines}")) == Breach { day: 0, limit: order[at] }
+  expect breach_in(lines) is none
+  expect breach_in("nights 0\n{lines}") == (1, :nights)
+  expect breach_in("hours 0 7:59\n{lines}") == (1, :hours)
 }
 
 test "a short break is named if leave closes one of its days" {

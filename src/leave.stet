@@ -10,7 +10,8 @@ pub fn keep_free(month: Month, leave_days: [Days]) -> Month {
   // It rules out every schedule that takes any of the leave, and no other.
   claim every pattern: Pattern {
     rules.obeys(result, pattern.shifts)
-      == (rules.obeys(month, pattern.shifts) and rules.keeps_free(leave_days, pattern.shifts))
+      == (rules.obeys(month, pattern.shifts)
+        and rules.keeps_free(leave_days, pattern.shifts, month.days_over))
   }
 
   offers = List.filled_by(month.offers.size, day => {

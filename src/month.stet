@@ -1,4 +1,5 @@
 // A month of offered shifts, and the limits on the worker who chooses among them.
+import ./rules
 
 pub const max_days = 31
 pub const longest_run = 2 * max_days  // through last month and this one
@@ -44,13 +45,23 @@ pub data Month {
   booked_days: List<Days> = [],   // in order. Each has just one offer, which has to be taken.
   last_month: List<Offer?> = [],  // the shift that was worked on each of its days
   leave_days: List<Days> = [],    // Only a booking can be during one of these.
+  days_over: Days = 0,            // Each of these first days has its booking, or was off.
 }
   where 1 <= offers.size <= max_days
-    and last_month.size <= max_days
+    and last_month.size + offers.size <= longest_run
+    and days_over < offers.size
     and booked_days.is_sorted()
     and every day in booked_days { day < offers.size and offers[day].size == 1 }
     and every day, open in offers {
-      booked_days.has(day) or every offer in open { not offer.is_during(leave_days, day) }
+      booked_days.has(day)
+        or every offer in open { day >= days_over and not offer.is_during(leave_days, day) }
     }
 
 pub fn Month.is_booked(self, day: Int) -> Bool { @booked_days.any(booked => booked == day) }
+
+// Each day has its booking, or none.
+pub fn Month.bookings(self) -> List<Offer?> {
+  claim result == rules.bookings(self)
+
+  List.filled_by(@offers.size, day => if @is_booked(day) { some(@offers[day][0]) } else { none })
+}

@@ -154,16 +154,18 @@ fn Draft.add_leave(edit self, values: [Str]) {
 fn Draft.month(self) -> Month {
   // The month has every booking, and otherwise just the offers that are still open.
   claim if succeeds {
-    result.offers.size == @bookings.size and every day, booking in @bookings {
-      result.is_booked(day) == (booking is not none)
-        and if booking is some(shift) {
-          result.offers[day] == [shift]
-        } else if day < @days_over {
-          result.offers[day].is_empty()
-        } else {
-          result.offers[day] == @offers.get(day)?.keys()
-        }
-    }
+    result.days_over == @days_over
+      and result.offers.size == @bookings.size
+      and every day, booking in @bookings {
+        result.is_booked(day) == (booking is not none)
+          and if booking is some(shift) {
+            result.offers[day] == [shift]
+          } else if day < @days_over {
+            result.offers[day].is_empty()
+          } else {
+            result.offers[day] == @offers.get(day)?.keys()
+          }
+      }
   }
 
   var offers = List<List<Offer>>(), booked_days = List<Days>()
@@ -178,7 +180,7 @@ fn Draft.month(self) -> Month {
     }
   }
 
-  Month { limits: @limits, offers, booked_days, last_month: @last_month() }
+  Month { limits: @limits, offers, booked_days, last_month: @last_month(), days_over: @days_over }
 }
 
 fn Draft.last_month(self) -> List<Offer?> {

@@ -127,7 +127,7 @@ test "the offers before `from` are dropped, wherever it's written" {
   shifts = "shift 1 6-14 day 1\nshift 2 6-14 day 1"
   expect parse("days 2\nfrom 1\n{shifts}") == parse("days 2\n{shifts}")
   expect parse(each("days 2\nfrom 2\n{shifts}", "days 2\n{shifts}\nfrom 2"))
-    == parse("days 2\nshift 2 6-14 day 1")
+    == Month { ..parse("days 2\nshift 2 6-14 day 1"), days_over: 1 }
 }
 
 test "a bad `from` is refused, and so is a bad offer before its day" {

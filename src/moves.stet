@@ -39,9 +39,10 @@ pub type Moves {
   work_owes_break: Bool,
 }
 
-// Returns each day's moves. They know nothing of leave, so no booking may take any of it.
+// Returns each day's moves. They judge every day, so none may be over. They know nothing of leave,
+// so no booking may take any of it.
 pub fn of_month(month: Month) -> List<Moves> {
-  proved require rules.offers_are_clear(month)
+  proved require month.days_over == 0, rules.offers_are_clear(month)
   claim are_of(month, result)
 
   limits = month.limits

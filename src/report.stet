@@ -1,5 +1,6 @@
 // Writes a plan for a person to read.
 import big { Nat }
+import ./breach
 import ./month { Days, Month, Offer, day_minutes }
 import ./rules
 import ./schedule { Schedule }
@@ -68,8 +69,8 @@ pub fn text(plan: Plan, month: Month) -> Text {
 
   var out = "{verdict(plan).heading}\n\n"
   if plan.best is some(best) { add_schedule(edit out, best, month) }
-  if plan.breach is some(breach) {
-    out.add("The shift booked on day {breach.day + 1} breaks: {breach.limit.word}\n\n")
+  if plan.breach is some(found) {
+    out.add("The shift booked on day {found.day + 1} breaks: {found.limit.word}\n\n")
   }
 
   count = "{plan.schedule_count}".with_commas()
@@ -94,8 +95,13 @@ fn table_line(plan: Plan) -> Text {
 fn add_schedule(edit out: Text, schedule: Schedule, month: Month) {
   claim (old out).bytes.is_prefix_of(out), ends_with(out, "\n")
 
+  if breach.first_excused(month) is some(found) {
+    out.add("The shift booked on day {found.day + 1} broke: {found.limit.word}\n\n")
+  }
+
   out.add("day  shift        kind   score\n")
-  for day, shift in schedule.shifts {
+  for day in breach.first_day_shown(month)..schedule.shifts.size {
+    shift = schedule.shifts[day]
     day_off = if month.leave_days.has(Days(day)) { "leave" } else { "off" }
     out.add(
       "{"{day + 1}".pad_start(3)}  {if shift is some(offer) { describe(offer) } else { day_off }}\n"

@@ -4,12 +4,14 @@
 // a day is about the days before that one.
 import ./month { Days, Limits, Month, Offer, day_minutes }
 
+// The days that are over can't be changed, so they only count toward the totals, and toward what
+// later shifts have to allow for.
 pub spec fn obeys(month: Month, shifts: [Offer?]) -> Bool {
   limits = month.limits
   is_offered(month, shifts)
     and keeps_bookings(month, shifts, shifts.size)
-    and keeps_free(month.leave_days, shifts)
-    and (every day in 0..shifts.size { is_allowed(month, shifts, day) })
+    and keeps_free(month.leave_days, shifts, month.days_over)
+    and (every day in month.days_over..shifts.size { is_allowed(month, shifts, day) })
     and nights(shifts, shifts.size) <= limits.nights
     and limits.min_worked <= worked(shifts, shifts.size) <= limits.max_worked
 }
@@ -25,8 +27,14 @@ pub spec fn keeps_bookings(month: Month, shifts: [Offer?], day: Int) -> Bool {
   every booked in month.booked_days { booked >= day or works_on(shifts, booked) }
 }
 
-pub spec fn keeps_free(leave_days: [Days], shifts: [Offer?]) -> Bool {
-  every day in 0..shifts.size {
+// Each day has its booking, or is off.
+pub spec fn bookings(month: Month) -> [Offer?] {
+  days = range_list(0, month.offers.size)
+  days.map(day => if month.is_booked(day) { month.offers[day].get(0) } else { none })
+}
+
+pub spec fn keeps_free(leave_days: [Days], shifts: [Offer?], first_day: Days) -> Bool {
+  every day in first_day..shifts.size {
     shifts[day] is not some(offer) or is_clear(leave_days, day, offer)
   }
 }
@@ -39,11 +47,18 @@ pub spec fn is_clear(leave_days: [Days], day: Int, offer: Offer) -> Bool {
   }
 }
 
-// No offer takes any of the leave, and nor does any booking.
+// No offer takes any of the leave, and nor does any booking that isn't over.
 pub spec fn offers_are_clear(month: Month) -> Bool {
-  every day in 0..month.offers.size {
+  every day in month.days_over..month.offers.size {
     every offer in month.offers[day] { is_clear(month.leave_days, day, offer) }
   }
+}
+
+// The day's shift, if it has one, comes after enough rest, makes no run too long and takes no
+// leave.
+pub spec fn breaks_nothing(month: Month, shifts: [Offer?], day: Int) -> Bool {
+  offer = shift_on(shifts, day) else return true
+  is_allowed(month, shifts, day) and is_clear(month.leave_days, day, offer)
 }
 
 // A schedule, with the choices that make it. Choice 0 is a day off, and n is the day's nth offer.
@@ -159,19 +174,22 @@ pub proof fn no_booking_is_lost(month: Month, shifts: [Offer?], day: Int) {
   claim shifts[day] == month.offers[day][0]
 }
 
-// None of its shifts begins during one of last month's, or during the rest that's owed for it.
+// No shift that's still to come begins during an earlier one, of this month or the last, or during
+// the rest that's owed for it.
 pub proof fn no_rest_is_lost(month: Month, shifts: [Offer?], day: Int, past_day: Int) {
-  require obeys(month, shifts)
-  claim if shifts.get(day) is some(some(next))
-      and month.last_month.get(past_day) is some(some(past)) {
-    days_apart = month.last_month.size - past_day + day
+  require obeys(month, shifts), day >= month.days_over
+
+  spec days_apart = month.last_month.size - past_day + day
+  claim if days_apart > 0
+      and shifts.get(day) is some(some(next))
+      and shift_on(month.last_month + shifts, past_day) is some(past) {
     days_apart * day_minutes + next.start >= past.start + past.length + month.limits.rest
   }
 }
 
-// No minute that it has me at work is on a day of leave.
+// No minute of a shift that's still to come is on a day of leave.
 pub proof fn no_leave_is_lost(month: Month, shifts: [Offer?], day: Int, minute: Int) {
-  require obeys(month, shifts)
+  require obeys(month, shifts), day >= month.days_over
   claim if shift_on(shifts, day) is some(shift) and 0 <= minute < shift.length {
     every leave in month.leave_days { leave != day + (shift.start + minute) / day_minutes }
   }

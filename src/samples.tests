@@ -1,7 +1,7 @@
 // Months to test with, and the slow way to find their schedules.
 import big { Nat }
 import random
-import ./month { Limits, Month, Offer, day_minutes }
+import ./month { Days, Limits, Month, Offer, day_minutes }
 import ./moves { Moves }
 import ./schedule { Schedule }
 import ./state { State }
@@ -104,6 +104,20 @@ fn with_surroundings(edit rng: random.Rng, take month: Month) -> Month {
   }
 
   month
+}
+
+// A small month that's partly over. Most of its past days were worked, whatever the limits say.
+pub fn replanned_month(seed: u64) -> Month {
+  var rng = random.new(~seed), month = small_month(seed)
+  days_over = rng.below(month.offers.size)
+  for day in 0..days_over {
+    if not month.is_booked(day) { month.offers[day].truncate(Int(rng.chance(0.8))) }
+  }
+
+  booked_days = List
+    .filled_by(month.offers.size, day => Days(day))
+    .filter(day => month.is_booked(day) or (day < days_over and not month.offers[day].is_empty()))
+  Month { ..month, booked_days, days_over }
 }
 
 // Every day has the same offers, and the last of them scores most.

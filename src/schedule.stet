@@ -33,13 +33,13 @@ pub fn Schedule.is_valid(self, month: Month) -> Bool {
 
   limits = month.limits
   both = month.last_month + @shifts
-  first = month.last_month.size
+  first = month.last_month.size + month.days_over
   proof runs_agree(both, limits.days_in_row)
   proof runs_agree(both, limits.nights_in_row)
   proof days_agree(month, @shifts)
   @is_offered(month)
     and month.booked_days.all(day => @shifts[day] is not none)
-    and @keeps_free(month.leave_days)
+    and @keeps_free(month.leave_days, month.days_over)
     and are_rested(limits, both, first)
     and not has_run_over(both, first, limits.days_in_row, shift => shift is not none)
     and not has_run_over(both, first, limits.nights_in_row, shift => is_night(shift))
@@ -52,13 +52,14 @@ fn Schedule.is_offered(self, month: Month) -> Bool {
     and every day, shift in @shifts { shift is not some(offer) or month.offers[day].has(offer) }
 }
 
-fn Schedule.keeps_free(self, leave_days: [Days]) -> Bool {
-  claim result == rules.keeps_free(leave_days, @shifts)
+fn Schedule.keeps_free(self, leave_days: [Days], first_day: Days) -> Bool {
+  claim result == rules.keeps_free(leave_days, @shifts, first_day)
 
   leave_days.all(day => {
     is_still_at_work =
       @shifts.get(day - 1) is some(some(eve)) and eve.start + eve.length > day_minutes
-    not is_still_at_work and @shifts.get(day) is not some(some(_))
+    (day <= first_day or not is_still_at_work)
+      and (day < first_day or @shifts.get(day) is not some(some(_)))
   })
 }
 

@@ -6,6 +6,7 @@ import ./contenders
 import ./count
 import ./month { Month }
 import ./moves
+import ./past
 import ./rules { Pattern }
 import ./schedule { Schedule }
 import ./state_table { StateTable, min_capacity }
@@ -74,13 +75,12 @@ pub fn plan(month: Month, memory_limit: Size) -> Plan {
   claim if succeeds { Log.line.calls.size == Int(not result.is_complete) }
 
   // The search is compiled for a few sizes of tally, so that its slots have a fixed size.
-  layout = Layout(month)
-  found = match layout.words {
-    1 => search<1>(month, layout, memory_limit)
-    2 => search<2>(month, layout, memory_limit)
-    3 | 4 => search<4>(month, layout, memory_limit)
-    5..=8 => search<8>(month, layout, memory_limit)
-    else => search<31>(month, layout, memory_limit)
+  found = match Layout(month).words {
+    1 => search<1>(month, memory_limit)
+    2 => search<2>(month, memory_limit)
+    3 | 4 => search<4>(month, memory_limit)
+    5..=8 => search<8>(month, memory_limit)
+    else => search<31>(month, memory_limit)
   }
 
   if found.best is some(best) and not best.is_valid(month) {
@@ -90,7 +90,7 @@ pub fn plan(month: Month, memory_limit: Size) -> Plan {
   found
 }
 
-fn search<words>(month: Month, layout: Layout, memory_limit: Size) -> Plan {
+fn search<words>(month: Month, memory_limit: Size) -> Plan {
   claim if succeeds and result.is_complete { StateTable.drop_worse_half never called }
   claim if succeeds and result.is_complete { result.is_best_of(month) }
   claim if succeeds { result.is_count_of(month) }
@@ -136,9 +136,14 @@ fn search<words>(month: Month, layout: Layout, memory_limit: Size) -> Plan {
     }
   }
 
-  days = moves.of_month(month)
-  route = Route { month, days, layout, max_capacity }
-  quick_search<words>(month, route, memory_limit) else plain_search<words>(month, route)
+  // The search holds every shift to every limit, so it's only given the days that will be shown.
+  first_day = breach.first_day_shown(month)
+  rest = past.cut_off(month, first_day)
+  days = moves.of_month(rest)
+  layout = Layout(rest)
+  route = Route { month: rest, days, layout, max_capacity }
+  found = quick_search<words>(rest, route, memory_limit) else plain_search<words>(rest, route)
+  Plan { ..found, best: found.best.map(best => past.put_back(month, first_day, best)) }
 }
 
 // Up to this many bytes, it doesn't matter if the plain search would need fewer.

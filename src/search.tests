@@ -1,5 +1,5 @@
-import ./month { Limits, Offer }
-import ./samples { all_choices, even_month, long_month, schedule_of, small_month }
+import ./month { Days, Limits, Offer }
+import ./samples { all_choices, even_month, long_month, replanned_month, schedule_of, small_month }
 
 const plenty = 1 << 30
 
@@ -23,7 +23,7 @@ fn plain_plan(month: Month) -> (Schedule?, Nat) {
 }
 
 test "it agrees with trying every schedule" (seed: u64) {
-  month = small_month(seed)
+  month = if each(true, false) { small_month(seed) } else { replanned_month(seed) }
   found = exact_plan(month)
   expect (found.best, found.schedule_count) == plain_plan(month)
 }
@@ -40,7 +40,7 @@ test "the quick search gives the plain one's plan, in no more memory" (seed: u64
 
 test "the widest tally gives the same answer" (seed: u64) {
   month = small_month(seed)
-  wide = search<31>(month, Layout(month), plenty)
+  wide = search<31>(month, plenty)
   expect wide == Plan { ..exact_plan(month), table_bytes: wide.table_bytes }
 }
 
@@ -180,6 +180,20 @@ test "a run may last through two whole months, unless a limit is given" {
   month = Month { limits, offers: List.filled(31, [night]), last_month: List.filled(31, night) }
   found = exact_plan(month)
   expect found.best?.score() == best and found.schedule_count == Nat.from_u64(1 << best)
+}
+
+test "a run that's too long may last through all that's over of both months" {
+  night = Offer { start: 1320, length: 480, is_night: true, score: 1 }
+  (limits, best) = each((Limits {}, 31), (Limits { days_in_row: 31 }, 30))
+  found = exact_plan(Month {
+    limits,
+    offers: List.filled(31, [night]),
+    booked_days: List.filled_by(30, day => Days(day)),
+    last_month: List.filled(31, night),
+    days_over: 30,
+  })
+
+  expect found.best?.score() == best
 }
 
 test "the longest rest after last month's latest end leaves no shift" {

@@ -71,6 +71,10 @@ spec fn breaks(month: Month, bookings: [Offer?], day: Int, limit: Limit) -> Bool
   }
 }
 
+spec fn Breach.is_real(self, month: Month) -> Bool {
+  breaks(month, rules.bookings(month), @day, @limit)
+}
+
 // The last day before this one that can't be worked. It's -1 if that's last month's last.
 spec fn last_closed_day(month: Month, day: Int) -> Int {
   claim result == -1 or (0 <= result < day and has_no_offer(month, result))

@@ -5,6 +5,7 @@ part of moves
 // These are the moves of this month.
 pub spec fn are_of(month: Month, days: [Moves]) -> Bool {
   days.size == month.offers.size
+    and month.days_over == 0
     and rules.offers_are_clear(month)
     and days[days.size - 1].later.minutes == 0
     and (every day in 0..days.size { days[day].is_of(month, day) })

@@ -26,8 +26,8 @@ proof fn runs_agree(shifts: [Offer?], limit: Size) {
 // This month's days are the ones that come after last month's.
 proof fn days_agree(month: Month, shifts: [Offer?]) {
   spec both = month.last_month + shifts
-  spec first = month.last_month.size
-  claim (every day in 0..shifts.size { rules.is_allowed(month, shifts, day) })
+  spec first = month.last_month.size + month.days_over
+  claim (every day in month.days_over..shifts.size { rules.is_allowed(month, shifts, day) })
     == every at in first..both.size {
       rules.is_rested(month.limits, both, at)
         and rules.days_in_row(both, at + 1) <= month.limits.days_in_row
