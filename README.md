@@ -243,10 +243,11 @@ The quick search may use all of `--memory`, even where a smaller limit would giv
 src/rules.stet says what a valid schedule is, and how many there are, in words that share nothing with the search. The proofs are about the month as it was read, and about runs that finish. Reading it, printing the schedule's rows and totals, and never panicking or hanging are only tested.
 
 **Proved**
-- **Valid.** The schedule that's chosen has every booking, and otherwise only offers that are still open. It obeys every limit, with last month's shifts taken into account.
+- **Valid.** The schedule that's chosen has every booking, and otherwise only offers that are still open. Its nights and hours are within the limits, with every booking counted. From `from` on it obeys the other limits too, with all earlier shifts taken into account.
+- **The past.** The day on which the rows are to begin is `from` if an earlier booking broke one of those other limits or took any leave, and otherwise day 1. So no shift from that day on does either. That the rows do begin there, and the line that names the booking, are only tested.
 - **Optimal.** If the output begins with "Optimal", no valid schedule scores more. If it says that no valid schedule exists, or exits with 1, there's none.
-- **Leave.** No schedule that's chosen or counted has a shift that takes a minute of the leave, even a booked one. Leave rules out no other schedule. Last month's shifts aren't checked against the leave, so one may run into day 1.
-- **A booking that breaks a limit.** If the program finds one, it says that no valid schedule exists, and that's true. The line that names the booking and the limit is only tested: that it's there when it should be, and that it's right.
+- **Leave.** No schedule that's chosen or counted has a shift from `from` on that takes a minute of the leave, even a booked one. Leave rules out no other schedule. A shift of last month, or one that's booked before `from`, may run into it.
+- **A booking that breaks a limit.** If the program finds one that it has to judge, it says that no valid schedule exists, and that's true. The line that names the booking and the limit is only tested: that it's there when it should be, and that it's right.
 - **Merging.** Two histories are merged only if they can be finished in exactly the same ways.
 - **The count.** It's exactly the number of valid schedules unless it's marked incomplete, and then it's never too high. Turning it into digits is left to the library.
 - **Dropped states.** The count is marked `(incomplete)` exactly when states were dropped. Then the output begins with neither "Optimal" nor "No valid", and the exit code is neither 0 nor 1.
@@ -256,7 +257,7 @@ src/rules.stet says what a valid schedule is, and how many there are, in words t
 - **Dropping is a last resort.** States are dropped only after the quick search has given way, and only from a table that has no room for one more within that limit. The quick search gives way only if its count or its ceiling doesn't fit, if the plain search would need less than the ceiling, or if its second step gives up. That this step gives up only for want of memory is just tested.
 
 **Checked on every run**
-- Before a schedule is printed, it's checked to be valid, and to have the score that the search found. What "Valid", "Optimal" and "Leave" say of the chosen schedule rests on this, since storing a history's choices isn't proved. It's proved that the check is right, and is never skipped. If it failed, the program would panic and print no schedule.
+- Before a schedule is printed, it's checked to be valid, and to have the score that the search found. What "Valid", "The past", "Optimal" and "Leave" say of the chosen schedule rests on this, since storing a history's choices isn't proved. It's proved that the check is right, and is never skipped. If it failed, the program would panic and print no schedule.
 
 **Only tested**
 - Reading the input and the size after `--memory`, printing the schedule's rows and totals, and the other exit codes. For generated months of up to a week, the input's text goes through the whole program, and the output is compared with trying every schedule. test/replanning.py does the same with rules of its own, for months with last month's shifts, bookings, `from` and leave.

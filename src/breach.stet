@@ -32,7 +32,7 @@ pub fn first(month: Month) -> Breach? {
 
   found = try all(month).first_where(each => each.is_judged(month))
   prove every pattern: Pattern { not rules.obeys(month, pattern.shifts) } by {
-    no_schedule_mends(month, rules.bookings(month), found.day, found.limit, pattern.shifts)
+    no_schedule_mends(month, found, pattern.shifts)
   }
 
   found
@@ -47,6 +47,11 @@ pub fn first_excused(month: Month) -> Breach? {
 
 // A schedule is shown from this day on, so that no row breaks a limit.
 pub fn first_day_shown(month: Month) -> Days {
+  claim result == 0 or result == month.days_over, rules.has_clean_past(month, result)
+
+  // No row is left out without a reason.
+  claim result == 0 or not rules.has_clean_past(month, 0)
+
   if first_excused(month) is none { 0 } else { month.days_over }
 }
 
@@ -54,6 +59,13 @@ fn Breach.is_judged(self, month: Month) -> Bool { @day >= month.days_over or @li
 
 // Goes through the bookings by day, with only last month's shifts and the earlier bookings.
 fn all(month: Month) -> List<Breach> {
+  claim every each in result { each.is_real(month) }
+  claim every day in month.booked_days {
+    every limit: Limit {
+      if breaks(month, rules.bookings(month), day, limit) { result.has(Breach { day, limit }) }
+    }
+  }
+
   bookings = month.bookings()
   var found = List<Breach>()
   for day in month.booked_days {

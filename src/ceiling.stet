@@ -129,6 +129,8 @@ pub spec fn Ceiling.is_for(self, month: Month, days: [Moves]) -> Bool {
 
 // The most memory that a month's gains take.
 pub fn bytes_for(month: Month, days: [Moves]) -> Int {
+  claim result >= 0
+
   allowances = Allowances(month.limits, moves.first_state(month), days.size)
   (days.sum(day => day.shifts.size) + 1) * 8 * allowances.block_size()
 }

@@ -2,8 +2,8 @@
 // last month's, which aren't judged either, and their nights and hours come off the limits.
 part proofs/past
 
-import ./month { Days, Limits, Month }
-import ./rules { Pattern }
+import ./month { Days, Limits, Month, Offer }
+import ./rules
 import ./schedule { Schedule }
 
 // Returns what's left of the month without its first days. Their bookings have to be within its
@@ -34,5 +34,9 @@ fn count_from(first: Days, days: [Days]) -> List<Days> {
 
 // Returns the whole month's schedule, given the one for what was left.
 pub fn put_back(month: Month, days: Days, rest: Schedule) -> Schedule {
+  require days <= month.days_over
+  claim result.exact_score() == score_before(month, days) + rest.exact_score()
+
+  proof totals_add_up(rules.bookings(month)[..days], rest.shifts, days + rest.shifts.size)
   Schedule { shifts: month.bookings()[..days] + rest.shifts }
 }

@@ -61,6 +61,11 @@ pub spec fn breaks_nothing(month: Month, shifts: [Offer?], day: Int) -> Bool {
   is_allowed(month, shifts, day) and is_clear(month.leave_days, day, offer)
 }
 
+// From this day on, no booking that's over broke anything.
+pub spec fn has_clean_past(month: Month, first_day: Int) -> Bool {
+  every day in first_day..month.days_over { breaks_nothing(month, bookings(month), day) }
+}
+
 // A schedule, with the choices that make it. Choice 0 is a day off, and n is the day's nth offer.
 pub spec data Pattern { choices: List<Int>, shifts: List<Offer?> }
 

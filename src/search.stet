@@ -143,7 +143,19 @@ fn search<words>(month: Month, memory_limit: Size) -> Plan {
   layout = Layout(rest)
   route = Route { month: rest, days, layout, max_capacity }
   found = quick_search<words>(rest, route, memory_limit) else plain_search<words>(rest, route)
-  Plan { ..found, best: found.best.map(best => past.put_back(month, first_day, best)) }
+  whole = Plan { ..found, best: found.best.map(best => past.put_back(month, first_day, best)) }
+  proof past.keeps_the_count(month, first_day, rest)
+  prove every other: Schedule {
+    if whole.is_complete and rules.obeys(month, other.shifts) {
+      whole.best is some(best) and best.exact_score() >= other.exact_score()
+    }
+  } by {
+    past.loses_no_schedule(month, first_day, rest, other.shifts)
+    left = Schedule { shifts: other.shifts[first_day..] }
+    prove rules.obeys(rest, left.shifts)
+  }
+
+  whole
 }
 
 // Up to this many bytes, it doesn't matter if the plain search would need fewer.

@@ -1,13 +1,6 @@
 // Why no other shift can mend a limit that the bookings break.
 part of breach
 
-// Each day has its booking, or is off.
-spec fn are_bookings(month: Month, bookings: [Offer?]) -> Bool {
-  bookings.size == month.offers.size and every day in 0..bookings.size {
-    bookings[day] == if month.is_booked(day) { month.offers[day].get(0) } else { none }
-  }
-}
-
 // The second has every shift of the first, on the days before this one.
 spec fn is_within(fewer: [Offer?], more: [Offer?], day: Int) -> Bool {
   every earlier in 0..day {
@@ -86,17 +79,13 @@ spec fn last_closed_day(month: Month, day: Int) -> Int {
 
 spec fn has_no_offer(month: Month, day: Int) -> Bool { month.offers.get(day)?.size == 0 }
 
-proof fn no_schedule_mends(
-  month: Month,
-  bookings: [Offer?],
-  day: Int,
-  limit: Limit,
-  shifts: [Offer?],
-) {
-  require are_bookings(month, bookings), breaks(month, bookings, day, limit)
+proof fn no_schedule_mends(month: Month, found: Breach, shifts: [Offer?]) {
+  require found.is_real(month), found.is_judged(month)
   claim not rules.obeys(month, shifts)
 
   if not rules.obeys(month, shifts) { return }
+  Breach { day, limit } = found
+  bookings = rules.bookings(month)
   fewer = month.last_month + bookings
   more = month.last_month + shifts
   first = month.last_month.size
