@@ -1064,3 +1064,72 @@ test "past bookings are still judged by the month's nights" with scenarios {
     }
   })
 }
+
+test "`leave next` closes the last day's offers that run into next month, and has no row"
+    with scenarios {
+  input = """
+    days 2
+    leave next
+    last-month 31
+    worked 31 22-6 night
+    leave 1
+    shift 2 22-6 night 9
+    shift 2 16:00-00:01 day 5
+    shift 2 16-0 day 3
+    leave next # again
+    """
+
+  with_tool(() => {
+    expect run_command("", input: input) == CommandResult {
+      stdout: """
+        Optimal schedule
+
+        day  shift        kind   score
+          1  leave
+          2  16:00-00:00  day        3
+
+        score:           3
+        hours:           08:00
+        nights:          0
+        valid schedules: 2
+        largest table:   1 state (needs --memory 1K)
+
+        """,
+    }
+  })
+}
+
+test "a booking that runs into next month's leave is named" with scenarios {
+  input = """
+    days 2
+    from 2
+    booked 2 22-6 night 5
+    leave next
+    """
+
+  with_tool(() => {
+    expect run_command("", input: input) == CommandResult {
+      exit_code: 1,
+      stdout: """
+        No valid schedule exists
+
+        The shift booked on day 2 breaks: leave
+
+        valid schedules: 0
+        largest table:   1 state (needs --memory 1K)
+
+        """,
+    }
+  })
+}
+
+test "`next` beside a day is refused, and so is the day after the month's end" with scenarios {
+  with_tool(() => {
+    expect run_command("", input: "days 2\nleave {each("next 2", "2 next", "next next")}\n")
+      == refusal(
+        "line 2: expected one day of the month or two, as in `leave 8` or `leave 8 14`, or `leave next`"
+      )
+    expect run_command("", input: "days 2\nshift 2 22-6 night 5\nleave {each("3", "2 3")}\n")
+      == refusal("line 3: that day isn't in the month")
+  })
+}
