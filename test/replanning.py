@@ -21,7 +21,7 @@ def words_of(shift):
     return f"{clock(shift.start % 1440)}-{clock(shift.end % 1440)} {shift.kind} {shift.score} {shift.label}"
 
 
-def random_month(rng, leave_lines, is_late=False):
+def random_month(rng, leave_lines, is_late=False, next_lines=0):
     def shift(day, number):
         start = day * 1440 + rng.randrange(6) * 240
         end = start + rng.choice([1, 1, 2, 2, 2, 3, 6]) * 240 - (rng.random() < 0.2)
@@ -40,6 +40,7 @@ def random_month(rng, leave_lines, is_late=False):
     rng.shuffle(offers)
     first_open = rng.choice([1, rng.randint(1, days)])
     leave = [sorted(rng.randint(1, days) for _ in range(rng.choice([1, 1, 2]))) for _ in range(leave_lines)]
+    leave += [[days + 1]] * next_lines
     if is_late:
         first_open = rng.randint((days + 1) // 2, days)
         booked = [shift(day, 0) for day in range(1, days + 1) if rng.random() < (0.7 if day < first_open else 0.15)]
@@ -51,7 +52,7 @@ def input_for(month, rng):
     others += [f"worked {shift.day + month.last_days} {words_of(shift)}" for shift in month.worked]
     others += [f"last-month {month.last_days}"] * (month.last_days > 0)
     others += [f"from {month.first_open}"] * (month.first_open > 1)
-    others += [f"leave {' '.join(map(str, days))}" for days in month.leave]
+    others += ["leave next" if days[0] > month.days else f"leave {' '.join(map(str, days))}" for days in month.leave]
     for name, value in month.limits.items():
         written = " ".join(map(clock, value)) if name == "hours" else clock(value) if name == "rest" else value
         others.append(f"{name} {written}")
@@ -154,9 +155,11 @@ def expected_lines(month, seen):
     ]
 
 
+kinds = [(0,)] * 3000 + [(1,), (1,), (2,), (0, True), (1, True)] * 1000
+kinds += [(0, False, 1), (1, False, 2), (0, True, 1)] * 500
 rng, seen = random.Random(1), collections.Counter()
-for leave_lines, is_late in [(0, False)] * 3000 + [(1, False), (1, False), (2, False), (0, True), (1, True)] * 1000:
-    month = random_month(rng, leave_lines, is_late)
+for kind in kinds:
+    month = random_month(rng, *kind)
     text, expected = input_for(month, rng), expected_lines(month, seen)
     done = subprocess.run([os.environ["PROGRAM"]], input=text, capture_output=True, text=True)
     lines = [" ".join(line.split()) for line in done.stdout.splitlines() if line]
