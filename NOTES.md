@@ -1,7 +1,7 @@
 # Notes
 
 ## Open questions
-1. What if last month's last shift runs into leave on day 1? For now the month is planned as usual, and day 1 says `leave`, since that shift isn't part of the schedule and last month isn't judged. The other choice is to say that no schedule is valid.
+None.
 
 ## Rules that must always hold
 1. A schedule that I'm shown has only shifts that I was offered or have booked, and its totals obey the limits that I gave.

@@ -52,6 +52,7 @@ Hours are written as `6`, `06`, `06:00`, `150` or `150:30`. In a shift's times, 
 | `booked DAY START-END day\|night SCORE [LABEL]` | A shift of this month that's already worked or agreed |
 | `from DAY` | This month's earlier days are over |
 | `leave DAY` or `leave FIRST LAST` | A day of leave, or those two days and all between. Give as many as you like, and they may overlap or repeat |
+| `leave next` | Next month's first day is leave. It may repeat |
 
 A `#` begins a comment, as in `#note`, `rest 11#law` or a score written `2#note`. But a label begins with the first word after a shift's score, and from there on a `#` begins a comment only if it's a word by itself, with white space before it, and white space or the line's end after it. So `Berth #4`, `#4`, `Bay#2` and `4#` are shown whole, and `Berth # 4` is shown as `Berth`.
 
@@ -191,6 +192,8 @@ largest table:   1 state (needs --memory 1K)
 ```
 
 An offer that starts on a day of leave is checked and then ignored, and so is one from the day before that ends after 00:00. A day of leave is a day off for every limit. It adds nothing to the score, hours or nights, doesn't lower the `hours` target, and is owed no rest before or after it.
+
+`leave next` keeps the last day's shift from running into next month. It has no row, but closes offers and judges bookings as any leave does. A day past the month's end is refused, and so is `next` beside a day.
 
 A booking is never ignored, so one that takes any of the leave means that no schedule is valid, and it `breaks: leave`, unless it's before `from`. Last month isn't judged, so the month is still planned if a `worked` shift runs into leave on day 1.
 

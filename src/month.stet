@@ -44,7 +44,7 @@ pub data Month {
   offers: List<List<Offer>>,      // those that are still open, by the day on which they start
   booked_days: List<Days> = [],   // in order. Each has just one offer, which has to be taken.
   last_month: List<Offer?> = [],  // the shift that was worked on each of its days
-  leave_days: List<Days> = [],    // Only a booking can be during one of these.
+  leave_days: List<Days> = [],    // up to next month's first. Only a booking is during one.
   days_over: Days = 0,            // Each of these first days has its booking, or was off.
 }
   where 1 <= offers.size <= max_days

@@ -14,7 +14,7 @@ pub table Problem | message: LogLine {
   bad_booked      | "expected `booked DAY HH:MM-HH:MM day|night SCORE [LABEL]`"
   bad_day         | "that day isn't in the month"
   bad_from        | "expected one day of the month, as in `from 15`"
-  bad_leave       | "expected one day of the month or two, as in `leave 8` or `leave 8 14`"
+  bad_leave       | "expected one day of the month or two, as in `leave 8` or `leave 8 14`, or `leave next`"
   leave_reversed  | "the last day of leave is before the first"
   bad_last_month  | "expected last month's length, from 1 to 31"
   no_last_month   | "`worked` needs a `last-month` line"
@@ -143,7 +143,8 @@ fn Draft.add_worked(edit self, values: [Str], line_number: Int) {
 }
 
 fn Draft.add_leave(edit self, values: [Str]) {
-  if not 1 <= values.size <= 2 { fail Problem.bad_leave }
+  if values is ["next"] { return @leave_days.push_unique(@offers.size) }
+  if not 1 <= values.size <= 2 or values.has("next") { fail Problem.bad_leave }
   first = parse_day(values[0], @offers.size) else fail Problem.bad_day
   last = parse_day(values[values.size - 1], @offers.size) else fail Problem.bad_day
   if last < first { fail Problem.leave_reversed }

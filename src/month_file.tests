@@ -142,6 +142,11 @@ test "days of leave come anywhere, and may overlap or repeat" {
   expect month.leave_days.sorted() == [0, 2, 5, 6, 7, 8]
 }
 
+test "`leave next` is the day after the last, however long the month is" {
+  days = each(1..=31)
+  expect parse("days {days}\nleave next\nleave next").leave_days == [days]
+}
+
 test "leave closes the offers that take a minute of it, and no others" {
   times = each("0-0", "16-0", "23:59-0", "0-0:01", "16-0:01", "23:59-23:59")
   day = each(1..=4)
