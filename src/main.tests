@@ -229,8 +229,10 @@ test "it says so when no schedule is valid" with scenarios {
   })
 }
 
-const warning =
-  "dockplan: states are being dropped, so the result won't be exact; try a larger --memory\n"
+fn warning(size: Str) -> Text {
+  "dockplan: states are being dropped, so the result won't be exact and may take many minutes; "
+    + "try --memory {size} or more\n"
+}
 
 test "it warns that states are being dropped" with scenarios {
   input = """
@@ -252,7 +254,7 @@ test "it warns that states are being dropped" with scenarios {
   with_tool(() => {
     expect run_command("--memory 1K", input: input) == CommandResult {
       exit_code: 3,
-      stderr: warning,
+      stderr: warning("4K"),
       stdout: """
         Best schedule found (states were dropped, so a better one may exist)
 
@@ -276,9 +278,9 @@ test "at any limit, it warns once if the count is marked, and otherwise says not
     with scenarios {
   input = input_for(small_month(seed))
   with_tool(
-    () => for memory in ["192", "400", "1K", "1G"] {
+    () => for (memory, more) in [("192", "768"), ("400", "1600"), ("1K", "4K"), ("1G", "4G")] {
       run = run_command("--memory {memory}", input: input)
-      expect run.stderr == if run.stdout.contains("(incomplete)") { warning } else { "" }
+      expect run.stderr == if run.stdout.contains("(incomplete)") { warning(more) } else { "" }
     }
   )
 }
@@ -314,7 +316,7 @@ test "a month isn't called impossible if its only schedule was dropped" with sce
     expect run_command("", input: trap).stdout.contains("valid schedules: 1\n")
     expect run_command("--memory 192", input: trap) == CommandResult {
       exit_code: 3,
-      stderr: warning,
+      stderr: warning("768"),
       stdout: """
         No schedule found (states were dropped, so one may exist)
 

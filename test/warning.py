@@ -5,7 +5,10 @@ import random
 import select
 import subprocess
 
-WARNING = b"dockplan: states are being dropped, so the result won't be exact; try a larger --memory\n"
+WARNING = (
+    b"dockplan: states are being dropped, so the result won't be exact and may take many minutes;"
+    b" try --memory %s or more\n"
+)
 LIMITS = "days 31\nrest 11\ndays-in-row 6\ndays-off 2\nnights 8\nnights-in-row 3\nhours 150 170"
 
 
@@ -33,7 +36,7 @@ def check_it_comes_early():
         try:
             ready, _, _ = select.select([process.stdout, process.stderr], [], [], 60)
             assert ready == [process.stderr], "the warning has to come first, and within a minute"
-            assert process.stderr.readline() == WARNING
+            assert process.stderr.readline() == WARNING % b"4G"
             assert not select.select([process.stdout], [], [], 1)[0], "the search has to go on"
         finally:
             process.kill()
@@ -43,7 +46,7 @@ def check_the_result_survives_a_lost_warning():
     save_month(3)
     command = [os.environ["PROGRAM"], "month", "--memory", "100K"]
     warned = subprocess.run(command, capture_output=True)
-    assert (warned.returncode, warned.stderr) == (3, WARNING), warned
+    assert (warned.returncode, warned.stderr) == (3, WARNING % b"400K"), warned
 
     reader, broken_pipe = os.pipe()
     os.close(reader)
