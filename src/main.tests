@@ -285,6 +285,24 @@ test "at any limit, it warns once if the count is marked, and otherwise says not
   )
 }
 
+test "the size in the warning is read by --memory as four times the limit" (seed: u64)
+    with scenarios {
+  var rng = random.new(seed), input = "days 12\nhours 24 36"
+  for day in 1..=12 {
+    for _ in 0..2 {
+      input.add("\nshift {day} 0-{clock(rng.between(1, 480))} day {input.size}")
+    }
+  }
+
+  unit = [1, 64, 256, 1024][rng.below(4)]
+  limit = rng.between(192, 2048).round_up(unit)
+  with_tool(() => {
+    stderr = run_command("--memory {limit}", input: input).stderr
+    size = stderr.cut_text("try --memory ").1?.cut(' ').0 else ""
+    expect stderr == warning(size) and parse_memory(size) == 4 * limit
+  })
+}
+
 test "a schedule isn't called optimal if states were dropped" with scenarios {
   with_tool(() => {
     run = run_command("weekend --memory 192")
