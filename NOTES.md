@@ -32,5 +32,6 @@ None.
 - Shifts never overlap, even with no `rest` limit. Every day has 24 hours.
 - Of two schedules with the same score, the first day on which they differ decides: a day off wins, and then the offer that's listed first.
 - Words are separated by ASCII white space, and a label is shown with one space between them. A no-break space is part of a word, so a `#` beside one stays in the label.
+- The size in the warning has the largest of G, M and K that needs no fraction, or else is in bytes: 1M for a limit of 256K, and 768 for 192.
 - If standard error is a pipe that's full, the warning waits for its reader, as any other message does.
 - The output is the same on any number of cores.

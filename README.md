@@ -202,7 +202,9 @@ A booking is never ignored, so one that takes any of the leave means that no sch
 
 When the first state is dropped, this line goes to standard error at once, and the search goes on. If it can't be written, the result is still printed.
 
-    dockplan: states are being dropped, so the result won't be exact; try a larger --memory
+    dockplan: states are being dropped, so the result won't be exact and may take many minutes; try --memory 4G or more
+
+The size is four times your limit. That's a guess, and may not be enough.
 
 `largest table` is the number of different states on the busiest day, and the `--memory` beside it is the least that drops none.
 

@@ -154,7 +154,7 @@ pub data Findings { choices: List<Int>?, score: Int?, schedules: Nat, largest_ta
 pub fn plain_findings(month: Month) -> Findings {
   days = moves.of_month(month)
   layout = Layout(month)
-  ending = walk.run<2>(Route { month, days, layout, max_capacity: 1 << 30 })
+  ending = walk.run<2>(Route { month, days, layout, max_capacity: 1 << 30, memory_limit: 1 << 40 })
   expect not ending.losses.has_dropped
   Findings {
     choices: ending.last.map(kept => layout.fields.map(field => Int(kept.choice(field)))),

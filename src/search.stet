@@ -141,7 +141,7 @@ fn search<words>(month: Month, memory_limit: Size) -> Plan {
   rest = past.cut_off(month, first_day)
   days = moves.of_month(rest)
   layout = Layout(rest)
-  route = Route { month: rest, days, layout, max_capacity }
+  route = Route { month: rest, days, layout, max_capacity, memory_limit }
   found = quick_search<words>(rest, route, memory_limit) else plain_search<words>(rest, route)
   whole = Plan { ..found, best: found.best.map(best => past.put_back(month, first_day, best)) }
   proof past.keeps_the_count(month, first_day, rest)

@@ -32,7 +32,7 @@ test "the quick search gives the plain one's plan, in no more memory" (seed: u64
   month = long_month(seed)
   days = moves.of_month(month)
   layout = Layout(month)
-  route = Route { month, days, layout, max_capacity: plenty }
+  route = Route { month, days, layout, max_capacity: plenty, memory_limit: plenty }
   plain = plain_search<2>(month, route)
   quick = quick_plan(month, plenty) else panic("these months are small")
   expect quick == Plan { ..plain, table_bytes: min(plain.table_bytes, quick.table_bytes) }
@@ -70,7 +70,11 @@ test "that's also so where the quick search needs less than the plain one" {
 fn quick_plan(month: Month, memory_limit: Size) -> Plan? {
   days = moves.of_month(month)
   layout = Layout(month)
-  quick_search<2>(month, Route { month, days, layout, max_capacity: plenty }, memory_limit)
+  quick_search<2>(
+    month,
+    Route { month, days, layout, max_capacity: plenty, memory_limit },
+    memory_limit,
+  )
 }
 
 test "the quick search gives way if the contenders don't fit, though the count does" {

@@ -11,6 +11,7 @@ import ./rules { Pattern }
 import ./state { Key, State }
 import ./state_table { Slot, StateTable, no_key, schedules }
 import ./tally { Field, Layout, Tally }
+import ./warning
 
 // With a goal, a walk keeps only the histories whose ceilings reach it.
 pub data Route {
@@ -18,6 +19,7 @@ pub data Route {
   days: [Moves],
   layout: read Layout,
   max_capacity: Size,
+  memory_limit: Size,  // the user's, for the warning
   goal: Goal? = none,
 }
 
@@ -359,7 +361,7 @@ fn Walker.add_batch<words>(
 
       if tomorrow.capacity < route.max_capacity { return false }
       if route.goal is not none { fail Overflow {} }
-      @drop_states(edit tomorrow, route.month, day + 1)
+      @drop_states(edit tomorrow, route, day + 1)
     }
   }
 
@@ -367,7 +369,7 @@ fn Walker.add_batch<words>(
   true
 }
 
-fn Walker.drop_states<words>(edit self, edit states: StateTable<words>, month: Month, day: Days) {
+fn Walker.drop_states<words>(edit self, edit states: StateTable<words>, route: Route, day: Days) {
   claim @losses.has_dropped,
     @losses.includes(old @losses),
     StateTable.drop_worse_half.calls.size == 1,
@@ -376,14 +378,9 @@ fn Walker.drop_states<words>(edit self, edit states: StateTable<words>, month: M
     schedules(future, states.slots) <= schedules(future, old states.slots)
   }
 
-  // The rest of the walk may take minutes, so the user is told now. A failed write is ignored.
-  if not @losses.has_dropped {
-    Log.line(
-      "dockplan: states are being dropped, so the result won't be exact; try a larger --memory"
-    )
-  }
+  if not @losses.has_dropped { warning.give(route.memory_limit) }
 
-  outlook = @outlook.take() else Outlook(month)
+  outlook = @outlook.take() else Outlook(route.month)
   states.drop_worse_half((key, score) => outlook.best_total(day, State.of_key(key).worked, score))
   @outlook = outlook
   @losses.has_dropped = true
