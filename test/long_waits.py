@@ -1,0 +1,51 @@
+#!/usr/bin/env python3
+"""Checks that the built program, $PROGRAM, is quick and exact on pools that are unlike the example."""
+import os
+import random
+import subprocess
+
+USUAL = "days 31\nrest 11\ndays-in-row 6\ndays-off 2\nnights 8\nnights-in-row 3\nhours 150 170"
+LOOSE = "days 31\nrest 11\ndays-in-row 12\ndays-off 2\nnights 15\nnights-in-row 7\nhours 150 170"
+SHIFTS = [(6 * 60, "day"), (14 * 60, "day"), (22 * 60, "night")]
+
+# Each run takes under a second on an idle machine.
+SECONDS = 10
+
+
+def clock(minutes):
+    return f"{minutes // 60 % 24:02}:{minutes % 60:02}"
+
+
+def pool(limits, offers_a_day, step, score=lambda rng, minutes, kind: rng.randint(1, 100), seed=1):
+    """Draws the offers as examples/large_pool.py does."""
+    rng, lines = random.Random(seed), [limits]
+    for day in range(1, 32):
+        for index in range(offers_a_day):
+            usual_start, kind = SHIFTS[index % 3]
+            start = usual_start + rng.randrange(-60, 91, step)
+            minutes = rng.randrange(6 * 60, 12 * 60 + 1, step)
+            times = f"{clock(start)}-{clock(start + minutes)}"
+            lines.append(f"shift {day} {times} {kind} {score(rng, minutes, kind)} gang {index + 1}")
+    return "\n".join(lines)
+
+
+def plan(month):
+    """Returns each day's gang, or 0 for a day off, and the count. They have to be exact."""
+    output = subprocess.check_output([os.environ["PROGRAM"]], input=month, text=True, timeout=SECONDS)
+    lines = output.splitlines()
+    return " ".join(row.split()[-1].replace("off", "0") for row in lines[3:34]), lines[-2].split()[-1]
+
+
+def check_round_times():
+    """These answers came from the search that keeps every state in a slot of its own."""
+    assert plan(pool(LOOSE, 1250, 30)) == (
+        "34 581 472 529 37 746 316 469 839 820 0 0 52 985 1002 179 863 981 624 486 435 0 0 325 1190 479 1192 767 68 790 460",
+        "2,728,937,434,999,636,934,251,374,867,659,645,937,495,549,594,621,461,418,953,995,743,089",
+    )
+    assert plan(pool(LOOSE, 320, 60)) == (
+        "212 70 20 147 246 134 146 74 247 48 237 45 0 0 88 4 77 287 151 221 122 11 116 182 317 0 0 255 300 111 315",
+        "643,738,875,548,825,459,962,556,410,527,903,212,799,383,820,235,574,462",
+    )
+
+
+check_round_times()
