@@ -182,14 +182,15 @@ fn quick_search<words>(month: Month, route: Route, memory_limit: Size) -> Plan? 
   }
 
   // It only gives way if one of its parts doesn't fit, or if the plain search is known to need
-  // less.
+  // less memory than the ceiling, and to try fewer moves than the ceiling has gains.
   claim if result is none {
     last count.of_month(memory_limit: memory_limit) returned none
       or contenders.best<words> failed
       or (last count.of_month returned some(counted)
         and last ceiling.bytes_for returned ceiling_bytes
         and (ceiling_bytes + bytes_for_two(0, words) > memory_limit
-          or ceiling_bytes > bytes_for_two(counted.largest_table, words)))
+          or (ceiling_bytes > bytes_for_two(counted.largest_table, words)
+            and ceiling_bytes / 8 > counted.largest_table * month.offers.sum(day => day.size))))
   }
 
   // The contenders are given all that the ceiling leaves.

@@ -48,4 +48,13 @@ def check_round_times():
     )
 
 
+def check_every_size():
+    """No number of offers is slow, up to a pool that has each pair of times over and over."""
+    for limits in (USUAL, LOOSE):
+        for step in (30, 60):
+            for offers_a_day in (150, 300, 600, 1200, 2400, 4800):
+                plan(pool(limits, offers_a_day, step))
+
+
 check_round_times()
+check_every_size()
