@@ -163,7 +163,8 @@ const small_bytes = 4 << 20
 
 // Counts the schedules, and then looks for the best among the contenders. It never drops a state.
 // Returns none if it doesn't fit in the memory limit, or if the whole plain search would need less
-// than the ceiling. That can't be judged sooner, since sheets that begin nearly empty may fill up.
+// memory and work than the ceiling. That can't be judged sooner, since sheets that begin nearly
+// empty may fill up.
 fn quick_search<words>(month: Month, route: Route, memory_limit: Size) -> Plan? {
   proved require route.is_sound(), identical(route.month, month)
   claim if result is some(found) {
@@ -202,7 +203,11 @@ fn quick_search<words>(month: Month, route: Route, memory_limit: Size) -> Plan? 
   counted = try count.of_month(month, route.days, memory_limit)
   plain_bytes = bytes_for_two(counted.largest_table, words)
   ceiling_bytes = ceiling.bytes_for(month, route.days)
-  if ceiling_bytes > max(small_bytes, plain_bytes) { return none }
+  plain_moves = counted.largest_table * month.offers.sum(day => day.size)
+  if ceiling_bytes > max(small_bytes, plain_bytes) and ceiling_bytes / 8 > plain_moves {
+    return none
+  }
+
   max_capacity = state_table.capacity_within((try Size.of(memory_limit - ceiling_bytes)) / 2, words)
   if max_capacity < min_capacity { return none }
 
