@@ -225,7 +225,7 @@ The **plain search** does that with every state. The **quick search** gets the s
 1. **It counts** (src/count.stet). States that differ only in the minutes worked lie side by side in a row, and a key leads to a sheet of such rows (src/sheet_table.stet). One shift moves a whole row at once, in vectors and on all cores (src/links.stet, src/rows.stet).
 2. **It finds the best schedule** as the plain search does, but keeps only the histories that could still win (src/contenders.stet). A ceiling on what each could score tells which those are (src/ceiling.stet). It allows for last month and for the bookings.
 
-The quick search never drops a state for want of memory. If it doesn't fit, or if the count shows that the plain search would need less than the ceiling alone, the plain one runs in its place.
+The quick search never drops a state for want of memory. If it doesn't fit, or if the count shows that the plain search would need less memory and less work than the ceiling alone, the plain one runs in its place.
 
 ## Speed
 These are from a shared machine with four cores and AVX-512, where times on several cores vary twofold from run to run. `examples/large_pool.py` prints a month from a large labor pool, with 40 offers a day on five-minute marks and about a million states.
@@ -259,7 +259,7 @@ src/rules.stet says what a valid schedule is, and how many there are, in words t
 - **The warning.** One line has been sent to standard error by the time that a state is dropped. A run that prints a result has sent one line there if its count is marked `(incomplete)`, and otherwise none. The line's words are only tested.
 - **Lost output.** The exit code is 4 just when writing the result or the help failed.
 - **The memory limit.** Each search keeps its two tables within the limit that it's handed, by its own reckoning of their size. A limit of 3K or more is never refused. That it's handed your `--memory` unchanged, and that its reckoning matches the real memory, are only tested.
-- **Dropping is a last resort.** States are dropped only after the quick search has given way, and only from a table that has no room for one more within that limit. The quick search gives way only if its count or its ceiling doesn't fit, if the plain search would need less than the ceiling, or if its second step gives up. That this step gives up only for want of memory is just tested.
+- **Dropping is a last resort.** States are dropped only after the quick search has given way, and only from a table that has no room for one more within that limit. The quick search gives way only if its count or its ceiling doesn't fit, if the plain search would need less memory than the ceiling and try fewer moves than that has entries, or if its second step gives up. That this step gives up only for want of memory is just tested.
 
 **Checked on every run**
 - Before a schedule is printed, it's checked to be valid, and to have the score that the search found. What "Valid", "The past", "Optimal" and "Leave" say of the chosen schedule rests on this, since storing a history's choices isn't proved. It's proved that the check is right, and is never skipped. If it failed, the program would panic and print no schedule.

@@ -127,12 +127,13 @@ pub spec fn Ceiling.is_for(self, month: Month, days: [Moves]) -> Bool {
   @is_sound() and identical(@month, month) and identical(@days, days)
 }
 
-// The most memory that a month's gains take.
+// The most memory that a month's gains take, which is a block for each time at which jobs start.
 pub fn bytes_for(month: Month, days: [Moves]) -> Int {
   claim result >= 0
 
   allowances = Allowances(month.limits, moves.first_state(month), days.size)
-  (days.sum(day => day.shifts.size) + 1) * 8 * allowances.block_size()
+  starts = days.sum(day => Set.of(day.shifts.map(shift => shift.start)).size)
+  (starts + 1) * 8 * allowances.block_size()
 }
 
 pub fn Ceiling.new(month: Month, days: [Moves]) -> Ceiling {
@@ -407,6 +408,11 @@ fn Ceiling.solve(edit self, price: Price) -> Totals {
   for place in reverse 0..@jobs.size {
     invariant @is_solved_from(place), @blocks[place] == last_block
     invariant every rival in rivals { is_later_that_day(@jobs, place, rival) }
+    invariant every later in place..@blocks.size {
+      @blocks[later] == last_block or @blocks[later] + @allowances.block_size() <= last_block
+    }
+
+    invariant rivals.is_empty() or @can_fill(last_block, place)
 
     spec before = self
     job = @jobs[place]
@@ -414,11 +420,12 @@ fn Ceiling.solve(edit self, price: Price) -> Totals {
 
     regret = price.regret(job, rivals.last_items(max_rivals))
 
-    // Most jobs add nothing to the later ones of their day, and can share their block.
+    // Most jobs add nothing to the later ones of their day, and can share their block. Those that
+    // start together share one too, since a worker who's ready for one is ready for them all.
     @regrets[place] = max(regret, 0)
     if regret < 0 {
+      if rivals.last()?.start != job.start { last_block += @allowances.block_size() }
       rivals.push(job)
-      last_block += @allowances.block_size()
       @fill_block(last_block, place)
     }
 
@@ -430,7 +437,11 @@ fn Ceiling.solve(edit self, price: Price) -> Totals {
     prove every later in place + 1..@blocks.size {
       bounds(@problem(), @gains, @blocks[later], later)
     } by {
-      stays_bound(@problem(), before.gains, @gains, @blocks[later], later)
+      if regret < 0 and @blocks[later] == last_block {
+        bounds_later_jobs(@problem(), @gains, last_block, place, later)
+      } else {
+        stays_bound(@problem(), before.gains, @gains, @blocks[later], later)
+      }
     }
   }
 
@@ -462,10 +473,7 @@ inline fn Job.can_replace(self, other: Job) -> Bool {
 
 simd fn Ceiling.fill_block(edit self, block: Size, place: Size) {
   proved require @is_laid_out(), place < @jobs.size, @is_solved_from(place + 1)
-  proved require every later in place + 1..@blocks.size {
-    @blocks[later] + @allowances.block_size() <= block
-  }
-
+  proved require @can_fill(block, place)
   claim identical(self, Ceiling { ..old self, gains: @gains })
   claim are_same_below(old @gains, @gains, block), bounds(@problem(), @gains, block, place)
 
@@ -519,7 +527,9 @@ inline fn raise(edit best: [Int], gain: Int, in_run: [Int], fresh: [Int]) {
 }
 
 inline fn Ceiling.start_runs(edit self, block: Size, place: Size) {
-  proved require place + 1 < @blocks.size, @blocks[place + 1] + @allowances.block_size() <= block
+  proved require place + 1 < @blocks.size
+  proved require @blocks[place + 1] == block
+    or @blocks[place + 1] + @allowances.block_size() <= block
   claim identical(self, Ceiling { ..old self, gains: @gains })
   claim has_runs(
     @allowances,

@@ -1,4 +1,6 @@
-import ./samples { all_choices, long_month, plain_findings, schedule_of, small_month, try_choice }
+import ./samples {
+  all_choices, even_month, long_month, plain_findings, schedule_of, small_month, try_choice,
+}
 
 // Follows the choices of a valid schedule, and returns the lowest ceiling on the way.
 fn lowest_ceiling(ceiling: Ceiling, month: Month, days: [Moves], choices: [Int]) -> Int {
@@ -57,4 +59,14 @@ test "its price makes up for the target hours, from above and from below" {
   even = Month { limits, offers }
   ceiling = Ceiling(even, moves.of_month(even))
   expect ceiling.of_month() == best * ceiling.parts_per_point()
+}
+
+test "offers that start together take no more memory than one of them, and the best is found" {
+  limits = Limits { days_in_row: 6 }
+  (one, many) = (even_month(limits, 1), even_month(limits, 100))
+  expect bytes_for(many, moves.of_month(many)) == bytes_for(one, moves.of_month(one))
+
+  // Each day's scores fall, so that none of its jobs can be passed over for a later one.
+  falling = Month { ..many, offers: many.offers.map(offers => offers.reversed()) }
+  expect Ceiling(falling, moves.of_month(falling)).of_month() == 27 * 100
 }

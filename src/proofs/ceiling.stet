@@ -176,6 +176,20 @@ proof fn stays_bound(problem: Problem, before: [Int], after: [Int], block: Int, 
   claim bounds(problem, after, block, first)
 }
 
+// Each later place has a block below this one, unless it's on the same day and has this one.
+spec fn Ceiling.can_fill(self, block: Int, place: Int) -> Bool {
+  0 <= place < @jobs.size < @blocks.size and every later in place + 1..@blocks.size {
+    @blocks[later] + @allowances.block_size() <= block
+      or (@blocks[later] == block and @jobs.get(later)?.day() == @jobs[place].day())
+  }
+}
+
+proof fn bounds_later_jobs(problem: Problem, gains: [Int], block: Int, first: Int, later: Int) {
+  require 0 <= first <= later < problem.jobs.size, bounds(problem, gains, block, first)
+  require problem.jobs[later].day() == problem.jobs[first].day()
+  claim bounds(problem, gains, block, later)
+}
+
 proof fn shares_block(problem: Problem, gains: [Int], block: Int, place: Int, regret: Int) {
   require are_in_order(problem.jobs), problem.has_rival(place, regret)
   require bounds(problem, gains, block, place + 1)
@@ -218,6 +232,8 @@ proof fn links_lead_on(jobs: [Job], place: Int, days_off: Days) {
   claim place < jobs[place].same_day <= jobs.size
   claim place < jobs[place].same_run <= jobs.size
   claim place < jobs[place].after_break <= jobs.size
+  claim jobs.get(jobs[place].same_run)?.day() != jobs[place].day()
+  claim jobs.get(jobs[place].after_break)?.day() != jobs[place].day()
 }
 
 // The block began as a copy of the one at `from`, and its gains have only gone up.
@@ -276,10 +292,8 @@ proof fn fills_rooms(
 
   require ceiling.is_laid_out(), 0 <= place < ceiling.jobs.size, ceiling.is_solved_from(place + 1)
   require place < job.same_run <= ceiling.jobs.size, place < job.after_break <= ceiling.jobs.size
-  require every later in place + 1..ceiling.blocks.size {
-    ceiling.blocks[later] + allowances.block_size() <= block
-  }
-
+  require ceiling.blocks[job.same_run] + allowances.block_size() <= block
+  require ceiling.blocks[job.after_break] + allowances.block_size() <= block
   require are_same_below(ceiling.gains, before, block)
   require room.nights == Int(job.is_night), allowances.after(room, job) == next
   require is_filled(problem, before, block, place, room.days_in_row, room.nights_in_row)
@@ -346,8 +360,12 @@ proof fn bounds_new_runs(ceiling: Ceiling, before: [Int], after: [Int], block: I
   spec allowances = ceiling.allowances
 
   require ceiling.is_laid_out(), 0 <= place < ceiling.jobs.size, ceiling.is_solved_from(place + 1)
-  require ceiling.blocks[place + 1] + allowances.block_size() <= block
-  require are_same_below(ceiling.gains, before, block), bounds_day(problem, before, block, place)
+  require bounds_day(problem, before, block, place)
+  require every nights in 0..allowances.most.nights + 1 {
+    gain_at(before, ceiling.blocks[place + 1] + nights)
+      >= gain_at(ceiling.gains, ceiling.blocks[place + 1] + nights)
+  }
+
   require has_runs(
     allowances,
     before,
