@@ -56,5 +56,26 @@ def check_every_size():
                 plan(pool(limits, offers_a_day, step))
 
 
+def check_minutes_as_scores():
+    """These answers came from keeping every history that ties, which needs over 1G for seed 2."""
+    answers = {
+        1: (
+            "0 0 0 0 0 0 0 0 0 0 0 0 1 1 1 10 9 30 0 0 34 4 1 34 9 0 0 25 26 26 35",
+            "300,330,746,395,601,444,605,338,784,227,917",
+        ),
+        2: (
+            "0 0 0 0 0 0 0 0 0 0 0 0 1 1 1 0 0 7 19 4 8 12 21 0 0 7 7 28 3 21 39",
+            "258,654,615,794,692,285,102,514,623,498,592",
+        ),
+        3: (
+            "0 0 0 0 0 0 0 0 0 0 0 0 1 1 1 12 0 0 25 17 39 12 12 0 0 8 26 29 12 33 39",
+            "265,410,420,715,199,428,100,991,150,207,744",
+        ),
+    }
+    for seed, answer in answers.items():
+        assert plan(pool(USUAL, 40, 1, lambda rng, minutes, kind: minutes, seed)) == answer
+
+
+check_minutes_as_scores()
 check_round_times()
 check_every_size()
