@@ -1,5 +1,6 @@
 #!/usr/bin/env python3
 """Checks that the built program, $PROGRAM, is quick and exact on pools that are unlike the example."""
+import itertools
 import os
 import random
 import subprocess
@@ -33,7 +34,8 @@ def plan(month):
     """Returns each day's gang, or 0 for a day off, and the count. They have to be exact."""
     output = subprocess.check_output([os.environ["PROGRAM"]], input=month, text=True, timeout=SECONDS)
     lines = output.splitlines()
-    return " ".join(row.split()[-1].replace("off", "0") for row in lines[3:34]), lines[-2].split()[-1]
+    rows = [line for line in lines if line[:3].strip().isdigit()]
+    return " ".join(row.split()[-1].replace("off", "0") for row in rows), lines[-2].split()[-1]
 
 
 def check_round_times():
@@ -76,6 +78,27 @@ def check_minutes_as_scores():
         assert plan(pool(USUAL, 40, 1, lambda rng, minutes, kind: minutes, seed)) == answer
 
 
+def check_ways_of_scoring():
+    """However many schedules tie, and whether or not one can end on the edge of the target hours."""
+    ways = [
+        lambda rng, minutes, kind: minutes,
+        lambda rng, minutes, kind: -minutes,
+        lambda rng, minutes, kind: minutes - 30,  # an unpaid break
+        lambda rng, minutes, kind: minutes + 30,
+        lambda rng, minutes, kind: minutes // 60,
+        lambda rng, minutes, kind: round(minutes * 23.5 / 60),
+        lambda rng, minutes, kind: minutes * (3 if kind == "night" else 2),
+        lambda rng, minutes, kind: minutes * rng.choice([20, 22, 25]),
+        lambda rng, minutes, kind: 1,
+        lambda rng, minutes, kind: 0,
+    ]
+    replanned = "\nfrom 4\nbooked 1 14-22:37 day 517\nbooked 2 9-17 day 480\nbooked 30 6-14 day 480"
+    months = [(USUAL, 1), (USUAL + replanned, 1), (USUAL.replace("150 170", "150:02 169:58"), 5)]
+    for seed, ((limits, step), score) in enumerate(itertools.product(months, ways)):
+        plan(pool(limits, 40, step, score, seed))
+
+
 check_minutes_as_scores()
+check_ways_of_scoring()
 check_round_times()
 check_every_size()
