@@ -254,6 +254,17 @@ inline fn first_from(jobs: [Job], time: Int) -> Size {
   jobs.partition_point(job => job.start < time)
 }
 
+// Returns the ceiling at a price that's lower by about one part in this many.
+pub fn Ceiling.at_lower_price(self, parts: Int) -> Ceiling {
+  proved require @is_sound()
+
+  var other = copy self
+  _ = other.solve(Price { ..@price, points: @price.points - max(@price.points.abs() / parts, 1) })
+  other
+}
+
+pub fn Ceiling.bytes(self) -> Size { 8 * @gains.size }
+
 // Ceilings are counted in parts of a point, which saves a division for each move.
 pub fn Ceiling.parts_per_point(self) -> Int {
   claim if @is_sound() { result > 0 }
@@ -266,6 +277,12 @@ pub fn Ceiling.of_month(self) -> Int { @total(0, 0, 0, @opening_gain()) }
 
 pub spec fn Ceiling.is_above(self, reach: Int, pattern: Pattern) -> Bool {
   reach >= pattern.score() * @parts_per_point()
+}
+
+pub spec fn Ceiling.is_above_all(self, reach: Int) -> Bool {
+  every pattern: Pattern {
+    if pattern.is_valid(@month) { @is_above(reach, pattern) }
+  }
 }
 
 // The valid schedule makes this choice on this day, and then has this state and at most this score.

@@ -127,7 +127,7 @@ pub fn rested_state(limits: Limits) -> State {
 // Last month's run may be over the limit already, and this month can't use more days than it has.
 fn run_left(limit: Int, run: Int) -> Days { (limit - run).clamp(0, max_days) }
 
-pub spec fn Moves.next(self, from: State, choice: Int) -> State? {
+pub inline fn Moves.next(self, from: State, choice: Int) -> State? {
   if choice == 0 { @try_day_off(from) } else { @try_shift(from, try @shifts.get(choice - 1)) }
 }
 

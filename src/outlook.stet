@@ -27,6 +27,11 @@ pub fn Outlook.new(month: Month) -> Outlook {
   Outlook { gains }
 }
 
+// No valid schedule scores more. Returns none if no choice of shifts could meet the target hours.
+pub fn Outlook.of_month(self) -> Int? {
+  if @gains[0][0] == hopeless { none } else { some(@gains[0][0]) }
+}
+
 // Returns the lowest Int if no choice of shifts could meet the target hours.
 pub inline fn Outlook.best_total(self, day: Days, worked: Minutes, score: Int) -> Int {
   gain = @gains[day][worked]

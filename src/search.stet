@@ -195,7 +195,7 @@ fn quick_search<words>(month: Month, route: Route, memory_limit: Size) -> Plan? 
   }
 
   // The contenders are given all that the ceiling leaves.
-  claim before contenders.best<words>(given, _, _) {
+  claim before contenders.best<words>(given, _, _, _) {
     last ceiling.bytes_for returned ceiling_bytes
       and ceiling_bytes + 2 * state_table.bytes_for(given.max_capacity + 1, words) > memory_limit
   }
@@ -219,7 +219,13 @@ fn quick_search<words>(month: Month, route: Route, memory_limit: Size) -> Plan? 
     Ending<words> { last: none, most_states: 0 }
   } else {
     top = Ceiling(month, route.days)
-    contenders.best<words>(Route { ..route, max_capacity }, top, counted.largest_table) catch _ {
+    crowd = contenders.crowd_for(top, words)
+    contenders.best<words>(
+      Route { ..route, max_capacity },
+      top,
+      counted.largest_table,
+      crowd,
+    ) catch _ {
       return none
     }
   }

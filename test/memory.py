@@ -17,7 +17,7 @@ def clock(minutes):
     return f"{minutes // 60}:{minutes % 60:02}"
 
 
-def save_month(limits, offers_a_day, step, scores_are_lengths=False):
+def save_month(limits, offers_a_day, step, unpaid_minutes=None):
     rng = random.Random(1)
     with open("month", "w") as month:
         print(f"days 31\n{limits}", file=month)
@@ -26,7 +26,7 @@ def save_month(limits, offers_a_day, step, scores_are_lengths=False):
                 start, length = rng.randrange(1440), rng.randrange(360, 721, step)
                 times = f"{clock(start)}-{clock((start + length) % 1440)}"
                 kind = "night" if rng.random() < 0.4 else "day"
-                score = length if scores_are_lengths else rng.randrange(1000)
+                score = rng.randrange(1000) if unpaid_minutes is None else length - unpaid_minutes
                 print(f"shift {day} {times} {kind} {score} gang {number}", file=month)
 
 
@@ -59,8 +59,14 @@ def check_sheets():
     expect_within(needed, 0, BEYOND)
 
 
+def check_dive():
+    save_month(USUAL, 8, step=5, unpaid_minutes=0)
+    expect_within(needed_kilobytes(), 0, BEYOND)
+
+
 def check_contenders():
-    save_month(USUAL, 8, step=5, scores_are_lengths=True)
+    """The dive finds nothing here, so every contender is kept."""
+    save_month(USUAL.replace("150 170", "120 130"), 8, step=1, unpaid_minutes=30)
     needed = needed_kilobytes()
     assert needed > 64 * 1024, "the tables have to dwarf the allowance"
     expect_within(needed, 0, BEYOND_WITH_LARGE_SLOTS)
@@ -72,5 +78,6 @@ def check_dropping():
 
 
 check_sheets()
+check_dive()
 check_contenders()
 check_dropping()

@@ -1,0 +1,37 @@
+import ./month { Month }
+import ./samples { long_month, plain_findings, small_month }
+import ./tally { Layout }
+
+const plenty = 1 << 30
+
+// Returns the best schedule's choices, and the size of the tables that it says it needs.
+fn best_within(month: Month, max_capacity: Size, crowd: Size) -> (List<Int>?, Size) {
+  days = moves.of_month(month)
+  layout = Layout(month)
+  route = Route { month, days, layout, max_capacity, memory_limit: plenty }
+  ending = best<2>(route, Ceiling(month, days), plain_findings(month).largest_table, crowd)
+  choices = ending.last.map(kept => layout.fields.map(field => Int(kept.choice(field))))
+  (choices, ending.most_states)
+}
+
+fn scored_by_minutes(take month: Month) -> Month {
+  for edit offers in month.offers {
+    for edit offer in offers { offer.score = i32(offer.length) }
+  }
+
+  month
+}
+
+test "however soon it dives, it chooses as the plain search does, in the tables it reports" (
+  seed: u64,
+) {
+  drawn = if each(true, false) { small_month(seed) } else { long_month(seed) }
+  month = if each(true, false) { scored_by_minutes(drawn) } else { drawn }
+  choices = plain_findings(month).choices else return
+  crowd = each(2, 20)
+  (found, states) = best_within(month, plenty, crowd)
+  expect found == choices and best_within(month, states, crowd) == (found, states)
+  if states > 1 {
+    expect best_within(month, states - 1, crowd) fails walk.Overflow {}
+  }
+}
