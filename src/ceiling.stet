@@ -273,7 +273,18 @@ pub fn Ceiling.parts_per_point(self) -> Int {
 }
 
 // No valid schedule scores more.
-pub fn Ceiling.of_month(self) -> Int { @total(0, 0, 0, @opening_gain()) }
+pub fn Ceiling.of_month(self) -> Int {
+  claim if @is_sound() { @is_above_all(result) }
+
+  spec gain = @exact_opening_gain()
+  prove every pattern: Pattern {
+    if @is_sound() and pattern.is_valid(@month) { @is_above(@exact_total(0, 0, 0, gain), pattern) }
+  } by {
+    opening_gain_is_enough(self, pattern, -1)
+  }
+
+  @total(0, 0, 0, @opening_gain())
+}
 
 pub spec fn Ceiling.is_above(self, reach: Int, pattern: Pattern) -> Bool {
   reach >= pattern.score() * @parts_per_point()

@@ -1,12 +1,10 @@
-import ./samples {
-  all_choices, even_month, long_month, plain_findings, schedule_of, small_month, try_choice,
-}
+import ./samples { all_choices, even_month, long_month, plain_findings, schedule_of, small_month }
 
 // Follows the choices of a valid schedule, and returns the lowest ceiling on the way.
 fn lowest_ceiling(ceiling: Ceiling, month: Month, days: [Moves], choices: [Int]) -> Int {
   var state = moves.first_state(month), score = 0, lowest = ceiling.of_month()
   for day, wanted in choices {
-    state = try_choice(days[day], state, wanted) else panic("the schedule is valid")
+    state = days[day].try_choice(state, wanted) else panic("the schedule is valid")
     score += days[day].shifts.get(wanted - 1)?.score else 0
     lowest = min(lowest, ceiling.after(day, Size(wanted), state, score))
     if wanted > 0 {

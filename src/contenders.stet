@@ -23,6 +23,7 @@ pub fn crowd_for(ceiling: Ceiling, words: state_table.TallyWords) -> Size {
 pub fn best<words>(route: Route, ceiling: Ceiling, all_states: Size, crowd: Size) -> Ending<words> {
   proved require moves.are_of(route.month, route.days), ceiling.is_for(route.month, route.days)
   claim StateTable.drop_worse_half.calls.size == 0, Log.line.calls.size == 0
+  claim before StateTable<words>.reset(_, capacity) { capacity <= max(route.max_capacity, 1) }
 
   // Whatever was left out, no valid schedule scores more.
   claim if succeeds {
@@ -36,7 +37,7 @@ pub fn best<words>(route: Route, ceiling: Ceiling, all_states: Size, crowd: Size
   var goal = top, highest = ceiling.of_month(), most_states = 0
   var may_dive = crowd <= route.max_capacity
   loop {
-    invariant ceiling.is_above_all(highest)
+    invariant ceiling.is_above_all(highest), not may_dive or crowd <= route.max_capacity
 
     max_capacity = if may_dive { crowd } else { route.max_capacity }
     attempt = Route { ..route, max_capacity, goal: Goal { ceiling, reach: goal } }

@@ -59,7 +59,7 @@ fn Dive.finish<words>(edit self, day: Days, from: State, history: Tally<words>) 
 
   choices = @route.days[day]
   for choice in 0..=choices.shifts.size {
-    to = choices.next(from, choice) else continue
+    to = choices.try_choice(from, choice) else continue
     score = choices.shifts.get(choice - 1)?.score else 0
     if not @could_reach_top(day, choice, to, history.score + score) { continue }
     var longer = history

@@ -127,7 +127,7 @@ pub fn rested_state(limits: Limits) -> State {
 // Last month's run may be over the limit already, and this month can't use more days than it has.
 fn run_left(limit: Int, run: Int) -> Days { (limit - run).clamp(0, max_days) }
 
-pub inline fn Moves.next(self, from: State, choice: Int) -> State? {
+pub spec fn Moves.next(self, from: State, choice: Int) -> State? {
   if choice == 0 { @try_day_off(from) } else { @try_shift(from, try @shifts.get(choice - 1)) }
 }
 
@@ -186,6 +186,10 @@ pub proof fn has_state(month: Month, days: [Moves], pattern: Pattern, day: Int) 
 
 // Each of these returns the state that a choice leads to, or none if the limits don't allow it.
 // After the last day, every valid schedule is in the same state, and no other has a state at all.
+pub inline fn Moves.try_choice(self, from: State, choice: Int) -> State? {
+  if choice == 0 { @try_day_off(from) } else { @try_shift(from, @shifts[choice - 1]) }
+}
+
 pub inline fn Moves.try_day_off(self, from: State) -> State? {
   if not @is_booked and @is_on_target(from.worked) { @after_day_off(from) } else { none }
 }

@@ -1,12 +1,12 @@
 import ./month_file
-import ./samples { all_choices, schedule_of, small_month, try_choice }
+import ./samples { all_choices, schedule_of, small_month }
 import ./state { Key }
 
 // Returns none if one of the choices isn't allowed.
 fn key_after(month: Month, days: [Moves], choices: [Int]) -> Key? {
   var key = first_state(month).key()
   for day, choice in choices {
-    key = (try try_choice(days[day], State.of_key(key), choice)).key()
+    key = (try days[day].try_choice(State.of_key(key), choice)).key()
   }
 
   key

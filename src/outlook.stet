@@ -2,15 +2,32 @@
 // mattered.
 //
 // This ranks states when some have to be dropped. A score alone would favor the histories that have
-// used up their hours early, or that have skipped shifts which they can't do without.
+// used up their hours early, or that have skipped shifts which they can't do without. It also tells
+// a dive which score to look for.
 import ./month { Days, Minutes, Month, Offer }
+import ./rules { Pattern }
 
 const hopeless = Int.min_value()
 
 // gains[day][worked] is for the start of that day. The last row is for the end of the month.
 pub type Outlook { gains: List<List<Int>> }
 
+pub spec fn Outlook.is_for(self, month: Month) -> Bool {
+  @gains.size > 0 and every pattern: Pattern {
+    if pattern.is_valid(month) { covers(@gains[0], pattern, 0) }
+  }
+}
+
+// The day's gains have one for the minutes that the schedule has worked, and it gains no more.
+spec fn covers(gains: [Int], pattern: Pattern, day: Int) -> Bool {
+  gains.get(rules.worked(pattern.shifts, day)) is some(gain)
+    and gain >= (pattern.shifts.size - day) * i32.min_value()
+    and gain >= pattern.score() - rules.score(pattern.shifts, day)
+}
+
 pub fn Outlook.new(month: Month) -> Outlook {
+  claim result.is_for(month)
+
   limits = month.limits
   var gains: List<List<Int>> = [
     List.filled_by(limits.max_worked + 1, worked => if worked >= limits.min_worked {
@@ -21,7 +38,18 @@ pub fn Outlook.new(month: Month) -> Outlook {
   ]
 
   for day, offers in reverse month.offers {
+    invariant gains.size > 0, gains[0].size == limits.max_worked + 1
+    invariant every pattern: Pattern {
+      if pattern.is_valid(month) { covers(gains[0], pattern, day) }
+    }
+
+    spec tomorrow = gains[0]
     gains.insert(0, day_before(gains[0], offers, month.is_booked(day)))
+    prove every pattern: Pattern {
+      if pattern.is_valid(month) { covers(gains[0], pattern, day) }
+    } by {
+      prove covers(tomorrow, pattern, day + 1), rules.worked(pattern.shifts, day) >= 0
+    }
   }
 
   Outlook { gains }
@@ -39,6 +67,15 @@ pub inline fn Outlook.best_total(self, day: Days, worked: Minutes, score: Int) -
 }
 
 fn day_before(tomorrow: [Int], offers: [Offer], is_booked: Bool) -> List<Int> {
+  claim result.size == tomorrow.size
+  claim is_booked or every worked in 0..result.size { result[worked] >= tomorrow[worked] }
+  claim every offer in offers {
+    every worked in 0..tomorrow.size - offer.length {
+      gain = tomorrow[worked + offer.length]
+      gain == hopeless or result[worked] >= gain + offer.score
+    }
+  }
+
   var today = if is_booked { List.filled(tomorrow.size, hopeless) } else { copy tomorrow }
   for offer in offers {
     for worked in 0..tomorrow.size - offer.length {

@@ -156,6 +156,8 @@ pub spec fn nights(shifts: [Offer?], day: Int) -> Int {
 
 // In minutes.
 pub spec fn worked(shifts: [Offer?], day: Int) -> Int {
+  claim result >= 0
+
   if day <= 0 {
     0
   } else {

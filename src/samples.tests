@@ -4,7 +4,6 @@ import random
 import ./month { Days, Limits, Month, Offer, day_minutes }
 import ./moves { Moves }
 import ./schedule { Schedule }
-import ./state { State }
 import ./tally { Layout }
 import ./walk { Route }
 
@@ -141,11 +140,6 @@ pub fn schedule_of(month: Month, choices: [Int]) -> Schedule {
   Schedule {
     shifts: List.filled_by(choices.size, day => copy month.offers[day].get(choices[day] - 1)),
   }
-}
-
-// Returns none if the choice isn't allowed.
-pub fn try_choice(day: Moves, from: State, choice: Int) -> State? {
-  if choice == 0 { day.try_day_off(from) } else { day.try_shift(from, day.shifts[choice - 1]) }
 }
 
 // What the plain search finds, by keeping every state in a slot of its own.

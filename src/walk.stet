@@ -80,7 +80,9 @@ pub fn run<words>(route: Route) -> Ending<words> {
   claim if fails or not result.losses.has_dropped { StateTable.drop_worse_half.calls.size == 0 }
   claim Log.line.calls.size == Int(succeeds and result.losses.has_dropped)
   claim before StateTable<words>.reset(_, capacity) { capacity <= max(route.max_capacity, 1) }
-  claim before StateTable<words>.drop_worse_half(states, _) { states.size == route.max_capacity }
+  claim before StateTable<words>.drop_worse_half(states, _) {
+    route.goal is none and states.size == route.max_capacity
+  }
 
   var today = state_table.new<words>(state_table.hash(1))
   var tomorrow = state_table.new<words>(state_table.hash(2))

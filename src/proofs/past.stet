@@ -57,7 +57,6 @@ proof fn totals_add_up(past: [Offer?], rest: [Offer?], day: Int) {
   claim rules.nights(whole, day) == rules.nights(past, first) + rules.nights(rest, second)
   claim rules.worked(whole, day) == rules.worked(past, first) + rules.worked(rest, second)
   claim rules.score(whole, day) == rules.score(past, first) + rules.score(rest, second)
-  claim rules.worked(rest, second) >= 0
 
   if day > 0 { totals_add_up(past, rest, day - 1) }
 }
