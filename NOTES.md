@@ -26,6 +26,8 @@ None.
 - `worked 4 off` and `worked 4 leave` are refused, so the rows of last month's days off and leave are left out when its plan is pasted.
 - Of several wrong lines, the first is named. But if `last-month` is missing, or comes after a `worked` line whose day it doesn't have, that's only found once the other lines have been read.
 - A `--memory` that's too small for any table is refused even if a booking breaks a limit.
+- A past booking is only said to have broken something when a schedule is shown. If there's none, only a booking that `breaks` a limit is named.
+- A day of leave still says `leave` if a shift from before `from`, or from last month, ran into it.
 - The same shift with another score or label is a second offer, and each is counted.
 - The schedule and the count may each have their own pair of tables. A history that can't match the best score is left out of the search for the schedule, but is still counted, so that isn't a dropped state.
 - A shift belongs to the day on which it starts. A day off is a day on which no shift starts, even if a night shift ends on it.

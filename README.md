@@ -225,6 +225,8 @@ The **plain search** does that with every state. The **quick search** gets the s
 1. **It counts** (src/count.stet). States that differ only in the minutes worked lie side by side in a row, and a key leads to a sheet of such rows (src/sheet_table.stet). One shift moves a whole row at once, in vectors and on all cores (src/links.stet, src/rows.stet).
 2. **It finds the best schedule** as the plain search does, but keeps only the histories that could still win (src/contenders.stet). A ceiling on what each could score tells which those are (src/ceiling.stet). It allows for last month and for the bookings.
 
+If very many could still win, most of them tie. The second step then **dives**: it tries one history at a time, in the order that breaks ties, for a score that no schedule can beat (src/dive.stet, src/outlook.stet). The first to reach that is the answer. If none does soon, it goes back to keeping them all.
+
 The quick search never drops a state for want of memory. If it doesn't fit, or if the count shows that the plain search would need less memory and less work than the ceiling alone, the plain one runs in its place.
 
 ## Speed
@@ -237,10 +239,17 @@ These are from a shared machine with four cores and AVX-512, where times on seve
 | A large pool with last month's shifts and bookings, at any score | Up to 40 ms, or 0.1 s if a booking is off the five-minute marks | Up to 30 MB, or 120 MB | |
 | A large pool with leave | About 10 ms, and up to 50 ms | Up to 28 MB | |
 | A large pool with times to the minute | 30 ms | 78 MB | Overflows 1G, 28 s |
-| A large pool in which every score is 1 | 0.6 s | 70 to 100 MB | 5 s, 430 MB |
-| A large pool in which each score is the shift's length | 4.7 s | 440 MB | 3.9 s, 430 MB |
+| A large pool in which every score is 1, or is the shift's minutes | Under 0.1 s | 27 MB | 4 to 5 s, 430 MB |
+| Either of those, with times to the minute | Under 0.1 s | 92 MB | Overflows 1G |
+| 1,250 offers a day on half-hour marks, with looser limits | 0.4 s | 92 MB | Over 3 minutes |
 
-Counting depends mostly on how many different totals of hours are possible. Finding the best schedule depends on how many histories come close to it, which adds 5 to 10 ms to about one large pool in fifteen. In the last row nearly all of them tie, so the quick search only adds work.
+Counting depends mostly on how many different totals of hours are possible. Finding the best schedule depends on how many histories come close to it, which adds 5 to 10 ms to about one large pool in fifteen.
+
+**Some ways of scoring can still be slow,** mostly with times to the minute. They're the ones that are nearly in proportion to the time worked, but not quite:
+- the minutes, with a fixed amount added or taken off for each shift, such as an unpaid break
+- pay that's rounded for each shift, or has a higher rate at night
+
+Most such pools take under a second too. But in about one in thirty, the best score is out of the dive's reach, and then it takes from 2 to 20 s and may need more than 1G to be exact. That's commoner if an amount is added for each shift. Scoring by the plain minutes avoids it. A pool with hundreds of offers a day at any minute, all of the same length, can take as long with any scores.
 
 The quick search may use all of `--memory`, even where a smaller limit would give the same answer. If it doesn't fit, the plain search can take many minutes on a large pool, so try a larger limit: 200 offers a day at any minute take 2 s with 4G. With 1G they take over seven minutes, and the warning comes after about 6 s.
 
@@ -256,22 +265,23 @@ src/rules.stet says what a valid schedule is, and how many there are, in words t
 - **Merging.** Two histories are merged only if they can be finished in exactly the same ways.
 - **The count.** It's exactly the number of valid schedules unless it's marked incomplete, and then it's never too high. Turning it into digits is left to the library.
 - **Dropped states.** The count is marked `(incomplete)` exactly when states were dropped. Then the output begins with neither "Optimal" nor "No valid", and the exit code is neither 0 nor 1.
-- **The warning.** One line has been sent to standard error by the time that a state is dropped. A run that prints a result has sent one line there if its count is marked `(incomplete)`, and otherwise none. The line's words are only tested.
+- **The warning.** One line has been sent to standard error by the time that a state is dropped. A run that prints a result has sent one line there if its count is marked `(incomplete)`, and otherwise none. The line's words, and the size in them, are only tested.
 - **Lost output.** The exit code is 4 just when writing the result or the help failed.
-- **The memory limit.** Each search keeps its two tables within the limit that it's handed, by its own reckoning of their size. A limit of 3K or more is never refused. That it's handed your `--memory` unchanged, and that its reckoning matches the real memory, are only tested.
+- **The memory limit.** Each search keeps its two tables within the limit that it's handed, by its own reckoning of their size. A limit of 3K or more is never refused. That it's handed your `--memory` unchanged, that its reckoning matches the real memory, and that a dive fits in the room that its tables leave, are only tested.
 - **Dropping is a last resort.** States are dropped only after the quick search has given way, and only from a table that has no room for one more within that limit. The quick search gives way only if its count or its ceiling doesn't fit, if the plain search would need less memory than the ceiling and try fewer moves than that has entries, or if its second step gives up. That this step gives up only for want of memory is just tested.
 
 **Checked on every run**
 - Before a schedule is printed, it's checked to be valid, and to have the score that the search found. What "Valid", "The past", "Optimal" and "Leave" say of the chosen schedule rests on this, since storing a history's choices isn't proved. It's proved that the check is right, and is never skipped. If it failed, the program would panic and print no schedule.
 
 **Only tested**
-- Reading the input and the size after `--memory`, printing the schedule's rows and totals, and the other exit codes. For generated months of up to a week, the input's text goes through the whole program, and the output is compared with trying every schedule. test/replanning.py does the same with rules of its own, for months with last month's shifts, bookings, `from` and leave.
+- Reading the input and the size after `--memory`, printing the schedule's rows and totals, and the other exit codes. For generated months of up to a week, the input's text goes through the whole program, and the output is compared with trying every schedule. test/replanning.py does the same with rules of its own, for months with last month's shifts, bookings, `from`, past bookings that broke a limit, and leave in this month or the next.
 - That large pools take under a second with those lines, however little their bookings score (test/large_pool.py). With leave, they give the result of deleting its offers by hand.
+- That pools with ten ways of scoring, and pools of up to 4,800 offers a day on round times, are exact within 10 s (test/long_waits.py).
 - A label is shown with every word before its comment. Generated labels go through the whole program.
-- Which of two schedules with the same score is chosen. The quick search chooses as the plain one does, on generated months of any length and on three large pools.
+- Which of two schedules with the same score is chosen. The quick search chooses as the plain one does, on generated months of any length, with and without a dive, and on five large pools. On three that are scored by their minutes, it chooses as it does by keeping every tie.
 - `largest table`, and that a table holds each state only once. The memory that's reported is enough, and any less drops states.
 - That the warning arrives while the search goes on, and that a full disk, a broken pipe or a closed standard error doesn't change the result (test/warning.py).
-- The real memory. A table of slots takes just the bytes that are reckoned for it, and the figure for a link covers the lists that it adds to. test/memory.py measures the built program's peak against `--memory`, with large sheets, with many contenders and while states are dropped.
+- The real memory. A table of slots takes just the bytes that are reckoned for it, and the figure for a link covers the lists that it adds to. test/memory.py measures the built program's peak against `--memory`, with large sheets, in a dive, with many contenders and while states are dropped.
 - For whole months, the score and the count also agree with a separate plain program and with formulas, which checks the rules themselves.
 
 The lemmas are in src/proofs/. src/rules.stet, src/endings.stet, src/lanes.stet and src/parcels.stet have only what claims use, and none of it runs.
