@@ -52,6 +52,7 @@ pub fn first_day_shown(month: Month) -> Days {
   // No row is left out without a reason.
   claim result == 0 or not rules.has_clean_past(month, 0)
 
+  proof is_clean_unless_excused(month)
   if first_excused(month) is none { 0 } else { month.days_over }
 }
 

@@ -436,10 +436,6 @@ fn Ceiling.solve(edit self, price: Price) -> Totals {
   for place in reverse 0..@jobs.size {
     invariant @is_solved_from(place), @blocks[place] == last_block
     invariant every rival in rivals { is_later_that_day(@jobs, place, rival) }
-    invariant every later in place..@blocks.size {
-      @blocks[later] == last_block or @blocks[later] + @allowances.block_size() <= last_block
-    }
-
     invariant rivals.is_empty() or @can_fill(last_block, place)
 
     spec before = self

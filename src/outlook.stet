@@ -38,18 +38,11 @@ pub fn Outlook.new(month: Month) -> Outlook {
   ]
 
   for day, offers in reverse month.offers {
-    invariant gains.size > 0, gains[0].size == limits.max_worked + 1
     invariant every pattern: Pattern {
       if pattern.is_valid(month) { covers(gains[0], pattern, day) }
     }
 
-    spec tomorrow = gains[0]
     gains.insert(0, day_before(gains[0], offers, month.is_booked(day)))
-    prove every pattern: Pattern {
-      if pattern.is_valid(month) { covers(gains[0], pattern, day) }
-    } by {
-      prove covers(tomorrow, pattern, day + 1), rules.worked(pattern.shifts, day) >= 0
-    }
   }
 
   Outlook { gains }

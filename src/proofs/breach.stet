@@ -68,6 +68,19 @@ spec fn Breach.is_real(self, month: Month) -> Bool {
   breaks(month, rules.bookings(month), @day, @limit)
 }
 
+// No day that's over has an offer, so there the bookings are all that could break anything.
+proof fn is_clean_unless_excused(month: Month) {
+  spec bookings = rules.bookings(month)
+  claim every day in 0..month.days_over {
+    rules.breaks_nothing(month, bookings, day)
+      != (breaks(month, bookings, day, :rest)
+        or breaks(month, bookings, day, :days_off)
+        or breaks(month, bookings, day, :days_in_row)
+        or breaks(month, bookings, day, :nights_in_row)
+        or breaks(month, bookings, day, :leave))
+  }
+}
+
 // The last day before this one that can't be worked. It's -1 if that's last month's last.
 spec fn last_closed_day(month: Month, day: Int) -> Int {
   claim result == -1 or (0 <= result < day and has_no_offer(month, result))

@@ -77,7 +77,6 @@ pub proof fn no_row_breaks_anything(month: Month, first_day: Days, shifts: [Offe
   past_is_fixed(month, shifts)
   (both, booked) = (month.last_month + shifts, month.last_month + rules.bookings(month))
   later_days_change_nothing(both, booked, month.last_month.size + day)
-  later_days_change_nothing(both, booked, month.last_month.size + day + 1)
 }
 
 proof fn are_valid_together(
@@ -97,12 +96,9 @@ proof fn are_valid_together(
     rules.is_allowed(rest, shifts, day) == rules.is_allowed(month, whole, days + day)
   }
 
-  prove rules.is_offered(month, whole) == rules.is_offered(rest, shifts)
   if not rules.is_offered(rest, shifts) { return }
   prove rules.keeps_bookings(month, whole, whole.size)
     == rules.keeps_bookings(rest, shifts, shifts.size)
-  prove rules.keeps_free(month.leave_days, whole, days)
-    == rules.keeps_free(rest.leave_days, shifts, 0)
   if not rules.obeys(month, whole) { return }
   prove every day in days..whole.size { rules.breaks_nothing(month, whole, day) } by {
     no_row_breaks_anything(month, days, whole, day)
@@ -116,10 +112,9 @@ pub proof fn loses_no_schedule(month: Month, days: Days, rest: Month, whole: [Of
   claim rules.score(whole, whole.size)
     == score_before(month, days) + rules.score(whole[days..], whole.size - days)
 
+  // It begins with the bookings, so it's those joined to its own later days.
   past_is_fixed(month, whole)
-  prove whole == rules.bookings(month)[..days] + whole[days..]
   are_valid_together(month, days, rest, whole, whole[days..])
-  totals_add_up(rules.bookings(month)[..days], whole[days..], whole.size)
 }
 
 pub spec fn score_before(month: Month, days: Days) -> Int {
@@ -168,6 +163,8 @@ proof fn skips_no_booking_below(month: Month, begun: [Int], day: Int, choice: In
 
   if choice <= 0 { return }
   skips_no_booking_below(month, begun, day, choice - 1)
+
+  // Neither the lower choices nor this one has a valid ending.
   skips_no_booking(month, begun + [choice - 1], day)
 }
 
@@ -183,8 +180,6 @@ proof fn endings_agree(month: Month, days: Days, rest: Month, begun: [Int]) {
     endings_agree_below(month, days, rest, begun, rest.offers[begun.size].size + 1)
   } else {
     (whole, own) = (rules.pattern_of(month, choices), rules.pattern_of(rest, begun))
-    prove whole.is_of(month) == own.is_of(rest)
-    prove whole.shifts == rules.bookings(month)[..days] + own.shifts
     are_valid_together(month, days, rest, whole.shifts, own.shifts)
   }
 }
@@ -201,5 +196,4 @@ proof fn endings_agree_below(month: Month, days: Days, rest: Month, begun: [Int]
   if choice <= 0 { return }
   endings_agree_below(month, days, rest, begun, choice - 1)
   endings_agree(month, days, rest, begun + [choice - 1])
-  prove choices + [choice - 1] == past_choices(month, days) + (begun + [choice - 1])
 }
