@@ -1,23 +1,15 @@
 # Notes
 
-## Open questions
-None.
-
 ## Rules that must always hold
-1. A schedule that I'm shown has only shifts that I was offered or have booked, and its totals obey the limits that I gave.
+1. Every schedule that's shown or counted has all my bookings, and otherwise only offers that are still open. Its totals, which count every booking, shown or not, obey my limits. No row that's shown, and no shift from `from` on, breaks a limit or takes my leave, once every earlier shift is taken into account, last month's too.
 2. Two histories are merged only if they leave me exactly the same choices.
-3. If a schedule is called optimal, no valid one scores more. If I'm told that there's none, there's none.
+3. If a schedule is called optimal, no valid one scores more. If I'm told that there's none, or that a booking `breaks` a limit, there's none.
 4. A count that isn't marked incomplete is exact, however large. One that is marked is never too high.
-5. If any state was dropped for want of memory, the result isn't called optimal, and the count is marked incomplete.
+5. If any state was dropped for want of memory, the result isn't called optimal, and the count is marked incomplete. A run that prints a result has warned me exactly when its count is marked, so long as standard error can be written.
 6. The two tables stay within my memory limit, and states are dropped only if they don't fit in it.
 7. A label is shown with every word that I wrote before its comment.
-8. A run that prints a result has warned me exactly when its count is marked incomplete, so long as standard error can be written.
-9. Every schedule that's shown or counted has all my bookings, and otherwise only offers that are still open. Every booking counts toward the totals, shown or not.
-10. No row that's shown breaks a limit or takes my leave, once every earlier shift is taken into account, last month's too.
-11. If I'm told that a booking `breaks` a limit, no valid schedule exists.
-12. No schedule that's shown or counted has me at work during my leave, unless that shift began before `from`.
-13. Leave rules out no schedule that keeps it free.
-14. If rows are left out, I'm told which booking broke what.
+8. Leave rules out no schedule that keeps it free.
+9. If rows are left out, I'm told which booking broke what.
 
 ## Other rules
 - Target hours are a limit and not a wish: the month's total has to fall in the range.
@@ -31,7 +23,8 @@ None.
 - The same shift with another score or label is a second offer, and each is counted.
 - The schedule and the count may each have their own pair of tables. A history that can't match the best score is left out of the search for the schedule, but is still counted, so that isn't a dropped state.
 - A shift belongs to the day on which it starts. A day off is a day on which no shift starts, even if a night shift ends on it.
-- Shifts never overlap, even with no `rest` limit. Every day has 24 hours.
+- Even with no `rest` limit, no shift from `from` on may overlap an earlier one. Shifts that are over may overlap each other.
+- Every day has 24 hours.
 - Of two schedules with the same score, the first day on which they differ decides: a day off wins, and then the offer that's listed first.
 - Words are separated by ASCII white space, and a label is shown with one space between them. A no-break space is part of a word, so a `#` beside one stays in the label.
 - The size in the warning has the largest of G, M and K that needs no fraction, or else is in bytes: 1M for a limit of 256K, and 768 for 192.
