@@ -5,6 +5,8 @@ import ./breach
 import ./month { Month, Offer, max_days }
 import ./samples { all_choices, schedule_of, small_month }
 
+with scenarios
+
 const long_weekend = """
   days 4
   rest 11
@@ -38,15 +40,30 @@ fn with_tool(scene: fn()) {
   scenarios.run(main, autostart: false, files: [("weekend", long_weekend)], scene)
 }
 
+// Gives the program this input, on a new machine.
+fn run(input: Str, arguments: Str = "") -> CommandResult {
+  var ended = CommandResult {}
+  with_tool(() => { ended = run_command(arguments, input: input) })
+  ended
+}
+
+fn success(stdout: Str) -> CommandResult { CommandResult { stdout } }
+
+fn no_schedule(reason: Str = "") -> CommandResult {
+  paragraph = if reason.is_empty() { "" } else { "{reason}\n\n" }
+  totals = "valid schedules: 0\nlargest table:   1 state (needs --memory 1K)\n"
+  CommandResult { exit_code: 1, stdout: "No valid schedule exists\n\n{paragraph}{totals}" }
+}
+
 fn refusal(message: Str) -> CommandResult {
   CommandResult { exit_code: 2, stderr: "dockplan: {message}\n" }
 }
 
-test "it plans a month from a file or from standard input" with scenarios {
+test "it plans a month from a file or from standard input" {
   with_tool(() => {
-    expect run_command("weekend") == CommandResult { stdout: best_weekend }
-    expect run_command("", input: long_weekend) == CommandResult { stdout: best_weekend }
-    expect run_command("-", input: long_weekend) == CommandResult { stdout: best_weekend }
+    expect run_command("weekend") == success(best_weekend)
+    expect run_command("", input: long_weekend) == success(best_weekend)
+    expect run_command("-", input: long_weekend) == success(best_weekend)
   })
 }
 
@@ -85,7 +102,7 @@ fn input_for(month: Month) -> Text {
 }
 
 // Reading the month and printing the schedule's lines are the two ends that no claim covers.
-test "from input to output, it agrees with trying every schedule" (seed: u64) with scenarios {
+test "from input to output, it agrees with trying every schedule" (seed: u64) {
   month = small_month(seed)
   valid = all_choices(month.offers)
     .map(choices => schedule_of(month, choices))
@@ -111,38 +128,31 @@ test "from input to output, it agrees with trying every schedule" (seed: u64) wi
   }
 
   expected.push("valid schedules: {valid.size.with_commas()}")
-  with_tool(() => {
-    run = run_command("", input: input_for(month))
-    lines = run.stdout.lines()
-      .filter(line => not line.is_empty())
-      .map(line => line.words().list().join(" "))
-    expect lines[..lines.size - 1] == expected and run.exit_code == Int(valid.is_empty())
-  })
+  ended = run(input_for(month))
+  lines = ended.stdout.lines()
+    .filter(line => not line.is_empty())
+    .map(line => line.words().list().join(" "))
+  expect lines[..lines.size - 1] == expected and ended.exit_code == Int(valid.is_empty())
 }
 
-test "two berths at the same time and score are two offers, and the number is shown"
-    with scenarios {
-  with_tool(() => {
-    input = "days 1\nshift 1 06:00-14:00 day 2 Berth #4\nshift 1 06:00-14:00 day 2 Berth #5\n"
-    expect run_command("", input: input) == CommandResult {
-      stdout: """
-        Optimal schedule
+test "two berths at the same time and score are two offers, and the number is shown" {
+  input = "days 1\nshift 1 06:00-14:00 day 2 Berth #4\nshift 1 06:00-14:00 day 2 Berth #5\n"
+  expect run(input) == success("""
+    Optimal schedule
 
-        day  shift        kind   score
-          1  06:00-14:00  day        2  Berth #4
+    day  shift        kind   score
+      1  06:00-14:00  day        2  Berth #4
 
-        score:           2
-        hours:           08:00
-        nights:          0
-        valid schedules: 3
-        largest table:   1 state (needs --memory 1K)
+    score:           2
+    hours:           08:00
+    nights:          0
+    valid schedules: 3
+    largest table:   1 state (needs --memory 1K)
 
-        """,
-    }
-  })
+    """)
 }
 
-test "in a label, only a # by itself begins a comment" with scenarios {
+test "in a label, only a # by itself begins a comment" {
   input = """
     #April
     days 5 #short
@@ -155,35 +165,29 @@ test "in a label, only a # by itself begins a comment" with scenarios {
 
     """
 
-  with_tool(() => {
-    expect run_command("", input: input) == CommandResult {
-      stdout: """
-        Optimal schedule
+  expect run(input) == success("""
+    Optimal schedule
 
-        day  shift        kind   score
-          1  06:00-14:00  day        1  #4 crane
-          2  06:00-14:00  day        2  Bay#2 4#
-          3  06:00-14:00  day        3
-          4  06:00-14:00  day        4  Berth
-          5  06:00-14:00  day        5
+    day  shift        kind   score
+      1  06:00-14:00  day        1  #4 crane
+      2  06:00-14:00  day        2  Bay#2 4#
+      3  06:00-14:00  day        3
+      4  06:00-14:00  day        4  Berth
+      5  06:00-14:00  day        5
 
-        score:           15
-        hours:           40:00
-        nights:          0
-        valid schedules: 32
-        largest table:   1 state (needs --memory 1K)
+    score:           15
+    hours:           40:00
+    nights:          0
+    valid schedules: 32
+    largest table:   1 state (needs --memory 1K)
 
-        """,
-    }
-  })
+    """)
 }
 
-test "a comment doesn't make a repeated offer a new one" with scenarios {
+test "a comment doesn't make a repeated offer a new one" {
   shift = "shift 1 06:00-14:00 day 2 Berth #4"
-  with_tool(() => {
-    expect run_command("", input: "days 1\n{shift} # first\n{shift} # second\n")
-      == refusal("line 3: this was already given")
-  })
+  expect run("days 1\n{shift} # first\n{shift} # second\n")
+    == refusal("line 3: this was already given")
 }
 
 // Up to four words, about half of which have a # somewhere.
@@ -197,8 +201,7 @@ fn draw_words(edit rng: random.Rng) -> List<Text> {
   words
 }
 
-test "a label is shown with every word that was written before its comment" (seed: u64)
-    with scenarios {
+test "a label is shown with every word that was written before its comment" (seed: u64) {
   var rng = random.new(seed), input = "days 31", expected = List<Text>()
   for day in 1..=31 {
     label = draw_words(edit rng).filter(word => word != "#")
@@ -213,20 +216,13 @@ test "a label is shown with every word that was written before its comment" (see
     expected.push("06:00-14:00  day        1  {label.join(" ")}".trim_end())
   }
 
-  with_tool(() => {
-    run = run_command("", input: input)
-    expect run.exit_code == 0
-    for day, row in expected { expect run.stdout.lines()[3 + day][5..] == row }
-  })
+  ended = run(input)
+  expect ended.exit_code == 0
+  for day, row in expected { expect ended.stdout.lines()[3 + day][5..] == row }
 }
 
-test "it says so when no schedule is valid" with scenarios {
-  with_tool(() => {
-    expect run_command("", input: "days 1\nhours 9 10\nshift 1 6-14 day 1") == CommandResult {
-      exit_code: 1,
-      stdout: "No valid schedule exists\n\nvalid schedules: 0\nlargest table:   1 state (needs --memory 1K)\n",
-    }
-  })
+test "it says so when no schedule is valid" {
+  expect run("days 1\nhours 9 10\nshift 1 6-14 day 1") == no_schedule()
 }
 
 fn warning(size: Str) -> Text {
@@ -234,7 +230,7 @@ fn warning(size: Str) -> Text {
     + "try --memory {size} or more\n"
 }
 
-test "it warns that states are being dropped" with scenarios {
+test "it warns that states are being dropped" {
   input = """
     days 3
     hours 10 24
@@ -251,42 +247,36 @@ test "it warns that states are being dropped" with scenarios {
 
     """
 
-  with_tool(() => {
-    expect run_command("--memory 1K", input: input) == CommandResult {
-      exit_code: 3,
-      stderr: warning("4K"),
-      stdout: """
-        Best schedule found (states were dropped, so a better one may exist)
+  expect run(input, "--memory 1K") == CommandResult {
+    exit_code: 3,
+    stderr: warning("4K"),
+    stdout: """
+      Best schedule found (states were dropped, so a better one may exist)
 
-        day  shift        kind   score
-          1  off
-          2  06:00-14:12  day        4
-          3  06:00-14:32  day        3
+      day  shift        kind   score
+        1  off
+        2  06:00-14:12  day        4
+        3  06:00-14:32  day        3
 
-        score:           7
-        hours:           16:44
-        nights:          0
-        valid schedules: at least 14 (incomplete)
-        largest table:   more than 11 states (needs more --memory)
+      score:           7
+      hours:           16:44
+      nights:          0
+      valid schedules: at least 14 (incomplete)
+      largest table:   more than 11 states (needs more --memory)
 
-        """,
-    }
-  })
+      """,
+  }
 }
 
-test "at any limit, it warns once if the count is marked, and otherwise says nothing" (seed: u64)
-    with scenarios {
+test "at any limit, it warns once if the count is marked, and otherwise says nothing" (seed: u64) {
   input = input_for(small_month(seed))
-  with_tool(
-    () => for (memory, more) in [("192", "768"), ("400", "1600"), ("1K", "4K"), ("1G", "4G")] {
-      run = run_command("--memory {memory}", input: input)
-      expect run.stderr == if run.stdout.contains("(incomplete)") { warning(more) } else { "" }
-    }
-  )
+  for (memory, more) in [("192", "768"), ("400", "1600"), ("1K", "4K"), ("1G", "4G")] {
+    ended = run(input, "--memory {memory}")
+    expect ended.stderr == if ended.stdout.contains("(incomplete)") { warning(more) } else { "" }
+  }
 }
 
-test "the size in the warning is read by --memory as four times the limit" (seed: u64)
-    with scenarios {
+test "the size in the warning is read by --memory as four times the limit" (seed: u64) {
   var rng = random.new(seed), input = "days 12\nhours 24 36"
   for day in 1..=12 {
     for _ in 0..2 {
@@ -296,20 +286,18 @@ test "the size in the warning is read by --memory as four times the limit" (seed
 
   unit = [1, 64, 256, 1024][rng.below(4)]
   limit = rng.between(192, 2048).round_up(unit)
-  with_tool(() => {
-    stderr = run_command("--memory {limit}", input: input).stderr
-    size = stderr.cut_text("try --memory ").1?.cut(' ').0 else ""
-    expect stderr == warning(size) and parse_memory(size) == 4 * limit
-  })
+  stderr = run(input, "--memory {limit}").stderr
+  size = stderr.cut_text("try --memory ").1?.cut(' ').0 else ""
+  expect stderr == warning(size) and parse_memory(size) == 4 * limit
 }
 
-test "a schedule isn't called optimal if states were dropped" with scenarios {
+test "a schedule isn't called optimal if states were dropped" {
   with_tool(() => {
-    run = run_command("weekend --memory 192")
-    expect run.exit_code == 3 and not run.stdout.lower_ascii().contains("optimal")
-    expect run.stdout.starts_with("Best schedule found (states were dropped")
-    expect run.stdout.contains("valid schedules: at least ")
-    expect run.stdout.ends_with(
+    ended = run_command("weekend --memory 192")
+    expect ended.exit_code == 3 and not ended.stdout.lower_ascii().contains("optimal")
+    expect ended.stdout.starts_with("Best schedule found (states were dropped")
+    expect ended.stdout.contains("valid schedules: at least ")
+    expect ended.stdout.ends_with(
       " (incomplete)\nlargest table:   more than 2 states (needs more --memory)\n"
     )
   })
@@ -329,24 +317,22 @@ const trap = """
   shift 2 00:00-06:00 day 5
   """
 
-test "a month isn't called impossible if its only schedule was dropped" with scenarios {
-  with_tool(() => {
-    expect run_command("", input: trap).stdout.contains("valid schedules: 1\n")
-    expect run_command("--memory 192", input: trap) == CommandResult {
-      exit_code: 3,
-      stderr: warning("768"),
-      stdout: """
-        No schedule found (states were dropped, so one may exist)
+test "a month isn't called impossible if its only schedule was dropped" {
+  expect run(trap).stdout.contains("valid schedules: 1\n")
+  expect run(trap, "--memory 192") == CommandResult {
+    exit_code: 3,
+    stderr: warning("768"),
+    stdout: """
+      No schedule found (states were dropped, so one may exist)
 
-        valid schedules: at least 0 (incomplete)
-        largest table:   more than 2 states (needs more --memory)
+      valid schedules: at least 0 (incomplete)
+      largest table:   more than 2 states (needs more --memory)
 
-        """,
-    }
-  })
+      """,
+  }
 }
 
-test "a bad memory limit is refused" with scenarios {
+test "a bad memory limit is refused" {
   with_tool(() => {
     expect run_command("weekend --memory lots")
       == refusal("--memory takes a size, such as 500K, 64M or 2G")
@@ -354,7 +340,7 @@ test "a bad memory limit is refused" with scenarios {
   })
 }
 
-test "bad input is refused" with scenarios {
+test "bad input is refused" {
   with_tool(() => {
     expect run_command("x") == refusal("\"x\": no such file or folder")
     expect run_command("", input: "days 2\nshift 3 6-14 day 1")
@@ -364,57 +350,47 @@ test "bad input is refused" with scenarios {
   })
 }
 
-test "a time without a colon isn't taken for a number of hours" with scenarios {
-  with_tool(() => {
-    expect run_command("", input: "days 1\nshift 1 0000-0015 day 2\n")
-      == refusal("line 2: expected times from 00:00 to 23:59, as in 22:00-06:00")
-    shifts = "shift 1 06:00-14:00 day 2\nshift 2 06:00-14:00 day 2\n"
-    expect run_command("", input: "days 2\nrest 0030\n{shifts}")
-      == refusal("line 2: expected hours from 0 to 744, as in `rest 11` or `rest 10:30`")
-    expect run_command("", input: "days 1\nhours 0 024:00\nshift 1 06:00-14:00 day 2\n") == refusal(
-      "line 2: expected the least and the most hours, from 0 to 744, as in `hours 150 162:30`"
-    )
-  })
+test "a time without a colon isn't taken for a number of hours" {
+  expect run("days 1\nshift 1 0000-0015 day 2\n")
+    == refusal("line 2: expected times from 00:00 to 23:59, as in 22:00-06:00")
+  shifts = "shift 1 06:00-14:00 day 2\nshift 2 06:00-14:00 day 2\n"
+  expect run("days 2\nrest 0030\n{shifts}")
+    == refusal("line 2: expected hours from 0 to 744, as in `rest 11` or `rest 10:30`")
+  expect run("days 1\nhours 0 024:00\nshift 1 06:00-14:00 day 2\n") == refusal(
+    "line 2: expected the least and the most hours, from 0 to 744, as in `hours 150 162:30`"
+  )
 }
 
-test "hours may be padded to two digits" with scenarios {
+test "hours may be padded to two digits" {
   input = "days 2\nrest 08\nhours 00 150:30\nshift 1 6-14 day 2\nshift 2 00-06:30 night 3\n"
-  with_tool(() => {
-    expect run_command("", input: input) == CommandResult {
-      stdout: """
-        Optimal schedule
+  expect run(input) == success("""
+    Optimal schedule
 
-        day  shift        kind   score
-          1  06:00-14:00  day        2
-          2  00:00-06:30  night      3
+    day  shift        kind   score
+      1  06:00-14:00  day        2
+      2  00:00-06:30  night      3
 
-        score:           5
-        hours:           14:30
-        nights:          1
-        valid schedules: 4
-        largest table:   1 state (needs --memory 1K)
+    score:           5
+    hours:           14:30
+    nights:          1
+    valid schedules: 4
+    largest table:   1 state (needs --memory 1K)
 
-        """,
-    }
-  })
+    """)
 }
 
-test "it prints its help" with scenarios {
-  with_tool(() => {
-    expect run_command(each("--help", "-h")) == CommandResult {
-      stdout: """
-        usage: dockplan [options] [FILE]
-        Finds a dockworker's best shift pattern among a month of offers.
-          FILE           the month to plan, or else standard input
-          --memory SIZE  the most that the two tables may take, such as 64M (1G by default)
-          -h, --help
+test "it prints its help" {
+  expect run("", each("--help", "-h")) == success("""
+    usage: dockplan [options] [FILE]
+    Finds a dockworker's best shift pattern among a month of offers.
+      FILE           the month to plan, or else standard input
+      --memory SIZE  the most that the two tables may take, such as 64M (1G by default)
+      -h, --help
 
-        """,
-    }
-  })
+    """)
 }
 
-test "lost output is an error" with scenarios {
+test "lost output is an error" {
   with_tool(() => {
     process = start_command(each("weekend", "weekend --memory 192", "--help", "-h", "weekend -h"))
     process.close_output()
@@ -423,7 +399,7 @@ test "lost output is an error" with scenarios {
   })
 }
 
-test "rest is owed from last month's shifts, which add to no total" with scenarios {
+test "rest is owed from last month's shifts, which add to no total" {
   input = """
     days 2
     rest 11
@@ -436,27 +412,23 @@ test "rest is owed from last month's shifts, which add to no total" with scenari
     shift 2 22:00-06:00 night 4 Reefer yard
     """
 
-  with_tool(() => {
-    expect run_command("", input: input) == CommandResult {
-      stdout: """
-        Optimal schedule
+  expect run(input) == success("""
+    Optimal schedule
 
-        day  shift        kind   score
-          1  17:00-01:00  day        3  Berth 4
-          2  22:00-06:00  night      4  Reefer yard
+    day  shift        kind   score
+      1  17:00-01:00  day        3  Berth 4
+      2  22:00-06:00  night      4  Reefer yard
 
-        score:           7
-        hours:           16:00
-        nights:          1
-        valid schedules: 3
-        largest table:   2 states (needs --memory 1K)
+    score:           7
+    hours:           16:00
+    nights:          1
+    valid schedules: 3
+    largest table:   2 states (needs --memory 1K)
 
-        """,
-    }
-  })
+    """)
 }
 
-test "after too long a run last month, the worker just needs a break" with scenarios {
+test "after too long a run last month, the worker just needs a break" {
   input = """
     days 3
     days-in-row 2
@@ -471,28 +443,24 @@ test "after too long a run last month, the worker just needs a break" with scena
     shift 3 06:00-14:00 day 1
     """
 
-  with_tool(() => {
-    expect run_command("", input: input) == CommandResult {
-      stdout: """
-        Optimal schedule
+  expect run(input) == success("""
+    Optimal schedule
 
-        day  shift        kind   score
-          1  off
-          2  off
-          3  06:00-14:00  day        1
+    day  shift        kind   score
+      1  off
+      2  off
+      3  06:00-14:00  day        1
 
-        score:           1
-        hours:           08:00
-        nights:          0
-        valid schedules: 2
-        largest table:   1 state (needs --memory 1K)
+    score:           1
+    hours:           08:00
+    nights:          0
+    valid schedules: 2
+    largest table:   1 state (needs --memory 1K)
 
-        """,
-    }
-  })
+    """)
 }
 
-test "runs go on from last month, and no shift overlaps its last" with scenarios {
+test "runs go on from last month, and no shift overlaps its last" {
   input = """
     days 2
     nights-in-row 2
@@ -506,34 +474,28 @@ test "runs go on from last month, and no shift overlaps its last" with scenarios
     shift 2 22:00-06:00 night 4
     """
 
-  with_tool(() => {
-    expect run_command("", input: input) == CommandResult {
-      stdout: """
-        Optimal schedule
+  expect run(input) == success("""
+    Optimal schedule
 
-        day  shift        kind   score
-          1  06:00-14:00  day        5
-          2  off
+    day  shift        kind   score
+      1  06:00-14:00  day        5
+      2  off
 
-        score:           5
-        hours:           08:00
-        nights:          0
-        valid schedules: 3
-        largest table:   2 states (needs --memory 1K)
+    score:           5
+    hours:           08:00
+    nights:          0
+    valid schedules: 3
+    largest table:   2 states (needs --memory 1K)
 
-        """,
-    }
-  })
+    """)
 }
 
-test "a day that last month didn't have is refused" with scenarios {
+test "a day that last month didn't have is refused" {
   input = "days 2\nworked 31 22:00-06:00 night\nlast-month 30\nshift 1 06:00-14:00 day 1\n"
-  with_tool(() => {
-    expect run_command("", input: input) == refusal("line 2: that day isn't in last month")
-  })
+  expect run(input) == refusal("line 2: that day isn't in last month")
 }
 
-test "a booking is its day's only choice, whatever its score" with scenarios {
+test "a booking is its day's only choice, whatever its score" {
   input = """
     days 4
     rest 11
@@ -548,30 +510,26 @@ test "a booking is its day's only choice, whatever its score" with scenarios {
     shift 4 14:00-22:00 day 1 Lashing
     """
 
-  with_tool(() => {
-    expect run_command("", input: input) == CommandResult {
-      stdout: """
-        Optimal schedule
+  expect run(input) == success("""
+    Optimal schedule
 
-        day  shift        kind   score
-          1  06:00-14:00  day        2  Quay crane
-          2  06:00-14:00  day       -3  Berth #4
-          3  14:00-22:00  day        5  Lashing
-          4  off
+    day  shift        kind   score
+      1  06:00-14:00  day        2  Quay crane
+      2  06:00-14:00  day       -3  Berth #4
+      3  14:00-22:00  day        5  Lashing
+      4  off
 
-        score:           4
-        hours:           24:00
-        nights:          0
-        booked days:     2
-        valid schedules: 8
-        largest table:   4 states (needs --memory 1K)
+    score:           4
+    hours:           24:00
+    nights:          0
+    booked days:     2
+    valid schedules: 8
+    largest table:   4 states (needs --memory 1K)
 
-        """,
-    }
-  })
+    """)
 }
 
-test "in mid-month, each earlier day has its booking or is a day off" with scenarios {
+test "in mid-month, each earlier day has its booking or is a day off" {
   input = """
     days 7
     days-off 2
@@ -585,33 +543,29 @@ test "in mid-month, each earlier day has its booking or is a day off" with scena
     shift 7 06:00-14:00 day 0
     """
 
-  with_tool(() => {
-    expect run_command("", input: input) == CommandResult {
-      stdout: """
-        Optimal schedule
+  expect run(input) == success("""
+    Optimal schedule
 
-        day  shift        kind   score
-          1  off
-          2  off
-          3  06:00-14:20  day        1  Ro-ro deck
-          4  06:00-14:00  day       -1  Lashing
-          5  06:00-14:00  day        2  Quay crane
-          6  06:00-14:00  day        3
-          7  off
+    day  shift        kind   score
+      1  off
+      2  off
+      3  06:00-14:20  day        1  Ro-ro deck
+      4  06:00-14:00  day       -1  Lashing
+      5  06:00-14:00  day        2  Quay crane
+      6  06:00-14:00  day        3
+      7  off
 
-        score:           5
-        hours:           32:20
-        nights:          0
-        booked days:     3 5
-        valid schedules: 3
-        largest table:   2 states (needs --memory 1K)
+    score:           5
+    hours:           32:20
+    nights:          0
+    booked days:     3 5
+    valid schedules: 3
+    largest table:   2 states (needs --memory 1K)
 
-        """,
-    }
-  })
+    """)
 }
 
-test "the first booking that breaks a limit is named" with scenarios {
+test "the first booking that breaks a limit is named" {
   input = """
     days 4
     rest 11
@@ -625,23 +579,10 @@ test "the first booking that breaks a limit is named" with scenarios {
     shift 4 06:00-14:00 day 1
     """
 
-  with_tool(() => {
-    expect run_command("", input: input) == CommandResult {
-      exit_code: 1,
-      stdout: """
-        No valid schedule exists
-
-        The shift booked on day 1 breaks: nights-in-row
-
-        valid schedules: 0
-        largest table:   1 state (needs --memory 1K)
-
-        """,
-    }
-  })
+  expect run(input) == no_schedule("The shift booked on day 1 breaks: nights-in-row")
 }
 
-test "a booking breaks days-off if the day before it is over" with scenarios {
+test "a booking breaks days-off if the day before it is over" {
   input = """
     days 4
     days-off 2
@@ -652,41 +593,15 @@ test "a booking breaks days-off if the day before it is over" with scenarios {
     shift 4 06:00-14:00 day 1
     """
 
-  with_tool(() => {
-    expect run_command("", input: input) == CommandResult {
-      exit_code: 1,
-      stdout: """
-        No valid schedule exists
-
-        The shift booked on day 3 breaks: days-off
-
-        valid schedules: 0
-        largest table:   1 state (needs --memory 1K)
-
-        """,
-    }
-  })
+  expect run(input) == no_schedule("The shift booked on day 3 breaks: days-off")
 }
 
-test "a booking that breaks a limit needs no search, so no state is dropped" with scenarios {
-  with_tool(() => {
-    input = "{long_weekend}\nbooked 4 00:00-00:00 day 1\nbooked 3 22:00-06:00 night 1"
-    expect run_command("--memory 192", input: input) == CommandResult {
-      exit_code: 1,
-      stdout: """
-        No valid schedule exists
-
-        The shift booked on day 4 breaks: rest
-
-        valid schedules: 0
-        largest table:   1 state (needs --memory 1K)
-
-        """,
-    }
-  })
+test "a booking that breaks a limit needs no search, so no state is dropped" {
+  input = "{long_weekend}\nbooked 4 00:00-00:00 day 1\nbooked 3 22:00-06:00 night 1"
+  expect run(input, "--memory 192") == no_schedule("The shift booked on day 4 breaks: rest")
 }
 
-test "a shift may end as leave begins, but not run into it" with scenarios {
+test "a shift may end as leave begins, but not run into it" {
   input = """
     days 4
     leave 3
@@ -697,29 +612,25 @@ test "a shift may end as leave begins, but not run into it" with scenarios {
     shift 4 06:00-14:00 day -1
     """
 
-  with_tool(() => {
-    expect run_command("", input: input) == CommandResult {
-      stdout: """
-        Optimal schedule
+  expect run(input) == success("""
+    Optimal schedule
 
-        day  shift        kind   score
-          1  off
-          2  16:00-00:00  day        3
-          3  leave
-          4  off
+    day  shift        kind   score
+      1  off
+      2  16:00-00:00  day        3
+      3  leave
+      4  off
 
-        score:           3
-        hours:           08:00
-        nights:          0
-        valid schedules: 4
-        largest table:   1 state (needs --memory 1K)
+    score:           3
+    hours:           08:00
+    nights:          0
+    valid schedules: 4
+    largest table:   1 state (needs --memory 1K)
 
-        """,
-    }
-  })
+    """)
 }
 
-test "no rest is owed before or after leave" with scenarios {
+test "no rest is owed before or after leave" {
   input = """
     days 4
     rest 11
@@ -730,29 +641,25 @@ test "no rest is owed before or after leave" with scenarios {
     leave 2 3 # wedding
     """
 
-  with_tool(() => {
-    expect run_command("", input: input) == CommandResult {
-      stdout: """
-        Optimal schedule
+  expect run(input) == success("""
+    Optimal schedule
 
-        day  shift        kind   score
-          1  15:00-23:00  day        2  Lashing
-          2  leave
-          3  leave
-          4  00:00-08:00  night      4  Berth #4
+    day  shift        kind   score
+      1  15:00-23:00  day        2  Lashing
+      2  leave
+      3  leave
+      4  00:00-08:00  night      4  Berth #4
 
-        score:           6
-        hours:           16:00
-        nights:          1
-        valid schedules: 4
-        largest table:   1 state (needs --memory 1K)
+    score:           6
+    hours:           16:00
+    nights:          1
+    valid schedules: 4
+    largest table:   1 state (needs --memory 1K)
 
-        """,
-    }
-  })
+    """)
 }
 
-test "a day of leave is a day off for every limit" with scenarios {
+test "a day of leave is a day off for every limit" {
   input = """
     days 4
     days-off 2
@@ -764,29 +671,25 @@ test "a day of leave is a day off for every limit" with scenarios {
     shift 4 06:00-14:00 day 3
     """
 
-  with_tool(() => {
-    expect run_command("", input: input) == CommandResult {
-      stdout: """
-        Optimal schedule
+  expect run(input) == success("""
+    Optimal schedule
 
-        day  shift        kind   score
-          1  06:00-14:00  day        5
-          2  leave
-          3  off
-          4  06:00-14:00  day        3
+    day  shift        kind   score
+      1  06:00-14:00  day        5
+      2  leave
+      3  off
+      4  06:00-14:00  day        3
 
-        score:           8
-        hours:           16:00
-        nights:          0
-        valid schedules: 6
-        largest table:   2 states (needs --memory 1K)
+    score:           8
+    hours:           16:00
+    nights:          0
+    valid schedules: 6
+    largest table:   2 states (needs --memory 1K)
 
-        """,
-    }
-  })
+    """)
 }
 
-test "leave is shown even before `from`, however its lines overlap" with scenarios {
+test "leave is shown even before `from`, however its lines overlap" {
   input = """
     days 11
     leave 9 11
@@ -800,36 +703,32 @@ test "leave is shown even before `from`, however its lines overlap" with scenari
     shift 10 06:00-14:00 day 9
     """
 
-  with_tool(() => {
-    expect run_command("", input: input) == CommandResult {
-      stdout: """
-        Optimal schedule
+  expect run(input) == success("""
+    Optimal schedule
 
-        day  shift        kind   score
-          1  leave
-          2  off
-          3  off
-          4  off
-          5  off
-          6  off
-          7  06:00-14:00  day        1
-          8  leave
-          9  leave
-         10  leave
-         11  leave
+    day  shift        kind   score
+      1  leave
+      2  off
+      3  off
+      4  off
+      5  off
+      6  off
+      7  06:00-14:00  day        1
+      8  leave
+      9  leave
+     10  leave
+     11  leave
 
-        score:           1
-        hours:           08:00
-        nights:          0
-        valid schedules: 2
-        largest table:   1 state (needs --memory 1K)
+    score:           1
+    hours:           08:00
+    nights:          0
+    valid schedules: 2
+    largest table:   1 state (needs --memory 1K)
 
-        """,
-    }
-  })
+    """)
 }
 
-test "leave doesn't lower the target hours" with scenarios {
+test "leave doesn't lower the target hours" {
   input = """
     days 2
     hours 16 24
@@ -838,54 +737,25 @@ test "leave doesn't lower the target hours" with scenarios {
     shift 2 06:00-14:00 day 1
     """
 
-  with_tool(() => {
-    expect run_command("", input: input) == CommandResult {
-      exit_code: 1,
-      stdout: """
-        No valid schedule exists
-
-        valid schedules: 0
-        largest table:   1 state (needs --memory 1K)
-
-        """,
-    }
-  })
+  expect run(input) == no_schedule()
 }
 
-test "bad leave is refused, and so is a repeated offer during it" with scenarios {
-  with_tool(() => {
-    expect run_command("", input: "days 5\nshift 1 06:00-14:00 day 1\nleave 4 2\n")
-      == refusal("line 3: the last day of leave is before the first")
-    expect run_command("", input: "days 5\nleave 4 6\nshift 1 06:00-14:00 day 1\n")
-      == refusal("line 2: that day isn't in the month")
-    expect run_command(
-      "",
-      input: "days 2\nleave 1\nshift 1 06:00-14:00 day 1\nshift 1 06:00-14:00 day 1\n",
-    ) == refusal("line 4: this was already given")
-  })
+test "bad leave is refused, and so is a repeated offer during it" {
+  expect run("days 5\nshift 1 06:00-14:00 day 1\nleave 4 2\n")
+    == refusal("line 3: the last day of leave is before the first")
+  expect run("days 5\nleave 4 6\nshift 1 06:00-14:00 day 1\n")
+    == refusal("line 2: that day isn't in the month")
+  expect run("days 2\nleave 1\nshift 1 06:00-14:00 day 1\nshift 1 06:00-14:00 day 1\n")
+    == refusal("line 4: this was already given")
 }
 
-test "a booking during leave leaves no valid schedule, and is named" with scenarios {
+test "a booking during leave leaves no valid schedule, and is named" {
   (day, times) = each((1, "22:00-06:00"), (2, "06:00-14:00"))
   input = "days 3\nleave 2\nbooked {day} {times} day 5\nshift 3 06:00-14:00 day 1\n"
-  with_tool(() => {
-    expect run_command("", input: input) == CommandResult {
-      exit_code: 1,
-      stdout: """
-        No valid schedule exists
-
-        The shift booked on day {day} breaks: leave
-
-        valid schedules: 0
-        largest table:   1 state (needs --memory 1K)
-
-        """,
-    }
-  })
+  expect run(input) == no_schedule("The shift booked on day {day} breaks: leave")
 }
 
-test "last month isn't judged, even if it runs into leave, but its rest is still owed"
-    with scenarios {
+test "last month isn't judged, even if it runs into leave, but its rest is still owed" {
   input = """
     days 2
     rest 24
@@ -896,28 +766,23 @@ test "last month isn't judged, even if it runs into leave, but its rest is still
     shift 2 06:00-14:00 day 1
     """
 
-  with_tool(() => {
-    expect run_command("", input: input) == CommandResult {
-      stdout: """
-        Optimal schedule
+  expect run(input) == success("""
+    Optimal schedule
 
-        day  shift        kind   score
-          1  leave
-          2  06:00-14:00  day        1
+    day  shift        kind   score
+      1  leave
+      2  06:00-14:00  day        1
 
-        score:           1
-        hours:           08:00
-        nights:          0
-        valid schedules: 2
-        largest table:   1 state (needs --memory 1K)
+    score:           1
+    hours:           08:00
+    nights:          0
+    valid schedules: 2
+    largest table:   1 state (needs --memory 1K)
 
-        """,
-    }
-  })
+    """)
 }
 
-test "a shift that ran over in the past is named, and the rest of the month is planned"
-    with scenarios {
+test "a shift that ran over in the past is named, and the rest of the month is planned" {
   input = """
     days 6
     rest 11
@@ -927,31 +792,27 @@ test "a shift that ran over in the past is named, and the rest of the month is p
     shift 5 6-14 day 3
     """
 
-  with_tool(() => {
-    expect run_command("", input: input) == CommandResult {
-      stdout: """
-        Optimal schedule
+  expect run(input) == success("""
+    Optimal schedule
 
-        The shift booked on day 2 broke: rest
+    The shift booked on day 2 broke: rest
 
-        day  shift        kind   score
-          4  off
-          5  06:00-14:00  day        3
-          6  off
+    day  shift        kind   score
+      4  off
+      5  06:00-14:00  day        3
+      6  off
 
-        score:           5
-        hours:           24:30
-        nights:          0
-        booked days:     1 2
-        valid schedules: 2
-        largest table:   1 state (needs --memory 1K)
+    score:           5
+    hours:           24:30
+    nights:          0
+    booked days:     1 2
+    valid schedules: 2
+    largest table:   1 state (needs --memory 1K)
 
-        """,
-    }
-  })
+    """)
 }
 
-test "after too long a run in the past, the worker just needs a break" with scenarios {
+test "after too long a run in the past, the worker just needs a break" {
   input = """
     days 6
     days-in-row 2
@@ -965,32 +826,27 @@ test "after too long a run in the past, the worker just needs a break" with scen
     shift 6 6-14 day 2 Lashing
     """
 
-  with_tool(() => {
-    expect run_command("", input: input) == CommandResult {
-      stdout: """
-        Optimal schedule
+  expect run(input) == success("""
+    Optimal schedule
 
-        The shift booked on day 3 broke: days-in-row
+    The shift booked on day 3 broke: days-in-row
 
-        day  shift        kind   score
-          4  off
-          5  off
-          6  06:00-14:00  day        2  Lashing
+    day  shift        kind   score
+      4  off
+      5  off
+      6  06:00-14:00  day        2  Lashing
 
-        score:           5
-        hours:           32:00
-        nights:          0
-        booked days:     1 2 3
-        valid schedules: 2
-        largest table:   1 state (needs --memory 1K)
+    score:           5
+    hours:           32:00
+    nights:          0
+    booked days:     1 2 3
+    valid schedules: 2
+    largest table:   1 state (needs --memory 1K)
 
-        """,
-    }
-  })
+    """)
 }
 
-test "rest runs from the latest end of any past booking, and they all count toward the hours"
-    with scenarios {
+test "rest runs from the latest end of any past booking, and they all count toward the hours" {
   input = """
     days 3
     rest 11
@@ -1002,29 +858,25 @@ test "rest runs from the latest end of any past booking, and they all count towa
     shift 3 10-18 day 2 Berth #4
     """
 
-  with_tool(() => {
-    expect run_command("", input: input) == CommandResult {
-      stdout: """
-        Optimal schedule
+  expect run(input) == success("""
+    Optimal schedule
 
-        The shift booked on day 2 broke: rest
+    The shift booked on day 2 broke: rest
 
-        day  shift        kind   score
-          3  10:00-18:00  day        2  Berth #4
+    day  shift        kind   score
+      3  10:00-18:00  day        2  Berth #4
 
-        score:           4
-        hours:           40:00
-        nights:          1
-        booked days:     1 2
-        valid schedules: 1
-        largest table:   1 state (needs --memory 1K)
+    score:           4
+    hours:           40:00
+    nights:          1
+    booked days:     1 2
+    valid schedules: 1
+    largest table:   1 state (needs --memory 1K)
 
-        """,
-    }
-  })
+    """)
 }
 
-test "a past booking that ran into leave is named, and isn't shown" with scenarios {
+test "a past booking that ran into leave is named, and isn't shown" {
   input = """
     days 4
     leave 3
@@ -1034,30 +886,26 @@ test "a past booking that ran into leave is named, and isn't shown" with scenari
     shift 4 6-14 day 3
     """
 
-  with_tool(() => {
-    expect run_command("", input: input) == CommandResult {
-      stdout: """
-        Optimal schedule
+  expect run(input) == success("""
+    Optimal schedule
 
-        The shift booked on day 2 broke: leave
+    The shift booked on day 2 broke: leave
 
-        day  shift        kind   score
-          3  leave
-          4  06:00-14:00  day        3
+    day  shift        kind   score
+      3  leave
+      4  06:00-14:00  day        3
 
-        score:           4
-        hours:           16:00
-        nights:          1
-        booked days:     2
-        valid schedules: 2
-        largest table:   1 state (needs --memory 1K)
+    score:           4
+    hours:           16:00
+    nights:          1
+    booked days:     2
+    valid schedules: 2
+    largest table:   1 state (needs --memory 1K)
 
-        """,
-    }
-  })
+    """)
 }
 
-test "past bookings are still judged by the month's nights" with scenarios {
+test "past bookings are still judged by the month's nights" {
   input = """
     days 4
     nights 2
@@ -1069,24 +917,10 @@ test "past bookings are still judged by the month's nights" with scenarios {
     shift 4 14-22 day 3
     """
 
-  with_tool(() => {
-    expect run_command("", input: input) == CommandResult {
-      exit_code: 1,
-      stdout: """
-        No valid schedule exists
-
-        The shift booked on day 3 breaks: nights
-
-        valid schedules: 0
-        largest table:   1 state (needs --memory 1K)
-
-        """,
-    }
-  })
+  expect run(input) == no_schedule("The shift booked on day 3 breaks: nights")
 }
 
-test "`leave next` closes the last day's offers that run into next month, and has no row"
-    with scenarios {
+test "`leave next` closes the last day's offers that run into next month, and has no row" {
   input = """
     days 2
     leave next
@@ -1099,27 +933,23 @@ test "`leave next` closes the last day's offers that run into next month, and ha
     leave next # again
     """
 
-  with_tool(() => {
-    expect run_command("", input: input) == CommandResult {
-      stdout: """
-        Optimal schedule
+  expect run(input) == success("""
+    Optimal schedule
 
-        day  shift        kind   score
-          1  leave
-          2  16:00-00:00  day        3
+    day  shift        kind   score
+      1  leave
+      2  16:00-00:00  day        3
 
-        score:           3
-        hours:           08:00
-        nights:          0
-        valid schedules: 2
-        largest table:   1 state (needs --memory 1K)
+    score:           3
+    hours:           08:00
+    nights:          0
+    valid schedules: 2
+    largest table:   1 state (needs --memory 1K)
 
-        """,
-    }
-  })
+    """)
 }
 
-test "a booking that runs into next month's leave is named" with scenarios {
+test "a booking that runs into next month's leave is named" {
   input = """
     days 2
     from 2
@@ -1127,29 +957,13 @@ test "a booking that runs into next month's leave is named" with scenarios {
     leave next
     """
 
-  with_tool(() => {
-    expect run_command("", input: input) == CommandResult {
-      exit_code: 1,
-      stdout: """
-        No valid schedule exists
-
-        The shift booked on day 2 breaks: leave
-
-        valid schedules: 0
-        largest table:   1 state (needs --memory 1K)
-
-        """,
-    }
-  })
+  expect run(input) == no_schedule("The shift booked on day 2 breaks: leave")
 }
 
-test "`next` beside a day is refused, and so is the day after the month's end" with scenarios {
-  with_tool(() => {
-    expect run_command("", input: "days 2\nleave {each("next 2", "2 next", "next next")}\n")
-      == refusal(
-        "line 2: expected one day of the month or two, as in `leave 8` or `leave 8 14`, or `leave next`"
-      )
-    expect run_command("", input: "days 2\nshift 2 22-6 night 5\nleave {each("3", "2 3")}\n")
-      == refusal("line 3: that day isn't in the month")
-  })
+test "`next` beside a day is refused, and so is the day after the month's end" {
+  expect run("days 2\nleave {each("next 2", "2 next", "next next")}\n") == refusal(
+    "line 2: expected one day of the month or two, as in `leave 8` or `leave 8 14`, or `leave next`"
+  )
+  expect run("days 2\nshift 2 22-6 night 5\nleave {each("3", "2 3")}\n")
+    == refusal("line 3: that day isn't in the month")
 }
