@@ -204,6 +204,102 @@ test "rest runs from the latest end of any past booking, and they all count towa
     """)
 }
 
+test "later bookings and leave keep their days when the rows begin at `from`" {
+  input = """
+    days 7
+    days-off 2
+    from 4
+    booked 1 6-14 day 1
+    booked 3 6-14 day 1
+    leave 5
+    booked 7 6-14 day -2 Lashing
+    shift 4 6-14 day 3
+    shift 6 6-14 day 9
+    """
+
+  expect run(input) == success("""
+    Optimal schedule
+
+    The shift booked on day 3 broke: days-off
+
+    day  shift        kind   score
+      4  off
+      5  leave
+      6  06:00-14:00  day        9
+      7  06:00-14:00  day       -2  Lashing
+
+    score:           9
+    hours:           32:00
+    nights:          0
+    booked days:     1 3 7
+    valid schedules: 3
+    largest table:   2 states (needs --memory 1K)
+
+    """)
+}
+
+test "a past booking is named for a run that began last month" {
+  input = """
+    days 4
+    nights-in-row 1
+    last-month 30
+    worked 30 22-6 night
+    from 2
+    booked 1 22-6 night 1
+    shift 2 22-6 night 9
+    shift 2 14-22 day 2
+    shift 4 22-6 night 4
+    leave next
+    shift 3 22-6 night 5
+    """
+
+  expect run(input) == success("""
+    Optimal schedule
+
+    The shift booked on day 1 broke: nights-in-row
+
+    day  shift        kind   score
+      2  14:00-22:00  day        2
+      3  22:00-06:00  night      5
+      4  off
+
+    score:           8
+    hours:           24:00
+    nights:          2
+    booked days:     1
+    valid schedules: 4
+    largest table:   1 state (needs --memory 1K)
+
+    """)
+}
+
+test "a booking that's still to come is named in place of an earlier one that's over" {
+  input = """
+    days 3
+    rest 11
+    from 3
+    booked 1 14-22:30 day 1
+    booked 2 9-23 day 1
+    booked 3 6-14 day 1
+    """
+
+  expect run(input) == no_schedule("The shift booked on day 3 breaks: rest")
+}
+
+test "a booking that's over isn't named if no schedule is shown" {
+  input = """
+    days 3
+    rest 11
+    hours 30 40
+    from 3
+    booked 1 14-22:30 day 1
+    booked 2 9-17 day 1
+    shift 3 6-14 day 1
+    """
+
+  expect run(input) == no_schedule()
+}
+
 test "past bookings are still judged by the month's nights" {
   input = """
     days 4
@@ -217,4 +313,17 @@ test "past bookings are still judged by the month's nights" {
     """
 
   expect run(input) == no_schedule("The shift booked on day 3 breaks: nights")
+}
+
+test "one minute too many in the past breaks the hours" {
+  input = """
+    days 3
+    hours 0 16
+    from 3
+    booked 1 6-14 day 1
+    booked 2 6-14:01 day 1
+    shift 3 6-14 day 1
+    """
+
+  expect run(input) == no_schedule("The shift booked on day 2 breaks: hours")
 }

@@ -255,9 +255,10 @@ test "bad leave is refused, and so is a repeated offer during it" {
 }
 
 test "`next` beside a day is refused, and so is the day after the month's end" {
-  expect run("days 2\nleave {each("next 2", "2 next", "next next")}\n") == refusal(
-    "line 2: expected one day of the month or two, as in `leave 8` or `leave 8 14`, or `leave next`"
-  )
+  hint = "expected one day of the month or two, as in `leave 8` or `leave 8 14`, or `leave next`"
+  beside = each("next 2", "2 next", "next next")
+  expect run("days 2\nleave {beside}\n") == refusal("line 2: {hint}")
+  expect run("days 2\nshift 2 22-6 night 5\nleave {beside}\n") == refusal("line 3: {hint}")
   expect run("days 2\nshift 2 22-6 night 5\nleave {each("3", "2 3")}\n")
     == refusal("line 3: that day isn't in the month")
 }

@@ -120,3 +120,8 @@ test "a bad memory limit is refused" {
     expect run_command("weekend --memory 191") == refusal("--memory has to be at least 192 bytes")
   })
 }
+
+test "a limit that's too small is refused even if a booking breaks a limit" {
+  expect run("days 1\nnights 0\nbooked 1 22-6 night 1\n", "--memory 191")
+    == refusal("--memory has to be at least 192 bytes")
+}

@@ -1,9 +1,41 @@
-// How the command reads times, labels and comments.
+// How the command reads files, times, labels and comments.
 import random
-import server/scenarios
-import ../main { refusal, run, success }
+import server/scenarios { run_command }
+import ../main { refusal, run, success, with_tool }
 
 with scenarios
+
+test "a file may have a byte-order mark and CR LF, and a tie goes to the earlier offer" {
+  april = """
+    days 3
+    hours 16 16
+    shift 1 6-14 day 480 Quay crane
+    shift 2 14-22 day 480 Lashing
+    shift 2 6-14 day 480 Berth #4
+    shift 3 14-22 day 480 Reefer yard
+    shift 3 6-14 day 480 Quay crane
+
+    """
+
+  with_tool(() => {
+    scenarios.write_file("april.txt", "\u{feff}" + april.replace("\n", "\r\n"))
+    expect run_command("april.txt") == success("""
+      Optimal schedule
+
+      day  shift        kind   score
+        1  off
+        2  14:00-22:00  day      480  Lashing
+        3  14:00-22:00  day      480  Reefer yard
+
+      score:           960
+      hours:           16:00
+      nights:          0
+      valid schedules: 8
+      largest table:   2 states (needs --memory 1K)
+
+      """)
+  })
+}
 
 test "a time without a colon isn't taken for a number of hours" {
   expect run("days 1\nshift 1 0000-0015 day 2\n")
