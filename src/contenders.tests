@@ -1,17 +1,13 @@
 import ./month { Month }
-import ./samples { long_month, plain_findings, small_month }
-import ./tally { Layout }
-
-const plenty = 1 << 30
+import ./samples { Prepared, long_month, plain_findings, plenty, small_month }
 
 // Returns the best schedule's choices, and the size of the tables that it says it needs.
 fn best_within(month: Month, max_capacity: Size, crowd: Size) -> (List<Int>?, Size) {
-  days = moves.of_month(month)
-  layout = Layout(month)
-  route = Route { month, days, layout, max_capacity, memory_limit: plenty }
-  ending = best<2>(route, Ceiling(month, days), plain_findings(month).largest_table, crowd)
-  choices = ending.last.map(kept => layout.fields.map(field => Int(kept.choice(field))))
-  (choices, ending.most_states)
+  prepared = Prepared(month)
+  ceiling = Ceiling(month, prepared.days)
+  all_states = plain_findings(month).largest_table
+  ending = best<2>(prepared.route(max_capacity), ceiling, all_states, crowd)
+  (ending.last.map(kept => prepared.choices_in(kept)), ending.most_states)
 }
 
 fn scored_by_minutes(take month: Month) -> Month {

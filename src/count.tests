@@ -1,7 +1,5 @@
 import ./month { Limits }
-import ./samples { even_month, long_month, plain_findings, small_month }
-
-const plenty = 1 << 30
+import ./samples { even_month, long_month, plain_findings, plenty, small_month }
 
 fn count_of(month: Month, memory_limit: Size) -> Count? {
   of_month(month, moves.of_month(month), memory_limit)

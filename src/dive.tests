@@ -1,15 +1,12 @@
 import ./month { Limits, Month, Offer }
-import ./samples { long_month, plain_findings, small_month }
-import ./tally { Layout }
+import ./samples { Prepared, long_month, plain_findings, small_month }
 
 // Returns the choices that a dive finds, if it's told that no schedule scores more than this.
 fn choices_at(month: Month, highest: Int) -> List<Int>? {
-  days = moves.of_month(month)
-  layout = Layout(month)
-  ceiling = Ceiling(month, days)
-  route = Route { month, days, layout, max_capacity: 0, memory_limit: 0 }
-  found = try best<2>(route, ceiling, highest * ceiling.parts_per_point())
-  layout.fields.map(field => Int(found.choice(field)))
+  prepared = Prepared(month)
+  ceiling = Ceiling(month, prepared.days)
+  route = prepared.route(max_capacity: 0, memory_limit: 0)  // A dive has no tables.
+  prepared.choices_in(try best<2>(route, ceiling, highest * ceiling.parts_per_point()))
 }
 
 test "given the best score, it finds the schedule that wins the tie, and otherwise no other" (

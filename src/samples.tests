@@ -4,8 +4,11 @@ import random
 import ./month { Days, Limits, Month, Offer, day_minutes }
 import ./moves { Moves }
 import ./schedule { Schedule }
-import ./tally { Layout }
+import ./tally { Layout, Tally }
 import ./walk { Route }
+
+// No test's month needs this many states, or bytes.
+pub const plenty = 1 << 30
 
 // A month that's short enough to try every schedule. Its times are multiples of four hours, give or
 // take a minute, so that limits are often met exactly or just missed.
@@ -142,16 +145,30 @@ pub fn schedule_of(month: Month, choices: [Int]) -> Schedule {
   }
 }
 
+// It owns what a Route borrows.
+pub data Prepared { month: Month, days: List<Moves>, layout: Layout }
+
+pub fn Prepared.new(month: Month) -> Prepared {
+  Prepared { month, days: moves.of_month(month), layout: Layout(month) }
+}
+
+pub fn Prepared.route(self, max_capacity: Size = plenty, memory_limit: Size = plenty) -> Route {
+  Route { month: @month, days: @days, layout: @layout, max_capacity, memory_limit }
+}
+
+pub fn Prepared.choices_in(self, kept: Tally<2>) -> List<Int> {
+  @layout.fields.map(field => Int(kept.choice(field)))
+}
+
 // What the plain search finds, by keeping every state in a slot of its own.
 pub data Findings { choices: List<Int>?, score: Int?, schedules: Nat, largest_table: Size }
 
 pub fn plain_findings(month: Month) -> Findings {
-  days = moves.of_month(month)
-  layout = Layout(month)
-  ending = walk.run<2>(Route { month, days, layout, max_capacity: 1 << 30, memory_limit: 1 << 40 })
+  prepared = Prepared(month)
+  ending = walk.run<2>(prepared.route())
   expect not ending.losses.has_dropped
   Findings {
-    choices: ending.last.map(kept => layout.fields.map(field => Int(kept.choice(field)))),
+    choices: ending.last.map(kept => prepared.choices_in(kept)),
     score: ending.last?.score,
     schedules: ending.last.map(kept => kept.history_count()) else Nat.zero(),
     largest_table: ending.most_states,

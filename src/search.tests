@@ -1,7 +1,7 @@
 import ./month { Days, Limits, Offer }
-import ./samples { all_choices, even_month, long_month, replanned_month, schedule_of, small_month }
-
-const plenty = 1 << 30
+import ./samples {
+  Prepared, all_choices, even_month, long_month, plenty, replanned_month, schedule_of, small_month,
+}
 
 fn exact_plan(month: Month) -> Plan {
   found = plan(month, plenty)
@@ -9,8 +9,13 @@ fn exact_plan(month: Month) -> Plan {
   found
 }
 
-// The plain version tries every schedule. They come in the order that breaks ties.
-fn plain_plan(month: Month) -> (Schedule?, Nat) {
+fn quick_plan(month: Month, memory_limit: Size) -> Plan? {
+  prepared = Prepared(month)
+  quick_search<2>(month, prepared.route(memory_limit: memory_limit), memory_limit)
+}
+
+// Returns the best schedule and the count. The schedules come in the order that breaks ties.
+fn try_every_schedule(month: Month) -> (Schedule?, Nat) {
   var best: Schedule? = none, count: u64 = 0
   for choices in all_choices(month.offers) {
     schedule = schedule_of(month, choices)
@@ -25,15 +30,13 @@ fn plain_plan(month: Month) -> (Schedule?, Nat) {
 test "it agrees with trying every schedule" (seed: u64) {
   month = if each(true, false) { small_month(seed) } else { replanned_month(seed) }
   found = exact_plan(month)
-  expect (found.best, found.schedule_count) == plain_plan(month)
+  expect (found.best, found.schedule_count) == try_every_schedule(month)
 }
 
 test "the quick search gives the plain one's plan, in no more memory" (seed: u64) {
   month = long_month(seed)
-  days = moves.of_month(month)
-  layout = Layout(month)
-  route = Route { month, days, layout, max_capacity: plenty, memory_limit: plenty }
-  plain = plain_search<2>(month, route)
+  prepared = Prepared(month)
+  plain = plain_search<2>(month, prepared.route())
   quick = quick_plan(month, plenty) else panic("these months are small")
   expect quick == Plan { ..plain, table_bytes: min(plain.table_bytes, quick.table_bytes) }
 }
@@ -65,16 +68,6 @@ test "that's also so where the quick search needs less than the plain one" {
   expect exact.table_bytes < bytes_for_two(exact.largest_table, 1)
   expect plan(month, exact.table_bytes) == exact
   expect not plan(month, exact.table_bytes - 1).is_complete
-}
-
-fn quick_plan(month: Month, memory_limit: Size) -> Plan? {
-  days = moves.of_month(month)
-  layout = Layout(month)
-  quick_search<2>(
-    month,
-    Route { month, days, layout, max_capacity: plenty, memory_limit },
-    memory_limit,
-  )
 }
 
 test "the quick search gives way if the contenders don't fit, though the count does" {
