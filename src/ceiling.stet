@@ -38,14 +38,18 @@ pub spec fn Ceiling.is_for(self, month: Month, days: [Moves]) -> Bool {
   @is_sound() and identical(@month, month) and identical(@days, days)
 }
 
-// The most memory that a month's gains take, which is a block for each time at which jobs start.
-pub fn bytes_for(month: Month, days: [Moves]) -> Int {
+// The most gains that a month needs, which is a block for each time at which jobs start.
+pub fn gain_count(month: Month, days: [Moves]) -> Int {
   claim result >= 0
 
   allowances = Allowances(month.limits, moves.first_state(month), days.size)
   starts = days.sum(day => Set.of(day.shifts.map(shift => shift.start)).size)
-  (starts + 1) * 8 * allowances.block_size()
+  (starts + 1) * allowances.block_size()
 }
+
+const gain_bytes = 8  // Each is an Int.
+
+pub fn bytes_for(gains: Int) -> Int { gains * gain_bytes }
 
 pub fn Ceiling.new(month: Month, days: [Moves]) -> Ceiling {
   proved require moves.are_of(month, days)
@@ -64,7 +68,7 @@ pub fn Ceiling.new(month: Month, days: [Moves]) -> Ceiling {
     opening: Opening(first, allowances.cost, jobs, limits.days_off),
     blocks: List.filled(jobs.size + 1, 0),
     regrets: List.filled(jobs.size, 0),
-    gains: List.filled(bytes_for(month, days) / 8, 0),
+    gains: List.filled(gain_count(month, days), 0),
     jobs,
     places,
     month: proof_only(month),
@@ -75,7 +79,7 @@ pub fn Ceiling.new(month: Month, days: [Moves]) -> Ceiling {
   ceiling
 }
 
-pub fn Ceiling.bytes(self) -> Size { 8 * @gains.size }
+pub fn Ceiling.bytes(self) -> Size { bytes_for(@gains.size) }
 
 // Ceilings are counted in parts of a point, which saves a division for each move.
 pub fn Ceiling.parts_per_point(self) -> Int {

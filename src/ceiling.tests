@@ -62,7 +62,7 @@ test "its price makes up for the target hours, from above and from below" {
 test "offers that start together take no more memory than one of them, and the best is found" {
   limits = Limits { days_in_row: 6 }
   (one, many) = (even_month(limits, 1), even_month(limits, 100))
-  expect bytes_for(many, moves.of_month(many)) == bytes_for(one, moves.of_month(one))
+  expect gain_count(many, moves.of_month(many)) == gain_count(one, moves.of_month(one))
 
   // Each day's scores fall, so that none of its jobs can be passed over for a later one.
   falling = Month { ..many, offers: many.offers.map(offers => offers.reversed()) }

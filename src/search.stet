@@ -9,7 +9,7 @@ import ./moves
 import ./past
 import ./rules { Pattern }
 import ./schedule { Schedule }
-import ./state_table { StateTable, min_capacity }
+import ./state_table { StateTable, TallyWords, min_capacity }
 import ./tally { Layout, Tally }
 import ./walk { Ending, Route }
 
@@ -111,14 +111,11 @@ fn search<words>(month: Month, memory_limit: Size) -> Plan {
   }
 
   // The plain search, which may drop states, never runs unless the quick one gave way.
-  claim before plain_search<words>(_, _) {
-    last quick_search<words>(memory_limit: memory_limit) returned none
-  }
+  claim before quick_search<words>(route) { route.memory_limit == memory_limit }
+  claim before plain_search<words>(_) { last quick_search<words> returned none }
 
-  max_capacity = state_table.capacity_within(memory_limit / 2, words)
-  if max_capacity < min_capacity {
-    fail TooLittleMemory { least_bytes: bytes_for_two(0, words) }
-  }
+  max_capacity = capacity_of_two(memory_limit, words)
+    else fail TooLittleMemory { least_bytes: bytes_for_two(0, words) }
 
   if breach.first(month) is some(found) {
     proof rules.counts_nothing(month, [])
@@ -142,7 +139,7 @@ fn search<words>(month: Month, memory_limit: Size) -> Plan {
   days = moves.of_month(rest)
   layout = Layout(rest)
   route = Route { month: rest, days, layout, max_capacity, memory_limit }
-  found = quick_search<words>(rest, route, memory_limit) else plain_search<words>(rest, route)
+  found = quick_search<words>(route) else plain_search<words>(route)
   whole = Plan { ..found, best: found.best.map(best => past.put_back(month, first_day, best)) }
   proof past.keeps_the_count(month, first_day, rest)
   prove every other: Schedule {
@@ -158,19 +155,14 @@ fn search<words>(month: Month, memory_limit: Size) -> Plan {
   whole
 }
 
-// Up to this many bytes, it doesn't matter if the plain search would need fewer.
-const small_bytes = 4 << 20
-
 // Counts the schedules, and then looks for the best among the contenders. It never drops a state.
-// Returns none if it doesn't fit in the memory limit, or if the whole plain search would need less
-// memory and work than the ceiling. That can't be judged sooner, since sheets that begin nearly
-// empty may fill up.
-fn quick_search<words>(month: Month, route: Route, memory_limit: Size) -> Plan? {
-  proved require route.is_sound(), identical(route.month, month)
+// Returns none if it doesn't fit in the memory limit, or if the plain search is cheaper.
+fn quick_search<words>(route: Route) -> Plan? {
+  proved require route.is_sound()
   claim if result is some(found) {
     found.is_complete
-      and found.is_best_of(month)
-      and found.is_count_of(month)
+      and found.is_best_of(route.month)
+      and found.is_count_of(route.month)
       and found.breach is none
   }
 
@@ -178,39 +170,37 @@ fn quick_search<words>(month: Month, route: Route, memory_limit: Size) -> Plan? 
 
   // The ceiling and the contenders' two tables fit in the limit together.
   claim before StateTable<words>.reset(_, capacity) {
-    last ceiling.bytes_for returned ceiling_bytes
-      and ceiling_bytes + 2 * state_table.bytes_for(capacity, words) <= memory_limit
+    last ceiling.gain_count returned gains
+      and ceiling.bytes_for(gains) + 2 * state_table.bytes_for(capacity, words)
+        <= route.memory_limit
   }
 
   // It only gives way if one of its parts doesn't fit, or if the plain search is known to need
   // less memory than the ceiling, and to try fewer moves than the ceiling has gains.
   claim if result is none {
-    last count.of_month(memory_limit: memory_limit) returned none
+    last count.of_month(memory_limit: route.memory_limit) returned none
       or contenders.best<words> failed
       or (last count.of_month returned some(counted)
-        and last ceiling.bytes_for returned ceiling_bytes
-        and (ceiling_bytes + bytes_for_two(0, words) > memory_limit
-          or (ceiling_bytes > bytes_for_two(counted.largest_table, words)
-            and ceiling_bytes / 8 > counted.largest_table * month.offers.sum(day => day.size))))
+        and last ceiling.gain_count returned gains
+        and (ceiling.bytes_for(gains) + bytes_for_two(0, words) > route.memory_limit
+          or (ceiling.bytes_for(gains) > bytes_for_two(counted.largest_table, words)
+            and gains > counted.largest_table * route.month.offers.sum(day => day.size))))
   }
 
   // The contenders are given all that the ceiling leaves.
   claim before contenders.best<words>(given, _, _, _) {
-    last ceiling.bytes_for returned ceiling_bytes
-      and ceiling_bytes + 2 * state_table.bytes_for(given.max_capacity + 1, words) > memory_limit
+    last ceiling.gain_count returned gains
+      and ceiling.bytes_for(gains) + 2 * state_table.bytes_for(given.max_capacity + 1, words)
+        > route.memory_limit
   }
 
-  counted = try count.of_month(month, route.days, memory_limit)
-  plain_bytes = bytes_for_two(counted.largest_table, words)
-  ceiling_bytes = ceiling.bytes_for(month, route.days)
-  plain_moves = counted.largest_table * month.offers.sum(day => day.size)
-  if ceiling_bytes > max(small_bytes, plain_bytes) and ceiling_bytes / 8 > plain_moves {
-    return none
-  }
+  month = route.month
+  counted = try count.of_month(month, route.days, route.memory_limit)
+  gains = ceiling.gain_count(month, route.days)
+  if is_plain_cheaper(month, counted.largest_table, gains, words) { return none }
 
-  max_capacity = state_table.capacity_within((try Size.of(memory_limit - ceiling_bytes)) / 2, words)
-  if max_capacity < min_capacity { return none }
-
+  ceiling_bytes = ceiling.bytes_for(gains)
+  max_capacity = try capacity_of_two(try Size.of(route.memory_limit - ceiling_bytes), words)
   ending = if counted.schedules.is_zero() {
     prove every pattern: Pattern { not pattern.is_valid(month) } by {
       rules.is_counted(month, pattern)
@@ -236,19 +226,31 @@ fn quick_search<words>(month: Month, route: Route, memory_limit: Size) -> Plan? 
     schedule_count: counted.schedules,
     is_complete: true,
     largest_table: counted.largest_table,
-    table_bytes: min(quick_bytes, plain_bytes),
+    table_bytes: min(quick_bytes, bytes_for_two(counted.largest_table, words)),
   }
 
   proof best_ending_is_best(month, ending, found)
   found
 }
 
+// Up to this many bytes, it doesn't matter if the plain search would need fewer.
+const small_bytes = 4 << 20
+
+// Says whether the whole plain search would need less memory and less work than a ceiling with this
+// many gains. That can't be judged before the count has found the largest table, since sheets that
+// begin nearly empty may fill up.
+fn is_plain_cheaper(month: Month, largest_table: Size, gains: Int, words: TallyWords) -> Bool {
+  plain_bytes = bytes_for_two(largest_table, words)
+  plain_moves = largest_table * month.offers.sum(day => day.size)
+  ceiling.bytes_for(gains) > max(small_bytes, plain_bytes) and gains > plain_moves
+}
+
 // Keeps every state in a slot of its own, and drops the less promising ones if they don't fit.
-fn plain_search<words>(month: Month, route: Route) -> Plan {
-  proved require route.is_sound(), identical(route.month, month), route.goal is none
+fn plain_search<words>(route: Route) -> Plan {
+  proved require route.is_sound(), route.goal is none
   claim if result.is_complete { StateTable.drop_worse_half never called }
-  claim if result.is_complete { result.is_best_of(month) }
-  claim result.is_count_of(month), result.breach is none
+  claim if result.is_complete { result.is_best_of(route.month) }
+  claim result.is_count_of(route.month), result.breach is none
   claim if not result.is_complete { StateTable.drop_worse_half.calls.size > 0 }
   claim Log.line.calls.size == Int(not result.is_complete)
 
@@ -256,18 +258,25 @@ fn plain_search<words>(month: Month, route: Route) -> Plan {
 
   largest_table = if ending.losses.has_dropped { route.max_capacity } else { ending.most_states }
   found = Plan {
-    best: ending.last.map(kept => unpack_schedule(month, route.layout, kept)),
+    best: ending.last.map(kept => unpack_schedule(route.month, route.layout, kept)),
     schedule_count: ending.last.map(kept => kept.history_count()) else Nat.zero(),
     is_complete: not ending.losses.has_dropped,
     largest_table,
     table_bytes: bytes_for_two(largest_table, words),
   }
 
-  proof if found.is_complete { best_ending_is_best(month, ending, found) }
+  proof if found.is_complete { best_ending_is_best(route.month, ending, found) }
   found
 }
 
-fn bytes_for_two(states: Size, words: state_table.TallyWords) -> Int {
+// The most states that each of two tables can hold in this many bytes. Returns none if that's too
+// few for a table.
+fn capacity_of_two(bytes: Size, words: TallyWords) -> Size? {
+  capacity = state_table.capacity_within(bytes / 2, words)
+  if capacity < min_capacity { none } else { some(capacity) }
+}
+
+fn bytes_for_two(states: Size, words: TallyWords) -> Int {
   2 * state_table.bytes_for(max(states, min_capacity), words)
 }
 

@@ -11,7 +11,7 @@ fn exact_plan(month: Month) -> Plan {
 
 fn quick_plan(month: Month, memory_limit: Size) -> Plan? {
   prepared = Prepared(month)
-  quick_search<2>(month, prepared.route(memory_limit: memory_limit), memory_limit)
+  quick_search<2>(prepared.route(memory_limit: memory_limit))
 }
 
 // Returns the best schedule and the count. The schedules come in the order that breaks ties.
@@ -36,7 +36,7 @@ test "it agrees with trying every schedule" (seed: u64) {
 test "the quick search gives the plain one's plan, in no more memory" (seed: u64) {
   month = long_month(seed)
   prepared = Prepared(month)
-  plain = plain_search<2>(month, prepared.route())
+  plain = plain_search<2>(prepared.route())
   quick = quick_plan(month, plenty) else panic("these months are small")
   expect quick == Plan { ..plain, table_bytes: min(plain.table_bytes, quick.table_bytes) }
 }

@@ -18,8 +18,8 @@ pub data Route {
   month: read Month,
   days: [Moves],
   layout: read Layout,
-  max_capacity: Size,
-  memory_limit: Size,  // the user's, for the warning
+  max_capacity: Size,  // of each table, in states
+  memory_limit: Size,  // the user's, in bytes, for the whole search
   goal: Goal? = none,
 }
 
