@@ -6,11 +6,11 @@ import ./month { Days, Limits, Month, Offer }
 import ./rules
 import ./schedule { Schedule }
 
-// Returns what's left of the month without its first days. Their bookings have to be within its
+// Returns the remainder of the month, without its first days. Their bookings have to be within its
 // nights and hours.
 pub fn cut_off(month: Month, days: Days) -> Month {
   require days <= month.days_over
-  claim is_rest(result, month, days)
+  claim is_remainder(result, month, days)
 
   past = Schedule { shifts: month.bookings()[..days] }
   limits = month.limits
@@ -32,11 +32,11 @@ fn count_from(first: Days, days: [Days]) -> List<Days> {
   days.filter_map(day => Days.of(day - first))
 }
 
-// Returns the whole month's schedule, given the one for what was left.
-pub fn put_back(month: Month, days: Days, rest: Schedule) -> Schedule {
+// Returns the whole month's schedule, given the remainder's.
+pub fn put_back(month: Month, days: Days, later: Schedule) -> Schedule {
   require days <= month.days_over
-  claim result.exact_score() == score_before(month, days) + rest.exact_score()
+  claim result.exact_score() == score_before(month, days) + later.exact_score()
 
-  proof totals_add_up(rules.bookings(month)[..days], rest.shifts, days + rest.shifts.size)
-  Schedule { shifts: month.bookings()[..days] + rest.shifts }
+  proof totals_add_up(rules.bookings(month)[..days], later.shifts, days + later.shifts.size)
+  Schedule { shifts: month.bookings()[..days] + later.shifts }
 }

@@ -135,21 +135,21 @@ fn search<words>(month: Month, memory_limit: Size) -> Plan {
 
   // The search holds every shift to every limit, so it's only given the days that will be shown.
   first_day = breach.first_day_shown(month)
-  rest = past.cut_off(month, first_day)
-  days = moves.of_month(rest)
-  layout = Layout(rest)
-  route = Route { month: rest, days, layout, max_capacity, memory_limit }
+  remainder = past.cut_off(month, first_day)
+  days = moves.of_month(remainder)
+  layout = Layout(remainder)
+  route = Route { month: remainder, days, layout, max_capacity, memory_limit }
   found = quick_search<words>(route) else plain_search<words>(route)
   whole = Plan { ..found, best: found.best.map(best => past.put_back(month, first_day, best)) }
-  proof past.keeps_the_count(month, first_day, rest)
+  proof past.keeps_the_count(month, first_day, remainder)
   prove every other: Schedule {
     if whole.is_complete and rules.obeys(month, other.shifts) {
       whole.best is some(best) and best.exact_score() >= other.exact_score()
     }
   } by {
-    past.loses_no_schedule(month, first_day, rest, other.shifts)
+    past.loses_no_schedule(month, first_day, remainder, other.shifts)
     left = Schedule { shifts: other.shifts[first_day..] }
-    prove rules.obeys(rest, left.shifts)
+    prove rules.obeys(remainder, left.shifts)
   }
 
   whole

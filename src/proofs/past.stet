@@ -1,24 +1,24 @@
-// Why what's left of a month has the same schedules as the whole.
+// Why the remainder of a month has the same schedules as the whole.
 part of past
 
-pub spec fn is_rest(rest: Month, month: Month, days: Int) -> Bool {
+pub spec fn is_remainder(remainder: Month, month: Month, days: Int) -> Bool {
   past = rules.bookings(month)[..days.clamp(0, month.offers.size)]
   limits = month.limits
   0 <= days <= month.days_over
-    and rest.days_over == 0
-    and rest.limits == Limits {
+    and remainder.days_over == 0
+    and remainder.limits == Limits {
       ..limits,
-      nights: rest.limits.nights,
-      min_worked: rest.limits.min_worked,
-      max_worked: rest.limits.max_worked,
+      nights: remainder.limits.nights,
+      min_worked: remainder.limits.min_worked,
+      max_worked: remainder.limits.max_worked,
     }
-    and rest.limits.nights == limits.nights - rules.nights(past, days)
-    and rest.limits.min_worked == max(limits.min_worked - rules.worked(past, days), 0)
-    and rest.limits.max_worked == limits.max_worked - rules.worked(past, days)
-    and rest.offers == month.offers[days..]
-    and rest.last_month == month.last_month + past
-    and are_counted_from(days, month.booked_days, rest.booked_days)
-    and are_counted_from(days, month.leave_days, rest.leave_days)
+    and remainder.limits.nights == limits.nights - rules.nights(past, days)
+    and remainder.limits.min_worked == max(limits.min_worked - rules.worked(past, days), 0)
+    and remainder.limits.max_worked == limits.max_worked - rules.worked(past, days)
+    and remainder.offers == month.offers[days..]
+    and remainder.last_month == month.last_month + past
+    and are_counted_from(days, month.booked_days, remainder.booked_days)
+    and are_counted_from(days, month.leave_days, remainder.leave_days)
 }
 
 spec fn are_counted_from(first: Int, days: [Days], counted: [Days]) -> Bool {
@@ -30,9 +30,9 @@ spec fn are_counted_from(first: Int, days: [Days], counted: [Days]) -> Bool {
     }
 }
 
-// The schedule begins with the bookings of these first days, and goes on as the rest's does.
-spec fn is_joined(month: Month, days: Int, whole: [Offer?], rest: [Offer?]) -> Bool {
-  0 <= days <= month.offers.size and whole == rules.bookings(month)[..days] + rest
+// The schedule begins with the bookings of these first days, and goes on with the later shifts.
+spec fn is_joined(month: Month, days: Int, whole: [Offer?], later: [Offer?]) -> Bool {
+  0 <= days <= month.offers.size and whole == rules.bookings(month)[..days] + later
 }
 
 // What the rules work out from the days before this one doesn't depend on the later ones.
@@ -49,16 +49,16 @@ proof fn later_days_change_nothing(one: [Offer?], other: [Offer?], day: Int) {
   if day > 0 { later_days_change_nothing(one, other, day - 1) }
 }
 
-proof fn totals_add_up(past: [Offer?], rest: [Offer?], day: Int) {
+proof fn totals_add_up(past: [Offer?], later: [Offer?], day: Int) {
   require 0 <= day
 
-  spec whole = past + rest
+  spec whole = past + later
   spec (first, second) = (min(day, past.size), day - past.size)
-  claim rules.nights(whole, day) == rules.nights(past, first) + rules.nights(rest, second)
-  claim rules.worked(whole, day) == rules.worked(past, first) + rules.worked(rest, second)
-  claim rules.score(whole, day) == rules.score(past, first) + rules.score(rest, second)
+  claim rules.nights(whole, day) == rules.nights(past, first) + rules.nights(later, second)
+  claim rules.worked(whole, day) == rules.worked(past, first) + rules.worked(later, second)
+  claim rules.score(whole, day) == rules.score(past, first) + rules.score(later, second)
 
-  if day > 0 { totals_add_up(past, rest, day - 1) }
+  if day > 0 { totals_add_up(past, later, day - 1) }
 }
 
 // A valid schedule has nothing but the bookings on the days that are over.
@@ -82,39 +82,41 @@ pub proof fn no_row_breaks_anything(month: Month, first_day: Days, shifts: [Offe
 proof fn are_valid_together(
   month: Month,
   days: Days,
-  rest: Month,
+  remainder: Month,
   whole: [Offer?],
   shifts: [Offer?],
 ) {
-  require is_rest(rest, month, days), rules.has_clean_past(month, days)
+  require is_remainder(remainder, month, days), rules.has_clean_past(month, days)
   require is_joined(month, days, whole, shifts)
-  claim rules.obeys(month, whole) == rules.obeys(rest, shifts)
+  claim rules.obeys(month, whole) == rules.obeys(remainder, shifts)
 
   totals_add_up(rules.bookings(month)[..days], shifts, whole.size)
-  prove month.last_month + whole == rest.last_month + shifts
+  prove month.last_month + whole == remainder.last_month + shifts
   prove every day in 0..shifts.size {
-    rules.is_allowed(rest, shifts, day) == rules.is_allowed(month, whole, days + day)
+    rules.is_allowed(remainder, shifts, day) == rules.is_allowed(month, whole, days + day)
   }
 
-  if not rules.is_offered(rest, shifts) { return }
+  if not rules.is_offered(remainder, shifts) { return }
   prove rules.keeps_bookings(month, whole, whole.size)
-    == rules.keeps_bookings(rest, shifts, shifts.size)
+    == rules.keeps_bookings(remainder, shifts, shifts.size)
   if not rules.obeys(month, whole) { return }
   prove every day in days..whole.size { rules.breaks_nothing(month, whole, day) } by {
     no_row_breaks_anything(month, days, whole, day)
   }
 }
 
-// Each valid schedule is one of the rest's, and scores that and the same bookings.
-pub proof fn loses_no_schedule(month: Month, days: Days, rest: Month, whole: [Offer?]) {
-  require is_rest(rest, month, days), rules.has_clean_past(month, days), rules.obeys(month, whole)
-  claim rules.obeys(rest, whole[days..])
+// Each valid schedule is one of the remainder's, and scores that and the same bookings.
+pub proof fn loses_no_schedule(month: Month, days: Days, remainder: Month, whole: [Offer?]) {
+  require is_remainder(remainder, month, days),
+    rules.has_clean_past(month, days),
+    rules.obeys(month, whole)
+  claim rules.obeys(remainder, whole[days..])
   claim rules.score(whole, whole.size)
     == score_before(month, days) + rules.score(whole[days..], whole.size - days)
 
   // It begins with the bookings, so it's those joined to its own later days.
   past_is_fixed(month, whole)
-  are_valid_together(month, days, rest, whole, whole[days..])
+  are_valid_together(month, days, remainder, whole, whole[days..])
 }
 
 pub spec fn score_before(month: Month, days: Days) -> Int {
@@ -126,12 +128,12 @@ spec fn past_choices(month: Month, days: Int) -> [Int] {
   range_list(0, days).map(day => Int(month.is_booked(day)))
 }
 
-pub proof fn keeps_the_count(month: Month, days: Days, rest: Month) {
-  require is_rest(rest, month, days), rules.has_clean_past(month, days)
-  claim rules.schedule_count(month) == rules.schedule_count(rest)
+pub proof fn keeps_the_count(month: Month, days: Days, remainder: Month) {
+  require is_remainder(remainder, month, days), rules.has_clean_past(month, days)
+  claim rules.schedule_count(month) == rules.schedule_count(remainder)
 
   past_has_one_way(month, days)
-  endings_agree(month, days, rest, [])
+  endings_agree(month, days, remainder, [])
 }
 
 proof fn past_has_one_way(month: Month, days: Int) {
@@ -168,32 +170,38 @@ proof fn skips_no_booking_below(month: Month, begun: [Int], day: Int, choice: In
   skips_no_booking(month, begun + [choice - 1], day)
 }
 
-proof fn endings_agree(month: Month, days: Days, rest: Month, begun: [Int]) {
-  require is_rest(rest, month, days), rules.has_clean_past(month, days)
-  require begun.size <= rest.offers.size
-  decreases (rest.offers.size - begun.size, 1, 0)
+proof fn endings_agree(month: Month, days: Days, remainder: Month, begun: [Int]) {
+  require is_remainder(remainder, month, days), rules.has_clean_past(month, days)
+  require begun.size <= remainder.offers.size
+  decreases (remainder.offers.size - begun.size, 1, 0)
 
   spec choices = past_choices(month, days) + begun
-  claim rules.valid_endings(month, choices) == rules.valid_endings(rest, begun)
+  claim rules.valid_endings(month, choices) == rules.valid_endings(remainder, begun)
 
-  if begun.size < rest.offers.size {
-    endings_agree_below(month, days, rest, begun, rest.offers[begun.size].size + 1)
+  if begun.size < remainder.offers.size {
+    endings_agree_below(month, days, remainder, begun, remainder.offers[begun.size].size + 1)
   } else {
-    (whole, own) = (rules.pattern_of(month, choices), rules.pattern_of(rest, begun))
-    are_valid_together(month, days, rest, whole.shifts, own.shifts)
+    (whole, own) = (rules.pattern_of(month, choices), rules.pattern_of(remainder, begun))
+    are_valid_together(month, days, remainder, whole.shifts, own.shifts)
   }
 }
 
-proof fn endings_agree_below(month: Month, days: Days, rest: Month, begun: [Int], choice: Int) {
-  require is_rest(rest, month, days), rules.has_clean_past(month, days)
-  require begun.size < rest.offers.size
-  decreases (rest.offers.size - begun.size, 0, choice)
+proof fn endings_agree_below(
+  month: Month,
+  days: Days,
+  remainder: Month,
+  begun: [Int],
+  choice: Int,
+) {
+  require is_remainder(remainder, month, days), rules.has_clean_past(month, days)
+  require begun.size < remainder.offers.size
+  decreases (remainder.offers.size - begun.size, 0, choice)
 
   spec choices = past_choices(month, days) + begun
   claim rules.valid_endings_below(month, choices, choice)
-    == rules.valid_endings_below(rest, begun, choice)
+    == rules.valid_endings_below(remainder, begun, choice)
 
   if choice <= 0 { return }
-  endings_agree_below(month, days, rest, begun, choice - 1)
-  endings_agree(month, days, rest, begun + [choice - 1])
+  endings_agree_below(month, days, remainder, begun, choice - 1)
+  endings_agree(month, days, remainder, begun + [choice - 1])
 }
