@@ -18,11 +18,16 @@ pub table Limit | word: Str       | is_on_total: Bool {
   leave         | "leave"         | false
 }
 
-pub data Breach { day: Days, limit: Limit }
+// One that's excused isn't held against any schedule.
+pub data Breach { day: Days, limit: Limit, is_excused: Bool }
+
+fn Breach.new(month: Month, day: Days, limit: Limit) -> Breach {
+  Breach { day, limit, is_excused: day < month.days_over and not limit.is_on_total }
+}
 
 // Returns the first that leaves no valid schedule.
 pub fn first(month: Month) -> Breach? {
-  claim if result is some(found) { month.is_booked(found.day) }
+  claim if result is some(found) { month.is_booked(found.day) and not found.is_excused }
   claim if result is not none {
     every pattern: Pattern { not rules.obeys(month, pattern.shifts) }
   }
@@ -30,7 +35,7 @@ pub fn first(month: Month) -> Breach? {
   // It misses no booking that's still to come and takes any of the leave.
   claim if result is none { rules.offers_are_clear(month) }
 
-  found = try all(month).first_where(each => each.is_judged(month))
+  found = try all(month).first_where(each => not each.is_excused)
   prove every pattern: Pattern { not rules.obeys(month, pattern.shifts) } by {
     no_schedule_mends(month, found, pattern.shifts)
   }
@@ -38,39 +43,30 @@ pub fn first(month: Month) -> Breach? {
   found
 }
 
-// Returns the first that's over, and so isn't held against any schedule.
 pub fn first_excused(month: Month) -> Breach? {
-  claim if result is some(found) { found.day < month.days_over and found.is_real(month) }
+  claim if result is some(found) {
+    found.is_excused and found.day < month.days_over and found.is_real(month)
+  }
 
-  all(month).first_where(each => not each.is_judged(month))
-}
-
-// A schedule is shown from this day on, so that no row breaks a limit.
-pub fn first_day_shown(month: Month) -> Days {
-  claim result == 0 or result == month.days_over, rules.has_clean_past(month, result)
-
-  // No row is left out without a reason.
-  claim result == 0 or not rules.has_clean_past(month, 0)
+  claim (result is none) == rules.has_clean_past(month, 0)
 
   proof is_clean_unless_excused(month)
-  if first_excused(month) is none { 0 } else { month.days_over }
+  all(month).first_where(each => each.is_excused)
 }
-
-fn Breach.is_judged(self, month: Month) -> Bool { @day >= month.days_over or @limit.is_on_total }
 
 // Goes through the bookings by day, with only last month's shifts and the earlier bookings.
 fn all(month: Month) -> List<Breach> {
   claim every each in result { each.is_real(month) }
   claim every day in month.booked_days {
     every limit: Limit {
-      if breaks(month, rules.bookings(month), day, limit) { result.has(Breach { day, limit }) }
+      if breaks(month, rules.bookings(month), day, limit) { result.has(Breach(month, day, limit)) }
     }
   }
 
   bookings = month.bookings()
   var found = List<Breach>()
   for day in month.booked_days {
-    for limit in broken_limits(month, bookings, day) { found.push(Breach { day, limit }) }
+    for limit in broken_limits(month, bookings, day) { found.push(Breach(month, day, limit)) }
   }
 
   found

@@ -64,7 +64,8 @@ test "a booking that's over is excused the first limit that it broke, but not th
   order: List<Limit> = [:rest, :days_in_row, :nights_in_row, :leave]
   at = each(0..4)
   lines = "{limits[at..].join("\n")}\n{shifts}"
-  expect first_excused(month_file.parse("days 5\n{lines}")) == Breach { day: 0, limit: order[at] }
+  expect first_excused(month_file.parse("days 5\n{lines}"))
+    == Breach { day: 0, limit: order[at], is_excused: true }
   expect breach_in(lines) is none
   expect breach_in("nights 0\n{lines}") == (1, :nights)
   expect breach_in("hours 0 7:59\n{lines}") == (1, :hours)

@@ -2,13 +2,37 @@
 // last month's, which aren't judged either, and their nights and hours come off the limits.
 part proofs/past
 
+import ./breach { Breach }
 import ./month { Days, Limits, Month, Offer }
 import ./rules
 import ./schedule { Schedule }
 
-// Returns the remainder of the month, without its first days. Their bookings have to be within its
-// nights and hours.
-pub fn cut_off(month: Month, days: Days) -> Month {
+// If a booking that's over broke a limit, all the days that are over are cut off, so that no row
+// breaks one. Otherwise none are.
+pub data Cut { excused: Breach?, days: Days, remainder: Month }
+
+pub spec fn Cut.is_of(self, month: Month) -> Bool {
+  is_remainder(@remainder, month, @days)
+    and is_first_day_shown(month, @days)
+    and (@excused is not some(found) or found.is_excused)
+}
+
+// No booking from this day on broke anything, and no row is left out without a reason.
+pub spec fn is_first_day_shown(month: Month, day: Days) -> Bool {
+  rules.has_clean_past(month, day)
+    and (day == 0 or (day == month.days_over and not rules.has_clean_past(month, 0)))
+}
+
+// The bookings that are over have to be within the month's nights and hours.
+pub fn cut_off(month: Month) -> Cut {
+  claim result.is_of(month)
+
+  excused = breach.first_excused(month)
+  days = if excused is none { 0 } else { month.days_over }
+  Cut { excused, days, remainder: remainder_after(month, days) }
+}
+
+fn remainder_after(month: Month, days: Days) -> Month {
   require days <= month.days_over
   claim is_remainder(result, month, days)
 

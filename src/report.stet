@@ -1,6 +1,5 @@
 // Writes a plan for a person to read.
 import big { Nat }
-import ./breach
 import ./month { Days, Month, Offer, day_minutes }
 import ./rules
 import ./schedule { Schedule }
@@ -49,7 +48,7 @@ pub spec fn is_true(out: [u8], plan: Plan, month: Month) -> Bool {
   (plan.best is not some(best) or rules.obeys(month, best.shifts))
     and (not says_optimal(out) or (plan.best is not none and plan.is_best_of(month)))
     and (not says_impossible(out) or (plan.best is none and plan.is_best_of(month)))
-    and (plan.breach is none or says_impossible(out))
+    and (not plan.is_ruled_out() or says_impossible(out))
     and ((says_exact_count(out, plan) and count == all)
       or (says_incomplete_count(out, plan) and count <= all))
 }
@@ -68,10 +67,12 @@ pub fn text(plan: Plan, month: Month) -> Text {
   }
 
   var out = "{verdict(plan).heading}\n\n"
-  if plan.best is some(best) { add_schedule(edit out, best, month) }
   if plan.breach is some(found) {
-    out.add("The shift booked on day {found.day + 1} breaks: {found.limit.word}\n\n")
+    verb = if found.is_excused { "broke" } else { "breaks" }
+    out.add("The shift booked on day {found.day + 1} {verb}: {found.limit.word}\n\n")
   }
+
+  if plan.best is some(best) { add_schedule(edit out, best, plan.first_day_shown, month) }
 
   count = "{plan.schedule_count}".with_commas()
   if plan.is_complete {
@@ -92,15 +93,11 @@ fn table_line(plan: Plan) -> Text {
   }
 }
 
-fn add_schedule(edit out: Text, schedule: Schedule, month: Month) {
+fn add_schedule(edit out: Text, schedule: Schedule, first_day: Days, month: Month) {
   claim (old out).bytes.is_prefix_of(out), ends_with(out, "\n")
 
-  if breach.first_excused(month) is some(found) {
-    out.add("The shift booked on day {found.day + 1} broke: {found.limit.word}\n\n")
-  }
-
   out.add("day  shift        kind   score\n")
-  for day in breach.first_day_shown(month)..schedule.shifts.size {
+  for day in first_day..schedule.shifts.size {
     shift = schedule.shifts[day]
     day_off = if month.leave_days.has(Days(day)) { "leave" } else { "off" }
     out.add(

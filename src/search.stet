@@ -4,9 +4,9 @@ import ./breach { Breach }
 import ./ceiling { Ceiling }
 import ./contenders
 import ./count
-import ./month { Month }
+import ./month { Days, Month }
 import ./moves
-import ./past
+import ./past { Cut }
 import ./rules { Pattern }
 import ./schedule { Schedule }
 import ./state_table { StateTable, TallyWords, min_capacity }
@@ -21,8 +21,12 @@ pub data Plan {
   is_complete: Bool,
   largest_table: Size,     // in states
   table_bytes: Int,        // the least memory limit that drops no state, or else what was used
-  breach: Breach? = none,  // a booking that leaves no valid schedule
+  breach: Breach? = none,  // why there's no schedule, or if it's excused, why rows are left out
+  first_day_shown: Days = 0,
 }
+
+// It names a booking that leaves no valid schedule.
+pub spec fn Plan.is_ruled_out(self) -> Bool { @breach is some(found) and not found.is_excused }
 
 // No valid schedule scores more than the plan's. If it has none, there's none.
 pub spec fn Plan.is_best_of(self, month: Month) -> Bool {
@@ -67,7 +71,10 @@ pub fn plan(month: Month, memory_limit: Size) -> Plan {
   claim if succeeds and result.is_complete { StateTable.drop_worse_half never called }
   claim if succeeds and result.is_complete { result.is_best_of(month) }
   claim if succeeds { result.is_count_of(month) }
-  claim if succeeds and result.breach is not none { result.is_complete and result.best is none }
+  claim if succeeds and result.is_ruled_out() { result.is_complete and result.best is none }
+  claim if succeeds and result.best is not none {
+    past.is_first_day_shown(month, result.first_day_shown)
+  }
 
   // It doesn't get out of those by refusing, or by calling a plan incomplete for no reason.
   claim if memory_limit >= 3 * 1024 { succeeds }
@@ -94,7 +101,10 @@ fn search<words>(month: Month, memory_limit: Size) -> Plan {
   claim if succeeds and result.is_complete { StateTable.drop_worse_half never called }
   claim if succeeds and result.is_complete { result.is_best_of(month) }
   claim if succeeds { result.is_count_of(month) }
-  claim if succeeds and result.breach is not none { result.is_complete and result.best is none }
+  claim if succeeds and result.is_ruled_out() { result.is_complete and result.best is none }
+  claim if succeeds and result.best is not none {
+    past.is_first_day_shown(month, result.first_day_shown)
+  }
 
   claim if memory_limit >= 3 * 1024 { succeeds }
   claim if succeeds and not result.is_complete { StateTable.drop_worse_half.calls.size > 0 }
@@ -117,42 +127,68 @@ fn search<words>(month: Month, memory_limit: Size) -> Plan {
   max_capacity = capacity_of_two(memory_limit, words)
     else fail TooLittleMemory { least_bytes: bytes_for_two(0, words) }
 
-  if breach.first(month) is some(found) {
-    proof rules.counts_nothing(month, [])
-    prove every other: Schedule { not rules.obeys(month, other.shifts) } by {
-      prove not rules.obeys(month, rules.pattern_for(month, other.shifts).shifts)
-    }
+  if breach.first(month) is some(found) { return ruled_out_by(found, month, words) }
 
-    return Plan {
-      best: none,
-      schedule_count: Nat.zero(),
-      is_complete: true,
-      largest_table: 1,
-      table_bytes: bytes_for_two(1, words),
-      breach: found,
-    }
+  // A search holds every shift to every limit, so it's only given the days that will be shown.
+  cut = past.cut_off(month)
+  with_past(quick_or_plain<words>(cut.remainder, max_capacity, memory_limit), cut, month)
+}
+
+// No search is needed, so the table is the smallest.
+fn ruled_out_by(found: Breach, month: Month, words: TallyWords) -> Plan {
+  proved require every pattern: Pattern { not rules.obeys(month, pattern.shifts) }
+  claim result.is_complete, result.best is none, result.is_best_of(month), result.is_count_of(month)
+
+  proof rules.counts_nothing(month, [])
+  prove every other: Schedule { not rules.obeys(month, other.shifts) } by {
+    prove not rules.obeys(month, rules.pattern_for(month, other.shifts).shifts)
   }
 
-  // The search holds every shift to every limit, so it's only given the days that will be shown.
-  first_day = breach.first_day_shown(month)
-  remainder = past.cut_off(month, first_day)
-  days = moves.of_month(remainder)
-  layout = Layout(remainder)
-  route = Route { month: remainder, days, layout, max_capacity, memory_limit }
-  found = quick_search<words>(route) else plain_search<words>(route)
-  whole = Plan { ..found, best: found.best.map(best => past.put_back(month, first_day, best)) }
-  proof past.keeps_the_count(month, first_day, remainder)
+  Plan {
+    best: none,
+    schedule_count: Nat.zero(),
+    is_complete: true,
+    largest_table: 1,
+    table_bytes: bytes_for_two(1, words),
+    breach: found,
+  }
+}
+
+// Turns the remainder's plan into the whole month's. An excused booking is only named beside a
+// schedule.
+fn with_past(found: Plan, cut: Cut, month: Month) -> Plan {
+  proved require cut.is_of(month), found.is_count_of(cut.remainder)
+  proved require not found.is_complete or found.is_best_of(cut.remainder)
+  claim result.is_complete == found.is_complete, not result.is_ruled_out()
+  claim result.is_count_of(month), not result.is_complete or result.is_best_of(month)
+  claim result.first_day_shown == cut.days
+
+  whole = Plan {
+    ..found,
+    best: found.best.map(later => past.put_back(month, cut.days, later)),
+    breach: if found.best is none { none } else { cut.excused },
+    first_day_shown: cut.days,
+  }
+
+  proof past.keeps_the_count(month, cut.days, cut.remainder)
   prove every other: Schedule {
     if whole.is_complete and rules.obeys(month, other.shifts) {
       whole.best is some(best) and best.exact_score() >= other.exact_score()
     }
   } by {
-    past.loses_no_schedule(month, first_day, remainder, other.shifts)
-    left = Schedule { shifts: other.shifts[first_day..] }
-    prove rules.obeys(remainder, left.shifts)
+    past.loses_no_schedule(month, cut.days, cut.remainder, other.shifts)
+    later = Schedule { shifts: other.shifts[cut.days..] }
+    prove rules.obeys(cut.remainder, later.shifts)
   }
 
   whole
+}
+
+fn quick_or_plain<words>(month: Month, max_capacity: Size, memory_limit: Size) -> Plan {
+  days = moves.of_month(month)
+  layout = Layout(month)
+  route = Route { month, days, layout, max_capacity, memory_limit }
+  quick_search<words>(route) else plain_search<words>(route)
 }
 
 // Counts the schedules, and then looks for the best among the contenders. It never drops a state.

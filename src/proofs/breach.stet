@@ -66,6 +66,7 @@ spec fn breaks(month: Month, bookings: [Offer?], day: Int, limit: Limit) -> Bool
 
 spec fn Breach.is_real(self, month: Month) -> Bool {
   breaks(month, rules.bookings(month), @day, @limit)
+    and @is_excused == (@day < month.days_over and not @limit.is_on_total)
 }
 
 // No day that's over has an offer, so there the bookings are all that could break anything.
@@ -93,11 +94,11 @@ spec fn last_closed_day(month: Month, day: Int) -> Int {
 spec fn has_no_offer(month: Month, day: Int) -> Bool { month.offers.get(day)?.size == 0 }
 
 proof fn no_schedule_mends(month: Month, found: Breach, shifts: [Offer?]) {
-  require found.is_real(month), found.is_judged(month)
+  require found.is_real(month), not found.is_excused
   claim not rules.obeys(month, shifts)
 
   if not rules.obeys(month, shifts) { return }
-  Breach { day, limit } = found
+  (day, limit) = (found.day, found.limit)
   bookings = rules.bookings(month)
   fewer = month.last_month + bookings
   more = month.last_month + shifts
