@@ -2,11 +2,11 @@ import ./month { Month }
 import ./samples { Prepared, long_month, plain_findings, plenty, small_month }
 
 // Returns the best schedule's choices, and the size of the tables that it says it needs.
-fn best_within(month: Month, max_capacity: Size, crowd: Size) -> (List<Int>?, Size) {
+fn best_within(month: Month, max_capacity: Size, dive_above: Size) -> (List<Int>?, Size) {
   prepared = Prepared(month)
   ceiling = Ceiling(month, prepared.days)
   all_states = plain_findings(month).largest_table
-  ending = best<2>(prepared.route(max_capacity), ceiling, all_states, crowd)
+  ending = best<2>(prepared.route(max_capacity), ceiling, all_states, dive_above)
   (ending.last.map(kept => prepared.choices_in(kept)), ending.most_states)
 }
 
@@ -24,10 +24,10 @@ test "however soon it dives, it chooses as the plain search does, in the tables 
   drawn = if each(true, false) { small_month(seed) } else { long_month(seed) }
   month = if each(true, false) { scored_by_minutes(drawn) } else { drawn }
   choices = plain_findings(month).choices else return
-  crowd = each(2, 20)
-  (found, states) = best_within(month, plenty, crowd)
-  expect found == choices and best_within(month, states, crowd) == (found, states)
+  dive_above = each(2, 20)
+  (found, states) = best_within(month, plenty, dive_above)
+  expect found == choices and best_within(month, states, dive_above) == (found, states)
   if states > 1 {
-    expect best_within(month, states - 1, crowd) fails walk.Overflow {}
+    expect best_within(month, states - 1, dive_above) fails walk.Overflow {}
   }
 }

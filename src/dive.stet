@@ -12,12 +12,19 @@ import ./walk { Route }
 // A dive that gets there seldom tries more than a few thousand.
 const max_states = 1 << 16
 
+// The cheaper ceilings' prices are lower by one part in this many. No one price suits every way of
+// scoring. Without the large discount, pools with an unpaid break take seconds, and without the
+// small one, so do more of those with rounded pay or a night rate.
+const large_discount = 8
+const small_discount = 128
+
 data TooManyStates {}
 
-// `highest` is the lowest ceiling that's known for the month. Returns none if no schedule has the
-// score that it looks for, or if one isn't found soon. The tally counts only that schedule.
-pub fn best<words>(route: Route, ceiling: Ceiling, highest: Int) -> Tally<words>? {
-  proved require ceiling.is_for(route.month, route.days), ceiling.is_above_all(highest)
+// `upper_bound` is the lowest ceiling that's known for the month, in parts of a point. Returns none
+// if no schedule has the score that it looks for, or if one isn't found soon. The tally counts only
+// that schedule.
+pub fn best<words>(route: Route, ceiling: Ceiling, upper_bound: Int) -> Tally<words>? {
+  proved require ceiling.is_for(route.month, route.days), ceiling.is_above_all(upper_bound)
   claim if result is some(found) {
     every pattern: Pattern {
       if pattern.is_valid(route.month) { found.score >= pattern.score() }
@@ -26,12 +33,12 @@ pub fn best<words>(route: Route, ceiling: Ceiling, highest: Int) -> Tally<words>
 
   // The ceiling allows for everything but the exact hours, and the outlook for little else.
   outlook = Outlook(route.month)
-  top = min(highest.floor_div(ceiling.parts_per_point()), try outlook.of_month())
+  top_score = min(upper_bound.floor_div(ceiling.parts_per_point()), try outlook.of_month())
 
   // Days off are tried first, so most histories that fail have too few minutes left to work. They
   // tie with the rest at the ceiling's own price, but fall behind at a lower one.
-  cheaper = [ceiling.at_lower_price(8), ceiling.at_lower_price(128)]
-  var dive = Dive { route, outlook, ceiling, cheaper, top }
+  cheaper = [ceiling.at_lower_price(large_discount), ceiling.at_lower_price(small_discount)]
+  var dive = Dive { route, outlook, ceiling, cheaper, top_score }
   dive.finish(0, moves.first_state(route.month), tally.empty_history<words>()) catch _ { none }
 }
 
@@ -40,17 +47,17 @@ type Dive {
   outlook: Outlook,
   ceiling: read Ceiling,
   cheaper: [Ceiling; 2],
-  top: Int,
+  top_score: Int,                        // in whole points
   tried: Map<(Days, Key), Int> = Map(),  // the highest score with which each day's state was tried
 }
 
-// Returns the first way to finish the history that scores the top.
+// Returns the first way to finish the history that has the top score.
 fn Dive.finish<words>(edit self, day: Days, from: State, history: Tally<words>) -> Tally<words>? {
-  claim @top == old @top
-  claim if succeeds and result is some(found) { found.score >= @top }
+  claim @top_score == old @top_score
+  claim if succeeds and result is some(found) { found.score >= @top_score }
 
   if day == @route.days.size {
-    return if history.score >= @top { some(history) } else { none }
+    return if history.score >= @top_score { some(history) } else { none }
   }
 
   if @tried.get((day, from.key())) is some(score) and score >= history.score { return none }
@@ -72,7 +79,7 @@ fn Dive.finish<words>(edit self, day: Days, from: State, history: Tally<words>) 
 
 inline fn Dive.could_reach_top(self, day: Days, choice: Size, to: State, score: Int) -> Bool {
   @reaches_top(@ceiling, day, choice, to, score)
-    and @outlook.best_total(day + 1, to.worked, score) >= @top
+    and @outlook.best_total(day + 1, to.worked, score) >= @top_score
     and @cheaper.all(ceiling => @reaches_top(ceiling, day, choice, to, score))
 }
 
@@ -84,5 +91,5 @@ inline fn Dive.reaches_top(
   to: State,
   score: Int,
 ) -> Bool {
-  ceiling.after(day, choice, to, score) >= @top * ceiling.parts_per_point()
+  ceiling.after(day, choice, to, score) >= @top_score * ceiling.parts_per_point()
 }

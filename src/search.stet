@@ -244,13 +244,13 @@ fn quick_search<words>(route: Route) -> Plan? {
 
     Ending<words> { last: none, most_states: 0 }
   } else {
-    top = Ceiling(month, route.days)
-    crowd = contenders.crowd_for(top, words)
+    bound = Ceiling(month, route.days)
+    dive_above = contenders.dive_threshold(bound, words)
     contenders.best<words>(
       Route { ..route, max_capacity },
-      top,
+      bound,
       counted.largest_table,
-      crowd,
+      dive_above,
     ) catch _ {
       return none
     }
