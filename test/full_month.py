@@ -1,9 +1,8 @@
 #!/usr/bin/env python3
 """Runs the built program, $PROGRAM, on whole months, which have too many schedules to try."""
-import os
 import random
-import re
-import subprocess
+
+from helpers import clock, needed_kilobytes, number_after, optimal_plan, run, shift_line
 
 REST, DAYS_IN_ROW, DAYS_OFF, NIGHTS, NIGHTS_IN_ROW = 11 * 60, 5, 2, 6, 3
 LEAST, MOST = 152 * 60, 164 * 60
@@ -26,27 +25,16 @@ def random_month(offers_a_day, step):
     ]
 
 
-def clock(minutes):
-    return f"{minutes // 60}:{minutes % 60:02}"
-
-
-def run(month, *arguments, more_lines=()):
+def input_for(month, more_lines=()):
     lines = [
         f"days 31\nrest {clock(REST)}\ndays-in-row {DAYS_IN_ROW}\ndays-off {DAYS_OFF}",
         f"nights {NIGHTS}\nnights-in-row {NIGHTS_IN_ROW}\nhours {clock(LEAST)} {clock(MOST)}",
         *more_lines,
     ]
     for day, offers in enumerate(month, 1):
-        for number, (start, length, is_night, score) in enumerate(offers, 1):
-            times = f"{clock(start)}-{clock((start + length) % 1440)}"
-            lines.append(f"shift {day} {times} {'night' if is_night else 'day'} {score} gang {number}")
-    command = [os.environ["PROGRAM"], *arguments]
-    done = subprocess.run(command, input="\n".join(lines), capture_output=True, text=True)
-    return done.returncode, done.stdout
-
-
-def number_after(label, output):
-    return int(re.search(label + r" +([\d,]+)", output)[1].replace(",", ""))
+        for gang, (start, length, is_night, score) in enumerate(offers, 1):
+            lines.append(shift_line(day, start, length, "night" if is_night else "day", score, gang))
+    return "\n".join(lines)
 
 
 def plain_answer(month, first_key=(None, None, 0, 0, 0, 0), booked=()):
@@ -79,8 +67,7 @@ def plain_answer(month, first_key=(None, None, 0, 0, 0, 0), booked=()):
 
 def check_against_plain_version():
     month = random_month(6, step=60)
-    code, output = run(month)
-    assert code == 0, output
+    output = optimal_plan(input_for(month))
     assert (number_after("score:", output), number_after("valid schedules:", output)) == plain_answer(month)
 
 
@@ -88,8 +75,7 @@ def check_replanning_against_plain_version():
     month = random_month(6, step=60)
     lines = ["last-month 30", "worked 28 6-14 day", "worked 29 22-6 night", "worked 30 22-6 night", "from 3"]
     lines += ["booked 1 22-6 night -900", "booked 12 6-18 day 7", "booked 14 20-4 night -40", "booked 31 9-15 day 0"]
-    code, output = run(month, more_lines=lines)
-    assert code == 0, output
+    output = optimal_plan(input_for(month, lines))
 
     booked = {0: (1320, 480, True, -900), 11: (360, 720, False, 7), 13: (1200, 480, True, -40), 30: (540, 360, False, 0)}
     still_open = [[booked[day]] if day in booked else offers if day >= 2 else [] for day, offers in enumerate(month)]
@@ -98,14 +84,14 @@ def check_replanning_against_plain_version():
 
 
 def check_memory_limit():
-    month = random_month(6, step=1)
-    code, exact = run(month)
-    assert code == 0 and number_after("largest table:", exact) > 1_000_000, exact
+    month = input_for(random_month(6, step=1))
+    exact = optimal_plan(month)
+    assert number_after("largest table:", exact) > 1_000_000, exact
 
-    kilobytes = number_after("--memory", exact)
-    assert run(month, "--memory", f"{kilobytes}K") == (0, exact)
-    for limit in (f"{kilobytes - 1}K", "1M"):
-        code, output = run(month, "--memory", limit)
+    needed = needed_kilobytes(exact)
+    assert optimal_plan(month, kilobytes=needed) == exact
+    for limit in (needed - 1, 1024):
+        code, output = run(month, kilobytes=limit)
         assert code == 3 and "(incomplete)" in output and "optimal" not in output.lower(), output
         assert number_after("score:", output) <= number_after("score:", exact)
         assert number_after("at least", output) <= number_after("valid schedules:", exact)

@@ -6,7 +6,9 @@ import subprocess
 import sys
 import time
 
-GENERATOR = os.path.join(os.path.dirname(__file__), "..", "examples", "large_pool.py")
+from helpers import PROJECT, gangs_in, needed_kilobytes, optimal_plan, rows_in
+
+GENERATOR = os.path.join(PROJECT, "examples", "large_pool.py")
 
 # For each seed: each day's gang, or 0 for a day off, the count, and the largest table. These came
 # from the search that keeps every state in a slot of its own.
@@ -37,10 +39,10 @@ def plan_quickly(month):
     seconds = []
     for _ in range(3):
         start = time.monotonic()
-        output = subprocess.check_output([os.environ["PROGRAM"]], input=month, text=True)
+        output = optimal_plan(month)
         seconds.append(time.monotonic() - start)
-    assert min(seconds) < 1 and int(re.search(r"--memory (\d+)K", output)[1]) < 24 * 1024, (seconds, output)
-    return [row.split() for row in output.splitlines()[3:34]]
+    assert min(seconds) < 1 and needed_kilobytes(output) < 24 * 1024, (seconds, output)
+    return rows_in(output)
 
 
 def check_replanning(month, best):
@@ -67,27 +69,25 @@ def check_leave(month, first, last):
     # The result is the one from deleting the offers by hand, but for the word in the leave's rows.
     with_leave = f"{month}leave {first} {last}\n"
     by_hand = "\n".join(line for line in month.splitlines() if not is_deleted(line))
-    expected = subprocess.check_output([os.environ["PROGRAM"]], input=by_hand, text=True)
+    expected = optimal_plan(by_hand)
     for day in range(first, last + 1):
         expected = expected.replace(f"\n{day:3}  off\n", f"\n{day:3}  leave\n")
-    assert subprocess.check_output([os.environ["PROGRAM"]], input=with_leave, text=True) == expected
+    assert optimal_plan(with_leave) == expected
     assert [row[1] for row in plan_quickly(with_leave)[first - 1 : last]] == ["leave"] * (last - first + 1)
 
 
 for seed, (gangs, count, states) in ANSWERS.items():
-    month = subprocess.check_output([sys.executable, GENERATOR, str(seed)])
-    output = subprocess.check_output([os.environ["PROGRAM"]], input=month).decode()
-    days = output.splitlines()[3:34]
-    assert " ".join(day.split()[-1].replace("off", "0") for day in days) == gangs, output
+    month = subprocess.check_output([sys.executable, GENERATOR, str(seed)], text=True)
+    output = optimal_plan(month)
+    assert gangs_in(output) == gangs, output
     assert f"valid schedules: {count}\nlargest table:   {states} states" in output, output
 
     # The memory that's reported is small, and is enough, on one core as on several.
-    kilobytes = int(re.search(r"--memory (\d+)K", output)[1])
+    kilobytes = needed_kilobytes(output)
     assert kilobytes < 24 * 1024, output
-    command = [os.environ["PROGRAM"], "--memory", f"{kilobytes}K"]
     one_core = {**os.environ, "STET_CORES": "1"}
-    assert subprocess.check_output(command, input=month, env=one_core).decode() == output
+    assert optimal_plan(month, kilobytes=kilobytes, env=one_core) == output
 
-    check_replanning(month.decode(), [day.split() for day in days])
+    check_replanning(month, rows_in(output))
     for first, last in [(1, 7), (12, 18), (16, 16), (25, 31)]:
-        check_leave(month.decode(), first, last)
+        check_leave(month, first, last)

@@ -1,41 +1,19 @@
 #!/usr/bin/env python3
 """Checks that the built program, $PROGRAM, is quick and exact on pools that are unlike the example."""
 import itertools
-import os
-import random
-import subprocess
 
-USUAL = "days 31\nrest 11\ndays-in-row 6\ndays-off 2\nnights 8\nnights-in-row 3\nhours 150 170"
+from helpers import LIMITS, gangs_in, optimal_plan, pool
+
 LOOSE = "days 31\nrest 11\ndays-in-row 12\ndays-off 2\nnights 15\nnights-in-row 7\nhours 150 170"
-SHIFTS = [(6 * 60, "day"), (14 * 60, "day"), (22 * 60, "night")]
 
 # Each run takes under a second on an idle machine.
 SECONDS = 10
 
 
-def clock(minutes):
-    return f"{minutes // 60 % 24:02}:{minutes % 60:02}"
-
-
-def pool(limits, offers_a_day, step, score=lambda rng, minutes, kind: rng.randint(1, 100), seed=1):
-    """Draws the offers as examples/large_pool.py does."""
-    rng, lines = random.Random(seed), [limits]
-    for day in range(1, 32):
-        for index in range(offers_a_day):
-            usual_start, kind = SHIFTS[index % 3]
-            start = usual_start + rng.randrange(-60, 91, step)
-            minutes = rng.randrange(6 * 60, 12 * 60 + 1, step)
-            times = f"{clock(start)}-{clock(start + minutes)}"
-            lines.append(f"shift {day} {times} {kind} {score(rng, minutes, kind)} gang {index + 1}")
-    return "\n".join(lines)
-
-
 def plan(month):
     """Returns each day's gang, or 0 for a day off, and the count. They have to be exact."""
-    output = subprocess.check_output([os.environ["PROGRAM"]], input=month, text=True, timeout=SECONDS)
-    lines = output.splitlines()
-    rows = [line for line in lines if line[:3].strip().isdigit()]
-    return " ".join(row.split()[-1].replace("off", "0") for row in rows), lines[-2].split()[-1]
+    output = optimal_plan(month, timeout=SECONDS)
+    return gangs_in(output), output.splitlines()[-2].split()[-1]
 
 
 def check_round_times():
@@ -52,7 +30,7 @@ def check_round_times():
 
 def check_every_size():
     """No number of offers is slow, up to a pool that has each pair of times over and over."""
-    for limits in (USUAL, LOOSE):
+    for limits in (LIMITS, LOOSE):
         for step in (30, 60):
             for offers_a_day in (150, 300, 600, 1200, 2400, 4800):
                 plan(pool(limits, offers_a_day, step))
@@ -75,7 +53,7 @@ def check_minutes_as_scores():
         ),
     }
     for seed, answer in answers.items():
-        assert plan(pool(USUAL, 40, 1, lambda rng, minutes, kind: minutes, seed)) == answer
+        assert plan(pool(LIMITS, 40, 1, lambda rng, minutes, kind: minutes, seed)) == answer
 
 
 def check_ways_of_scoring():
@@ -93,7 +71,7 @@ def check_ways_of_scoring():
         lambda rng, minutes, kind: 0,
     ]
     replanned = "\nfrom 4\nbooked 1 14-22:37 day 517\nbooked 2 9-17 day 480\nbooked 30 6-14 day 480"
-    months = [(USUAL, 1), (USUAL + replanned, 1), (USUAL.replace("150 170", "150:02 169:58"), 5)]
+    months = [(LIMITS, 1), (LIMITS + replanned, 1), (LIMITS.replace("150 170", "150:02 169:58"), 5)]
     for seed, ((limits, step), score) in enumerate(itertools.product(months, ways)):
         plan(pool(limits, 40, step, score, seed))
 

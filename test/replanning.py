@@ -4,21 +4,17 @@ month's shifts, bookings, `from` and leave. The rules here are written from thei
 import collections
 import itertools
 import math
-import os
 import random
-import subprocess
+
+from helpers import clock, run, times
 
 # Days count from 1, so last month's last day is 0. Times are in minutes from the start of day 0.
 Shift = collections.namedtuple("Shift", "day start end kind score label")
 Month = collections.namedtuple("Month", "days limits last_days worked booked first_open offers leave")
 
 
-def clock(minutes):
-    return f"{minutes // 60:02}:{minutes % 60:02}"
-
-
 def words_of(shift):
-    return f"{clock(shift.start % 1440)}-{clock(shift.end % 1440)} {shift.kind} {shift.score} {shift.label}"
+    return f"{times(shift.start, shift.end)} {shift.kind} {shift.score} {shift.label}"
 
 
 def random_month(rng, leave_lines, is_late=False, next_lines=0):
@@ -161,9 +157,9 @@ rng, seen = random.Random(1), collections.Counter()
 for kind in kinds:
     month = random_month(rng, *kind)
     text, expected = input_for(month, rng), expected_lines(month, seen)
-    done = subprocess.run([os.environ["PROGRAM"]], input=text, capture_output=True, text=True)
-    lines = [" ".join(line.split()) for line in done.stdout.splitlines() if line]
-    assert lines[:-1] == expected, (text, done, expected)
-    assert done.returncode == (expected[0] != "Optimal schedule"), (text, done)
+    code, output = run(text)
+    lines = [" ".join(line.split()) for line in output.splitlines() if line]
+    assert lines[:-1] == expected, (text, output, expected)
+    assert code == (expected[0] != "Optimal schedule"), (text, code, output)
 
 assert len(seen) == 14 and min(seen.values()) >= 20, f"each outcome has to be tried: {seen}"
