@@ -17,7 +17,10 @@ def words_of(shift):
     return f"{times(shift.start, shift.end)} {shift.kind} {shift.score} {shift.label}"
 
 
-def random_month(rng, leave_lines, is_late=False, next_lines=0):
+def random_month(rng, leave_lines=0, next_lines=0, is_late=False):
+    """It has this many lines of `leave DAY...` and of `leave next`. If it's late, `from` is about
+    halfway through it or later, and most of the earlier days were worked."""
+
     def shift(day, number):
         start = day * 1440 + rng.randrange(6) * 240
         end = start + rng.choice([1, 1, 2, 2, 2, 3, 6]) * 240 - (rng.random() < 0.2)
@@ -151,11 +154,23 @@ def expected_lines(month, seen):
     ]
 
 
-kinds = [(0,)] * 3000 + [(1,), (1,), (2,), (0, True), (1, True)] * 1000
-kinds += [(0, False, 1), (1, False, 2), (0, True, 1)] * 500
+# Each has the options for one random_month.
+kinds = [dict(leave_lines=0)] * 3000
+kinds += [
+    dict(leave_lines=1),
+    dict(leave_lines=1),
+    dict(leave_lines=2),
+    dict(is_late=True),
+    dict(leave_lines=1, is_late=True),
+] * 1000
+kinds += [
+    dict(next_lines=1),
+    dict(leave_lines=1, next_lines=2),
+    dict(next_lines=1, is_late=True),
+] * 500
 rng, seen = random.Random(1), collections.Counter()
 for kind in kinds:
-    month = random_month(rng, *kind)
+    month = random_month(rng, **kind)
     text, expected = input_for(month, rng), expected_lines(month, seen)
     code, output = run(text)
     lines = [" ".join(line.split()) for line in output.splitlines() if line]
