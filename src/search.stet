@@ -160,7 +160,8 @@ fn with_past(found: Plan, cut: Cut, month: Month) -> Plan {
   proved require cut.is_of(month), found.is_count_of(cut.remainder)
   proved require not found.is_complete or found.is_best_of(cut.remainder)
   claim result.is_complete == found.is_complete, not result.is_ruled_out()
-  claim result.is_count_of(month), not result.is_complete or result.is_best_of(month)
+  claim result.is_count_of(month)
+  claim if result.is_complete { result.is_best_of(month) }
   claim result.first_day_shown == cut.days
 
   whole = Plan {
@@ -185,6 +186,10 @@ fn with_past(found: Plan, cut: Cut, month: Month) -> Plan {
 }
 
 fn quick_or_plain<words>(month: Month, max_capacity: Size, memory_limit: Size) -> Plan {
+  proved require month.days_over == 0, rules.offers_are_clear(month)
+  claim result.is_count_of(month)
+  claim if result.is_complete { result.is_best_of(month) }
+
   days = moves.of_month(month)
   layout = Layout(month)
   route = Route { month, days, layout, max_capacity, memory_limit }
