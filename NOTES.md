@@ -12,8 +12,6 @@
 9. If rows are left out, I'm told which booking broke what.
 
 ## Other rules
-- Target hours are a limit and not a wish: the month's total has to fall in the range.
-- A night shift is one that the pool marks as `night`. The clock isn't consulted, since ports define nights differently.
 - Nothing is known of the days before last month, so a run or a rest never reaches back to them.
 - `worked 4 off` and `worked 4 leave` are refused, so the rows of last month's days off and leave are left out when its plan is pasted.
 - Of several wrong lines, the first is named. But if `last-month` is missing, or comes after a `worked` line whose day it doesn't have, that's only found once the other lines have been read.
@@ -21,12 +19,9 @@
 - A past booking is only said to have broken something when a schedule is shown. If there's none, only a booking that `breaks` a limit is named.
 - A day of leave still says `leave` if a shift from before `from`, or from last month, ran into it.
 - The same shift with another score or label is a second offer, and each is counted.
-- The schedule and the count may each have their own pair of tables. A history that can't match the best score is left out of the search for the schedule, but is still counted, so that isn't a dropped state.
-- A shift belongs to the day on which it starts. A day off is a day on which no shift starts, even if a night shift ends on it.
+- A history that can't match the best score is left out of the search for the schedule, but is still counted, so that isn't a dropped state.
 - Even with no `rest` limit, no shift from `from` on may overlap an earlier one. Shifts that are over may overlap each other.
 - Every day has 24 hours.
-- Of two schedules with the same score, the first day on which they differ decides: a day off wins, and then the offer that's listed first.
 - Words are separated by ASCII white space, and a label is shown with one space between them. A no-break space is part of a word, so a `#` beside one stays in the label.
 - The size in the warning has the largest of G, M and K that needs no fraction, or else is in bytes: 1M for a limit of 256K, and 768 for 192.
-- If standard error is a pipe that's full, the warning waits for its reader, as any other message does.
 - The output is the same on any number of cores.
