@@ -178,8 +178,6 @@ fn with_past(found: Plan, cut: Cut, month: Month) -> Plan {
     }
   } by {
     past.loses_no_schedule(month, cut.days, cut.remainder, other.shifts)
-    later = Schedule { shifts: other.shifts[cut.days..] }
-    prove rules.obeys(cut.remainder, later.shifts)
   }
 
   whole
